@@ -1,0 +1,89 @@
+// Who is calling, and which rows they may reach. A statement takes each table from one of these
+// functions, and those that allow a write ask for a caller in the right role.
+
+import error
+import json { Json }
+import keys
+import sql { Row }
+import server/auth
+import server/http { SignedIn, Staff }
+import server/row_ids { Id }
+import server/tables
+import server/verbs { NoDatabase }
+
+// ## Callers
+
+// The library knows a role by its number, and takes the highest for its Staff, so admin stays last.
+// Otherwise the order means nothing: no role has another's rights.
+pub type Role = inspector | technician | quality_manager | admin
+pub Role is Json
+pub Role is Row
+
+// The first migration adds this account, which is an admin.
+const admin_id: Str = "1"
+
+data TokenOwner is Row { id: Int, role: Role }
+
+// The admin's token is a setting. Every other is stored, as its hash.
+pub fn sign_in(request: http.SignInRequest, admin_token: keys.Key) -> auth.SignIn<Text> {
+  proof = auth.verify_key("ADMIN_TOKEN", request.bearer(), admin_token) catch e {
+    return auth.key_unavailable(e)
+  }
+
+  if proof is not none {
+    return auth.by_proof_lookup(proof, _ => :found(copy admin_id, Int(Role.admin)))
+  }
+
+  auth.by_hash(request.bearer(), hash => {
+    owner = Accounts.whole().find_by_token<TokenOwner>("token_hash", hash) else return :unknown
+    :found("{owner.id}", Int(owner.role))
+  })
+}
+
+// Returns the id of the caller's account, or fails with 403.
+fn account_in_role(caller: SignedIn<Text>, allowed: [Role]) -> Int {
+  claim succeeds == allowed.any(role => Int(role) == caller.role)
+
+  if not allowed.any(role => Int(role) == caller.role) { fail error.forbidden() }
+  caller.id.to_int() else panic("sign_in gives each caller the id of their account")
+}
+
+// Names the roles that a caller's type refuses, so that a review notices when one is let in.
+fn roles_except(allowed: [Role]) -> List<Str> {
+  Role.all.filter(role => not allowed.has(role)).map(role => role.name)
+}
+
+pub check Technician { pub account_id: Int }
+
+pub Technician is verbs.Caller<Text> {
+  checks = roles_except([:technician])
+  fn admit(take by: SignedIn<Text>, _given: (), edit _tx: NoDatabase) -> Technician {
+    Technician { account_id: account_in_role(by, [:technician]) }
+  }
+}
+
+// ## Tables
+// The register is one factory's, so its rows have no owner.
+
+pub type Accounts {}
+
+Accounts is tables.OfMember {
+  name = "account"
+  member_column = "id"
+}
+
+pub fn accounts_for_staff(staff: Staff<Text>) -> sql.Writable<Accounts, sql.Everyone> {
+  Accounts.whole().for_staff(staff)
+}
+
+pub type Gauges {}
+pub type GaugeId = Id<Gauges>
+Gauges is tables.Shared { name = "gauge" }
+
+pub Gauges is row_ids.Table {
+  Key = Int
+  fn column() -> row_ids.Column { Gauges.whole().ids_in("id") }
+}
+
+pub fn gauges() -> sql.Rows<Gauges> { Gauges.rows().read_only() }
+pub fn gauges_to_write(_: Technician) -> sql.Writable<Gauges, sql.Everyone> { Gauges.rows() }

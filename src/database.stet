@@ -1,0 +1,38 @@
+// The tables, and the rules that the database keeps whichever program writes to it.
+import server/db
+import server/db_rules
+import server/idempotency_sql
+
+pub type Migrations {}
+
+// At startup the server runs any of these that it hasn't run before. To change a table, add a step
+// at the end, and never edit one that has run.
+pub Migrations is db.Schema {
+  steps = [
+    // Another app has another id, so neither starts on the other's database.
+    db.app_id("91e6f52241c07b08"),
+    idempotency_sql.create_table,
+    db.step(
+      "create_account",
+      """
+        create table account (
+          id bigserial primary key,
+          name text not null,
+          role text not null,
+          token_hash bytea unique);
+        insert into account (name, role) values ('admin', 'admin')
+        """,
+    ),
+    db.step(
+      "create_gauge",
+      """
+        create table gauge (
+          id bigserial primary key,
+          name text not null unique,
+          unit text not null,
+          tier integer not null check (tier between 0 and 99))
+        """,
+    ),
+    db_rules.on_update("gauge_is_final", "gauge", "false"),
+  ]
+}
