@@ -87,3 +87,18 @@ pub Gauges is row_ids.Table {
 
 pub fn gauges() -> sql.Rows<Gauges> { Gauges.rows().read_only() }
 pub fn gauges_to_write(_: Technician) -> sql.Writable<Gauges, sql.Everyone> { Gauges.rows() }
+
+pub type Calibrations {}
+pub type CalibrationId = Id<Calibrations>
+Calibrations is tables.Shared { name = "calibration" }
+
+pub Calibrations is row_ids.Table {
+  Key = Int
+  fn column() -> row_ids.Column { Calibrations.whole().ids_in("id") }
+}
+
+pub fn calibrations() -> sql.Rows<Calibrations> { Calibrations.rows().read_only() }
+
+pub fn calibrations_to_write(_: Technician) -> sql.Writable<Calibrations, sql.Everyone> {
+  Calibrations.rows()
+}

@@ -34,5 +34,31 @@ pub Migrations is db.Schema {
         """,
     ),
     db_rules.on_update("gauge_is_final", "gauge", "false"),
+    db.step(
+      "create_calibration",
+      """
+        create table calibration (
+          id bigserial primary key,
+          gauge_id bigint not null references gauge,
+          certificate text,
+          master_id bigint,
+          master_calibration_id bigint,
+          valid_from timestamptz not null,
+          valid_until timestamptz not null check (valid_until > valid_from),
+          own_uncertainty numeric(18, 6) not null check (own_uncertainty > 0),
+          total_uncertainty numeric(18, 6) not null check (total_uncertainty >= own_uncertainty),
+          recorded_by bigint not null references account,
+          recorded_at timestamptz not null default now(),
+          unique (id, gauge_id),
+          unique (gauge_id, valid_from),
+          check ((certificate is null) <> (master_id is null)),
+          foreign key (master_calibration_id, master_id)
+            references calibration (id, gauge_id) match full);
+        create index calibration_by_master on calibration (master_id, valid_from);
+        create index calibration_by_master_calibration on calibration (master_calibration_id)
+        """,
+    ),
+    db_rules.on_update("calibration_is_final", "calibration", "false"),
+    db_rules.on_delete("calibration_is_kept", "calibration", "false"),
   ]
 }

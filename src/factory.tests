@@ -1,6 +1,8 @@
 // The people in a test's factory, and the requests that they send.
 import json
+import time
 import server/scenarios { Reply, TestClient, as_user }
+import ./quantities { Quantity }
 
 pub const admin_token: Str = "the admin's token for tests"
 
@@ -24,6 +26,11 @@ pub fn created(reply: Reply) -> Int {
 
 pub fn refusal(reply: Reply) -> Text { "{reply.status()} {reply.text_at("code")}" }
 
+// Returns the start of a day, counted from 2027-01-01. A scene takes place on day 59.
+pub fn day(number: Int) -> Moment {
+  (time.parse("2027-01-01T00:00:00Z") else panic("that's a time")) + 24h * number
+}
+
 pub data Factory { technician: TestClient, inspector: TestClient, manager: TestClient }
 
 pub fn Factory.new() -> Factory {
@@ -37,4 +44,50 @@ pub fn Factory.new() -> Factory {
 pub fn Factory.add_gauge(self, name: Str, tier: Int, unit: Str = "mm") -> Reply {
   body = json.object().put("name", name).put("unit", unit).put("tier", tier)
   @technician.post("/gauges", body.finish())
+}
+
+pub fn Factory.certify(
+  self,
+  gauge: Int,
+  uncertainty: Quantity,
+  from: Int,
+  until: Int = 365,
+) -> Reply {
+  body = json.object()
+    .put("certificate", "NPL-{from}")
+    .put("uncertainty", uncertainty)
+    .put("valid_from", day(from))
+    .put("valid_until", day(until))
+  @technician.post("/gauges/{gauge}/certificates", body.finish())
+}
+
+pub fn Factory.check(
+  self,
+  gauge: Int,
+  against: Int,
+  uncertainty: Quantity,
+  from: Int,
+  until: Int = 365,
+) -> Reply {
+  body = json.object()
+    .put("master_id", against)
+    .put("uncertainty", uncertainty)
+    .put("valid_from", day(from))
+    .put("valid_until", day(until))
+  @technician.post("/gauges/{gauge}/checks", body.finish())
+}
+
+// The ids of the gauges in `Factory.with_chain`, and of their first calibrations.
+pub const reference = 1
+pub const master = 2
+pub const probe = 3
+
+// The three are calibrated on days 0, 1 and 2, to total uncertainties of 0.003, 0.005 and 0.013.
+pub fn Factory.with_chain() -> Factory {
+  plant = Factory()
+  for tier, name in ["reference", "master", "probe"] { _ = created(plant.add_gauge(name, tier)) }
+  _ = created(plant.certify(reference, 0.003, from: 0))
+  _ = created(plant.check(master, reference, 0.004, from: 1))
+  _ = created(plant.check(probe, master, 0.012, from: 2))
+  plant
 }

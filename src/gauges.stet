@@ -18,6 +18,14 @@ pub type Tier = Int where 0 <= it <= 99
 
 pub data Gauge is Json, Row { id: GaugeId, name: Text, unit: Text, tier: Tier }
 
+pub fn Gauge.is_reference(self) -> Bool { @tier == 0 }
+
+// Tiers fall all the way up a chain, so no gauge can be traced back to itself.
+pub fn Gauge.is_better_than(self, other: Gauge) -> Bool { @tier < other.tier }
+
+// Fails with 404 if there's no such gauge.
+pub fn find(edit tx: Tx, id: GaugeId) -> Gauge { error.found(tx.find<Gauge>(access.gauges(), id)) }
+
 data NewGauge is Json { name: Label, unit: Label, tier: Tier }
 
 fn add_gauge(technician: Technician, edit tx: Tx, new: NewGauge) -> Created<Gauge> {

@@ -1,4 +1,5 @@
 // What several routes read from a request.
+import error
 import unicode
 import server/owned
 
@@ -9,3 +10,13 @@ pub type Paging = owned.Wanted<100>
 pub type Label = Text where is_label(it), "must be 1 to 100 characters, with no space at either end"
 
 fn is_label(text: Str) -> Bool { 1 <= text.char_count() <= 100 and unicode.trim(text) == text }
+
+// How far a client's clock may be ahead of the server's.
+const clock_allowance = 1m
+
+// The register only records what has happened.
+pub fn refuse_future(field: Str, moment: Moment) {
+  if moment > Clock.now() + clock_allowance {
+    fail error.with_field(error.bad_request("That time is in the future.", code: "future"), field)
+  }
+}

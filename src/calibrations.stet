@@ -1,0 +1,145 @@
+// The routes for certificates and checks, and the lookups that follow them up a chain.
+import error
+import json { Json }
+import server/db { Page, Tx }
+import server/http { Created, SignedIn }
+import server/row
+import server/verbs { Verbs }
+import ./access { CalibrationId, GaugeId, Technician }
+import ./chains { Calibration }
+import ./gauges
+import ./inputs { Label, Paging }
+import ./quantities { StatedError, Uncertainty }
+
+pub fn add_routes(edit router: http.Router<Text>) {
+  router.change("POST /gauges/:id/certificates", add_certificate)
+  router.change("POST /gauges/:id/checks", add_check)
+  router.query("GET /gauges/:id/calibrations", list_calibrations)
+}
+
+// ## Recording
+
+data NewCertificate is Json {
+  certificate: Label,
+  uncertainty: StatedError,
+  valid_from: Moment,
+  valid_until: Moment,
+}
+
+fn add_certificate(
+  by: Technician,
+  edit tx: Tx,
+  id: GaugeId,
+  new: NewCertificate,
+) -> Created<Calibration> {
+  if not gauges.find(edit tx, id).is_reference() {
+    fail error.conflict("Only a gauge of tier 0 has a certificate.", code: "not_a_reference")
+  }
+
+  Created(append(edit tx, by, Entry {
+    gauge_id: id,
+    certificate: new.certificate,
+    valid_from: new.valid_from,
+    valid_until: new.valid_until,
+    own_uncertainty: new.uncertainty,
+    total_uncertainty: new.uncertainty,
+  }))
+}
+
+data NewCheck is Json {
+  master_id: GaugeId,
+  uncertainty: StatedError,
+  valid_from: Moment,
+  valid_until: Moment,
+}
+
+fn add_check(by: Technician, edit tx: Tx, id: GaugeId, new: NewCheck) -> Created<Calibration> {
+  gauge = gauges.find(edit tx, id)
+  master = gauges.find(edit tx, new.master_id)
+  if not master.is_better_than(gauge) {
+    fail error.conflict("The master must have a lower tier.", code: "master_not_better")
+  }
+
+  if master.unit != gauge.unit {
+    fail error.conflict("The master must have the same unit.", code: "units_differ")
+  }
+
+  above = in_force(edit tx, master.id, new.valid_from)
+  Created(append(edit tx, by, Entry {
+    gauge_id: id,
+    master_id: master.id,
+    master_calibration_id: above.id,
+    valid_from: new.valid_from,
+    valid_until: new.valid_until,
+    own_uncertainty: new.uncertainty,
+    total_uncertainty: quantities.accumulate(above.total_uncertainty, new.uncertainty),
+  }))
+}
+
+// A calibration that's about to be recorded.
+data Entry {
+  gauge_id: GaugeId,
+  certificate: Text? = none,
+  master_id: GaugeId? = none,
+  master_calibration_id: CalibrationId? = none,
+  valid_from: Moment,
+  valid_until: Moment,
+  own_uncertainty: StatedError,
+  total_uncertainty: Uncertainty,
+}
+
+fn append(edit tx: Tx, by: Technician, entry: Entry) -> Calibration {
+  inputs.refuse_future("valid_from", entry.valid_from)
+  if entry.valid_until <= entry.valid_from {
+    fail error.bad_request("valid_until must be after valid_from.", code: "empty_period")
+  }
+
+  if not chains.extends_history(entry.valid_from, last_event(edit tx, entry.gauge_id)) {
+    fail error.conflict("The gauge has been calibrated or used since then.", code: "backdated")
+  }
+
+  row.required(tx.execute_one<Calibration>("""
+    insert into {access.calibrations_to_write(by)}
+      (gauge_id, certificate, master_id, master_calibration_id, valid_from, valid_until,
+       own_uncertainty, total_uncertainty, recorded_by)
+    values
+      ({entry.gauge_id}, {entry.certificate}, {entry.master_id}, {entry.master_calibration_id},
+       {entry.valid_from}, {entry.valid_until}, {entry.own_uncertainty}, {entry.total_uncertainty},
+       {by.account_id})
+    returning *
+    """))
+}
+
+// Returns when the gauge was last calibrated or used.
+fn last_event(edit tx: Tx, id: GaugeId) -> Moment? {
+  row.required(tx.one<Moment?>("""
+    select greatest(
+      (select max(valid_from) from {access.calibrations()} where gauge_id = {id}),
+      (select max(valid_from) from {access.calibrations()} where master_id = {id}))
+    """))
+}
+
+// ## Reading
+
+// Returns the gauge's calibration at a moment, or fails with 409. Each one replaces the last, so an
+// older one doesn't come back when a newer one expires.
+pub fn in_force(edit tx: Tx, id: GaugeId, at: Moment) -> Calibration {
+  claim if succeeds { result.valid_from <= at < result.valid_until }
+
+  latest = tx.one<Calibration>("""
+    select * from {access.calibrations()} where gauge_id = {id} and valid_from <= {at}
+    order by valid_from desc limit 1
+    """)
+  if latest is some(calibration) and calibration.covers(at) { return calibration }
+  fail error.conflict("Gauge {id.value} had no calibration in force then.", code: "not_calibrated")
+}
+
+fn list_calibrations(
+  _: SignedIn<Text>,
+  edit tx: Tx,
+  id: GaugeId,
+  paging: Paging,
+) -> Page<Calibration> {
+  gauge = gauges.find(edit tx, id)
+  tx.page<Calibration>(access.calibrations().where("gauge_id = {gauge.id}"), "id", paging.page())
+}
