@@ -62,6 +62,15 @@ pub Technician is verbs.Caller<Text> {
   }
 }
 
+pub check Inspector { pub account_id: Int }
+
+pub Inspector is verbs.Caller<Text> {
+  checks = roles_except([:inspector])
+  fn admit(take by: SignedIn<Text>, _given: (), edit _tx: NoDatabase) -> Inspector {
+    Inspector { account_id: account_in_role(by, [:inspector]) }
+  }
+}
+
 // ## Tables
 // The register is one factory's, so its rows have no owner.
 
@@ -101,4 +110,19 @@ pub fn calibrations() -> sql.Rows<Calibrations> { Calibrations.rows().read_only(
 
 pub fn calibrations_to_write(_: Technician) -> sql.Writable<Calibrations, sql.Everyone> {
   Calibrations.rows()
+}
+
+pub type Measurements {}
+pub type MeasurementId = Id<Measurements>
+Measurements is tables.Shared { name = "measurement" }
+
+pub Measurements is row_ids.Table {
+  Key = Int
+  fn column() -> row_ids.Column { Measurements.whole().ids_in("id") }
+}
+
+pub fn measurements() -> sql.Rows<Measurements> { Measurements.rows().read_only() }
+
+pub fn measurements_to_write(_: Inspector) -> sql.Writable<Measurements, sql.Everyone> {
+  Measurements.rows()
 }

@@ -15,6 +15,7 @@ pub fn add_routes(edit router: http.Router<Text>) {
   router.change("POST /gauges/:id/certificates", add_certificate)
   router.change("POST /gauges/:id/checks", add_check)
   router.query("GET /gauges/:id/calibrations", list_calibrations)
+  router.query("GET /gauges/:id/chain", show_chain)
 }
 
 // ## Recording
@@ -115,7 +116,8 @@ fn last_event(edit tx: Tx, id: GaugeId) -> Moment? {
   row.required(tx.one<Moment?>("""
     select greatest(
       (select max(valid_from) from {access.calibrations()} where gauge_id = {id}),
-      (select max(valid_from) from {access.calibrations()} where master_id = {id}))
+      (select max(valid_from) from {access.calibrations()} where master_id = {id}),
+      (select max(taken_at) from {access.measurements()} where gauge_id = {id}))
     """))
 }
 
@@ -132,6 +134,30 @@ pub fn in_force(edit tx: Tx, id: GaugeId, at: Moment) -> Calibration {
     """)
   if latest is some(calibration) and calibration.covers(at) { return calibration }
   fail error.conflict("Gauge {id.value} had no calibration in force then.", code: "not_calibrated")
+}
+
+pub fn lineage(edit tx: Tx, ids: [CalibrationId]) -> chains.Lineage {
+  found = tx.all<Calibration>("""
+    with recursive above as (
+      select * from {access.calibrations()} where id = any({ids})
+      union
+      select calibration.* from {access.calibrations()}
+      join above on calibration.id = above.master_calibration_id)
+    select * from above
+    """)
+  Map.of(found, calibration => (calibration.id, calibration))
+}
+
+pub fn chain(edit tx: Tx, id: CalibrationId) -> List<Calibration> {
+  chains.follow(lineage(edit tx, [id]), id)
+}
+
+data When is http.Query { at: Moment? = none }
+
+fn show_chain(_: SignedIn<Text>, edit tx: Tx, id: GaugeId, when: When) -> List<Calibration> {
+  gauge = gauges.find(edit tx, id)
+  calibration = in_force(edit tx, gauge.id, when.at else Clock.now())
+  chain(edit tx, calibration.id)
 }
 
 fn list_calibrations(

@@ -26,3 +26,24 @@ pub fn Calibration.covers(self, at: Moment) -> Bool { @valid_from <= at < @valid
 pub fn extends_history(valid_from: Moment, last_event: Moment?) -> Bool {
   valid_from > (last_event else return true)
 }
+
+// Some calibrations, along with all those above them.
+pub type Lineage = Map<CalibrationId, Calibration>
+
+// Returns a calibration, then its master's, and so on up to a certificate.
+pub fn follow(lineage: Lineage, id: CalibrationId) -> List<Calibration> {
+  claim result.size > 0 and lineage.get(id) == some(result[0])
+  claim every i in 1..result.size { is_below(lineage, result[i - 1], result[i]) }
+  claim result.last() is some(top) and top.master_calibration_id is none
+
+  var chain: List<Calibration> = [lineage.get(id) else panic("the lineage was loaded for this id")]
+  while chain[chain.size - 1].master_calibration_id is some(above) {
+    chain.push(lineage.get(above) else panic("a lineage has every master's calibration"))
+  }
+
+  chain
+}
+
+spec fn is_below(lineage: Lineage, check: Calibration, master: Calibration) -> Bool {
+  check.master_calibration_id is some(id) and lineage.get(id) == some(master)
+}

@@ -60,5 +60,30 @@ pub Migrations is db.Schema {
     ),
     db_rules.on_update("calibration_is_final", "calibration", "false"),
     db_rules.on_delete("calibration_is_kept", "calibration", "false"),
+    db.step(
+      "create_measurement",
+      """
+        create table measurement (
+          id bigserial primary key,
+          lens text collate "C" not null,
+          feature text not null,
+          gauge_id bigint not null,
+          calibration_id bigint not null,
+          taken_at timestamptz not null,
+          value numeric(18, 6) not null,
+          lower_limit numeric(18, 6) not null,
+          upper_limit numeric(18, 6) not null check (upper_limit >= lower_limit),
+          margin numeric(18, 6) not null
+            generated always as (least(value - lower_limit, upper_limit - value)) stored,
+          recorded_by bigint not null references account,
+          recorded_at timestamptz not null default now(),
+          foreign key (calibration_id, gauge_id) references calibration (id, gauge_id));
+        create index measurement_by_lens on measurement (lens, id);
+        create index measurement_by_gauge on measurement (gauge_id, taken_at);
+        create index measurement_by_calibration on measurement (calibration_id, margin)
+        """,
+    ),
+    db_rules.on_update("measurement_is_final", "measurement", "false"),
+    db_rules.on_delete("measurement_is_kept", "measurement", "false"),
   ]
 }

@@ -77,6 +77,19 @@ pub fn Factory.check(
   @technician.post("/gauges/{gauge}/checks", body.finish())
 }
 
+// The limits are 9 and 11.
+pub fn Factory.measure(self, lens: Str, value: Quantity, on: Int, gauge: Int = probe) -> Reply {
+  body = json.object()
+    .put("lens", lens)
+    .put("feature", "thickness")
+    .put("gauge_id", gauge)
+    .put("taken_at", day(on))
+    .put("value", value)
+    .put("lower_limit", 9)
+    .put("upper_limit", 11)
+  @inspector.post("/measurements", body.finish())
+}
+
 // The ids of the gauges in `Factory.with_chain`, and of their first calibrations.
 pub const reference = 1
 pub const master = 2

@@ -12,12 +12,14 @@ import ./access { Role }
 import ./accounts
 import ./database
 import ./gauges
+import ./measurements
 import ./calibrations
 
 fn add_routes(edit router: http.Router<Text>) {
   accounts.add_routes(edit router)
   gauges.add_routes(edit router)
   calibrations.add_routes(edit router)
+  measurements.add_routes(edit router)
   router.health("/healthz", () => true)
 }
 

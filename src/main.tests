@@ -1,11 +1,14 @@
 // These tests run the real server beside an empty database, on a simulated network and clock.
+import json
 import keys { FakeKeys }
+import tasks
 import server/db { Schema }
 import server/scenarios { anonymous }
 import server/test_db
 import ./factory {
   Factory, admin, admin_token, created, day, hire, master, probe, reference, refusal,
 }
+import ./chains
 
 with scenarios
 
@@ -91,5 +94,89 @@ test "a calibration can't be dated before its gauge's last calibration or use as
     _ = created(plant.check(probe, master, 0.001, from: 10))
     expect refusal(plant.check(master, reference, 0.001, from: 10)) == "409 backdated"
     _ = created(plant.check(master, reference, 0.001, from: 11))
+  })
+}
+
+// ## Measurements
+
+fn Factory.chain(self, of: Str) -> List<Text> {
+  chain = json.decode<List<chains.Calibration>>(@manager.get(of).body)
+  chain.map(link => "{link.id.value}: {link.total_uncertainty}")
+}
+
+test "a measurement keeps the chain that was in force, even if it's entered after better ones" {
+  with_server(() => {
+    plant = Factory.with_chain()
+    early = created(plant.measure("A", 10, on: 5))
+    _ = created(plant.certify(reference, 0.0003, from: 10))
+    _ = created(plant.check(master, reference, 0.0004, from: 11))
+    _ = created(plant.check(probe, master, 0.0012, from: 12))
+    late = created(plant.measure("B", 10, on: 11))
+    after = created(plant.measure("B", 10, on: 12))
+
+    first: List<Text> = ["3: 0.013000", "2: 0.005000", "1: 0.003000"]
+    second: List<Text> = ["6: 0.001300", "5: 0.000500", "4: 0.000300"]
+    expect plant.chain("/measurements/{early}/chain") == first
+    expect plant.chain("/measurements/{late}/chain") == first
+    expect plant.chain("/measurements/{after}/chain") == second
+    expect plant.chain("/gauges/{probe}/chain?at={day(11)}") == first
+    expect plant.chain("/gauges/{probe}/chain") == second
+    expect plant.manager.get("/measurements?lens=B").int_at("items.size") == 2
+  })
+}
+
+test "a calibration can't be slipped in under a measurement" {
+  with_server(() => {
+    plant = Factory.with_chain()
+    _ = created(plant.measure("A", 10, on: 5))
+    for from in [4, 5] {
+      expect refusal(plant.check(probe, master, 0.001, from)) == "409 backdated"
+    }
+  })
+}
+
+test "a gauge that's out of calibration measures nothing" {
+  with_server(() => {
+    plant = Factory.with_chain()
+    _ = created(plant.check(probe, master, 0.012, from: 5, until: 7))
+    for on in [1, 7] {
+      expect refusal(plant.measure("A", 10, on)) == "409 not_calibrated"
+    }
+
+    expect refusal(plant.measure("A", 10, on: 60, gauge: master)) == "400 future"
+    expect plant.measure("A", 10, on: 6, gauge: 99).status() == 404
+    expect plant.measure("A", 11.25, on: 6).json_at("margin") == "-0.250000"
+  })
+}
+
+test "when a check races a later measurement, it's either relied on or refused" {
+  with_server(() => {
+    plant = Factory.with_chain()
+    for round in 0..10 {
+      (from, check_at) = (10 + 2 * round, round % 2)  // They take turns to be sent first.
+      replies = tasks.map_index(2, i => if i == check_at {
+        plant.check(probe, master, 0.001, from)
+      } else {
+        plant.measure("A", 10, on: from + 1)
+      })
+
+      (check, measured) = (replies[check_at], replies[1 - check_at])
+      expect measured.status() == 201
+      if check.status() == 201 {
+        expect measured.int_at("calibration_id") == check.int_at("id")
+      } else {
+        expect refusal(check) == "409 backdated"
+      }
+    }
+  })
+}
+
+test "a retry doesn't record a measurement twice, even if a reply is lost" {
+  with_server(() => {
+    var plant = Factory.with_chain()
+    plant.inspector = plant.inspector.with_header("idempotency-key", "k")
+    _ = simulate(only: [:lost_reply], () => plant.measure("A", 10, on: 5))
+    _ = created(plant.measure("A", 10, on: 5))
+    expect plant.manager.get("/measurements").int_at("items.size") == 1
   })
 }
