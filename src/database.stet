@@ -85,5 +85,21 @@ pub Migrations is db.Schema {
     ),
     db_rules.on_update("measurement_is_final", "measurement", "false"),
     db_rules.on_delete("measurement_is_kept", "measurement", "false"),
+    db_rules.on_insert(
+      "calibration_is_traceable",
+      "calibration",
+      """
+        case when new.master_id is null
+          then exists (select 1 from gauge where id = new.gauge_id and tier = 0)
+          else exists (
+            select 1 from calibration above, gauge master, gauge checked
+            where above.id = new.master_calibration_id
+              and master.id = new.master_id and checked.id = new.gauge_id
+              and master.tier < checked.tier and master.unit = checked.unit
+              and above.valid_from <= new.valid_from and new.valid_from < above.valid_until
+              and above.total_uncertainty <= new.total_uncertainty)
+        end
+        """,
+    ),
   ]
 }

@@ -1,6 +1,7 @@
 // These tests run the real server beside an empty database, on a simulated network and clock.
 import json
 import keys { FakeKeys }
+import sql
 import tasks
 import server/db { Schema }
 import server/scenarios { anonymous }
@@ -9,6 +10,7 @@ import ./factory {
   Factory, admin, admin_token, created, day, hire, master, probe, reference, refusal,
 }
 import ./chains
+import ./quantities
 
 with scenarios
 
@@ -178,5 +180,47 @@ test "a retry doesn't record a measurement twice, even if a reply is lost" {
     _ = simulate(only: [:lost_reply], () => plant.measure("A", 10, on: 5))
     _ = created(plant.measure("A", 10, on: 5))
     expect plant.manager.get("/measurements").int_at("items.size") == 1
+  })
+}
+
+// ## What the database refuses by itself
+
+fn is_saved(statement: sql.Statement) -> Bool {
+  with db.Pool = db.new_pool(), db.Db = test_db.of_scene() {
+    db.transaction(tx => tx.execute(statement)) catch _ { return false }
+  }
+
+  true
+}
+
+test "no statement changes or removes what's recorded" {
+  with_server(() => {
+    plant = Factory.with_chain()
+    _ = created(plant.measure("A", 10, on: 5, gauge: master))
+    expect is_saved("update account set name = 'ann' where id = 2")
+    expect not is_saved("update gauge set tier = 9 where id = 2")
+    expect not is_saved("update calibration set total_uncertainty = 1 where id = 3")
+    expect not is_saved("delete from calibration where id = 3")
+    expect not is_saved("update measurement set value = 9.5 where id = 1")
+    expect not is_saved("delete from measurement where id = 1")
+  })
+}
+
+fn is_check_saved(gauge: Int, against: Int, from: Int, total: quantities.Quantity) -> Bool {
+  is_saved("""
+    insert into calibration
+      (gauge_id, master_id, master_calibration_id, valid_from, valid_until, own_uncertainty,
+       total_uncertainty, recorded_by)
+    values ({gauge}, {against}, {against}, {day(from)}, {day(400)}, 0.001, {total}, 1)
+    """)
+}
+
+test "no statement adds a check that breaks its chain or shrinks the uncertainty" {
+  with_server(() => {
+    _ = Factory.with_chain()
+    expect not is_check_saved(probe, master, from: 5, total: 0.004999)
+    expect not is_check_saved(master, probe, from: 5, total: 1)
+    for from in [0, 365] { expect not is_check_saved(probe, master, from, total: 1) }
+    expect is_check_saved(probe, master, from: 5, total: 1)
   })
 }
