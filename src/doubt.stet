@@ -1,0 +1,238 @@
+// Which measurements a drift puts in doubt. A chain here begins with the calibration that a
+// measurement relied on, and ends with a certificate.
+import sql { Row }
+import ./access { GaugeId }
+import ./chains { Calibration }
+import ./quantities { Quantity, StatedError }
+
+// A finding that a gauge has been off by up to `amount`, either way, beyond its uncertainty.
+pub data Drift is Row { gauge_id: GaugeId, amount: StatedError, since: Moment, found_at: Moment }
+
+// Finding a drift doesn't end it: the gauge stays wrong until its next calibration.
+fn Drift.spoils(self, calibration: Calibration) -> Bool {
+  @gauge_id == calibration.gauge_id and calibration.valid_from < @found_at
+}
+
+// ## How far a reading may be off
+
+// Returns how far one gauge may have been off when it was used. Reports that overlap describe the
+// same error, so the largest counts.
+fn gauge_drift(calibration: Calibration, used_at: Moment, drifts: [Drift]) -> Quantity {
+  claim result.units == worst(calibration, used_at, drifts)
+
+  var largest: Quantity = 0
+  for i, drift in drifts {
+    invariant largest.units == worst(calibration, used_at, drifts[..i])
+
+    if drift.spoils(calibration) and drift.since <= used_at { largest = max(largest, drift.amount) }
+  }
+
+  largest
+}
+
+// Returns the drift that the masters passed down. Each was used when the gauge below it was
+// checked.
+fn inherited_drift(chain: [Calibration], drifts: [Drift]) -> Quantity {
+  require chain.size > 0
+  claim result.units == passed_down(chain, chain.size, drifts)
+
+  var total: Quantity = 0
+  for i in 1..chain.size {
+    invariant total.units == passed_down(chain, i, drifts)
+
+    total += gauge_drift(chain[i], chain[i - 1].valid_from, drifts)
+  }
+
+  total
+}
+
+pub fn total_drift(chain: [Calibration], taken_at: Moment, drifts: [Drift]) -> Quantity {
+  require chain.size > 0
+  claim result.units == whole_drift(chain, taken_at, drifts)
+
+  gauge_drift(chain[0], taken_at, drifts) + inherited_drift(chain, drifts)
+}
+
+// ## Which readings are doubtful
+
+// From `since` on, a lens that passed by less than `width` can't be trusted.
+pub data GuardBand { since: Moment, width: Quantity }
+
+// Describes all the doubtful measurements under one chain, so that the database can find them
+// without sending us the rest.
+pub fn guard_bands(chain: [Calibration], drifts: [Drift]) -> List<GuardBand> {
+  require chain.size > 0
+  claim every taken_at: Moment {
+    every margin: Int {
+      if chain[0].valid_from <= taken_at {
+        is_in_band(result, taken_at, margin) == is_too_narrow(chain, taken_at, margin, drifts)
+      }
+    }
+  }
+
+  calibration = chain[0]
+  inherited = inherited_drift(chain, drifts)
+  base = calibration.total_uncertainty + inherited
+  var bands = List<GuardBand>()
+  if inherited > 0 {
+    bands.push(GuardBand { since: calibration.valid_from, width: base })
+  }
+
+  for i, drift in drifts {
+    invariant every taken_at: Moment {
+      every margin: Int {
+        own = worst(calibration, taken_at, drifts[..i])
+        if calibration.valid_from <= taken_at {
+          is_in_band(bands, taken_at, margin)
+            == (inherited.units + own > 0 and margin < base.units + own)
+        }
+      }
+    }
+
+    if drift.spoils(calibration) {
+      bands.push(GuardBand { since: drift.since, width: base + drift.amount })
+    }
+  }
+
+  bands
+}
+
+// ## The rule, as the claims state it
+// Amounts are in millionths of a unit.
+
+spec fn affects(drift: Drift, calibration: Calibration, used_at: Moment) -> Bool {
+  was_recalibrated = calibration.valid_from >= drift.found_at
+  drift.gauge_id == calibration.gauge_id and used_at >= drift.since and not was_recalibrated
+}
+
+spec fn worst(calibration: Calibration, used_at: Moment, drifts: [Drift]) -> Int {
+  claim result >= 0
+  claim every drift in drifts {
+    if affects(drift, calibration, used_at) { drift.amount.units <= result }
+  }
+
+  claim result == 0 or any drift in drifts {
+    affects(drift, calibration, used_at) and drift.amount.units == result
+  }
+
+  last = drifts.last() else return 0
+  others = worst(calibration, used_at, drifts[..drifts.size - 1])
+  if affects(last, calibration, used_at) { max(others, last.amount.units) } else { others }
+}
+
+// The drift of the masters among the chain's first `links` calibrations.
+spec fn passed_down(chain: [Calibration], links: Int, drifts: [Drift]) -> Int {
+  claim result >= 0
+
+  if not 2 <= links <= chain.size { return 0 }
+  passed_down(chain, links - 1, drifts)
+    + worst(chain[links - 1], chain[links - 2].valid_from, drifts)
+}
+
+spec fn whole_drift(chain: [Calibration], taken_at: Moment, drifts: [Drift]) -> Int {
+  first = chain.first() else return 0
+  worst(first, taken_at, drifts) + passed_down(chain, chain.size, drifts)
+}
+
+spec fn is_too_narrow(
+  chain: [Calibration],
+  taken_at: Moment,
+  margin: Int,
+  drifts: [Drift],
+) -> Bool {
+  drift = whole_drift(chain, taken_at, drifts)
+  chain.size > 0 and drift > 0 and margin < chain[0].total_uncertainty.units + drift
+}
+
+spec fn is_in_band(bands: [GuardBand], taken_at: Moment, margin: Int) -> Bool {
+  any band in bands { band.since <= taken_at and margin < band.width.units }
+}
+
+// ## The harm that must never happen
+
+spec fn time_of_use(chain: [Calibration], link: Int, taken_at: Moment) -> Moment {
+  if 1 <= link <= chain.size { chain[link - 1].valid_from } else { taken_at }
+}
+
+// Each gauge's true error is within some report that covers its use, or else it has none.
+spec fn are_as_reported(
+  errors: [Int],
+  chain: [Calibration],
+  taken_at: Moment,
+  drifts: [Drift],
+) -> Bool {
+  errors.size == chain.size and every i, error in errors {
+    error == 0 or any drift in drifts {
+      affects(drift, chain[i], time_of_use(chain, i, taken_at))
+        and -drift.amount.units <= error <= drift.amount.units
+    }
+  }
+}
+
+// However the gauges really erred, a lens that their errors put outside its limits is in a band.
+pub proof fn no_bad_lens_escapes(
+  chain: [Calibration],
+  drifts: [Drift],
+  taken_at: Moment,
+  errors: [Int],
+  noise: Int,
+  value: Int,
+  lower: Int,
+  upper: Int,
+) {
+  require chain.size > 0, chain[0].valid_from <= taken_at
+  require are_as_reported(errors, chain, taken_at, drifts), errors.sum() != 0
+  require -chain[0].total_uncertainty.units <= noise <= chain[0].total_uncertainty.units
+  require not lower <= value + noise + errors.sum() <= upper
+
+  claim is_in_band(guard_bands(chain, drifts), taken_at, min(value - lower, upper - value))
+
+  errors_are_bounded(chain, drifts, taken_at, errors, chain.size)
+}
+
+proof fn errors_are_bounded(
+  chain: [Calibration],
+  drifts: [Drift],
+  taken_at: Moment,
+  errors: [Int],
+  links: Int,
+) {
+  require 1 <= links <= chain.size, are_as_reported(errors, chain, taken_at, drifts)
+
+  claim max(errors[..links].sum(), -errors[..links].sum())
+    <= worst(chain[0], taken_at, drifts) + passed_down(chain, links, drifts)
+
+  if links > 1 {
+    errors_are_bounded(chain, drifts, taken_at, errors, links - 1)
+  }
+}
+
+// A reading is never doubted if no gauge in its chain had drifted when it was used.
+pub proof fn no_false_alarm(chain: [Calibration], drifts: [Drift], taken_at: Moment, margin: Int) {
+  require chain.size > 0, chain[0].valid_from <= taken_at, is_untouched(chain, taken_at, drifts)
+
+  claim not is_in_band(guard_bands(chain, drifts), taken_at, margin)
+
+  nothing_is_passed_down(chain, drifts, taken_at, chain.size)
+}
+
+spec fn is_untouched(chain: [Calibration], taken_at: Moment, drifts: [Drift]) -> Bool {
+  every i, calibration in chain {
+    every drift in drifts {
+      not affects(drift, calibration, time_of_use(chain, i, taken_at))
+    }
+  }
+}
+
+proof fn nothing_is_passed_down(
+  chain: [Calibration],
+  drifts: [Drift],
+  taken_at: Moment,
+  links: Int,
+) {
+  require 1 <= links <= chain.size, is_untouched(chain, taken_at, drifts)
+
+  claim passed_down(chain, links, drifts) == 0
+
+  if links > 1 { nothing_is_passed_down(chain, drifts, taken_at, links - 1) }
+}
