@@ -126,3 +126,9 @@ pub fn measurements() -> sql.Rows<Measurements> { Measurements.rows().read_only(
 pub fn measurements_to_write(_: Inspector) -> sql.Writable<Measurements, sql.Everyone> {
   Measurements.rows()
 }
+
+pub type Drifts {}
+Drifts is tables.Shared { name = "drift" }
+
+pub fn drifts() -> sql.Rows<Drifts> { Drifts.rows().read_only() }
+pub fn drifts_to_report(_: Technician) -> sql.Writable<Drifts, sql.Everyone> { Drifts.rows() }

@@ -101,5 +101,20 @@ pub Migrations is db.Schema {
         end
         """,
     ),
+    db.step(
+      "create_drift",
+      """
+        create table drift (
+          id bigserial primary key,
+          gauge_id bigint not null references gauge,
+          amount numeric(18, 6) not null check (amount > 0),
+          since timestamptz not null,
+          found_at timestamptz not null check (found_at > since),
+          recorded_by bigint not null references account,
+          recorded_at timestamptz not null default now())
+        """,
+    ),
+    db_rules.on_update("drift_is_final", "drift", "false"),
+    db_rules.on_delete("drift_is_kept", "drift", "false"),
   ]
 }

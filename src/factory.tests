@@ -90,6 +90,15 @@ pub fn Factory.measure(self, lens: Str, value: Quantity, on: Int, gauge: Int = p
   @inspector.post("/measurements", body.finish())
 }
 
+pub fn Factory.report_drift(self, gauge: Int, amount: Quantity, since: Int, found: Int) -> Reply {
+  body = json.object()
+    .put("gauge_id", gauge)
+    .put("amount", amount)
+    .put("since", day(since))
+    .put("found_at", day(found))
+  @technician.post("/drifts", body.finish())
+}
+
 // The ids of the gauges in `Factory.with_chain`, and of their first calibrations.
 pub const reference = 1
 pub const master = 2

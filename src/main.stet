@@ -12,6 +12,7 @@ import ./access { Role }
 import ./accounts
 import ./database
 import ./gauges
+import ./drifts
 import ./measurements
 import ./calibrations
 
@@ -20,6 +21,7 @@ fn add_routes(edit router: http.Router<Text>) {
   gauges.add_routes(edit router)
   calibrations.add_routes(edit router)
   measurements.add_routes(edit router)
+  drifts.add_routes(edit router)
   router.health("/healthz", () => true)
 }
 

@@ -183,6 +183,40 @@ test "a retry doesn't record a measurement twice, even if a reply is lost" {
   })
 }
 
+// ## Drift
+
+fn Factory.affected_checks(self, drift: Int) -> List<Int> {
+  page = json.parse(@manager.get("/drifts/{drift}/checks").body)
+  page.at("items").items().map(check => check.at("id").int())
+}
+
+test "a drift is followed down through the checks that were made while it lasted" {
+  with_server(() => {
+    plant = Factory.with_chain()
+    _ = created(plant.check(probe, master, 0.012, from: 6))  // The master's own check was sound.
+    direct = created(plant.check(master, reference, 0.004, from: 7))
+    _ = created(plant.certify(reference, 0.003, from: 10))
+    indirect = created(plant.check(probe, master, 0.012, from: 11))
+    _ = created(plant.check(master, reference, 0.004, from: 12))
+    _ = created(plant.check(probe, master, 0.012, from: 13))
+
+    drift = created(plant.report_drift(reference, 0.1, since: 5, found: 10))
+    expect plant.affected_checks(drift) == [direct, indirect]
+  })
+}
+
+test "a drift needs a gauge, an amount and a period in the past" {
+  with_server(() => {
+    plant = Factory.with_chain()
+    expect plant.report_drift(99, 0.1, since: 5, found: 10).status() == 404
+    expect plant.report_drift(master, -0.1, since: 5, found: 10).status() == 400
+    expect refusal(plant.report_drift(master, 0.1, since: 5, found: 5)) == "400 empty_period"
+    expect refusal(plant.report_drift(master, 0.1, since: 5, found: 60)) == "400 future"
+    expect plant.manager.get("/drifts").int_at("items.size") == 0
+    expect plant.manager.get("/drifts/1/checks").status() == 404
+  })
+}
+
 // ## What the database refuses by itself
 
 fn is_saved(statement: sql.Statement) -> Bool {
@@ -203,6 +237,10 @@ test "no statement changes or removes what's recorded" {
     expect not is_saved("delete from calibration where id = 3")
     expect not is_saved("update measurement set value = 9.5 where id = 1")
     expect not is_saved("delete from measurement where id = 1")
+
+    _ = created(plant.report_drift(master, 0.1, since: 5, found: 10))
+    expect not is_saved("update drift set amount = 0.01 where id = 1")
+    expect not is_saved("delete from drift where id = 1")
   })
 }
 
