@@ -71,6 +71,15 @@ pub Inspector is verbs.Caller<Text> {
   }
 }
 
+pub check QualityManager { pub account_id: Int }
+
+pub QualityManager is verbs.Caller<Text> {
+  checks = roles_except([:quality_manager])
+  fn admit(take by: SignedIn<Text>, _given: (), edit _tx: NoDatabase) -> QualityManager {
+    QualityManager { account_id: account_in_role(by, [:quality_manager]) }
+  }
+}
+
 // ## Tables
 // The register is one factory's, so its rows have no owner.
 

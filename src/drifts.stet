@@ -73,6 +73,8 @@ pub fn reach_of(edit tx: Tx, id: Int) -> List<Reached> {
   reach(edit tx, access.drifts().where("id = {report.id}"))
 }
 
+pub fn reach_of_all(edit tx: Tx) -> List<Reached> { reach(edit tx, access.drifts()) }
+
 fn list_affected_checks(
   _: SignedIn<Text>,
   edit tx: Tx,

@@ -12,6 +12,7 @@ import ./access { Role }
 import ./accounts
 import ./database
 import ./gauges
+import ./doubtful_lenses
 import ./drifts
 import ./measurements
 import ./calibrations
@@ -22,6 +23,7 @@ fn add_routes(edit router: http.Router<Text>) {
   calibrations.add_routes(edit router)
   measurements.add_routes(edit router)
   drifts.add_routes(edit router)
+  doubtful_lenses.add_routes(edit router)
   router.health("/healthz", () => true)
 }
 

@@ -217,6 +217,90 @@ test "a drift needs a gauge, an amount and a period in the past" {
   })
 }
 
+// ## Doubtful lenses
+
+// Reads all the pages of a list, which are small so that there are several.
+fn Factory.read_list(self, path: Str) -> List<doubtful_lenses.DoubtfulLens> {
+  var lenses = List<doubtful_lenses.DoubtfulLens>(), after = ""
+  loop {
+    reply = @manager.get("{path}?limit=2&after={after}")
+    page = json.decode<db.Page<doubtful_lenses.DoubtfulLens>>(reply.body)
+    lenses.extend(page.items)
+    after = page.next else return lenses
+  }
+}
+
+fn Factory.listed(self, path: Str = "/doubtful-lenses") -> Text {
+  @read_list(path).map(listed => listed.lens).join(" ")
+}
+
+test "a lens is listed if it passed by less than the uncertainty plus the drift" {
+  with_server(() => {
+    plant = Factory.with_chain()
+    readings: List<(Text, quantities.Quantity)> = [
+      ("central", 10),
+      ("failed-high", 11.000001),
+      ("failed-low", 8.999999),
+      ("high", 10.887001),
+      ("high-but-safe", 10.887),
+      ("low", 9.112999),
+      ("low-but-safe", 9.113),
+      ("on-limit", 11),
+    ]
+    for (lens, value) in readings { _ = created(plant.measure(lens, value, on: 5)) }
+    expect plant.listed() == ""
+
+    drift = created(plant.report_drift(reference, 0.1, since: 0, found: 10))
+    expect plant.listed("/drifts/{drift}/lenses") == "high low on-limit"
+    why = plant.read_list("/doubtful-lenses")[0].doubts[0]
+    expect why.measurement.margin == 0.112999 and why.uncertainty == 0.013 and why.drift == 0.1
+  })
+}
+
+test "a lens is listed once, however many measurements, drifts and pages there are" {
+  with_server(() => {
+    plant = Factory.with_chain()
+    for gauge in [probe, master, probe] {
+      for lens in ["C", "A", "B"] { _ = created(plant.measure(lens, 10.95, on: 5, gauge: gauge)) }
+    }
+
+    for gauge in [reference, master] {
+      _ = created(plant.report_drift(gauge, 0.1, since: 0, found: 10))
+    }
+
+    for path in ["/doubtful-lenses", "/drifts/1/lenses", "/drifts/2/lenses"] {
+      expect plant.listed(path) == "A B C"
+      expect plant.read_list(path).all(listed => listed.doubts.size == 3)
+    }
+  })
+}
+
+test "two drifts list a lens that neither would alone" {
+  with_server(() => {
+    plant = Factory.with_chain()
+    _ = created(plant.measure("A", 10.85, on: 5))
+    first = created(plant.report_drift(reference, 0.1, since: 0, found: 10))
+    expect plant.listed() == ""
+    _ = created(plant.report_drift(master, 0.1, since: 0, found: 10))
+    expect plant.listed() == "A" and plant.listed("/drifts/{first}/lenses") == "A"
+  })
+}
+
+test "a drift spoils lenses until the whole chain is recalibrated, and that repairs none of them" {
+  with_server(() => {
+    plant = Factory.with_chain()
+    _ = created(plant.measure("A", 10.95, on: 5))
+    _ = created(plant.report_drift(master, 0.1, since: 1, found: 10))
+    _ = created(plant.check(probe, master, 0.012, from: 11))
+    _ = created(plant.check(master, reference, 0.004, from: 12))
+    _ = created(plant.measure("B", 10.95, on: 13))
+    _ = created(plant.check(probe, master, 0.012, from: 14))
+    for lens in ["A", "C"] { _ = created(plant.measure(lens, 11, on: 14)) }
+    _ = created(plant.measure("entered-late", 10.95, on: 6))
+    expect plant.listed() == "A B entered-late"
+  })
+}
+
 // ## What the database refuses by itself
 
 fn is_saved(statement: sql.Statement) -> Bool {

@@ -1,0 +1,109 @@
+// The quality manager's lists. They're worked out from the register at each request, so they
+// include checks and measurements that were entered after a drift was reported.
+import json { Json }
+import sql { Row }
+import server/db { Page, Tx }
+import server/http
+import server/verbs { Verbs }
+import ./access { CalibrationId, Measurements, QualityManager }
+import ./calibrations
+import ./chains { Lineage }
+import ./doubt { Drift }
+import ./drifts { Reached }
+import ./inputs { Paging }
+import ./measurements { Measurement }
+import ./quantities { Quantity }
+
+pub fn add_routes(edit router: http.Router<Text>) {
+  // A reference's drift may reach years of calibrations.
+  router.with(http.Options { cpu: 10s }, group => {
+    group.query("GET /drifts/:id/lenses", list_for_one_drift)
+    group.query("GET /doubtful-lenses", list_for_all_drifts)
+  })
+}
+
+pub data DoubtfulLens is Json { lens: Text, doubts: List<Doubt> }
+
+// A measurement that passed by less than `uncertainty` plus `drift`.
+pub data Doubt { measurement: Measurement, uncertainty: Quantity, drift: Quantity }
+
+fn list_for_one_drift(
+  _: QualityManager,
+  edit tx: Tx,
+  id: Int,
+  paging: Paging,
+) -> Page<DoubtfulLens> {
+  reach = drifts.reach_of(edit tx, id)
+  list_lenses(edit tx, reach, paging)
+}
+
+fn list_for_all_drifts(_: QualityManager, edit tx: Tx, paging: Paging) -> Page<DoubtfulLens> {
+  reach = drifts.reach_of_all(edit tx)
+  list_lenses(edit tx, reach, paging)
+}
+
+data Serial is Row { lens: Text }
+
+// A page is of lenses and not of measurements, so that no lens is split between two pages.
+fn list_lenses(edit tx: Tx, reach: [Reached], paging: Paging) -> Page<DoubtfulLens> {
+  // Every drift counts, even in the list for one, since two may spoil a lens that neither would.
+  all_drifts = tx.all<Drift>("select * from {access.drifts()}")
+  lineage = calibrations.lineage(edit tx, reach.map(reached => reached.id))
+  doubtful = doubtful_measurements(reach, lineage, all_drifts)
+
+  lenses: sql.Rows<Serial> = "select distinct lens from {doubtful}"
+  page = tx.page<Serial>(lenses, "lens", paging.page())
+  serials = page.items.map(serial => serial.lens)
+  found =
+    tx.all<Measurement>("select * from {doubtful} where lens = any({serials}) order by lens, id")
+  doubts = found.map(measurement => explain(measurement, lineage, all_drifts))
+  Page { items: group_by_lens(doubts), next: page.next }
+}
+
+// Picks the measurements within reach that passed, but inside one of their chain's guard bands.
+fn doubtful_measurements(
+  reach: [Reached],
+  lineage: Lineage,
+  all_drifts: [Drift],
+) -> sql.Rows<Measurements> {
+  var ids = List<CalibrationId>(), starts = List<Moment>(), widths = List<Quantity>()
+  for reached in reach {
+    for band in doubt.guard_bands(chains.follow(lineage, reached.id), all_drifts) {
+      ids.push(reached.id)
+      starts.push(max(band.since, reached.since))
+      widths.push(band.width)
+    }
+  }
+
+  access.measurements().where("""
+    margin >= 0 and exists (
+      select 1
+      from unnest({ids}::bigint[], {starts}::timestamptz[], {widths}::numeric[])
+        as band (calibration_id, since, width)
+      where band.calibration_id = measurement.calibration_id
+        and band.since <= measurement.taken_at and measurement.margin < band.width)
+    """)
+}
+
+fn explain(measurement: Measurement, lineage: Lineage, all_drifts: [Drift]) -> Doubt {
+  chain = chains.follow(lineage, measurement.calibration_id)
+  Doubt {
+    measurement,
+    uncertainty: chain[0].total_uncertainty,
+    drift: doubt.total_drift(chain, measurement.taken_at, all_drifts),
+  }
+}
+
+fn group_by_lens(doubts: [Doubt]) -> List<DoubtfulLens> {
+  // Each doubtful measurement's lens is listed, and no lens is listed twice.
+  claim every each in doubts {
+    any listed in result { listed.lens == each.measurement.lens }
+  }
+
+  claim every i in 0..result.size {
+    every j in 0..i { result[i].lens != result[j].lens }
+  }
+
+  groups = doubts.group_by(each => each.measurement.lens)
+  groups.entry_list().map(group => DoubtfulLens { lens: group.key, doubts: group.value })
+}
