@@ -141,3 +141,12 @@ Drifts is tables.Shared { name = "drift" }
 
 pub fn drifts() -> sql.Rows<Drifts> { Drifts.rows().read_only() }
 pub fn drifts_to_report(_: Technician) -> sql.Writable<Drifts, sql.Everyone> { Drifts.rows() }
+
+pub type Withdrawals {}
+Withdrawals is tables.Shared { name = "withdrawal" }
+
+pub fn withdrawals() -> sql.Rows<Withdrawals> { Withdrawals.rows().read_only() }
+
+pub fn withdrawals_to_write(_: QualityManager) -> sql.Writable<Withdrawals, sql.Everyone> {
+  Withdrawals.rows()
+}

@@ -116,5 +116,17 @@ pub Migrations is db.Schema {
     ),
     db_rules.on_update("drift_is_final", "drift", "false"),
     db_rules.on_delete("drift_is_kept", "drift", "false"),
+    db.step(
+      "create_withdrawal",
+      """
+        create table withdrawal (
+          drift_id bigint primary key references drift,
+          withdrawn_because text not null,
+          withdrawn_by bigint not null references account,
+          withdrawn_at timestamptz not null default now())
+        """,
+    ),
+    db_rules.on_update("withdrawal_is_final", "withdrawal", "false"),
+    db_rules.on_delete("withdrawal_is_kept", "withdrawal", "false"),
   ]
 }

@@ -47,7 +47,7 @@ data Serial is Row { lens: Text }
 // A page is of lenses and not of measurements, so that no lens is split between two pages.
 fn list_lenses(edit tx: Tx, reach: [Reached], paging: Paging) -> Page<DoubtfulLens> {
   // Every drift counts, even in the list for one, since two may spoil a lens that neither would.
-  all_drifts = tx.all<Drift>("select * from {access.drifts()}")
+  all_drifts = tx.all<Drift>("select * from {drifts.standing()}")
   lineage = calibrations.lineage(edit tx, reach.map(reached => reached.id))
   doubtful = doubtful_measurements(reach, lineage, all_drifts)
 

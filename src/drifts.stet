@@ -1,12 +1,13 @@
 // The routes for reports of drift, and the search for the calibrations that they reach.
 import error
+import format
 import json { Json }
 import sql { Row }
 import server/db { Page, Tx }
 import server/http { Created, SignedIn }
 import server/row
 import server/verbs { Verbs }
-import ./access { CalibrationId, GaugeId, Technician }
+import ./access { CalibrationId, GaugeId, QualityManager, Technician }
 import ./chains { Calibration }
 import ./gauges
 import ./inputs { Paging }
@@ -16,7 +17,10 @@ pub fn add_routes(edit router: http.Router<Text>) {
   router.change("POST /drifts", add_report)
   router.read("GET /drifts", list_reports)
   router.query("GET /drifts/:id/checks", list_affected_checks)
+  router.change("POST /drifts/:id/withdrawal", withdraw)
 }
+
+// ## Reports
 
 data Report is Json, Row {
   id: Int,
@@ -46,9 +50,47 @@ fn add_report(by: Technician, edit tx: Tx, new: NewReport) -> Created<Report> {
     """)))
 }
 
-fn list_reports(_: SignedIn<Text>, paging: Paging) -> Page<Report> {
-  db.page<Report>(access.drifts(), "id", paging.page())
+type Reason = Text where not it.is_blank(), "can't be blank"
+data Withdrawal is Json { reason: Reason }
+
+// A mistaken report would otherwise put lenses in doubt forever. It stays on record.
+fn withdraw(by: QualityManager, edit tx: Tx, id: Int, withdrawal: Withdrawal) {
+  check_stands(edit tx, id)
+  tx.execute("""
+    insert into {access.withdrawals_to_write(by)} (drift_id, withdrawn_because, withdrawn_by)
+    values ({id}, {withdrawal.reason}, {by.account_id})
+    """)
 }
+
+data Listed is Json, Row {
+  report: format.Flat<Report>,
+  withdrawn_because: Text?,
+  withdrawn_by: Int?,
+  withdrawn_at: Moment?,
+}
+
+fn list_reports(_: SignedIn<Text>, paging: Paging) -> Page<Listed> {
+  reports: sql.Rows<Listed> = """
+    select drift.*, withdrawn_because, withdrawn_by, withdrawn_at
+    from {access.drifts()} left join {access.withdrawals()} on withdrawal.drift_id = drift.id
+    """
+  db.page<Listed>(reports, "id", paging.page())
+}
+
+// The reports that haven't been withdrawn.
+pub fn standing() -> sql.Rows<access.Drifts> {
+  access.drifts()
+    .where("not exists (select 1 from {access.withdrawals()} where withdrawal.drift_id = drift.id)")
+}
+
+fn check_stands(edit tx: Tx, id: Int) {
+  _ = error.found(tx.find<Report>(access.drifts(), id))
+  if tx.find<Report>(standing(), id) is none {
+    fail error.conflict("That report has been withdrawn.", code: "withdrawn")
+  }
+}
+
+// ## Following a drift downward
 
 // A calibration whose gauge can't be trusted from `since` on.
 pub data Reached is Row { id: CalibrationId, since: Moment }
@@ -69,11 +111,11 @@ fn reach(edit tx: Tx, reports: sql.Rows<access.Drifts>) -> List<Reached> {
 }
 
 pub fn reach_of(edit tx: Tx, id: Int) -> List<Reached> {
-  report = error.found(tx.find<Report>(access.drifts(), id))
-  reach(edit tx, access.drifts().where("id = {report.id}"))
+  check_stands(edit tx, id)
+  reach(edit tx, standing().where("id = {id}"))
 }
 
-pub fn reach_of_all(edit tx: Tx) -> List<Reached> { reach(edit tx, access.drifts()) }
+pub fn reach_of_all(edit tx: Tx) -> List<Reached> { reach(edit tx, standing()) }
 
 fn list_affected_checks(
   _: SignedIn<Text>,

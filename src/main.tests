@@ -301,6 +301,28 @@ test "a drift spoils lenses until the whole chain is recalibrated, and that repa
   })
 }
 
+test "a withdrawn report stays on record, and only the others count" {
+  with_server(() => {
+    plant = Factory.with_chain()
+    _ = created(plant.measure("A", 10, on: 5))
+    _ = created(plant.measure("B", 10.95, on: 5))
+    mistake = created(plant.report_drift(master, 100, since: 1, found: 10))
+    _ = created(plant.report_drift(master, 0.1, since: 1, found: 10))
+    expect plant.listed() == "A B"
+
+    (path, body) = ("/drifts/{mistake}/withdrawal", `{"reason":"typed in micrometers"}`)
+    statuses = tasks.map_index(2, _ => plant.manager.post(path, body).status())
+    expect statuses.sorted() == [204, 409]
+    expect plant.listed() == "B"
+    expect refusal(plant.manager.get("/drifts/{mistake}/lenses")) == "409 withdrawn"
+
+    reports = plant.inspector.get("/drifts")
+    expect reports.int_at("items.0.id") == mistake
+    expect reports.text_at("items.0.withdrawn_because") == "typed in micrometers"
+    expect not is_saved("delete from withdrawal where drift_id = {mistake}")
+  })
+}
+
 // ## What the database refuses by itself
 
 fn is_saved(statement: sql.Statement) -> Bool {
