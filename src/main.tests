@@ -1,6 +1,7 @@
 // These tests run the real server beside an empty database, on a simulated network and clock.
 import json
 import keys { FakeKeys }
+import random
 import sql
 import tasks
 import server/db { Schema }
@@ -10,7 +11,8 @@ import ./factory {
   Factory, admin, admin_token, created, day, hire, master, probe, reference, refusal,
 }
 import ./chains
-import ./quantities
+import ./model { Model }
+import ./quantities { Quantity }
 
 with scenarios
 
@@ -237,7 +239,7 @@ fn Factory.listed(self, path: Str = "/doubtful-lenses") -> Text {
 test "a lens is listed if it passed by less than the uncertainty plus the drift" {
   with_server(() => {
     plant = Factory.with_chain()
-    readings: List<(Text, quantities.Quantity)> = [
+    readings: List<(Text, Quantity)> = [
       ("central", 10),
       ("failed-high", 11.000001),
       ("failed-low", 8.999999),
@@ -350,7 +352,7 @@ test "no statement changes or removes what's recorded" {
   })
 }
 
-fn is_check_saved(gauge: Int, against: Int, from: Int, total: quantities.Quantity) -> Bool {
+fn is_check_saved(gauge: Int, against: Int, from: Int, total: Quantity) -> Bool {
   is_saved("""
     insert into calibration
       (gauge_id, master_id, master_calibration_id, valid_from, valid_until, own_uncertainty,
@@ -366,5 +368,105 @@ test "no statement adds a check that breaks its chain or shrinks the uncertainty
     expect not is_check_saved(master, probe, from: 5, total: 1)
     for from in [0, 365] { expect not is_check_saved(probe, master, from, total: 1) }
     expect is_check_saved(probe, master, from: 5, total: 1)
+  })
+}
+
+// ## Against the model
+// Each step is dated up to a few days before `today`, so that there are ties and late entries.
+
+fn Factory.random_calibration(
+  self,
+  edit plain: Model,
+  edit rng: random.Rng,
+  gauge: Int,
+  today: Int,
+) {
+  better_gauges = 2 * model.tier_of(gauge)
+  check = model.Check {
+    gauge,
+    master: if better_gauges > 0 { some(1 + rng.below(better_gauges)) } else { none },
+    uncertainty: 50_000 * (1 + rng.below(3)),
+    from: today - rng.below(4),
+    until: today + 1 + rng.below(60),
+  }
+
+  uncertainty = Quantity.units(check.uncertainty)
+  reply = match check.master {
+    some(against) => @check(gauge, against, uncertainty, check.from, check.until)
+    none => @certify(gauge, uncertainty, check.from, check.until)
+  }
+
+  if plain.accepts(check) {
+    plain.checks[created(reply)] = check
+  } else {
+    expect reply.status() == 409
+  }
+}
+
+fn Factory.random_measurement(
+  self,
+  edit plain: Model,
+  edit rng: random.Rng,
+  gauge: Int,
+  today: Int,
+) {
+  reading = model.Reading {
+    lens: "L{rng.below(12)}",
+    gauge,
+    value: 8_900_000 + 50_000 * rng.below(45),
+    on: today - rng.below(6),
+  }
+
+  reply = @measure(reading.lens, Quantity.units(reading.value), reading.on, gauge)
+  if plain.in_force(gauge, reading.on) is none {
+    expect reply.status() == 409
+  } else {
+    plain.readings[created(reply)] = reading
+  }
+}
+
+fn Factory.random_drift(self, edit plain: Model, edit rng: random.Rng, gauge: Int, today: Int) {
+  (amount, found) = (50_000 * (1 + rng.below(8)), today - rng.below(10))
+  since = found - 1 - rng.below(20)
+  id = created(@report_drift(gauge, Quantity.units(amount), since, found))
+  if rng.below(5) == 0 {
+    expect @manager.post("/drifts/{id}/withdrawal", `{"reason":"a mistake"}`).status() == 204
+  } else {
+    plain.findings[id] = model.Finding { gauge, amount, since, found }
+  }
+}
+
+fn Factory.doubts(self, path: Str) -> List<(Text, Int, Int, Int)> {
+  lenses = @read_list(path)
+  expect Set.of(lenses.map(listed => listed.lens)).size == lenses.size
+  lenses.flat_map(listed => listed.doubts.map(why => {
+    (copy listed.lens, why.measurement.id.value, why.uncertainty.units, why.drift.units)
+  }))
+}
+
+test "the server agrees with a plain model over seven busy weeks" {
+  set_time_limit(5m)
+  var rng = random.new(u64(each(0..20)))
+  with_server(() => {
+    plant = Factory()
+    for gauge in 1..=model.gauge_count {
+      _ = created(plant.add_gauge("G{gauge}", model.tier_of(gauge)))
+    }
+
+    var plain = Model {}
+    for step in 0..150 {
+      (gauge, today) = (1 + rng.below(model.gauge_count), step / 3)
+      match rng.below(15) {
+        0 => plant.random_drift(edit plain, edit rng, gauge, today)
+        1..=6 => plant.random_calibration(edit plain, edit rng, gauge, today)
+        else => plant.random_measurement(edit plain, edit rng, gauge, today)
+      }
+    }
+
+    expect plant.doubts("/doubtful-lenses") == plain.doubts(plain.findings.values())
+    for id, finding in plain.findings {
+      expect plant.doubts("/drifts/{id}/lenses") == plain.doubts([finding])
+      expect plant.affected_checks(id) == plain.affected_checks(finding)
+    }
   })
 }
