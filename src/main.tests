@@ -4,7 +4,9 @@ import keys { FakeKeys }
 import random
 import sql
 import tasks
+import server/access_test { Customer }
 import server/db { Schema }
+import server/request_search
 import server/scenarios { anonymous }
 import server/test_db
 import ./factory {
@@ -469,4 +471,43 @@ test "the server agrees with a plain model over seven busy weeks" {
       expect plant.affected_checks(id) == plain.affected_checks(finding)
     }
   })
+}
+
+// ## Every route
+
+// Everyone works on the one register, so what's tested is the roles.
+fn set_up_staff(name: Str) -> Customer {
+  plant = Factory()
+  standard = created(plant.add_gauge("{name}'s standard", 0))
+  gauge = created(plant.add_gauge("{name}'s gauge", 1))
+  _ = created(plant.certify(standard, 0.003, from: 0))
+  _ = created(plant.check(gauge, standard, 0.004, from: 1))
+  _ = created(plant.measure("{name}'s lens", 10.95, on: 5, gauge: gauge))
+  _ = created(plant.report_drift(standard, 0.1, since: 0, found: 10))
+
+  Customer {
+    people: [plant.manager, plant.technician, plant.inspector],
+    staff: [admin()],
+    staff_only: ["/accounts/*"],
+    refused: [
+      (plant.manager, "POST /* except /drifts/:id/withdrawal"),
+      (plant.technician, "POST /* except /gauges/* /drifts"),
+      (plant.inspector, "POST /* except /measurements"),
+      (admin(), "POST /* except /accounts/*"),
+      (plant.technician, "/doubtful-lenses"),
+      (plant.technician, "/drifts/:id/lenses"),
+      (plant.inspector, "/doubtful-lenses"),
+      (plant.inspector, "/drifts/:id/lenses"),
+    ],
+  }
+}
+
+test "each role is kept to its own routes" {
+  set_time_limit(5m)
+  access_test.run(with_server, set_up_staff, [:shared("/*")])
+}
+
+test "no request panics or breaks a rule of the database" (seed: request_search.Seed) {
+  set_time_limit(5m)
+  request_search.run(with_server, seed, set_up_staff)
 }
