@@ -1,0 +1,121 @@
+#!/usr/bin/env python3
+"""Runs the built server on a large factory's history, with inspectors at work, and pages through a
+list of doubtful lenses. WEEKS sets the length of the history, and each week adds 1,020 checks and
+10,000 measurements."""
+import json
+import os
+import secrets
+import subprocess
+import time
+import urllib.request
+from concurrent.futures import ThreadPoolExecutor
+
+WEEKS = int(os.environ.get("WEEKS", 20))
+ADMIN_TOKEN = secrets.token_hex(16)
+
+# Gauge 1 is the reference, 2 to 21 are masters, and the other 1,000 are probes, whose uncertainty
+# comes to 0.013. In each week, one probe in a hundred passes a lens by only 0.05.
+HISTORY = f"""
+insert into gauge (name, unit, tier)
+select 'G' || n, 'mm', (n > 1)::int + (n > 21)::int from generate_series(1, 1021) n;
+
+insert into calibration
+  (gauge_id, certificate, valid_from, valid_until, own_uncertainty, total_uncertainty, recorded_by)
+values (1, 'NPL-1', '2010-01-01Z', '2100-01-01Z', 0.003, 0.003, 1);
+
+insert into calibration (gauge_id, master_id, master_calibration_id, valid_from, valid_until,
+  own_uncertainty, total_uncertainty, recorded_by)
+select master, 1, 1, timestamptz '2010-01-02Z' + week * interval '7 days', '2100-01-01Z',
+  0.004, 0.005, 1
+from generate_series(1, {WEEKS}) week, generate_series(2, 21) master;
+
+insert into calibration (gauge_id, master_id, master_calibration_id, valid_from, valid_until,
+  own_uncertainty, total_uncertainty, recorded_by)
+select gauge_id + 20 * n, gauge_id, id, valid_from + interval '1 day', valid_until, 0.012, 0.013, 1
+from calibration, generate_series(1, 50) n where master_id = 1;
+
+insert into measurement
+  (lens, feature, gauge_id, calibration_id, taken_at, value, lower_limit, upper_limit, recorded_by)
+select 'L' || id || '-' || n, 'thickness', gauge_id, id, valid_from + n * interval '1 hour',
+  case when n = 1 and gauge_id % 100 = 0 then 10.95 else 10 end, 9, 11, 1
+from calibration, generate_series(1, 10) n where master_id > 1;
+
+analyze gauge, calibration, measurement;
+"""
+
+
+def call(token, path, body=None):
+    headers = {"authorization": f"Bearer {token}", "content-type": "application/json"}
+    data = None if body is None else json.dumps(body).encode()
+    request = urllib.request.Request(os.environ["URL"] + path, data, headers)
+    with urllib.request.urlopen(request, timeout=60) as reply:
+        return json.load(reply)
+
+
+def wait_until_ready():
+    for _ in range(300):
+        try:
+            return call(ADMIN_TOKEN, "/gauges")
+        except OSError:
+            time.sleep(0.1)
+    raise SystemExit("the server didn't start")
+
+
+def hire(role):
+    account = call(ADMIN_TOKEN, "/accounts", {"name": role, "role": role})
+    return call(ADMIN_TOKEN, f"/accounts/{account['id']}/token", {})["token"]
+
+
+def read_page(manager, path):
+    began = time.monotonic()
+    page = call(manager, path)
+    print(f"{time.monotonic() - began:.2f} s for {path}")
+    return page
+
+
+def read_lenses(manager, path):
+    lenses, after = [], ""
+    while after is not None:
+        page = read_page(manager, f"{path}?after={after}")
+        lenses += [item["lens"] for item in page["items"]]
+        after = page.get("next")
+    return lenses
+
+
+def check_factory():
+    technician, inspector, manager = map(hire, ["technician", "inspector", "quality_manager"])
+    psql = ["psql", "-q", "-v", "ON_ERROR_STOP=1", os.environ["DATABASE_URL"]]
+    subprocess.run(psql, input=HISTORY, text=True, check=True)
+
+    def measure(n):
+        call(inspector, "/measurements", {
+            "lens": f"new-{n % 50}", "feature": "thickness", "gauge_id": 22 + n % 4,
+            "taken_at": "2025-01-01T00:00:00Z", "value": 9.05, "lower_limit": 9, "upper_limit": 11,
+        })
+
+    def report_drift(amount):
+        return call(technician, "/drifts", {
+            "gauge_id": 1, "amount": amount,
+            "since": "2010-01-01T00:00:00Z", "found_at": "2025-01-02T00:00:00Z",
+        })["id"]
+
+    with ThreadPoolExecutor(16) as inspectors:
+        measured = inspectors.map(measure, range(1000))
+        small = report_drift(0.1)
+        list(measured)
+
+    lenses = read_lenses(manager, f"/drifts/{small}/lenses")
+    assert len(lenses) == len(set(lenses)) == 10 * WEEKS + 50, len(lenses)
+    assert len(read_page(manager, f"/drifts/{small}/checks")["items"]) == 100
+
+    report_drift(5)  # This puts every lens in doubt.
+    assert len(read_page(manager, "/doubtful-lenses")["items"]) == 100
+
+
+server = subprocess.Popen([os.environ["PROGRAM"]], env={**os.environ, "ADMIN_TOKEN": ADMIN_TOKEN})
+try:
+    wait_until_ready()
+    check_factory()
+finally:
+    server.terminate()
+    server.wait()
