@@ -1,11 +1,13 @@
 // The quality manager's lists. They're worked out from the register at each request, so they
 // include checks and measurements that were entered after a drift was reported.
+import error
 import json { Json }
 import sql { Row }
+import tasks
 import server/db { Page, Tx }
 import server/http
 import server/verbs { Verbs }
-import ./access { CalibrationId, Measurements, QualityManager }
+import ./access { CalibrationId, GaugeId, Measurements, QualityManager }
 import ./calibrations
 import ./chains { Lineage }
 import ./doubt { Drift }
@@ -16,7 +18,7 @@ import ./quantities { Quantity }
 
 pub fn add_routes(edit router: http.Router<Text>) {
   // A reference's drift may reach years of calibrations.
-  router.with(http.Options { cpu: 10s }, group => {
+  router.with(http.Options { cpu: 10s, memory: 1 << 30 }, group => {
     group.query("GET /drifts/:id/lenses", list_for_one_drift)
     group.query("GET /doubtful-lenses", list_for_all_drifts)
   })
@@ -42,12 +44,23 @@ fn list_for_all_drifts(_: QualityManager, edit tx: Tx, paging: Paging) -> Page<D
   list_lenses(edit tx, reach, paging)
 }
 
+type DriftsByGauge = Map<GaugeId, List<Drift>>
+
+fn drifts_along(chain: [chains.Calibration], all_drifts: DriftsByGauge) -> List<Drift> {
+  var along = List<Drift>()
+  for calibration in chain {
+    if all_drifts.get(calibration.gauge_id) is some(found) { along.extend(found) }
+  }
+
+  along
+}
+
 data Serial is Row { lens: Text }
 
 // A page is of lenses and not of measurements, so that no lens is split between two pages.
 fn list_lenses(edit tx: Tx, reach: [Reached], paging: Paging) -> Page<DoubtfulLens> {
   // Every drift counts, even in the list for one, since two may spoil a lens that neither would.
-  all_drifts = tx.all<Drift>("select * from {drifts.standing()}")
+  all_drifts = tx.all<Drift>("select * from {drifts.standing()}").group_by(drift => drift.gauge_id)
   lineage = calibrations.lineage(edit tx, reach.map(reached => reached.id))
   doubtful = doubtful_measurements(reach, lineage, all_drifts)
 
@@ -64,11 +77,15 @@ fn list_lenses(edit tx: Tx, reach: [Reached], paging: Paging) -> Page<DoubtfulLe
 fn doubtful_measurements(
   reach: [Reached],
   lineage: Lineage,
-  all_drifts: [Drift],
+  all_drifts: DriftsByGauge,
 ) -> sql.Rows<Measurements> {
   var ids = List<CalibrationId>(), starts = List<Moment>(), widths = List<Quantity>()
-  for reached in reach {
-    for band in doubt.guard_bands(chains.follow(lineage, reached.id), all_drifts) {
+  for i, reached in reach {
+    // Inspectors' requests share this core.
+    if i % 1000 == 0 and not tasks.yield_now() { fail error.stopped("the list was canceled") }
+
+    chain = chains.follow(lineage, reached.id)
+    for band in doubt.guard_bands(chain, drifts_along(chain, all_drifts)) {
       ids.push(reached.id)
       starts.push(max(band.since, reached.since))
       widths.push(band.width)
@@ -85,12 +102,12 @@ fn doubtful_measurements(
     """)
 }
 
-fn explain(measurement: Measurement, lineage: Lineage, all_drifts: [Drift]) -> Doubt {
+fn explain(measurement: Measurement, lineage: Lineage, all_drifts: DriftsByGauge) -> Doubt {
   chain = chains.follow(lineage, measurement.calibration_id)
   Doubt {
     measurement,
     uncertainty: chain[0].total_uncertainty,
-    drift: doubt.total_drift(chain, measurement.taken_at, all_drifts),
+    drift: doubt.total_drift(chain, measurement.taken_at, drifts_along(chain, all_drifts)),
   }
 }
 
