@@ -155,6 +155,18 @@ test "a gauge that's out of calibration measures nothing" {
   })
 }
 
+test "a measurement is refused if its limits are reversed, or its value would be rounded" {
+  with_server(() => {
+    plant = Factory.with_chain()
+    body = `{"lens":"A","feature":"sag","gauge_id":3,"taken_at":"2027-02-01T00:00:00Z",`
+      + `"value":10,"lower_limit":9,"upper_limit":11}`
+    expect refusal(plant.inspector.post("/measurements", body.replace(":11", ":8")))
+      == "400 limits_reversed"
+    expect plant.inspector.post("/measurements", body.replace(":10", ":11.0000001")).status() == 400
+    _ = created(plant.inspector.post("/measurements", body))
+  })
+}
+
 test "when a check races a later measurement, it's either relied on or refused" {
   with_server(() => {
     plant = Factory.with_chain()
@@ -302,6 +314,28 @@ test "a drift spoils lenses until the whole chain is recalibrated, and that repa
     for lens in ["A", "C"] { _ = created(plant.measure(lens, 11, on: 14)) }
     _ = created(plant.measure("entered-late", 10.95, on: 6))
     expect plant.listed() == "A B entered-late"
+  })
+}
+
+test "the longest chain, with the largest uncertainties and drifts, still adds up" {
+  set_time_limit(120s)
+  with_server(() => {
+    plant = Factory()
+    for tier in 0..=99 {
+      gauge = created(plant.add_gauge("G{tier}", tier))
+      _ = created(
+        if tier == 0 {
+          plant.certify(gauge, 100_000_000, from: 0)
+        } else {
+          plant.check(gauge, gauge - 1, 100_000_000, from: 0)
+        }
+      )
+      _ = created(plant.report_drift(gauge, 100_000_000, since: 0, found: 1))
+    }
+
+    _ = created(plant.measure("A", 10, on: 0, gauge: 100))
+    why = plant.read_list("/drifts/1/lenses")[0].doubts[0]
+    expect why.uncertainty == 1_000_000_000.000028 and why.drift == 10_000_000_000
   })
 }
 
