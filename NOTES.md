@@ -16,3 +16,16 @@ SPEC.md is silent on these. Each is followed by what the service does today.
 4. A lens that passed is listed if the drift could put it outside its limits, and not otherwise.
 5. A lens is listed only once.
 6. Nobody can change or remove a calibration or a measurement once it's recorded.
+
+## Other rules
+- A calibration is in force from `valid_from` until just before `valid_until` or the gauge's next calibration. An older one never comes back into force.
+- A calibration dated exactly at a drift's `found_at` ends that drift, and a use exactly at its `since` is affected.
+- A value on a limit passes. So a lens whose margin equals the uncertainty plus the drift isn't listed.
+- A measurement that failed is never doubtful, but its lens is still listed if another of its measurements is.
+- A narrow pass that no drift reaches isn't listed.
+- One drift's list has the measurements that it reaches, judged by all the drifts that reach them.
+- A withdrawn report can't be restored, and asking for its checks or lenses gets 409. Report the drift again instead.
+- A check's two gauges must have the same unit. Units are never converted.
+- Nothing may be dated more than a minute in the future, apart from `valid_until`.
+- Names, units, features and serial numbers have 1 to 100 characters, with no space at either end, and are compared exactly. No two gauges have the same name, and a gauge can't be edited.
+- A number that's sent has at most six decimal places, and is at most 100,000,000 either side of zero. An uncertainty or a drift is above zero.
