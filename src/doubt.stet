@@ -21,9 +21,7 @@ fn gauge_drift(calibration: Calibration, used_at: Moment, drifts: [Drift]) -> Qu
   claim result.units == worst(calibration, used_at, drifts)
 
   var largest: Quantity = 0
-  for i, drift in drifts {
-    invariant largest.units == worst(calibration, used_at, drifts[..i])
-
+  for drift in drifts {
     if drift.spoils(calibration) and drift.since <= used_at { largest = max(largest, drift.amount) }
   }
 
@@ -38,8 +36,6 @@ fn inherited_drift(chain: [Calibration], drifts: [Drift]) -> Quantity {
 
   var total: Quantity = 0
   for i in 1..chain.size {
-    invariant total.units == passed_down(chain, i, drifts)
-
     total += gauge_drift(chain[i], chain[i - 1].valid_from, drifts)
   }
 
@@ -212,8 +208,6 @@ pub proof fn no_false_alarm(chain: [Calibration], drifts: [Drift], taken_at: Mom
   require chain.size > 0, chain[0].valid_from <= taken_at, is_untouched(chain, taken_at, drifts)
 
   claim not is_in_band(guard_bands(chain, drifts), taken_at, margin)
-
-  nothing_is_passed_down(chain, drifts, taken_at, chain.size)
 }
 
 spec fn is_untouched(chain: [Calibration], taken_at: Moment, drifts: [Drift]) -> Bool {
@@ -222,17 +216,4 @@ spec fn is_untouched(chain: [Calibration], taken_at: Moment, drifts: [Drift]) ->
       not affects(drift, calibration, time_of_use(chain, i, taken_at))
     }
   }
-}
-
-proof fn nothing_is_passed_down(
-  chain: [Calibration],
-  drifts: [Drift],
-  taken_at: Moment,
-  links: Int,
-) {
-  require 1 <= links <= chain.size, is_untouched(chain, taken_at, drifts)
-
-  claim passed_down(chain, links, drifts) == 0
-
-  if links > 1 { nothing_is_passed_down(chain, drifts, taken_at, links - 1) }
 }

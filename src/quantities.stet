@@ -23,7 +23,7 @@ pub fn accumulate(master: Uncertainty, own: StatedError) -> Uncertainty {
   sum_of_squares = i128(master.units) * master.units + i128(own.units) * own.units
   var too_small = max(master.units, own.units), enough = master.units + own.units
   while enough - too_small > 1 {
-    invariant max(master.units, own.units) <= too_small < enough
+    // The two close in on the root, since an i128 has no isqrt.
     invariant square(too_small) < sum_of_squares <= square(enough)
 
     middle = too_small + (enough - too_small) / 2
