@@ -357,39 +357,81 @@ test "a withdrawn report stays on record, and only the others count" {
     reports = plant.inspector.get("/drifts")
     expect reports.int_at("items.0.id") == mistake
     expect reports.text_at("items.0.withdrawn_because") == "typed in micrometers"
-    expect not is_saved("delete from withdrawal where drift_id = {mistake}")
+    expect outcome("delete from withdrawal where drift_id = {mistake}") == "withdrawal_is_kept"
   })
 }
 
 // ## What the database refuses by itself
 
-fn is_saved(statement: sql.Statement) -> Bool {
+// Returns "saved", or else what refused the statement, so that a misspelled one can't pass a test.
+fn outcome(statement: sql.Statement) -> Text {
   with db.Pool = db.new_pool(), db.Db = test_db.of_scene() {
-    db.transaction(tx => tx.execute(statement)) catch _ { return false }
+    db.transaction(tx => tx.execute(statement)) catch e {
+      return match e.cause {
+        :rejected => copy "{e.detail()}".trim_prefix("it broke the rule ")
+        :foreign_key(_) => "a foreign key"
+        else => "error {e.code}"
+      }
+    }
   }
 
-  true
+  "saved"
 }
 
-test "no statement changes or removes what's recorded" {
-  with_server(() => {
-    plant = Factory.with_chain()
-    _ = created(plant.measure("A", 10, on: 5, gauge: master))
-    expect is_saved("update account set name = 'ann' where id = 2")
-    expect not is_saved("update gauge set tier = 9 where id = 2")
-    expect not is_saved("update calibration set total_uncertainty = 1 where id = 3")
-    expect not is_saved("delete from calibration where id = 3")
-    expect not is_saved("update measurement set value = 9.5 where id = 1")
-    expect not is_saved("delete from measurement where id = 1")
-
+// Leaves a row in every table. Nothing refers to calibration 3, or to the second report.
+fn fill_register() {
+  plant = Factory.with_chain()
+  _ = created(plant.measure("A", 10, on: 5, gauge: master))
+  for _ in 0..2 {
     _ = created(plant.report_drift(master, 0.1, since: 5, found: 10))
-    expect not is_saved("update drift set amount = 0.01 where id = 1")
-    expect not is_saved("delete from drift where id = 1")
+  }
+
+  expect plant.manager.post("/drifts/1/withdrawal", `{"reason":"sent twice"}`).status() == 204
+}
+
+test "no statement changes what's recorded" {
+  with_server(() => {
+    fill_register()
+    expect outcome("update account set name = 'ann' where id = 2") == "saved"
+    expect outcome("update gauge set tier = 9 where id = 2") == "gauge_is_final"
+    expect outcome("update calibration set total_uncertainty = 1 where id = 3")
+      == "calibration_is_final"
+    expect outcome("update measurement set value = 9.5 where id = 1") == "measurement_is_final"
+    expect outcome("update drift set amount = 0.01 where id = 1") == "drift_is_final"
+    expect outcome("update withdrawal set drift_id = 2") == "withdrawal_is_final"
+    expect outcome("update withdrawal set withdrawn_because = 'no'") == "withdrawal_is_final"
+    expect outcome("""
+      insert into measurement (id, lens, feature, gauge_id, calibration_id, taken_at, value,
+        lower_limit, upper_limit, recorded_by)
+      values (1, 'A', 'thickness', 2, 2, {day(5)}, 9.5, 9, 11, 1)
+      on conflict (id) do update set value = excluded.value
+      """)
+      == "measurement_is_final"
   })
 }
 
-fn is_check_saved(gauge: Int, against: Int, from: Int, total: Quantity) -> Bool {
-  is_saved("""
+test "no statement removes what's recorded, or empties a table" {
+  with_server(() => {
+    fill_register()
+    expect outcome("delete from calibration where id = 3") == "calibration_is_kept"
+    expect outcome("delete from measurement") == "measurement_is_kept"
+    expect outcome("delete from drift where id = 2") == "drift_is_kept"
+    expect outcome("delete from withdrawal") == "withdrawal_is_kept"
+    expect outcome("delete from gauge where id = 3") == "a foreign key"
+    expect outcome("delete from account where id = 3") == "a foreign key"
+
+    cannot_truncate = "error 55000"
+    expect outcome("truncate measurement") == cannot_truncate
+    expect outcome("truncate withdrawal") == cannot_truncate
+    expect outcome("truncate calibration cascade") == cannot_truncate
+    expect outcome("truncate drift cascade") == cannot_truncate
+    expect outcome("truncate gauge cascade") == cannot_truncate
+    expect outcome("truncate account cascade") == cannot_truncate
+  })
+}
+
+fn insert_check(gauge: Int, against: Int, from: Int, total: Quantity) -> Text {
+  outcome("""
     insert into calibration
       (gauge_id, master_id, master_calibration_id, valid_from, valid_until, own_uncertainty,
        total_uncertainty, recorded_by)
@@ -397,13 +439,35 @@ fn is_check_saved(gauge: Int, against: Int, from: Int, total: Quantity) -> Bool 
     """)
 }
 
-test "no statement adds a check that breaks its chain or shrinks the uncertainty" {
+fn insert_certificate(gauge: Int, from: Int) -> Text {
+  outcome("""
+    insert into calibration
+      (gauge_id, certificate, valid_from, valid_until, own_uncertainty, total_uncertainty,
+       recorded_by)
+    values ({gauge}, 'NPL-1', {day(from)}, {day(400)}, 0.001, 0.001, 1)
+    """)
+}
+
+test "no statement adds a calibration that breaks its chain or shrinks the uncertainty" {
   with_server(() => {
-    _ = Factory.with_chain()
-    expect not is_check_saved(probe, master, from: 5, total: 0.004999)
-    expect not is_check_saved(master, probe, from: 5, total: 1)
-    for from in [0, 365] { expect not is_check_saved(probe, master, from, total: 1) }
-    expect is_check_saved(probe, master, from: 5, total: 1)
+    plant = Factory.with_chain()
+    twin = created(plant.add_gauge("twin", 1))
+    focimeter = created(plant.add_gauge("focimeter", 2, "dioptre"))
+
+    refused = "calibration_is_traceable"
+    expect insert_check(probe, master, from: 5, total: 0.004999) == refused
+    expect insert_check(master, probe, from: 5, total: 1) == refused
+    for gauge in [twin, focimeter] {
+      expect insert_check(gauge, master, from: 5, total: 1) == refused
+    }
+
+    for from in [0, 365] {
+      expect insert_check(probe, master, from, total: 1) == refused
+    }
+
+    expect insert_certificate(master, from: 5) == refused
+    expect insert_check(probe, master, from: 5, total: 1) == "saved"
+    expect insert_certificate(reference, from: 5) == "saved"
   })
 }
 
