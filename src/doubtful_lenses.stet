@@ -79,7 +79,7 @@ fn doubtful_measurements(
   lineage: Lineage,
   all_drifts: DriftsByGauge,
 ) -> sql.Rows<Measurements> {
-  var ids = List<CalibrationId>(), starts = List<Moment>(), widths = List<Quantity>()
+  var ids = List<CalibrationId>(), starts = List<Int>(), widths = List<Quantity>()
   for i, reached in reach {
     // Inspectors' requests share this core.
     if i % 1000 == 0 and not tasks.yield_now() { fail error.stopped("the list was canceled") }
@@ -87,18 +87,20 @@ fn doubtful_measurements(
     chain = chains.follow(lineage, reached.id)
     for band in doubt.guard_bands(chain, drifts_along(chain, all_drifts)) {
       ids.push(reached.id)
-      starts.push(max(band.since, reached.since))
+      starts.push(max(band.since, reached.since).micros())
       widths.push(band.width)
     }
   }
 
+  // The starts go as numbers, since a list of Moments goes as text that Postgres can't read if one
+  // of them is before year 0.
   access.measurements().where("""
     margin >= 0 and exists (
       select 1
-      from unnest({ids}::bigint[], {starts}::timestamptz[], {widths}::numeric[])
+      from unnest({ids}::bigint[], {starts}::bigint[], {widths}::numeric[])
         as band (calibration_id, since, width)
-      where band.calibration_id = measurement.calibration_id
-        and band.since <= measurement.taken_at and measurement.margin < band.width)
+      where band.calibration_id = measurement.calibration_id and measurement.margin < band.width
+        and band.since <= extract(epoch from measurement.taken_at) * 1000000)
     """)
 }
 

@@ -339,6 +339,19 @@ test "the longest chain, with the largest uncertainties and drifts, still adds u
   })
 }
 
+test "a drift since the earliest date that can be written doesn't break the lists" {
+  with_server(() => {
+    plant = Factory.with_chain()
+    _ = created(plant.measure("A", 10.95, on: 5))
+
+    // In UTC, this is in the year before year 0.
+    report = `{"gauge_id":3,"amount":0.1,"since":"0000-01-01T00:00:00+01:00",`
+      + `"found_at":"2027-02-01T00:00:00Z"}`
+    drift = created(plant.technician.post("/drifts", report))
+    expect plant.listed() == "A" and plant.listed("/drifts/{drift}/lenses") == "A"
+  })
+}
+
 test "a withdrawn report stays on record, and only the others count" {
   with_server(() => {
     plant = Factory.with_chain()
