@@ -128,5 +128,69 @@ pub Migrations is db.Schema {
     ),
     db_rules.on_update("withdrawal_is_final", "withdrawal", "false"),
     db_rules.on_delete("withdrawal_is_kept", "withdrawal", "false"),
+
+    // The rules about what was in force are plain triggers. With db_rules, the measurements of a
+    // gauge would take turns, at a half to a tenth of the speed. These take no turns, so they need
+    // each writer to be serializable, or two that overlap could each miss the other's row.
+    // 23R01 is the code that db_rules raises, so a broken one is logged by name and gets 500.
+    db.step(
+      "create_break_rule",
+      """
+        create function break_rule(name text) returns void language plpgsql as $$
+        begin
+          raise 'the row would break the rule %', name using errcode = '23R01', constraint = name;
+        end $$
+        """,
+    ).ignorable(),
+    db.step(
+      "check_new_measurement",
+      """
+        create function check_new_measurement() returns trigger language plpgsql
+        set search_path from current as $$
+        begin
+          if current_setting('transaction_isolation') <> 'serializable' then
+            perform break_rule('writer_is_serializable');
+          elsif (
+            select id = new.calibration_id and new.taken_at < valid_until from calibration
+            where gauge_id = new.gauge_id and valid_from <= new.taken_at
+            order by valid_from desc limit 1) is not true
+          then
+            perform break_rule('measurement_relies_on_one_in_force');
+          end if;
+          return new;
+        end $$;
+
+        create trigger check_new before insert on measurement
+          for each row execute function check_new_measurement()
+        """,
+    ).ignorable(),
+    db.step(
+      "check_new_calibration",
+      """
+        create function check_new_calibration() returns trigger language plpgsql
+        set search_path from current as $$
+        begin
+          if current_setting('transaction_isolation') <> 'serializable' then
+            perform break_rule('writer_is_serializable');
+          elsif new.valid_from <= greatest(
+            (select max(valid_from) from calibration where gauge_id = new.gauge_id),
+            (select max(valid_from) from calibration where master_id = new.gauge_id),
+            (select max(taken_at) from measurement where gauge_id = new.gauge_id))
+          then
+            perform break_rule('calibration_is_not_backdated');
+          elsif new.master_calibration_id is distinct from (
+            select id from calibration
+            where gauge_id = new.master_id and valid_from <= new.valid_from
+            order by valid_from desc limit 1)
+          then
+            perform break_rule('check_relies_on_latest_calibration');
+          end if;
+          return new;
+        end $$;
+
+        create trigger check_new before insert on calibration
+          for each row execute function check_new_calibration()
+        """,
+    ).ignorable(),
   ]
 }

@@ -1,4 +1,5 @@
 // These tests run the real server beside an empty database, on a simulated network and clock.
+import error
 import json
 import keys { FakeKeys }
 import random
@@ -376,19 +377,23 @@ test "a withdrawn report stays on record, and only the others count" {
 
 // ## What the database refuses by itself
 
-// Returns "saved", or else what refused the statement, so that a misspelled one can't pass a test.
-fn outcome(statement: sql.Statement) -> Text {
-  with db.Pool = db.new_pool(), db.Db = test_db.of_scene() {
-    db.transaction(tx => tx.execute(statement)) catch e {
-      return match e.cause {
-        :rejected => copy "{e.detail()}".trim_prefix("it broke the rule ")
-        :foreign_key(_) => "a foreign key"
-        else => "error {e.code}"
-      }
+// Returns "saved", or else what refused the write, so that a misspelled one can't pass a test.
+fn outcome_of(write: fn() fails error.Error) -> Text {
+  write() catch e {
+    return match e.cause {
+      :rejected => copy "{e.detail()}".trim_prefix("it broke the rule ")
+      :foreign_key(_) => "a foreign key"
+      else => if e.status == 503 { "a conflict" } else { "error {e.code}" }
     }
   }
 
   "saved"
+}
+
+fn outcome(statement: sql.Statement) -> Text {
+  with db.Pool = db.new_pool(), db.Db = test_db.of_scene() {
+    outcome_of(() => db.transaction(tx => tx.execute(statement)))
+  }
 }
 
 // Leaves a row in every table. Nothing refers to calibration 3, or to the second report.
@@ -443,22 +448,31 @@ test "no statement removes what's recorded, or empties a table" {
   })
 }
 
-fn insert_check(gauge: Int, against: Int, from: Int, total: Quantity) -> Text {
-  outcome("""
+// The check relies on the master's first calibration.
+fn new_check(gauge: Int, against: Int, from: Int, total: Quantity = 1) -> sql.Statement {
+  """
     insert into calibration
       (gauge_id, master_id, master_calibration_id, valid_from, valid_until, own_uncertainty,
        total_uncertainty, recorded_by)
     values ({gauge}, {against}, {against}, {day(from)}, {day(400)}, 0.001, {total}, 1)
-    """)
+    """
 }
 
-fn insert_certificate(gauge: Int, from: Int) -> Text {
-  outcome("""
+fn new_certificate(gauge: Int, from: Int) -> sql.Statement {
+  """
     insert into calibration
       (gauge_id, certificate, valid_from, valid_until, own_uncertainty, total_uncertainty,
        recorded_by)
     values ({gauge}, 'NPL-1', {day(from)}, {day(400)}, 0.001, 0.001, 1)
-    """)
+    """
+}
+
+fn new_measurement(calibration: Int, on: Int) -> sql.Statement {
+  """
+    insert into measurement (lens, feature, gauge_id, calibration_id, taken_at, value, lower_limit,
+      upper_limit, recorded_by)
+    values ('A', 'thickness', {probe}, {calibration}, {day(on)}, 10, 9, 11, 1)
+    """
 }
 
 test "no statement adds a calibration that breaks its chain or shrinks the uncertainty" {
@@ -468,19 +482,97 @@ test "no statement adds a calibration that breaks its chain or shrinks the uncer
     focimeter = created(plant.add_gauge("focimeter", 2, "dioptre"))
 
     refused = "calibration_is_traceable"
-    expect insert_check(probe, master, from: 5, total: 0.004999) == refused
-    expect insert_check(master, probe, from: 5, total: 1) == refused
-    for gauge in [twin, focimeter] {
-      expect insert_check(gauge, master, from: 5, total: 1) == refused
+    expect outcome(new_check(probe, master, from: 5, total: 0.004999)) == refused
+    expect outcome(new_check(master, probe, from: 5)) == refused
+    for gauge in [twin, focimeter] { expect outcome(new_check(gauge, master, from: 5)) == refused }
+    expect outcome(new_check(probe, master, from: 365)) == refused
+    expect outcome(new_certificate(master, from: 5)) == refused
+    expect outcome(new_check(probe, master, from: 5)) == "saved"
+    expect outcome(new_certificate(reference, from: 5)) == "saved"
+  })
+}
+
+test "no statement dates a calibration at or before its gauge's last calibration or use" {
+  with_server(() => {
+    plant = Factory.with_chain()
+    refused = "calibration_is_not_backdated"
+    for from in [0, 1, 2] { expect outcome(new_check(probe, master, from)) == refused }
+
+    _ = created(plant.check(probe, master, 0.012, from: 10))
+    for from in [9, 10] {
+      expect outcome(new_check(master, reference, from)) == refused
     }
 
-    for from in [0, 365] {
-      expect insert_check(probe, master, from, total: 1) == refused
+    expect outcome(new_check(master, reference, from: 11)) == "saved"
+
+    _ = created(plant.measure("A", 10, on: 20, gauge: reference))
+    for from in [19, 20] { expect outcome(new_certificate(reference, from)) == refused }
+    expect outcome(new_certificate(reference, from: 21)) == "saved"
+  })
+}
+
+test "no statement ties a measurement to a calibration that wasn't in force" {
+  with_server(() => {
+    plant = Factory.with_chain()
+    first = probe
+    second = created(plant.check(probe, master, 0.012, from: 10, until: 20))
+
+    refused = "measurement_relies_on_one_in_force"
+    for on in [1, 10, 20] { expect outcome(new_measurement(first, on)) == refused }
+    for on in [9, 20] { expect outcome(new_measurement(second, on)) == refused }
+    expect outcome(new_measurement(master, on: 5)) == refused
+    for on in [2, 9] { expect outcome(new_measurement(first, on)) == "saved" }
+    for on in [10, 19] { expect outcome(new_measurement(second, on)) == "saved" }
+  })
+}
+
+test "no statement ties a check to a calibration that hadn't begun, or had been replaced" {
+  with_server(() => {
+    plant = Factory.with_chain()
+    spare = created(plant.add_gauge("spare", 2))
+    _ = created(plant.check(master, reference, 0.004, from: 10, until: 20))
+    for from in [0, 10, 20] {
+      expect outcome(new_check(spare, master, from)) == "check_relies_on_latest_calibration"
     }
 
-    expect insert_certificate(master, from: 5) == refused
-    expect insert_check(probe, master, from: 5, total: 1) == "saved"
-    expect insert_certificate(reference, from: 5) == "saved"
+    for from in [1, 9] { expect outcome(new_check(spare, master, from)) == "saved" }
+  })
+}
+
+// Waits before it commits, so that another writer can overlap it.
+fn slow_outcome(statement: sql.Statement) -> Text {
+  with db.Pool = db.new_pool(), db.Db = test_db.of_scene() {
+    outcome_of(() => db.transaction_no_retry(tx => {
+      tx.execute(statement)
+      _ = tasks.sleep(1s)
+    }))
+  }
+}
+
+test "two statements that overlap can't slip a calibration in under a measurement" {
+  with_server(() => {
+    _ = Factory.with_chain()
+    outcomes = tasks.map_index(
+      2,
+      i => slow_outcome(
+        if i == 0 { new_check(probe, master, from: 5) } else { new_measurement(probe, on: 6) }
+      ),
+    )
+    expect outcomes.sorted() == ["a conflict", "saved"]
+  })
+}
+
+test "a writer that isn't serializable adds no calibration or measurement" {
+  with_server(() => {
+    _ = Factory.with_chain()
+    for statement in [new_measurement(probe, on: 4), new_check(probe, master, from: 5)] {
+      with db.Pool = db.new_pool(), db.Db = test_db.of_scene() {
+        expect outcome_of(() => db.read_committed(tx => tx.execute(statement)))
+          == "writer_is_serializable"
+      }
+
+      expect outcome(statement) == "saved"
+    }
   })
 }
 

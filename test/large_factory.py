@@ -16,6 +16,8 @@ ADMIN_TOKEN = secrets.token_hex(16)
 # Gauge 1 is the reference, 2 to 21 are masters, and the other 1,000 are probes, whose uncertainty
 # comes to 0.013. In each week, one probe in a hundred passes a lens by only 0.05.
 HISTORY = f"""
+set default_transaction_isolation = serializable;
+
 insert into gauge (name, unit, tier)
 select 'G' || n, 'mm', (n > 1)::int + (n > 21)::int from generate_series(1, 1021) n;
 
@@ -27,12 +29,12 @@ insert into calibration (gauge_id, master_id, master_calibration_id, valid_from,
   own_uncertainty, total_uncertainty, recorded_by)
 select master, 1, 1, timestamptz '2010-01-02Z' + week * interval '7 days', '2100-01-01Z',
   0.004, 0.005, 1
-from generate_series(1, {WEEKS}) week, generate_series(2, 21) master;
+from generate_series(1, {WEEKS}) week, generate_series(2, 21) master order by week;
 
 insert into calibration (gauge_id, master_id, master_calibration_id, valid_from, valid_until,
   own_uncertainty, total_uncertainty, recorded_by)
 select gauge_id + 20 * n, gauge_id, id, valid_from + interval '1 day', valid_until, 0.012, 0.013, 1
-from calibration, generate_series(1, 50) n where master_id = 1;
+from calibration, generate_series(1, 50) n where master_id = 1 order by valid_from;
 
 insert into measurement
   (lens, feature, gauge_id, calibration_id, taken_at, value, lower_limit, upper_limit, recorded_by)
