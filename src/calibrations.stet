@@ -55,6 +55,17 @@ data NewCheck is Json {
 }
 
 fn add_check(by: Technician, edit tx: Tx, id: GaugeId, new: NewCheck) -> Created<Calibration> {
+  // The check relies on what its master had when it was made, and is less certain than that.
+  claim before append(_, _, entry) {
+    any in_force(_, gauge_id, at) returned above {
+      entry.master_id == some(gauge_id)
+        and at == entry.valid_from
+        and entry.master_calibration_id == some(above.id)
+        and entry.total_uncertainty
+          == quantities.accumulate(above.total_uncertainty, new.uncertainty)
+    }
+  }
+
   gauge = gauges.find(edit tx, id)
   master = gauges.find(edit tx, new.master_id)
   if not master.is_better_than(gauge) {
@@ -90,6 +101,12 @@ data Entry {
 }
 
 fn append(edit tx: Tx, by: Technician, entry: Entry) -> Calibration {
+  claim before access.calibrations_to_write(_) {
+    any last_event(_, gauge_id) returned last {
+      gauge_id == entry.gauge_id and chains.extends_history(entry.valid_from, last)
+    }
+  }
+
   inputs.refuse_future("valid_from", entry.valid_from)
   if entry.valid_until <= entry.valid_from {
     fail error.bad_request("valid_until must be after valid_from.", code: "empty_period")
@@ -123,17 +140,22 @@ fn last_event(edit tx: Tx, id: GaugeId) -> Moment? {
 
 // ## Reading
 
-// Returns the gauge's calibration at a moment, or fails with 409. Each one replaces the last, so an
-// older one doesn't come back when a newer one expires.
+// Returns the gauge's calibration at a moment, or fails with 409.
 pub fn in_force(edit tx: Tx, id: GaugeId, at: Moment) -> Calibration {
   claim if succeeds { result.valid_from <= at < result.valid_until }
+  claim if succeeds { latest_begun(_, id, at) returned some(result) }
 
-  latest = tx.one<Calibration>("""
+  chains.in_force(latest_begun(edit tx, id, at), at) else fail error.conflict(
+    "Gauge {id.value} had no calibration in force then.",
+    code: "not_calibrated",
+  )
+}
+
+fn latest_begun(edit tx: Tx, id: GaugeId, at: Moment) -> Calibration? {
+  tx.one<Calibration>("""
     select * from {access.calibrations()} where gauge_id = {id} and valid_from <= {at}
     order by valid_from desc limit 1
     """)
-  if latest is some(calibration) and calibration.covers(at) { return calibration }
-  fail error.conflict("Gauge {id.value} had no calibration in force then.", code: "not_calibrated")
 }
 
 pub fn lineage(edit tx: Tx, ids: [CalibrationId]) -> chains.Lineage {

@@ -19,13 +19,64 @@ pub data Calibration is Json, Row {
   recorded_at: Moment,
 }
 
-pub fn Calibration.covers(self, at: Moment) -> Bool { @valid_from <= at < @valid_until }
+// ## What's in force
+
+// Returns a gauge's calibration at a moment, given the latest one that had begun by then. Each one
+// replaces the last, so an older one doesn't come back when a newer one expires.
+pub fn in_force(latest: Calibration?, at: Moment) -> Calibration? {
+  claim every history: List<Calibration> {
+    every calibration: Calibration {
+      if is_latest_begun(history, latest, at) {
+        (result == some(calibration)) == was_in_force(history, calibration, at)
+      }
+    }
+  }
+
+  calibration = try latest
+  if calibration.valid_from <= at < calibration.valid_until { calibration } else { none }
+}
 
 // A gauge's history only grows at its end. A calibration that began at or before its last
 // calibration or use would change what was in force for something that's already recorded.
 pub fn extends_history(valid_from: Moment, last_event: Moment?) -> Bool {
+  claim result == not (last_event is some(last) and valid_from <= last)
+
   valid_from > (last_event else return true)
 }
+
+// A history is all the calibrations of one gauge, in any order.
+spec fn was_in_force(history: [Calibration], calibration: Calibration, at: Moment) -> Bool {
+  was_replaced = any other in history { calibration.valid_from < other.valid_from <= at }
+  history.has(calibration)
+    and calibration.valid_from <= at < calibration.valid_until
+    and not was_replaced
+}
+
+// This is what the query behind `in_force` has to find. No two of a gauge's begin together.
+spec fn is_latest_begun(history: [Calibration], latest: Calibration?, at: Moment) -> Bool {
+  match latest {
+    none => every other in history { at < other.valid_from }
+    some(found) => history.has(found) and found.valid_from <= at and every other in history {
+      other == found or other.valid_from < found.valid_from or at < other.valid_from
+    }
+  }
+}
+
+// A calibration that's accepted changes nothing about what was in force at an earlier use.
+pub proof fn later_ones_never_repair(
+  history: [Calibration],
+  last_event: Moment,
+  new: Calibration,
+  used_at: Moment,
+  calibration: Calibration,
+) {
+  require used_at <= last_event, extends_history(new.valid_from, last_event)
+
+  claim was_in_force(history + [new], calibration, used_at)
+    == was_in_force(history, calibration, used_at)
+}
+
+// ## Following a chain
 
 // Some calibrations, along with all those above them.
 pub type Lineage = Map<CalibrationId, Calibration>
