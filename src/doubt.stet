@@ -13,6 +13,43 @@ fn Drift.spoils(self, calibration: Calibration) -> Bool {
   @gauge_id == calibration.gauge_id and calibration.valid_from < @found_at
 }
 
+// ## Which drifts matter to a chain
+
+// The drifts that count, filed by gauge so that a chain needn't look at them all.
+pub type DriftIndex {
+  by_gauge: Map<GaugeId, List<Drift>>,
+  pub readonly all: ProofOnly<List<Drift>>,
+}
+  claim every drift in @all {
+    @by_gauge.get(drift.gauge_id) is some(filed) and filed.has(drift)
+  }
+  claim every _, filed in @by_gauge {
+    every drift in filed { @all.has(drift) }
+  }
+
+pub fn DriftIndex.new(drifts: [Drift]) -> DriftIndex {
+  claim result.all == drifts
+
+  DriftIndex { by_gauge: drifts.group_by(drift => drift.gauge_id), all: proof_only(drifts) }
+}
+
+pub fn DriftIndex.along(self, chain: [Calibration]) -> List<Drift> {
+  // The drifts that are left out make no difference to any reading.
+  claim every taken_at: Moment {
+    whole_drift(chain, taken_at, result) == whole_drift(chain, taken_at, @all)
+  }
+
+  var along = List<Drift>()
+  for i, calibration in chain {
+    invariant is_enough_for(chain[..i], along, @all)
+
+    if @by_gauge.get(calibration.gauge_id) is some(filed) { along.extend(filed) }
+  }
+
+  proof only_its_gauges_matter(chain, chain.size, along, @all)
+  along
+}
+
 // ## How far a reading may be off
 
 // Returns how far one gauge may have been off when it was used. Reports that overlap describe the
@@ -125,7 +162,7 @@ spec fn passed_down(chain: [Calibration], links: Int, drifts: [Drift]) -> Int {
     + worst(chain[links - 1], chain[links - 2].valid_from, drifts)
 }
 
-spec fn whole_drift(chain: [Calibration], taken_at: Moment, drifts: [Drift]) -> Int {
+pub spec fn whole_drift(chain: [Calibration], taken_at: Moment, drifts: [Drift]) -> Int {
   first = chain.first() else return 0
   worst(first, taken_at, drifts) + passed_down(chain, chain.size, drifts)
 }
@@ -142,6 +179,28 @@ spec fn is_too_narrow(
 
 spec fn is_in_band(bands: [GuardBand], taken_at: Moment, margin: Int) -> Bool {
   any band in bands { band.since <= taken_at and margin < band.width.units }
+}
+
+// ## Lemmas
+
+// `kept` is drawn from `all`, and has every drift of the chain's gauges.
+spec fn is_enough_for(chain: [Calibration], kept: [Drift], all: [Drift]) -> Bool {
+  (every drift in kept { all.has(drift) }) and every calibration in chain {
+    every drift in all {
+      if drift.gauge_id == calibration.gauge_id { kept.has(drift) }
+    }
+  }
+}
+
+proof fn only_its_gauges_matter(chain: [Calibration], links: Int, kept: [Drift], all: [Drift]) {
+  require 0 <= links <= chain.size, is_enough_for(chain, kept, all)
+
+  claim passed_down(chain, links, kept) == passed_down(chain, links, all)
+  claim every calibration in chain {
+    every at: Moment { worst(calibration, at, kept) == worst(calibration, at, all) }
+  }
+
+  if links > 0 { only_its_gauges_matter(chain, links - 1, kept, all) }
 }
 
 // ## The harm that must never happen

@@ -10,7 +10,7 @@ import server/verbs { Verbs }
 import ./access { CalibrationId, GaugeId, Measurements, QualityManager }
 import ./calibrations
 import ./chains { Lineage }
-import ./doubt { Drift }
+import ./doubt { Drift, DriftIndex }
 import ./drifts { Reached }
 import ./inputs { Paging }
 import ./measurements { Measurement }
@@ -44,23 +44,12 @@ fn list_for_all_drifts(_: QualityManager, edit tx: Tx, paging: Paging) -> Page<D
   list_lenses(edit tx, reach, paging)
 }
 
-type DriftsByGauge = Map<GaugeId, List<Drift>>
-
-fn drifts_along(chain: [chains.Calibration], all_drifts: DriftsByGauge) -> List<Drift> {
-  var along = List<Drift>()
-  for calibration in chain {
-    if all_drifts.get(calibration.gauge_id) is some(found) { along.extend(found) }
-  }
-
-  along
-}
-
 data Serial is Row { lens: Text }
 
 // A page is of lenses and not of measurements, so that no lens is split between two pages.
 fn list_lenses(edit tx: Tx, reach: [Reached], paging: Paging) -> Page<DoubtfulLens> {
   // Every drift counts, even in the list for one, since two may spoil a lens that neither would.
-  all_drifts = tx.all<Drift>("select * from {drifts.standing()}").group_by(drift => drift.gauge_id)
+  all_drifts = DriftIndex(tx.all<Drift>("select * from {drifts.standing()}"))
   lineage = calibrations.lineage(edit tx, reach.map(reached => reached.id))
   doubtful = doubtful_measurements(reach, lineage, all_drifts)
 
@@ -77,7 +66,7 @@ fn list_lenses(edit tx: Tx, reach: [Reached], paging: Paging) -> Page<DoubtfulLe
 fn doubtful_measurements(
   reach: [Reached],
   lineage: Lineage,
-  all_drifts: DriftsByGauge,
+  all_drifts: DriftIndex,
 ) -> sql.Rows<Measurements> {
   var ids = List<CalibrationId>(), starts = List<Int>(), widths = List<Quantity>()
   for i, reached in reach {
@@ -85,7 +74,7 @@ fn doubtful_measurements(
     if i % 1000 == 0 and not tasks.yield_now() { fail error.stopped("the list was canceled") }
 
     chain = chains.follow(lineage, reached.id)
-    for band in doubt.guard_bands(chain, drifts_along(chain, all_drifts)) {
+    for band in doubt.guard_bands(chain, all_drifts.along(chain)) {
       ids.push(reached.id)
       starts.push(max(band.since, reached.since).micros())
       widths.push(band.width)
@@ -104,12 +93,20 @@ fn doubtful_measurements(
     """)
 }
 
-fn explain(measurement: Measurement, lineage: Lineage, all_drifts: DriftsByGauge) -> Doubt {
+fn explain(measurement: Measurement, lineage: Lineage, all_drifts: DriftIndex) -> Doubt {
+  claim result.measurement == measurement
+  claim result.uncertainty == lineage[measurement.calibration_id].total_uncertainty
+  claim result.drift.units == doubt.whole_drift(
+    chains.follow(lineage, measurement.calibration_id),
+    measurement.taken_at,
+    all_drifts.all,
+  )
+
   chain = chains.follow(lineage, measurement.calibration_id)
   Doubt {
     measurement,
     uncertainty: chain[0].total_uncertainty,
-    drift: doubt.total_drift(chain, measurement.taken_at, drifts_along(chain, all_drifts)),
+    drift: doubt.total_drift(chain, measurement.taken_at, all_drifts.along(chain)),
   }
 }
 
