@@ -130,6 +130,26 @@ pub fn guard_bands(chain: [Calibration], drifts: [Drift]) -> List<GuardBand> {
   bands
 }
 
+// Returns the guard bands under all the drifts, for the measurements from `start` on.
+pub fn guard_bands_from(
+  start: Moment,
+  chain: [Calibration],
+  drifts: DriftIndex,
+) -> List<GuardBand> {
+  require chain.size > 0
+  claim every taken_at: Moment {
+    every margin: Int {
+      if chain[0].valid_from <= taken_at {
+        is_in_band(result, taken_at, margin)
+          == (start <= taken_at and is_too_narrow(chain, taken_at, margin, drifts.all))
+      }
+    }
+  }
+
+  guard_bands(chain, drifts.along(chain))
+    .map(band => GuardBand { since: max(band.since, start), width: band.width })
+}
+
 // ## The rule, as the claims state it
 // Amounts are in millionths of a unit.
 
@@ -275,4 +295,52 @@ spec fn is_untouched(chain: [Calibration], taken_at: Moment, drifts: [Drift]) ->
       not affects(drift, calibration, time_of_use(chain, i, taken_at))
     }
   }
+}
+
+// ## Where a list starts
+// A list is for some drifts, its `causes`, and has only the measurements that they reach.
+
+spec fn reaches(drift: Drift, chain: [Calibration], taken_at: Moment) -> Bool {
+  any i, calibration in chain { affects(drift, calibration, time_of_use(chain, i, taken_at)) }
+}
+
+// This is what `drifts.reach` has to find: when the first of the causes to reach a chain began.
+spec fn is_earliest_cause(start: Moment, chain: [Calibration], causes: [Drift]) -> Bool {
+  (any cause in causes { cause.since == start and reaches(cause, chain, cause.since) })
+    and every cause in causes {
+      if reaches(cause, chain, cause.since) { start <= cause.since }
+    }
+}
+
+// Each gauge was used after its calibration began, which the database checks on each write.
+spec fn is_in_order(chain: [Calibration], taken_at: Moment) -> Bool {
+  every i, calibration in chain { calibration.valid_from <= time_of_use(chain, i, taken_at) }
+}
+
+// Starting the bands there loses no reading that a cause reaches, and keeps no other.
+pub proof fn start_loses_nothing(
+  start: Moment,
+  chain: [Calibration],
+  causes: [Drift],
+  drifts: DriftIndex,
+  taken_at: Moment,
+  margin: Int,
+) {
+  require chain.size > 0, is_in_order(chain, taken_at), is_earliest_cause(start, chain, causes)
+
+  claim is_in_band(guard_bands_from(start, chain, drifts), taken_at, margin)
+    == (is_too_narrow(chain, taken_at, margin, drifts.all)
+      and any cause in causes { reaches(cause, chain, taken_at) })
+
+  prove every i in 0..chain.size { time_of_use(chain, i, taken_at) <= taken_at } by {
+    no_use_is_later(chain, i, taken_at)
+  }
+}
+
+proof fn no_use_is_later(chain: [Calibration], link: Int, taken_at: Moment) {
+  require 0 <= link < chain.size, is_in_order(chain, taken_at)
+
+  claim time_of_use(chain, link, taken_at) <= taken_at
+
+  if link > 0 { no_use_is_later(chain, link - 1, taken_at) }
 }

@@ -45,6 +45,12 @@ test "the drifts of two gauges add up, and two reports on one gauge don't" {
   expect drift_on_day_30([drifted(master, 0.2, since: 5), drifted(master, 0.1, since: 5)]) == 0.2
 }
 
+test "a later start moves the bands that began before it, and keeps them all" {
+  drifts = DriftIndex([drifted(probe, 0.2, since: 25), drifted(master, 0.1, since: 5)])
+  expect guard_bands_from(day(22), sample_chain(), drifts)
+    == [GuardBand { since: day(22), width: 0.11 }, GuardBand { since: day(25), width: 0.31 }]
+}
+
 test "the guard band widens when the gauge itself begins to drift" {
   drifts = [drifted(probe, 0.2, since: 25), drifted(master, 0.1, since: 5)]
   expect guard_bands(sample_chain(), drifts)

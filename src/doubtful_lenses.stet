@@ -51,7 +51,7 @@ fn list_lenses(edit tx: Tx, reach: [Reached], paging: Paging) -> Page<DoubtfulLe
   // Every drift counts, even in the list for one, since two may spoil a lens that neither would.
   all_drifts = DriftIndex(tx.all<Drift>("select * from {drifts.standing()}"))
   lineage = calibrations.lineage(edit tx, reach.map(reached => reached.id))
-  doubtful = doubtful_measurements(reach, lineage, all_drifts)
+  doubtful = doubtful_measurements(bands_within(reach, lineage, all_drifts))
 
   lenses: sql.Rows<Serial> = "select distinct lens from {doubtful}"
   page = tx.page<Serial>(lenses, "lens", paging.page())
@@ -62,24 +62,50 @@ fn list_lenses(edit tx: Tx, reach: [Reached], paging: Paging) -> Page<DoubtfulLe
   Page { items: group_by_lens(doubts), next: page.next }
 }
 
-// Picks the measurements within reach that passed, but inside one of their chain's guard bands.
-fn doubtful_measurements(
-  reach: [Reached],
-  lineage: Lineage,
-  all_drifts: DriftIndex,
-) -> sql.Rows<Measurements> {
-  var ids = List<CalibrationId>(), starts = List<Int>(), widths = List<Quantity>()
+// One of the guard bands of a calibration's chain.
+data Band { calibration_id: CalibrationId, guard: doubt.GuardBand }
+
+// Gathers the guard bands of the calibrations in reach, each from when a drift first reached it.
+fn bands_within(reach: [Reached], lineage: Lineage, all_drifts: DriftIndex) -> List<Band> {
+  // No band is lost, and there are no others.
+  claim if succeeds {
+    every reached in reach {
+      chain = chains.follow(lineage, reached.id)
+      every guard in doubt.guard_bands_from(reached.since, chain, all_drifts) {
+        result.has(Band { calibration_id: reached.id, guard })
+      }
+    }
+  }
+
+  claim if succeeds {
+    every band in result {
+      any reached in reach {
+        chain = chains.follow(lineage, reached.id)
+        band.calibration_id == reached.id
+          and doubt.guard_bands_from(reached.since, chain, all_drifts).has(band.guard)
+      }
+    }
+  }
+
+  var bands = List<Band>()
   for i, reached in reach {
     // Inspectors' requests share this core.
     if i % 1000 == 0 and not tasks.yield_now() { fail error.stopped("the list was canceled") }
 
     chain = chains.follow(lineage, reached.id)
-    for band in doubt.guard_bands(chain, all_drifts.along(chain)) {
-      ids.push(reached.id)
-      starts.push(max(band.since, reached.since).micros())
-      widths.push(band.width)
+    for guard in doubt.guard_bands_from(reached.since, chain, all_drifts) {
+      bands.push(Band { calibration_id: reached.id, guard })
     }
   }
+
+  bands
+}
+
+// Picks the measurements that passed, but inside one of their calibration's bands.
+fn doubtful_measurements(bands: [Band]) -> sql.Rows<Measurements> {
+  ids = bands.map(band => band.calibration_id)
+  starts = bands.map(band => band.guard.since.micros())
+  widths = bands.map(band => band.guard.width)
 
   // The starts go as numbers, since a list of Moments goes as text that Postgres can't read if one
   // of them is before year 0.
