@@ -26,8 +26,10 @@ pub fn add_routes(edit router: http.Router<Text>) {
 
 pub data DoubtfulLens is Json { lens: Text, doubts: List<Doubt> }
 
-// A measurement that passed by less than `uncertainty` plus `drift`.
+// A measurement that passed by less than `uncertainty` plus `drift`. SQL picks these, which no
+// proof can see into, so each one is checked again here.
 pub data Doubt { measurement: Measurement, uncertainty: Quantity, drift: Quantity }
+  where drift > 0 and 0 <= measurement.margin < uncertainty + drift
 
 fn list_for_one_drift(
   _: QualityManager,
@@ -144,6 +146,12 @@ fn group_by_lens(doubts: [Doubt]) -> List<DoubtfulLens> {
 
   claim every i in 0..result.size {
     every j in 0..i { result[i].lens != result[j].lens }
+  }
+
+  // A lens has all of its own doubts and no others, and isn't listed without one.
+  claim every listed in result {
+    listed.doubts.size > 0
+      and listed.doubts == doubts.filter(each => each.measurement.lens == listed.lens)
   }
 
   groups = doubts.group_by(each => each.measurement.lens)

@@ -292,6 +292,46 @@ test "a lens is listed once, however many measurements, drifts and pages there a
   })
 }
 
+test "serial numbers that look alike, or like SQL, are each listed once" {
+  with_server(() => {
+    plant = Factory.with_chain()
+    serials: List<Text> = [
+      "a",
+      "A",
+      "a,b",
+      "NULL",
+      `{a}`,
+      `"`,
+      `\`,
+      "'",
+      "%",
+      "\u{e9}",
+      "e\u{301}",
+      "\u{1f50d}".repeat(100),
+    ]
+    for lens in serials + serials { _ = created(plant.measure(lens, 10.95, on: 5)) }
+    _ = created(plant.report_drift(master, 0.1, since: 0, found: 10))
+
+    lenses = plant.read_list("/doubtful-lenses")
+    expect lenses.map(listed => listed.lens) == serials.sorted()
+    expect lenses.all(listed => listed.doubts.size == 2)
+  })
+}
+
+test "a lens isn't listed again if more is recorded between two pages" {
+  with_server(() => {
+    plant = Factory.with_chain()
+    for lens in ["B", "C", "D"] { _ = created(plant.measure(lens, 10.95, on: 5)) }
+    _ = created(plant.report_drift(master, 0.1, since: 0, found: 10))
+    first = plant.manager.get("/doubtful-lenses?limit=2")
+    expect first.text_at("items.1.lens") == "C"
+
+    for lens in ["A", "C"] { _ = created(plant.measure(lens, 10.95, on: 6)) }
+    second = plant.manager.get("/doubtful-lenses?after={first.text_at("next")}")
+    expect second.int_at("items.size") == 1 and second.text_at("items.0.lens") == "D"
+  })
+}
+
 test "two drifts list a lens that neither would alone" {
   with_server(() => {
     plant = Factory.with_chain()
