@@ -31,7 +31,14 @@ pub fn day(number: Int) -> Moment {
   (time.parse("2027-01-01T00:00:00Z") else panic("that's a time")) + 24h * number
 }
 
-pub data Factory { technician: TestClient, inspector: TestClient, manager: TestClient }
+pub data Factory {
+  technician: TestClient,
+  inspector: TestClient,
+  manager: TestClient,
+  tick: Duration = 24h,  // The times that its methods take are counted in these.
+}
+
+pub fn Factory.time(self, ticks: Int) -> Moment { day(0) + @tick * ticks }
 
 pub fn Factory.new() -> Factory {
   Factory {
@@ -56,8 +63,8 @@ pub fn Factory.certify(
   body = json.object()
     .put("certificate", "NPL-{from}")
     .put("uncertainty", uncertainty)
-    .put("valid_from", day(from))
-    .put("valid_until", day(until))
+    .put("valid_from", @time(from))
+    .put("valid_until", @time(until))
   @technician.post("/gauges/{gauge}/certificates", body.finish())
 }
 
@@ -72,21 +79,28 @@ pub fn Factory.check(
   body = json.object()
     .put("master_id", against)
     .put("uncertainty", uncertainty)
-    .put("valid_from", day(from))
-    .put("valid_until", day(until))
+    .put("valid_from", @time(from))
+    .put("valid_until", @time(until))
   @technician.post("/gauges/{gauge}/checks", body.finish())
 }
 
-// The limits are 9 and 11.
-pub fn Factory.measure(self, lens: Str, value: Quantity, on: Int, gauge: Int = probe) -> Reply {
+pub fn Factory.measure(
+  self,
+  lens: Str,
+  value: Quantity,
+  on: Int,
+  gauge: Int = probe,
+  lower: Quantity = 9,
+  upper: Quantity = 11,
+) -> Reply {
   body = json.object()
     .put("lens", lens)
     .put("feature", "thickness")
     .put("gauge_id", gauge)
-    .put("taken_at", day(on))
+    .put("taken_at", @time(on))
     .put("value", value)
-    .put("lower_limit", 9)
-    .put("upper_limit", 11)
+    .put("lower_limit", lower)
+    .put("upper_limit", upper)
   @inspector.post("/measurements", body.finish())
 }
 
@@ -94,8 +108,8 @@ pub fn Factory.report_drift(self, gauge: Int, amount: Quantity, since: Int, foun
   body = json.object()
     .put("gauge_id", gauge)
     .put("amount", amount)
-    .put("since", day(since))
-    .put("found_at", day(found))
+    .put("since", @time(since))
+    .put("found_at", @time(found))
   @technician.post("/drifts", body.finish())
 }
 

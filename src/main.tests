@@ -617,22 +617,45 @@ test "a writer that isn't serializable adds no calibration or measurement" {
 }
 
 // ## Against the model
-// Each step is dated up to a few days before `today`, so that there are ties and late entries.
+// Each step is dated up to a few ticks before `now`, so that there are ties and late entries.
 
-fn Factory.random_calibration(
-  self,
-  edit plain: Model,
-  edit rng: random.Rng,
-  gauge: Int,
-  today: Int,
-) {
+// Round numbers often tie. Ragged ones use every decimal place, and come in all sizes.
+type Numbers = round | ragged
+data Dice { rng: random.Rng, numbers: Numbers }
+
+fn Dice.below(edit self, limit: Int) -> Int { @rng.below(limit) }
+
+// Returns an amount above zero, in millionths. A round one is 0.05 times 1 to `steps`.
+fn Dice.amount(edit self, steps: Int = 1) -> Int {
+  match @numbers {
+    :round => 50_000 * (1 + @below(steps))
+    :ragged => {
+      digits = @below(9)
+      1 + @below(10.pow(digits))
+    }
+  }
+}
+
+// Returns a lower limit, a value and an upper limit. Ragged limits may be negative, or equal.
+fn Dice.reading(edit self) -> (Int, Int, Int) {
+  if @numbers == :round {
+    return (9_000_000, 8_900_000 + 50_000 * @below(45), 11_000_000)
+  }
+
+  lower = @below(199_000_000_000_000) - 99_500_000_000_000
+  upper = lower + @amount() - 1
+  margin = @amount() - 2
+  (lower, if @below(2) == 0 { lower + margin } else { upper - margin }, upper)
+}
+
+fn Factory.random_calibration(self, edit plain: Model, edit dice: Dice, gauge: Int, now: Int) {
   better_gauges = 2 * model.tier_of(gauge)
   check = model.Check {
     gauge,
-    master: if better_gauges > 0 { some(1 + rng.below(better_gauges)) } else { none },
-    uncertainty: 50_000 * (1 + rng.below(3)),
-    from: today - rng.below(4),
-    until: today + 1 + rng.below(60),
+    master: if better_gauges > 0 { some(1 + dice.below(better_gauges)) } else { none },
+    uncertainty: dice.amount(steps: 3),
+    from: now - dice.below(4),
+    until: now + 1 + dice.below(60),
   }
 
   uncertainty = Quantity.units(check.uncertainty)
@@ -648,33 +671,40 @@ fn Factory.random_calibration(
   }
 }
 
-fn Factory.random_measurement(
-  self,
-  edit plain: Model,
-  edit rng: random.Rng,
-  gauge: Int,
-  today: Int,
-) {
-  reading = model.Reading {
-    lens: "L{rng.below(12)}",
-    gauge,
-    value: 8_900_000 + 50_000 * rng.below(45),
-    on: today - rng.below(6),
-  }
-
-  reply = @measure(reading.lens, Quantity.units(reading.value), reading.on, gauge)
-  if plain.in_force(gauge, reading.on) is none {
+fn Factory.record(self, edit plain: Model, reading: model.Reading) {
+  (lower, upper) = (Quantity.units(reading.lower), Quantity.units(reading.upper))
+  reply =
+    @measure(reading.lens, Quantity.units(reading.value), reading.on, reading.gauge, lower, upper)
+  if plain.in_force(reading.gauge, reading.on) is none {
     expect reply.status() == 409
   } else {
     plain.readings[created(reply)] = reading
   }
 }
 
-fn Factory.random_drift(self, edit plain: Model, edit rng: random.Rng, gauge: Int, today: Int) {
-  (amount, found) = (50_000 * (1 + rng.below(8)), today - rng.below(10))
-  since = found - 1 - rng.below(20)
+fn Factory.random_measurement(self, edit plain: Model, edit dice: Dice, gauge: Int, now: Int) {
+  lens = "L{dice.below(12)}"
+  (lower, value, upper) = dice.reading()
+  @record(edit plain, model.Reading { lens, gauge, value, lower, upper, on: now - dice.below(6) })
+}
+
+// Measures one lens that's only just safe, and one that's a millionth nearer to its limit.
+fn Factory.measure_at_edge(self, edit plain: Model, edit dice: Dice, gauge: Int, on: Int) {
+  if plain.in_force(gauge, on) is none { return }
+
+  safe = plain.uncertainty(gauge, on) + plain.drift(gauge, on)
+  (lower, upper) = (-safe - dice.amount(), safe + dice.amount())
+  for margin in [safe, safe - 1] {
+    value = if dice.below(2) == 0 { lower + margin } else { upper - margin }
+    @record(edit plain, model.Reading { lens: "L{dice.below(12)}", gauge, value, lower, upper, on })
+  }
+}
+
+fn Factory.random_drift(self, edit plain: Model, edit dice: Dice, gauge: Int, now: Int) {
+  (amount, found) = (dice.amount(steps: 8), now - dice.below(10))
+  since = found - 1 - dice.below(20)
   id = created(@report_drift(gauge, Quantity.units(amount), since, found))
-  if rng.below(5) == 0 {
+  if dice.below(5) == 0 {
     expect @manager.post("/drifts/{id}/withdrawal", `{"reason":"a mistake"}`).status() == 204
   } else {
     plain.findings[id] = model.Finding { gauge, amount, since, found }
@@ -689,31 +719,61 @@ fn Factory.doubts(self, path: Str) -> List<(Text, Int, Int, Int)> {
   }))
 }
 
-test "the server agrees with a plain model over seven busy weeks" {
-  set_time_limit(5m)
-  var rng = random.new(u64(each(0..20)))
+fn Factory.expect_same_answers(self, plain: Model) {
+  expect @doubts("/doubtful-lenses") == plain.doubts(plain.findings.values())
+  for id, finding in plain.findings {
+    expect @doubts("/drifts/{id}/lenses") == plain.doubts([finding])
+    expect @affected_checks(id) == plain.affected_checks(finding)
+  }
+
+  for id, reading in plain.readings {
+    chain = json.decode<List<chains.Calibration>>(@manager.get("/measurements/{id}/chain").body)
+    expect chain.map(link => (link.gauge_id.value, link.valid_from, link.total_uncertainty.units))
+      == plain.chain(reading.gauge, reading.on)
+        .map(((gauge, from, total)) => (gauge, @time(from), total))
+  }
+}
+
+fn compare_with_model(seed: u64, numbers: Numbers, tick: Duration) {
+  var dice = Dice { rng: random.new(seed), numbers }
   with_server(() => {
-    plant = Factory()
+    plant = Factory { ..Factory(), tick }
     for gauge in 1..=model.gauge_count {
       _ = created(plant.add_gauge("G{gauge}", model.tier_of(gauge)))
     }
 
     var plain = Model {}
     for step in 0..150 {
-      (gauge, today) = (1 + rng.below(model.gauge_count), step / 3)
-      match rng.below(15) {
-        0 => plant.random_drift(edit plain, edit rng, gauge, today)
-        1..=6 => plant.random_calibration(edit plain, edit rng, gauge, today)
-        else => plant.random_measurement(edit plain, edit rng, gauge, today)
+      (gauge, now) = (1 + dice.below(model.gauge_count), step / 3)
+      match dice.below(15) {
+        0 => plant.random_drift(edit plain, edit dice, gauge, now)
+        1..=6 => plant.random_calibration(edit plain, edit dice, gauge, now)
+        else => plant.random_measurement(edit plain, edit dice, gauge, now)
       }
     }
 
-    expect plant.doubts("/doubtful-lenses") == plain.doubts(plain.findings.values())
-    for id, finding in plain.findings {
-      expect plant.doubts("/drifts/{id}/lenses") == plain.doubts([finding])
-      expect plant.affected_checks(id) == plain.affected_checks(finding)
+    // Try the edge of doubt on both sides of where each drift began, and here and there.
+    for finding in plain.findings.values() {
+      for on in [finding.since - 1, finding.since] {
+        plant.measure_at_edge(edit plain, edit dice, finding.gauge, on)
+      }
+
+      (gauge, on) = (1 + dice.below(model.gauge_count), dice.below(50))
+      plant.measure_at_edge(edit plain, edit dice, gauge, on)
     }
+
+    plant.expect_same_answers(plain)
   })
+}
+
+test "the server agrees with a plain model over seven busy weeks" {
+  set_time_limit(5m)
+  compare_with_model(u64(each(0..20)), :round, tick: 24h)
+}
+
+test "the server agrees with a plain model to the microsecond and the millionth" (seed: u64) {
+  set_time_limit(5m)
+  for tick in [1us, 7h + 1us] { compare_with_model(seed, :ragged, tick) }
 }
 
 // ## Every route

@@ -1,13 +1,13 @@
 // A slow, plain register to compare the server with. It shares no code with the server, and stores
-// no links or totals: every answer is worked out afresh from the dates. Times are days, and amounts
-// are millionths.
+// no links or totals: every answer is worked out afresh from the dates. Times are ticks, and
+// amounts are millionths.
 
 // Gauges 1 and 2 are references, 3 and 4 are the next tier, and so on.
 pub const gauge_count = 8
 pub fn tier_of(gauge: Int) -> Int { (gauge - 1) / 2 }
 
 pub data Check { gauge: Int, master: Int?, uncertainty: Int, from: Int, until: Int }
-pub data Reading { lens: Text, gauge: Int, value: Int, on: Int }
+pub data Reading { lens: Text, gauge: Int, value: Int, lower: Int, upper: Int, on: Int }
 pub data Finding { gauge: Int, amount: Int, since: Int, found: Int }
 
 // The keys are the ids that the server gave.
@@ -30,14 +30,21 @@ pub fn Model.accepts(self, new: Check) -> Bool {
   ) and @readings.all((_, reading) => reading.on < new.from or reading.gauge != new.gauge)
 }
 
-fn Model.uncertainty(self, gauge: Int, on: Int) -> Int {
+pub fn Model.uncertainty(self, gauge: Int, on: Int) -> Int {
   check = @in_force(gauge, on) else panic("what was in force has changed")
   master = check.master else return check.uncertainty
   sum = @uncertainty(master, check.from).pow(2) + check.uncertainty.pow(2)
   (sum - 1).isqrt() + 1
 }
 
-// Whether a finding affects the use of a gauge on a day, directly or through its masters.
+// Returns the gauge, date and total uncertainty of each calibration that a use relies on.
+pub fn Model.chain(self, gauge: Int, on: Int) -> List<(Int, Int, Int)> {
+  check = @in_force(gauge, on) else panic("what was in force has changed")
+  link: List<(Int, Int, Int)> = [(gauge, check.from, @uncertainty(gauge, on))]
+  if check.master is some(master) { link + @chain(master, check.from) } else { link }
+}
+
+// Whether a finding affects one use of a gauge, directly or through its masters.
 fn Model.reaches(self, finding: Finding, gauge: Int, on: Int) -> Bool {
   if gauge == finding.gauge {
     is_mended =
@@ -59,24 +66,28 @@ pub fn Model.affected_checks(self, finding: Finding) -> List<Int> {
   })
 }
 
+pub fn Model.drift(self, gauge: Int, on: Int) -> Int {
+  reaching = @findings.values().filter(finding => @reaches(finding, gauge, on))
+  var drift = 0
+  for drifted in 1..=gauge_count {
+    amounts = reaching.filter(finding => finding.gauge == drifted).map(finding => finding.amount)
+    drift += amounts.max() else 0
+  }
+
+  drift
+}
+
 // Returns the lens, id, uncertainty and drift of each doubtful reading that one of `causes`
 // reaches.
 pub fn Model.doubts(self, causes: [Finding]) -> List<(Text, Int, Int, Int)> {
   var doubts = List<(Text, Int, Int, Int)>()
   for id, reading in @readings {
-    reaching = @findings.values().filter(finding => @reaches(finding, reading.gauge, reading.on))
-    if not reaching.any(finding => causes.has(finding)) { continue }
+    if not causes.any(cause => @reaches(cause, reading.gauge, reading.on)) { continue }
 
-    var drift = 0
-    for gauge in 1..=gauge_count {
-      amounts = reaching.filter(finding => finding.gauge == gauge).map(finding => finding.amount)
-      drift += amounts.max() else 0
-    }
-
+    drift = @drift(reading.gauge, reading.on)
     uncertainty = @uncertainty(reading.gauge, reading.on)
     (least, most) = (reading.value - uncertainty - drift, reading.value + uncertainty + drift)
-    if is_within_limits(reading.value)
-        and not (is_within_limits(least) and is_within_limits(most)) {
+    if reading.allows(reading.value) and not (reading.allows(least) and reading.allows(most)) {
       doubts.push((reading.lens, id, uncertainty, drift))
     }
   }
@@ -84,4 +95,4 @@ pub fn Model.doubts(self, causes: [Finding]) -> List<(Text, Int, Int, Int)> {
   doubts.sorted()
 }
 
-fn is_within_limits(value: Int) -> Bool { 9_000_000 <= value <= 11_000_000 }
+fn Reading.allows(self, value: Int) -> Bool { @lower <= value <= @upper }
