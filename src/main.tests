@@ -190,6 +190,27 @@ test "when a check races a later measurement, it's either relied on or refused" 
   })
 }
 
+test "when a certificate races later checks, it's either relied on by all of them or refused" {
+  with_server(() => {
+    plant = Factory.with_chain()
+    replies = simulate(only: [], () => tasks.map_index(3, i => match i {
+      0 => plant.certify(reference, 0.003, from: 10)
+      1 => plant.check(master, reference, 0.004, from: 11)
+      else => plant.check(probe, reference, 0.004, from: 11)
+    }))
+
+    certificate = replies[0]
+    for check in replies[1..] {
+      expect check.status() == 201
+      if certificate.status() == 201 {
+        expect check.int_at("master_calibration_id") == certificate.int_at("id")
+      } else {
+        expect refusal(certificate) == "409 backdated"
+      }
+    }
+  })
+}
+
 test "a retry doesn't record a measurement twice, even if a reply is lost" {
   with_server(() => {
     var plant = Factory.with_chain()
@@ -355,6 +376,18 @@ test "a drift spoils lenses until the whole chain is recalibrated, and that repa
     for lens in ["A", "C"] { _ = created(plant.measure(lens, 11, on: 14)) }
     _ = created(plant.measure("entered-late", 10.95, on: 6))
     expect plant.listed() == "A B entered-late"
+  })
+}
+
+test "a drift reaches the last microsecond of a calibration, and the first of the next" {
+  with_server(() => {
+    plant = Factory { ..Factory(), tick: 1us }
+    gauge = created(plant.add_gauge("blocks", 0))
+    _ = created(plant.certify(gauge, 0.003, from: 0, until: 6))
+    for from in [6, 7] { _ = created(plant.certify(gauge, 0.003, from)) }
+    for on in 4..=7 { _ = created(plant.measure("L{on}", 10.95, on, gauge)) }
+    _ = created(plant.report_drift(gauge, 0.1, since: 5, found: 7))
+    expect plant.listed() == "L5 L6"
   })
 }
 
