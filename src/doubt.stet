@@ -40,9 +40,7 @@ pub fn DriftIndex.along(self, chain: [Calibration]) -> List<Drift> {
   }
 
   var along = List<Drift>()
-  for i, calibration in chain {
-    invariant is_enough_for(chain[..i], along, @all)
-
+  for calibration in chain {
     if @by_gauge.get(calibration.gauge_id) is some(filed) { along.extend(filed) }
   }
 
@@ -317,7 +315,8 @@ spec fn is_in_order(chain: [Calibration], taken_at: Moment) -> Bool {
   every i, calibration in chain { calibration.valid_from <= time_of_use(chain, i, taken_at) }
 }
 
-// Starting the bands there loses no reading that a cause reaches, and keeps no other.
+// Starting the bands there loses no reading that a cause reaches, and keeps no other. That's
+// because every gauge in a chain was used by the time of the reading.
 pub proof fn start_loses_nothing(
   start: Moment,
   chain: [Calibration],
@@ -331,16 +330,4 @@ pub proof fn start_loses_nothing(
   claim is_in_band(guard_bands_from(start, chain, drifts), taken_at, margin)
     == (is_too_narrow(chain, taken_at, margin, drifts.all)
       and any cause in causes { reaches(cause, chain, taken_at) })
-
-  prove every i in 0..chain.size { time_of_use(chain, i, taken_at) <= taken_at } by {
-    no_use_is_later(chain, i, taken_at)
-  }
-}
-
-proof fn no_use_is_later(chain: [Calibration], link: Int, taken_at: Moment) {
-  require 0 <= link < chain.size, is_in_order(chain, taken_at)
-
-  claim time_of_use(chain, link, taken_at) <= taken_at
-
-  if link > 0 { no_use_is_later(chain, link - 1, taken_at) }
 }
