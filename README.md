@@ -61,14 +61,19 @@ The last reply lists L-1001, with its margin of 0.001, uncertainty of 0.0005 and
 A list returns up to 100 `items`, or `?limit=`. If there are more, pass its `next` as `?after=`. Send an `Idempotency-Key` header to make a write safe to retry.
 
 ## What's proved, and what's tested
-These are proved, for every call that returns:
-- The total uncertainty that's worked out for a check is the root of the sum of squares, rounded up. It's above the master's, and at least the check's own.
-- Given a chain and its drifts, the margins that count as too narrow are exactly those under the uncertainty plus the drift. They include every reading whose lens the reported drifts could put outside its limits, and none that no drift reaches.
-- Each doubtful measurement that was found for a page has its lens on that page exactly once.
-- A calibration is only taken to be in force within its period.
+The numbers are those of the rules in NOTES.md. A proof covers every call that returns, but it can't see into SQL, so each stops where a query begins.
 
-The SQL around those is only tested: finding a gauge's latest calibration, a chain and its drifts, working out margins and picking the narrow ones, and keeping a lens off a second page. So are the roles, and the refusal of backdated calibrations, which is what stops a later one from repairing a measurement. The tests include races, retries, and random histories that are compared with a plain model.
+| Rule | Proved | Checked as it runs | Only tested |
+|-|-|-|-|
+| 1. Traceable | A chain follows the links in the rows that were loaded, until one has no master. | The database refuses a calibration that doesn't lead through better gauges to a certificate. | Loading those rows. |
+| 2. In force, and never repaired | Given a gauge's latest calibration at a moment, the answer is exactly the one that had begun, and hadn't expired or been replaced. A calibration is only saved if it begins after the last event that was found for its gauge, and then it changes nothing that was in force up to that event. | The database refuses a backdated calibration, and a measurement or a check that's tied to a calibration that wasn't in force. | Finding the latest calibration and the last event. That valid writes are accepted. |
+| 3. Uncertainty never shrinks | The total that's worked out for a check is the root of the sum of squares, rounded up. It's above the master's, and at least the check's own. | The database refuses a total that's under the master's or the check's own. | That the total which is saved is that one. |
+| 4. Listed if doubtful, and not otherwise | The margins that count as too narrow under a chain are exactly those under its uncertainty plus its drift, counting every report that was loaded. They include every reading whose lens those drifts could put outside its limits, and none that no drift reaches. Given the calibrations that a list's drifts reach, and when the first of them to reach each began, the list asks the database for exactly the too narrow readings that they reach. | Each measurement in a list has a drift, and passed by less than the uncertainty plus that drift. | Loading the reports that stand, following them down to calibrations, working out margins, and fetching the measurements that were asked for. |
+| 5. Listed once | On a page, each lens of the doubts that were fetched appears once, with all of its own and no others. No lens appears without one. | | Keeping a lens off a second page. |
+| 6. Never changed or removed | | The database refuses to update, delete or truncate calibrations, measurements, reports and withdrawals. | |
 
-The database checks on each write that a chain leads through better gauges to a certificate, that its uncertainty doesn't shrink, and that no calibration, measurement or report is changed or removed.
+The database's checks hold for any program that writes to it, though the tables' owner could drop them. They look at each new write, and not at rows from before they were added.
+
+The roles are only tested. The tests also try each of the database's checks with plain statements, and include races, retries, and random histories that are compared with a plain model, to the microsecond and the millionth.
 
 A page of doubtful lenses takes time in proportion to the calibrations that its drifts reach. On four cores, that was 0.5 s for 20,000, 3 s for 100,000 (with a million measurements), and 10 s for 400,000. A request is stopped after 30 s.
