@@ -17,6 +17,9 @@ import ./drifts
 import ./measurements
 import ./calibrations
 
+// Every calibration goes through the function that refuses a backdated one.
+claim never uses access.calibrations_to_write except [calibrations.append]
+
 fn add_routes(edit router: http.Router<Text>) {
   accounts.add_routes(edit router)
   gauges.add_routes(edit router)
