@@ -2,22 +2,16 @@
 """Runs the built server on a large factory's history, with inspectors at work, and pages through a
 list of doubtful lenses. WEEKS sets the length of the history, and each week adds 1,020 checks and
 10,000 measurements."""
-import json
 import os
-import secrets
-import subprocess
-import time
-import urllib.request
 from concurrent.futures import ThreadPoolExecutor
 
+from service import call, hire, read_lenses, read_page, run_sql, running
+
 WEEKS = int(os.environ.get("WEEKS", 20))
-ADMIN_TOKEN = secrets.token_hex(16)
 
 # Gauge 1 is the reference, 2 to 21 are masters, and the other 1,000 are probes, whose uncertainty
 # comes to 0.013. In each week, one probe in a hundred passes a lens by only 0.05.
 HISTORY = f"""
-set default_transaction_isolation = serializable;
-
 insert into gauge (name, unit, tier)
 select 'G' || n, 'mm', (n > 1)::int + (n > 21)::int from generate_series(1, 1021) n;
 
@@ -46,48 +40,9 @@ analyze gauge, calibration, measurement;
 """
 
 
-def call(token, path, body=None):
-    headers = {"authorization": f"Bearer {token}", "content-type": "application/json"}
-    data = None if body is None else json.dumps(body).encode()
-    request = urllib.request.Request(os.environ["URL"] + path, data, headers)
-    with urllib.request.urlopen(request, timeout=60) as reply:
-        return json.load(reply)
-
-
-def wait_until_ready():
-    for _ in range(300):
-        try:
-            return call(ADMIN_TOKEN, "/gauges")
-        except OSError:
-            time.sleep(0.1)
-    raise SystemExit("the server didn't start")
-
-
-def hire(role):
-    account = call(ADMIN_TOKEN, "/accounts", {"name": role, "role": role})
-    return call(ADMIN_TOKEN, f"/accounts/{account['id']}/token", {})["token"]
-
-
-def read_page(manager, path):
-    began = time.monotonic()
-    page = call(manager, path)
-    print(f"{time.monotonic() - began:.2f} s for {path}")
-    return page
-
-
-def read_lenses(manager, path):
-    lenses, after = [], ""
-    while after is not None:
-        page = read_page(manager, f"{path}?after={after}")
-        lenses += [item["lens"] for item in page["items"]]
-        after = page.get("next")
-    return lenses
-
-
 def check_factory():
     technician, inspector, manager = map(hire, ["technician", "inspector", "quality_manager"])
-    psql = ["psql", "-q", "-v", "ON_ERROR_STOP=1", os.environ["DATABASE_URL"]]
-    subprocess.run(psql, input=HISTORY, text=True, check=True)
+    run_sql(HISTORY)
 
     def measure(n):
         call(inspector, "/measurements", {
@@ -114,10 +69,5 @@ def check_factory():
     assert len(read_page(manager, "/doubtful-lenses")["items"]) == 100
 
 
-server = subprocess.Popen([os.environ["PROGRAM"]], env={**os.environ, "ADMIN_TOKEN": ADMIN_TOKEN})
-try:
-    wait_until_ready()
+with running():
     check_factory()
-finally:
-    server.terminate()
-    server.wait()

@@ -1,0 +1,66 @@
+"""What the scripts share: the built server, its database, and requests to it."""
+import json
+import os
+import secrets
+import subprocess
+import time
+import urllib.request
+from contextlib import contextmanager
+
+ADMIN_TOKEN = secrets.token_hex(16)
+
+
+@contextmanager
+def running():
+    server = subprocess.Popen(
+        [os.environ["PROGRAM"]], env={**os.environ, "ADMIN_TOKEN": ADMIN_TOKEN})
+    try:
+        wait_until_ready()
+        yield
+    finally:
+        server.terminate()
+        server.wait()
+
+
+def run_sql(statements):
+    psql = ["psql", "-q", "-v", "ON_ERROR_STOP=1", os.environ["DATABASE_URL"]]
+    serializable = "set default_transaction_isolation = serializable;"
+    subprocess.run(psql, input=serializable + statements, text=True, check=True)
+
+
+def call(token, path, body=None):
+    headers = {"authorization": f"Bearer {token}", "content-type": "application/json"}
+    data = None if body is None else json.dumps(body).encode()
+    request = urllib.request.Request(os.environ["URL"] + path, data, headers)
+    with urllib.request.urlopen(request, timeout=60) as reply:
+        return json.load(reply)
+
+
+def wait_until_ready():
+    for _ in range(300):
+        try:
+            return call(ADMIN_TOKEN, "/gauges")
+        except OSError:
+            time.sleep(0.1)
+    raise SystemExit("the server didn't start")
+
+
+def hire(role):
+    account = call(ADMIN_TOKEN, "/accounts", {"name": role, "role": role})
+    return call(ADMIN_TOKEN, f"/accounts/{account['id']}/token", {})["token"]
+
+
+def read_page(manager, path):
+    began = time.monotonic()
+    page = call(manager, path)
+    print(f"{time.monotonic() - began:.2f} s for {path}")
+    return page
+
+
+def read_lenses(manager, path):
+    lenses, after = [], ""
+    while after is not None:
+        page = read_page(manager, f"{path}?after={after}")
+        lenses += [item["lens"] for item in page["items"]]
+        after = page.get("next")
+    return lenses
