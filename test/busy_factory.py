@@ -1,7 +1,7 @@
 #!/usr/bin/env python3
-"""Reads a list of doubtful lenses again and again, in a factory that measures many lenses between
-checks and seldom passes one narrowly. The server fails any request that takes over 30 s."""
-from service import call, hire, read_lenses, run_sql, running
+"""Reads from a factory that measures many lenses between checks and seldom passes one narrowly,
+under the plans that Postgres might choose. The server fails any request that takes over 30 s."""
+from service import call, hire, read_lenses, read_page, run_sql, running
 
 # Fifty probes are checked weekly against the reference, for 100 weeks, and measure 60 lenses a
 # week. After one check in ten, a lens passes by only 0.05. Serial numbers rise with time.
@@ -32,6 +32,13 @@ analyze gauge, calibration, measurement;
 
 NARROW_PASSES = [f"L{10000000 + 100 * check + 1}" for check in range(10, 5001, 10)]
 
+PLANNERS = [
+    "-c plan_cache_mode=force_custom_plan",
+    "-c plan_cache_mode=force_generic_plan",
+    # This is what it prefers whenever it expects too few rows.
+    "-c enable_hashjoin=off -c enable_mergejoin=off",
+]
+
 with running():
     technician, manager = map(hire, ["technician", "quality_manager"])
     run_sql(HISTORY)
@@ -43,3 +50,19 @@ with running():
     # Postgres may plan a statement differently once a connection has sent it five times.
     for _ in range(8):
         assert read_lenses(manager, f"/drifts/{drift}/lenses") == NARROW_PASSES
+
+for planner in PLANNERS:
+    print(planner)
+    with running(planner):
+        for path in [f"/drifts/{drift}/lenses", "/doubtful-lenses"]:
+            assert read_lenses(manager, path) == NARROW_PASSES
+
+        for path, size in [
+            (f"/drifts/{drift}/checks", 100), ("/drifts", 1), ("/gauges", 51),
+            ("/gauges/51/calibrations", 100), ("/measurements", 100),
+            (f"/measurements?lens={NARROW_PASSES[-1]}", 1),
+        ]:
+            assert len(read_page(manager, path)["items"]) == size
+
+        for path in ["/measurements/300000/chain", "/gauges/51/chain?at=2011-01-01T00:00:00Z"]:
+            assert len(read_page(manager, path)) == 2

@@ -4,6 +4,7 @@ import os
 import secrets
 import subprocess
 import time
+import urllib.parse
 import urllib.request
 from contextlib import contextmanager
 
@@ -11,9 +12,13 @@ ADMIN_TOKEN = secrets.token_hex(16)
 
 
 @contextmanager
-def running():
-    server = subprocess.Popen(
-        [os.environ["PROGRAM"]], env={**os.environ, "ADMIN_TOKEN": ADMIN_TOKEN})
+def running(postgres_options=""):
+    url = os.environ["DATABASE_URL"]
+    if postgres_options:
+        url += ("&" if "?" in url else "?") + "options=" + urllib.parse.quote(postgres_options)
+
+    settings = {**os.environ, "ADMIN_TOKEN": ADMIN_TOKEN, "DATABASE_URL": url}
+    server = subprocess.Popen([os.environ["PROGRAM"]], env=settings)
     try:
         wait_until_ready()
         yield
