@@ -7,7 +7,7 @@ import tasks
 import server/db { Page, Tx }
 import server/http
 import server/verbs { Verbs }
-import ./access { CalibrationId, GaugeId, Measurements, QualityManager }
+import ./access { CalibrationId, MeasurementId, QualityManager }
 import ./calibrations
 import ./chains { Lineage }
 import ./doubt { Drift, DriftIndex }
@@ -46,20 +46,20 @@ fn list_for_all_drifts(_: QualityManager, edit tx: Tx, paging: Paging) -> Page<D
   list_lenses(edit tx, reach, paging)
 }
 
-data Serial is Row { lens: Text }
+data Match is Row { lens: Text, measurement_ids: List<MeasurementId> }
 
 // A page is of lenses and not of measurements, so that no lens is split between two pages.
 fn list_lenses(edit tx: Tx, reach: [Reached], paging: Paging) -> Page<DoubtfulLens> {
   // Every drift counts, even in the list for one, since two may spoil a lens that neither would.
   all_drifts = DriftIndex(tx.all<Drift>("select * from {drifts.standing()}"))
   lineage = calibrations.lineage(edit tx, reach.map(reached => reached.id))
-  doubtful = doubtful_measurements(bands_within(reach, lineage, all_drifts))
+  bands = bands_within(reach, lineage, all_drifts)
 
-  lenses: sql.Rows<Serial> = "select distinct lens from {doubtful}"
-  page = tx.page<Serial>(lenses, "lens", paging.page())
-  serials = page.items.map(serial => serial.lens)
-  found =
-    tx.all<Measurement>("select * from {doubtful} where lens = any({serials}) order by lens, id")
+  page = tx.page<Match>(lenses_in(bands), "lens", paging.page())
+  ids = page.items.flat_map(each => each.measurement_ids)
+  found = tx.all<Measurement>(
+    "select * from {access.measurements()} where id = any({ids}) order by lens, id"
+  )
   doubts = found.map(measurement => explain(measurement, lineage, all_drifts))
   Page { items: group_by_lens(doubts), next: page.next }
 }
@@ -103,22 +103,28 @@ fn bands_within(reach: [Reached], lineage: Lineage, all_drifts: DriftIndex) -> L
   bands
 }
 
-// Picks the measurements that passed, but inside one of their calibration's bands.
-fn doubtful_measurements(bands: [Band]) -> sql.Rows<Measurements> {
+// Picks the measurements that passed, but inside one of their calibration's bands, by lens.
+fn lenses_in(bands: [Band]) -> sql.Rows<Match> {
   ids = bands.map(band => band.calibration_id)
   starts = bands.map(band => band.guard.since.micros())
   widths = bands.map(band => band.guard.width)
 
   // The starts go as numbers, since a list of Moments goes as text that Postgres can't read if one
   // of them is before year 0.
-  access.measurements().where("""
-    margin >= 0 and exists (
-      select 1
-      from unnest({ids}::bigint[], {starts}::bigint[], {widths}::numeric[])
-        as band (calibration_id, since, width)
-      where band.calibration_id = measurement.calibration_id and measurement.margin < band.width
-        and band.since <= extract(epoch from measurement.taken_at) * 1000000)
-    """)
+  //
+  // `offset 0` makes Postgres look each band up in the index. Left to choose a join, it may compare
+  // every measurement with every band.
+  """
+    select lens, array_agg(id) as measurement_ids
+    from unnest({ids}::bigint[], {starts}::bigint[], {widths}::numeric[])
+      as band (calibration_id, since, width)
+    cross join lateral (
+      select id, lens from {access.measurements()}
+      where measurement.calibration_id = band.calibration_id and margin >= 0 and margin < band.width
+        and band.since <= extract(epoch from taken_at) * 1000000
+      offset 0) as inside
+    group by lens
+    """
 }
 
 fn explain(measurement: Measurement, lineage: Lineage, all_drifts: DriftIndex) -> Doubt {
