@@ -101,6 +101,13 @@ pub fn guard_bands(chain: [Calibration], drifts: [Drift]) -> List<GuardBand> {
     }
   }
 
+  // A report only adds a band to the calibration that it began in, so years of them don't multiply.
+  claim result.size
+    <= 1 + drifts.count(drift => {
+      drift.gauge_id == chain[0].gauge_id
+        and chain[0].valid_from < drift.since < chain[0].valid_until
+    })
+
   calibration = chain[0]
   inherited = inherited_drift(chain, drifts)
   base = calibration.total_uncertainty + inherited

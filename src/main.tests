@@ -752,7 +752,16 @@ fn Factory.doubts(self, path: Str) -> List<(Text, Int, Int, Int)> {
   }))
 }
 
+// A calibration too many would change no answer, but every page would pay for it.
+fn expect_same_reach(plain: Model) {
+  with db.Pool = db.new_pool(), db.Db = test_db.of_scene() {
+    reach = db.snapshot(tx => drifts.reach_of_all(edit tx))
+    expect reach.map(reached => reached.id.value) == plain.spoiled_checks(plain.findings.values())
+  }
+}
+
 fn Factory.expect_same_answers(self, plain: Model) {
+  expect_same_reach(plain)
   expect @doubts("/doubtful-lenses") == plain.doubts(plain.findings.values())
   for id, finding in plain.findings {
     expect @doubts("/drifts/{id}/lenses") == plain.doubts([finding])

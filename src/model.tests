@@ -66,6 +66,21 @@ pub fn Model.affected_checks(self, finding: Finding) -> List<Int> {
   })
 }
 
+// Returns when a check expired or was replaced.
+pub fn Model.end_of(self, check: Check) -> Int {
+  var on = check.from
+  while @in_force(check.gauge, on) == some(check) { on += 1 }
+  on
+}
+
+// Returns the checks under which one of `causes` could reach a use.
+pub fn Model.spoiled_checks(self, causes: [Finding]) -> List<Int> {
+  @checks.filter_map((id, check) => {
+    last_use = @end_of(check) - 1
+    if causes.any(cause => @reaches(cause, check.gauge, last_use)) { some(id) } else { none }
+  })
+}
+
 pub fn Model.drift(self, gauge: Int, on: Int) -> Int {
   reaching = @findings.values().filter(finding => @reaches(finding, gauge, on))
   var drift = 0
