@@ -89,45 +89,49 @@ pub fn total_drift(chain: [Calibration], taken_at: Moment, drifts: [Drift]) -> Q
 // From `since` on, a lens that passed by less than `width` can't be trusted.
 pub data GuardBand { since: Moment, width: Quantity }
 
-// Describes all the doubtful measurements under one chain, so that the database can find them
-// without sending us the rest.
-pub fn guard_bands(chain: [Calibration], drifts: [Drift]) -> List<GuardBand> {
+// Describes the doubtful measurements under one chain, from `start` until just before `end`, so
+// that the database can find them without sending us the rest.
+pub fn guard_bands(
+  chain: [Calibration],
+  drifts: [Drift],
+  start: Moment,
+  end: Moment,
+) -> List<GuardBand> {
   require chain.size > 0
   claim every taken_at: Moment {
     every margin: Int {
-      if chain[0].valid_from <= taken_at {
-        is_in_band(result, taken_at, margin) == is_too_narrow(chain, taken_at, margin, drifts)
+      if taken_at < end {
+        is_in_band(result, taken_at, margin)
+          == (start <= taken_at and is_too_narrow(chain, taken_at, margin, drifts))
       }
     }
   }
 
-  // A report only adds a band to the calibration that it began in, so years of them don't multiply.
+  // A report only adds a band to the period that it began in, so years of them don't multiply.
   claim result.size
-    <= 1 + drifts.count(drift => {
-      drift.gauge_id == chain[0].gauge_id
-        and chain[0].valid_from < drift.since < chain[0].valid_until
-    })
+    <= 1 + drifts.count(drift => drift.gauge_id == chain[0].gauge_id and start < drift.since < end)
 
   calibration = chain[0]
   inherited = inherited_drift(chain, drifts)
   base = calibration.total_uncertainty + inherited
+  at_start = gauge_drift(calibration, start, drifts)
   var bands = List<GuardBand>()
-  if inherited > 0 {
-    bands.push(GuardBand { since: calibration.valid_from, width: base })
+  if inherited + at_start > 0 {
+    bands.push(GuardBand { since: start, width: base + at_start })
   }
 
   for i, drift in drifts {
     invariant every taken_at: Moment {
       every margin: Int {
-        own = worst(calibration, taken_at, drifts[..i])
-        if calibration.valid_from <= taken_at {
+        own = max(at_start.units, worst(calibration, taken_at, drifts[..i]))
+        if taken_at < end {
           is_in_band(bands, taken_at, margin)
-            == (inherited.units + own > 0 and margin < base.units + own)
+            == (start <= taken_at and inherited.units + own > 0 and margin < base.units + own)
         }
       }
     }
 
-    if drift.spoils(calibration) {
+    if drift.spoils(calibration) and start < drift.since < end {
       bands.push(GuardBand { since: drift.since, width: base + drift.amount })
     }
   }
@@ -135,24 +139,24 @@ pub fn guard_bands(chain: [Calibration], drifts: [Drift]) -> List<GuardBand> {
   bands
 }
 
-// Returns the guard bands under all the drifts, for the measurements from `start` on.
-pub fn guard_bands_from(
-  start: Moment,
+// The same under all the drifts, for the part of that period after the calibration began.
+pub fn DriftIndex.guard_bands(
+  self,
   chain: [Calibration],
-  drifts: DriftIndex,
+  start: Moment,
+  end: Moment,
 ) -> List<GuardBand> {
   require chain.size > 0
   claim every taken_at: Moment {
     every margin: Int {
-      if chain[0].valid_from <= taken_at {
+      if chain[0].valid_from <= taken_at < end {
         is_in_band(result, taken_at, margin)
-          == (start <= taken_at and is_too_narrow(chain, taken_at, margin, drifts.all))
+          == (start <= taken_at and is_too_narrow(chain, taken_at, margin, @all))
       }
     }
   }
 
-  guard_bands(chain, drifts.along(chain))
-    .map(band => GuardBand { since: max(band.since, start), width: band.width })
+  guard_bands(chain, @along(chain), max(start, chain[0].valid_from), end)
 }
 
 // ## The rule, as the claims state it
@@ -253,6 +257,8 @@ spec fn are_as_reported(
 pub proof fn no_bad_lens_escapes(
   chain: [Calibration],
   drifts: [Drift],
+  start: Moment,
+  end: Moment,
   taken_at: Moment,
   errors: [Int],
   noise: Int,
@@ -260,12 +266,16 @@ pub proof fn no_bad_lens_escapes(
   lower: Int,
   upper: Int,
 ) {
-  require chain.size > 0, chain[0].valid_from <= taken_at
+  require chain.size > 0, start <= taken_at < end
   require are_as_reported(errors, chain, taken_at, drifts), errors.sum() != 0
   require -chain[0].total_uncertainty.units <= noise <= chain[0].total_uncertainty.units
   require not lower <= value + noise + errors.sum() <= upper
 
-  claim is_in_band(guard_bands(chain, drifts), taken_at, min(value - lower, upper - value))
+  claim is_in_band(
+    guard_bands(chain, drifts, start, end),
+    taken_at,
+    min(value - lower, upper - value),
+  )
 
   errors_are_bounded(chain, drifts, taken_at, errors, chain.size)
 }
@@ -288,10 +298,17 @@ proof fn errors_are_bounded(
 }
 
 // A reading is never doubted if no gauge in its chain had drifted when it was used.
-pub proof fn no_false_alarm(chain: [Calibration], drifts: [Drift], taken_at: Moment, margin: Int) {
-  require chain.size > 0, chain[0].valid_from <= taken_at, is_untouched(chain, taken_at, drifts)
+pub proof fn no_false_alarm(
+  chain: [Calibration],
+  drifts: [Drift],
+  start: Moment,
+  end: Moment,
+  taken_at: Moment,
+  margin: Int,
+) {
+  require chain.size > 0, taken_at < end, is_untouched(chain, taken_at, drifts)
 
-  claim not is_in_band(guard_bands(chain, drifts), taken_at, margin)
+  claim not is_in_band(guard_bands(chain, drifts, start, end), taken_at, margin)
 }
 
 spec fn is_untouched(chain: [Calibration], taken_at: Moment, drifts: [Drift]) -> Bool {
@@ -326,6 +343,7 @@ spec fn is_in_order(chain: [Calibration], taken_at: Moment) -> Bool {
 // because every gauge in a chain was used by the time of the reading.
 pub proof fn start_loses_nothing(
   start: Moment,
+  end: Moment,
   chain: [Calibration],
   causes: [Drift],
   drifts: DriftIndex,
@@ -333,8 +351,9 @@ pub proof fn start_loses_nothing(
   margin: Int,
 ) {
   require chain.size > 0, is_in_order(chain, taken_at), is_earliest_cause(start, chain, causes)
+  require taken_at < end
 
-  claim is_in_band(guard_bands_from(start, chain, drifts), taken_at, margin)
+  claim is_in_band(drifts.guard_bands(chain, start, end), taken_at, margin)
     == (is_too_narrow(chain, taken_at, margin, drifts.all)
       and any cause in causes { reaches(cause, chain, taken_at) })
 }

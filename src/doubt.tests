@@ -47,12 +47,18 @@ test "the drifts of two gauges add up, and two reports on one gauge don't" {
 
 test "a later start moves the bands that began before it, and keeps them all" {
   drifts = DriftIndex([drifted(probe, 0.2, since: 25), drifted(master, 0.1, since: 5)])
-  expect guard_bands_from(day(22), sample_chain(), drifts)
+  expect drifts.guard_bands(sample_chain(), day(22), day(365))
     == [GuardBand { since: day(22), width: 0.11 }, GuardBand { since: day(25), width: 0.31 }]
 }
 
 test "the guard band widens when the gauge itself begins to drift" {
   drifts = [drifted(probe, 0.2, since: 25), drifted(master, 0.1, since: 5)]
-  expect guard_bands(sample_chain(), drifts)
+  expect guard_bands(sample_chain(), drifts, day(20), day(365))
     == [GuardBand { since: day(20), width: 0.11 }, GuardBand { since: day(25), width: 0.31 }]
+}
+
+test "reports from before a calibration share one band, and those from after it have none" {
+  drifts = [5, 15, 20, 30].map(since => drifted(probe, Quantity.units(since * 10_000), since))
+  expect DriftIndex(drifts).guard_bands(sample_chain(), day(5), day(30))
+    == [GuardBand { since: day(20), width: 0.21 }]
 }

@@ -73,7 +73,7 @@ fn bands_within(reach: [Reached], lineage: Lineage, all_drifts: DriftIndex) -> L
   claim if succeeds {
     every reached in reach {
       chain = chains.follow(lineage, reached.id)
-      every guard in doubt.guard_bands_from(reached.since, chain, all_drifts) {
+      every guard in all_drifts.guard_bands(chain, reached.since, reached.until) {
         result.has(Band { calibration_id: reached.id, guard })
       }
     }
@@ -84,7 +84,7 @@ fn bands_within(reach: [Reached], lineage: Lineage, all_drifts: DriftIndex) -> L
       any reached in reach {
         chain = chains.follow(lineage, reached.id)
         band.calibration_id == reached.id
-          and doubt.guard_bands_from(reached.since, chain, all_drifts).has(band.guard)
+          and all_drifts.guard_bands(chain, reached.since, reached.until).has(band.guard)
       }
     }
   }
@@ -95,7 +95,7 @@ fn bands_within(reach: [Reached], lineage: Lineage, all_drifts: DriftIndex) -> L
     if i % 1000 == 0 and not tasks.yield_now() { fail error.stopped("the list was canceled") }
 
     chain = chains.follow(lineage, reached.id)
-    for guard in doubt.guard_bands_from(reached.since, chain, all_drifts) {
+    for guard in all_drifts.guard_bands(chain, reached.since, reached.until) {
       bands.push(Band { calibration_id: reached.id, guard })
     }
   }

@@ -752,16 +752,25 @@ fn Factory.doubts(self, path: Str) -> List<(Text, Int, Int, Int)> {
   }))
 }
 
-// A calibration too many would change no answer, but every page would pay for it.
-fn expect_same_reach(plain: Model) {
+// A calibration too many, or too late an end, would change no answer, but every page would pay.
+fn Factory.expect_same_reach(self, plain: Model) {
   with db.Pool = db.new_pool(), db.Db = test_db.of_scene() {
     reach = db.snapshot(tx => drifts.reach_of_all(edit tx))
     expect reach.map(reached => reached.id.value) == plain.spoiled_checks(plain.findings.values())
+    for reached in reach {
+      check = plain.checks[reached.id.value]
+      expect @time(plain.end_of(check)) <= reached.until <= @time(check.until)
+      for other in reach.map(each => plain.checks[each.id.value]) {
+        if other.gauge == check.gauge and other.from > check.from {
+          expect reached.until <= @time(other.from)
+        }
+      }
+    }
   }
 }
 
 fn Factory.expect_same_answers(self, plain: Model) {
-  expect_same_reach(plain)
+  @expect_same_reach(plain)
   expect @doubts("/doubtful-lenses") == plain.doubts(plain.findings.values())
   for id, finding in plain.findings {
     expect @doubts("/drifts/{id}/lenses") == plain.doubts([finding])
