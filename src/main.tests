@@ -612,6 +612,19 @@ test "no statement ties a check to a calibration that hadn't begun, or had been 
   })
 }
 
+// An import often gathers its rows in temporary tables, named like those that they're bound for.
+test "a writer's temporary table doesn't hide a measurement from the rule against backdating" {
+  with_server(() => {
+    _ = created(Factory.with_chain().measure("A", 10, on: 5))
+    with db.Pool = db.new_pool(), db.Db = test_db.of_scene() {
+      expect outcome_of(() => db.transaction(tx => {
+        tx.execute("create temporary table measurement (like public.measurement) on commit drop")
+        tx.execute(new_check(probe, master, from: 4))
+      })) == "calibration_is_not_backdated"
+    }
+  })
+}
+
 // Waits before it commits, so that another writer can overlap it.
 fn slow_outcome(statement: sql.Statement) -> Text {
   with db.Pool = db.new_pool(), db.Db = test_db.of_scene() {
