@@ -625,6 +625,18 @@ test "a writer's temporary table doesn't hide a measurement from the rule agains
   })
 }
 
+test "every trigger looks at the register's own tables before any temporary ones" {
+  with_server(() => {
+    expect test_db.rows("""
+      select distinct proname::text from pg_trigger join pg_proc on pg_proc.oid = tgfoid
+      where not tgisinternal and not exists (
+        select 1 from unnest(proconfig) setting where setting like 'search_path=%, pg_temp')
+      order by 1
+      """)
+      == []
+  })
+}
+
 // Waits before it commits, so that another writer can overlap it.
 fn slow_outcome(statement: sql.Statement) -> Text {
   with db.Pool = db.new_pool(), db.Db = test_db.of_scene() {
