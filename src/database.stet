@@ -192,5 +192,15 @@ pub Migrations is db.Schema {
           for each row execute function check_new_calibration()
         """,
     ).ignorable(),
+
+    // Unless pg_temp is last on its path, a function sees the writer's temporary tables first.
+    db.step(
+      "search_temporary_tables_last",
+      """
+        select set_config('search_path', current_setting('search_path') || ', pg_temp', true);
+        alter function check_new_measurement() set search_path from current;
+        alter function check_new_calibration() set search_path from current
+        """,
+    ).ignorable(),
   ]
 }
