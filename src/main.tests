@@ -674,6 +674,22 @@ test "a writer that isn't serializable adds no calibration or measurement" {
   })
 }
 
+test "an import of a certificate that never expires doesn't break the lists" {
+  with_server(() => {
+    plant = Factory.with_chain()
+    _ = created(plant.measure("A", 10.95, on: 5))
+    _ = outcome("""
+      insert into calibration
+        (gauge_id, certificate, valid_from, valid_until, own_uncertainty, total_uncertainty,
+         recorded_by)
+      values ({reference}, 'NPL-2', {day(6)}, 'infinity', 0.001, 0.001, 1)
+      """)
+    _ = created(plant.report_drift(reference, 0.1, since: 0, found: 10))
+    expect plant.manager.get("/doubtful-lenses").status() == 200
+    expect plant.listed() == "A"
+  })
+}
+
 // ## Against the model
 // Each step is dated up to a few ticks before `now`, so that there are ties and late entries.
 
