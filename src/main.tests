@@ -470,7 +470,7 @@ fn outcome(statement: sql.Statement) -> Text {
 }
 
 // Leaves a row in every table. Nothing refers to calibration 3, or to the second report.
-fn fill_register() {
+fn fill_register() -> Factory {
   plant = Factory.with_chain()
   _ = created(plant.measure("A", 10, on: 5, gauge: master))
   for _ in 0..2 {
@@ -478,11 +478,12 @@ fn fill_register() {
   }
 
   expect plant.manager.post("/drifts/1/withdrawal", `{"reason":"sent twice"}`).status() == 204
+  plant
 }
 
 test "no statement changes what's recorded" {
   with_server(() => {
-    fill_register()
+    _ = fill_register()
     expect outcome("update account set name = 'ann' where id = 2") == "saved"
     expect outcome("update gauge set tier = 9 where id = 2") == "gauge_is_final"
     expect outcome("update calibration set total_uncertainty = 1 where id = 3")
@@ -503,7 +504,7 @@ test "no statement changes what's recorded" {
 
 test "no statement removes what's recorded, or empties a table" {
   with_server(() => {
-    fill_register()
+    _ = fill_register()
     expect outcome("delete from calibration where id = 3") == "calibration_is_kept"
     expect outcome("delete from measurement") == "measurement_is_kept"
     expect outcome("delete from drift where id = 2") == "drift_is_kept"
@@ -687,6 +688,87 @@ test "an import of a certificate that never expires doesn't break the lists" {
     _ = created(plant.report_drift(reference, 0.1, since: 0, found: 10))
     expect plant.manager.get("/doubtful-lenses").status() == 200
     expect plant.listed() == "A"
+  })
+}
+
+// Tries to add a copy of a table's first row, with the columns that a JSON object gives.
+fn import_row(table: Str, changes: Str) -> Text {
+  outcome(match table {
+    "calibration" => """
+      insert into calibration select changed.* from calibration sound,
+        jsonb_populate_record(sound, {changes}::text::jsonb) changed
+      where sound.id = 1
+      """
+    "measurement" => """
+      insert into measurement (lens, feature, gauge_id, calibration_id, taken_at, value,
+        lower_limit, upper_limit, recorded_by, recorded_at)
+      select sound.lens, sound.feature, sound.gauge_id, sound.calibration_id, changed.taken_at,
+        changed.value, changed.lower_limit, changed.upper_limit, 1, changed.recorded_at
+      from measurement sound, jsonb_populate_record(sound, {changes}::text::jsonb) changed
+      where sound.id = 1
+      """
+    "drift" => """
+      insert into drift select changed.* from drift sound,
+        jsonb_populate_record(sound, {changes}::text::jsonb) changed
+      where sound.id = 1
+      """
+    "withdrawal" => """
+      insert into withdrawal select changed.* from withdrawal sound,
+        jsonb_populate_record(sound, {changes}::text::jsonb) changed
+      where sound.drift_id = 1
+      """
+    else => panic("a new table needs a case here")
+  })
+}
+
+// Returns each table and column that holds times or numbers, with each extreme value of its type.
+// The library's tables are left out.
+fn extreme_values() -> List<List<Text>> {
+  rows = test_db.rows("""
+    select table_name::text, column_name::text, extreme
+    from information_schema.columns, unnest(case when data_type = 'numeric'
+      then array['NaN', '-999999999999', '-100000000.000001', '-100000000', '100000000',
+        '100000000.000001', '999999999999']
+      else array['-infinity', '4713-01-01 BC', '19999-12-31', '294276-01-01', 'infinity'] end) extreme
+    where table_schema = 'public' and table_name !~ '^(st_|acted_once)' and is_generated = 'NEVER'
+      and data_type in ('numeric', 'timestamp with time zone')
+    order by 1, 2, 3
+    """)
+  rows.map(row => row.map(cell => cell else panic("none of them is null")))
+}
+
+// Reads a list to its end, or until a page fails.
+fn Factory.last_status(self, path: Str) -> Int {
+  var reply = @manager.get(path)
+  while json.parse(reply.body).at("next").opt_text() is some(next) {
+    reply = @manager.get("{path}?after={next}")
+  }
+
+  reply.status()
+}
+
+test "the server can read any time or number that another program is able to add" {
+  set_time_limit(120s)
+  with_server(() => {
+    plant = fill_register()
+    var saved_in = Set<Text>()
+    for i, extreme in extreme_values() {
+      [table, column, value] = extreme else panic("there are three columns")
+      gauge = created(plant.add_gauge("G{i}", 0))
+      drift = created(plant.report_drift(gauge, 0.1, since: 0, found: 10))
+      keys = json.object().put("id", 1000 + i).put("gauge_id", gauge).put("drift_id", drift)
+
+      // The total is raised so that it doesn't stand in the way of a large own_uncertainty.
+      changes = keys.put("total_uncertainty", 999_999_999).put(column, value).finish()
+      if import_row(table, changes) != "saved" { continue }
+
+      saved_in.add(table)
+      for path in ["/gauges/{gauge}/calibrations", "/measurements", "/drifts", "/doubtful-lenses"] {
+        expect (extreme, plant.last_status(path)) == (extreme, 200)
+      }
+    }
+
+    expect saved_in.keys() == ["calibration", "drift", "measurement", "withdrawal"]
   })
 }
 
