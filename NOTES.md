@@ -26,7 +26,7 @@ SPEC.md is silent on these. Each is followed by what the service does today.
 - One drift's list has the measurements that it reaches, judged by all the drifts that reach them.
 - A withdrawn report can't be restored, and asking for its checks or lenses gets 409. Report the drift again instead.
 - A check's two gauges must have the same unit. Units are never converted.
-- Another program that adds calibrations or measurements has to do so in a serializable transaction, and add each gauge's calibrations in order of date.
+- Another program that adds calibrations or measurements has to do so in a serializable transaction, and add each gauge's calibrations in order of date. The database refuses NaN, an infinite time, one from the year 20000 on, and a reading, limit, drift or own uncertainty that's over 100,000,000 either side of zero.
 - Times are kept to the microsecond, and any further digits are dropped.
 - Nothing may be dated more than a minute in the future, apart from `valid_until`.
 - Names, units, features and serial numbers have 1 to 100 characters, with no space at either end, and are compared exactly. No two gauges have the same name, and a gauge can't be edited.

@@ -202,5 +202,42 @@ pub Migrations is db.Schema {
         alter function check_new_calibration() set search_path from current
         """,
     ).ignorable(),
+
+    // A row can never be removed, so one that the server's types can't hold would break its lists
+    // for good. A Moment ends soon after the year 20000, and Postgres takes NaN for the largest
+    // number. These are `not valid`, so that an old row can't keep the server from starting.
+    db.step(
+      "calibration_is_readable",
+      """
+        alter table calibration add constraint calibration_is_readable check (
+          isfinite(least(valid_from, recorded_at))
+          and greatest(valid_until, recorded_at) < '20000-01-01Z'
+          and own_uncertainty <= 100000000 and total_uncertainty <> 'NaN') not valid
+        """,
+    ).ignorable(),
+    db.step(
+      "measurement_is_readable",
+      """
+        alter table measurement add constraint measurement_is_readable check (
+          isfinite(least(taken_at, recorded_at))
+          and greatest(taken_at, recorded_at) < '20000-01-01Z'
+          and greatest(abs(value), abs(lower_limit), abs(upper_limit)) <= 100000000) not valid
+        """,
+    ).ignorable(),
+    db.step(
+      "drift_is_readable",
+      """
+        alter table drift add constraint drift_is_readable check (
+          isfinite(least(since, recorded_at)) and greatest(found_at, recorded_at) < '20000-01-01Z'
+          and amount <= 100000000) not valid
+        """,
+    ).ignorable(),
+    db.step(
+      "withdrawal_is_readable",
+      """
+        alter table withdrawal add constraint withdrawal_is_readable check (
+          isfinite(withdrawn_at) and withdrawn_at < '20000-01-01Z') not valid
+        """,
+    ).ignorable(),
   ]
 }

@@ -729,7 +729,8 @@ fn extreme_values() -> List<List<Text>> {
     from information_schema.columns, unnest(case when data_type = 'numeric'
       then array['NaN', '-999999999999', '-100000000.000001', '-100000000', '100000000',
         '100000000.000001', '999999999999']
-      else array['-infinity', '4713-01-01 BC', '19999-12-31', '294276-01-01', 'infinity'] end) extreme
+      else array['-infinity', '4713-01-01 BC', '19999-12-31', '294276-01-01', 'infinity']
+    end) extreme
     where table_schema = 'public' and table_name !~ '^(st_|acted_once)' and is_generated = 'NEVER'
       and data_type in ('numeric', 'timestamp with time zone')
     order by 1, 2, 3
