@@ -4,10 +4,12 @@
 SPEC.md is silent on these. Each is followed by what the service does today.
 
 - **Does measuring a listed lens again, with a sound gauge, clear it?** No. The doubtful measurement stays in the register, and so the lens stays listed.
-- **What about a calibration that's entered late, when the gauge has been used since?** It's refused, since it would change what those uses relied on. It has to be dated after the last of them.
+- **What about a calibration that's entered late, when the gauge has been used since?** It's refused, since it would change what those uses relied on. It has to be dated after the last of them. Those uses stay tied to the older calibration, so if the new one's master had drifted, their lenses aren't listed.
 - **Does a drift have a direction?** No. A lens near either limit is listed, so a wrong sign can't hide one.
 - **How do uncertainties accumulate?** By the root of the sum of their squares, as independent errors do. A drift is a bias, so it's added in full on top.
 - **Which of a master's calibrations does a measurement rely on?** The one in force when the master was used for the check, since that's when its error was passed on. The check outlasts that calibration.
+- **Are two serial numbers that only look alike one lens?** No. They may differ by case, by how an accent is encoded, or by an invisible character such as a file's byte order mark. Each is then listed.
+- **Must another program accumulate uncertainty as the service does?** No. The database only refuses a total under the master's or the check's own, and the lists trust the total that's stored.
 
 ## Rules that must always hold
 1. Every measurement can be traced, through ever better gauges, to a certified reference.
@@ -24,6 +26,7 @@ SPEC.md is silent on these. Each is followed by what the service does today.
 - A measurement that failed is never doubtful, but its lens is still listed if another of its measurements is.
 - A narrow pass that no drift reaches isn't listed.
 - One drift's list has the measurements that it reaches, judged by all the drifts that reach them.
+- Each page of a list shows the register as it is then. So a lens that becomes doubtful during a reading is left for the next one, if its page has gone by.
 - A withdrawn report can't be restored, and asking for its checks or lenses gets 409. Report the drift again instead.
 - A check's two gauges must have the same unit. Units are never converted.
 - Another program that adds calibrations or measurements has to do so in a serializable transaction, and add each gauge's calibrations in order of date. The database refuses NaN, an infinite time, one from the year 20000 on, and a reading, limit, drift or own uncertainty that's over 100,000,000 either side of zero.

@@ -44,7 +44,7 @@ The last reply lists L-1001, with its margin of 0.001, uncertainty of 0.0005 and
 | Route | Who | What it does |
 |-|-|-|
 | `POST /accounts` | admin | Adds an `inspector`, `technician`, `quality_manager` or `admin` |
-| `POST /accounts/:id/token` | admin | Issues a token, and ends the account's last one |
+| `POST /accounts/:id/token` | admin | Issues a token, and ends the last one that was issued |
 | `POST /gauges` | technician | Registers a gauge |
 | `POST /gauges/:id/certificates` | technician | Records a reference's certificate |
 | `POST /gauges/:id/checks` | technician | Records a check, which was made at `valid_from` |
@@ -58,7 +58,9 @@ The last reply lists L-1001, with its margin of 0.001, uncertainty of 0.0005 and
 | `GET /drifts/:id/checks` | any account | Lists the checks that a drift reaches |
 | `GET /healthz` | anyone | Says whether the server is ready |
 
-A list returns up to 100 `items`, or `?limit=`. If there are more, pass its `next` as `?after=`. Send an `Idempotency-Key` header to make a write safe to retry.
+`ADMIN_TOKEN` signs in as account 1, and only changing that setting ends it. A token that was issued for account 1 outlasts the change.
+
+A list returns up to 100 `items`, or fewer with `?limit=`. If there are more, pass its `next` as `?after=`. Send an `Idempotency-Key` header to make a write safe to retry.
 
 ## What's proved, and what's tested
 The numbers are those of the rules in NOTES.md. A proof covers every call that returns, but it can't see into SQL, so each stops where a query begins.
@@ -68,12 +70,12 @@ The numbers are those of the rules in NOTES.md. A proof covers every call that r
 | 1. Traceable | A chain follows the links in the rows that were loaded, until one has no master. | The database refuses a calibration that doesn't lead through better gauges to a certificate. | Loading those rows. |
 | 2. In force, and never repaired | Given a gauge's latest calibration at a moment, the answer is exactly the one that had begun, and hadn't expired or been replaced. A calibration is only saved if it begins after the last event that was found for its gauge, and then it changes nothing that was in force up to that event. | The database refuses a backdated calibration, and a measurement or a check that's tied to a calibration that wasn't in force. | Finding the latest calibration and the last event. That valid writes are accepted. |
 | 3. Uncertainty never shrinks | The total that's worked out for a check is the root of the sum of squares, rounded up. It's above the master's, and at least the check's own. | The database refuses a total that's under the master's or the check's own. | That the total which is saved is that one. |
-| 4. Listed if doubtful, and not otherwise | The margins that count as too narrow under a chain are exactly those under its uncertainty plus its drift, counting every report that was loaded. They include every reading whose lens those drifts could put outside its limits, and none that no drift reaches. Given the calibrations that a list's drifts reach, when the first drift to reach each began, and a time by which each had ended, the dates and margins that are worked out for the list cover exactly the too narrow readings that those drifts reach. | Each measurement in a list has a drift, and passed by less than the uncertainty plus that drift. | Loading the reports that stand, following them down to calibrations, working out each measurement's margin, and fetching the measurements that those dates and margins cover. |
+| 4. Listed if doubtful, and not otherwise | The margins that count as too narrow under a chain are exactly those under its uncertainty plus its drift, counting every report that was loaded. They include every reading whose lens those drifts could put outside its limits, and none that no drift reaches. Given the calibrations that a list's drifts reach, when the first drift to reach each began, and a time by which each had ended, the dates and margins that are worked out for the list cover exactly the too narrow readings that those drifts reach. | Each measurement in a list has a drift, and passed by less than the uncertainty plus that drift. | Loading the reports that stand, following them down to calibrations, finding when those ended, working out each measurement's margin, and fetching the measurements that those dates and margins cover. |
 | 5. Listed once | On a page, each lens of the doubts that were fetched appears once, with all of its own and no others. No lens appears without one. | | Keeping a lens off a second page. |
 | 6. Never changed or removed | | The database refuses to update, delete or truncate calibrations, measurements, reports and withdrawals. | |
 
-The database's checks hold for any program that writes to it, though the tables' owner could drop them. They apply to new writes, so upgrading doesn't check the rows that are already there.
+The database's checks hold for any program that writes to it, though the tables' owner could drop them, and that's the role that the server connects as. They apply to new writes, so upgrading doesn't check the rows that are already there.
 
 The roles are only tested. The tests also try each of the database's checks with plain statements, and include races, retries, and random histories that are compared with a plain model, to the microsecond and the millionth.
 
-Each page of doubtful lenses works out its whole list afresh. On four cores, a page took 0.4 s when the drifts reached 20,000 calibrations, 2 s for 100,000 and 8 s for 400,000. Add about 2 s for each million doubtful measurements. Many overlapping reports cost more: 10 s for 66,000 calibrations, with 165 such reports on each gauge. A request is stopped after 30 s.
+Each page of doubtful lenses works out its whole list afresh. On four cores, a page took 0.4 s when the drifts reached 20,000 calibrations, 2 s for 100,000 and 8 s for 400,000. Add about 2 s for each million doubtful measurements. Many overlapping reports cost more: 10 s for 66,000 calibrations, with 165 such reports on each gauge. A request is stopped after 30 s. Lists share the server's 16 connections to the database, so that many at once hold up the inspectors.
