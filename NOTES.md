@@ -3,11 +3,7 @@
 ## Open questions
 SPEC.md is silent on these. Each is followed by what the service does today.
 
-- **Does measuring a listed lens again, with a sound gauge, clear it?** No. The doubtful measurement stays in the register, and so the lens stays listed.
 - **What about a calibration that's entered late, when the gauge has been used since?** It's refused, since it would change what those uses relied on. It has to be dated after the last of them. Those uses stay tied to the older calibration, so if the new one's master had drifted, their lenses aren't listed.
-- **Does a drift have a direction?** No. A lens near either limit is listed, so a wrong sign can't hide one.
-- **How do uncertainties accumulate?** By the root of the sum of their squares, as independent errors do. A drift is a bias, so it's added in full on top.
-- **Which of a master's calibrations does a measurement rely on?** The one in force when the master was used for the check, since that's when its error was passed on. The check outlasts that calibration.
 - **Are two serial numbers that only look alike one lens?** No. They may differ by case, by how an accent is encoded, or by an invisible character such as a file's byte order mark. Each is then listed.
 - **Must another program accumulate uncertainty as the service does?** No. The database only refuses a total under the master's or the check's own, and the lists trust the total that's stored.
 
@@ -20,6 +16,10 @@ SPEC.md is silent on these. Each is followed by what the service does today.
 6. Nobody can change or remove a calibration or a measurement once it's recorded.
 
 ## Other rules
+- Measuring a listed lens again, even with a sound gauge, doesn't clear it. The doubtful measurement stays in the register, and so the lens stays listed.
+- A drift has no direction. A lens near either limit is listed, so a wrong sign can't hide one.
+- Uncertainties accumulate by the root of the sum of their squares, as independent errors do. A drift is a bias, so it's added in full on top.
+- A measurement relies on the calibration that a master had when it was used for the check, since that's when its error was passed on. The check outlasts that calibration.
 - A calibration is in force from `valid_from` until just before `valid_until` or the gauge's next calibration. An older one never comes back into force.
 - A calibration dated exactly at a drift's `found_at` ends that drift, and a use exactly at its `since` is affected.
 - A value on a limit passes. So a lens whose margin equals the uncertainty plus the drift isn't listed.
