@@ -168,6 +168,16 @@ test "a measurement is refused if its limits are reversed, or its value would be
   })
 }
 
+test "an invisible character doesn't make one lens into two" {
+  with_server(() => {
+    plant = Factory.with_chain()
+    for lens in ["L-2", "Lé 2", "日本-2"] { _ = created(plant.measure(lens, 10, on: 5)) }
+    for lens in ["\u{feff}L-2", "L-2\u{200b}", "L\n2", "L\u{a0}2"] {
+      expect plant.measure(lens, 10, on: 5).status() == 400
+    }
+  })
+}
+
 test "when a check races a later measurement, it's either relied on or refused" {
   with_server(() => {
     plant = Factory.with_chain()
