@@ -92,10 +92,11 @@ pub fn Factory.measure(
   gauge: Int = probe,
   lower: Quantity = 9,
   upper: Quantity = 11,
+  feature: Str = "thickness",
 ) -> Reply {
   body = json.object()
     .put("lens", lens)
-    .put("feature", "thickness")
+    .put("feature", feature)
     .put("gauge_id", gauge)
     .put("taken_at", @time(on))
     .put("value", value)

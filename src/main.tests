@@ -178,6 +178,33 @@ test "an invisible character doesn't make one lens into two" {
   })
 }
 
+// The first and last of each run of controls, unusual spaces and invisible characters.
+const hidden_runs: List<(u32, u32)> = [
+  (0x0000, 0x001f),
+  (0x007f, 0x00a0),
+  (0x00ad, 0x00ad),
+  (0x1680, 0x1680),
+  (0x2000, 0x200f),
+  (0x2028, 0x202f),
+  (0x205f, 0x206f),
+  (0x3000, 0x3000),
+  (0xfeff, 0xfeff),
+]
+
+test "a serial number or a feature can't hold any hidden character, but may hold those beside it" {
+  with_server(() => {
+    plant = Factory.with_chain()
+    for (first, last) in hidden_runs {
+      for code in max(first, 1) - 1..=last + 1 {
+        name = "L{Char.of(code) else panic("none of these is a surrogate")}2"
+        status = if first <= code <= last { 400 } else { 201 }
+        expect (code, plant.measure(name, 10, on: 5).status()) == (code, status)
+        expect (code, plant.measure("A", 10, on: 5, feature: name).status()) == (code, status)
+      }
+    }
+  })
+}
+
 test "when a check races a later measurement, it's either relied on or refused" {
   with_server(() => {
     plant = Factory.with_chain()
