@@ -4,7 +4,6 @@
 SPEC.md is silent on these. Each is followed by what the service does today.
 
 - **What about a calibration that's entered late, when the gauge has been used since?** It's refused, since it would change what those uses relied on. It has to be dated after the last of them. Those uses stay tied to the older calibration, so if the new one's master had drifted, their lenses aren't listed.
-- **Are two serial numbers that only look alike one lens?** No. They may differ by case, by how an accent is encoded, or by an invisible character such as a file's byte order mark. Each is then listed.
 - **Must another program accumulate uncertainty as the service does?** No. The database only refuses a total under the master's or the check's own, and the lists trust the total that's stored.
 
 ## Rules that must always hold
@@ -32,5 +31,5 @@ SPEC.md is silent on these. Each is followed by what the service does today.
 - Another program that adds calibrations or measurements has to do so in a serializable transaction, and add each gauge's calibrations in order of date. The database refuses NaN, an infinite time, one from the year 20000 on, and a reading, limit, drift or own uncertainty that's over 100,000,000 either side of zero.
 - Times are kept to the microsecond, and any further digits are dropped.
 - Nothing may be dated more than a minute in the future, apart from `valid_until`.
-- Names, units, features and serial numbers have 1 to 100 characters, with no space at either end, and are compared exactly. No two gauges have the same name, and a gauge can't be edited.
+- Names, units, features and serial numbers have 1 to 100 characters, with no space at either end, and are compared exactly. So two that only look alike aren't the same. No two gauges have the same name, and a gauge can't be edited.
 - A number that's sent has at most six decimal places, and is at most 100,000,000 either side of zero. An uncertainty or a drift is above zero.

@@ -8,6 +8,8 @@ An HTTP service on Postgres. It traces a lens factory's gauges back to reference
 - A **drift** says that a gauge was off by up to some amount, either way, from `since` until its first calibration at or after `found_at`. It reaches all that the gauge measured or checked in that time, and all that relied on those checks. The drifts of different gauges in a chain add up, and of overlapping reports on one gauge, the largest counts.
 - A lens is **doubtful** if a drift reaches one of its measurements, and 0 ≤ margin < uncertainty + drift.
 
+Serial numbers are compared exactly, so two that differ by case, or by how an accent is encoded, are two lenses. A new serial number or feature gets 400 if it holds a control character, any space but the ordinary one, or any of U+00AD, U+200B–U+200F, U+202A–U+202E, U+2060–U+206F and U+FEFF. Those already recorded stay listed, and `?lens=` finds them.
+
 NOTES.md has the finer rules, and the questions that the spec leaves open.
 
 ## Running it

@@ -11,6 +11,20 @@ pub type Label = Text where is_label(it), "must be 1 to 100 characters, with no 
 
 fn is_label(text: Str) -> Bool { 1 <= text.char_count() <= 100 and unicode.trim(text) == text }
 
+// A new serial number or feature. An older one may be any Label, so a search takes that.
+pub type VisibleLabel = Label
+  where not it.chars.any(c => is_hidden(c)),
+    "can't have a control character, an unusual space or an invisible character"
+
+fn is_hidden(c: Char) -> Bool {
+  match c {
+    ' ' => false
+    '\u{ad}' | '\u{200b}'..='\u{200f}' | '\u{202a}'..='\u{202e}' => true
+    '\u{2060}'..='\u{206f}' | '\u{feff}' => true
+    else => c.is_space() or unicode.category(c) == :control
+  }
+}
+
 // How far a client's clock may be ahead of the server's.
 const clock_allowance = 1m
 

@@ -376,6 +376,28 @@ test "serial numbers that look alike, or like SQL, are each listed once" {
   })
 }
 
+test "a serial number that was recorded with a hidden character is still listed, and found" {
+  with_server(() => {
+    plant = Factory.with_chain()
+    serials: List<Text> = ["L\n2", "L-2", "L-2\u{200b}", "L\u{a0}2", "\u{feff}L-2"]
+    for lens in serials {
+      expect outcome("""
+        insert into measurement (lens, feature, gauge_id, calibration_id, taken_at, value,
+          lower_limit, upper_limit, recorded_by)
+        values ({lens}, {lens}, {probe}, {probe}, {day(5)}, 10.95, 9, 11, 1)
+        """)
+        == "saved"
+    }
+
+    _ = created(plant.report_drift(master, 0.1, since: 0, found: 10))
+    expect plant.read_list("/doubtful-lenses").map(listed => listed.lens) == serials
+    for lens in serials {
+      found = plant.manager.get("/measurements?lens={lens.percent_encode()}")
+      expect found.int_at("items.size") == 1 and found.text_at("items.0.lens") == lens
+    }
+  })
+}
+
 test "a lens isn't listed again if more is recorded between two pages" {
   with_server(() => {
     plant = Factory.with_chain()

@@ -10,7 +10,7 @@ import ./access { CalibrationId, GaugeId, Inspector, MeasurementId }
 import ./calibrations
 import ./chains { Calibration }
 import ./gauges
-import ./inputs { Label, Paging }
+import ./inputs { Label, Paging, VisibleLabel }
 import ./quantities { Quantity, Reading }
 
 pub fn add_routes(edit router: http.Router<Text>) {
@@ -35,8 +35,8 @@ pub data Measurement is Json, Row {
 }
 
 data NewMeasurement is Json {
-  lens: Label,
-  feature: Label,
+  lens: VisibleLabel,
+  feature: VisibleLabel,
   gauge_id: GaugeId,
   taken_at: Moment,
   value: Reading,
