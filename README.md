@@ -46,6 +46,7 @@ The last reply lists L-1001, with its margin of 0.001, uncertainty of 0.0005 and
 | Route | Who | What it does |
 |-|-|-|
 | `POST /accounts` | admin | Adds an `inspector`, `technician`, `quality_manager` or `admin` |
+| `GET /accounts` | admin | Lists every account by `id`, with its `name` and `role` |
 | `POST /accounts/:id/token` | admin | Issues a token, and ends the last one that was issued |
 | `POST /gauges` | technician | Registers a gauge |
 | `POST /gauges/:id/certificates` | technician | Records a reference's certificate |

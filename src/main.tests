@@ -37,6 +37,21 @@ test "only an admin hands out tokens, and a new token ends the last one" {
   })
 }
 
+test "only an admin pages through the accounts, and sees no token or hash" {
+  with_server(() => {
+    plant = Factory()
+    first = admin().get("/accounts?limit=3")
+    expect first.json_at("items")
+      == `[{"id":1,"name":"admin","role":"admin"},{"id":2,"name":"technician","role":"technician"},`
+        + `{"id":3,"name":"inspector","role":"inspector"}]`
+    expect admin().get("/accounts?after={first.text_at("next")}").body
+      == `{"items":[{"id":4,"name":"quality_manager","role":"quality_manager"}]}`
+    for other in [plant.technician, plant.inspector, plant.manager] {
+      expect other.get("/accounts").status() == 403
+    }
+  })
+}
+
 test "a technician registers each gauge once" {
   with_server(() => {
     plant = Factory()
