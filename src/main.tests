@@ -11,7 +11,7 @@ import server/request_search
 import server/scenarios { anonymous }
 import server/test_db
 import ./factory {
-  Factory, admin, admin_token, created, day, hire, master, probe, reference, refusal,
+  Factory, admin, admin_token, created, day, hire, master, probe, reference, refusal, with_token,
 }
 import ./chains
 import ./model { Model }
@@ -34,6 +34,22 @@ test "only an admin hands out tokens, and a new token ends the last one" {
     expect manager.post("/accounts/2/token", "").status() == 403
     expect admin().post("/accounts/2/token", "").status() == 201
     expect manager.get("/gauges").status() == 401
+  })
+}
+
+// Gives an account a token, as an earlier version of the server may have done.
+fn store_token(account: Int, token: Str) {
+  expect outcome(
+    "update account set token_hash = sha256(convert_to({token}, 'UTF8')) where id = {account}"
+  ) == "saved"
+}
+
+test "only ADMIN_TOKEN signs in as account 1" {
+  with_server(() => {
+    store_token(1, "issued earlier")
+    expect with_token("former admin", "issued earlier").get("/gauges").status() == 401
+    expect refusal(admin().post("/accounts/1/token", "")) == "409 built_in"
+    expect admin().get("/accounts").status() == 200
   })
 }
 
