@@ -8,7 +8,7 @@ import tasks
 import server/access_test { Customer }
 import server/db { Schema }
 import server/request_search
-import server/scenarios { anonymous }
+import server/scenarios { TestClient, anonymous }
 import server/test_db
 import ./factory {
   Factory, admin, admin_token, created, day, hire, master, probe, reference, refusal, with_token,
@@ -50,6 +50,38 @@ test "only ADMIN_TOKEN signs in as account 1" {
     expect with_token("former admin", "issued earlier").get("/gauges").status() == 401
     expect refusal(admin().post("/accounts/1/token", "")) == "409 built_in"
     expect admin().get("/accounts").status() == 200
+  })
+}
+
+test "changing ADMIN_TOKEN, and the token of each other account, shuts everyone out" {
+  was_issued_earlier = each(false, true)
+  with_server(() => {
+    var everyone: List<TestClient> = [admin()]
+    for role in Role.all { everyone.push(hire(role.name)) }
+    accounts = json.parse(admin().get("/accounts").body)
+    ids = accounts.at("items").items().map(account => account.at("id").int())
+
+    // Try to get a token for every account.
+    for id in ids {
+      if was_issued_earlier {
+        store_token(id, "token {id}")
+        everyone.push(with_token("account {id}", "token {id}"))
+      } else if json.parse(admin().post("/accounts/{id}/token", "").body).at("token").opt_text()
+          is some(token) {
+        everyone.push(with_token("account {id}", token))
+      }
+    }
+
+    expect everyone[everyone.size - 1].get("/gauges").status() == 200
+
+    Keys.put("ADMIN_TOKEN", "the next admin's token".bytes)
+    scenarios.start([])
+    for id in ids[1..] {
+      reply = with_token("next admin", "the next admin's token").post("/accounts/{id}/token", "")
+      expect reply.status() == 201
+    }
+
+    for client in everyone { expect client.get("/gauges").status() == 401 }
   })
 }
 
