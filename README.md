@@ -61,7 +61,7 @@ The last reply lists L-1001, with its margin of 0.001, uncertainty of 0.0005 and
 | `GET /drifts/:id/checks` | any account | Lists the checks that a drift reaches |
 | `GET /healthz` | anyone | Says whether the server is ready |
 
-`ADMIN_TOKEN` signs in as account 1, and only changing that setting ends it. A token that was issued for account 1 outlasts the change.
+Only `ADMIN_TOKEN` signs in as account 1, so changing that setting shuts out whoever had it. Issuing a token for account 1 gets 409 `built_in`, and one that an earlier version issued gets 401. To shut anyone else out, find their account in `GET /accounts` and issue it a new token.
 
 A list returns up to 100 `items`, or fewer with `?limit=`. If there are more, pass its `next` as `?after=`. Send an `Idempotency-Key` header to make a write safe to retry.
 

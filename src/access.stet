@@ -19,8 +19,8 @@ pub type Role = inspector | technician | quality_manager | admin
 pub Role is Json
 pub Role is Row
 
-// The first migration adds this account, which is an admin.
-const admin_id: Str = "1"
+// The first migration adds this account, which is an admin. Only ADMIN_TOKEN signs in as it.
+pub const built_in_account = 1
 
 data TokenOwner is Row { id: Int, role: Role }
 
@@ -31,11 +31,12 @@ pub fn sign_in(request: http.SignInRequest, admin_token: keys.Key) -> auth.SignI
   }
 
   if proof is not none {
-    return auth.by_proof_lookup(proof, _ => :found(copy admin_id, Int(Role.admin)))
+    return auth.by_proof_lookup(proof, _ => :found("{built_in_account}", Int(Role.admin)))
   }
 
   auth.by_hash(request.bearer(), hash => {
     owner = Accounts.whole().find_by_token<TokenOwner>("token_hash", hash) else return :unknown
+    if owner.id == built_in_account { return :unknown }  // An earlier version could issue one.
     :found("{owner.id}", Int(owner.role))
   })
 }
