@@ -167,6 +167,17 @@ test "a calibration can't be dated before its gauge's last calibration or use as
   })
 }
 
+test "a certificate can't be valid past the year 9999 in UTC" {
+  with_server(() => {
+    plant = Factory.with_chain()
+    path = "/gauges/{reference}/certificates"
+    body = `{"certificate":"NPL-2","uncertainty":0.003,"valid_from":"2027-02-01T00:00:00Z",`
+      + `"valid_until":"9999-12-31T23:59:59Z"}`
+    expect plant.technician.post(path, body.replace("59Z", "59-05:00")).status() == 400
+    expect plant.technician.post(path, body).text_at("valid_until") == "9999-12-31T23:59:59.000Z"
+  })
+}
+
 // ## Measurements
 
 fn Factory.chain(self, of: Str) -> List<Text> {
