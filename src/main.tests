@@ -8,7 +8,7 @@ import tasks
 import server/access_test { Customer }
 import server/db { Schema }
 import server/request_search
-import server/scenarios { TestClient, anonymous }
+import server/scenarios { Reply, TestClient, anonymous }
 import server/test_db
 import ./factory {
   Factory, admin, admin_token, created, day, hire, master, probe, reference, refusal, with_token,
@@ -329,6 +329,72 @@ test "a retry doesn't record a measurement twice, even if a reply is lost" {
     _ = simulate(only: [:lost_reply], () => plant.measure("A", 10, on: 5))
     _ = created(plant.measure("A", 10, on: 5))
     expect plant.manager.get("/measurements").int_at("items.size") == 1
+  })
+}
+
+// ## Times
+
+// Each is as it's sent, and as it comes back if it's within the years 0000 to 9999 in UTC.
+const earliest_times: List<(Text, Text?)> = [
+  ("0000-01-01T00:00:00+23:59", none),
+  ("0000-01-01T00:00:59.999999+00:01", none),
+  ("0000-01-01T00:01:00+00:01", "0000-01-01T00:00:00.000Z"),
+  ("0000-01-01T00:00:00-05:00", "0000-01-01T05:00:00.000Z"),
+]
+
+const latest_times: List<(Text, Text?)> = [
+  ("9999-12-31T23:59:59+05:00", "9999-12-31T18:59:59.000Z"),
+  ("9999-12-31T23:58:59.999999-00:01", "9999-12-31T23:59:59.999999Z"),
+  ("9999-12-31T23:59:00-00:01", none),
+  ("9999-12-31T23:59:59-23:59", none),
+]
+
+fn expect_time(reply: Reply, field: Str, returned: Text?) {
+  match returned {
+    some(text) => expect reply.status() == 201 and reply.text_at(field) == text
+    none => expect reply.status() == 400
+  }
+}
+
+// Gives a new reference a certificate, and checks a new gauge against it, for the same period.
+fn Factory.calibrate_pair(self, name: Str, from: Str, until: Str) -> List<Reply> {
+  standard = created(@add_gauge("standard {name}", 0))
+  gauge = created(@add_gauge("gauge {name}", 1))
+  period = json.object().put("uncertainty", 1).put("valid_from", from).put("valid_until", until)
+  [
+    @technician.post("/gauges/{standard}/certificates", period.put("certificate", name).finish()),
+    @technician.post("/gauges/{gauge}/checks", period.put("master_id", standard).finish()),
+  ]
+}
+
+test "every route refuses a time outside the years 0000 to 9999, and returns any other in UTC" {
+  with_server(() => {
+    plant = Factory()
+    today = "{day(0)}"
+    for i, (sent, returned) in earliest_times {
+      for reply in plant.calibrate_pair(sent, sent, today) {
+        expect_time(reply, "valid_from", returned)
+      }
+
+      about = json.object().put("gauge_id", 2 * i + 1)
+      report = about.put("amount", 1).put("since", sent).put("found_at", today)
+      expect_time(plant.technician.post("/drifts", report.finish()), "since", returned)
+
+      reading = about
+        .put("lens", "A")
+        .put("feature", "sag")
+        .put("taken_at", sent)
+        .put("value", 10)
+        .put("lower_limit", 9)
+        .put("upper_limit", 11)
+      expect_time(plant.inspector.post("/measurements", reading.finish()), "taken_at", returned)
+    }
+
+    for (sent, returned) in latest_times {
+      for reply in plant.calibrate_pair(sent, today, sent) {
+        expect_time(reply, "valid_until", returned)
+      }
+    }
   })
 }
 
