@@ -30,6 +30,7 @@ SPEC.md is silent on these. Each is followed by what the service does today.
 - A check's two gauges must have the same unit. Units are never converted.
 - Another program that adds calibrations or measurements has to do so in a serializable transaction, and add each gauge's calibrations in order of date. The database refuses NaN, an infinite time, one from the year 20000 on, and a reading, limit, drift or own uncertainty that's over 100,000,000 either side of zero.
 - Times are kept to the microsecond, and any further digits are dropped.
+- A time that's sent to be recorded has to be in the years 0000 to 9999 in UTC. One outside them that's already stored, or that another program adds, comes back with a sign and a six-digit year.
 - Nothing may be dated more than a minute in the future, apart from `valid_until`.
 - Names, units, features and serial numbers have 1 to 100 characters, with no space at either end, and are compared exactly. So two that only look alike aren't the same. No two gauges have the same name, and a gauge can't be edited.
 - A number that's sent has at most six decimal places, and is at most 100,000,000 either side of zero. An uncertainty or a drift is above zero.

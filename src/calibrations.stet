@@ -8,7 +8,7 @@ import server/verbs { Verbs }
 import ./access { CalibrationId, GaugeId, Technician }
 import ./chains { Calibration }
 import ./gauges
-import ./inputs { Label, Paging }
+import ./inputs { Label, Paging, Time }
 import ./quantities { StatedError, Uncertainty }
 
 pub fn add_routes(edit router: http.Router<Text>) {
@@ -23,8 +23,8 @@ pub fn add_routes(edit router: http.Router<Text>) {
 data NewCertificate is Json {
   certificate: Label,
   uncertainty: StatedError,
-  valid_from: Moment,
-  valid_until: Moment,
+  valid_from: Time,
+  valid_until: Time,
 }
 
 fn add_certificate(
@@ -50,8 +50,8 @@ fn add_certificate(
 data NewCheck is Json {
   master_id: GaugeId,
   uncertainty: StatedError,
-  valid_from: Moment,
-  valid_until: Moment,
+  valid_from: Time,
+  valid_until: Time,
 }
 
 fn add_check(by: Technician, edit tx: Tx, id: GaugeId, new: NewCheck) -> Created<Calibration> {

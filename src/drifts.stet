@@ -10,7 +10,7 @@ import server/verbs { Verbs }
 import ./access { CalibrationId, GaugeId, QualityManager, Technician }
 import ./chains { Calibration }
 import ./gauges
-import ./inputs { Paging }
+import ./inputs { Paging, Time }
 import ./quantities { StatedError }
 
 pub fn add_routes(edit router: http.Router<Text>) {
@@ -34,7 +34,7 @@ data Report is Json, Row {
 
 // `since` has no default. A drift is often found during a calibration, so the date of the latest
 // one would leave out every lens at risk.
-data NewReport is Json { gauge_id: GaugeId, amount: StatedError, since: Moment, found_at: Moment }
+data NewReport is Json { gauge_id: GaugeId, amount: StatedError, since: Time, found_at: Time }
 
 fn add_report(by: Technician, edit tx: Tx, new: NewReport) -> Created<Report> {
   inputs.refuse_future("found_at", new.found_at)

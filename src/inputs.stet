@@ -1,5 +1,6 @@
 // What several routes read from a request.
 import error
+import time
 import unicode
 import server/owned
 
@@ -24,6 +25,13 @@ fn is_hidden(c: Char) -> Bool {
     else => c.is_space() or unicode.category(c) == :control
   }
 }
+
+// A time that's sent to be recorded. It comes back in UTC, and RFC 3339 has no other years. A
+// stored one may be any Moment.
+pub type Time = Moment where earliest <= it <= latest, "must be in the years 0000 to 9999 in UTC"
+
+const earliest = time.parse("0000-01-01T00:00:00Z") else panic("that's a time")
+const latest = time.parse("9999-12-31T23:59:59.999999Z") else panic("that's a time")
 
 // How far a client's clock may be ahead of the server's.
 const clock_allowance = 1m

@@ -612,16 +612,29 @@ test "the longest chain, with the largest uncertainties and drifts, still adds u
   })
 }
 
-test "a drift since the earliest date that can be written doesn't break the lists" {
+test "stored times outside the years 0000 to 9999 don't break the lists" {
   with_server(() => {
     plant = Factory.with_chain()
     _ = created(plant.measure("A", 10.95, on: 5))
 
-    // In UTC, this is in the year before year 0.
-    report = `{"gauge_id":3,"amount":0.1,"since":"0000-01-01T00:00:00+01:00",`
-      + `"found_at":"2027-02-01T00:00:00Z"}`
-    drift = created(plant.technician.post("/drifts", report))
-    expect plant.listed() == "A" and plant.listed("/drifts/{drift}/lenses") == "A"
+    // An earlier version took these. In UTC, they're in the year before year 0, and in 10000.
+    expect outcome("""
+      insert into drift (gauge_id, amount, since, found_at, recorded_by)
+      values ({probe}, 0.1, '0001-01-01 00:00:00+01 BC', {day(31)}, 1)
+      """)
+      == "saved"
+    expect outcome("""
+      insert into calibration
+        (gauge_id, certificate, valid_from, valid_until, own_uncertainty, total_uncertainty,
+         recorded_by)
+      values ({reference}, 'NPL-2', {day(6)}, '9999-12-31 23:59:59-05', 0.001, 0.001, 1)
+      """)
+      == "saved"
+
+    expect plant.listed() == "A" and plant.listed("/drifts/1/lenses") == "A"
+    expect plant.manager.get("/drifts").text_at("items.0.since") == "-000001-12-31T23:00:00.000Z"
+    expect plant.manager.get("/gauges/{reference}/chain").text_at("0.valid_until")
+      == "+010000-01-01T04:59:59.000Z"
   })
 }
 

@@ -10,7 +10,7 @@ import ./access { CalibrationId, GaugeId, Inspector, MeasurementId }
 import ./calibrations
 import ./chains { Calibration }
 import ./gauges
-import ./inputs { Label, Paging, VisibleLabel }
+import ./inputs { Label, Paging, Time, VisibleLabel }
 import ./quantities { Quantity, Reading }
 
 pub fn add_routes(edit router: http.Router<Text>) {
@@ -38,7 +38,7 @@ data NewMeasurement is Json {
   lens: VisibleLabel,
   feature: VisibleLabel,
   gauge_id: GaugeId,
-  taken_at: Moment,
+  taken_at: Time,
   value: Reading,
   lower_limit: Reading,
   upper_limit: Reading,
