@@ -735,12 +735,18 @@ test "no statement removes what's recorded, or empties a table" {
 }
 
 // The check relies on the master's first calibration.
-fn new_check(gauge: Int, against: Int, from: Int, total: Quantity = 1) -> sql.Statement {
+fn new_check(
+  gauge: Int,
+  against: Int,
+  from: Int,
+  own: Quantity = 0.001,
+  total: Quantity = 1,
+) -> sql.Statement {
   """
     insert into calibration
       (gauge_id, master_id, master_calibration_id, valid_from, valid_until, own_uncertainty,
        total_uncertainty, recorded_by)
-    values ({gauge}, {against}, {against}, {day(from)}, {day(400)}, 0.001, {total}, 1)
+    values ({gauge}, {against}, {against}, {day(from)}, {day(400)}, {own}, {total}, 1)
     """
 }
 
@@ -775,6 +781,22 @@ test "no statement adds a calibration that breaks its chain or shrinks the uncer
     expect outcome(new_certificate(master, from: 5)) == refused
     expect outcome(new_check(probe, master, from: 5)) == "saved"
     expect outcome(new_certificate(reference, from: 5)) == "saved"
+  })
+}
+
+test "no statement stores a total below the root of the sum of squares" {
+  with_server(() => {
+    plant = Factory()
+    for tier in 0..2 { _ = created(plant.add_gauge("G{tier}", tier)) }
+    _ = created(plant.certify(reference, 0.0003, from: 0))
+    too_small: List<Quantity> = [0.0004, 0.000499]
+    for total in too_small {
+      expect outcome(new_check(master, reference, from: 1, own: 0.0004, total: total))
+        == "calibration_total_is_accumulated"
+    }
+
+    expect outcome(new_check(master, reference, from: 1, own: 0.0004, total: 0.0005)) == "saved"
+    expect outcome(new_check(master, reference, from: 2, own: 0.0004, total: 0.0006)) == "saved"
   })
 }
 
