@@ -15,7 +15,7 @@ import ./factory {
 }
 import ./chains
 import ./model { Model }
-import ./quantities { Quantity }
+import ./quantities { Quantity, StatedError }
 
 with scenarios
 
@@ -797,6 +797,24 @@ test "no statement stores a total below the root of the sum of squares" {
 
     expect outcome(new_check(master, reference, from: 1, own: 0.0004, total: 0.0005)) == "saved"
     expect outcome(new_check(master, reference, from: 2, own: 0.0004, total: 0.0006)) == "saved"
+  })
+}
+
+test "the least total that the database takes is the one that the server works out" (
+  certified: StatedError,
+  master_own: StatedError,
+  own: StatedError,
+) {
+  with_server(() => {
+    plant = Factory()
+    for tier in 0..3 { _ = created(plant.add_gauge("G{tier}", tier)) }
+    _ = created(plant.certify(reference, certified, from: 0))
+    _ = created(plant.check(master, reference, master_own, from: 1))
+
+    least = quantities.accumulate(quantities.accumulate(certified, master_own), own)
+    expect outcome(new_check(probe, master, from: 2, own: own, total: least - 0.000001))
+      == "calibration_total_is_accumulated"
+    expect outcome(new_check(probe, master, from: 2, own: own, total: least)) == "saved"
   })
 }
 
