@@ -4,12 +4,11 @@
 SPEC.md is silent on these. Each is followed by what the service does today.
 
 - **What about a calibration that's entered late, when the gauge has been used since?** It's refused, since it would change what those uses relied on. It has to be dated after the last of them. Those uses stay tied to the older calibration, so if the new one's master had drifted, their lenses aren't listed.
-- **Must another program accumulate uncertainty as the service does?** No. The database only refuses a total under the master's or the check's own, and the lists trust the total that's stored.
 
 ## Rules that must always hold
 1. Every measurement can be traced, through ever better gauges, to a certified reference.
 2. A measurement relies on the calibrations in force when it was taken, and later ones never repair it.
-3. Uncertainty never shrinks down a chain.
+3. Uncertainty never shrinks down a chain: a check's total is at least the root of the sum of squares, rounded up.
 4. A lens that passed is listed if the drift could put it outside its limits, and not otherwise.
 5. A lens is listed only once.
 6. Nobody can change or remove a calibration or a measurement once it's recorded.
@@ -28,7 +27,7 @@ SPEC.md is silent on these. Each is followed by what the service does today.
 - Each page of a list shows the register as it is then. So a lens that becomes doubtful during a reading is left for the next one, if its page has gone by.
 - A withdrawn report can't be restored, and asking for its checks or lenses gets 409. Report the drift again instead.
 - A check's two gauges must have the same unit. Units are never converted.
-- Another program that adds calibrations or measurements has to do so in a serializable transaction, and add each gauge's calibrations in order of date. The database refuses NaN, an infinite time, one from the year 20000 on, and a reading, limit, drift or own uncertainty that's over 100,000,000 either side of zero.
+- Another program that adds calibrations or measurements has to do so in a serializable transaction, and add each gauge's calibrations in order of date. It may store a larger total than the service would, and the lists then use that. The database refuses NaN, an infinite time, one from the year 20000 on, and a reading, limit, drift or own uncertainty that's over 100,000,000 either side of zero.
 - Times are kept to the microsecond, and any further digits are dropped.
 - A time that's sent to be recorded has to be in the years 0000 to 9999 in UTC. One outside them that's already stored, or that another program adds, comes back with a sign and a six-digit year.
 - Nothing may be dated more than a minute in the future, apart from `valid_until`.

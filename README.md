@@ -72,7 +72,7 @@ The numbers are those of the rules in NOTES.md. A proof covers every call that r
 |-|-|-|-|
 | 1. Traceable | A chain follows the links in the rows that were loaded, until one has no master. | The database refuses a calibration that doesn't lead through better gauges to a certificate. | Loading those rows. |
 | 2. In force, and never repaired | Given a gauge's latest calibration at a moment, the answer is exactly the one that had begun, and hadn't expired or been replaced. A calibration is only saved if it begins after the last event that was found for its gauge, and then it changes nothing that was in force up to that event. | The database refuses a backdated calibration, and a measurement or a check that's tied to a calibration that wasn't in force. | Finding the latest calibration and the last event. That valid writes are accepted. |
-| 3. Uncertainty never shrinks | The total that's worked out for a check is the root of the sum of squares, rounded up. It's above the master's, and at least the check's own. | The database refuses a total that's under the master's or the check's own. | That the total which is saved is that one. |
+| 3. Uncertainty never shrinks | The total that's worked out for a check is the root of the sum of squares, rounded up. It's above the master's, and at least the check's own. | The database refuses a new total that's under that root. | That the total which is saved is that one. |
 | 4. Listed if doubtful, and not otherwise | The margins that count as too narrow under a chain are exactly those under its uncertainty plus its drift, counting every report that was loaded. They include every reading whose lens those drifts could put outside its limits, and none that no drift reaches. Given the calibrations that a list's drifts reach, when the first drift to reach each began, and a time by which each had ended, the dates and margins that are worked out for the list cover exactly the too narrow readings that those drifts reach. | Each measurement in a list has a drift, and passed by less than the uncertainty plus that drift. | Loading the reports that stand, following them down to calibrations, finding when those ended, working out each measurement's margin, and fetching the measurements that those dates and margins cover. |
 | 5. Listed once | On a page, each lens of the doubts that were fetched appears once, with all of its own and no others. No lens appears without one. | | Keeping a lens off a second page. |
 | 6. Never changed or removed | | The database refuses to update, delete or truncate calibrations, measurements, reports and withdrawals. | |

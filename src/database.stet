@@ -239,5 +239,19 @@ pub Migrations is db.Schema {
           isfinite(withdrawn_at) and withdrawn_at < '20000-01-01Z') not valid
         """,
     ).ignorable(),
+
+    // The lists trust a stored total. Comparing squares is exact, where taking a root would round.
+    db_rules.on_insert(
+      "calibration_total_is_accumulated",
+      "calibration",
+      """
+        new.master_id is null or exists (
+          select 1 from calibration above
+          where above.id = new.master_calibration_id
+            and new.total_uncertainty * new.total_uncertainty
+              >= above.total_uncertainty * above.total_uncertainty
+                + new.own_uncertainty * new.own_uncertainty)
+        """,
+    ),
   ]
 }
