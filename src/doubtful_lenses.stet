@@ -28,8 +28,12 @@ pub data DoubtfulLens is Json { lens: Text, doubts: List<Doubt> }
 
 // A measurement that passed by less than `uncertainty` plus `drift`. SQL picks these, which no
 // proof can see into, so each one is checked again here.
-pub data Doubt { measurement: Measurement, uncertainty: Quantity, drift: Quantity }
-  where drift > 0 and 0 <= measurement.margin < uncertainty + drift
+pub data Doubt {
+  measurement: Measurement,
+  calibration_id: CalibrationId,  // The first of the chain that the figures come from.
+  uncertainty: Quantity,
+  drift: Quantity,
+} where drift > 0 and 0 <= measurement.margin < uncertainty + drift
 
 fn list_for_one_drift(
   _: QualityManager,
@@ -128,7 +132,7 @@ fn lenses_in(bands: [Band]) -> sql.Rows<Match> {
 }
 
 fn explain(measurement: Measurement, lineage: Lineage, all_drifts: DriftIndex) -> Doubt {
-  claim result.measurement == measurement
+  claim result.measurement == measurement and result.calibration_id == measurement.calibration_id
   claim result.uncertainty == lineage[measurement.calibration_id].total_uncertainty
   claim result.drift.units == doubt.whole_drift(
     chains.follow(lineage, measurement.calibration_id),
@@ -139,6 +143,7 @@ fn explain(measurement: Measurement, lineage: Lineage, all_drifts: DriftIndex) -
   chain = chains.follow(lineage, measurement.calibration_id)
   Doubt {
     measurement,
+    calibration_id: measurement.calibration_id,
     uncertainty: chain[0].total_uncertainty,
     drift: doubt.total_drift(chain, measurement.taken_at, all_drifts.along(chain)),
   }

@@ -469,6 +469,7 @@ test "a lens is listed if it passed by less than the uncertainty plus the drift"
     expect plant.listed("/drifts/{drift}/lenses") == "high low on-limit"
     why = plant.read_list("/doubtful-lenses")[0].doubts[0]
     expect why.measurement.margin == 0.112999 and why.uncertainty == 0.013 and why.drift == 0.1
+    expect why.calibration_id.value == probe
   })
 }
 
