@@ -5,6 +5,7 @@ import keys { FakeKeys }
 import random
 import sql
 import tasks
+import time
 import server/access_test { Customer }
 import server/db { Schema }
 import server/request_search
@@ -658,6 +659,151 @@ test "a withdrawn report stays on record, and only the others count" {
     expect reports.int_at("items.0.id") == mistake
     expect reports.text_at("items.0.withdrawn_because") == "typed in micrometers"
     expect outcome("delete from withdrawal where drift_id = {mistake}") == "withdrawal_is_kept"
+  })
+}
+
+// ## Late calibrations
+// These count time in minutes, and their limits are 1.99 and 2.01.
+
+fn minute(date: Str, clock: Str = "00:00") -> Int {
+  ((time.parse("{date}T{clock}:00Z") else panic("that's a time")) - day(0)).seconds() / 60
+}
+
+fn at(clock: Str) -> Int { minute("2026-03-02", clock) }
+
+// The ids of two references and a micrometer, and of their first calibrations.
+const standard_a = 1
+const standard_b = 2
+const micrometer = 3
+const february_check = 3
+
+// The micrometer was checked against A in February, and passed L-1 by 0.001 at 10:30.
+fn Factory.with_two_standards() -> Factory {
+  plant = Factory { ..Factory(), tick: 1m }
+  for name in ["A", "B"] {
+    standard = created(plant.add_gauge(name, 0))
+    _ = created(plant.certify(standard, 0.0003, minute("2026-01-01"), minute("2028-01-01")))
+  }
+
+  _ = created(plant.add_gauge("M", 1))
+  _ = created(plant.check_micrometer(standard_a, minute("2026-02-01")))
+  plant.pass_narrowly("L-1", at("10:30"))
+  plant
+}
+
+fn Factory.check_micrometer(self, against: Int, from: Int, own: Quantity = 0.0004) -> Reply {
+  @check(micrometer, against, own, from, minute("2026-12-01"))
+}
+
+fn Factory.pass_narrowly(self, lens: Str, on: Int) {
+  _ = created(@measure(lens, 2.009, on, micrometer, 1.99, 2.01))
+}
+
+// Reports that a reference has drifted all year, and returns the report's id.
+fn Factory.report_standard(self, standard: Int, amount: Quantity) -> Int {
+  created(@report_drift(standard, amount, minute("2026-01-01"), at("12:00")))
+}
+
+// A doubt's lens, uncertainty, drift and calibration.
+type Figures = (Text, Quantity, Quantity, Int)
+
+// Reads one drift's list, or else the whole one.
+fn Factory.figures(self, drift: Int? = none) -> List<Figures> {
+  path = if drift is some(id) { "/drifts/{id}/lenses" } else { "/doubtful-lenses" }
+  @read_list(path).flat_map(listed => listed.doubts.map(why => {
+    (copy listed.lens, why.uncertainty, why.drift, why.calibration_id.value)
+  }))
+}
+
+test "a late check's chain judges the measurements since its date, which keep their own too" {
+  with_server(() => {
+    plant = Factory.with_two_standards()
+    late = created(plant.check_micrometer(standard_b, at("10:00")))
+    plant.pass_narrowly("L-2", at("11:00"))
+    of_b = plant.report_standard(standard_b, 0.002)
+    by_late: List<Figures> = [("L-1", 0.0005, 0.002, late), ("L-2", 0.0005, 0.002, late)]
+    expect plant.figures(of_b) == by_late
+    expect plant.manager.get("/measurements").int_at("items.0.calibration_id") == february_check
+    expect plant.chain("/measurements/1/chain") == ["3: 0.000500", "1: 0.000300"]
+
+    // The worse chain gives the figures in every list.
+    of_a = plant.report_standard(standard_a, 0.003)
+    by_february: Figures = ("L-1", 0.0005, 0.003, february_check)
+    expect plant.figures(of_a) == [by_february]
+    expect plant.figures(of_b) == [by_february, by_late[1]]
+    expect plant.figures() == [by_february, by_late[1]]
+
+    expect plant.manager.post("/drifts/{of_a}/withdrawal", `{"reason":"a mistake"}`).status() == 204
+    expect plant.figures(of_b) == by_late and plant.figures() == by_late
+  })
+}
+
+test "a late check doesn't repair a measurement that its gauge's drift had spoiled" {
+  with_server(() => {
+    plant = Factory.with_two_standards()
+    drift = created(plant.report_drift(micrometer, 0.002, minute("2026-02-01"), at("09:00")))
+    listed: List<Figures> = [("L-1", 0.0005, 0.002, february_check)]
+    expect plant.figures() == listed
+
+    _ = created(plant.check_micrometer(standard_b, at("10:00"), own: 0.0001))
+    plant.pass_narrowly("L-2", at("11:00"))
+    expect plant.figures() == listed and plant.figures(drift) == listed
+  })
+}
+
+test "a drift that began after a late check's date reaches the chain that a measurement kept" {
+  with_server(() => {
+    plant = Factory.with_two_standards()
+    _ = created(plant.check_micrometer(standard_b, at("10:00"), own: 0.0001))
+
+    // With the late check's uncertainty, L-1 would be safe.
+    drift = created(plant.report_drift(micrometer, 0.0006, at("10:30"), at("12:00")))
+    listed: List<Figures> = [("L-1", 0.0005, 0.0006, february_check)]
+    expect plant.figures() == listed and plant.figures(drift) == listed
+  })
+}
+
+test "each chain is judged alone, and a drift lists a lens only by a chain that makes it doubtful" {
+  with_server(() => {
+    plant = Factory.with_two_standards()
+    late = created(plant.check_micrometer(standard_b, at("10:00")))
+    of_a = plant.report_standard(standard_a, 0.0004)
+    of_b = plant.report_standard(standard_b, 0.0004)
+    expect plant.figures() == []
+
+    larger = plant.report_standard(standard_b, 0.0006)
+    listed: List<Figures> = [("L-1", 0.0005, 0.0006, late)]
+    for has_second_check in [false, true] {
+      if has_second_check { _ = created(plant.check_micrometer(standard_a, at("10:30"))) }
+      expect plant.figures() == listed and plant.figures(of_a) == []
+      expect plant.figures(of_b) == listed and plant.figures(larger) == listed
+    }
+  })
+}
+
+test "a tie goes to the earliest chain, and one that no drift reaches gives no figures" {
+  with_server(() => {
+    plant = Factory.with_two_standards()
+    first = created(plant.check_micrometer(standard_b, at("10:00")))
+    _ = created(plant.check_micrometer(standard_a, at("10:10"), own: 1))
+    _ = created(plant.check_micrometer(standard_b, at("10:20")))
+    _ = plant.report_standard(standard_b, 0.002)
+    expect plant.figures() == [("L-1", 0.0005, 0.002, first)]
+  })
+}
+
+test "a late calibration has to follow the last calibration and check, and outlast each reading" {
+  with_server(() => {
+    plant = Factory.with_two_standards()
+    for reply in [
+      plant.check(micrometer, standard_b, 0.0004, at("10:00"), at("10:30")),
+      plant.check_micrometer(standard_b, minute("2026-02-01")),
+      plant.certify(standard_a, 0.0003, minute("2026-01-15")),
+    ] {
+      expect refusal(reply) == "409 backdated"
+    }
+
+    _ = created(plant.check(micrometer, standard_b, 0.0004, at("10:00"), at("10:31")))
   })
 }
 
