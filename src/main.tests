@@ -1234,7 +1234,7 @@ fn Factory.record(self, edit plain: Model, reading: model.Reading) {
   if plain.in_force(reading.gauge, reading.on) is none {
     expect reply.status() == 409
   } else {
-    plain.readings[created(reply)] = reading
+    plain.record(created(reply), reading)
   }
 }
 
@@ -1267,11 +1267,17 @@ fn Factory.random_drift(self, edit plain: Model, edit dice: Dice, gauge: Int, no
   }
 }
 
-fn Factory.doubts(self, path: Str) -> List<(Text, Int, Int, Int)> {
+fn Factory.doubts(self, path: Str) -> List<model.Doubt> {
   lenses = @read_list(path)
   expect Set.of(lenses.map(listed => listed.lens)).size == lenses.size
   lenses.flat_map(listed => listed.doubts.map(why => {
-    (copy listed.lens, why.measurement.id.value, why.uncertainty.units, why.drift.units)
+    (
+      copy listed.lens,
+      why.measurement.id.value,
+      why.uncertainty.units,
+      why.drift.units,
+      why.calibration_id.value,
+    )
   }))
 }
 
@@ -1283,9 +1289,11 @@ fn Factory.expect_same_reach(self, plain: Model) {
     for reached in reach {
       check = plain.checks[reached.id.value]
       expect @time(plain.end_of(check)) <= reached.until <= @time(check.until)
+
+      // It ends when a later one in reach begins, or after the readings that came before that.
       for other in reach.map(each => plain.checks[each.id.value]) {
         if other.gauge == check.gauge and other.from > check.from {
-          expect reached.until <= @time(other.from)
+          expect reached.until <= @time(plain.caught_up(other))
         }
       }
     }
@@ -1303,7 +1311,8 @@ fn Factory.expect_same_answers(self, plain: Model) {
   for id, reading in plain.readings {
     chain = json.decode<List<chains.Calibration>>(@manager.get("/measurements/{id}/chain").body)
     expect chain.map(link => (link.gauge_id.value, link.valid_from, link.total_uncertainty.units))
-      == plain.chain(reading.gauge, reading.on)
+      == plain.when_recorded(id)
+        .chain(reading.gauge, reading.on)
         .map(((gauge, from, total)) => (gauge, @time(from), total))
   }
 }
@@ -1348,6 +1357,53 @@ test "the server agrees with a plain model over seven busy weeks" {
 test "the server agrees with a plain model to the microsecond and the millionth" (seed: u64) {
   set_time_limit(5m)
   for tick in [1us, 7h + 1us] { compare_with_model(seed, :ragged, tick) }
+}
+
+// Returns the path of each list with the id of each measurement on it.
+fn Factory.everything_listed(self, plain: Model) -> Set<(Text, Int)> {
+  var paths: List<Text> = ["/doubtful-lenses"]
+  for id in plain.findings.keys() { paths.push("/drifts/{id}/lenses") }
+
+  var listed = Set<(Text, Int)>()
+  for path in paths {
+    for lens in json.decode<db.Page<doubtful_lenses.DoubtfulLens>>(@manager.get(path).body).items {
+      for why in lens.doubts { listed.add((copy path, why.measurement.id.value)) }
+    }
+  }
+
+  listed
+}
+
+// A few gauges are in constant use, and their calibrations are entered up to 15 ticks late.
+test "late calibrations are judged as in the model, and take nothing off a list" (seed: u64) {
+  set_time_limit(5m)
+  var dice = Dice { rng: random.new(seed), numbers: :round }
+  with_server(() => {
+    plant = Factory { ..Factory(), tick: 1us }
+    for gauge in 1..=5 {
+      _ = created(plant.add_gauge("G{gauge}", model.tier_of(gauge)))
+    }
+
+    var plain = Model {}
+    for gauge in 1..=5 {
+      plant.random_calibration(edit plain, edit dice, gauge, 4 * gauge - 20)
+    }
+
+    for step in 0..100 {
+      (gauge, now) = ([1, 2, 3, 3, 4, 5, 5, 5][dice.below(8)], step / 3)
+      match dice.below(12) {
+        0 => plant.random_drift(edit plain, edit dice, gauge, now + 5)
+        1..=4 => {
+          before = plant.everything_listed(plain)
+          plant.random_calibration(edit plain, edit dice, gauge, now - dice.below(13))
+          expect plant.everything_listed(plain).has_all(before)
+        }
+        else => plant.random_measurement(edit plain, edit dice, gauge, now)
+      }
+    }
+
+    plant.expect_same_answers(plain)
+  })
 }
 
 // ## Every route

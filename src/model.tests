@@ -10,11 +10,39 @@ pub data Check { gauge: Int, master: Int?, uncertainty: Int, from: Int, until: I
 pub data Reading { lens: Text, gauge: Int, value: Int, lower: Int, upper: Int, on: Int }
 pub data Finding { gauge: Int, amount: Int, since: Int, found: Int }
 
-// The keys are the ids that the server gave.
+// The keys are the ids that the server gave, in the order of entry.
 pub data Model {
   checks: Map<Int, Check> = Map(),
   readings: Map<Int, Reading> = Map(),
   findings: Map<Int, Finding> = Map(),
+  checks_before: Map<Int, Int> = Map(),  // How many had been entered before each reading.
+}
+
+pub fn Model.record(edit self, id: Int, reading: Reading) {
+  @readings[id] = reading
+  @checks_before[id] = @checks.size
+}
+
+// Returns the register as if only the first `count` checks had been entered.
+fn Model.with_first(self, count: Int) -> Model {
+  checks = Map.of(@checks.entry_list()[..count], entry => (entry.key, entry.value))
+  Model { checks, findings: @findings }
+}
+
+pub fn Model.when_recorded(self, reading: Int) -> Model { @with_first(@checks_before[reading]) }
+
+// Returns a register for each chain that judges a reading: the one that it was recorded in, and the
+// one just after each later check of its gauge that's dated at or before it.
+fn Model.judges(self, id: Int) -> List<Model> {
+  reading = @readings[id]
+  var judges: List<Model> = [@when_recorded(id)]
+  for i, check in @checks.values() {
+    if i >= @checks_before[id] and check.gauge == reading.gauge and check.from <= reading.on {
+      judges.push(@with_first(i + 1))
+    }
+  }
+
+  judges
 }
 
 pub fn Model.in_force(self, gauge: Int, on: Int) -> Check? {
@@ -27,7 +55,7 @@ pub fn Model.accepts(self, new: Check) -> Bool {
   if new.master is some(master) and @in_force(master, new.from) is none { return false }
   @checks.all(
     (_, check) => check.from < new.from or (check.gauge != new.gauge and check.master != new.gauge)
-  ) and @readings.all((_, reading) => reading.on < new.from or reading.gauge != new.gauge)
+  ) and @readings.all((_, reading) => reading.on < new.until or reading.gauge != new.gauge)
 }
 
 pub fn Model.uncertainty(self, gauge: Int, on: Int) -> Int {
@@ -66,19 +94,42 @@ pub fn Model.affected_checks(self, finding: Finding) -> List<Int> {
   })
 }
 
-// Returns when a check expired or was replaced.
+// Returns when a check had expired or been replaced, and had no more readings to judge.
 pub fn Model.end_of(self, check: Check) -> Int {
-  var on = check.from
-  while @in_force(check.gauge, on) == some(check) { on += 1 }
-  on
+  var end = check.from
+  while @in_force(check.gauge, end) == some(check) { end += 1 }
+  for id, reading in @readings {
+    if reading.gauge != check.gauge or reading.on < end { continue }
+    if @judges(id).any(judge => judge.in_force(reading.gauge, reading.on) == some(check)) {
+      end = reading.on + 1
+    }
+  }
+
+  end
+}
+
+// Returns a check's date, or if it was late, the tick after the last reading that it was late for.
+pub fn Model.caught_up(self, check: Check) -> Int {
+  var end = check.from
+  for id, reading in @readings {
+    is_earlier = not @checks.values()[..@checks_before[id]].has(check)
+    if reading.gauge == check.gauge and is_earlier { end = max(end, reading.on + 1) }
+  }
+
+  end
 }
 
 // Returns the checks under which one of `causes` could reach a use.
 pub fn Model.spoiled_checks(self, causes: [Finding]) -> List<Int> {
-  @checks.filter_map((id, check) => {
-    last_use = @end_of(check) - 1
-    if causes.any(cause => @reaches(cause, check.gauge, last_use)) { some(id) } else { none }
-  })
+  var spoiled = List<Int>()
+  for i, entry in @checks.entry_list() {
+    (judge, last_use) = (@with_first(i + 1), @end_of(entry.value) - 1)
+    if causes.any(cause => judge.reaches(cause, entry.value.gauge, last_use)) {
+      spoiled.push(entry.key)
+    }
+  }
+
+  spoiled
 }
 
 pub fn Model.drift(self, gauge: Int, on: Int) -> Int {
@@ -92,19 +143,38 @@ pub fn Model.drift(self, gauge: Int, on: Int) -> Int {
   drift
 }
 
-// Returns the lens, id, uncertainty and drift of each doubtful reading that one of `causes`
-// reaches.
-pub fn Model.doubts(self, causes: [Finding]) -> List<(Text, Int, Int, Int)> {
-  var doubts = List<(Text, Int, Int, Int)>()
-  for id, reading in @readings {
-    if not causes.any(cause => @reaches(cause, reading.gauge, reading.on)) { continue }
+// Returns how far a reading may be off by this register's chain.
+fn Model.error(self, reading: Reading) -> Int {
+  @uncertainty(reading.gauge, reading.on) + @drift(reading.gauge, reading.on)
+}
 
-    drift = @drift(reading.gauge, reading.on)
-    uncertainty = @uncertainty(reading.gauge, reading.on)
-    (least, most) = (reading.value - uncertainty - drift, reading.value + uncertainty + drift)
-    if reading.allows(reading.value) and not (reading.allows(least) and reading.allows(most)) {
-      doubts.push((reading.lens, id, uncertainty, drift))
+fn Model.distrusts(self, reading: Reading) -> Bool {
+  (least, most) = (reading.value - @error(reading), reading.value + @error(reading))
+  @drift(reading.gauge, reading.on) > 0
+    and reading.allows(reading.value)
+    and not (reading.allows(least) and reading.allows(most))
+}
+
+// A lens, a reading's id, and the uncertainty, drift and first check of the chain that's shown.
+pub type Doubt = (Text, Int, Int, Int, Int)
+
+// Returns each reading that one of `causes` reaches by a chain that makes it doubtful.
+pub fn Model.doubts(self, causes: [Finding]) -> List<Doubt> {
+  var doubts = List<Doubt>()
+  for id, reading in @readings {
+    (gauge, on) = (reading.gauge, reading.on)
+    against = @judges(id).filter(judge => judge.distrusts(reading))
+    if not against.any(judge => causes.any(cause => judge.reaches(cause, gauge, on))) { continue }
+
+    var shown = 0
+    for i, judge in against {
+      if judge.error(reading) > against[shown].error(reading) { shown = i }
     }
+
+    judge = against[shown]
+    [check] = @checks.keys().filter(key => judge.in_force(gauge, on) == some(@checks[key]))
+      else panic("no two checks are alike")
+    doubts.push((reading.lens, id, judge.uncertainty(gauge, on), judge.drift(gauge, on), check))
   }
 
   doubts.sorted()
