@@ -1,17 +1,16 @@
 # Notes
 
 ## Open questions
-SPEC.md is silent on these. Each is followed by what the service does today.
-
-- **What about a calibration that's entered late, when the gauge has been used since?** It's refused, since it would change what those uses relied on. It has to be dated after the last of them. Those uses stay tied to the older calibration, so if the new one's master had drifted, their lenses aren't listed.
+None.
 
 ## Rules that must always hold
 1. Every measurement can be traced, through ever better gauges, to a certified reference.
-2. A measurement relies on the calibrations in force when it was taken, and later ones never repair it.
+2. A measurement relies on the calibrations in force when it was taken, as the register had them when it was recorded. It keeps them, and later ones never repair it.
 3. Uncertainty never shrinks down a chain: a check's total is at least the root of the sum of squares, rounded up.
-4. A lens that passed is listed if the drift could put it outside its limits, and not otherwise.
+4. A lens that passed is listed if a drift could put it outside its limits by any chain that judges it, and not otherwise.
 5. A lens is listed only once.
 6. Nobody can change or remove a calibration or a measurement once it's recorded.
+7. Entering a calibration, late or not, never takes a measurement off a list.
 
 ## Other rules
 - Measuring a listed lens again, even with a sound gauge, doesn't clear it. The doubtful measurement stays in the register, and so the lens stays listed.
@@ -23,7 +22,9 @@ SPEC.md is silent on these. Each is followed by what the service does today.
 - A value on a limit passes. So a lens whose margin equals the uncertainty plus the drift isn't listed.
 - A measurement that failed is never doubtful, but its lens is still listed if another of its measurements is.
 - A narrow pass that no drift reaches isn't listed.
-- One drift's list has the measurements that it reaches, judged by all the drifts that reach them.
+- One drift's list has the measurements that it reaches by a chain that makes them doubtful. That chain is judged by all the drifts that reach it.
+- A measurement that's entered after a late calibration, and taken at or after its date, is judged by that one and not by the one that it replaced.
+- A gauge's chain `at` a time shows a late calibration from its date on, even where a measurement of that time keeps the older one.
 - Each page of a list shows the register as it is then. So a lens that becomes doubtful during a reading is left for the next one, if its page has gone by.
 - A withdrawn report can't be restored, and asking for its checks or lenses gets 409. Report the drift again instead.
 - A check's two gauges must have the same unit. Units are never converted.

@@ -4,9 +4,11 @@ An HTTP service on Postgres. It traces a lens factory's gauges back to reference
 
 - Each **gauge** has a tier, from 0 to 99. Tier 0 is a reference, which has a certificate. Any other is checked against a *master* of a lower tier.
 - A **check**'s total uncertainty is √(master's total² + its own²), rounded up.
-- A **measurement** is tied for good to the calibration that its gauge had when it was taken. Its *margin* is its distance from the nearer limit.
+- A **measurement** is tied for good to the calibration that its gauge had when it was taken, of those entered so far. Its *margin* is its distance from the nearer limit.
+- A check or certificate may be entered **late**, at its true date, after measurements that were taken since. It gets 409 `backdated` unless `valid_from` is after the gauge's latest calibration and its latest use as a master, and `valid_until` is after its latest measurement.
+- A measurement is **judged** by its own chain, as if no late calibration had been entered. It's also judged by the chain of each calibration of its gauge that's entered after it and dated at or before its `taken_at`.
 - A **drift** says that a gauge was off by up to some amount, either way, from `since` until its first calibration at or after `found_at`. It reaches all that the gauge measured or checked in that time, and all that relied on those checks. The drifts of different gauges in a chain add up, and of overlapping reports on one gauge, the largest counts.
-- A lens is **doubtful** if a drift reaches one of its measurements, and 0 ≤ margin < uncertainty + drift.
+- A lens is **doubtful** if a drift reaches one of its measurements by a chain that judges it, and 0 ≤ margin < uncertainty + drift by that chain alone. Each such measurement appears once, with the same figures in every list. Of the chains that make it doubtful, those come from the one with the largest uncertainty plus drift, or on a tie the earliest. The doubt's `calibration_id` is the first calibration of that chain.
 
 Serial numbers are compared exactly, so two that differ by case, or by how an accent is encoded, are two lenses. A new serial number or feature gets 400 if it holds a control character, any space but the ordinary one, or any of U+00AD, U+200B–U+200F, U+202A–U+202E, U+2060–U+206F and U+FEFF. Those already recorded stay listed, and `?lens=` finds them.
 

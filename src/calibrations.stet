@@ -6,7 +6,7 @@ import server/http { Created, SignedIn }
 import server/row
 import server/verbs { Verbs }
 import ./access { CalibrationId, GaugeId, Technician }
-import ./chains { Calibration }
+import ./chains { Calibration, LastEvents }
 import ./gauges
 import ./inputs { Label, Paging, Time }
 import ./quantities { StatedError, Uncertainty }
@@ -102,8 +102,9 @@ data Entry {
 
 fn append(edit tx: Tx, by: Technician, entry: Entry) -> Calibration {
   claim before access.calibrations_to_write(_) {
-    any last_event(_, gauge_id) returned last {
-      gauge_id == entry.gauge_id and chains.extends_history(entry.valid_from, last)
+    any last_events(_, gauge_id) returned last {
+      gauge_id == entry.gauge_id
+        and chains.extends_history(entry.valid_from, entry.valid_until, last)
     }
   }
 
@@ -112,8 +113,12 @@ fn append(edit tx: Tx, by: Technician, entry: Entry) -> Calibration {
     fail error.bad_request("valid_until must be after valid_from.", code: "empty_period")
   }
 
-  if not chains.extends_history(entry.valid_from, last_event(edit tx, entry.gauge_id)) {
-    fail error.conflict("The gauge has been calibrated or used since then.", code: "backdated")
+  last = last_events(edit tx, entry.gauge_id)
+  if not chains.extends_history(entry.valid_from, entry.valid_until, last) {
+    fail error.conflict(
+      "The gauge was calibrated or used as a master since valid_from, or used since valid_until.",
+      code: "backdated",
+    )
   }
 
   row.required(tx.execute_one<Calibration>("""
@@ -128,13 +133,12 @@ fn append(edit tx: Tx, by: Technician, entry: Entry) -> Calibration {
     """))
 }
 
-// Returns when the gauge was last calibrated or used.
-fn last_event(edit tx: Tx, id: GaugeId) -> Moment? {
-  row.required(tx.one<Moment?>("""
-    select greatest(
-      (select max(valid_from) from {access.calibrations()} where gauge_id = {id}),
-      (select max(valid_from) from {access.calibrations()} where master_id = {id}),
-      (select max(taken_at) from {access.measurements()} where gauge_id = {id}))
+fn last_events(edit tx: Tx, id: GaugeId) -> LastEvents {
+  row.required(tx.one<LastEvents>("""
+    select
+      (select max(valid_from) from {access.calibrations()} where gauge_id = {id}) as calibrated,
+      (select max(valid_from) from {access.calibrations()} where master_id = {id}) as used_as_master,
+      (select max(taken_at) from {access.measurements()} where gauge_id = {id}) as measured
     """))
 }
 

@@ -36,13 +36,23 @@ pub fn in_force(latest: Calibration?, at: Moment) -> Calibration? {
   if calibration.valid_from <= at < calibration.valid_until { calibration } else { none }
 }
 
-// A gauge's history only grows at its end. A calibration that began at or before its last
-// calibration or use would change what was in force for something that's already recorded.
-pub fn extends_history(valid_from: Moment, last_event: Moment?) -> Bool {
-  claim result == not (last_event is some(last) and valid_from <= last)
+// When a gauge was last calibrated, last used as a master, and last used on a lens.
+pub data LastEvents is Row { calibrated: Moment?, used_as_master: Moment?, measured: Moment? }
 
-  valid_from > (last_event else return true)
+// A gauge's history only grows at its end, and never changes what a check relied on. It may reach
+// back past measurements, which keep their own calibration, but has to cover the last of them.
+pub fn extends_history(valid_from: Moment, valid_until: Moment, last: LastEvents) -> Bool {
+  claim result
+    == not ((last.calibrated is some(calibrated) and valid_from <= calibrated)
+      or (last.used_as_master is some(used) and valid_from <= used)
+      or (last.measured is some(measured) and valid_until <= measured))
+
+  is_after(valid_from, last.calibrated)
+    and is_after(valid_from, last.used_as_master)
+    and is_after(valid_until, last.measured)
 }
+
+fn is_after(moment: Moment, event: Moment?) -> Bool { moment > (event else return true) }
 
 // A history is all the calibrations of one gauge, in any order.
 spec fn was_in_force(history: [Calibration], calibration: Calibration, at: Moment) -> Bool {
@@ -62,18 +72,37 @@ spec fn is_latest_begun(history: [Calibration], latest: Calibration?, at: Moment
   }
 }
 
-// A calibration that's accepted changes nothing about what was in force at an earlier use.
+// A calibration that's accepted changes nothing about what was in force at an earlier check, or
+// before its own date.
 pub proof fn later_ones_never_repair(
   history: [Calibration],
-  last_event: Moment,
+  last: LastEvents,
   new: Calibration,
   used_at: Moment,
   calibration: Calibration,
 ) {
-  require used_at <= last_event, extends_history(new.valid_from, last_event)
+  require extends_history(new.valid_from, new.valid_until, last)
+  require used_at < new.valid_from or (last.used_as_master is some(used) and used_at <= used)
 
   claim was_in_force(history + [new], calibration, used_at)
     == was_in_force(history, calibration, used_at)
+}
+
+// Nor does it leave a recorded measurement at a time when its gauge had no calibration.
+pub proof fn late_ones_leave_no_gap(
+  history: [Calibration],
+  last: LastEvents,
+  new: Calibration,
+  taken_at: Moment,
+) {
+  require extends_history(new.valid_from, new.valid_until, last)
+  require every other in history {
+    last.calibrated is some(latest) and other.valid_from <= latest
+  }
+
+  require last.measured is some(measured) and new.valid_from <= taken_at <= measured
+
+  claim was_in_force(history + [new], new, taken_at)
 }
 
 // ## Following a chain

@@ -253,5 +253,52 @@ pub Migrations is db.Schema {
                 + new.own_uncertainty * new.own_uncertainty)
         """,
     ),
+
+    // A calibration is late if its gauge has measurements at or after its date when it's entered.
+    // `late_for` has the calibrations that those rely on, and `late_until` is just after the last
+    // of them, so that a list needn't search the measurements for either. The trigger sets both,
+    // whatever the writer gave. An older build would leave doubtful lenses off its lists.
+    db.step(
+      "accept_late_calibrations",
+      """
+        alter table calibration
+          add column late_for bigint[] not null default array[]::bigint[],
+          add column late_until timestamptz;
+
+        select set_config('search_path', current_setting('search_path') || ', pg_temp', true);
+        create or replace function check_new_calibration() returns trigger language plpgsql
+        set search_path from current as $$
+        declare
+          last_measured timestamptz :=
+            (select max(taken_at) from measurement where gauge_id = new.gauge_id);
+        begin
+          if current_setting('transaction_isolation') <> 'serializable' then
+            perform break_rule('writer_is_serializable');
+          elsif new.valid_until <= last_measured or new.valid_from <= greatest(
+            (select max(valid_from) from calibration where gauge_id = new.gauge_id),
+            (select max(valid_from) from calibration where master_id = new.gauge_id))
+          then
+            perform break_rule('calibration_is_not_backdated');
+          elsif new.master_calibration_id is distinct from (
+            select id from calibration
+            where gauge_id = new.master_id and valid_from <= new.valid_from
+            order by valid_from desc limit 1)
+          then
+            perform break_rule('check_relies_on_latest_calibration');
+          end if;
+
+          if new.valid_from <= last_measured then
+            new.late_for := array(
+              select distinct calibration_id from measurement
+              where gauge_id = new.gauge_id and taken_at >= new.valid_from);
+            new.late_until := last_measured + interval '1 microsecond';
+          else
+            new.late_for := array[]::bigint[];
+            new.late_until := null;
+          end if;
+          return new;
+        end $$
+        """,
+    ).block_rollback(),
   ]
 }

@@ -1,5 +1,5 @@
-// Which measurements a drift puts in doubt. A chain here begins with the calibration that a
-// measurement relied on, and ends with a certificate.
+// Which measurements a drift puts in doubt. A chain here begins with a calibration that
+// judges a measurement, which is its own or a late one, and ends with a certificate.
 import sql { Row }
 import ./access { GaugeId }
 import ./chains { Calibration }
@@ -149,9 +149,10 @@ pub fn DriftIndex.guard_bands(
   require chain.size > 0
   claim every taken_at: Moment {
     every margin: Int {
-      if chain[0].valid_from <= taken_at < end {
+      if taken_at < end {
         is_in_band(result, taken_at, margin)
-          == (start <= taken_at and is_too_narrow(chain, taken_at, margin, @all))
+          == (max(start, chain[0].valid_from) <= taken_at
+            and is_too_narrow(chain, taken_at, margin, @all))
       }
     }
   }
@@ -196,7 +197,7 @@ pub spec fn whole_drift(chain: [Calibration], taken_at: Moment, drifts: [Drift])
   worst(first, taken_at, drifts) + passed_down(chain, chain.size, drifts)
 }
 
-spec fn is_too_narrow(
+pub spec fn is_too_narrow(
   chain: [Calibration],
   taken_at: Moment,
   margin: Int,

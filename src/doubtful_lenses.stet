@@ -1,6 +1,7 @@
 // The quality manager's lists. They're worked out from the register at each request, so they
 // include checks and measurements that were entered after a drift was reported.
 import error
+import format
 import json { Json }
 import sql { Row }
 import tasks
@@ -26,8 +27,7 @@ pub fn add_routes(edit router: http.Router<Text>) {
 
 pub data DoubtfulLens is Json { lens: Text, doubts: List<Doubt> }
 
-// A measurement that passed by less than `uncertainty` plus `drift`. SQL picks these, which no
-// proof can see into, so each one is checked again here.
+// A measurement that passed by less than `uncertainty` plus `drift`.
 pub data Doubt {
   measurement: Measurement,
   calibration_id: CalibrationId,  // The first of the chain that the figures come from.
@@ -61,17 +61,14 @@ fn list_lenses(edit tx: Tx, reach: [Reached], paging: Paging) -> Page<DoubtfulLe
 
   page = tx.page<Match>(lenses_in(bands), "lens", paging.page())
   ids = page.items.flat_map(each => each.measurement_ids)
-  found = tx.all<Measurement>(
-    "select * from {access.measurements()} where id = any({ids}) order by lens, id"
-  )
-  doubts = found.map(measurement => explain(measurement, lineage, all_drifts))
-  Page { items: group_by_lens(doubts), next: page.next }
+  Page { items: group_by_lens(explain_all(edit tx, ids, all_drifts)), next: page.next }
 }
 
-// One of the guard bands of a calibration's chain.
+// A guard band, for the measurements that rely on one calibration.
 data Band { calibration_id: CalibrationId, guard: doubt.GuardBand }
 
-// Gathers the guard bands of the calibrations in reach, each from when a drift first reached it.
+// Gathers the guard bands of the calibrations in reach, each from when a drift first reached it. A
+// late one's also apply to the measurements that it was late for.
 fn bands_within(reach: [Reached], lineage: Lineage, all_drifts: DriftIndex) -> List<Band> {
   // No band is lost, and there are no others.
   claim if succeeds {
@@ -79,6 +76,9 @@ fn bands_within(reach: [Reached], lineage: Lineage, all_drifts: DriftIndex) -> L
       chain = chains.follow(lineage, reached.id)
       every guard in all_drifts.guard_bands(chain, reached.since, reached.until) {
         result.has(Band { calibration_id: reached.id, guard })
+          and every earlier in reached.late_for {
+            result.has(Band { calibration_id: earlier, guard })
+          }
       }
     }
   }
@@ -87,7 +87,7 @@ fn bands_within(reach: [Reached], lineage: Lineage, all_drifts: DriftIndex) -> L
     every band in result {
       any reached in reach {
         chain = chains.follow(lineage, reached.id)
-        band.calibration_id == reached.id
+        (band.calibration_id == reached.id or reached.late_for.has(band.calibration_id))
           and all_drifts.guard_bands(chain, reached.since, reached.until).has(band.guard)
       }
     }
@@ -101,6 +101,7 @@ fn bands_within(reach: [Reached], lineage: Lineage, all_drifts: DriftIndex) -> L
     chain = chains.follow(lineage, reached.id)
     for guard in all_drifts.guard_bands(chain, reached.since, reached.until) {
       bands.push(Band { calibration_id: reached.id, guard })
+      for earlier in reached.late_for { bands.push(Band { calibration_id: earlier, guard }) }
     }
   }
 
@@ -131,22 +132,88 @@ fn lenses_in(bands: [Band]) -> sql.Rows<Match> {
     """
 }
 
-fn explain(measurement: Measurement, lineage: Lineage, all_drifts: DriftIndex) -> Doubt {
-  claim result.measurement == measurement and result.calibration_id == measurement.calibration_id
-  claim result.uncertainty == lineage[measurement.calibration_id].total_uncertainty
-  claim result.drift.units == doubt.whole_drift(
-    chains.follow(lineage, measurement.calibration_id),
-    measurement.taken_at,
-    all_drifts.all,
-  )
+// A measurement, and the calibrations whose chains judge it.
+data Judged is Row { measurement: format.Flat<Measurement>, judges: List<CalibrationId> }
 
-  chain = chains.follow(lineage, measurement.calibration_id)
-  Doubt {
-    measurement,
-    calibration_id: measurement.calibration_id,
-    uncertainty: chain[0].total_uncertainty,
-    drift: doubt.total_drift(chain, measurement.taken_at, all_drifts.along(chain)),
+// The figures are the same in every list, so they may come from a chain that's outside its reach.
+fn explain_all(edit tx: Tx, ids: [MeasurementId], all_drifts: DriftIndex) -> List<Doubt> {
+  // A measurement relies on the latest calibration that had begun, of those entered before it. So
+  // one that's dated between that and the measurement was entered afterward.
+  found = tx.all<Judged>("""
+    select measurement.*, array(
+      select judge.id from {access.calibrations()} judge
+      where judge.gauge_id = measurement.gauge_id and judge.valid_from <= measurement.taken_at
+        and judge.valid_from >= (
+          select own.valid_from from {access.calibrations()} own
+          where own.id = measurement.calibration_id)) as judges
+    from {access.measurements()} where id = any({ids}) order by lens, id
+    """)
+  lineage = calibrations.lineage(edit tx, Set.of(found.flat_map(each => each.judges)).keys())
+
+  // SQL picked these, which no proof can see into, so each one is checked again here.
+  found.map(each => {
+    worst_doubt(each.measurement.value, each.judges, lineage, all_drifts)
+      else panic("a measurement in a chain's band is doubtful by that chain")
+  })
+}
+
+// Of the chains that make a measurement doubtful, picks the one with the largest uncertainty plus
+// drift, or on a tie the earliest.
+fn worst_doubt(
+  measurement: Measurement,
+  judges: [CalibrationId],
+  lineage: Lineage,
+  all_drifts: DriftIndex,
+) -> Doubt? {
+  claim if result is some(worst) {
+    judges.has(worst.calibration_id)
+      and doubt_by(measurement, worst.calibration_id, lineage, all_drifts) == result
   }
+
+  // One chain is enough, and no other can take its doubt away or lessen it.
+  claim every id in judges {
+    if doubt_by(measurement, id, lineage, all_drifts) is some(other) {
+      result is some(worst)
+        and other.uncertainty + other.drift <= worst.uncertainty + worst.drift
+        and if other.uncertainty + other.drift == worst.uncertainty + worst.drift {
+          lineage[worst.calibration_id].valid_from <= lineage[id].valid_from
+        }
+    }
+  }
+
+  doubts = judges.filter_map(id => doubt_by(measurement, id, lineage, all_drifts))
+  doubts.min_by(each => (-(each.uncertainty + each.drift), lineage[each.calibration_id].valid_from))
+}
+
+// Judges a measurement by one chain alone.
+fn doubt_by(
+  measurement: Measurement,
+  id: CalibrationId,
+  lineage: Lineage,
+  all_drifts: DriftIndex,
+) -> Doubt? {
+  claim (result is not none)
+    == (measurement.margin >= 0
+      and doubt.is_too_narrow(
+        chains.follow(lineage, id),
+        measurement.taken_at,
+        measurement.margin.units,
+        all_drifts.all,
+      ))
+
+  claim if result is some(found) {
+    found.measurement == measurement
+      and found.calibration_id == id
+      and found.uncertainty == lineage[id].total_uncertainty
+      and found.drift.units
+        == doubt.whole_drift(chains.follow(lineage, id), measurement.taken_at, all_drifts.all)
+  }
+
+  chain = chains.follow(lineage, id)
+  uncertainty = chain[0].total_uncertainty
+  drift = doubt.total_drift(chain, measurement.taken_at, all_drifts.along(chain))
+  if drift == 0 or not 0 <= measurement.margin < uncertainty + drift { return none }
+  Doubt { measurement, calibration_id: id, uncertainty, drift }
 }
 
 fn group_by_lens(doubts: [Doubt]) -> List<DoubtfulLens> {

@@ -92,32 +92,45 @@ fn check_stands(edit tx: Tx, id: Int) {
 
 // ## Following a drift downward
 
-// A calibration whose gauge can't be trusted from `since` on. By `until` it had expired or been
-// replaced, and no two of a gauge's overlap.
-pub data Reached is Row { id: CalibrationId, since: Moment, until: Moment }
+// A calibration whose gauge can't be trusted from `since` on. Its chain judges its own
+// measurements, and those since its date that rely on one in `late_for`. All were taken before
+// `until`.
+pub data Reached is Row {
+  id: CalibrationId,
+  late_for: List<CalibrationId>,
+  since: Moment,
+  until: Moment,
+}
 
 // Starts at the calibrations that the gauges had while they drifted, and follows the checks that
 // relied on them. `offset 0` makes Postgres find each report's few in the index.
+//
+// A calibration takes over from the earlier ones at its `valid_from`, or if it was late, at its
+// `late_until`, since they still judge the measurements that were recorded before it.
 fn reach(edit tx: Tx, reports: sql.Rows<access.Drifts>) -> List<Reached> {
   tx.all<Reached>("""
-    with recursive reached (id, gauge_id, valid_from, valid_until, since) as (
-      select own.id, own.gauge_id, valid_from, valid_until, min(drift.since) from {reports}
+    with recursive reached (id, gauge_id, valid_from, valid_until, late_for, late_until, since) as (
+      select own.id, own.gauge_id, valid_from, valid_until, late_for, late_until, min(drift.since)
+      from {reports}
       cross join lateral (
         select * from {access.calibrations()}
         where calibration.gauge_id = drift.gauge_id
           and calibration.valid_from < drift.found_at and calibration.valid_until > drift.since
           and calibration.valid_from >= (
             select coalesce(max(begun.valid_from), drift.since) from {access.calibrations()} begun
-            where begun.gauge_id = drift.gauge_id and begun.valid_from <= drift.since)
+            where begun.gauge_id = drift.gauge_id and begun.valid_from <= drift.since
+              and coalesce(begun.late_until <= drift.since, true))
         offset 0) as own
-      group by own.id, own.gauge_id, valid_from, valid_until
+      group by own.id, own.gauge_id, valid_from, valid_until, late_for, late_until
       union
-      select below.id, below.gauge_id, below.valid_from, below.valid_until, reached.since
+      select below.id, below.gauge_id, below.valid_from, below.valid_until, below.late_for,
+        below.late_until, reached.since
       from reached join {access.calibrations()} below on below.master_calibration_id = reached.id
       where below.valid_from >= reached.since)
-    select id, min(since) as since,
-      least(valid_until, lead(valid_from) over (partition by gauge_id order by valid_from)) as until
-    from reached group by gauge_id, valid_from, valid_until, id order by id
+    select id, late_for, min(since) as since,
+      least(valid_until, lead(coalesce(late_until, valid_from))
+        over (partition by gauge_id order by valid_from)) as until
+    from reached group by gauge_id, valid_from, valid_until, id, late_for, late_until order by id
     """)
 }
 

@@ -207,12 +207,16 @@ test "a measurement keeps the chain that was in force, even if it's entered afte
   })
 }
 
-test "a calibration can't be slipped in under a measurement" {
+test "a late calibration changes no measurement, and later entries rely on it" {
   with_server(() => {
     plant = Factory.with_chain()
     _ = created(plant.measure("A", 10, on: 5))
+    before = plant.manager.get("/measurements?lens=A").body
     for from in [4, 5] {
-      expect refusal(plant.check(probe, master, 0.001, from)) == "409 backdated"
+      late = created(plant.check(probe, master, 0.001, from))
+      expect plant.manager.get("/measurements?lens=A").body == before
+      expect plant.measure("B", 10, on: 5).int_at("calibration_id") == late
+      expect plant.measure("B", 10, on: 3).int_at("calibration_id") == probe
     }
   })
 }
@@ -280,25 +284,23 @@ test "a serial number or a feature can't hold any hidden character, but may hold
   })
 }
 
-test "when a check races a later measurement, it's either relied on or refused" {
+test "when a check races later measurements, its chain judges them whichever is saved first" {
   with_server(() => {
     plant = Factory.with_chain()
-    for round in 0..10 {
-      (from, check_at) = (10 + 2 * round, round % 2)  // They take turns to be sent first.
-      replies = tasks.map_index(2, i => if i == check_at {
-        plant.check(probe, master, 0.001, from)
-      } else {
-        plant.measure("A", 10, on: from + 1)
-      })
+    spare = created(plant.add_gauge("spare", 0))
+    _ = created(plant.certify(spare, 0.003, from: 0))
+    _ = created(plant.report_drift(spare, 0.1, since: 0, found: 50))
 
-      (check, measured) = (replies[check_at], replies[1 - check_at])
-      expect measured.status() == 201
-      if check.status() == 201 {
-        expect measured.int_at("calibration_id") == check.int_at("id")
-      } else {
-        expect refusal(check) == "409 backdated"
-      }
-    }
+    check_at = each(0..3)
+    replies = simulate(only: [], () => tasks.map_index(3, i => if i == check_at {
+      plant.check(probe, spare, 0.004, from: 10)
+    } else {
+      plant.measure("L{i}", 10.95, on: 11 + i)
+    }))
+
+    ids = replies.map(reply => created(reply))
+    listed = plant.figures()
+    expect listed.size == 2 and listed.all(figures => figures.3 == ids[check_at])
   })
 }
 
@@ -897,12 +899,12 @@ fn new_check(
     """
 }
 
-fn new_certificate(gauge: Int, from: Int) -> sql.Statement {
+fn new_certificate(gauge: Int, from: Int, until: Int = 400) -> sql.Statement {
   """
     insert into calibration
       (gauge_id, certificate, valid_from, valid_until, own_uncertainty, total_uncertainty,
        recorded_by)
-    values ({gauge}, 'NPL-1', {day(from)}, {day(400)}, 0.001, 0.001, 1)
+    values ({gauge}, 'NPL-1', {day(from)}, {day(until)}, 0.001, 0.001, 1)
     """
 }
 
@@ -965,7 +967,7 @@ test "the least total that the database takes is the one that the server works o
   })
 }
 
-test "no statement dates a calibration at or before its gauge's last calibration or use" {
+test "no statement dates a calibration before its gauge's last check, or ends one before a reading" {
   with_server(() => {
     plant = Factory.with_chain()
     refused = "calibration_is_not_backdated"
@@ -979,8 +981,30 @@ test "no statement dates a calibration at or before its gauge's last calibration
     expect outcome(new_check(master, reference, from: 11)) == "saved"
 
     _ = created(plant.measure("A", 10, on: 20, gauge: reference))
-    for from in [19, 20] { expect outcome(new_certificate(reference, from)) == refused }
-    expect outcome(new_certificate(reference, from: 21)) == "saved"
+    for until in [19, 20] {
+      expect outcome(new_certificate(reference, 12, until)) == refused
+    }
+
+    expect outcome(new_certificate(reference, from: 12, until: 21)) == "saved"
+  })
+}
+
+test "another program's late check judges the same measurements, whatever it says of itself" {
+  with_server(() => {
+    plant = Factory.with_chain()
+    for on in 4..=6 { _ = created(plant.measure("L{on}", 10.95, on)) }
+    expect outcome("""
+      insert into calibration
+        (gauge_id, master_id, master_calibration_id, valid_from, valid_until, own_uncertainty,
+         total_uncertainty, recorded_by, late_for, late_until)
+      values ({probe}, {master}, {master}, {day(5)}, {day(400)}, 0.012, 0.013, 1, array[1], {day(5)})
+      """)
+      == "saved"
+
+    of_master = created(plant.report_drift(master, 0.1, since: 3, found: 10))
+    expect plant.listed("/drifts/{of_master}/lenses") == "L5 L6"
+    expect test_db.rows("select late_until::text from calibration where id = 4")
+      == [["2027-01-07 00:00:00.000001+00"]]
   })
 }
 
@@ -1015,11 +1039,11 @@ test "no statement ties a check to a calibration that hadn't begun, or had been 
 // An import often gathers its rows in temporary tables, named like those that they're bound for.
 test "a writer's temporary table doesn't hide a measurement from the rule against backdating" {
   with_server(() => {
-    _ = created(Factory.with_chain().measure("A", 10, on: 5))
+    _ = created(Factory.with_chain().measure("A", 10, on: 5, gauge: reference))
     with db.Pool = db.new_pool(), db.Db = test_db.of_scene() {
       expect outcome_of(() => db.transaction(tx => {
         tx.execute("create temporary table measurement (like public.measurement) on commit drop")
-        tx.execute(new_check(probe, master, from: 4))
+        tx.execute(new_certificate(reference, from: 4, until: 5))
       })) == "calibration_is_not_backdated"
     }
   })
@@ -1047,7 +1071,7 @@ fn slow_outcome(statement: sql.Statement) -> Text {
   }
 }
 
-test "two statements that overlap can't slip a calibration in under a measurement" {
+test "two statements that overlap can't hide a measurement from a late calibration" {
   with_server(() => {
     _ = Factory.with_chain()
     outcomes = tasks.map_index(
@@ -1289,11 +1313,13 @@ fn Factory.expect_same_reach(self, plain: Model) {
     for reached in reach {
       check = plain.checks[reached.id.value]
       expect @time(plain.end_of(check)) <= reached.until <= @time(check.until)
+      expect @time(plain.last_use(check)) < reached.until
 
       // It ends when a later one in reach begins, or after the readings that came before that.
       for other in reach.map(each => plain.checks[each.id.value]) {
         if other.gauge == check.gauge and other.from > check.from {
-          expect reached.until <= @time(plain.caught_up(other))
+          expect reached.until <= @time(other.from)
+            or plain.read_before(other).any(on => reached.until <= @time(on) + 1us)
         }
       }
     }

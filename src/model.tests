@@ -94,36 +94,39 @@ pub fn Model.affected_checks(self, finding: Finding) -> List<Int> {
   })
 }
 
-// Returns when a check had expired or been replaced, and had no more readings to judge.
+// Returns when a check expired or was replaced.
 pub fn Model.end_of(self, check: Check) -> Int {
-  var end = check.from
-  while @in_force(check.gauge, end) == some(check) { end += 1 }
+  var on = check.from
+  while @in_force(check.gauge, on) == some(check) { on += 1 }
+  on
+}
+
+// Returns the last tick at which a check was in force, or has a reading to judge.
+pub fn Model.last_use(self, check: Check) -> Int {
+  var last = @end_of(check) - 1
   for id, reading in @readings {
-    if reading.gauge != check.gauge or reading.on < end { continue }
+    if reading.gauge != check.gauge or reading.on <= last { continue }
     if @judges(id).any(judge => judge.in_force(reading.gauge, reading.on) == some(check)) {
-      end = reading.on + 1
+      last = reading.on
     }
   }
 
-  end
+  last
 }
 
-// Returns a check's date, or if it was late, the tick after the last reading that it was late for.
-pub fn Model.caught_up(self, check: Check) -> Int {
-  var end = check.from
-  for id, reading in @readings {
+// Returns the ticks of the readings of a check's gauge that were entered before the check.
+pub fn Model.read_before(self, check: Check) -> List<Int> {
+  @readings.filter_map((id, reading) => {
     is_earlier = not @checks.values()[..@checks_before[id]].has(check)
-    if reading.gauge == check.gauge and is_earlier { end = max(end, reading.on + 1) }
-  }
-
-  end
+    if reading.gauge == check.gauge and is_earlier { some(reading.on) } else { none }
+  })
 }
 
 // Returns the checks under which one of `causes` could reach a use.
 pub fn Model.spoiled_checks(self, causes: [Finding]) -> List<Int> {
   var spoiled = List<Int>()
   for i, entry in @checks.entry_list() {
-    (judge, last_use) = (@with_first(i + 1), @end_of(entry.value) - 1)
+    (judge, last_use) = (@with_first(i + 1), @last_use(entry.value))
     if causes.any(cause => judge.reaches(cause, entry.value.gauge, last_use)) {
       spoiled.push(entry.key)
     }
