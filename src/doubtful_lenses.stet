@@ -117,15 +117,23 @@ fn lenses_in(bands: [Band]) -> sql.Rows<Match> {
   // The starts go as numbers, since a list of Moments goes as text that Postgres can't read if one
   // of them is before year 0.
   //
+  // A band only looks at the margins that earlier bands haven't covered, so a measurement is found
+  // once, however many late calibrations judge it.
+  //
   // `offset 0` makes Postgres look each band up in the index. Left to choose a join, it may compare
   // every measurement with every band.
   """
     select lens, array_agg(id) as measurement_ids
-    from unnest({ids}::bigint[], {starts}::bigint[], {widths}::numeric[])
-      as band (calibration_id, since, width)
+    from (
+      select *, coalesce(max(width) over (
+        partition by calibration_id order by since
+        rows between unbounded preceding and 1 preceding), 0) as covered
+      from unnest({ids}::bigint[], {starts}::bigint[], {widths}::numeric[])
+        as given (calibration_id, since, width)) as band
     cross join lateral (
       select id, lens from {access.measurements()}
-      where measurement.calibration_id = band.calibration_id and margin >= 0 and margin < band.width
+      where measurement.calibration_id = band.calibration_id
+        and margin >= band.covered and margin < band.width
         and band.since <= extract(epoch from taken_at) * 1000000
       offset 0) as inside
     group by lens
