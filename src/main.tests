@@ -251,7 +251,7 @@ test "an invisible character doesn't make one lens into two" {
   with_server(() => {
     plant = Factory.with_chain()
     for lens in ["L-2", "Lé 2", "日本-2"] { _ = created(plant.measure(lens, 10, on: 5)) }
-    for lens in ["\u{feff}L-2", "L-2\u{200b}", "L\n2", "L\u{a0}2"] {
+    for lens in ["\u{feff}L-2", "L-2\u{200b}", "L\n2", "L\u{a0}2", "L-2 ", ""] {
       expect plant.measure(lens, 10, on: 5).status() == 400
     }
   })
@@ -806,6 +806,32 @@ test "a late calibration has to follow the last calibration and check, and outla
     }
 
     _ = created(plant.check(micrometer, standard_b, 0.0004, at("10:00"), at("10:31")))
+  })
+}
+
+test "a register from before late calibrations opens, and takes one under its measurements" {
+  test_db.run(main, database.Migrations.steps[..26], autostart: false, () => {
+    expect outcome("insert into gauge (name, unit, tier) values ('blocks', 'mm', 0)") == "saved"
+    expect outcome(new_certificate(reference, from: 0)) == "saved"
+    expect outcome("""
+      insert into measurement (lens, feature, gauge_id, calibration_id, taken_at, value,
+        lower_limit, upper_limit, recorded_by)
+      values ('A', 'thickness', {reference}, {reference}, {day(5)}, 10.95, 9, 11, 1)
+      """)
+      == "saved"
+
+    scenarios.start([])
+    expect scenarios.becomes_true(10s, () => anonymous().get("/healthz").end is :status(200))
+
+    plant = Factory()
+    _ = created(plant.report_drift(reference, 0.1, since: 5, found: 10))
+    expect plant.figures() == [("A", 0.001, 0.1, 1)]
+
+    _ = created(plant.certify(reference, 0.0005, from: 3))
+    expect plant.figures() == [("A", 0.001, 0.1, 1)]
+
+    worse = created(plant.certify(reference, 0.004, from: 4))
+    expect plant.figures() == [("A", 0.004, 0.1, worse)]
   })
 }
 
