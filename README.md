@@ -21,7 +21,9 @@ Postgres 14 or later has to be installed. This runs the server on a development 
     export ADMIN_TOKEN=$(openssl rand -hex 16)
     kit/bin/with-database tmp/main &
 
-Once it's listening, this records a chain and a lens, and then finds that the reference had drifted:
+A version from before late calibrations would leave doubtful lenses off its lists. So stop any such copy before you upgrade. It won't start on an upgraded database.
+
+Once the server is listening, this records a chain and a lens, and then finds that the reference had drifted:
 
     api() { curl -s "127.0.0.1:8080$2" -H "Authorization: Bearer $1" ${3:+--json "$3"}; }
     hire() {
@@ -49,7 +51,7 @@ The last reply lists L-1001, with its margin of 0.001, uncertainty of 0.0005 and
 |-|-|-|
 | `POST /accounts` | admin | Adds an `inspector`, `technician`, `quality_manager` or `admin` |
 | `GET /accounts` | admin | Lists every account by `id`, with its `name` and `role` |
-| `POST /accounts/:id/token` | admin | Issues a token, and ends the last one that was issued |
+| `POST /accounts/:id/token` | admin | Issues a token for any account but 1, and ends the last one that was issued |
 | `POST /gauges` | technician | Registers a gauge |
 | `POST /gauges/:id/certificates` | technician | Records a reference's certificate |
 | `POST /gauges/:id/checks` | technician | Records a check, which was made at `valid_from` |
@@ -73,14 +75,15 @@ The numbers are those of the rules in NOTES.md. A proof covers every call that r
 | Rule | Proved | Checked as it runs | Only tested |
 |-|-|-|-|
 | 1. Traceable | A chain follows the links in the rows that were loaded, until one has no master. | The database refuses a calibration that doesn't lead through better gauges to a certificate. | Loading those rows. |
-| 2. In force, and never repaired | Given a gauge's latest calibration at a moment, the answer is exactly the one that had begun, and hadn't expired or been replaced. A calibration is only saved if it begins after the last event that was found for its gauge, and then it changes nothing that was in force up to that event. | The database refuses a backdated calibration, and a measurement or a check that's tied to a calibration that wasn't in force. | Finding the latest calibration and the last event. That valid writes are accepted. |
+| 2. In force, and never repaired | Given a gauge's latest calibration at a moment, the answer is exactly the one that had begun, and hadn't expired or been replaced. A calibration is only saved if it begins after the last calibration and the last use as a master that were found for its gauge, and ends after the last measurement that was found. It then changes nothing that was in force before its date, or at such a use, and is in force at each measurement since its date. | The database refuses a backdated calibration, and a measurement or a check that's tied to a calibration that wasn't in force. | Finding the latest calibration and those last events. That valid writes are accepted. That a measurement's own chain still judges it after a late calibration. |
 | 3. Uncertainty never shrinks | The total that's worked out for a check is the root of the sum of squares, rounded up. It's above the master's, and at least the check's own. | The database refuses a new total that's under that root. | That the total which is saved is that one. |
-| 4. Listed if doubtful, and not otherwise | The margins that count as too narrow under a chain are exactly those under its uncertainty plus its drift, counting every report that was loaded. They include every reading whose lens those drifts could put outside its limits, and none that no drift reaches. Given the calibrations that a list's drifts reach, when the first drift to reach each began, and a time by which each had ended, the dates and margins that are worked out for the list cover exactly the too narrow readings that those drifts reach. | Each measurement in a list has a drift, and passed by less than the uncertainty plus that drift. | Loading the reports that stand, following them down to calibrations, finding when those ended, working out each measurement's margin, and fetching the measurements that those dates and margins cover. |
+| 4. Listed if doubtful, and not otherwise | The margins that count as too narrow under a chain are exactly those under its uncertainty plus its drift, counting every report that was loaded. They include every reading whose lens those drifts could put outside its limits, and none that no drift reaches. Given the calibrations that a list's drifts reach, when the first drift to reach each began, and a time by which each had ended, the dates and margins that are worked out for the list cover exactly the too narrow readings that those drifts reach. A late calibration's dates and margins are also given to each calibration that it was found to be late for. Of the chains that were found to judge a measurement, one that makes it doubtful is enough, and the figures are those of the worst such chain, or on a tie the earliest. | Each measurement in a list has a chain with a drift, and passed by less than that chain's uncertainty plus that drift. | Loading the reports that stand, following them down to calibrations, finding when those ended and what they were late for, working out each measurement's margin, fetching the measurements that those dates and margins cover, and finding the chains that judge each. |
 | 5. Listed once | On a page, each lens of the doubts that were fetched appears once, with all of its own and no others. No lens appears without one. | | Keeping a lens off a second page. |
 | 6. Never changed or removed | | The database refuses to update, delete or truncate calibrations, measurements, reports and withdrawals. | |
+| 7. Never taken off a list | | | All of it, by reading every list before and after each calibration in random histories. |
 
-The database's checks hold for any program that writes to it, though the tables' owner could drop them, and that's the role that the server connects as. They apply to new writes, so upgrading doesn't check the rows that are already there.
+The database's checks hold for any program that writes to it, though the tables' owner could drop them, and that's the role that the server connects as. They apply to new writes, so upgrading doesn't check the rows that are already there. A trigger fills in a calibration's `late_for` and `late_until`, whatever the writer gives, and the lists rely on them.
 
-The roles are only tested. The tests also try each of the database's checks with plain statements, and include races, retries, and random histories that are compared with a plain model, to the microsecond and the millionth.
+The roles are only tested, and so are the limits on account 1's tokens, on characters and on years. The tests also try each of the database's checks with plain statements, and include races, retries, and random histories that are compared with a plain model, to the microsecond and the millionth.
 
-Each page of doubtful lenses works out its whole list afresh. On four cores, a page took 0.4 s when the drifts reached 20,000 calibrations, 2 s for 100,000 and 8 s for 400,000. Add about 2 s for each million doubtful measurements. Many overlapping reports cost more: 10 s for 66,000 calibrations, with 165 such reports on each gauge. A request is stopped after 30 s. Lists share the server's 16 connections to the database, so that many at once hold up the inspectors.
+Each page of doubtful lenses works out its whole list afresh. On four cores, a page took 0.4 s when the drifts reached 20,000 calibrations, 2 s for 100,000 and 8 s for 400,000. Add about 2 s for each million doubtful measurements. Many overlapping reports cost more: 10 s for 66,000 calibrations, with 165 such reports on each gauge. Late checks cost little, even a year of them at once, unless a gauge's checks stay far behind its measurements: 5,500 checks, each entered 7 checks behind, took 1 s, at 30 behind 5 s, and at 200 behind the list ran out of memory and got 507. A request is stopped after 30 s. Lists share the server's 16 connections to the database, so that many at once hold up the inspectors.
