@@ -12,7 +12,7 @@ An HTTP service on Postgres. It traces a lens factory's gauges back to reference
 
 Serial numbers are compared exactly, so two that differ by case, or by how an accent is encoded, are two lenses. A new serial number or feature gets 400 if it holds a control character, any space but the ordinary one, or any of U+00AD, U+200B–U+200F, U+202A–U+202E, U+2060–U+206F and U+FEFF. Those already recorded stay listed, and `?lens=` finds them.
 
-NOTES.md has the finer rules, and the questions that the spec leaves open.
+NOTES.md has the finer rules.
 
 ## Running it
 Postgres 14 or later has to be installed. This runs the server on a development database, or on the one in `DATABASE_URL` if that's set. `HOST` and `PORT` default to 127.0.0.1 and 8080.
