@@ -11,9 +11,16 @@ None.
 5. A lens is listed only once.
 6. Nobody can change or remove a calibration or a measurement once it's recorded.
 7. Entering a calibration, late or not, never takes a measurement off a list.
+8. A lens is cleared or released only while every one of its doubts is answered, by a retest that's safely inside the limits or a release that's large enough.
+9. No retest or decision takes a lens off an unfiltered list, and each listed lens is counted under exactly one status.
+10. Nobody can change or remove a decision or its withdrawal.
 
 ## Other rules
-- Measuring a listed lens again, even with a sound gauge, doesn't clear it. The doubtful measurement stays in the register, and so the lens stays listed.
+- A retest can be doubtful too. It's then a doubt of its own, and a release of one doesn't answer the other.
+- A doubt may be released whatever its status, and more than once. The largest release that stands counts.
+- A release outlasts its doubt. If the measurement stops being doubtful and later is again, the release still counts.
+- A lens's status only answers its doubts. One that has none and isn't scrapped is `not_listed`, even if it failed a measurement. A list's `?status=not_listed` gets 400.
+- A lens that was recorded with a hidden character can be scrapped, and asked about, like any other.
 - A drift has no direction. A lens near either limit is listed, so a wrong sign can't hide one.
 - Uncertainties accumulate by the root of the sum of their squares, as independent errors do. A drift is a bias, so it's added in full on top.
 - A measurement relies on the calibration that a master had when it was used for the check, since that's when its error was passed on. The check outlasts that calibration.
