@@ -9,6 +9,7 @@ import server/row
 import server/verbs { Verbs }
 import ./access { CalibrationId, GaugeId, QualityManager, Technician }
 import ./chains { Calibration }
+import ./doubt { Drift, DriftIndex }
 import ./gauges
 import ./inputs { Paging, Time }
 import ./quantities { StatedError }
@@ -78,10 +79,12 @@ fn list_reports(_: SignedIn<Text>, paging: Paging) -> Page<Listed> {
 }
 
 // The reports that haven't been withdrawn.
-pub fn standing() -> sql.Rows<access.Drifts> {
+fn standing() -> sql.Rows<access.Drifts> {
   access.drifts()
     .where("not exists (select 1 from {access.withdrawals()} where withdrawal.drift_id = drift.id)")
 }
+
+pub fn index(edit tx: Tx) -> DriftIndex { DriftIndex(tx.all<Drift>("select * from {standing()}")) }
 
 fn check_stands(edit tx: Tx, id: Int) {
   _ = error.found(tx.find<Report>(access.drifts(), id))

@@ -15,6 +15,7 @@ import ./factory {
   Factory, admin, admin_token, created, day, hire, master, probe, reference, refusal, with_token,
 }
 import ./chains
+import ./lenses { DoubtfulLens }
 import ./model { Model }
 import ./quantities { Quantity, StatedError }
 
@@ -438,11 +439,11 @@ test "a drift needs a gauge, an amount and a period in the past" {
 // ## Doubtful lenses
 
 // Reads all the pages of a list, which are small so that there are several.
-fn Factory.read_list(self, path: Str) -> List<doubtful_lenses.DoubtfulLens> {
-  var lenses = List<doubtful_lenses.DoubtfulLens>(), after = ""
+fn Factory.read_list(self, path: Str) -> List<DoubtfulLens> {
+  var lenses = List<DoubtfulLens>(), after = ""
   loop {
     reply = @manager.get("{path}?limit=2&after={after}")
-    page = json.decode<db.Page<doubtful_lenses.DoubtfulLens>>(reply.body)
+    page = json.decode<db.Page<DoubtfulLens>>(reply.body)
     lenses.extend(page.items)
     after = page.next else return lenses
   }
@@ -1418,7 +1419,7 @@ fn Factory.everything_listed(self, plain: Model) -> Set<(Text, Int)> {
 
   var listed = Set<(Text, Int)>()
   for path in paths {
-    for lens in json.decode<db.Page<doubtful_lenses.DoubtfulLens>>(@manager.get(path).body).items {
+    for lens in json.decode<db.Page<DoubtfulLens>>(@manager.get(path).body).items {
       for why in lens.doubts { listed.add((copy path, why.measurement.id.value)) }
     }
   }
