@@ -3,14 +3,15 @@ import format
 import json { Json }
 import sql { Row }
 import server/db { Tx }
-import ./access { CalibrationId }
+import ./access { CalibrationId, MeasurementId }
 import ./calibrations
 import ./chains { Lineage }
 import ./doubt { DriftIndex }
 import ./measurements { Measurement }
 import ./quantities { Quantity }
+import ./status { DoubtStatus, LensStatus }
 
-pub data DoubtfulLens is Json { lens: Text, doubts: List<Doubt> }
+pub data DoubtfulLens is Json { lens: Text, status: LensStatus, doubts: List<Doubt> }
 
 // A measurement that passed by less than `uncertainty` plus `drift`.
 pub data Doubt {
@@ -18,10 +19,16 @@ pub data Doubt {
   calibration_id: CalibrationId,  // The first of the chain that the figures come from.
   uncertainty: Quantity,
   drift: Quantity,
+  status: DoubtStatus,
+  retest_id: MeasurementId?,
 } where drift > 0 and 0 <= measurement.margin < uncertainty + drift
 
-// A measurement, and the calibrations whose chains judge it.
-data Judged is Row { measurement: format.Flat<Measurement>, judges: List<CalibrationId> }
+// A measurement, its gauge's unit, and the calibrations whose chains judge it.
+data Judged is Row {
+  measurement: format.Flat<Measurement>,
+  unit: Text,
+  judges: List<CalibrationId>,
+}
 
 // Returns those of the lenses that are doubtful, in order, each with all of its doubts.
 pub fn assess(edit tx: Tx, lenses: [Text], all_drifts: DriftIndex) -> List<DoubtfulLens> {
@@ -33,15 +40,88 @@ pub fn assess(edit tx: Tx, lenses: [Text], all_drifts: DriftIndex) -> List<Doubt
       where judge.gauge_id = measurement.gauge_id and judge.valid_from <= measurement.taken_at
         and judge.valid_from >= (
           select own.valid_from from {access.calibrations()} own
-          where own.id = measurement.calibration_id)) as judges
+          where own.id = measurement.calibration_id)) as judges,
+      (select unit from {access.gauges()} where gauge.id = measurement.gauge_id) as unit
     from {access.measurements()} where lens = any({lenses}) order by lens, id
     """)
   lineage = calibrations.lineage(edit tx, Set.of(history.flat_map(each => each.judges)).keys())
-
-  group_by_lens(history.filter_map(each => {
-    worst_doubt(each.measurement.value, each.judges, lineage, all_drifts)
-  }))
+  group_by_lens(doubts_in(history, lineage, all_drifts))
 }
+
+fn doubts_in(history: [Judged], lineage: Lineage, all_drifts: DriftIndex) -> List<Doubt> {
+  latest = latest_by_subject(history)
+  history.filter_map(each => explain(each, retest_of(each, history, latest), lineage, all_drifts))
+}
+
+// Returns a measurement's doubt, if it has one.
+fn explain(judged: Judged, retest: Judged?, lineage: Lineage, all_drifts: DriftIndex) -> Doubt? {
+  claim if result is some(found) { found.measurement == judged.measurement.value }
+
+  worst = try worst_doubt(judged.measurement.value, judged.judges, lineage, all_drifts)
+  Doubt {
+    measurement: judged.measurement.value,
+    calibration_id: worst.calibration_id,
+    uncertainty: worst.uncertainty,
+    drift: worst.drift,
+    status: status.of_doubt(retest.map(later => weigh_retest(later, lineage, all_drifts))),
+    retest_id: retest.map(later => later.measurement.value.id),
+  }
+}
+
+// ## Retests
+
+// What a retest has in common with the measurement that it repeats.
+data Subject { lens: Text, feature: Text, unit: Text, lower_limit: Quantity, upper_limit: Quantity }
+
+fn Judged.subject(self) -> Subject {
+  measurement = @measurement.value
+  Subject {
+    lens: measurement.lens,
+    feature: measurement.feature,
+    unit: @unit,
+    lower_limit: measurement.lower_limit,
+    upper_limit: measurement.upper_limit,
+  }
+}
+
+// Of two that were taken together, the later is the one that was entered last.
+fn Judged.follows(self, other: Judged) -> Bool {
+  (ours, theirs) = (@measurement.value, other.measurement.value)
+  (ours.taken_at, ours.id.value) > (theirs.taken_at, theirs.id.value)
+}
+
+// Returns the position of each subject's latest measurement.
+fn latest_by_subject(history: [Judged]) -> Map<Subject, Int> {
+  var latest = Map<Subject, Int>()
+  for i, each in history {
+    edit best = latest.get_or_insert(each.subject(), i)
+    if each.follows(history[best]) { best = i }
+  }
+
+  latest
+}
+
+fn retest_of(doubtful: Judged, history: [Judged], latest: Map<Subject, Int>) -> Judged? {
+  last = history[latest[doubtful.subject()]]
+  if last.measurement.value.taken_at > doubtful.measurement.value.taken_at { last } else { none }
+}
+
+// A retest has to be safe by every chain, even one that no drift reaches.
+fn weigh_retest(retest: Judged, lineage: Lineage, all_drifts: DriftIndex) -> status.Retest {
+  measurement = retest.measurement.value
+  errors = retest.judges.map(id => figures_by(measurement, id, lineage, all_drifts).error())
+  status.Retest {
+    margin: measurement.margin,
+    error: errors.max() else panic("a measurement's own chain judges it"),
+  }
+}
+
+// ## Judging a measurement
+
+// How far a measurement may be off, by the chain that begins with one calibration.
+data Figures { calibration_id: CalibrationId, uncertainty: Quantity, drift: Quantity }
+
+fn Figures.error(self) -> Quantity { @uncertainty + @drift }
 
 // Of the chains that make a measurement doubtful, picks the one with the largest uncertainty plus
 // drift, or on a tie the earliest.
@@ -50,7 +130,7 @@ fn worst_doubt(
   judges: [CalibrationId],
   lineage: Lineage,
   all_drifts: DriftIndex,
-) -> Doubt? {
+) -> Figures? {
   claim if result is some(worst) {
     judges.has(worst.calibration_id)
       and doubt_by(measurement, worst.calibration_id, lineage, all_drifts) == result
@@ -68,7 +148,7 @@ fn worst_doubt(
   }
 
   doubts = judges.filter_map(id => doubt_by(measurement, id, lineage, all_drifts))
-  doubts.min_by(each => (-(each.uncertainty + each.drift), lineage[each.calibration_id].valid_from))
+  doubts.min_by(each => (-each.error(), lineage[each.calibration_id].valid_from))
 }
 
 // Judges a measurement by one chain alone.
@@ -77,7 +157,7 @@ fn doubt_by(
   id: CalibrationId,
   lineage: Lineage,
   all_drifts: DriftIndex,
-) -> Doubt? {
+) -> Figures? {
   claim (result is not none)
     == (measurement.margin >= 0
       and doubt.is_too_narrow(
@@ -88,19 +168,31 @@ fn doubt_by(
       ))
 
   claim if result is some(found) {
-    found.measurement == measurement
-      and found.calibration_id == id
+    found.calibration_id == id
       and found.uncertainty == lineage[id].total_uncertainty
       and found.drift.units
         == doubt.whole_drift(chains.follow(lineage, id), measurement.taken_at, all_drifts.all)
   }
 
-  chain = chains.follow(lineage, id)
-  uncertainty = chain[0].total_uncertainty
-  drift = doubt.total_drift(chain, measurement.taken_at, all_drifts.along(chain))
-  if drift == 0 or not 0 <= measurement.margin < uncertainty + drift { return none }
-  Doubt { measurement, calibration_id: id, uncertainty, drift }
+  figures = figures_by(measurement, id, lineage, all_drifts)
+  if figures.drift > 0 and 0 <= measurement.margin < figures.error() { figures } else { none }
 }
+
+fn figures_by(
+  measurement: Measurement,
+  id: CalibrationId,
+  lineage: Lineage,
+  all_drifts: DriftIndex,
+) -> Figures {
+  chain = chains.follow(lineage, id)
+  Figures {
+    calibration_id: id,
+    uncertainty: chain[0].total_uncertainty,
+    drift: doubt.total_drift(chain, measurement.taken_at, all_drifts.along(chain)),
+  }
+}
+
+// ## From doubts to lenses
 
 fn group_by_lens(doubts: [Doubt]) -> List<DoubtfulLens> {
   // Each doubtful measurement's lens is listed, and no lens is listed twice.
@@ -119,5 +211,9 @@ fn group_by_lens(doubts: [Doubt]) -> List<DoubtfulLens> {
   }
 
   groups = doubts.group_by(each => each.measurement.lens)
-  groups.entry_list().map(group => DoubtfulLens { lens: group.key, doubts: group.value })
+  groups.entry_list().map(group => DoubtfulLens {
+    lens: group.key,
+    status: status.of_lens(group.value.map(each => each.status)),
+    doubts: group.value,
+  })
 }

@@ -836,6 +836,152 @@ test "a register from before late calibrations opens, and takes one under its me
   })
 }
 
+// ## Closing a recall
+// These have the same two references, clock and limits. Lenses are measured again with gauge N.
+
+const sound_gauge = 4
+
+fn april(day_of_month: Int, clock: Str = "10:00") -> Int {
+  minute("2026-04-{day_of_month.zero_pad(2)}", clock)
+}
+
+// M passed L-1 to L-4 by 0.001, as measurements 1 to 4. Report 1 is that A drifted by 0.002.
+fn Factory.with_recall() -> Factory {
+  plant = Factory.with_two_standards()
+  for lens in ["L-2", "L-3", "L-4"] { plant.pass_narrowly(lens, at("10:30")) }
+  _ = created(plant.add_gauge("N", 1))
+  _ = plant.check_sound_gauge(minute("2026-02-01"), own: 0.0004)
+  _ = plant.find_drift(standard_a, 0.002)
+  plant
+}
+
+fn Factory.check_sound_gauge(self, from: Int, own: Quantity) -> Int {
+  created(@check(sound_gauge, standard_b, own, from, minute("2026-12-01")))
+}
+
+fn Factory.find_drift(self, gauge: Int, amount: Quantity) -> Int {
+  created(@report_drift(gauge, amount, minute("2026-01-01"), april(1, "00:00")))
+}
+
+fn Factory.withdraw_report(self, id: Int) {
+  expect @manager.post("/drifts/{id}/withdrawal", `{"reason":"a mistake"}`).status() == 204
+}
+
+fn Factory.retest(
+  self,
+  lens: Str,
+  value: Quantity,
+  on: Int = april(2),
+  feature: Str = "thickness",
+) -> Int {
+  created(@measure(lens, value, on, sound_gauge, 1.99, 2.01, feature))
+}
+
+// Describes a listed lens, as in "open: 1 cleared by 5, 6 open". The numbers are measurements' ids.
+fn Factory.progress(self, lens: Str, path: Str = "/doubtful-lenses") -> Text {
+  [listed] = @read_list(path).filter(each => each.lens == lens) else return "unlisted"
+  doubts = listed.doubts.map(why => {
+    retest: Text = if why.retest_id is some(id) { " by {id.value}" } else { "" }
+    "{why.measurement.id.value} {why.status.name}{retest}"
+  })
+
+  "{listed.status.name}: {doubts.join(", ")}"
+}
+
+test "a retest clears a doubt, fails it or leaves it open, and changes no figure" {
+  with_server(() => {
+    plant = Factory.with_recall()
+    for n in 1..=4 { expect plant.progress("L-{n}") == "open: {n} open" }
+
+    _ = plant.retest("L-1", 2.0095)
+    _ = plant.retest("L-2", 2.0096)
+    _ = plant.retest("L-3", 2.0101)
+    for path in ["/doubtful-lenses", "/drifts/1/lenses"] {
+      expect plant.progress("L-1", path) == "cleared: 1 cleared by 5"
+      expect plant.progress("L-2", path) == "open: 2 open by 6"
+      expect plant.progress("L-3", path) == "failed: 3 failed by 7"
+      expect plant.progress("L-4", path) == "open: 4 open"
+    }
+
+    expect plant.figures()
+      == List.filled_by<Figures>(4, i => ("L-{i + 1}", 0.0005, 0.002, february_check))
+    page = plant.manager.get("/doubtful-lenses")
+    expect page.text_at("items.0.status") == "cleared"
+    expect page.text_at("items.0.doubts.0.status") == "cleared"
+    expect page.int_at("items.0.doubts.0.retest_id") == 5
+  })
+}
+
+test "the retest is the latest with the same feature, unit and limits, and the last one entered" {
+  with_server(() => {
+    plant = Factory.with_recall()
+    inches = created(plant.add_gauge("I", 0, "in"))
+    _ = created(plant.certify(inches, 0.0003, minute("2026-01-01"), minute("2026-12-01")))
+
+    limits: List<(Quantity, Quantity)> = [(1.98, 2.02), (1.98, 2.01), (1.99, 2.02)]
+    for (lower, upper) in limits {
+      _ = created(plant.measure("L-1", 2, april(2), sound_gauge, lower, upper))
+    }
+
+    _ = plant.retest("L-1", 2, feature: "diameter")
+    _ = created(plant.measure("L-1", 2, april(2), inches, 1.99, 2.01))
+    _ = plant.retest("L-1", 2, at("10:30"))
+    expect plant.progress("L-1") == "open: 1 open"
+
+    good = plant.retest("L-1", 2, april(3))
+    expect plant.progress("L-1") == "cleared: 1 cleared by {good}"
+    _ = plant.retest("L-1", 2.02, april(2))
+    expect plant.progress("L-1") == "cleared: 1 cleared by {good}"
+    bad = plant.retest("L-1", 2.02, april(3))
+    expect plant.progress("L-1") == "failed: 1 failed by {bad}"
+  })
+}
+
+test "a later drift undoes a retest, until its report is withdrawn" {
+  with_server(() => {
+    plant = Factory.with_recall()
+    _ = plant.retest("L-1", 2.008)
+    expect plant.progress("L-1") == "cleared: 1 cleared by 5"
+    _ = plant.find_drift(standard_b, 0.0015)
+    expect plant.progress("L-1") == "cleared: 1 cleared by 5"
+
+    larger = plant.find_drift(standard_b, 0.0016)
+    expect plant.progress("L-1", "/drifts/1/lenses") == "open: 1 open by 5"
+    expect plant.progress("L-1") == "open: 1 open by 5, 5 open"
+
+    plant.withdraw_report(larger)
+    expect plant.progress("L-1") == "cleared: 1 cleared by 5"
+  })
+}
+
+test "a late check undoes a retest, though no drift reaches its chain" {
+  with_server(() => {
+    plant = Factory.with_recall()
+    _ = plant.retest("L-1", 2.008)
+    expect plant.progress("L-1") == "cleared: 1 cleared by 5"
+    _ = plant.check_sound_gauge(april(2, "09:00"), own: 0.003)
+    expect plant.progress("L-1") == "open: 1 open by 5"
+
+    // A better one doesn't repair it.
+    _ = plant.check_sound_gauge(april(2, "09:30"), own: 0.0001)
+    expect plant.progress("L-1") == "open: 1 open by 5"
+  })
+}
+
+test "a lens's status counts the doubts that one drift's list doesn't show" {
+  with_server(() => {
+    plant = Factory.with_recall()
+    _ = plant.retest("L-1", 2)
+    expect plant.progress("L-1") == "cleared: 1 cleared by 5"
+
+    _ = plant.retest("L-1", 2.009, feature: "diameter")
+    of_b = plant.find_drift(standard_b, 0.001)
+    expect plant.progress("L-1", "/drifts/1/lenses") == "open: 1 cleared by 5"
+    expect plant.progress("L-1", "/drifts/{of_b}/lenses") == "open: 6 open"
+    expect plant.progress("L-1") == "open: 1 cleared by 5, 6 open"
+  })
+}
+
 // ## What the database refuses by itself
 
 // Returns "saved", or else what refused the write, so that a misspelled one can't pass a test.
