@@ -151,3 +151,18 @@ pub fn withdrawals() -> sql.Rows<Withdrawals> { Withdrawals.rows().read_only() }
 pub fn withdrawals_to_write(_: QualityManager) -> sql.Writable<Withdrawals, sql.Everyone> {
   Withdrawals.rows()
 }
+
+pub type Decisions {}
+pub type DecisionId = Id<Decisions>
+Decisions is tables.Shared { name = "decision" }
+
+pub Decisions is row_ids.Table {
+  Key = Int
+  fn column() -> row_ids.Column { Decisions.whole().ids_in("id") }
+}
+
+pub fn decisions() -> sql.Rows<Decisions> { Decisions.rows().read_only() }
+
+pub fn decisions_to_write(_: QualityManager) -> sql.Writable<Decisions, sql.Everyone> {
+  Decisions.rows()
+}

@@ -300,5 +300,25 @@ pub Migrations is db.Schema {
         end $$
         """,
     ).block_rollback(),
+    db.step(
+      "create_decision",
+      """
+        create table decision (
+          id bigserial primary key,
+          action text not null check (action in ('scrap', 'release')),
+          lens text collate "C" not null,
+          measurement_id bigint references measurement,
+          up_to numeric(18, 6) check (up_to > 0 and up_to <= 100000000),
+          reason text not null,
+          recorded_by bigint not null references account,
+          recorded_at timestamptz not null default now()
+            check (isfinite(recorded_at) and recorded_at < '20000-01-01Z'),
+          check ((action = 'release') = (measurement_id is not null)),
+          check ((action = 'release') = (up_to is not null)));
+        create index decision_by_lens on decision (lens, id)
+        """,
+    ),
+    db_rules.on_update("decision_is_final", "decision", "false"),
+    db_rules.on_delete("decision_is_kept", "decision", "false"),
   ]
 }

@@ -15,8 +15,7 @@ import ./inputs { Paging }
 import ./lenses { DoubtfulLens }
 
 pub fn add_routes(edit router: http.Router<Text>) {
-  // A reference's drift may reach years of calibrations.
-  router.with(http.Options { cpu: 10s, memory: 1 << 30 }, group => {
+  router.with(lenses.judging_limits(), group => {
     group.query("GET /drifts/:id/lenses", list_for_one_drift)
     group.query("GET /doubtful-lenses", list_for_all_drifts)
   })

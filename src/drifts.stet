@@ -11,7 +11,7 @@ import ./access { CalibrationId, GaugeId, QualityManager, Technician }
 import ./chains { Calibration }
 import ./doubt { Drift, DriftIndex }
 import ./gauges
-import ./inputs { Paging, Time }
+import ./inputs { Paging, Reason, Time }
 import ./quantities { StatedError }
 
 pub fn add_routes(edit router: http.Router<Text>) {
@@ -51,7 +51,6 @@ fn add_report(by: Technician, edit tx: Tx, new: NewReport) -> Created<Report> {
     """)))
 }
 
-type Reason = Text where not it.is_blank(), "can't be blank"
 data Withdrawal is Json { reason: Reason }
 
 // A mistaken report would otherwise put lenses in doubt forever. It stays on record.

@@ -114,6 +114,20 @@ pub fn Factory.report_drift(self, gauge: Int, amount: Quantity, since: Int, foun
   @technician.post("/drifts", body.finish())
 }
 
+pub fn Factory.scrap(self, lens: Str) -> Reply {
+  body = json.object().put("action", "scrap").put("lens", lens).put("reason", "chipped")
+  @manager.post("/decisions", body.finish())
+}
+
+pub fn Factory.release(self, measurement: Int, up_to: Quantity) -> Reply {
+  body = json.object()
+    .put("action", "release")
+    .put("measurement_id", measurement)
+    .put("up_to", up_to)
+    .put("reason", "agreed")
+  @manager.post("/decisions", body.finish())
+}
+
 // The ids of the gauges in `Factory.with_chain`, and of their first calibrations.
 pub const reference = 1
 pub const master = 2

@@ -3,13 +3,18 @@ import format
 import json { Json }
 import sql { Row }
 import server/db { Tx }
+import server/http
 import ./access { CalibrationId, MeasurementId }
 import ./calibrations
 import ./chains { Lineage }
+import ./decisions { Standing }
 import ./doubt { DriftIndex }
 import ./measurements { Measurement }
 import ./quantities { Quantity }
 import ./status { DoubtStatus, LensStatus }
+
+// A reference's drift may reach years of calibrations, and a lens may be judged by as many.
+pub fn judging_limits() -> http.Options { http.Options { cpu: 10s, memory: 1 << 30 } }
 
 pub data DoubtfulLens is Json { lens: Text, status: LensStatus, doubts: List<Doubt> }
 
@@ -45,16 +50,30 @@ pub fn assess(edit tx: Tx, lenses: [Text], all_drifts: DriftIndex) -> List<Doubt
     from {access.measurements()} where lens = any({lenses}) order by lens, id
     """)
   lineage = calibrations.lineage(edit tx, Set.of(history.flat_map(each => each.judges)).keys())
-  group_by_lens(doubts_in(history, lineage, all_drifts))
+  decided = decisions.standing_for(edit tx, lenses)
+  group_by_lens(doubts_in(history, decided, lineage, all_drifts), decided)
 }
 
-fn doubts_in(history: [Judged], lineage: Lineage, all_drifts: DriftIndex) -> List<Doubt> {
+fn doubts_in(
+  history: [Judged],
+  decided: Standing,
+  lineage: Lineage,
+  all_drifts: DriftIndex,
+) -> List<Doubt> {
   latest = latest_by_subject(history)
-  history.filter_map(each => explain(each, retest_of(each, history, latest), lineage, all_drifts))
+  history.filter_map(
+    each => explain(each, retest_of(each, history, latest), decided, lineage, all_drifts)
+  )
 }
 
 // Returns a measurement's doubt, if it has one.
-fn explain(judged: Judged, retest: Judged?, lineage: Lineage, all_drifts: DriftIndex) -> Doubt? {
+fn explain(
+  judged: Judged,
+  retest: Judged?,
+  decided: Standing,
+  lineage: Lineage,
+  all_drifts: DriftIndex,
+) -> Doubt? {
   claim if result is some(found) { found.measurement == judged.measurement.value }
 
   worst = try worst_doubt(judged.measurement.value, judged.judges, lineage, all_drifts)
@@ -63,7 +82,11 @@ fn explain(judged: Judged, retest: Judged?, lineage: Lineage, all_drifts: DriftI
     calibration_id: worst.calibration_id,
     uncertainty: worst.uncertainty,
     drift: worst.drift,
-    status: status.of_doubt(retest.map(later => weigh_retest(later, lineage, all_drifts))),
+    status: status.of_doubt(
+      worst.error(),
+      retest.map(later => weigh_retest(later, lineage, all_drifts)),
+      decided.released.get(judged.measurement.value.id),
+    ),
     retest_id: retest.map(later => later.measurement.value.id),
   }
 }
@@ -194,7 +217,7 @@ fn figures_by(
 
 // ## From doubts to lenses
 
-fn group_by_lens(doubts: [Doubt]) -> List<DoubtfulLens> {
+fn group_by_lens(doubts: [Doubt], decided: Standing) -> List<DoubtfulLens> {
   // Each doubtful measurement's lens is listed, and no lens is listed twice.
   claim every each in doubts {
     any listed in result { listed.lens == each.measurement.lens }
@@ -213,7 +236,7 @@ fn group_by_lens(doubts: [Doubt]) -> List<DoubtfulLens> {
   groups = doubts.group_by(each => each.measurement.lens)
   groups.entry_list().map(group => DoubtfulLens {
     lens: group.key,
-    status: status.of_lens(group.value.map(each => each.status)),
+    status: status.of_lens(decided.scrapped.has(group.key), group.value.map(each => each.status)),
     doubts: group.value,
   })
 }

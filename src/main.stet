@@ -11,6 +11,7 @@ import server/http
 import ./access { Role }
 import ./accounts
 import ./database
+import ./decisions
 import ./gauges
 import ./doubtful_lenses
 import ./drifts
@@ -27,6 +28,7 @@ fn add_routes(edit router: http.Router<Text>) {
   measurements.add_routes(edit router)
   drifts.add_routes(edit router)
   doubtful_lenses.add_routes(edit router)
+  decisions.add_routes(edit router)
   router.health("/healthz", () => true)
 }
 

@@ -979,6 +979,131 @@ test "a lens's status counts the doubts that one drift's list doesn't show" {
     expect plant.progress("L-1", "/drifts/1/lenses") == "open: 1 cleared by 5"
     expect plant.progress("L-1", "/drifts/{of_b}/lenses") == "open: 6 open"
     expect plant.progress("L-1") == "open: 1 cleared by 5, 6 open"
+
+    _ = created(plant.release(6, up_to: 0.0015))
+    expect plant.progress("L-1", "/drifts/1/lenses") == "released: 1 cleared by 5"
+    expect plant.progress("L-1", "/drifts/{of_b}/lenses") == "released: 6 released"
+    expect plant.progress("L-1") == "released: 1 cleared by 5, 6 released"
+  })
+}
+
+test "a release has to cover its doubt, and gives way to a larger drift or a failed retest" {
+  with_server(() => {
+    plant = Factory.with_recall()
+    expect refusal(plant.release(1, up_to: 0.0024)) == "409 too_small"
+    expect refusal(plant.release(1, up_to: 0.002499)) == "409 too_small"
+    _ = created(plant.release(1, up_to: 0.0025))
+    expect plant.progress("L-1") == "released: 1 released"
+    expect plant.progress("L-2") == "open: 2 open"
+
+    of_micrometer = plant.find_drift(micrometer, 0.0001)
+    expect plant.progress("L-1") == "open: 1 open"
+    plant.withdraw_report(of_micrometer)
+    expect plant.progress("L-1") == "released: 1 released"
+
+    bad = plant.retest("L-1", 2.02)
+    expect plant.progress("L-1") == "failed: 1 failed by {bad}"
+    expect refusal(plant.release(bad, up_to: 1)) == "409 not_listed"
+  })
+}
+
+test "a scrapped lens stays listed, and takes no other decision" {
+  with_server(() => {
+    plant = Factory.with_recall()
+    _ = created(plant.scrap("L-1"))
+    expect plant.progress("L-1") == "scrapped: 1 open"
+    good = plant.retest("L-1", 2)
+    expect plant.progress("L-1") == "scrapped: 1 cleared by {good}"
+    for reply in [
+      plant.scrap("L-1"),
+      plant.release(1, up_to: 1),
+      plant.release(1, up_to: 0.0001),
+      plant.release(good, up_to: 1),
+    ] {
+      expect refusal(reply) == "409 scrapped"
+    }
+
+    plant.withdraw_report(1)
+    expect plant.listed() == ""
+    expect refusal(plant.scrap("L-1")) == "409 scrapped"
+    expect refusal(plant.scrap("L-2")) == "409 not_listed"
+    expect refusal(plant.release(2, up_to: 0.0001)) == "409 not_listed"
+  })
+}
+
+test "a decision needs a reason, the fields of its action and no others, and a known lens" {
+  with_server(() => {
+    plant = Factory.with_recall()
+
+    // Each of these would get 404 if it were well formed.
+    for body in [
+      `{"action":"scrap","lens":"L-9","reason":" "}`,
+      `{"action":"scrap","lens":"L-9","reason":"a\u0000b"}`,
+      `{"action":"scrap","lens":"L-9"}`,
+      `{"action":"scrap","lens":"","reason":"chipped"}`,
+      `{"action":"scrap","lens":"L\u00009","reason":"chipped"}`,
+      `{"action":"scrap","reason":"chipped"}`,
+      `{"action":"scrap","lens":"L-9","up_to":1,"reason":"chipped"}`,
+      `{"action":"scrap","lens":"L-9","measurement_id":9,"reason":"chipped"}`,
+      `{"action":"release","measurement_id":9,"up_to":1,"reason":""}`,
+      `{"action":"release","measurement_id":9,"reason":"agreed"}`,
+      `{"action":"release","up_to":1,"reason":"agreed"}`,
+      `{"action":"release","measurement_id":9,"up_to":1,"lens":"L-9","reason":"agreed"}`,
+      `{"action":"rework","lens":"L-9","reason":"chipped"}`,
+      `{"lens":"L-9","reason":"chipped"}`,
+    ] {
+      expect (body, plant.manager.post("/decisions", body).status()) == (body, 400)
+    }
+
+    for up_to in ["0", "-1", "0.0000001", "100000000.000001", "null"] {
+      body = `{"action":"release","measurement_id":9,"up_to":?,"reason":"agreed"}`
+      expect plant.manager.post("/decisions", body.replace("?", up_to)).status() == 400
+    }
+
+    expect plant.scrap("L-9").status() == 404 and plant.release(9, up_to: 1).status() == 404
+    expect Factory { ..plant, manager: plant.technician }.scrap("L-1").status() == 403
+    expect plant.manager.get("/decisions").body == `{"items":[]}`
+    _ = created(plant.release(1, up_to: 100_000_000))
+  })
+}
+
+test "a decision comes back as it was recorded, and any account can page through them" {
+  with_server(() => {
+    plant = Factory.with_recall()
+    (scrap, release) = (plant.scrap("L-2"), plant.release(1, up_to: 0.003))
+    expect scrap.body
+      == `{"id":1,"action":"scrap","lens":"L-2","reason":"chipped","recorded_by":4,"recorded_at":`
+        + "{scrap.json_at("recorded_at")}}"
+    expect release.body
+      == `{"id":2,"action":"release","lens":"L-1","measurement_id":1,"up_to":0.003000,`
+        + `"reason":"agreed","recorded_by":4,"recorded_at":`
+        + "{release.json_at("recorded_at")}}"
+
+    first = plant.inspector.get("/decisions?limit=1")
+    expect first.json_at("items") == "[{scrap.body}]"
+    for query in ["after={first.text_at("next")}", "lens=L-1"] {
+      expect plant.technician.get("/decisions?{query}").json_at("items") == "[{release.body}]"
+    }
+  })
+}
+
+test "a retry doesn't record a decision twice, even if a reply is lost" {
+  with_server(() => {
+    var plant = Factory.with_recall()
+    plant.manager = plant.manager.with_header("idempotency-key", "k")
+    _ = simulate(only: [:lost_reply], () => plant.scrap("L-1"))
+    _ = created(plant.scrap("L-1"))
+    expect plant.inspector.get("/decisions").int_at("items.size") == 1
+  })
+}
+
+test "when scraps of one lens race, only one is saved" {
+  with_server(() => {
+    plant = Factory.with_recall()
+    replies = simulate(only: [], () => tasks.map_index(3, _ => plant.scrap("L-1")))
+    refused = replies.filter(reply => reply.status() != 201)
+    expect refused.map(reply => refusal(reply)) == ["409 scrapped", "409 scrapped"]
+    expect plant.inspector.get("/decisions").int_at("items.size") == 1
   })
 }
 
@@ -1012,6 +1137,8 @@ fn fill_register() -> Factory {
   }
 
   expect plant.manager.post("/drifts/1/withdrawal", `{"reason":"sent twice"}`).status() == 204
+  _ = created(plant.release(created(plant.measure("B", 10.95, on: 5, gauge: master)), up_to: 1))
+  _ = created(plant.scrap("B"))
   plant
 }
 
@@ -1026,6 +1153,7 @@ test "no statement changes what's recorded" {
     expect outcome("update drift set amount = 0.01 where id = 1") == "drift_is_final"
     expect outcome("update withdrawal set drift_id = 2") == "withdrawal_is_final"
     expect outcome("update withdrawal set withdrawn_because = 'no'") == "withdrawal_is_final"
+    expect outcome("update decision set up_to = 2 where id = 1") == "decision_is_final"
     expect outcome("""
       insert into measurement (id, lens, feature, gauge_id, calibration_id, taken_at, value,
         lower_limit, upper_limit, recorded_by)
@@ -1040,14 +1168,19 @@ test "no statement removes what's recorded, or empties a table" {
   with_server(() => {
     _ = fill_register()
     expect outcome("delete from calibration where id = 3") == "calibration_is_kept"
-    expect outcome("delete from measurement") == "measurement_is_kept"
+    expect outcome("delete from measurement where id = 1") == "measurement_is_kept"
+    expect outcome("delete from measurement") == "a foreign key"
+    expect outcome("delete from decision where id = 2") == "decision_is_kept"
     expect outcome("delete from drift where id = 2") == "drift_is_kept"
     expect outcome("delete from withdrawal") == "withdrawal_is_kept"
     expect outcome("delete from gauge where id = 3") == "a foreign key"
     expect outcome("delete from account where id = 3") == "a foreign key"
 
     cannot_truncate = "error 55000"
-    expect outcome("truncate measurement") == cannot_truncate
+    is_referred_to = "error 0A000"
+    expect outcome("truncate measurement") == is_referred_to
+    expect outcome("truncate measurement cascade") == cannot_truncate
+    expect outcome("truncate decision cascade") == cannot_truncate
     expect outcome("truncate withdrawal") == cannot_truncate
     expect outcome("truncate calibration cascade") == cannot_truncate
     expect outcome("truncate drift cascade") == cannot_truncate
@@ -1313,6 +1446,11 @@ fn import_row(table: Str, changes: Str) -> Text {
         jsonb_populate_record(sound, {changes}::text::jsonb) changed
       where sound.drift_id = 1
       """
+    "decision" => """
+      insert into decision select changed.* from decision sound,
+        jsonb_populate_record(sound, {changes}::text::jsonb) changed
+      where sound.id = 1
+      """
     else => panic("a new table needs a case here")
   })
 }
@@ -1360,12 +1498,18 @@ test "the server can read any time or number that another program is able to add
       if import_row(table, changes) != "saved" { continue }
 
       saved_in.add(table)
-      for path in ["/gauges/{gauge}/calibrations", "/measurements", "/drifts", "/doubtful-lenses"] {
+      for path in [
+        "/gauges/{gauge}/calibrations",
+        "/measurements",
+        "/drifts",
+        "/doubtful-lenses",
+        "/decisions",
+      ] {
         expect (extreme, plant.last_status(path)) == (extreme, 200)
       }
     }
 
-    expect saved_in.keys() == ["calibration", "drift", "measurement", "withdrawal"]
+    expect saved_in.keys() == ["calibration", "decision", "drift", "measurement", "withdrawal"]
   })
 }
 
@@ -1614,15 +1758,16 @@ fn set_up_staff(name: Str) -> Customer {
   gauge = created(plant.add_gauge("{name}'s gauge", 1))
   _ = created(plant.certify(standard, 0.003, from: 0))
   _ = created(plant.check(gauge, standard, 0.004, from: 1))
-  _ = created(plant.measure("{name}'s lens", 10.95, on: 5, gauge: gauge))
+  narrow = created(plant.measure("{name}'s lens", 10.95, on: 5, gauge: gauge))
   _ = created(plant.report_drift(standard, 0.1, since: 0, found: 10))
+  _ = created(plant.release(narrow, up_to: 1))
 
   Customer {
     people: [plant.manager, plant.technician, plant.inspector],
     staff: [admin()],
     staff_only: ["/accounts/*"],
     refused: [
-      (plant.manager, "POST /* except /drifts/:id/withdrawal"),
+      (plant.manager, "POST /* except /drifts/:id/withdrawal /decisions/*"),
       (plant.technician, "POST /* except /gauges/* /drifts"),
       (plant.inspector, "POST /* except /measurements"),
       (admin(), "POST /* except /accounts/*"),

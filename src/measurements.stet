@@ -34,6 +34,16 @@ pub data Measurement is Json, Row {
   recorded_at: Moment,
 }
 
+// Fails with 404 if there's no such measurement.
+pub fn find(edit tx: Tx, id: MeasurementId) -> Measurement {
+  error.found(tx.find<Measurement>(access.measurements(), id))
+}
+
+// Fails with 404 if the lens was never measured.
+pub fn check_measured(edit tx: Tx, lens: Str) {
+  _ = error.found(tx.one<Int>("select id from {access.measurements()} where lens = {lens} limit 1"))
+}
+
 data NewMeasurement is Json {
   lens: VisibleLabel,
   feature: VisibleLabel,
@@ -72,6 +82,6 @@ fn list_measurements(_: SignedIn<Text>, filter: Filter, paging: Paging) -> Page<
 }
 
 fn show_chain(_: SignedIn<Text>, edit tx: Tx, id: MeasurementId) -> List<Calibration> {
-  measurement = error.found(tx.find<Measurement>(access.measurements(), id))
+  measurement = find(edit tx, id)
   calibrations.chain(edit tx, measurement.calibration_id)
 }

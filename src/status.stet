@@ -2,27 +2,29 @@
 import json { Json }
 import ./quantities { Quantity }
 
-pub type DoubtStatus = failed | cleared | open
+pub type DoubtStatus = failed | cleared | released | open
 pub DoubtStatus is Json
 
-pub type LensStatus = failed | open | cleared
+pub type LensStatus = scrapped | failed | open | released | cleared
 pub LensStatus is Json
 
 // What a later measurement found. `error` is its largest uncertainty plus drift, by any chain.
 pub data Retest { margin: Quantity, error: Quantity }
 
-pub fn of_doubt(retest: Retest?) -> DoubtStatus {
+// `error` is the doubt's uncertainty plus drift.
+pub fn of_doubt(error: Quantity, retest: Retest?, released_up_to: Quantity?) -> DoubtStatus {
   if retest is some(found) {
     if found.margin < 0 { return :failed }
     if found.margin >= found.error { return :cleared }
   }
 
-  :open
+  if released_up_to is some(up_to) and up_to >= error { :released } else { :open }
 }
 
 // `doubts` has all of the lens's, whichever drifts reach them.
-pub fn of_lens(doubts: [DoubtStatus]) -> LensStatus {
+pub fn of_lens(is_scrapped: Bool, doubts: [DoubtStatus]) -> LensStatus {
+  if is_scrapped { return :scrapped }
   if doubts.has(:failed) { return :failed }
   if doubts.has(:open) { return :open }
-  :cleared
+  if doubts.has(:released) { :released } else { :cleared }
 }

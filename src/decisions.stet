@@ -1,0 +1,121 @@
+// The routes for the quality manager's decisions, which scrap a lens or release one of its doubts.
+import error
+import json { Json }
+import sql { Row }
+import server/db { Page, Tx }
+import server/http { Created, SignedIn }
+import server/row
+import server/verbs { Verbs }
+import ./access { DecisionId, MeasurementId, QualityManager }
+import ./drifts
+import ./inputs { Label, Paging, Reason }
+import ./lenses { Doubt }
+import ./measurements
+import ./quantities { StatedError }
+
+pub fn add_routes(edit router: http.Router<Text>) {
+  router.with(lenses.judging_limits(), group => group.change("POST /decisions", add_decision))
+  router.read("GET /decisions", list_decisions)
+}
+
+type Action = scrap | release
+Action is Json
+Action is Row
+
+data Decision is Json, Row {
+  id: DecisionId,
+  action: Action,
+  lens: Text,
+  measurement_id: MeasurementId?,
+  up_to: StatedError?,
+  reason: Text,
+  recorded_by: Int,
+  recorded_at: Moment,
+}
+
+// ## Deciding
+
+type NewDecision = scrap(NewScrap) | release(NewRelease)
+NewDecision is Json { tag = :member("action") }
+
+data NewScrap { lens: Label, reason: StorableReason }
+data NewRelease { measurement_id: MeasurementId, up_to: StatedError, reason: StorableReason }
+
+// The insert would refuse a NUL too, but a bad field has to come before the other refusals.
+type StorableReason = Reason where not it.has(0), "can't have a NUL character"
+
+fn add_decision(by: QualityManager, edit tx: Tx, new: NewDecision) -> Created<Decision> {
+  match new {
+    :scrap(wanted) => Created(scrap(edit tx, by, wanted))
+    :release(wanted) => Created(release(edit tx, by, wanted))
+  }
+}
+
+fn scrap(edit tx: Tx, by: QualityManager, new: NewScrap) -> Decision {
+  measurements.check_measured(edit tx, new.lens)
+  if doubts_to_decide(edit tx, new.lens).is_empty() {
+    fail error.conflict("That lens isn't doubtful.", code: "not_listed")
+  }
+
+  row.required(tx.execute_one<Decision>("""
+    insert into {access.decisions_to_write(by)} (action, lens, reason, recorded_by)
+    values ('scrap', {new.lens}, {new.reason}, {by.account_id})
+    returning *
+    """))
+}
+
+fn release(edit tx: Tx, by: QualityManager, new: NewRelease) -> Decision {
+  measurement = measurements.find(edit tx, new.measurement_id)
+  doubts = doubts_to_decide(edit tx, measurement.lens)
+  released = doubts.first_where(each => each.measurement.id == measurement.id)
+    else fail error.conflict("That measurement isn't doubtful.", code: "not_listed")
+  if new.up_to < released.uncertainty + released.drift {
+    fail error.conflict("up_to is below the doubt's uncertainty plus drift.", code: "too_small")
+  }
+
+  row.required(tx.execute_one<Decision>("""
+    insert into {access.decisions_to_write(by)}
+      (action, lens, measurement_id, up_to, reason, recorded_by)
+    values
+      ('release', {measurement.lens}, {measurement.id}, {new.up_to}, {new.reason}, {by.account_id})
+    returning *
+    """))
+}
+
+// Returns a lens's doubts, or fails with 409 if it's scrapped.
+fn doubts_to_decide(edit tx: Tx, lens: Text) -> List<Doubt> {
+  if standing_for(edit tx, [lens]).scrapped.has(lens) {
+    fail error.conflict("That lens has been scrapped.", code: "scrapped")
+  }
+
+  all_drifts = drifts.index(edit tx)
+  lenses.assess(edit tx, [lens], all_drifts).flat_map(listed => listed.doubts)
+}
+
+// ## Reading
+
+data Filter is http.Query { lens: Label? = none }
+
+fn list_decisions(_: SignedIn<Text>, filter: Filter, paging: Paging) -> Page<Decision> {
+  var rows = access.decisions()
+  if filter.lens is some(lens) { rows = rows.where("lens = {lens}") }
+  db.page<Decision>(rows, "id", paging.page())
+}
+
+// What the decisions that stand come to. A measurement has the largest of its releases.
+pub data Standing { scrapped: Set<Text>, released: Map<MeasurementId, StatedError> }
+
+data Release is Row { measurement_id: MeasurementId, up_to: StatedError }
+
+pub fn standing_for(edit tx: Tx, serials: [Text]) -> Standing {
+  rows = access.decisions().where("lens = any({serials})")
+  scrapped = tx.all<Text>("select lens from {rows} where action = 'scrap'")
+  releases = tx.all<Release>("""
+    select measurement_id, max(up_to) as up_to from {rows} where action = 'release'
+    group by measurement_id
+    """)
+  Standing {
+    scrapped: Set.of(scrapped),
+    released: Map.of(releases, each => (each.measurement_id, each.up_to)),
+  }
+}
