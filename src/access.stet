@@ -166,3 +166,16 @@ pub fn decisions() -> sql.Rows<Decisions> { Decisions.rows().read_only() }
 pub fn decisions_to_write(_: QualityManager) -> sql.Writable<Decisions, sql.Everyone> {
   Decisions.rows()
 }
+
+pub type DecisionWithdrawals {}
+DecisionWithdrawals is tables.Shared { name = "decision_withdrawal" }
+
+pub fn decision_withdrawals() -> sql.Rows<DecisionWithdrawals> {
+  DecisionWithdrawals.rows().read_only()
+}
+
+pub fn decision_withdrawals_to_write(
+  _: QualityManager,
+) -> sql.Writable<DecisionWithdrawals, sql.Everyone> {
+  DecisionWithdrawals.rows()
+}

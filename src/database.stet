@@ -320,5 +320,18 @@ pub Migrations is db.Schema {
     ),
     db_rules.on_update("decision_is_final", "decision", "false"),
     db_rules.on_delete("decision_is_kept", "decision", "false"),
+    db.step(
+      "create_decision_withdrawal",
+      """
+        create table decision_withdrawal (
+          decision_id bigint primary key references decision,
+          withdrawn_because text not null,
+          withdrawn_by bigint not null references account,
+          withdrawn_at timestamptz not null default now()
+            check (isfinite(withdrawn_at) and withdrawn_at < '20000-01-01Z'))
+        """,
+    ),
+    db_rules.on_update("decision_withdrawal_is_final", "decision_withdrawal", "false"),
+    db_rules.on_delete("decision_withdrawal_is_kept", "decision_withdrawal", "false"),
   ]
 }

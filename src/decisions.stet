@@ -1,5 +1,6 @@
 // The routes for the quality manager's decisions, which scrap a lens or release one of its doubts.
 import error
+import format
 import json { Json }
 import sql { Row }
 import server/db { Page, Tx }
@@ -8,7 +9,7 @@ import server/row
 import server/verbs { Verbs }
 import ./access { DecisionId, MeasurementId, QualityManager }
 import ./drifts
-import ./inputs { Label, Paging, Reason }
+import ./inputs { Label, Paging, Reason, Withdrawal }
 import ./lenses { Doubt }
 import ./measurements
 import ./quantities { StatedError }
@@ -16,6 +17,7 @@ import ./quantities { StatedError }
 pub fn add_routes(edit router: http.Router<Text>) {
   router.with(lenses.judging_limits(), group => group.change("POST /decisions", add_decision))
   router.read("GET /decisions", list_decisions)
+  router.change("POST /decisions/:id/withdrawal", withdraw)
 }
 
 type Action = scrap | release
@@ -92,14 +94,48 @@ fn doubts_to_decide(edit tx: Tx, lens: Text) -> List<Doubt> {
   lenses.assess(edit tx, [lens], all_drifts).flat_map(listed => listed.doubts)
 }
 
+// A withdrawn decision no longer counts, but it stays on record.
+fn withdraw(by: QualityManager, edit tx: Tx, id: DecisionId, withdrawal: Withdrawal) {
+  _ = error.found(tx.find<Decision>(access.decisions(), id))
+  if tx.find<Decision>(standing(), id) is none {
+    fail error.conflict("That decision has been withdrawn.", code: "withdrawn")
+  }
+
+  tx.execute("""
+    insert into {access.decision_withdrawals_to_write(by)}
+      (decision_id, withdrawn_because, withdrawn_by)
+    values ({id}, {withdrawal.reason}, {by.account_id})
+    """)
+}
+
 // ## Reading
+
+data Listed is Json, Row {
+  decision: format.Flat<Decision>,
+  withdrawn_because: Text?,
+  withdrawn_by: Int?,
+  withdrawn_at: Moment?,
+}
 
 data Filter is http.Query { lens: Label? = none }
 
-fn list_decisions(_: SignedIn<Text>, filter: Filter, paging: Paging) -> Page<Decision> {
-  var rows = access.decisions()
+fn list_decisions(_: SignedIn<Text>, filter: Filter, paging: Paging) -> Page<Listed> {
+  var rows: sql.Rows<Listed> = """
+    select decision.*, withdrawn_because, withdrawn_by, withdrawn_at
+    from {access.decisions()}
+    left join {access.decision_withdrawals()} on decision_withdrawal.decision_id = decision.id
+    """
   if filter.lens is some(lens) { rows = rows.where("lens = {lens}") }
-  db.page<Decision>(rows, "id", paging.page())
+  db.page<Listed>(rows, "id", paging.page())
+}
+
+// The decisions that haven't been withdrawn.
+fn standing() -> sql.Rows<access.Decisions> {
+  access.decisions().where("""
+    not exists (
+      select 1 from {access.decision_withdrawals()}
+      where decision_withdrawal.decision_id = decision.id)
+    """)
 }
 
 // What the decisions that stand come to. A measurement has the largest of its releases.
@@ -108,7 +144,7 @@ pub data Standing { scrapped: Set<Text>, released: Map<MeasurementId, StatedErro
 data Release is Row { measurement_id: MeasurementId, up_to: StatedError }
 
 pub fn standing_for(edit tx: Tx, serials: [Text]) -> Standing {
-  rows = access.decisions().where("lens = any({serials})")
+  rows = standing().where("lens = any({serials})")
   scrapped = tx.all<Text>("select lens from {rows} where action = 'scrap'")
   releases = tx.all<Release>("""
     select measurement_id, max(up_to) as up_to from {rows} where action = 'release'

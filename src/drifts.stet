@@ -11,7 +11,7 @@ import ./access { CalibrationId, GaugeId, QualityManager, Technician }
 import ./chains { Calibration }
 import ./doubt { Drift, DriftIndex }
 import ./gauges
-import ./inputs { Paging, Reason, Time }
+import ./inputs { Paging, Time, Withdrawal }
 import ./quantities { StatedError }
 
 pub fn add_routes(edit router: http.Router<Text>) {
@@ -50,8 +50,6 @@ fn add_report(by: Technician, edit tx: Tx, new: NewReport) -> Created<Report> {
     returning *
     """)))
 }
-
-data Withdrawal is Json { reason: Reason }
 
 // A mistaken report would otherwise put lenses in doubt forever. It stays on record.
 fn withdraw(by: QualityManager, edit tx: Tx, id: Int, withdrawal: Withdrawal) {

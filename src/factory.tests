@@ -128,6 +128,10 @@ pub fn Factory.release(self, measurement: Int, up_to: Quantity) -> Reply {
   @manager.post("/decisions", body.finish())
 }
 
+pub fn Factory.withdraw_decision(self, id: Int) -> Reply {
+  @manager.post("/decisions/{id}/withdrawal", `{"reason":"the wrong lens"}`)
+}
+
 // The ids of the gauges in `Factory.with_chain`, and of their first calibrations.
 pub const reference = 1
 pub const master = 2

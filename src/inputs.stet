@@ -1,5 +1,6 @@
 // What several routes read from a request.
 import error
+import json { Json }
 import time
 import unicode
 import server/owned
@@ -27,6 +28,7 @@ fn is_hidden(c: Char) -> Bool {
 }
 
 pub type Reason = Text where not it.is_blank(), "can't be blank"
+pub data Withdrawal is Json { reason: Reason }
 
 // A time that's sent to be recorded. It comes back in UTC, and RFC 3339 has no other years. A
 // stored one may be any Moment.

@@ -1031,6 +1031,38 @@ test "a scrapped lens stays listed, and takes no other decision" {
   })
 }
 
+test "a withdrawn decision stays on record, and only the others count" {
+  with_server(() => {
+    plant = Factory.with_recall()
+    large = created(plant.release(1, up_to: 0.003))
+    small = created(plant.release(1, up_to: 0.0025))
+    _ = plant.find_drift(micrometer, 0.0001)
+    scrap = created(plant.scrap("L-1"))
+    expect plant.progress("L-1") == "scrapped: 1 released"
+
+    path = "/decisions/{scrap}/withdrawal"
+    expect plant.technician.post(path, `{"reason":"the wrong lens"}`).status() == 403
+    expect plant.manager.post(path, `{"reason":" "}`).status() == 400
+    expect plant.withdraw_decision(99).status() == 404
+    expect tasks.map_index(2, _ => plant.withdraw_decision(scrap).status()).sorted() == [204, 409]
+    expect refusal(plant.withdraw_decision(scrap)) == "409 withdrawn"
+    expect plant.progress("L-1") == "released: 1 released"
+
+    expect plant.withdraw_decision(large).status() == 204
+    expect plant.progress("L-1") == "open: 1 open"
+    _ = created(plant.scrap("L-1"))
+
+    decisions = plant.inspector.get("/decisions?lens=L-1")
+    expect decisions.int_at("items.size") == 4
+    expect decisions.int_at("items.1.id") == small
+    expect not decisions.json_at("items.1").contains("withdrawn")
+    expect decisions.text_at("items.2.action") == "scrap"
+    expect decisions.text_at("items.2.withdrawn_because") == "the wrong lens"
+    expect decisions.int_at("items.2.withdrawn_by") == 4
+    expect time.parse(decisions.text_at("items.2.withdrawn_at")) is not none
+  })
+}
+
 test "a decision needs a reason, the fields of its action and no others, and a known lens" {
   with_server(() => {
     plant = Factory.with_recall()
@@ -1128,7 +1160,8 @@ fn outcome(statement: sql.Statement) -> Text {
   }
 }
 
-// Leaves a row in every table. Nothing refers to calibration 3, or to the second report.
+// Leaves a row in every table. Nothing refers to calibration 3, measurement 1, or the second report
+// or decision.
 fn fill_register() -> Factory {
   plant = Factory.with_chain()
   _ = created(plant.measure("A", 10, on: 5, gauge: master))
@@ -1138,6 +1171,7 @@ fn fill_register() -> Factory {
 
   expect plant.manager.post("/drifts/1/withdrawal", `{"reason":"sent twice"}`).status() == 204
   _ = created(plant.release(created(plant.measure("B", 10.95, on: 5, gauge: master)), up_to: 1))
+  expect plant.withdraw_decision(1).status() == 204
   _ = created(plant.scrap("B"))
   plant
 }
@@ -1154,6 +1188,8 @@ test "no statement changes what's recorded" {
     expect outcome("update withdrawal set drift_id = 2") == "withdrawal_is_final"
     expect outcome("update withdrawal set withdrawn_because = 'no'") == "withdrawal_is_final"
     expect outcome("update decision set up_to = 2 where id = 1") == "decision_is_final"
+    expect outcome("update decision_withdrawal set decision_id = 2")
+      == "decision_withdrawal_is_final"
     expect outcome("""
       insert into measurement (id, lens, feature, gauge_id, calibration_id, taken_at, value,
         lower_limit, upper_limit, recorded_by)
@@ -1171,6 +1207,8 @@ test "no statement removes what's recorded, or empties a table" {
     expect outcome("delete from measurement where id = 1") == "measurement_is_kept"
     expect outcome("delete from measurement") == "a foreign key"
     expect outcome("delete from decision where id = 2") == "decision_is_kept"
+    expect outcome("delete from decision where id = 1") == "a foreign key"
+    expect outcome("delete from decision_withdrawal") == "decision_withdrawal_is_kept"
     expect outcome("delete from drift where id = 2") == "drift_is_kept"
     expect outcome("delete from withdrawal") == "withdrawal_is_kept"
     expect outcome("delete from gauge where id = 3") == "a foreign key"
@@ -1180,7 +1218,9 @@ test "no statement removes what's recorded, or empties a table" {
     is_referred_to = "error 0A000"
     expect outcome("truncate measurement") == is_referred_to
     expect outcome("truncate measurement cascade") == cannot_truncate
+    expect outcome("truncate decision") == is_referred_to
     expect outcome("truncate decision cascade") == cannot_truncate
+    expect outcome("truncate decision_withdrawal") == cannot_truncate
     expect outcome("truncate withdrawal") == cannot_truncate
     expect outcome("truncate calibration cascade") == cannot_truncate
     expect outcome("truncate drift cascade") == cannot_truncate
@@ -1451,6 +1491,11 @@ fn import_row(table: Str, changes: Str) -> Text {
         jsonb_populate_record(sound, {changes}::text::jsonb) changed
       where sound.id = 1
       """
+    "decision_withdrawal" => """
+      insert into decision_withdrawal select changed.* from decision_withdrawal sound,
+        jsonb_populate_record(sound, {changes}::text::jsonb) changed
+      where sound.decision_id = 1
+      """
     else => panic("a new table needs a case here")
   })
 }
@@ -1491,7 +1536,13 @@ test "the server can read any time or number that another program is able to add
       [table, column, value] = extreme else panic("there are three columns")
       gauge = created(plant.add_gauge("G{i}", 0))
       drift = created(plant.report_drift(gauge, 0.1, since: 0, found: 10))
-      keys = json.object().put("id", 1000 + i).put("gauge_id", gauge).put("drift_id", drift)
+      decision = 2000 + i
+      expect import_row("decision", json.object().put("id", decision).finish()) == "saved"
+      keys = json.object()
+        .put("id", 1000 + i)
+        .put("gauge_id", gauge)
+        .put("drift_id", drift)
+        .put("decision_id", decision)
 
       // The total is raised so that it doesn't stand in the way of a large own_uncertainty.
       changes = keys.put("total_uncertainty", 999_999_999).put(column, value).finish()
@@ -1509,7 +1560,8 @@ test "the server can read any time or number that another program is able to add
       }
     }
 
-    expect saved_in.keys() == ["calibration", "decision", "drift", "measurement", "withdrawal"]
+    expect saved_in.keys()
+      == ["calibration", "decision", "decision_withdrawal", "drift", "measurement", "withdrawal"]
   })
 }
 
