@@ -8,7 +8,6 @@ import server/http { Created, SignedIn }
 import server/row
 import server/verbs { Verbs }
 import ./access { DecisionId, MeasurementId, QualityManager }
-import ./drifts
 import ./inputs { Label, Paging, Reason, Withdrawal }
 import ./lenses { Doubt }
 import ./measurements
@@ -86,12 +85,11 @@ fn release(edit tx: Tx, by: QualityManager, new: NewRelease) -> Decision {
 
 // Returns a lens's doubts, or fails with 409 if it's scrapped.
 fn doubts_to_decide(edit tx: Tx, lens: Text) -> List<Doubt> {
-  if standing_for(edit tx, [lens]).scrapped.has(lens) {
+  if is_scrapped(edit tx, lens) {
     fail error.conflict("That lens has been scrapped.", code: "scrapped")
   }
 
-  all_drifts = drifts.index(edit tx)
-  lenses.assess(edit tx, [lens], all_drifts).flat_map(listed => listed.doubts)
+  lenses.doubts_of(edit tx, lens)
 }
 
 // A withdrawn decision no longer counts, but it stays on record.
@@ -154,4 +152,8 @@ pub fn standing_for(edit tx: Tx, serials: [Text]) -> Standing {
     scrapped: Set.of(scrapped),
     released: Map.of(releases, each => (each.measurement_id, each.up_to)),
   }
+}
+
+pub fn is_scrapped(edit tx: Tx, lens: Text) -> Bool {
+  standing_for(edit tx, [lens]).scrapped.has(lens)
 }

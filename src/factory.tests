@@ -132,6 +132,13 @@ pub fn Factory.withdraw_decision(self, id: Int) -> Reply {
   @manager.post("/decisions/{id}/withdrawal", `{"reason":"the wrong lens"}`)
 }
 
+// Asks as an inspector would, before the lens ships.
+pub fn Factory.lens_status(self, lens: Str) -> Text {
+  reply = @inspector.get("/lens-status?lens={lens.percent_encode()}")
+  expect reply.text_at("lens") == lens
+  reply.text_at("status")
+}
+
 // The ids of the gauges in `Factory.with_chain`, and of their first calibrations.
 pub const reference = 1
 pub const master = 2

@@ -3,15 +3,22 @@ import format
 import json { Json }
 import sql { Row }
 import server/db { Tx }
-import server/http
+import server/http { SignedIn }
+import server/verbs { Verbs }
 import ./access { CalibrationId, MeasurementId }
 import ./calibrations
 import ./chains { Lineage }
 import ./decisions { Standing }
 import ./doubt { DriftIndex }
+import ./drifts
+import ./inputs { Label }
 import ./measurements { Measurement }
 import ./quantities { Quantity }
 import ./status { DoubtStatus, LensStatus }
+
+pub fn add_routes(edit router: http.Router<Text>) {
+  router.with(judging_limits(), group => group.query("GET /lens-status", show_status))
+}
 
 // A reference's drift may reach years of calibrations, and a lens may be judged by as many.
 pub fn judging_limits() -> http.Options { http.Options { cpu: 10s, memory: 1 << 30 } }
@@ -27,6 +34,25 @@ pub data Doubt {
   status: DoubtStatus,
   retest_id: MeasurementId?,
 } where drift > 0 and 0 <= measurement.margin < uncertainty + drift
+
+data OneLens is http.Query { lens: Label }
+data StatusOfLens is Json { lens: Text, status: LensStatus }
+
+// A scrapped lens stays scrapped, even once it has no doubt to be listed for.
+fn show_status(_: SignedIn<Text>, edit tx: Tx, wanted: OneLens) -> StatusOfLens {
+  measurements.check_measured(edit tx, wanted.lens)
+  is_scrapped = decisions.is_scrapped(edit tx, wanted.lens)
+  doubts = doubts_of(edit tx, wanted.lens)
+  StatusOfLens {
+    lens: wanted.lens,
+    status: status.of_lens(is_scrapped, doubts.map(each => each.status)),
+  }
+}
+
+pub fn doubts_of(edit tx: Tx, lens: Text) -> List<Doubt> {
+  all_drifts = drifts.index(edit tx)
+  assess(edit tx, [lens], all_drifts).flat_map(listed => listed.doubts)
+}
 
 // A measurement, its gauge's unit, and the calibrations whose chains judge it.
 data Judged is Row {

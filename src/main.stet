@@ -15,6 +15,7 @@ import ./decisions
 import ./gauges
 import ./doubtful_lenses
 import ./drifts
+import ./lenses
 import ./measurements
 import ./calibrations
 
@@ -28,6 +29,7 @@ fn add_routes(edit router: http.Router<Text>) {
   measurements.add_routes(edit router)
   drifts.add_routes(edit router)
   doubtful_lenses.add_routes(edit router)
+  lenses.add_routes(edit router)
   decisions.add_routes(edit router)
   router.health("/healthz", () => true)
 }

@@ -539,6 +539,9 @@ test "a serial number that was recorded with a hidden character is still listed,
     for lens in serials {
       found = plant.manager.get("/measurements?lens={lens.percent_encode()}")
       expect found.int_at("items.size") == 1 and found.text_at("items.0.lens") == lens
+      expect plant.lens_status(lens) == "open"
+      _ = created(plant.scrap(lens))
+      expect plant.lens_status(lens) == "scrapped"
     }
   })
 }
@@ -880,6 +883,7 @@ fn Factory.retest(
 // Describes a listed lens, as in "open: 1 cleared by 5, 6 open". The numbers are measurements' ids.
 fn Factory.progress(self, lens: Str, path: Str = "/doubtful-lenses") -> Text {
   [listed] = @read_list(path).filter(each => each.lens == lens) else return "unlisted"
+  expect @lens_status(lens) == listed.status.name
   doubts = listed.doubts.map(why => {
     retest: Text = if why.retest_id is some(id) { " by {id.value}" } else { "" }
     "{why.measurement.id.value} {why.status.name}{retest}"
@@ -1010,7 +1014,7 @@ test "a release has to cover its doubt, and gives way to a larger drift or a fai
 test "a scrapped lens stays listed, and takes no other decision" {
   with_server(() => {
     plant = Factory.with_recall()
-    _ = created(plant.scrap("L-1"))
+    scrap = created(plant.scrap("L-1"))
     expect plant.progress("L-1") == "scrapped: 1 open"
     good = plant.retest("L-1", 2)
     expect plant.progress("L-1") == "scrapped: 1 cleared by {good}"
@@ -1028,6 +1032,28 @@ test "a scrapped lens stays listed, and takes no other decision" {
     expect refusal(plant.scrap("L-1")) == "409 scrapped"
     expect refusal(plant.scrap("L-2")) == "409 not_listed"
     expect refusal(plant.release(2, up_to: 0.0001)) == "409 not_listed"
+    expect plant.lens_status("L-1") == "scrapped" and plant.lens_status("L-2") == "not_listed"
+
+    expect plant.withdraw_decision(scrap).status() == 204
+    expect refusal(plant.withdraw_decision(scrap)) == "409 withdrawn"
+    expect plant.lens_status("L-1") == "not_listed"
+    expect plant.inspector.get("/decisions?lens=L-1").text_at("items.0.withdrawn_because")
+      == "the wrong lens"
+  })
+}
+
+test "any account can ask for the status of a lens that was measured" {
+  with_server(() => {
+    plant = Factory.with_recall()
+    for client in [plant.technician, plant.inspector, plant.manager, admin()] {
+      expect client.get("/lens-status?lens=L-1").body == `{"lens":"L-1","status":"open"}`
+    }
+
+    _ = plant.retest("L-5", 2.02)
+    expect plant.lens_status("L-5") == "not_listed"
+    expect plant.inspector.get("/lens-status?lens=L-9").status() == 404
+    expect plant.inspector.get("/lens-status").status() == 400
+    expect anonymous().get("/lens-status?lens=L-1").status() == 401
   })
 }
 
@@ -1813,6 +1839,7 @@ fn set_up_staff(name: Str) -> Customer {
   narrow = created(plant.measure("{name}'s lens", 10.95, on: 5, gauge: gauge))
   _ = created(plant.report_drift(standard, 0.1, since: 0, found: 10))
   _ = created(plant.release(narrow, up_to: 1))
+  expect plant.lens_status("{name}'s lens") == "released"
 
   Customer {
     people: [plant.manager, plant.technician, plant.inspector],

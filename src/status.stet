@@ -1,11 +1,11 @@
-// How far a doubt, or a doubtful lens, has been settled.
+// How far a doubt, or a lens, has been settled.
 import json { Json }
 import ./quantities { Quantity }
 
 pub type DoubtStatus = failed | cleared | released | open
 pub DoubtStatus is Json
 
-pub type LensStatus = scrapped | failed | open | released | cleared
+pub type LensStatus = scrapped | failed | open | released | cleared | not_listed
 pub LensStatus is Json
 
 // What a later measurement found. `error` is its largest uncertainty plus drift, by any chain.
@@ -26,5 +26,6 @@ pub fn of_lens(is_scrapped: Bool, doubts: [DoubtStatus]) -> LensStatus {
   if is_scrapped { return :scrapped }
   if doubts.has(:failed) { return :failed }
   if doubts.has(:open) { return :open }
-  if doubts.has(:released) { :released } else { :cleared }
+  if doubts.has(:released) { return :released }
+  if doubts.has(:cleared) { :cleared } else { :not_listed }
 }
