@@ -13,11 +13,14 @@ import ./doubt { DriftIndex }
 import ./drifts { Reached }
 import ./inputs { Paging }
 import ./lenses { DoubtfulLens }
+import ./status { ListedStatus, Summary }
 
 pub fn add_routes(edit router: http.Router<Text>) {
   router.with(lenses.judging_limits(), group => {
     group.query("GET /drifts/:id/lenses", list_for_one_drift)
     group.query("GET /doubtful-lenses", list_for_all_drifts)
+    group.query("GET /drifts/:id/summary", summarize_one_drift)
+    group.query("GET /doubtful-lenses/summary", summarize_all_drifts)
   })
 }
 
@@ -36,16 +39,23 @@ fn list_for_all_drifts(_: QualityManager, edit tx: Tx, paging: Paging) -> Page<D
   list_lenses(edit tx, reach, paging)
 }
 
+fn summarize_one_drift(_: QualityManager, edit tx: Tx, id: Int) -> Summary {
+  reach = drifts.reach_of(edit tx, id)
+  summarize(edit tx, reach)
+}
+
+fn summarize_all_drifts(_: QualityManager, edit tx: Tx) -> Summary {
+  reach = drifts.reach_of_all(edit tx)
+  summarize(edit tx, reach)
+}
+
 data Match is Row { lens: Text, measurement_ids: List<MeasurementId> }
 
 // A page is of lenses and not of measurements, so that no lens is split between two pages.
 fn list_lenses(edit tx: Tx, reach: [Reached], paging: Paging) -> Page<DoubtfulLens> {
-  // Every drift counts, even in the list for one, since two may spoil a lens that neither would.
   all_drifts = drifts.index(edit tx)
-  lineage = calibrations.lineage(edit tx, reach.map(reached => reached.id))
-  bands = bands_within(reach, lineage, all_drifts)
-
-  page = tx.page<Match>(lenses_in(bands), "lens", paging.page())
+  matches = matches_within(edit tx, reach, all_drifts)
+  page = tx.page<Match>(matches, "lens", paging.page())
   found = lenses.assess(edit tx, page.items.map(each => each.lens), all_drifts)
   Page { items: show_only(page.items, found), next: page.next }
 }
@@ -70,6 +80,27 @@ fn show_only(matches: [Match], found: [DoubtfulLens]) -> List<DoubtfulLens> {
 
     DoubtfulLens { ..found[i], doubts }
   })
+}
+
+// Lenses are assessed this many at a time, so that a long list's measurements needn't all be in
+// memory, and other requests get their turns.
+const batch_size = 200
+
+fn summarize(edit tx: Tx, reach: [Reached]) -> Summary {
+  all_drifts = drifts.index(edit tx)
+  matches = matches_within(edit tx, reach, all_drifts)
+  var statuses = List<ListedStatus>()
+  for batch in tx.all<Text>("select lens from {matches} order by lens").chunks(batch_size) {
+    for listed in lenses.assess(edit tx, batch, all_drifts) { statuses.push(listed.status) }
+  }
+
+  status.summarize(statuses)
+}
+
+// Every drift counts, even in the list for one, since two may spoil a lens that neither would.
+fn matches_within(edit tx: Tx, reach: [Reached], all_drifts: DriftIndex) -> sql.Rows<Match> {
+  lineage = calibrations.lineage(edit tx, reach.map(reached => reached.id))
+  lenses_in(bands_within(reach, lineage, all_drifts))
 }
 
 // A guard band, for the measurements that rely on one calibration.

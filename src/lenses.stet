@@ -14,7 +14,7 @@ import ./drifts
 import ./inputs { Label }
 import ./measurements { Measurement }
 import ./quantities { Quantity }
-import ./status { DoubtStatus, LensStatus }
+import ./status { DoubtStatus, LensStatus, ListedStatus }
 
 pub fn add_routes(edit router: http.Router<Text>) {
   router.with(judging_limits(), group => group.query("GET /lens-status", show_status))
@@ -23,7 +23,7 @@ pub fn add_routes(edit router: http.Router<Text>) {
 // A reference's drift may reach years of calibrations, and a lens may be judged by as many.
 pub fn judging_limits() -> http.Options { http.Options { cpu: 10s, memory: 1 << 30 } }
 
-pub data DoubtfulLens is Json { lens: Text, status: LensStatus, doubts: List<Doubt> }
+pub data DoubtfulLens is Json { lens: Text, status: ListedStatus, doubts: List<Doubt> }
 
 // A measurement that passed by less than `uncertainty` plus `drift`.
 pub data Doubt {

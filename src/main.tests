@@ -916,6 +916,31 @@ test "a retest clears a doubt, fails it or leaves it open, and changes no figure
   })
 }
 
+test "a summary counts each of a list's lenses under its status" {
+  with_server(() => {
+    plant = Factory.with_recall()
+    _ = plant.retest("L-1", 2.0095)
+    _ = plant.retest("L-2", 2.0096)
+    _ = plant.retest("L-3", 2.0101)
+    for path in ["/doubtful-lenses/summary", "/drifts/1/summary"] {
+      expect plant.manager.get(path).body
+        == `{"lenses":4,"open":2,"failed":1,"cleared":1,"released":0,"scrapped":0}`
+      expect plant.technician.get(path).status() == 403
+    }
+
+    _ = created(plant.release(2, up_to: 0.0025))
+    _ = created(plant.scrap("L-3"))
+    expect plant.manager.get("/drifts/1/summary").body
+      == `{"lenses":4,"open":1,"failed":0,"cleared":1,"released":1,"scrapped":1}`
+
+    plant.withdraw_report(1)
+    expect refusal(plant.manager.get("/drifts/1/summary")) == "409 withdrawn"
+    expect plant.manager.get("/drifts/9/summary").status() == 404
+    expect plant.manager.get("/doubtful-lenses/summary").body
+      == `{"lenses":0,"open":0,"failed":0,"cleared":0,"released":0,"scrapped":0}`
+  })
+}
+
 test "the retest is the latest with the same feature, unit and limits, and the last one entered" {
   with_server(() => {
     plant = Factory.with_recall()
@@ -983,6 +1008,8 @@ test "a lens's status counts the doubts that one drift's list doesn't show" {
     expect plant.progress("L-1", "/drifts/1/lenses") == "open: 1 cleared by 5"
     expect plant.progress("L-1", "/drifts/{of_b}/lenses") == "open: 6 open"
     expect plant.progress("L-1") == "open: 1 cleared by 5, 6 open"
+    expect plant.manager.get("/drifts/1/summary").int_at("open") == 4
+    expect plant.manager.get("/drifts/{of_b}/summary").int_at("lenses") == 1
 
     _ = created(plant.release(6, up_to: 0.0015))
     expect plant.progress("L-1", "/drifts/1/lenses") == "released: 1 cleared by 5"
@@ -1850,9 +1877,11 @@ fn set_up_staff(name: Str) -> Customer {
       (plant.technician, "POST /* except /gauges/* /drifts"),
       (plant.inspector, "POST /* except /measurements"),
       (admin(), "POST /* except /accounts/*"),
-      (plant.technician, "/doubtful-lenses"),
+      (plant.technician, "/doubtful-lenses/*"),
+      (plant.technician, "/drifts/:id/summary"),
       (plant.technician, "/drifts/:id/lenses"),
-      (plant.inspector, "/doubtful-lenses"),
+      (plant.inspector, "/doubtful-lenses/*"),
+      (plant.inspector, "/drifts/:id/summary"),
       (plant.inspector, "/drifts/:id/lenses"),
     ],
   }

@@ -8,6 +8,8 @@ pub DoubtStatus is Json
 pub type LensStatus = scrapped | failed | open | released | cleared | not_listed
 pub LensStatus is Json
 
+pub type ListedStatus = LensStatus where it != :not_listed, "isn't the status of a listed lens"
+
 // What a later measurement found. `error` is its largest uncertainty plus drift, by any chain.
 pub data Retest { margin: Quantity, error: Quantity }
 
@@ -28,4 +30,25 @@ pub fn of_lens(is_scrapped: Bool, doubts: [DoubtStatus]) -> LensStatus {
   if doubts.has(:open) { return :open }
   if doubts.has(:released) { return :released }
   if doubts.has(:cleared) { :cleared } else { :not_listed }
+}
+
+// How many of a list's lenses have each status.
+pub data Summary is Json {
+  lenses: Int,
+  open: Int,
+  failed: Int,
+  cleared: Int,
+  released: Int,
+  scrapped: Int,
+}
+
+pub fn summarize(statuses: [ListedStatus]) -> Summary {
+  Summary {
+    lenses: statuses.size,
+    open: statuses.count(each => each == :open),
+    failed: statuses.count(each => each == :failed),
+    cleared: statuses.count(each => each == :cleared),
+    released: statuses.count(each => each == :released),
+    scrapped: statuses.count(each => each == :scrapped),
+  }
 }
