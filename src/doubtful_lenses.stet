@@ -3,7 +3,7 @@
 import error
 import sql { Row }
 import tasks
-import server/db { Page, Tx }
+import server/db { Page, PageRequest, Tx }
 import server/http
 import server/verbs { Verbs }
 import ./access { CalibrationId, MeasurementId, QualityManager }
@@ -13,7 +13,7 @@ import ./doubt { DriftIndex }
 import ./drifts { Reached }
 import ./inputs { Paging }
 import ./lenses { DoubtfulLens }
-import ./status { ListedStatus, Summary }
+import ./status { LensStatus, Summary }
 
 pub fn add_routes(edit router: http.Router<Text>) {
   router.with(lenses.judging_limits(), group => {
@@ -24,19 +24,27 @@ pub fn add_routes(edit router: http.Router<Text>) {
   })
 }
 
+data Filter is http.Query { status: LensStatus? = none }
+
 fn list_for_one_drift(
   _: QualityManager,
   edit tx: Tx,
   id: Int,
+  filter: Filter,
   paging: Paging,
 ) -> Page<DoubtfulLens> {
   reach = drifts.reach_of(edit tx, id)
-  list_lenses(edit tx, reach, paging)
+  list_lenses(edit tx, reach, filter, paging)
 }
 
-fn list_for_all_drifts(_: QualityManager, edit tx: Tx, paging: Paging) -> Page<DoubtfulLens> {
+fn list_for_all_drifts(
+  _: QualityManager,
+  edit tx: Tx,
+  filter: Filter,
+  paging: Paging,
+) -> Page<DoubtfulLens> {
   reach = drifts.reach_of_all(edit tx)
-  list_lenses(edit tx, reach, paging)
+  list_lenses(edit tx, reach, filter, paging)
 }
 
 fn summarize_one_drift(_: QualityManager, edit tx: Tx, id: Int) -> Summary {
@@ -52,9 +60,19 @@ fn summarize_all_drifts(_: QualityManager, edit tx: Tx) -> Summary {
 data Match is Row { lens: Text, measurement_ids: List<MeasurementId> }
 
 // A page is of lenses and not of measurements, so that no lens is split between two pages.
-fn list_lenses(edit tx: Tx, reach: [Reached], paging: Paging) -> Page<DoubtfulLens> {
+fn list_lenses(
+  edit tx: Tx,
+  reach: [Reached],
+  filter: Filter,
+  paging: Paging,
+) -> Page<DoubtfulLens> {
   all_drifts = drifts.index(edit tx)
-  matches = matches_within(edit tx, reach, all_drifts)
+  var matches = matches_within(edit tx, reach, all_drifts)
+  if filter.status is some(wanted) {
+    kept = next_with_status(edit tx, matches, wanted, paging.page(), all_drifts)
+    matches = matches.where("lens = any({kept})")
+  }
+
   page = tx.page<Match>(matches, "lens", paging.page())
   found = lenses.assess(edit tx, page.items.map(each => each.lens), all_drifts)
   Page { items: show_only(page.items, found), next: page.next }
@@ -86,11 +104,48 @@ fn show_only(matches: [Match], found: [DoubtfulLens]) -> List<DoubtfulLens> {
 // memory, and other requests get their turns.
 const batch_size = 200
 
+// Finds enough lenses with one status to fill a page and show whether there's another, or else all
+// that are left.
+fn next_with_status(
+  edit tx: Tx,
+  matches: sql.Rows<Match>,
+  wanted: LensStatus,
+  page: PageRequest,
+  all_drifts: DriftIndex,
+) -> List<Text> {
+  serials = serials_of(edit tx, matches)
+  var kept = List<Text>()
+  for batch in serials[start_of_page(edit tx, serials, page)..].chunks(batch_size) {
+    for listed in lenses.assess(edit tx, batch, all_drifts) {
+      if listed.status == wanted { kept.push(listed.lens) }
+    }
+
+    if kept.size > page.limit { break }
+  }
+
+  kept
+}
+
+fn serials_of(edit tx: Tx, matches: sql.Rows<Match>) -> List<Text> {
+  tx.all<Text>("select lens from {matches} order by lens")
+}
+
+data Placed is Row { lens: Text, place: Int }
+
+// Returns how many of the serial numbers come before a page. Only `tx.page` can read its cursor.
+fn start_of_page(edit tx: Tx, serials: [Text], page: PageRequest) -> Int {
+  rows: sql.Rows<Placed> = """
+    select lens collate "C" as lens, place - 1 as place
+    from unnest({serials}::text[]) with ordinality as given (lens, place)
+    """
+  tx.page<Placed>(rows, "lens", page).items.first()?.place else serials.size
+}
+
 fn summarize(edit tx: Tx, reach: [Reached]) -> Summary {
   all_drifts = drifts.index(edit tx)
   matches = matches_within(edit tx, reach, all_drifts)
-  var statuses = List<ListedStatus>()
-  for batch in tx.all<Text>("select lens from {matches} order by lens").chunks(batch_size) {
+  var statuses = List<LensStatus>()
+  for batch in serials_of(edit tx, matches).chunks(batch_size) {
     for listed in lenses.assess(edit tx, batch, all_drifts) { statuses.push(listed.status) }
   }
 

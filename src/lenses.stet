@@ -14,7 +14,7 @@ import ./drifts
 import ./inputs { Label }
 import ./measurements { Measurement }
 import ./quantities { Quantity }
-import ./status { DoubtStatus, LensStatus, ListedStatus }
+import ./status { DoubtStatus, LensStatus }
 
 pub fn add_routes(edit router: http.Router<Text>) {
   router.with(judging_limits(), group => group.query("GET /lens-status", show_status))
@@ -23,7 +23,7 @@ pub fn add_routes(edit router: http.Router<Text>) {
 // A reference's drift may reach years of calibrations, and a lens may be judged by as many.
 pub fn judging_limits() -> http.Options { http.Options { cpu: 10s, memory: 1 << 30 } }
 
-pub data DoubtfulLens is Json { lens: Text, status: ListedStatus, doubts: List<Doubt> }
+pub data DoubtfulLens is Json { lens: Text, status: LensStatus, doubts: List<Doubt> }
 
 // A measurement that passed by less than `uncertainty` plus `drift`.
 pub data Doubt {
@@ -36,17 +36,15 @@ pub data Doubt {
 } where drift > 0 and 0 <= measurement.margin < uncertainty + drift
 
 data OneLens is http.Query { lens: Label }
-data StatusOfLens is Json { lens: Text, status: LensStatus }
+data StatusOfLens is Json { lens: Text, status: Text }
 
 // A scrapped lens stays scrapped, even once it has no doubt to be listed for.
 fn show_status(_: SignedIn<Text>, edit tx: Tx, wanted: OneLens) -> StatusOfLens {
   measurements.check_measured(edit tx, wanted.lens)
   is_scrapped = decisions.is_scrapped(edit tx, wanted.lens)
   doubts = doubts_of(edit tx, wanted.lens)
-  StatusOfLens {
-    lens: wanted.lens,
-    status: status.of_lens(is_scrapped, doubts.map(each => each.status)),
-  }
+  found = status.of_lens(is_scrapped, doubts.map(each => each.status))
+  StatusOfLens { lens: wanted.lens, status: found?.name else "not_listed" }
 }
 
 pub fn doubts_of(edit tx: Tx, lens: Text) -> List<Doubt> {
@@ -262,7 +260,8 @@ fn group_by_lens(doubts: [Doubt], decided: Standing) -> List<DoubtfulLens> {
   groups = doubts.group_by(each => each.measurement.lens)
   groups.entry_list().map(group => DoubtfulLens {
     lens: group.key,
-    status: status.of_lens(decided.scrapped.has(group.key), group.value.map(each => each.status)),
+    status: status.of_lens(decided.scrapped.has(group.key), group.value.map(each => each.status))
+      else panic("a lens with a doubt has a status"),
     doubts: group.value,
   })
 }

@@ -439,18 +439,21 @@ test "a drift needs a gauge, an amount and a period in the past" {
 // ## Doubtful lenses
 
 // Reads all the pages of a list, which are small so that there are several.
-fn Factory.read_list(self, path: Str) -> List<DoubtfulLens> {
+fn Factory.read_list(self, path: Str, status: Str = "") -> List<DoubtfulLens> {
+  filter: Text = if status == "" { "" } else { "&status={status}" }
   var lenses = List<DoubtfulLens>(), after = ""
   loop {
-    reply = @manager.get("{path}?limit=2&after={after}")
+    reply = @manager.get("{path}?limit=2&after={after}{filter}")
     page = json.decode<db.Page<DoubtfulLens>>(reply.body)
+    expect page.next is none or page.items.size == 2
+    expect after == "" or page.items.size > 0
     lenses.extend(page.items)
     after = page.next else return lenses
   }
 }
 
-fn Factory.listed(self, path: Str = "/doubtful-lenses") -> Text {
-  @read_list(path).map(listed => listed.lens).join(" ")
+fn Factory.listed(self, path: Str = "/doubtful-lenses", status: Str = "") -> Text {
+  @read_list(path, status).map(listed => listed.lens).join(" ")
 }
 
 test "a lens is listed if it passed by less than the uncertainty plus the drift" {
@@ -518,6 +521,7 @@ test "serial numbers that look alike, or like SQL, are each listed once" {
     lenses = plant.read_list("/doubtful-lenses")
     expect lenses.map(listed => listed.lens) == serials.sorted()
     expect lenses.all(listed => listed.doubts.size == 2)
+    expect plant.read_list("/doubtful-lenses", status: "open") == lenses
   })
 }
 
@@ -941,6 +945,50 @@ test "a summary counts each of a list's lenses under its status" {
   })
 }
 
+test "a list keeps only the lenses with the status that's asked for" {
+  with_server(() => {
+    plant = Factory.with_recall()
+    _ = plant.retest("L-1", 2.0095)
+    _ = plant.retest("L-2", 2.0096)
+    _ = plant.retest("L-3", 2.0101)
+    for path in ["/doubtful-lenses", "/drifts/1/lenses"] {
+      first = plant.manager.get("{path}?status=open&limit=1")
+      expect first.int_at("items.size") == 1 and first.text_at("items.0.lens") == "L-2"
+      second = plant.manager.get("{path}?status=open&limit=1&after={first.text_at("next")}")
+      expect second.int_at("items.size") == 1 and second.text_at("items.0.lens") == "L-4"
+      expect not second.contains(`"next"`)
+
+      expect plant.listed(path, status: "cleared") == "L-1"
+      expect plant.listed(path, status: "failed") == "L-3"
+      expect plant.listed(path, status: "scrapped") == ""
+      for query in ["done", "not_listed", "open,failed", "open&status=failed", "open&after=x"] {
+        expect (query, plant.manager.get("{path}?status={query}").status()) == (query, 400)
+      }
+    }
+  })
+}
+
+test "every filtered page but the last is full, however far apart its lenses are" {
+  with_server(() => {
+    plant = Factory.with_chain()
+    expect outcome("""
+      insert into measurement (lens, feature, gauge_id, calibration_id, taken_at, value,
+        lower_limit, upper_limit, recorded_by)
+      select 'L' || 1000 + n, 'thickness', {probe}, {probe}, {day(5)}, 10.95, 9, 11, 1
+      from generate_series(1, 900) n
+      """)
+      == "saved"
+    _ = created(plant.report_drift(master, 0.1, since: 0, found: 10))
+
+    // The server looks through 200 lenses at a time.
+    scrapped: List<Text> = ["L1001", "L1200", "L1201", "L1400", "L1601", "L1899"]
+    for lens in scrapped { _ = created(plant.scrap(lens)) }
+    expect plant.listed(status: "scrapped") == scrapped.join(" ")
+    expect plant.manager.get("/doubtful-lenses/summary").body
+      == `{"lenses":900,"open":894,"failed":0,"cleared":0,"released":0,"scrapped":6}`
+  })
+}
+
 test "the retest is the latest with the same feature, unit and limits, and the last one entered" {
   with_server(() => {
     plant = Factory.with_recall()
@@ -1008,6 +1056,7 @@ test "a lens's status counts the doubts that one drift's list doesn't show" {
     expect plant.progress("L-1", "/drifts/1/lenses") == "open: 1 cleared by 5"
     expect plant.progress("L-1", "/drifts/{of_b}/lenses") == "open: 6 open"
     expect plant.progress("L-1") == "open: 1 cleared by 5, 6 open"
+    expect plant.listed("/drifts/1/lenses", status: "cleared") == ""
     expect plant.manager.get("/drifts/1/summary").int_at("open") == 4
     expect plant.manager.get("/drifts/{of_b}/summary").int_at("lenses") == 1
 

@@ -5,10 +5,8 @@ import ./quantities { Quantity }
 pub type DoubtStatus = failed | cleared | released | open
 pub DoubtStatus is Json
 
-pub type LensStatus = scrapped | failed | open | released | cleared | not_listed
+pub type LensStatus = scrapped | failed | open | released | cleared
 pub LensStatus is Json
-
-pub type ListedStatus = LensStatus where it != :not_listed, "isn't the status of a listed lens"
 
 // What a later measurement found. `error` is its largest uncertainty plus drift, by any chain.
 pub data Retest { margin: Quantity, error: Quantity }
@@ -23,13 +21,14 @@ pub fn of_doubt(error: Quantity, retest: Retest?, released_up_to: Quantity?) -> 
   if released_up_to is some(up_to) and up_to >= error { :released } else { :open }
 }
 
-// `doubts` has all of the lens's, whichever drifts reach them.
-pub fn of_lens(is_scrapped: Bool, doubts: [DoubtStatus]) -> LensStatus {
+// `doubts` has all of the lens's, whichever drifts reach them. With none, it only has a status if
+// it's scrapped.
+pub fn of_lens(is_scrapped: Bool, doubts: [DoubtStatus]) -> LensStatus? {
   if is_scrapped { return :scrapped }
   if doubts.has(:failed) { return :failed }
   if doubts.has(:open) { return :open }
   if doubts.has(:released) { return :released }
-  if doubts.has(:cleared) { :cleared } else { :not_listed }
+  if doubts.has(:cleared) { :cleared } else { none }
 }
 
 // How many of a list's lenses have each status.
@@ -42,7 +41,7 @@ pub data Summary is Json {
   scrapped: Int,
 }
 
-pub fn summarize(statuses: [ListedStatus]) -> Summary {
+pub fn summarize(statuses: [LensStatus]) -> Summary {
   Summary {
     lenses: statuses.size,
     open: statuses.count(each => each == :open),
