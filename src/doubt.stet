@@ -77,11 +77,32 @@ fn inherited_drift(chain: [Calibration], drifts: [Drift]) -> Quantity {
   total
 }
 
-pub fn total_drift(chain: [Calibration], taken_at: Moment, drifts: [Drift]) -> Quantity {
-  require chain.size > 0
-  claim result.units == whole_drift(chain, taken_at, drifts)
+// A chain that's ready to judge many readings, since its masters' drift is the same for them all.
+pub type Judge {
+  pub readonly chain: List<Calibration>,
+  pub readonly drifts: ProofOnly<List<Drift>>,
+  inherited: Quantity,
+  own_drifts: List<Drift>,
+} where chain.size > 0
+  claim every taken_at: Moment {
+    worst(@chain[0], taken_at, @own_drifts) + @inherited.units
+      == whole_drift(@chain, taken_at, @drifts)
+  }
 
-  gauge_drift(chain[0], taken_at, drifts) + inherited_drift(chain, drifts)
+pub fn Judge.new(take chain: List<Calibration>, all_drifts: DriftIndex) -> Judge {
+  require chain.size > 0
+  claim result.chain == chain and result.drifts == all_drifts.all
+
+  along = all_drifts.along(chain)
+  inherited = inherited_drift(chain, along)
+  own_drifts = along.filter(drift => drift.spoils(chain[0]))
+  Judge { chain, drifts: proof_only(all_drifts.all), inherited, own_drifts }
+}
+
+pub fn Judge.total_drift(self, taken_at: Moment) -> Quantity {
+  claim result.units == whole_drift(@chain, taken_at, @drifts)
+
+  gauge_drift(@chain[0], taken_at, @own_drifts) + @inherited
 }
 
 // ## Which readings are doubtful

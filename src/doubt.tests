@@ -25,7 +25,9 @@ fn drifted(gauge: Int, amount: StatedError, since: Int, found: Int = 40) -> Drif
   Drift { gauge_id: Id(gauge), amount, since: day(since), found_at: day(found) }
 }
 
-fn drift_on_day_30(drifts: [Drift]) -> Quantity { total_drift(sample_chain(), day(30), drifts) }
+fn drift_on_day_30(drifts: [Drift]) -> Quantity {
+  Judge(sample_chain(), DriftIndex(drifts)).total_drift(day(30))
+}
 
 test "a master's drift counts if it had begun at the check, and a gauge's own at the measurement" {
   expect drift_on_day_30([]) == 0

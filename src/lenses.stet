@@ -1,5 +1,4 @@
 // What the register says of particular lenses, which is worked out from all of their measurements.
-import format
 import json { Json }
 import sql { Row }
 import server/db { Tx }
@@ -9,7 +8,7 @@ import ./access { CalibrationId, MeasurementId }
 import ./calibrations
 import ./chains { Lineage }
 import ./decisions { Standing }
-import ./doubt { DriftIndex }
+import ./doubt { DriftIndex, Judge }
 import ./drifts
 import ./inputs { Label }
 import ./measurements { Measurement }
@@ -52,66 +51,82 @@ pub fn doubts_of(edit tx: Tx, lens: Text) -> List<Doubt> {
   assess(edit tx, [lens], all_drifts).flat_map(listed => listed.doubts)
 }
 
-// A measurement, its gauge's unit, and the calibrations whose chains judge it.
-data Judged is Row {
-  measurement: format.Flat<Measurement>,
-  unit: Text,
-  judges: List<CalibrationId>,
-}
-
 // Returns those of the lenses that are doubtful, in order, each with all of its doubts.
 pub fn assess(edit tx: Tx, lenses: [Text], all_drifts: DriftIndex) -> List<DoubtfulLens> {
+  rows = access.measurements().where("lens = any({lenses})")
+  history = tx.all<Measurement>("select * from {rows} order by lens, id")
+  bases = bases_of(edit tx, rows, all_drifts)
+  decided = decisions.standing_for(edit tx, lenses)
+  group_by_lens(doubts_in(history, bases, decided), decided)
+}
+
+// What the measurements that rely on one calibration share. `judges` has its own chain, and those
+// of its gauge's late calibrations, each of which only judges the measurements since its date.
+data Basis { unit: Text, judges: List<Judge> }
+type Bases = Map<CalibrationId, Basis>
+
+data Used is Row { id: CalibrationId, unit: Text, judges: List<CalibrationId> }
+
+fn bases_of(edit tx: Tx, rows: sql.Rows<access.Measurements>, all_drifts: DriftIndex) -> Bases {
   // A measurement relies on the latest calibration that had begun, of those entered before it. So
   // one that's dated between that and the measurement was entered afterward.
-  history = tx.all<Judged>("""
-    select measurement.*, array(
-      select judge.id from {access.calibrations()} judge
-      where judge.gauge_id = measurement.gauge_id and judge.valid_from <= measurement.taken_at
-        and judge.valid_from >= (
-          select own.valid_from from {access.calibrations()} own
-          where own.id = measurement.calibration_id)) as judges,
-      (select unit from {access.gauges()} where gauge.id = measurement.gauge_id) as unit
-    from {access.measurements()} where lens = any({lenses}) order by lens, id
+  found = tx.all<Used>("""
+    select calibration_id as id,
+      (select unit from {access.gauges()} where gauge.id = used.gauge_id) as unit,
+      array(
+        select judge.id from {access.calibrations()} judge
+        where judge.gauge_id = used.gauge_id and judge.valid_from <= used.last_taken
+          and judge.valid_from >= (
+            select own.valid_from from {access.calibrations()} own
+            where own.id = used.calibration_id)) as judges
+    from (
+      select calibration_id, gauge_id, max(taken_at) as last_taken from {rows}
+      group by calibration_id, gauge_id) as used
     """)
-  lineage = calibrations.lineage(edit tx, Set.of(history.flat_map(each => each.judges)).keys())
-  decided = decisions.standing_for(edit tx, lenses)
-  group_by_lens(doubts_in(history, decided, lineage, all_drifts), decided)
+  lineage = calibrations.lineage(edit tx, Set.of(found.flat_map(used => used.judges)).keys())
+  Map.of(found, used => (used.id, basis_of(used, lineage, all_drifts)))
 }
 
-fn doubts_in(
-  history: [Judged],
-  decided: Standing,
-  lineage: Lineage,
-  all_drifts: DriftIndex,
-) -> List<Doubt> {
-  latest = latest_by_subject(history)
-  history.filter_map(
-    each => explain(each, retest_of(each, history, latest), decided, lineage, all_drifts)
-  )
+fn basis_of(used: Used, lineage: Lineage, all_drifts: DriftIndex) -> Basis {
+  // Each judge has the whole chain of its calibration, and counts every drift.
+  claim result.judges.size == used.judges.size and every i, judge in result.judges {
+    judge.chain == chains.follow(lineage, used.judges[i]) and judge.drifts == all_drifts.all
+  }
+
+  Basis {
+    unit: used.unit,
+    judges: used.judges.map(id => Judge(chains.follow(lineage, id), all_drifts)),
+  }
 }
 
-// Returns a measurement's doubt, if it has one.
+fn doubts_in(history: [Measurement], bases: Bases, decided: Standing) -> List<Doubt> {
+  latest = latest_by_subject(history, bases)
+  history.filter_map(each => {
+    worst = try worst_doubt(each, bases[each.calibration_id].judges)
+    explain(each, worst, retest_of(each, history, bases, latest), bases, decided)
+  })
+}
+
 fn explain(
-  judged: Judged,
-  retest: Judged?,
+  measurement: Measurement,
+  worst: Figures,
+  retest: Measurement?,
+  bases: Bases,
   decided: Standing,
-  lineage: Lineage,
-  all_drifts: DriftIndex,
-) -> Doubt? {
-  claim if result is some(found) { found.measurement == judged.measurement.value }
+) -> Doubt {
+  claim result.measurement == measurement
 
-  worst = try worst_doubt(judged.measurement.value, judged.judges, lineage, all_drifts)
   Doubt {
-    measurement: judged.measurement.value,
+    measurement,
     calibration_id: worst.calibration_id,
     uncertainty: worst.uncertainty,
     drift: worst.drift,
     status: status.of_doubt(
       worst.error(),
-      retest.map(later => weigh_retest(later, lineage, all_drifts)),
-      decided.released.get(judged.measurement.value.id),
+      retest.map(later => weigh_retest(later, bases[later.calibration_id].judges)),
+      decided.released.get(measurement.id),
     ),
-    retest_id: retest.map(later => later.measurement.value.id),
+    retest_id: retest?.id,
   }
 }
 
@@ -120,45 +135,47 @@ fn explain(
 // What a retest has in common with the measurement that it repeats.
 data Subject { lens: Text, feature: Text, unit: Text, lower_limit: Quantity, upper_limit: Quantity }
 
-fn Judged.subject(self) -> Subject {
-  measurement = @measurement.value
+fn subject_of(measurement: Measurement, bases: Bases) -> Subject {
   Subject {
     lens: measurement.lens,
     feature: measurement.feature,
-    unit: @unit,
+    unit: bases[measurement.calibration_id].unit,
     lower_limit: measurement.lower_limit,
     upper_limit: measurement.upper_limit,
   }
 }
 
 // Of two that were taken together, the later is the one that was entered last.
-fn Judged.follows(self, other: Judged) -> Bool {
-  (ours, theirs) = (@measurement.value, other.measurement.value)
-  (ours.taken_at, ours.id.value) > (theirs.taken_at, theirs.id.value)
+fn follows(measurement: Measurement, other: Measurement) -> Bool {
+  (measurement.taken_at, measurement.id.value) > (other.taken_at, other.id.value)
 }
 
 // Returns the position of each subject's latest measurement.
-fn latest_by_subject(history: [Judged]) -> Map<Subject, Int> {
+fn latest_by_subject(history: [Measurement], bases: Bases) -> Map<Subject, Int> {
   var latest = Map<Subject, Int>()
   for i, each in history {
-    edit best = latest.get_or_insert(each.subject(), i)
-    if each.follows(history[best]) { best = i }
+    edit best = latest.get_or_insert(subject_of(each, bases), i)
+    if follows(each, history[best]) { best = i }
   }
 
   latest
 }
 
-fn retest_of(doubtful: Judged, history: [Judged], latest: Map<Subject, Int>) -> Judged? {
-  last = history[latest[doubtful.subject()]]
-  if last.measurement.value.taken_at > doubtful.measurement.value.taken_at { last } else { none }
+fn retest_of(
+  doubtful: Measurement,
+  history: [Measurement],
+  bases: Bases,
+  latest: Map<Subject, Int>,
+) -> Measurement? {
+  last = history[latest[subject_of(doubtful, bases)]]
+  if last.taken_at > doubtful.taken_at { last } else { none }
 }
 
 // A retest has to be safe by every chain, even one that no drift reaches.
-fn weigh_retest(retest: Judged, lineage: Lineage, all_drifts: DriftIndex) -> status.Retest {
-  measurement = retest.measurement.value
-  errors = retest.judges.map(id => figures_by(measurement, id, lineage, all_drifts).error())
+fn weigh_retest(retest: Measurement, judges: [Judge]) -> status.Retest {
+  errors = judges.filter_map(judge => figures_by(retest, judge)?.error())
   status.Retest {
-    margin: measurement.margin,
+    margin: retest.margin,
     error: errors.max() else panic("a measurement's own chain judges it"),
   }
 }
@@ -166,76 +183,66 @@ fn weigh_retest(retest: Judged, lineage: Lineage, all_drifts: DriftIndex) -> sta
 // ## Judging a measurement
 
 // How far a measurement may be off, by the chain that begins with one calibration.
-data Figures { calibration_id: CalibrationId, uncertainty: Quantity, drift: Quantity }
+data Figures {
+  calibration_id: CalibrationId,
+  valid_from: Moment,
+  uncertainty: Quantity,
+  drift: Quantity,
+}
 
 fn Figures.error(self) -> Quantity { @uncertainty + @drift }
 
 // Of the chains that make a measurement doubtful, picks the one with the largest uncertainty plus
 // drift, or on a tie the earliest.
-fn worst_doubt(
-  measurement: Measurement,
-  judges: [CalibrationId],
-  lineage: Lineage,
-  all_drifts: DriftIndex,
-) -> Figures? {
-  claim if result is some(worst) {
-    judges.has(worst.calibration_id)
-      and doubt_by(measurement, worst.calibration_id, lineage, all_drifts) == result
+fn worst_doubt(measurement: Measurement, judges: [Judge]) -> Figures? {
+  claim if result is not none {
+    any judge in judges { doubt_by(measurement, judge) == result }
   }
 
   // One chain is enough, and no other can take its doubt away or lessen it.
-  claim every id in judges {
-    if doubt_by(measurement, id, lineage, all_drifts) is some(other) {
+  claim every judge in judges {
+    if doubt_by(measurement, judge) is some(other) {
       result is some(worst)
         and other.uncertainty + other.drift <= worst.uncertainty + worst.drift
         and if other.uncertainty + other.drift == worst.uncertainty + worst.drift {
-          lineage[worst.calibration_id].valid_from <= lineage[id].valid_from
+          worst.valid_from <= other.valid_from
         }
     }
   }
 
-  doubts = judges.filter_map(id => doubt_by(measurement, id, lineage, all_drifts))
-  doubts.min_by(each => (-each.error(), lineage[each.calibration_id].valid_from))
+  doubts = judges.filter_map(judge => doubt_by(measurement, judge))
+  doubts.min_by(each => (-each.error(), each.valid_from))
 }
 
 // Judges a measurement by one chain alone.
-fn doubt_by(
-  measurement: Measurement,
-  id: CalibrationId,
-  lineage: Lineage,
-  all_drifts: DriftIndex,
-) -> Figures? {
+fn doubt_by(measurement: Measurement, judge: Judge) -> Figures? {
   claim (result is not none)
     == (measurement.margin >= 0
+      and judge.chain[0].valid_from <= measurement.taken_at
       and doubt.is_too_narrow(
-        chains.follow(lineage, id),
-        measurement.taken_at,
-        measurement.margin.units,
-        all_drifts.all,
+        judge.chain, measurement.taken_at, measurement.margin.units, judge.drifts,
       ))
 
   claim if result is some(found) {
-    found.calibration_id == id
-      and found.uncertainty == lineage[id].total_uncertainty
-      and found.drift.units
-        == doubt.whole_drift(chains.follow(lineage, id), measurement.taken_at, all_drifts.all)
+    found.calibration_id == judge.chain[0].id
+      and found.valid_from == judge.chain[0].valid_from
+      and found.uncertainty == judge.chain[0].total_uncertainty
+      and found.drift.units == doubt.whole_drift(judge.chain, measurement.taken_at, judge.drifts)
   }
 
-  figures = figures_by(measurement, id, lineage, all_drifts)
+  figures = try figures_by(measurement, judge)
   if figures.drift > 0 and 0 <= measurement.margin < figures.error() { figures } else { none }
 }
 
-fn figures_by(
-  measurement: Measurement,
-  id: CalibrationId,
-  lineage: Lineage,
-  all_drifts: DriftIndex,
-) -> Figures {
-  chain = chains.follow(lineage, id)
+// Returns none for a late calibration that's dated after the measurement.
+fn figures_by(measurement: Measurement, judge: Judge) -> Figures? {
+  first = judge.chain[0]
+  if measurement.taken_at < first.valid_from { return none }
   Figures {
-    calibration_id: id,
-    uncertainty: chain[0].total_uncertainty,
-    drift: doubt.total_drift(chain, measurement.taken_at, all_drifts.along(chain)),
+    calibration_id: first.id,
+    valid_from: first.valid_from,
+    uncertainty: first.total_uncertainty,
+    drift: judge.total_drift(measurement.taken_at),
   }
 }
 
