@@ -18,6 +18,7 @@ import ./chains
 import ./lenses { DoubtfulLens }
 import ./model { Model }
 import ./quantities { Quantity, StatedError }
+import ./status { LensStatus }
 
 with scenarios
 
@@ -1724,8 +1725,8 @@ fn Factory.random_calibration(self, edit plain: Model, edit dice: Dice, gauge: I
 
 fn Factory.record(self, edit plain: Model, reading: model.Reading) {
   (lower, upper) = (Quantity.units(reading.lower), Quantity.units(reading.upper))
-  reply =
-    @measure(reading.lens, Quantity.units(reading.value), reading.on, reading.gauge, lower, upper)
+  value = Quantity.units(reading.value)
+  reply = @measure(reading.lens, value, reading.on, reading.gauge, lower, upper, reading.feature)
   if plain.in_force(reading.gauge, reading.on) is none {
     expect reply.status() == 409
   } else {
@@ -1900,6 +1901,124 @@ test "late calibrations are judged as in the model, and take nothing off a list"
     }
 
     plant.expect_same_answers(plain)
+  })
+}
+
+// Most readings of a lens have the same feature and limits, so that they're retests of each other.
+// Many are at the edge of doubt, or a millionth inside it.
+fn Factory.random_retest(self, edit plain: Model, edit dice: Dice, gauge: Int, now: Int) {
+  on = now - dice.below(4)
+  if plain.in_force(gauge, on) is none { return }
+
+  safe = plain.uncertainty(gauge, on) + plain.drift(gauge, on)
+  margin = [-1, 0, safe - 1, safe - 1, safe, safe, 5_000_000][dice.below(7)]
+  (lower, upper) = (-10_000_000 - dice.below(12) / 11, 10_000_000 + dice.below(12) / 11)
+  @record(edit plain, model.Reading {
+    lens: "L{dice.below(6)}",
+    feature: if dice.below(6) == 0 { "diameter" } else { "thickness" },
+    gauge,
+    value: if dice.below(2) == 0 { lower + margin } else { upper - margin },
+    lower,
+    upper,
+    on,
+  })
+}
+
+// Scraps, releases or withdraws. A release is just enough, a millionth short, or has room to spare.
+fn Factory.random_decision(self, edit plain: Model, edit dice: Dice) {
+  doubtful = plain.readings.keys().filter(id => plain.doubt_size(id) is not none)
+  choices = if dice.below(5) == 0 { plain.readings.keys() } else { doubtful }
+  id = dice.rng.choice(choices) else return
+  up_to = (plain.doubt_size(id) else 2) + [-1, 0, 0, 100_000][dice.below(4)]
+  decision: model.Decision = match dice.below(8) {
+    0 => {
+      standing = dice.rng.choice(plain.decisions.keys()) else return
+      expect @withdraw_decision(standing).status() == 204
+      _ = plain.decisions.swap_remove(standing)
+      return
+    }
+    1 => :scrap(plain.readings[id].lens)
+    else => :release(id, up_to)
+  }
+
+  reply = match decision {
+    :scrap(lens) => @scrap(lens)
+    :release(_, _) => @release(id, Quantity.units(up_to))
+  }
+
+  match plain.refusal(decision) {
+    some(code) => expect refusal(reply) == "409 {code}"
+    none => plain.decisions[created(reply)] = decision
+  }
+}
+
+fn Factory.expect_same_statuses(self, plain: Model, list: Str, summary: Str) {
+  lenses = @read_list(list)
+  for listed in lenses {
+    expect listed.status.name == plain.lens_status(listed.lens)
+    for why in listed.doubts {
+      id = why.measurement.id.value
+      expect plain.doubt_status(id) == some(copy why.status.name)
+      expect plain.retest(id) == why.retest_id?.value
+    }
+  }
+
+  counts = @manager.get(summary)
+  expect counts.int_at("lenses") == lenses.size
+  for status in LensStatus.all {
+    kept = lenses.filter(listed => listed.status == status)
+    expect @read_list(list, status.name) == kept and counts.int_at(status.name) == kept.size
+  }
+}
+
+test "statuses are as in the model, and no retest or decision takes a lens off a list" (seed: u64) {
+  set_time_limit(5m)
+  var dice = Dice { rng: random.new(seed), numbers: :round }
+  with_server(() => {
+    plant = Factory { ..Factory(), tick: 1us }
+    var plain = Model {}
+    for gauge in 1..=4 {
+      _ = created(plant.add_gauge("G{gauge}", model.tier_of(gauge)))
+      plant.random_calibration(edit plain, edit dice, gauge, 4 * gauge - 20)
+    }
+
+    inches = created(plant.add_gauge("G5", 0, "in"))
+    plain.in_inches.add(inches)
+    plain.checks[created(plant.certify(inches, 0.05, from: -10))] = model.Check {
+      gauge: inches,
+      master: none,
+      uncertainty: 50_000,
+      from: -10,
+      until: 365,
+    }
+
+    plant.random_drift(edit plain, edit dice, 3, 10)
+    var before = Set<(Text, Int)>()
+    for step in 0..60 {
+      (gauge, now) = ([1, 2, 3, 3, 3, 4, 4, inches][dice.below(8)], step / 3)
+      match dice.below(20) {
+        0 => plant.random_drift(edit plain, edit dice, gauge, now + 5)
+        1..=2 => plant.random_calibration(edit plain, edit dice, 3 + dice.below(2), now - 3)
+        3..=7 => plant.random_decision(edit plain, edit dice)
+        else => plant.random_retest(edit plain, edit dice, gauge, now)
+      }
+
+      after = plant.everything_listed(plain)
+      expect after.has_all(before)
+      before = after
+
+      if step % 10 == 9 {
+        for lens in Set.of(plain.readings.map((_, reading) => copy reading.lens)) {
+          expect plant.lens_status(lens) == plain.lens_status(lens)
+        }
+      }
+    }
+
+    plant.expect_same_answers(plain)
+    plant.expect_same_statuses(plain, "/doubtful-lenses", "/doubtful-lenses/summary")
+    for id in plain.findings.keys() {
+      plant.expect_same_statuses(plain, "/drifts/{id}/lenses", "/drifts/{id}/summary")
+    }
   })
 }
 

@@ -7,15 +7,28 @@ pub const gauge_count = 8
 pub fn tier_of(gauge: Int) -> Int { (gauge - 1) / 2 }
 
 pub data Check { gauge: Int, master: Int?, uncertainty: Int, from: Int, until: Int }
-pub data Reading { lens: Text, gauge: Int, value: Int, lower: Int, upper: Int, on: Int }
+
+pub data Reading {
+  lens: Text,
+  gauge: Int,
+  value: Int,
+  lower: Int,
+  upper: Int,
+  on: Int,
+  feature: Text = "thickness",
+}
+
 pub data Finding { gauge: Int, amount: Int, since: Int, found: Int }
+pub type Decision = scrap(Text) | release(Int, Int)  // A lens, or a reading's id and `up_to`.
 
 // The keys are the ids that the server gave, in the order of entry.
 pub data Model {
   checks: Map<Int, Check> = Map(),
   readings: Map<Int, Reading> = Map(),
   findings: Map<Int, Finding> = Map(),
-  checks_before: Map<Int, Int> = Map(),  // How many had been entered before each reading.
+  checks_before: Map<Int, Int> = Map(),   // How many had been entered before each reading.
+  decisions: Map<Int, Decision> = Map(),  // Those that stand.
+  in_inches: Set<Int> = Set(),            // The other gauges are in mm.
 }
 
 pub fn Model.record(edit self, id: Int, reading: Reading) {
@@ -184,3 +197,74 @@ pub fn Model.doubts(self, causes: [Finding]) -> List<Doubt> {
 }
 
 fn Reading.allows(self, value: Int) -> Bool { @lower <= value <= @upper }
+
+// ## Closing a recall
+
+pub fn Model.retest(self, id: Int) -> Int? {
+  doubtful = @readings[id]
+  var retest: Int? = none
+  for other, reading in @readings {
+    is_alike = reading.lens == doubtful.lens
+      and reading.feature == doubtful.feature
+      and @in_inches.has(reading.gauge) == @in_inches.has(doubtful.gauge)
+      and (reading.lower, reading.upper) == (doubtful.lower, doubtful.upper)
+    is_latest = retest is not some(best) or reading.on >= @readings[best].on
+    if is_alike and reading.on > doubtful.on and is_latest { retest = other }
+  }
+
+  retest
+}
+
+// Returns a doubtful reading's uncertainty plus drift.
+pub fn Model.doubt_size(self, id: Int) -> Int? {
+  reading = @readings[id]
+  @judges(id).filter(judge => judge.distrusts(reading)).map(judge => judge.error(reading)).max()
+}
+
+// Returns none if the reading isn't doubtful.
+pub fn Model.doubt_status(self, id: Int) -> Text? {
+  size = try @doubt_size(id)
+  if @retest(id) is some(later) {
+    retest = @readings[later]
+    if not retest.allows(retest.value) { return "failed" }
+    is_safe = @judges(later).all(judge => {
+      retest.allows(retest.value - judge.error(retest))
+        and retest.allows(retest.value + judge.error(retest))
+    })
+
+    if is_safe { return "cleared" }
+  }
+
+  is_released = @decisions.any(
+    (_, made) => made is :release(reading, up_to) and reading == id and up_to >= size
+  )
+  if is_released { "released" } else { "open" }
+}
+
+fn Model.is_scrapped(self, lens: Str) -> Bool { @decisions.values().has(:scrap(lens)) }
+
+pub fn Model.lens_status(self, lens: Str) -> Text {
+  if @is_scrapped(lens) { return "scrapped" }
+  ids = @readings.keys().filter(id => @readings[id].lens == lens)
+  statuses = ids.filter_map(id => @doubt_status(id))
+  for status in ["failed", "open", "released", "cleared"] {
+    if statuses.has(status) { return status }
+  }
+
+  "not_listed"
+}
+
+// Returns the code of the 409 that a decision about a measured lens gets, if it's refused.
+pub fn Model.refusal(self, decision: Decision) -> Text? {
+  match decision {
+    :scrap(lens) => {
+      if @is_scrapped(lens) { return "scrapped" }
+      if @lens_status(lens) == "not_listed" { "not_listed" } else { none }
+    }
+    :release(id, up_to) => {
+      if @is_scrapped(@readings[id].lens) { return "scrapped" }
+      size = @doubt_size(id) else return "not_listed"
+      if up_to < size { "too_small" } else { none }
+    }
+  }
+}
