@@ -80,10 +80,11 @@ fn list_lenses(
 
 // Leaves each lens with the doubts that this list's drifts reach.
 fn show_only(matches: [Match], found: [DoubtfulLens]) -> List<DoubtfulLens> {
-  // It has the same lenses, and each has just those of its doubts that SQL picked.
+  // It has the same lenses and statuses, and each has just those of its doubts that SQL picked.
   claim result.size == found.size and every i, shown in result {
     ids = Set.of(matches[i].measurement_ids)
     shown.lens == found[i].lens
+      and shown.status == found[i].status
       and shown.doubts == found[i].doubts.filter(each => ids.has(each.measurement.id))
   }
 

@@ -100,6 +100,28 @@ fn basis_of(used: Used, lineage: Lineage, all_drifts: DriftIndex) -> Basis {
 }
 
 fn doubts_in(history: [Measurement], bases: Bases, decided: Standing) -> List<Doubt> {
+  // Every doubtful measurement is here, whatever has been measured or decided since.
+  claim every each in history {
+    if worst_doubt(each, bases[each.calibration_id].judges) is not none {
+      any found in result { found.measurement == each }
+    }
+  }
+
+  // There are no others, and each has its worst chain's figures.
+  claim every found in result {
+    history.has(found.measurement)
+      and worst_doubt(found.measurement, bases[found.measurement.calibration_id].judges)
+        is some(worst)
+      and found.calibration_id == worst.calibration_id
+      and found.uncertainty == worst.uncertainty
+      and found.drift == worst.drift
+  }
+
+  // None passes for settled without an answer.
+  claim every found in result {
+    if found.status is :cleared | :released { is_answered(found, history, bases, decided) }
+  }
+
   latest = latest_by_subject(history, bases)
   history.filter_map(each => {
     worst = try worst_doubt(each, bases[each.calibration_id].judges)
@@ -114,7 +136,13 @@ fn explain(
   bases: Bases,
   decided: Standing,
 ) -> Doubt {
-  claim result.measurement == measurement
+  claim result.measurement == measurement and result.retest_id == retest?.id
+
+  // Its status is the first of these that fits, or else open.
+  claim (result.status == :failed) == (retest is some(later) and later.margin < 0)
+  claim (result.status == :cleared) == (retest is some(later) and is_safe(later, bases))
+  claim (result.status == :released)
+    == (result.status is not :failed | :cleared and is_released(result, decided))
 
   Doubt {
     measurement,
@@ -152,8 +180,12 @@ fn follows(measurement: Measurement, other: Measurement) -> Bool {
 
 // Returns the position of each subject's latest measurement.
 fn latest_by_subject(history: [Measurement], bases: Bases) -> Map<Subject, Int> {
+  claim has_latest(result, history, bases)
+
   var latest = Map<Subject, Int>()
   for i, each in history {
+    invariant has_latest(latest, history[..i], bases)
+
     edit best = latest.get_or_insert(subject_of(each, bases), i)
     if follows(each, history[best]) { best = i }
   }
@@ -167,6 +199,14 @@ fn retest_of(
   bases: Bases,
   latest: Map<Subject, Int>,
 ) -> Measurement? {
+  proved require history.has(doubtful), has_latest(latest, history, bases)
+  claim match result {
+    some(later) => is_retest(later, doubtful, history, bases)
+    none => every other in history {
+      if are_alike(other, doubtful, bases) { other.taken_at <= doubtful.taken_at }
+    }
+  }
+
   last = history[latest[subject_of(doubtful, bases)]]
   if last.taken_at > doubtful.taken_at { last } else { none }
 }
@@ -264,6 +304,18 @@ fn group_by_lens(doubts: [Doubt], decided: Standing) -> List<DoubtfulLens> {
       and listed.doubts == doubts.filter(each => each.measurement.lens == listed.lens)
   }
 
+  // Its status comes from all of those, so it's only cleared or released while each of them is.
+  claim every listed in result {
+    some(listed.status)
+      == status.of_lens(decided.scrapped.has(listed.lens), listed.doubts.map(each => each.status))
+  }
+
+  claim every listed in result {
+    if listed.status is :cleared | :released {
+      every each in listed.doubts { each.status is :cleared | :released }
+    }
+  }
+
   groups = doubts.group_by(each => each.measurement.lens)
   groups.entry_list().map(group => DoubtfulLens {
     lens: group.key,
@@ -271,4 +323,72 @@ fn group_by_lens(doubts: [Doubt], decided: Standing) -> List<DoubtfulLens> {
       else panic("a lens with a doubt has a status"),
     doubts: group.value,
   })
+}
+
+// ## What answers a doubt, as the claims state it
+
+spec fn are_alike(one: Measurement, other: Measurement, bases: Bases) -> Bool {
+  one.lens == other.lens
+    and one.feature == other.feature
+    and bases.get(one.calibration_id)?.unit == bases.get(other.calibration_id)?.unit
+    and one.lower_limit == other.lower_limit
+    and one.upper_limit == other.upper_limit
+}
+
+spec fn is_latest(last: Measurement, history: [Measurement], bases: Bases) -> Bool {
+  every other in history {
+    if are_alike(other, last, bases) {
+      other.taken_at < last.taken_at
+        or (other.taken_at == last.taken_at and other.id.value <= last.id.value)
+    }
+  }
+}
+
+spec fn has_latest(latest: Map<Subject, Int>, history: [Measurement], bases: Bases) -> Bool {
+  every subject, at in latest {
+    0 <= at < history.size
+      and bases.has(history[at].calibration_id)
+      and subject_of(history[at], bases) == subject
+      and is_latest(history[at], history, bases)
+  }
+    and every each in history {
+      bases.has(each.calibration_id) and latest.has(subject_of(each, bases))
+    }
+}
+
+spec fn is_retest(
+  later: Measurement,
+  doubtful: Measurement,
+  history: [Measurement],
+  bases: Bases,
+) -> Bool {
+  history.has(later)
+    and are_alike(later, doubtful, bases)
+    and later.taken_at > doubtful.taken_at
+    and is_latest(later, history, bases)
+}
+
+// No chain that judges it could put it outside its limits.
+spec fn is_safe(retest: Measurement, bases: Bases) -> Bool {
+  retest.margin >= 0
+    and bases.get(retest.calibration_id) is some(basis)
+    and every judge in basis.judges {
+      first = judge.chain[0]
+      if first.valid_from <= retest.taken_at {
+        retest.margin.units
+          >= first.total_uncertainty.units
+            + doubt.whole_drift(judge.chain, retest.taken_at, judge.drifts)
+      }
+    }
+}
+
+spec fn is_released(found: Doubt, decided: Standing) -> Bool {
+  decided.released.get(found.measurement.id) is some(up_to)
+    and up_to.units >= found.uncertainty.units + found.drift.units
+}
+
+spec fn is_answered(found: Doubt, history: [Measurement], bases: Bases, decided: Standing) -> Bool {
+  is_released(found, decided) or any later in history {
+    is_retest(later, found.measurement, history, bases) and is_safe(later, bases)
+  }
 }

@@ -24,6 +24,16 @@ pub fn of_doubt(error: Quantity, retest: Retest?, released_up_to: Quantity?) -> 
 // `doubts` has all of the lens's, whichever drifts reach them. With none, it only has a status if
 // it's scrapped.
 pub fn of_lens(is_scrapped: Bool, doubts: [DoubtStatus]) -> LensStatus? {
+  claim (result == some(:scrapped)) == is_scrapped
+  claim (result is none) == (not is_scrapped and doubts.is_empty())
+
+  // Otherwise it has the status of its least settled doubt.
+  claim if not is_scrapped {
+    (result == some(:failed)) == doubts.has(:failed)
+      and (result == some(:open)) == (doubts.has(:open) and not doubts.has(:failed))
+      and (result == some(:cleared)) == (doubts.size > 0 and doubts.all(each => each == :cleared))
+  }
+
   if is_scrapped { return :scrapped }
   if doubts.has(:failed) { return :failed }
   if doubts.has(:open) { return :open }
@@ -42,6 +52,11 @@ pub data Summary is Json {
 }
 
 pub fn summarize(statuses: [LensStatus]) -> Summary {
+  // Each lens is counted under exactly one status.
+  claim result.lenses == statuses.size
+  claim result.lenses
+    == result.open + result.failed + result.cleared + result.released + result.scrapped
+
   Summary {
     lenses: statuses.size,
     open: statuses.count(each => each == :open),
