@@ -19,7 +19,7 @@ None.
 - A retest can be doubtful too. It's then a doubt of its own, and a release of one doesn't answer the other.
 - A doubt may be released whatever its status, and more than once. The largest release that stands counts.
 - A release outlasts its doubt. If the measurement stops being doubtful and later is again, the release still counts.
-- A lens's status only answers its doubts. One that has none and isn't scrapped is `not_listed`, even if it failed a measurement. A list's `?status=not_listed` gets 400.
+- A lens's status only answers its doubts. One that has none and isn't scrapped is `not_listed`, even if it failed a measurement. A list's `?status=not_listed` gets 400, and an empty `?status=` filters nothing.
 - A lens that was recorded with a hidden character can be scrapped, and asked about, like any other.
 - A drift has no direction. A lens near either limit is listed, so a wrong sign can't hide one.
 - Uncertainties accumulate by the root of the sum of their squares, as independent errors do. A drift is a bias, so it's added in full on top.
@@ -35,7 +35,7 @@ None.
 - Each page of a list shows the register as it is then. So a lens that becomes doubtful during a reading is left for the next one, if its page has gone by.
 - A withdrawn report can't be restored, and asking for its checks or lenses gets 409. Report the drift again instead.
 - A check's two gauges must have the same unit. Units are never converted.
-- Another program that adds calibrations or measurements has to do so in a serializable transaction, and add each gauge's calibrations in order of date. It may store a larger total than the service would, and the lists then use that. The database refuses NaN, an infinite time, one from the year 20000 on, and a reading, limit, drift or own uncertainty that's over 100,000,000 either side of zero.
+- Another program that adds calibrations or measurements has to do so in a serializable transaction, and add each gauge's calibrations in order of date. It may store a larger total than the service would, and the lists then use that. The database refuses NaN, an infinite time, one from the year 20000 on, and a reading, limit, drift, `up_to` or own uncertainty that's over 100,000,000 either side of zero.
 - Times are kept to the microsecond, and any further digits are dropped.
 - A time that's sent to be recorded has to be in the years 0000 to 9999 in UTC. One outside them that's already stored, or that another program adds, comes back with a sign and a six-digit year.
 - Nothing may be dated more than a minute in the future, apart from `valid_until`.

@@ -9,6 +9,19 @@ An HTTP service on Postgres. It traces a lens factory's gauges back to reference
 - A measurement is **judged** by its own chain, as if no late calibration had been entered. It's also judged by the chain of each calibration of its gauge that's entered after it and dated at or before its `taken_at`.
 - A **drift** says that a gauge was off by up to some amount, either way, from `since` until its first calibration at or after `found_at`. It reaches all that the gauge measured or checked in that time, and all that relied on those checks. The drifts of different gauges in a chain add up, and of overlapping reports on one gauge, the largest counts.
 - A lens is **doubtful** if a drift reaches one of its measurements by a chain that judges it, and 0 ≤ margin < uncertainty + drift by that chain alone. Each such measurement appears once, with the same figures in every list. Of the chains that make it doubtful, those come from the one with the largest uncertainty plus drift, or on a tie the earliest. The doubt's `calibration_id` is the first calibration of that chain.
+- A doubt's **retest**, its `retest_id`, is the latest-taken measurement with the same lens, feature, unit and limits, if that was taken after the doubtful one. On a tie it's the last entered.
+- A **decision** scraps a doubtful lens, or releases one doubt so long as its uncertainty plus drift is at most `up_to`. It stands until it's withdrawn.
+
+Retests and decisions take nothing off a list. They give each doubt a `status`, which is worked out afresh at each request, so a later drift or late check can undo it. It's the first of these that fits:
+
+| Status | When |
+|-|-|
+| `failed` | Its retest is outside the limits |
+| `cleared` | Its retest's margin is at least the retest's own uncertainty plus drift, by every chain that judges it, even one that no drift reaches |
+| `released` | A release of it stands, whose `up_to` is at least its uncertainty plus drift |
+| `open` | Otherwise |
+
+A lens is `scrapped` if a scrap of it stands. Otherwise it has the first of `failed`, `open`, `released` and `cleared` that any of its doubts has, including those that one drift's list doesn't show.
 
 Serial numbers are compared exactly, so two that differ by case, or by how an accent is encoded, are two lenses. A new serial number or feature gets 400 if it holds a control character, any space but the ordinary one, or any of U+00AD, U+200B–U+200F, U+202A–U+202E, U+2060–U+206F and U+FEFF. Those already recorded stay listed, and `?lens=` finds them.
 
@@ -46,6 +59,40 @@ Once the server is listening, this records a chain and a lens, and then finds th
 
 The last reply lists L-1001, with its margin of 0.001, uncertainty of 0.0005 and drift of 0.002.
 
+### Closing the recall
+Two more lenses turn out to have passed as narrowly, so three are `open`:
+
+    measure() {
+      api $ivan /measurements "{\"lens\": \"$1\", \"feature\": \"thickness\", \"gauge_id\": 2,
+        \"taken_at\": \"$2T10:00:00Z\", \"value\": $3, \"lower_limit\": 1.99, \"upper_limit\": 2.01}"
+    }
+    measure L-1002 2026-06-02 2.009
+    measure L-1003 2026-06-02 2.009
+    api $quinn /drifts/1/summary
+
+The reference is certified again and the micrometer checked against it, which makes that sound. Measured again, L-1001 is `cleared` and L-1002 has `failed`:
+
+    api $tess /gauges/1/certificates '{"certificate": "NPL-4712", "uncertainty": 0.0003,
+      "valid_from": "2026-07-02T00:00:00Z", "valid_until": "2028-01-01T00:00:00Z"}'
+    api $tess /gauges/2/checks '{"master_id": 1, "uncertainty": 0.0004,
+      "valid_from": "2026-07-03T08:00:00Z", "valid_until": "2026-12-01T00:00:00Z"}'
+    measure L-1001 2026-07-04 2.008
+    measure L-1002 2026-07-04 2.011
+    api $quinn '/drifts/1/lenses?status=failed'
+
+The quality manager scraps L-1002, and releases the doubt on L-1003, which is measurement 3:
+
+    api $quinn /decisions '{"action": "scrap", "lens": "L-1002", "reason": "Too thick"}'
+    api $quinn /decisions '{"action": "release", "measurement_id": 3, "up_to": 0.0025,
+      "reason": "The customer accepts it"}'
+    api $quinn /drifts/1/summary
+    api $ivan '/lens-status?lens=L-1003'
+
+Nothing is left open or failed, and the inspector is told that L-1003 is `released`:
+
+    {"lenses":3,"open":0,"failed":0,"cleared":1,"released":1,"scrapped":1}
+    {"lens":"L-1003","status":"released"}
+
 ## Routes
 | Route | Who | What it does |
 |-|-|-|
@@ -57,13 +104,19 @@ The last reply lists L-1001, with its margin of 0.001, uncertainty of 0.0005 and
 | `POST /gauges/:id/checks` | technician | Records a check, which was made at `valid_from` |
 | `POST /drifts` | technician | Reports a drift |
 | `POST /measurements` | inspector | Records a measurement |
-| `GET /drifts/:id/lenses` | quality manager | Lists the doubtful lenses that a drift reaches, and why |
-| `GET /doubtful-lenses` | quality manager | The same, for all drifts |
+| `GET /drifts/:id/lenses?status=` | quality manager | Lists the doubtful lenses that a drift reaches, and why. `status` keeps only those that have it |
+| `GET /doubtful-lenses?status=` | quality manager | The same, for all drifts |
+| `GET /drifts/:id/summary`, `/doubtful-lenses/summary` | quality manager | Counts that list's lenses by status |
 | `POST /drifts/:id/withdrawal` | quality manager | Withdraws a mistaken report, given a `reason` |
-| `GET /gauges`, `/gauges/:id/calibrations`, `/measurements?lens=`, `/drifts` | any account | Lists what's recorded |
+| `POST /decisions` | quality manager | Scraps a lens or releases a doubt, given a `reason` |
+| `POST /decisions/:id/withdrawal` | quality manager | Withdraws a decision, given a `reason` |
+| `GET /lens-status?lens=` | any account | Gives a lens's status, or `not_listed` if it has no doubt and isn't scrapped |
+| `GET /gauges`, `/gauges/:id/calibrations`, `/measurements?lens=`, `/drifts`, `/decisions?lens=` | any account | Lists what's recorded |
 | `GET /gauges/:id/chain?at=`, `/measurements/:id/chain` | any account | Traces it up to a certificate. `at` defaults to now |
 | `GET /drifts/:id/checks` | any account | Lists the checks that a drift reaches |
 | `GET /healthz` | anyone | Says whether the server is ready |
+
+A decision gets the first of these that applies: 400 for a bad field, 404 for an unknown measurement or lens, 409 `scrapped` if a scrap of that lens stands, 409 `not_listed` if the lens or measurement isn't doubtful now, and 409 `too_small` if `up_to` doesn't cover the doubt.
 
 Only `ADMIN_TOKEN` signs in as account 1, so changing that setting shuts out whoever had it. Issuing a token for account 1 gets 409 `built_in`, and one that an earlier version issued gets 401. To shut anyone else out, find their account in `GET /accounts` and issue it a new token.
 
@@ -78,12 +131,19 @@ The numbers are those of the rules in NOTES.md. A proof covers every call that r
 | 2. In force, and never repaired | Given a gauge's latest calibration at a moment, the answer is exactly the one that had begun, and hadn't expired or been replaced. A calibration is only saved if it begins after the last calibration and the last use as a master that were found for its gauge, and ends after the last measurement that was found. It then changes nothing that was in force before its date, or at such a use, and is in force at each measurement since its date. | The database refuses a backdated calibration, and a measurement or a check that's tied to a calibration that wasn't in force. | Finding the latest calibration and those last events. That valid writes are accepted. That a measurement's own chain still judges it after a late calibration. |
 | 3. Uncertainty never shrinks | The total that's worked out for a check is the root of the sum of squares, rounded up. It's above the master's, and at least the check's own. | The database refuses a new total that's under that root. | That the total which is saved is that one. |
 | 4. Listed if doubtful, and not otherwise | The margins that count as too narrow under a chain are exactly those under its uncertainty plus its drift, counting every report that was loaded. They include every reading whose lens those drifts could put outside its limits, and none that no drift reaches. Given the calibrations that a list's drifts reach, when the first drift to reach each began, and a time by which each had ended, the dates and margins that are worked out for the list cover exactly the too narrow readings that those drifts reach. A late calibration's dates and margins are also given to each calibration that it was found to be late for. Of the chains that were found to judge a measurement, one that makes it doubtful is enough, and the figures are those of the worst such chain, or on a tie the earliest. | Each measurement in a list has a chain with a drift, and passed by less than that chain's uncertainty plus that drift. | Loading the reports that stand, following them down to calibrations, finding when those ended and what they were late for, working out each measurement's margin, fetching the measurements that those dates and margins cover, and finding the chains that judge each. |
-| 5. Listed once | On a page, each lens of the doubts that were fetched appears once, with all of its own and no others. No lens appears without one. | | Keeping a lens off a second page. |
+| 5. Listed once | On a page, each lens of the doubts that were found appears once, with those of its own that the page's query picked, and no others. | | That the query picks a doubt for each lens, and keeps a lens off a second page. |
 | 6. Never changed or removed | | The database refuses to update, delete or truncate calibrations, measurements, reports and withdrawals. | |
 | 7. Never taken off a list | | | All of it, by reading every list before and after each calibration in random histories. |
+| 8. Cleared or released only while answered | Given the measurements, chains and releases that were loaded, a doubt is only cleared or released if its retest is safe by each of its chains, or a release covers it. A lens is only cleared or released if each of the doubts that were found for it is. | | Loading a lens's measurements, their units and chains, and the decisions that stand. That a doubt which is answered does get that status. What `/lens-status` replies. Which decisions are refused. |
+| 9. Kept on the list, and counted once | Each loaded measurement that its chains make doubtful has a doubt, with the same figures whatever the retests and decisions are. A summary's five counts add up to its `lenses`. | A page has every lens and doubt that its query picked. | That no retest or decision changes what's picked. That a summary and a filter agree with the list, and that filtered pages are full. |
+| 10. Decisions never changed or removed | | The database refuses to update, delete or truncate decisions and their withdrawals. | |
 
 The database's checks hold for any program that writes to it, though the tables' owner could drop them, and that's the role that the server connects as. They apply to new writes, so upgrading doesn't check the rows that are already there. A trigger fills in a calibration's `late_for` and `late_until`, whatever the writer gives, and the lists rely on them.
 
 The roles are only tested, and so are the limits on account 1's tokens, on characters and on years. The tests also try each of the database's checks with plain statements, and include races, retries, and random histories that are compared with a plain model, to the microsecond and the millionth.
 
-Each page of doubtful lenses works out its whole list afresh. On four cores, a page took 0.4 s when the drifts reached 20,000 calibrations, 2 s for 100,000 and 8 s for 400,000. Add about 2 s for each million doubtful measurements. Many overlapping reports cost more: 10 s for 66,000 calibrations, with 165 such reports on each gauge. Late checks cost little, even a year of them at once, unless a gauge's checks stay far behind its measurements: 5,500 checks, each entered 7 checks behind, took 1 s, at 30 behind 5 s, and at 200 behind the list ran out of memory and got 507. A request is stopped after 30 s. Lists share the server's 16 connections to the database, so that many at once hold up the inspectors.
+Each page of doubtful lenses works out its whole list afresh. On four cores, a page took 0.4 s when the drifts reached 20,000 calibrations, 2 s for 100,000 and 8 s for 400,000. Add about 2 s for each million doubtful measurements. Many overlapping reports cost more: 10 s for 66,000 calibrations, with 165 such reports on each gauge. Late checks cost little, even a year of them at once, unless a gauge's checks stay far behind its measurements: 5,500 checks, each entered 7 checks behind, took 1 s, at 30 behind 5 s, and at 200 behind the list ran out of memory and got 507.
+
+A summary judges every measurement of its lenses, and so does a filtered page, until it's full. For a recall of 20,000 lenses, that took 0.5 s when each had one measurement and a retest, 3.5 s with 50 measurements each, and 3 s with 10 each under a year of late checks. A summary of a million lenses took 22 s.
+
+A request is stopped after 30 s. Lists share the server's 16 connections to the database, so that many at once hold up the inspectors.
