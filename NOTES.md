@@ -1,7 +1,7 @@
 # Notes
 
 ## Open questions
-None.
+- Should an extension that's granted after its calibration ran out cover the time in between? For now it's accepted, but only counts from its `granted_at`, since by rule 2 nothing later repairs a measurement. So if a check ran out on 1 March and is extended on 5 March, a reading or a check dated 3 March still gets 409 `not_calibrated`. A grant that was made in time and entered afterward leaves no such gap.
 
 ## Rules that must always hold
 1. Every measurement can be traced, through ever better gauges, to a certified reference.
@@ -14,8 +14,13 @@ None.
 8. A lens is cleared or released only while every one of its doubts is answered, by a retest that's safely inside the limits or a release that's large enough.
 9. No retest or decision takes a lens off an unfiltered list, and each listed lens is counted under exactly one status.
 10. Nobody can change or remove a decision or its withdrawal.
+11. No gauge is used past its calibration's `valid_until` without an extension on record, and never more than 30 days past it.
+12. Nobody can change or remove an extension.
 
 ## Other rules
+- An extension is never refused for how its `granted_at` compares with other dates, or because its calibration has been replaced. One that's granted at or after its own `valid_until` covers nothing, but still sets the due date that the next has to pass.
+- An extension isn't a calibration, so it ends no drift. A drift reaches what was measured or checked under it.
+- A measurement's chain shows each calibration's `extended_until` as it is now, even if the extension came after the measurement.
 - A retest can be doubtful too. It's then a doubt of its own, and a release of one doesn't answer the other.
 - A doubt may be released whatever its status, and more than once. The largest release that stands counts.
 - A release outlasts its doubt. If the measurement stops being doubtful and later is again, the release still counts.
@@ -24,7 +29,7 @@ None.
 - A drift has no direction. A lens near either limit is listed, so a wrong sign can't hide one.
 - Uncertainties accumulate by the root of the sum of their squares, as independent errors do. A drift is a bias, so it's added in full on top.
 - A measurement relies on the calibration that a master had when it was used for the check, since that's when its error was passed on. The check outlasts that calibration.
-- A calibration is in force from `valid_from` until just before `valid_until` or the gauge's next calibration. An older one never comes back into force.
+- A calibration is in force from `valid_from` until just before `valid_until`, and from each extension's `granted_at` until just before that one's `valid_until`. It's never in force before its `valid_from`, or from the gauge's next calibration on, so an older one never comes back into force.
 - A calibration dated exactly at a drift's `found_at` ends that drift, and a use exactly at its `since` is affected.
 - A value on a limit passes. So a lens whose margin equals the uncertainty plus the drift isn't listed.
 - A measurement that failed is never doubtful, but its lens is still listed if another of its measurements is.
@@ -35,7 +40,7 @@ None.
 - Each page of a list shows the register as it is then. So a lens that becomes doubtful during a reading is left for the next one, if its page has gone by.
 - A withdrawn report can't be restored, and asking for its checks or lenses gets 409. Report the drift again instead.
 - A check's two gauges must have the same unit. Units are never converted.
-- Another program that adds calibrations or measurements has to do so in a serializable transaction, and add each gauge's calibrations in order of date. It may store a larger total than the service would, and the lists then use that. The database refuses NaN, an infinite time, one from the year 20000 on, and a reading, limit, drift, `up_to` or own uncertainty that's over 100,000,000 either side of zero.
+- Another program that adds calibrations or measurements has to do so in a serializable transaction, and add each gauge's calibrations in order of date. It may store a larger total than the service would, and the lists then use that. Its extensions have to end after the calibration's own `valid_until`, and within 30 days of it, but may come in any order. The database refuses NaN, an infinite time, one from the year 20000 on, and a reading, limit, drift, `up_to` or own uncertainty that's over 100,000,000 either side of zero.
 - Times are kept to the microsecond, and any further digits are dropped.
 - A time that's sent to be recorded has to be in the years 0000 to 9999 in UTC. One outside them that's already stored, or that another program adds, comes back with a sign and a six-digit year.
 - Nothing may be dated more than a minute in the future, apart from `valid_until`.
