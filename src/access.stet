@@ -122,6 +122,21 @@ pub fn calibrations_to_write(_: Technician) -> sql.Writable<Calibrations, sql.Ev
   Calibrations.rows()
 }
 
+pub type Extensions {}
+pub type ExtensionId = Id<Extensions>
+Extensions is tables.Shared { name = "extension" }
+
+pub Extensions is row_ids.Table {
+  Key = Int
+  fn column() -> row_ids.Column { Extensions.whole().ids_in("id") }
+}
+
+pub fn extensions() -> sql.Rows<Extensions> { Extensions.rows().read_only() }
+
+pub fn extensions_to_write(_: QualityManager) -> sql.Writable<Extensions, sql.Everyone> {
+  Extensions.rows()
+}
+
 pub type Measurements {}
 pub type MeasurementId = Id<Measurements>
 Measurements is tables.Shared { name = "measurement" }

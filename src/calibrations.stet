@@ -1,6 +1,7 @@
 // The routes for certificates and checks, and the lookups that follow them up a chain.
 import error
 import json { Json }
+import sql
 import server/db { Page, Tx }
 import server/http { Created, SignedIn }
 import server/row
@@ -129,7 +130,7 @@ fn append(edit tx: Tx, by: Technician, entry: Entry) -> Calibration {
       ({entry.gauge_id}, {entry.certificate}, {entry.master_id}, {entry.master_calibration_id},
        {entry.valid_from}, {entry.valid_until}, {entry.own_uncertainty}, {entry.total_uncertainty},
        {by.account_id})
-    returning *
+    returning *, null::timestamptz as extended_until
     """))
 }
 
@@ -144,6 +145,21 @@ fn last_events(edit tx: Tx, id: GaugeId) -> LastEvents {
 
 // ## Reading
 
+// Every calibration, with the date that it has been extended until.
+pub fn rows() -> sql.Rows<Calibration> {
+  """
+    select calibration.*, (
+      select max(extension.valid_until) from {access.extensions()}
+      where extension.calibration_id = calibration.id) as extended_until
+    from {access.calibrations()}
+    """
+}
+
+// Fails with 404 if there's no such calibration.
+pub fn find(edit tx: Tx, id: CalibrationId) -> Calibration {
+  error.found(tx.one<Calibration>("select * from {rows()} where id = {id}"))
+}
+
 // Returns the gauge's calibration at a moment, or fails with 409.
 pub fn in_force(edit tx: Tx, id: GaugeId, at: Moment) -> Calibration {
   claim if succeeds { result.valid_from <= at < result.valid_until }
@@ -157,7 +173,7 @@ pub fn in_force(edit tx: Tx, id: GaugeId, at: Moment) -> Calibration {
 
 fn latest_begun(edit tx: Tx, id: GaugeId, at: Moment) -> Calibration? {
   tx.one<Calibration>("""
-    select * from {access.calibrations()} where gauge_id = {id} and valid_from <= {at}
+    select * from {rows()} where gauge_id = {id} and valid_from <= {at}
     order by valid_from desc limit 1
     """)
 }
@@ -165,9 +181,9 @@ fn latest_begun(edit tx: Tx, id: GaugeId, at: Moment) -> Calibration? {
 pub fn lineage(edit tx: Tx, ids: [CalibrationId]) -> chains.Lineage {
   found = tx.all<Calibration>("""
     with recursive above as (
-      select * from {access.calibrations()} where id = any({ids})
+      select * from {rows()} where id = any({ids})
       union
-      select calibration.* from {access.calibrations()}
+      select calibration.* from {rows()} calibration
       join above on calibration.id = above.master_calibration_id)
     select * from above
     """)
@@ -193,5 +209,5 @@ fn list_calibrations(
   paging: Paging,
 ) -> Page<Calibration> {
   gauge = gauges.find(edit tx, id)
-  tx.page<Calibration>(access.calibrations().where("gauge_id = {gauge.id}"), "id", paging.page())
+  tx.page<Calibration>(rows().where("gauge_id = {gauge.id}"), "id", paging.page())
 }

@@ -13,6 +13,7 @@ pub data Calibration is Json, Row {
   master_calibration_id: CalibrationId?,  // The master's, as it was in force at the check.
   valid_from: Moment,                     // For a check, this is when it was made.
   valid_until: Moment,
+  extended_until: Moment?,  // The latest of its extensions' due dates.
   own_uncertainty: StatedError,
   total_uncertainty: Uncertainty,
   recorded_by: Int,
@@ -103,6 +104,18 @@ pub proof fn late_ones_leave_no_gap(
   require last.measured is some(measured) and new.valid_from <= taken_at <= measured
 
   claim was_in_force(history + [new], new, taken_at)
+}
+
+// ## Extensions
+
+const longest_extension = 720h
+
+pub type NewDueDate = allowed | not_later | too_long
+
+// The limit is counted from the calibration's own date, so that extensions can't add up past it.
+pub fn judge_due_date(calibration: Calibration, new: Moment) -> NewDueDate {
+  if new <= (calibration.extended_until else calibration.valid_until) { return :not_later }
+  if new - calibration.valid_until > longest_extension { :too_long } else { :allowed }
 }
 
 // ## Following a chain

@@ -333,5 +333,35 @@ pub Migrations is db.Schema {
     ),
     db_rules.on_update("decision_withdrawal_is_final", "decision_withdrawal", "false"),
     db_rules.on_delete("decision_withdrawal_is_kept", "decision_withdrawal", "false"),
+    db.step(
+      "create_extension",
+      """
+        create table extension (
+          id bigserial primary key,
+          calibration_id bigint not null references calibration,
+          granted_at timestamptz not null,
+          valid_until timestamptz not null,
+          reason text not null,
+          recorded_by bigint not null references account,
+          recorded_at timestamptz not null default now(),
+          check (isfinite(least(granted_at, recorded_at))),
+          check (greatest(granted_at, valid_until, recorded_at) < '20000-01-01Z'));
+        create index extension_by_calibration on extension (calibration_id, valid_until)
+        """,
+    ),
+    db_rules.on_update("extension_is_final", "extension", "false"),
+    db_rules.on_delete("extension_is_kept", "extension", "false"),
+
+    // It's in hours, since the length of a day would depend on the writer's time zone.
+    db_rules.on_insert(
+      "extension_is_within_30_days",
+      "extension",
+      """
+        exists (
+          select 1 from calibration
+          where calibration.id = new.calibration_id and calibration.valid_until < new.valid_until
+            and new.valid_until <= calibration.valid_until + interval '720 hours')
+        """,
+    ),
   ]
 }

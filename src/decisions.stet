@@ -8,7 +8,7 @@ import server/http { Created, SignedIn }
 import server/row
 import server/verbs { Verbs }
 import ./access { DecisionId, MeasurementId, QualityManager }
-import ./inputs { Label, Paging, Reason, Withdrawal }
+import ./inputs { Label, Paging, StorableReason, Withdrawal }
 import ./lenses { Doubt }
 import ./measurements
 import ./quantities { StatedError }
@@ -41,9 +41,6 @@ NewDecision is Json { tag = :member("action") }
 
 data NewScrap { lens: Label, reason: StorableReason }
 data NewRelease { measurement_id: MeasurementId, up_to: StatedError, reason: StorableReason }
-
-// The insert would refuse a NUL too, but a bad field has to come before the other refusals.
-type StorableReason = Reason where not it.has(0), "can't have a NUL character"
 
 fn add_decision(by: QualityManager, edit tx: Tx, new: NewDecision) -> Created<Decision> {
   match new {

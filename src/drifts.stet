@@ -8,6 +8,7 @@ import server/http { Created, SignedIn }
 import server/row
 import server/verbs { Verbs }
 import ./access { CalibrationId, GaugeId, QualityManager, Technician }
+import ./calibrations
 import ./chains { Calibration }
 import ./doubt { Drift, DriftIndex }
 import ./gauges
@@ -148,7 +149,7 @@ fn list_affected_checks(
   paging: Paging,
 ) -> Page<Calibration> {
   ids = reach_of(edit tx, id).map(reached => reached.id)
-  checks = access.calibrations()
+  checks = calibrations.rows()
     .where("id = any({ids})")
     .where("gauge_id <> (select drift.gauge_id from {access.drifts()} where drift.id = {id})")
   tx.page<Calibration>(checks, "id", paging.page())

@@ -84,6 +84,14 @@ pub fn Factory.check(
   @technician.post("/gauges/{gauge}/checks", body.finish())
 }
 
+pub fn Factory.extend(self, calibration: Int, granted: Int, until: Int) -> Reply {
+  body = json.object()
+    .put("granted_at", @time(granted))
+    .put("valid_until", @time(until))
+    .put("reason", "the lab is busy")
+  @manager.post("/calibrations/{calibration}/extensions", body.finish())
+}
+
 pub fn Factory.measure(
   self,
   lens: Str,

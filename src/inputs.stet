@@ -30,6 +30,9 @@ fn is_hidden(c: Char) -> Bool {
 pub type Reason = Text where not it.is_blank(), "can't be blank"
 pub data Withdrawal is Json { reason: Reason }
 
+// An insert would refuse a NUL too, but this is for where a bad field comes before other refusals.
+pub type StorableReason = Reason where not it.has(0), "can't have a NUL character"
+
 // A time that's sent to be recorded. It comes back in UTC, and RFC 3339 has no other years. A
 // stored one may be any Moment.
 pub type Time = Moment where earliest <= it <= latest, "must be in the years 0000 to 9999 in UTC"

@@ -12,6 +12,7 @@ import ./access { Role }
 import ./accounts
 import ./database
 import ./decisions
+import ./extensions
 import ./gauges
 import ./doubtful_lenses
 import ./drifts
@@ -26,6 +27,7 @@ fn add_routes(edit router: http.Router<Text>) {
   accounts.add_routes(edit router)
   gauges.add_routes(edit router)
   calibrations.add_routes(edit router)
+  extensions.add_routes(edit router)
   measurements.add_routes(edit router)
   drifts.add_routes(edit router)
   doubtful_lenses.add_routes(edit router)

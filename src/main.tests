@@ -1242,6 +1242,145 @@ test "when scraps of one lens race, only one is saved" {
   })
 }
 
+// ## Extensions
+// These count time in microseconds. Reference A, M and P have the ids `reference`, `master` and
+// `probe`, and so do A's certificate and M's check.
+
+// Returns the start of a day in 2026, such as "03-15".
+fn date(month_and_day: Str) -> Int { minute("2026-{month_and_day}") * 60_000_000 }
+
+// M's check ran until 1 March, and has been extended until 15 March. P hasn't been checked.
+fn Factory.with_extension() -> Factory {
+  plant = Factory { ..Factory(), tick: 1us }
+  for tier, name in ["A", "M", "P"] { _ = created(plant.add_gauge(name, tier)) }
+  _ = created(plant.certify(reference, 0.0003, date("01-01"), date("12-01")))
+  _ = created(plant.check(master, reference, 0.0004, date("02-01"), date("03-01")))
+  _ = created(plant.extend(master, granted: date("02-25"), until: date("03-15")))
+  plant
+}
+
+test "another extension has to end later, and within 30 days of the calibration's own date" {
+  with_server(() => {
+    plant = Factory.with_extension()
+    granted = date("03-10")
+    for until in [date("02-20"), date("03-14"), date("03-15")] {
+      expect refusal(plant.extend(master, granted, until)) == "409 not_later"
+    }
+
+    expect refusal(plant.extend(master, granted, date("03-31") + 1)) == "409 too_long"
+    _ = created(plant.extend(master, granted, date("03-31")))
+    expect refusal(plant.extend(master, granted, date("03-31") + 1)) == "409 too_long"
+
+    shown = plant.inspector.get("/gauges/{master}/calibrations")
+    expect shown.int_at("items.size") == 1
+    expect shown.text_at("items.0.valid_until") == "2026-03-01T00:00:00.000Z"
+    expect shown.text_at("items.0.extended_until") == "2026-03-31T00:00:00.000Z"
+
+    expect refusal(plant.extend(reference, granted, date("12-01"))) == "409 not_later"
+    _ = created(plant.extend(reference, granted, date("12-01") + 1))
+  })
+}
+
+test "an extension comes back as it was recorded, and any account can page through them" {
+  with_server(() => {
+    plant = Factory.with_extension()
+    _ = created(plant.extend(reference, date("11-20"), date("12-20")))
+    second = plant.extend(master, date("03-10"), date("03-31"))
+    expect second.body
+      == `{"id":3,"calibration_id":2,"granted_at":"2026-03-10T00:00:00.000Z",`
+        + `"valid_until":"2026-03-31T00:00:00.000Z","reason":"the lab is busy","recorded_by":4,`
+        + `"recorded_at":`
+        + "{second.json_at("recorded_at")}}"
+
+    path = "/calibrations/{master}/extensions?limit=1"
+    for client in [plant.technician, plant.inspector, plant.manager, admin()] {
+      first = client.get(path)
+      expect first.int_at("items.size") == 1 and first.int_at("items.0.id") == 1
+      last = client.get("{path}&after={first.text_at("next")}")
+      expect last.json_at("items") == "[{second.body}]" and not last.contains(`"next"`)
+    }
+
+    expect plant.inspector.get("/calibrations/99/extensions").status() == 404
+  })
+}
+
+test "a calibration is shown with extended_until only if it has been extended" {
+  with_server(() => {
+    plant = Factory.with_extension()
+    _ = created(plant.measure("L-1", 10, date("02-10"), master))
+    _ = created(plant.report_drift(reference, 0.1, date("01-01"), date("02-20")))
+    for (path, at) in [
+      ("/gauges/{master}/calibrations", "items.0"),
+      ("/drifts/1/checks", "items.0"),
+      ("/gauges/{master}/chain?at=2026-02-10T00:00:00Z", "0"),
+      ("/measurements/1/chain", "0"),
+    ] {
+      expect plant.inspector.get(path).text_at("{at}.extended_until") == "2026-03-15T00:00:00.000Z"
+    }
+
+    expect not plant.inspector.get("/measurements/1/chain").json_at("1").contains("extended_until")
+    _ = created(plant.extend(reference, date("11-20"), date("12-20")))
+    expect plant.inspector.get("/measurements/1/chain").text_at("1.extended_until")
+      == "2026-12-20T00:00:00.000Z"
+  })
+}
+
+test "an extension needs the quality manager, then sound fields, and then a known calibration" {
+  with_server(() => {
+    plant = Factory.with_extension()
+    for other in [plant.technician, plant.inspector, admin()] {
+      reply = Factory { ..plant, manager: other }.extend(master, date("03-10"), date("03-20"))
+      expect reply.status() == 403
+    }
+
+    sound = `{"granted_at":"2026-03-10T00:00:00Z","valid_until":"2026-03-20T00:00:00Z",`
+      + `"reason":"busy"}`
+    for body in [
+      sound.replace("busy", " "),
+      sound.replace("busy", `a\u0000b`),
+      sound.replace(`,"reason":"busy"`, ""),
+      sound.replace(`"valid_until":"2026-03-20T00:00:00Z",`, ""),
+      sound.replace(`"granted_at":"2026-03-10T00:00:00Z",`, ""),
+      sound.replace("2026-03-10T00:00:00Z", "{Clock.now() + 24h}"),
+      sound.replace("2026-03-10T00:00:00Z", "0000-01-01T00:00:00+23:59"),
+      sound.replace("2026-03-20T00:00:00Z", "9999-12-31T23:59:59-23:59"),
+    ] {
+      for id in [master, 99] {
+        expect (body, plant.manager.post("/calibrations/{id}/extensions", body).status())
+          == (body, 400)
+      }
+    }
+
+    expect plant.manager.post("/calibrations/99/extensions", sound).status() == 404
+    expect created(plant.manager.post("/calibrations/{master}/extensions", sound)) == 2
+  })
+}
+
+test "a retry gets the same extension, even if a reply is lost" {
+  with_server(() => {
+    var plant = Factory.with_extension()
+    plant.manager = plant.manager.with_header("idempotency-key", "k")
+    _ = simulate(only: [:lost_reply], () => plant.extend(master, date("03-10"), date("03-20")))
+    replies = List.filled_by(2, _ => plant.extend(master, date("03-10"), date("03-20")))
+    expect replies.all(reply => reply.status() == 201) and replies[0].body == replies[1].body
+    expect plant.inspector.get("/calibrations/{master}/extensions").int_at("items.size") == 2
+  })
+}
+
+test "when extensions to one date race, only one is saved" {
+  with_server(() => {
+    plant = Factory.with_extension()
+    replies = simulate(
+      only: [],
+      () => tasks.map_index(3, _ => plant.extend(master, date("03-10"), date("03-20"))),
+    )
+
+    refused = replies.filter(reply => reply.status() != 201)
+    expect refused.map(reply => refusal(reply)) == ["409 not_later", "409 not_later"]
+    expect plant.inspector.get("/calibrations/{master}/extensions").int_at("items.size") == 2
+  })
+}
+
 // ## What the database refuses by itself
 
 // Returns "saved", or else what refused the write, so that a misspelled one can't pass a test.
@@ -1276,6 +1415,7 @@ fn fill_register() -> Factory {
   _ = created(plant.release(created(plant.measure("B", 10.95, on: 5, gauge: master)), up_to: 1))
   expect plant.withdraw_decision(1).status() == 204
   _ = created(plant.scrap("B"))
+  _ = created(plant.extend(master, granted: 5, until: 370))
   plant
 }
 
@@ -1293,6 +1433,8 @@ test "no statement changes what's recorded" {
     expect outcome("update decision set up_to = 2 where id = 1") == "decision_is_final"
     expect outcome("update decision_withdrawal set decision_id = 2")
       == "decision_withdrawal_is_final"
+    expect outcome("update extension set valid_until = {day(371)}") == "extension_is_final"
+    expect outcome("update extension set reason = 'no'") == "extension_is_final"
     expect outcome("""
       insert into measurement (id, lens, feature, gauge_id, calibration_id, taken_at, value,
         lower_limit, upper_limit, recorded_by)
@@ -1312,6 +1454,7 @@ test "no statement removes what's recorded, or empties a table" {
     expect outcome("delete from decision where id = 2") == "decision_is_kept"
     expect outcome("delete from decision where id = 1") == "a foreign key"
     expect outcome("delete from decision_withdrawal") == "decision_withdrawal_is_kept"
+    expect outcome("delete from extension") == "extension_is_kept"
     expect outcome("delete from drift where id = 2") == "drift_is_kept"
     expect outcome("delete from withdrawal") == "withdrawal_is_kept"
     expect outcome("delete from gauge where id = 3") == "a foreign key"
@@ -1324,6 +1467,7 @@ test "no statement removes what's recorded, or empties a table" {
     expect outcome("truncate decision") == is_referred_to
     expect outcome("truncate decision cascade") == cannot_truncate
     expect outcome("truncate decision_withdrawal") == cannot_truncate
+    expect outcome("truncate extension") == cannot_truncate
     expect outcome("truncate withdrawal") == cannot_truncate
     expect outcome("truncate calibration cascade") == cannot_truncate
     expect outcome("truncate drift cascade") == cannot_truncate
@@ -1363,6 +1507,31 @@ fn new_measurement(calibration: Int, on: Int) -> sql.Statement {
       upper_limit, recorded_by)
     values ('A', 'thickness', {probe}, {calibration}, {day(on)}, 10, 9, 11, 1)
     """
+}
+
+fn new_extension(calibration: Int, granted: Moment, until: Moment) -> sql.Statement {
+  """
+    insert into extension (calibration_id, granted_at, valid_until, reason, recorded_by)
+    values ({calibration}, {granted}, {until}, 'imported', 1)
+    """
+}
+
+test "no statement shortens a calibration, or extends it by over 720 hours in any time zone" {
+  with_server(() => {
+    plant = Factory.with_extension()
+    (due, refused) = (plant.time(date("03-01")), "extension_is_within_30_days")
+    for until in [due - 1us, due, due + 720h + 1us] {
+      expect outcome(new_extension(master, due, until)) == refused
+    }
+
+    // The clocks there go forward on 29 March.
+    with db.Pool = db.new_pool(), db.Db = test_db.of_scene() {
+      expect outcome_of(() => db.transaction(tx => {
+        _ = tx.execute_one<Text>("select set_config('timezone', 'Europe/Berlin', true)")
+        tx.execute(new_extension(master, due, due + 720h))
+      })) == "saved"
+    }
+  })
 }
 
 test "no statement adds a calibration that breaks its chain or shrinks the uncertainty" {
@@ -1599,6 +1768,11 @@ fn import_row(table: Str, changes: Str) -> Text {
         jsonb_populate_record(sound, {changes}::text::jsonb) changed
       where sound.decision_id = 1
       """
+    "extension" => """
+      insert into extension select changed.* from extension sound,
+        jsonb_populate_record(sound, {changes}::text::jsonb) changed
+      where sound.id = 1
+      """
     else => panic("a new table needs a case here")
   })
 }
@@ -1654,6 +1828,8 @@ test "the server can read any time or number that another program is able to add
       saved_in.add(table)
       for path in [
         "/gauges/{gauge}/calibrations",
+        "/gauges/{master}/calibrations",
+        "/calibrations/{master}/extensions",
         "/measurements",
         "/drifts",
         "/doubtful-lenses",
@@ -1663,8 +1839,10 @@ test "the server can read any time or number that another program is able to add
       }
     }
 
-    expect saved_in.keys()
-      == ["calibration", "decision", "decision_withdrawal", "drift", "measurement", "withdrawal"]
+    expect saved_in.keys() == [
+      "calibration", "decision", "decision_withdrawal", "drift", "extension", "measurement",
+      "withdrawal",
+    ]
   })
 }
 
@@ -2030,7 +2208,8 @@ fn set_up_staff(name: Str) -> Customer {
   standard = created(plant.add_gauge("{name}'s standard", 0))
   gauge = created(plant.add_gauge("{name}'s gauge", 1))
   _ = created(plant.certify(standard, 0.003, from: 0))
-  _ = created(plant.check(gauge, standard, 0.004, from: 1))
+  check = created(plant.check(gauge, standard, 0.004, from: 1))
+  _ = created(plant.extend(check, granted: 5, until: 370))
   narrow = created(plant.measure("{name}'s lens", 10.95, on: 5, gauge: gauge))
   _ = created(plant.report_drift(standard, 0.1, since: 0, found: 10))
   _ = created(plant.release(narrow, up_to: 1))
@@ -2041,7 +2220,10 @@ fn set_up_staff(name: Str) -> Customer {
     staff: [admin()],
     staff_only: ["/accounts/*"],
     refused: [
-      (plant.manager, "POST /* except /drifts/:id/withdrawal /decisions/*"),
+      (
+        plant.manager,
+        "POST /* except /drifts/:id/withdrawal /decisions/* /calibrations/:id/extensions",
+      ),
       (plant.technician, "POST /* except /gauges/* /drifts"),
       (plant.inspector, "POST /* except /measurements"),
       (admin(), "POST /* except /accounts/*"),

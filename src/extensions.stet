@@ -1,0 +1,67 @@
+// The routes for extensions, by which the quality manager puts off a calibration's due date.
+import error
+import json { Json }
+import sql { Row }
+import server/db { Page, Tx }
+import server/http { Created, SignedIn }
+import server/row
+import server/verbs { Verbs }
+import ./access { CalibrationId, ExtensionId, QualityManager }
+import ./calibrations
+import ./chains
+import ./inputs { Paging, StorableReason, Time }
+
+pub fn add_routes(edit router: http.Router<Text>) {
+  router.change("POST /calibrations/:id/extensions", add_extension)
+  router.query("GET /calibrations/:id/extensions", list_extensions)
+}
+
+data Extension is Json, Row {
+  id: ExtensionId,
+  calibration_id: CalibrationId,
+  granted_at: Moment,
+  valid_until: Moment,
+  reason: Text,
+  recorded_by: Int,
+  recorded_at: Moment,
+}
+
+data NewExtension is Json { granted_at: Time, valid_until: Time, reason: StorableReason }
+
+fn add_extension(
+  by: QualityManager,
+  edit tx: Tx,
+  id: CalibrationId,
+  new: NewExtension,
+) -> Created<Extension> {
+  inputs.refuse_future("granted_at", new.granted_at)
+  match chains.judge_due_date(calibrations.find(edit tx, id), new.valid_until) {
+    :allowed => {}
+    :not_later => fail error.conflict(
+      "valid_until must be after the calibration's due date so far.",
+      code: "not_later",
+    )
+    :too_long => fail error.conflict(
+      "valid_until can't be more than 30 days after the calibration's own.",
+      code: "too_long",
+    )
+  }
+
+  Created(row.required(tx.execute_one<Extension>("""
+    insert into {access.extensions_to_write(by)}
+      (calibration_id, granted_at, valid_until, reason, recorded_by)
+    values ({id}, {new.granted_at}, {new.valid_until}, {new.reason}, {by.account_id})
+    returning *
+    """)))
+}
+
+fn list_extensions(
+  _: SignedIn<Text>,
+  edit tx: Tx,
+  id: CalibrationId,
+  paging: Paging,
+) -> Page<Extension> {
+  calibration = calibrations.find(edit tx, id)
+  rows = access.extensions().where("calibration_id = {calibration.id}")
+  tx.page<Extension>(rows, "id", paging.page())
+}
