@@ -7,7 +7,7 @@ import server/http { Created, SignedIn }
 import server/row
 import server/verbs { Verbs }
 import ./access { CalibrationId, GaugeId, Technician }
-import ./chains { Calibration, LastEvents }
+import ./chains { Calibration, Grant, LastEvents }
 import ./gauges
 import ./inputs { Label, Paging, Time }
 import ./quantities { StatedError, Uncertainty }
@@ -162,10 +162,20 @@ pub fn find(edit tx: Tx, id: CalibrationId) -> Calibration {
 
 // Returns the gauge's calibration at a moment, or fails with 409.
 pub fn in_force(edit tx: Tx, id: GaugeId, at: Moment) -> Calibration {
-  claim if succeeds { result.valid_from <= at < result.valid_until }
+  claim if succeeds { result.valid_from <= at }
+  claim if succeeds and result.valid_until <= at {
+    any grants_of(_, _) returned found { chains.was_extended(result, found, at) }
+  }
+
   claim if succeeds { latest_begun(_, id, at) returned some(result) }
 
-  chains.in_force(latest_begun(edit tx, id, at), at) else fail error.conflict(
+  latest = latest_begun(edit tx, id, at)
+  grants: List<Grant> = match latest {
+    some(due) if due.valid_until <= at => grants_of(edit tx, due.id)
+    else => []
+  }
+
+  chains.in_force(latest, grants, at) else fail error.conflict(
     "Gauge {id.value} had no calibration in force then.",
     code: "not_calibrated",
   )
@@ -175,6 +185,13 @@ fn latest_begun(edit tx: Tx, id: GaugeId, at: Moment) -> Calibration? {
   tx.one<Calibration>("""
     select * from {rows()} where gauge_id = {id} and valid_from <= {at}
     order by valid_from desc limit 1
+    """)
+}
+
+fn grants_of(edit tx: Tx, id: CalibrationId) -> List<Grant> {
+  tx.all<Grant>("""
+    select calibration_id, granted_at, valid_until from {access.extensions()}
+    where calibration_id = {id}
     """)
 }
 

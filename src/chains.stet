@@ -20,21 +20,29 @@ pub data Calibration is Json, Row {
   recorded_at: Moment,
 }
 
+// Leave to use a calibration past its due date, from `granted_at` until just before `valid_until`.
+// It doesn't reach back before it was granted, since that would repair a use that had no leave.
+pub data Grant is Row { calibration_id: CalibrationId, granted_at: Moment, valid_until: Moment }
+
 // ## What's in force
 
 // Returns a gauge's calibration at a moment, given the latest one that had begun by then. Each one
 // replaces the last, so an older one doesn't come back when a newer one expires.
-pub fn in_force(latest: Calibration?, at: Moment) -> Calibration? {
+pub fn in_force(latest: Calibration?, grants: [Grant], at: Moment) -> Calibration? {
   claim every history: List<Calibration> {
     every calibration: Calibration {
       if is_latest_begun(history, latest, at) {
-        (result == some(calibration)) == was_in_force(history, calibration, at)
+        (result == some(calibration)) == was_in_force(history, grants, calibration, at)
       }
     }
   }
 
   calibration = try latest
-  if calibration.valid_from <= at < calibration.valid_until { calibration } else { none }
+  is_valid = at < calibration.valid_until or grants.any(grant => {
+    grant.calibration_id == calibration.id and grant.granted_at <= at < grant.valid_until
+  })
+
+  if calibration.valid_from <= at and is_valid { calibration } else { none }
 }
 
 // When a gauge was last calibrated, last used as a master, and last used on a lens.
@@ -56,11 +64,23 @@ pub fn extends_history(valid_from: Moment, valid_until: Moment, last: LastEvents
 fn is_after(moment: Moment, event: Moment?) -> Bool { moment > (event else return true) }
 
 // A history is all the calibrations of one gauge, in any order.
-spec fn was_in_force(history: [Calibration], calibration: Calibration, at: Moment) -> Bool {
+spec fn was_in_force(
+  history: [Calibration],
+  grants: [Grant],
+  calibration: Calibration,
+  at: Moment,
+) -> Bool {
   was_replaced = any other in history { calibration.valid_from < other.valid_from <= at }
   history.has(calibration)
-    and calibration.valid_from <= at < calibration.valid_until
+    and calibration.valid_from <= at
+    and (at < calibration.valid_until or was_extended(calibration, grants, at))
     and not was_replaced
+}
+
+pub spec fn was_extended(calibration: Calibration, grants: [Grant], at: Moment) -> Bool {
+  any grant in grants {
+    grant.calibration_id == calibration.id and grant.granted_at <= at and at < grant.valid_until
+  }
 }
 
 // This is what the query behind `in_force` has to find. No two of a gauge's begin together.
@@ -77,6 +97,7 @@ spec fn is_latest_begun(history: [Calibration], latest: Calibration?, at: Moment
 // before its own date.
 pub proof fn later_ones_never_repair(
   history: [Calibration],
+  grants: [Grant],
   last: LastEvents,
   new: Calibration,
   used_at: Moment,
@@ -85,13 +106,14 @@ pub proof fn later_ones_never_repair(
   require extends_history(new.valid_from, new.valid_until, last)
   require used_at < new.valid_from or (last.used_as_master is some(used) and used_at <= used)
 
-  claim was_in_force(history + [new], calibration, used_at)
-    == was_in_force(history, calibration, used_at)
+  claim was_in_force(history + [new], grants, calibration, used_at)
+    == was_in_force(history, grants, calibration, used_at)
 }
 
 // Nor does it leave a recorded measurement at a time when its gauge had no calibration.
 pub proof fn late_ones_leave_no_gap(
   history: [Calibration],
+  grants: [Grant],
   last: LastEvents,
   new: Calibration,
   taken_at: Moment,
@@ -103,7 +125,7 @@ pub proof fn late_ones_leave_no_gap(
 
   require last.measured is some(measured) and new.valid_from <= taken_at <= measured
 
-  claim was_in_force(history + [new], new, taken_at)
+  claim was_in_force(history + [new], grants, new, taken_at)
 }
 
 // ## Extensions

@@ -363,5 +363,54 @@ pub Migrations is db.Schema {
             and new.valid_until <= calibration.valid_until + interval '720 hours')
         """,
     ),
+
+    // The two rules about what was in force now count extensions. An older build would leave the
+    // lenses that were measured under one off its lists.
+    db.step(
+      "accept_measurements_under_extensions",
+      """
+        select set_config('search_path', current_setting('search_path') || ', pg_temp', true);
+        create or replace function check_new_measurement() returns trigger language plpgsql
+        set search_path from current as $$
+        begin
+          if current_setting('transaction_isolation') <> 'serializable' then
+            perform break_rule('writer_is_serializable');
+          elsif (
+            select id = new.calibration_id and (new.taken_at < valid_until or exists (
+              select 1 from extension
+              where extension.calibration_id = new.calibration_id
+                and extension.granted_at <= new.taken_at and new.taken_at < extension.valid_until))
+            from calibration
+            where gauge_id = new.gauge_id and valid_from <= new.taken_at
+            order by valid_from desc limit 1) is not true
+          then
+            perform break_rule('measurement_relies_on_one_in_force');
+          end if;
+          return new;
+        end $$
+        """,
+    ).block_rollback(),
+    db_rules.on_insert(
+      "calibration_leads_to_a_certificate",
+      "calibration",
+      """
+        case when new.master_id is null
+          then exists (select 1 from gauge where id = new.gauge_id and tier = 0)
+          else exists (
+            select 1 from calibration above, gauge master, gauge checked
+            where above.id = new.master_calibration_id
+              and master.id = new.master_id and checked.id = new.gauge_id
+              and master.tier < checked.tier and master.unit = checked.unit
+              and above.valid_from <= new.valid_from
+              and (new.valid_from < above.valid_until or exists (
+                select 1 from extension
+                where extension.calibration_id = new.master_calibration_id
+                  and extension.granted_at <= new.valid_from
+                  and new.valid_from < extension.valid_until))
+              and above.total_uncertainty <= new.total_uncertainty)
+        end
+        """,
+    ),
+    db_rules.drop("calibration_is_traceable"),
   ]
 }

@@ -107,7 +107,8 @@ pub data Reached is Row {
 // relied on them. `offset 0` makes Postgres find each report's few in the index.
 //
 // A calibration takes over from the earlier ones at its `valid_from`, or if it was late, at its
-// `late_until`, since they still judge the measurements that were recorded before it.
+// `late_until`, since they still judge the measurements that were recorded before it. One that has
+// been extended is in use until its last extension ends.
 fn reach(edit tx: Tx, reports: sql.Rows<access.Drifts>) -> List<Reached> {
   tx.all<Reached>("""
     with recursive reached (id, gauge_id, valid_from, valid_until, late_for, late_until, since) as (
@@ -116,7 +117,10 @@ fn reach(edit tx: Tx, reports: sql.Rows<access.Drifts>) -> List<Reached> {
       cross join lateral (
         select * from {access.calibrations()}
         where calibration.gauge_id = drift.gauge_id
-          and calibration.valid_from < drift.found_at and calibration.valid_until > drift.since
+          and calibration.valid_from < drift.found_at
+          and (calibration.valid_until > drift.since or exists (
+            select 1 from {access.extensions()}
+            where extension.calibration_id = calibration.id and extension.valid_until > drift.since))
           and calibration.valid_from >= (
             select coalesce(max(begun.valid_from), drift.since) from {access.calibrations()} begun
             where begun.gauge_id = drift.gauge_id and begun.valid_from <= drift.since
@@ -129,8 +133,12 @@ fn reach(edit tx: Tx, reports: sql.Rows<access.Drifts>) -> List<Reached> {
       from reached join {access.calibrations()} below on below.master_calibration_id = reached.id
       where below.valid_from >= reached.since)
     select id, late_for, min(since) as since,
-      least(valid_until, lead(coalesce(late_until, valid_from))
-        over (partition by gauge_id order by valid_from)) as until
+      least(
+        greatest(valid_until, (
+          select max(extension.valid_until) from {access.extensions()}
+          where extension.calibration_id = reached.id)),
+        lead(coalesce(late_until, valid_from))
+          over (partition by gauge_id order by valid_from)) as until
     from reached group by gauge_id, valid_from, valid_until, id, late_for, late_until order by id
     """)
 }

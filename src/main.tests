@@ -1259,6 +1259,128 @@ fn Factory.with_extension() -> Factory {
   plant
 }
 
+fn Factory.measure_with(self, gauge: Int, on: Int) -> Reply { @measure("L-1", 10.95, on, gauge) }
+
+test "an extended gauge measures until just before the new date, with the same uncertainty" {
+  with_server(() => {
+    plant = Factory.with_extension()
+    for on in [date("03-01"), date("03-15") - 1] {
+      path = "/measurements/{created(plant.measure_with(master, on))}/chain"
+      expect plant.chain(path) == ["2: 0.000500", "1: 0.000300"]
+      expect plant.inspector.get(path).text_at("0.extended_until") == "2026-03-15T00:00:00.000Z"
+      expect not plant.inspector.get(path).json_at("1").contains("extended_until")
+    }
+
+    expect refusal(plant.measure_with(master, date("03-15"))) == "409 not_calibrated"
+  })
+}
+
+test "an extended gauge is a master until the new date, and its checks keep their own" {
+  with_server(() => {
+    plant = Factory.with_extension()
+    expect refusal(plant.check(probe, master, 0.0012, date("03-15"), date("06-01")))
+      == "409 not_calibrated"
+    check = plant.check(probe, master, 0.0012, date("03-10"), date("06-01"))
+    expect check.status() == 201 and check.json_at("total_uncertainty") == "0.001300"
+    _ = created(plant.measure_with(probe, date("04-20")))
+  })
+}
+
+test "a gauge's next calibration takes over from an extension, which never comes back" {
+  with_server(() => {
+    plant = Factory.with_extension()
+    second = created(plant.check(master, reference, 0.0004, date("03-08"), date("03-10")))
+    expect plant.measure_with(master, date("03-07")).int_at("calibration_id") == master
+    expect plant.measure_with(master, date("03-08")).int_at("calibration_id") == second
+    expect refusal(plant.measure_with(master, date("03-12"))) == "409 not_calibrated"
+
+    _ = created(plant.extend(master, date("03-11"), date("03-31")))
+    expect refusal(plant.measure_with(master, date("03-12"))) == "409 not_calibrated"
+  })
+}
+
+test "a certificate can be extended, which extends no check below it" {
+  with_server(() => {
+    plant = Factory.with_extension()
+    _ = created(plant.extend(reference, date("11-20"), date("12-20")))
+    expect plant.chain("/gauges/{reference}/chain?at=2026-12-19T00:00:00Z") == ["1: 0.000300"]
+    expect refusal(plant.manager.get("/gauges/{reference}/chain?at=2026-12-20T00:00:00Z"))
+      == "409 not_calibrated"
+
+    expect refusal(plant.measure_with(master, date("12-10"))) == "409 not_calibrated"
+    _ = created(plant.check(master, reference, 0.0004, date("12-10"), date("12-20")))
+    _ = created(plant.measure_with(master, date("12-10")))
+  })
+}
+
+test "an extension that's granted after the due date repairs no use in between" {
+  with_server(() => {
+    plant = Factory.with_extension()
+    _ = created(plant.extend(master, granted: date("03-20"), until: date("03-25")))
+    for on in [date("03-15"), date("03-20") - 1] {
+      expect refusal(plant.measure_with(master, on)) == "409 not_calibrated"
+      expect refusal(plant.check(probe, master, 0.0012, on, date("06-01"))) == "409 not_calibrated"
+      expect refusal(plant.manager.get("/gauges/{master}/chain?at={plant.time(on)}"))
+        == "409 not_calibrated"
+    }
+
+    for on in [date("03-15") - 1, date("03-20")] {
+      _ = created(plant.measure_with(master, on))
+      _ = created(plant.check(probe, master, 0.0012, on, date("06-01")))
+    }
+
+    // This one was granted in time, and is only entered afterward.
+    _ = created(plant.extend(master, granted: date("03-15"), until: date("03-26")))
+    _ = created(plant.measure_with(master, date("03-15")))
+  })
+}
+
+test "a drift that began during an extension reaches what was measured and checked under it" {
+  with_server(() => {
+    plant = Factory.with_extension()
+    _ = created(plant.measure("before", 10.95, date("03-05") - 1, master))
+    _ = created(plant.measure("during", 10.95, date("03-15") - 1, master))
+    check = created(plant.check(probe, master, 0.0012, date("03-10"), date("06-01")))
+    _ = created(plant.measure("below", 10.95, date("04-20"), probe))
+
+    drift = created(plant.report_drift(master, 0.1, date("03-05"), date("03-06")))
+    expect plant.affected_checks(drift) == [check]
+    for path in ["/doubtful-lenses", "/drifts/{drift}/lenses"] {
+      expect plant.listed(path) == "below during"
+    }
+
+    // A later extension doesn't end the drift, as a calibration would.
+    _ = created(plant.extend(master, date("03-10"), date("03-31")))
+    _ = created(plant.measure("later", 10.95, date("03-30"), master))
+    expect plant.listed() == "below during later" and plant.lens_status("later") == "open"
+  })
+}
+
+test "a gauge's drift during an extension adds to the one that its master passed down" {
+  with_server(() => {
+    plant = Factory.with_extension()
+    _ = created(plant.measure("L-1", 10.85, date("03-10"), master))
+    above = created(plant.report_drift(reference, 0.1, date("01-01"), date("04-01")))
+    expect plant.listed() == ""
+    _ = created(plant.report_drift(master, 0.1, date("03-05"), date("04-01")))
+    expect plant.figures(above) == [("L-1", 0.0005, 0.2, master)]
+  })
+}
+
+test "a register from before extensions opens, and its calibrations can be extended" {
+  test_db.run(main, database.Migrations.steps[..34], autostart: false, () => {
+    expect outcome("insert into gauge (name, unit, tier) values ('blocks', 'mm', 0)") == "saved"
+    expect outcome(new_certificate(reference, from: 0, until: 10)) == "saved"
+    scenarios.start([])
+    expect scenarios.becomes_true(10s, () => anonymous().get("/healthz").end is :status(200))
+
+    plant = Factory()
+    expect refusal(plant.measure_with(reference, on: 10)) == "409 not_calibrated"
+    _ = created(plant.extend(reference, granted: 9, until: 11))
+    _ = created(plant.measure_with(reference, on: 10))
+  })
+}
+
 test "another extension has to end later, and within 30 days of the calibration's own date" {
   with_server(() => {
     plant = Factory.with_extension()
@@ -1270,6 +1392,8 @@ test "another extension has to end later, and within 30 days of the calibration'
     expect refusal(plant.extend(master, granted, date("03-31") + 1)) == "409 too_long"
     _ = created(plant.extend(master, granted, date("03-31")))
     expect refusal(plant.extend(master, granted, date("03-31") + 1)) == "409 too_long"
+
+    _ = created(plant.measure_with(master, date("03-30")))
 
     shown = plant.inspector.get("/gauges/{master}/calibrations")
     expect shown.int_at("items.size") == 1
@@ -1540,8 +1664,10 @@ test "no statement adds a calibration that breaks its chain or shrinks the uncer
     twin = created(plant.add_gauge("twin", 1))
     focimeter = created(plant.add_gauge("focimeter", 2, "dioptre"))
 
-    refused = "calibration_is_traceable"
-    expect outcome(new_check(probe, master, from: 5, total: 0.004999)) == refused
+    expect outcome(new_check(probe, master, from: 5, total: 0.004999))
+      == "calibration_total_is_accumulated"
+
+    refused = "calibration_leads_to_a_certificate"
     expect outcome(new_check(master, probe, from: 5)) == refused
     for gauge in [twin, focimeter] { expect outcome(new_check(gauge, master, from: 5)) == refused }
     expect outcome(new_check(probe, master, from: 365)) == refused
@@ -1651,6 +1777,31 @@ test "no statement ties a check to a calibration that hadn't begun, or had been 
     }
 
     for from in [1, 9] { expect outcome(new_check(spare, master, from)) == "saved" }
+  })
+}
+
+test "no statement uses a gauge past its due date, unless an extension of its own covers that" {
+  with_server(() => {
+    plant = Factory()
+    for tier in 0..3 { _ = created(plant.add_gauge("G{tier}", tier)) }
+    _ = created(plant.certify(reference, 0.003, from: 0, until: 20))
+    _ = created(plant.check(master, reference, 0.004, from: 1, until: 10))
+    _ = created(plant.check(probe, master, 0.012, from: 2, until: 10))
+    spare = created(plant.add_gauge("spare", 2))
+    expect outcome(new_extension(reference, day(5), day(30))) == "saved"
+    for calibration in [master, probe] {
+      expect outcome(new_extension(calibration, day(12), day(15))) == "saved"
+    }
+
+    for on in [10, 11, 15] {
+      expect outcome(new_measurement(probe, on)) == "measurement_relies_on_one_in_force"
+      expect outcome(new_check(spare, master, on)) == "calibration_leads_to_a_certificate"
+    }
+
+    for on in [12, 14] {
+      expect outcome(new_measurement(probe, on)) == "saved"
+      expect outcome(new_check(spare, master, on)) == "saved"
+    }
   })
 }
 
