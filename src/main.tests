@@ -2029,14 +2029,21 @@ fn Dice.reading(edit self) -> (Int, Int, Int) {
   (lower, if @below(2) == 0 { lower + margin } else { upper - margin }, upper)
 }
 
-fn Factory.random_calibration(self, edit plain: Model, edit dice: Dice, gauge: Int, now: Int) {
+fn Factory.random_calibration(
+  self,
+  edit plain: Model,
+  edit dice: Dice,
+  gauge: Int,
+  now: Int,
+  longest: Int = 60,
+) {
   better_gauges = 2 * model.tier_of(gauge)
   check = model.Check {
     gauge,
     master: if better_gauges > 0 { some(1 + dice.below(better_gauges)) } else { none },
     uncertainty: dice.amount(steps: 3),
     from: now - dice.below(4),
-    until: now + 1 + dice.below(60),
+    until: now + 1 + dice.below(longest),
   }
 
   uncertainty = Quantity.units(check.uncertainty)
@@ -2113,7 +2120,7 @@ fn Factory.expect_same_reach(self, plain: Model) {
     expect reach.map(reached => reached.id.value) == plain.spoiled_checks(plain.findings.values())
     for reached in reach {
       check = plain.checks[reached.id.value]
-      expect @time(plain.end_of(check)) <= reached.until <= @time(check.until)
+      expect @time(plain.end_of(check)) <= reached.until <= @time(plain.due(check))
       expect @time(plain.last_use(check)) < reached.until
 
       // It ends when a later one in reach begins, or after the readings that came before that.
@@ -2347,6 +2354,68 @@ test "statuses are as in the model, and no retest or decision takes a lens off a
     plant.expect_same_statuses(plain, "/doubtful-lenses", "/doubtful-lenses/summary")
     for id in plain.findings.keys() {
       plant.expect_same_statuses(plain, "/drifts/{id}/lenses", "/drifts/{id}/summary")
+    }
+  })
+}
+
+// Most are for a gauge's latest check, and end soon. The rest end near the limit of 30 days.
+fn Factory.random_extension(self, edit plain: Model, edit dice: Dice, gauge: Int, now: Int) {
+  ids = plain.checks.keys().filter(id => plain.checks[id].gauge == gauge)
+  id = dice.rng.choice(ids.last_items(if dice.below(4) == 0 { 3 } else { 1 })) else return
+  check = plain.checks[id]
+  extension = model.Extension {
+    check,
+    granted: now - dice.below(4),
+    until: if dice.below(5) == 0 {
+      check.until + 29 + dice.below(3)
+    } else {
+      now - 2 + dice.below(9)
+    },
+  }
+
+  reply = @extend(id, extension.granted, extension.until)
+  match plain.extension_refusal(extension, ticks_in_30_days: 720h.micros() / @tick.micros()) {
+    some(code) => expect refusal(reply) == "409 {code}"
+    none => {
+      _ = created(reply)
+      plain.extensions.push(extension)
+    }
+  }
+}
+
+// Calibrations are short, so many run out, and are extended in time, afterward or not at all.
+test "gauges are used and judged under extensions as in the model" (seed: u64) {
+  set_time_limit(5m)
+  var dice = Dice { rng: random.new(seed), numbers: :round }
+  tick = each(1us, 24h)
+  with_server(() => {
+    plant = Factory { ..Factory(), tick }
+    var plain = Model {}
+    for gauge in 1..=5 {
+      _ = created(plant.add_gauge("G{gauge}", model.tier_of(gauge)))
+      plant.random_calibration(edit plain, edit dice, gauge, gauge - 5, longest: 8)
+    }
+
+    for step in 0..160 {
+      (gauge, now) = (1 + dice.below(5), step / 4)
+      match dice.below(16) {
+        0 => plant.random_drift(edit plain, edit dice, gauge, now + 12)
+        1..=3 => plant.random_calibration(edit plain, edit dice, gauge, now, longest: 4)
+        4..=7 => plant.random_extension(edit plain, edit dice, gauge, now)
+        else => plant.random_measurement(edit plain, edit dice, gauge, now)
+      }
+    }
+
+    plant.expect_same_answers(plain)
+    plant.expect_same_statuses(plain, "/doubtful-lenses", "/doubtful-lenses/summary")
+    for gauge in 1..=5 {
+      reply = plant.inspector.get("/gauges/{gauge}/calibrations")
+      for shown in json.decode<db.Page<chains.Calibration>>(reply.body).items {
+        check = plain.checks[shown.id.value]
+        is_extended = plain.extensions.any(each => each.check == check)
+        expect shown.extended_until
+          == if is_extended { some(plant.time(plain.due(check))) } else { none }
+      }
     }
   })
 }

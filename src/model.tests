@@ -7,6 +7,7 @@ pub const gauge_count = 8
 pub fn tier_of(gauge: Int) -> Int { (gauge - 1) / 2 }
 
 pub data Check { gauge: Int, master: Int?, uncertainty: Int, from: Int, until: Int }
+pub data Extension { check: Check, granted: Int, until: Int }
 
 pub data Reading {
   lens: Text,
@@ -29,6 +30,7 @@ pub data Model {
   checks_before: Map<Int, Int> = Map(),   // How many had been entered before each reading.
   decisions: Map<Int, Decision> = Map(),  // Those that stand.
   in_inches: Set<Int> = Set(),            // The other gauges are in mm.
+  extensions: List<Extension> = [],
 }
 
 pub fn Model.record(edit self, id: Int, reading: Reading) {
@@ -39,7 +41,7 @@ pub fn Model.record(edit self, id: Int, reading: Reading) {
 // Returns the register as if only the first `count` checks had been entered.
 fn Model.with_first(self, count: Int) -> Model {
   checks = Map.of(@checks.entry_list()[..count], entry => (entry.key, entry.value))
-  Model { checks, findings: @findings }
+  Model { checks, findings: @findings, extensions: @extensions }
 }
 
 pub fn Model.when_recorded(self, reading: Int) -> Model { @with_first(@checks_before[reading]) }
@@ -58,10 +60,26 @@ fn Model.judges(self, id: Int) -> List<Model> {
   judges
 }
 
-pub fn Model.in_force(self, gauge: Int, on: Int) -> Check? {
+fn Model.latest(self, gauge: Int, on: Int) -> Check? {
   begun = @checks.values().filter(check => check.gauge == gauge and check.from <= on)
-  latest = try begun.max_by(check => check.from)
-  if on < latest.until { latest } else { none }
+  begun.max_by(check => check.from)
+}
+
+// Returns a check's due date, counting only the extensions that had been granted by some tick.
+pub fn Model.due(self, check: Check, by: Int = Int.max_value()) -> Int {
+  granted = @extensions.filter(each => each.check == check and each.granted <= by)
+  granted.map(each => each.until).max() else check.until
+}
+
+pub fn Model.in_force(self, gauge: Int, on: Int) -> Check? {
+  latest = try @latest(gauge, on)
+  if on < @due(latest, by: on) { latest } else { none }
+}
+
+// Returns the code of the 409 that an extension gets, if it's refused.
+pub fn Model.extension_refusal(self, new: Extension, ticks_in_30_days: Int) -> Text? {
+  if new.until <= @due(new.check) { return "not_later" }
+  if new.until > new.check.until + ticks_in_30_days { "too_long" } else { none }
 }
 
 pub fn Model.accepts(self, new: Check) -> Bool {
@@ -93,7 +111,7 @@ fn Model.reaches(self, finding: Finding, gauge: Int, on: Int) -> Bool {
     return finding.since <= on and not is_mended
   }
 
-  check = @in_force(gauge, on) else panic("what was in force has changed")
+  check = @latest(gauge, on) else panic("the gauge had been checked")
   check.master is some(master) and @reaches(finding, master, check.from)
 }
 
@@ -107,14 +125,14 @@ pub fn Model.affected_checks(self, finding: Finding) -> List<Int> {
   })
 }
 
-// Returns when a check expired or was replaced.
+// Returns when a check expired for good, or was replaced.
 pub fn Model.end_of(self, check: Check) -> Int {
   var on = check.from
-  while @in_force(check.gauge, on) == some(check) { on += 1 }
+  while on < @due(check) and @latest(check.gauge, on) == some(check) { on += 1 }
   on
 }
 
-// Returns the last tick at which a check was in force, or has a reading to judge.
+// Returns the last tick before that, or at which a check has a reading to judge.
 pub fn Model.last_use(self, check: Check) -> Int {
   var last = @end_of(check) - 1
   for id, reading in @readings {
