@@ -136,8 +136,48 @@ pub type NewDueDate = allowed | not_later | too_long
 
 // The limit is counted from the calibration's own date, so that extensions can't add up past it.
 pub fn judge_due_date(calibration: Calibration, new: Moment) -> NewDueDate {
+  claim (result == :not_later)
+    == (new <= calibration.valid_until and calibration.extended_until is none
+      or calibration.extended_until is some(so_far) and new <= so_far)
+  claim (result == :too_long) == (result != :not_later and is_over_30_days_past(calibration, new))
+
   if new <= (calibration.extended_until else calibration.valid_until) { return :not_later }
   if new - calibration.valid_until > longest_extension { :too_long } else { :allowed }
+}
+
+pub spec fn is_over_30_days_past(calibration: Calibration, at: Moment) -> Bool {
+  at.micros() - calibration.valid_until.micros() > 30 * 24 * 60 * 60 * 1_000_000
+}
+
+// A gauge is only used past its due date under an extension, and however many were allowed, and
+// whatever had been recorded before each, never over 30 days past it.
+pub proof fn overdue_use_is_bounded(calibration: Calibration, grants: [Grant], at: Moment) {
+  require in_force(calibration, grants, at) is not none
+  require every grant in grants {
+    if grant.calibration_id == calibration.id {
+      any extended_until: Moment? {
+        judge_due_date(Calibration { ..calibration, extended_until }, grant.valid_until) == :allowed
+      }
+    }
+  }
+
+  claim at < calibration.valid_until
+    or any grant in grants { grant.calibration_id == calibration.id }
+  claim not is_over_30_days_past(calibration, at)
+}
+
+// An extension changes nothing before it was granted, and takes no calibration out of force.
+pub proof fn extensions_never_repair(
+  latest: Calibration?,
+  grants: [Grant],
+  new: Grant,
+  at: Moment,
+  with_new: [Grant],
+) {
+  require with_new == grants + [new]
+  require at < new.granted_at or in_force(latest, grants, at) is not none
+
+  claim in_force(latest, with_new, at) == in_force(latest, grants, at)
 }
 
 // ## Following a chain

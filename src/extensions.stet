@@ -34,6 +34,12 @@ fn add_extension(
   id: CalibrationId,
   new: NewExtension,
 ) -> Created<Extension> {
+  claim before access.extensions_to_write(_) {
+    any calibrations.find(_, extended) returned calibration {
+      extended == id and chains.judge_due_date(calibration, new.valid_until) == :allowed
+    }
+  }
+
   inputs.refuse_future("granted_at", new.granted_at)
   match chains.judge_due_date(calibrations.find(edit tx, id), new.valid_until) {
     :allowed => {}

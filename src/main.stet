@@ -23,6 +23,9 @@ import ./calibrations
 // Every calibration goes through the function that refuses a backdated one.
 claim never uses access.calibrations_to_write except [calibrations.append]
 
+// Every extension goes through the one that refuses too long a one.
+claim never uses access.extensions_to_write except [extensions.add_extension]
+
 fn add_routes(edit router: http.Router<Text>) {
   accounts.add_routes(edit router)
   gauges.add_routes(edit router)
