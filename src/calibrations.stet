@@ -1,7 +1,8 @@
 // The routes for certificates and checks, and the lookups that follow them up a chain.
 import error
+import format
 import json { Json }
-import sql
+import sql { Row }
 import server/db { Page, Tx }
 import server/http { Created, SignedIn }
 import server/row
@@ -130,7 +131,7 @@ fn append(edit tx: Tx, by: Technician, entry: Entry) -> Calibration {
       ({entry.gauge_id}, {entry.certificate}, {entry.master_id}, {entry.master_calibration_id},
        {entry.valid_from}, {entry.valid_until}, {entry.own_uncertainty}, {entry.total_uncertainty},
        {by.account_id})
-    returning *, null::timestamptz as extended_until
+    returning *
     """))
 }
 
@@ -145,8 +146,10 @@ fn last_events(edit tx: Tx, id: GaugeId) -> LastEvents {
 
 // ## Reading
 
-// Every calibration, with the date that it has been extended until.
-pub fn rows() -> sql.Rows<Calibration> {
+// A calibration as it's shown, with the latest of its extensions' due dates.
+pub data Listed is Json, Row { calibration: format.Flat<Calibration>, extended_until: Moment? }
+
+pub fn listed() -> sql.Rows<Listed> {
   """
     select calibration.*, (
       select max(extension.valid_until) from {access.extensions()}
@@ -156,8 +159,8 @@ pub fn rows() -> sql.Rows<Calibration> {
 }
 
 // Fails with 404 if there's no such calibration.
-pub fn find(edit tx: Tx, id: CalibrationId) -> Calibration {
-  error.found(tx.one<Calibration>("select * from {rows()} where id = {id}"))
+pub fn find(edit tx: Tx, id: CalibrationId) -> Listed {
+  error.found(tx.one<Listed>("select * from {listed()} where id = {id}"))
 }
 
 // Returns the gauge's calibration at a moment, or fails with 409.
@@ -183,7 +186,7 @@ pub fn in_force(edit tx: Tx, id: GaugeId, at: Moment) -> Calibration {
 
 fn latest_begun(edit tx: Tx, id: GaugeId, at: Moment) -> Calibration? {
   tx.one<Calibration>("""
-    select * from {rows()} where gauge_id = {id} and valid_from <= {at}
+    select * from {access.calibrations()} where gauge_id = {id} and valid_from <= {at}
     order by valid_from desc limit 1
     """)
 }
@@ -198,33 +201,31 @@ fn grants_of(edit tx: Tx, id: CalibrationId) -> List<Grant> {
 pub fn lineage(edit tx: Tx, ids: [CalibrationId]) -> chains.Lineage {
   found = tx.all<Calibration>("""
     with recursive above as (
-      select * from {rows()} where id = any({ids})
+      select * from {access.calibrations()} where id = any({ids})
       union
-      select calibration.* from {rows()} calibration
+      select calibration.* from {access.calibrations()}
       join above on calibration.id = above.master_calibration_id)
     select * from above
     """)
   Map.of(found, calibration => (calibration.id, calibration))
 }
 
-pub fn chain(edit tx: Tx, id: CalibrationId) -> List<Calibration> {
-  chains.follow(lineage(edit tx, [id]), id)
+pub fn chain(edit tx: Tx, id: CalibrationId) -> List<Listed> {
+  ids = chains.follow(lineage(edit tx, [id]), id).map(link => link.id)
+  found = tx.all<Listed>("select * from {listed()} where id = any({ids})")
+  by_id = Map.of(found, link => (link.calibration.value.id, link))
+  ids.map(each => by_id[each])
 }
 
 data When is http.Query { at: Moment? = none }
 
-fn show_chain(_: SignedIn<Text>, edit tx: Tx, id: GaugeId, when: When) -> List<Calibration> {
+fn show_chain(_: SignedIn<Text>, edit tx: Tx, id: GaugeId, when: When) -> List<Listed> {
   gauge = gauges.find(edit tx, id)
   calibration = in_force(edit tx, gauge.id, when.at else Clock.now())
   chain(edit tx, calibration.id)
 }
 
-fn list_calibrations(
-  _: SignedIn<Text>,
-  edit tx: Tx,
-  id: GaugeId,
-  paging: Paging,
-) -> Page<Calibration> {
+fn list_calibrations(_: SignedIn<Text>, edit tx: Tx, id: GaugeId, paging: Paging) -> Page<Listed> {
   gauge = gauges.find(edit tx, id)
-  tx.page<Calibration>(rows().where("gauge_id = {gauge.id}"), "id", paging.page())
+  tx.page<Listed>(listed().where("gauge_id = {gauge.id}"), "id", paging.page())
 }

@@ -13,7 +13,6 @@ pub data Calibration is Json, Row {
   master_calibration_id: CalibrationId?,  // The master's, as it was in force at the check.
   valid_from: Moment,                     // For a check, this is when it was made.
   valid_until: Moment,
-  extended_until: Moment?,  // The latest of its extensions' due dates.
   own_uncertainty: StatedError,
   total_uncertainty: Uncertainty,
   recorded_by: Int,
@@ -135,13 +134,19 @@ const longest_extension = 720h
 pub type NewDueDate = allowed | not_later | too_long
 
 // The limit is counted from the calibration's own date, so that extensions can't add up past it.
-pub fn judge_due_date(calibration: Calibration, new: Moment) -> NewDueDate {
-  claim (result == :not_later)
-    == (new <= calibration.valid_until and calibration.extended_until is none
-      or calibration.extended_until is some(so_far) and new <= so_far)
+pub fn judge_due_date(
+  calibration: Calibration,
+  extended_until: Moment?,
+  new: Moment,
+) -> NewDueDate {
+  claim (result == :not_later) == match extended_until {
+    some(so_far) => new <= so_far
+    none => new <= calibration.valid_until
+  }
+
   claim (result == :too_long) == (result != :not_later and is_over_30_days_past(calibration, new))
 
-  if new <= (calibration.extended_until else calibration.valid_until) { return :not_later }
+  if new <= (extended_until else calibration.valid_until) { return :not_later }
   if new - calibration.valid_until > longest_extension { :too_long } else { :allowed }
 }
 
@@ -156,7 +161,7 @@ pub proof fn overdue_use_is_bounded(calibration: Calibration, grants: [Grant], a
   require every grant in grants {
     if grant.calibration_id == calibration.id {
       any extended_until: Moment? {
-        judge_due_date(Calibration { ..calibration, extended_until }, grant.valid_until) == :allowed
+        judge_due_date(calibration, extended_until, grant.valid_until) == :allowed
       }
     }
   }

@@ -10,7 +10,6 @@ fn calibrated(gauge: Int, on: Int) -> Calibration {
     master_calibration_id: none,
     valid_from: day(on),
     valid_until: day(365),
-    extended_until: none,
     own_uncertainty: 0.01,
     total_uncertainty: 0.01,
     recorded_by: 1,

@@ -9,7 +9,6 @@ import server/row
 import server/verbs { Verbs }
 import ./access { CalibrationId, GaugeId, QualityManager, Technician }
 import ./calibrations
-import ./chains { Calibration }
 import ./doubt { Drift, DriftIndex }
 import ./gauges
 import ./inputs { Paging, Time, Withdrawal }
@@ -155,10 +154,10 @@ fn list_affected_checks(
   edit tx: Tx,
   id: Int,
   paging: Paging,
-) -> Page<Calibration> {
+) -> Page<calibrations.Listed> {
   ids = reach_of(edit tx, id).map(reached => reached.id)
-  checks = calibrations.rows()
+  checks = calibrations.listed()
     .where("id = any({ids})")
     .where("gauge_id <> (select drift.gauge_id from {access.drifts()} where drift.id = {id})")
-  tx.page<Calibration>(checks, "id", paging.page())
+  tx.page<calibrations.Listed>(checks, "id", paging.page())
 }

@@ -35,13 +35,16 @@ fn add_extension(
   new: NewExtension,
 ) -> Created<Extension> {
   claim before access.extensions_to_write(_) {
-    any calibrations.find(_, extended) returned calibration {
-      extended == id and chains.judge_due_date(calibration, new.valid_until) == :allowed
+    any calibrations.find(_, extended) returned so_far {
+      extended == id
+        and chains.judge_due_date(so_far.calibration.value, so_far.extended_until, new.valid_until)
+          == :allowed
     }
   }
 
   inputs.refuse_future("granted_at", new.granted_at)
-  match chains.judge_due_date(calibrations.find(edit tx, id), new.valid_until) {
+  found = calibrations.find(edit tx, id)
+  match chains.judge_due_date(found.calibration.value, found.extended_until, new.valid_until) {
     :allowed => {}
     :not_later => fail error.conflict(
       "valid_until must be after the calibration's due date so far.",
@@ -67,7 +70,7 @@ fn list_extensions(
   id: CalibrationId,
   paging: Paging,
 ) -> Page<Extension> {
-  calibration = calibrations.find(edit tx, id)
-  rows = access.extensions().where("calibration_id = {calibration.id}")
+  _ = calibrations.find(edit tx, id)
+  rows = access.extensions().where("calibration_id = {id}")
   tx.page<Extension>(rows, "id", paging.page())
 }

@@ -2410,8 +2410,8 @@ test "gauges are used and judged under extensions as in the model" (seed: u64) {
     plant.expect_same_statuses(plain, "/doubtful-lenses", "/doubtful-lenses/summary")
     for gauge in 1..=5 {
       reply = plant.inspector.get("/gauges/{gauge}/calibrations")
-      for shown in json.decode<db.Page<chains.Calibration>>(reply.body).items {
-        check = plain.checks[shown.id.value]
+      for shown in json.decode<db.Page<calibrations.Listed>>(reply.body).items {
+        check = plain.checks[shown.calibration.value.id.value]
         is_extended = plain.extensions.any(each => each.check == check)
         expect shown.extended_until
           == if is_extended { some(plant.time(plain.due(check))) } else { none }

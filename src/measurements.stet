@@ -8,7 +8,6 @@ import server/row
 import server/verbs { Verbs }
 import ./access { CalibrationId, GaugeId, Inspector, MeasurementId }
 import ./calibrations
-import ./chains { Calibration }
 import ./gauges
 import ./inputs { Label, Paging, Time, VisibleLabel }
 import ./quantities { Quantity, Reading }
@@ -81,7 +80,7 @@ fn list_measurements(_: SignedIn<Text>, filter: Filter, paging: Paging) -> Page<
   db.page<Measurement>(rows, "id", paging.page())
 }
 
-fn show_chain(_: SignedIn<Text>, edit tx: Tx, id: MeasurementId) -> List<Calibration> {
+fn show_chain(_: SignedIn<Text>, edit tx: Tx, id: MeasurementId) -> List<calibrations.Listed> {
   measurement = find(edit tx, id)
   calibrations.chain(edit tx, measurement.calibration_id)
 }
