@@ -6,6 +6,7 @@ An HTTP service on Postgres. It traces a lens factory's gauges back to reference
 - A **check**'s total uncertainty is √(master's total² + its own²), rounded up.
 - A **measurement** is tied for good to the calibration that its gauge had when it was taken, of those entered so far. Its *margin* is its distance from the nearer limit.
 - A check or certificate may be entered **late**, at its true date, after measurements that were taken since. It gets 409 `backdated` unless `valid_from` is after the gauge's latest calibration and its latest use as a master, and `valid_until` is after its latest measurement.
+- An **extension** lets a gauge go on being used under a certificate or check, on lenses and as a master, from `granted_at` until just before its new `valid_until`, or the gauge's next calibration. It changes no uncertainty and no other due date, and ends no drift. Wherever the calibration is shown, it gains `extended_until`, its latest due date.
 - A measurement is **judged** by its own chain, as if no late calibration had been entered. It's also judged by the chain of each calibration of its gauge that's entered after it and dated at or before its `taken_at`.
 - A **drift** says that a gauge was off by up to some amount, either way, from `since` until its first calibration at or after `found_at`. It reaches all that the gauge measured or checked in that time, and all that relied on those checks. The drifts of different gauges in a chain add up, and of overlapping reports on one gauge, the largest counts.
 - A lens is **doubtful** if a drift reaches one of its measurements by a chain that judges it, and 0 ≤ margin < uncertainty + drift by that chain alone. Each such measurement appears once, with the same figures in every list. Of the chains that make it doubtful, those come from the one with the largest uncertainty plus drift, or on a tie the earliest. The doubt's `calibration_id` is the first calibration of that chain.
@@ -34,7 +35,7 @@ Postgres 14 or later has to be installed. This runs the server on a development 
     export ADMIN_TOKEN=$(openssl rand -hex 16)
     kit/bin/with-database tmp/main &
 
-A version from before late calibrations would leave doubtful lenses off its lists. So stop any such copy before you upgrade. It won't start on an upgraded database.
+A version from before extensions would leave doubtful lenses off its lists. So stop any such copy before you upgrade. It won't start on an upgraded database.
 
 Once the server is listening, this records a chain and a lens, and then finds that the reference had drifted:
 
@@ -93,6 +94,18 @@ Nothing is left open or failed, and the inspector is told that L-1003 is `releas
     {"lenses":3,"open":0,"failed":0,"cleared":1,"released":1,"scrapped":1}
     {"lens":"L-1003","status":"released"}
 
+### Extending a calibration
+The micrometer's check, which is calibration 4, runs out on 1 December. So the first of these readings gets 409 `not_calibrated`, and the second is recorded:
+
+    measure L-1004 2026-12-03 2.000
+    api $quinn /calibrations/4/extensions '{"granted_at": "2026-11-28T09:00:00Z",
+      "valid_until": "2026-12-10T00:00:00Z", "reason": "The lab is booked until the 9th"}'
+    measure L-1004 2026-12-03 2.000
+    api $ivan '/gauges/2/chain?at=2026-12-03T10:00:00Z'
+    api $ivan /calibrations/4/extensions
+
+The chain shows the check with its `valid_until` of 1 December, and an `extended_until` of 10 December. Had the extension only been granted on 5 December, the reading would still be refused, since it was taken before that.
+
 ## Routes
 | Route | Who | What it does |
 |-|-|-|
@@ -110,13 +123,16 @@ Nothing is left open or failed, and the inspector is told that L-1003 is `releas
 | `POST /drifts/:id/withdrawal` | quality manager | Withdraws a mistaken report, given a `reason` |
 | `POST /decisions` | quality manager | Scraps a lens or releases a doubt, given a `reason` |
 | `POST /decisions/:id/withdrawal` | quality manager | Withdraws a decision, given a `reason` |
-| `GET /lens-status?lens=` | any account | Gives a lens's status, or `not_listed` if it has no doubt and isn't scrapped |
-| `GET /gauges`, `/gauges/:id/calibrations`, `/measurements?lens=`, `/drifts`, `/decisions?lens=` | any account | Lists what's recorded |
+| `POST /calibrations/:id/extensions` | quality manager | Extends a certificate or a check, given `granted_at`, the new `valid_until` and a `reason` |
+| `GET /lens-status?lens=` | any account | Gives a lens's status, or `not_listed` if it has no doubt and isn't scrapped. **`not_listed` doesn't mean that the lens passed:** one that failed a measurement can get it too |
+| `GET /gauges`, `/gauges/:id/calibrations`, `/calibrations/:id/extensions`, `/measurements?lens=`, `/drifts`, `/decisions?lens=` | any account | Lists what's recorded |
 | `GET /gauges/:id/chain?at=`, `/measurements/:id/chain` | any account | Traces it up to a certificate. `at` defaults to now |
 | `GET /drifts/:id/checks` | any account | Lists the checks that a drift reaches |
 | `GET /healthz` | anyone | Says whether the server is ready |
 
 A decision gets the first of these that applies: 400 for a bad field, 404 for an unknown measurement or lens, 409 `scrapped` if a scrap of that lens stands, 409 `not_listed` if the lens or measurement isn't doubtful now, and 409 `too_small` if `up_to` doesn't cover the doubt.
+
+An extension gets 400 for a bad field, and then 404 for an unknown calibration. Its date gets 409 `not_later` unless it's after the calibration's due date so far, and 409 `too_long` if it's more than 30 days (720 hours) after the calibration's own `valid_until`.
 
 Only `ADMIN_TOKEN` signs in as account 1, so changing that setting shuts out whoever had it. Issuing a token for account 1 gets 409 `built_in`, and one that an earlier version issued gets 401. To shut anyone else out, find their account in `GET /accounts` and issue it a new token.
 
@@ -128,15 +144,17 @@ The numbers are those of the rules in NOTES.md. A proof covers every call that r
 | Rule | Proved | Checked as it runs | Only tested |
 |-|-|-|-|
 | 1. Traceable | A chain follows the links in the rows that were loaded, until one has no master. | The database refuses a calibration that doesn't lead through better gauges to a certificate. | Loading those rows. |
-| 2. In force, and never repaired | Given a gauge's latest calibration at a moment, the answer is exactly the one that had begun, and hadn't expired or been replaced. A calibration is only saved if it begins after the last calibration and the last use as a master that were found for its gauge, and ends after the last measurement that was found. It then changes nothing that was in force before its date, or at such a use, and is in force at each measurement since its date. | The database refuses a backdated calibration, and a measurement or a check that's tied to a calibration that wasn't in force. | Finding the latest calibration and those last events. That valid writes are accepted. That a measurement's own chain still judges it after a late calibration. |
+| 2. In force, and never repaired | Given a gauge's latest calibration at a moment, and the extensions that were loaded, the answer is exactly the one that had begun, hadn't been replaced, and either hadn't expired or was covered by an extension. An extension changes nothing before it was granted. A calibration is only saved if it begins after the last calibration and the last use as a master that were found for its gauge, and ends after the last measurement that was found. It then changes nothing that was in force before its date, or at such a use, and is in force at each measurement since its date. | The database refuses a backdated calibration, and a measurement or a check that's tied to a calibration that wasn't in force. | Finding the latest calibration, its extensions and those last events. That valid writes are accepted. That a measurement's own chain still judges it after a late calibration. |
 | 3. Uncertainty never shrinks | The total that's worked out for a check is the root of the sum of squares, rounded up. It's above the master's, and at least the check's own. | The database refuses a new total that's under that root. | That the total which is saved is that one. |
-| 4. Listed if doubtful, and not otherwise | The margins that count as too narrow under a chain are exactly those under its uncertainty plus its drift, counting every report that was loaded. They include every reading whose lens those drifts could put outside its limits, and none that no drift reaches. Given the calibrations that a list's drifts reach, when the first drift to reach each began, and a time by which each had ended, the dates and margins that are worked out for the list cover exactly the too narrow readings that those drifts reach. A late calibration's dates and margins are also given to each calibration that it was found to be late for. Of the chains that were found to judge a measurement, one that makes it doubtful is enough, and the figures are those of the worst such chain, or on a tie the earliest. | Each measurement in a list has a chain with a drift, and passed by less than that chain's uncertainty plus that drift. | Loading the reports that stand, following them down to calibrations, finding when those ended and what they were late for, working out each measurement's margin, fetching the measurements that those dates and margins cover, and finding the chains that judge each. |
+| 4. Listed if doubtful, and not otherwise | The margins that count as too narrow under a chain are exactly those under its uncertainty plus its drift, counting every report that was loaded. They include every reading whose lens those drifts could put outside its limits, and none that no drift reaches. Given the calibrations that a list's drifts reach, when the first drift to reach each began, and a time by which each had ended, the dates and margins that are worked out for the list cover exactly the too narrow readings that those drifts reach. A late calibration's dates and margins are also given to each calibration that it was found to be late for. Of the chains that were found to judge a measurement, one that makes it doubtful is enough, and the figures are those of the worst such chain, or on a tie the earliest. | Each measurement in a list has a chain with a drift, and passed by less than that chain's uncertainty plus that drift. | Loading the reports that stand, following them down to calibrations, finding when those ended, with any extensions, and what they were late for, working out each measurement's margin, fetching the measurements that those dates and margins cover, and finding the chains that judge each. |
 | 5. Listed once | On a page, each lens of the doubts that were found appears once, with those of its own that the page's query picked, and no others. | | That the query picks a doubt for each lens, and keeps a lens off a second page. |
 | 6. Never changed or removed | | The database refuses to update, delete or truncate calibrations, measurements, reports and withdrawals. | |
 | 7. Never taken off a list | | | All of it, by reading every list before and after each calibration in random histories. |
 | 8. Cleared or released only while answered | Given the measurements, chains and releases that were loaded, a doubt is only cleared or released if its retest is safe by each of its chains, or a release covers it. A lens is only cleared or released if each of the doubts that were found for it is. | | Loading a lens's measurements, their units and chains, and the decisions that stand. That a doubt which is answered does get that status. What `/lens-status` replies. Which decisions are refused. |
 | 9. Kept on the list, and counted once | Each loaded measurement that its chains make doubtful has a doubt, with the same figures whatever the retests and decisions are. A summary's five counts add up to its `lenses`. | A page has every lens and doubt that its query picked. | That no retest or decision changes what's picked. That a summary and a filter agree with the list, and that filtered pages are full. |
 | 10. Decisions never changed or removed | | The database refuses to update, delete or truncate decisions and their withdrawals. | |
+| 11. Only overdue under an extension, for 30 days at most | A calibration is only found to be in force past its `valid_until` if one of its extensions that were loaded covers that moment. An extension is only saved if its date is after the due date that was found, and at most 30 days after the calibration's own. However many such there are, the calibration is never in force over 30 days past it. | The database refuses a measurement or a check past the due date that no extension covers, and an extension that ends over 30 days past it. | Loading the extensions and the due date so far. That the date which is saved is the one that was checked. Showing `extended_until`. |
+| 12. Extensions never changed or removed | | The database refuses to update, delete or truncate extensions. | |
 
 The database's checks hold for any program that writes to it, though the tables' owner could drop them, and that's the role that the server connects as. They apply to new writes, so upgrading doesn't check the rows that are already there. A trigger fills in a calibration's `late_for` and `late_until`, whatever the writer gives, and the lists rely on them.
 
@@ -145,5 +163,7 @@ The roles are only tested, and so are the limits on account 1's tokens, on chara
 Each page of doubtful lenses works out its whole list afresh. On four cores, a page took 0.4 s when the drifts reached 20,000 calibrations, 2 s for 100,000 and 8 s for 400,000. Add about 2 s for each million doubtful measurements. Many overlapping reports cost more: 10 s for 66,000 calibrations, with 165 such reports on each gauge. Late checks cost little, even a year of them at once, unless a gauge's checks stay far behind its measurements: 5,500 checks, each entered 7 checks behind, took 1 s, at 30 behind 5 s, and at 200 behind the list ran out of memory and got 507.
 
 A summary judges every measurement of its lenses, and so does a filtered page, until it's full. For a recall of 20,000 lenses, that took 0.5 s when each had one measurement and a retest, 3.5 s with 50 measurements each, and 3 s with 10 each under a year of late checks. A summary of a million lenses took 22 s.
+
+Extensions cost little. A page took 0.4 s when the drifts reached 20,000 checks that had all been extended. A use past a due date reads all of that calibration's extensions, which took 0.06 s for 100,000.
 
 A request is stopped after 30 s. Lists share the server's 16 connections to the database, so that many at once hold up the inspectors.
