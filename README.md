@@ -139,21 +139,24 @@ Only `ADMIN_TOKEN` signs in as account 1, so changing that setting shuts out who
 A list returns up to 100 `items`, or fewer with `?limit=`. If there are more, pass its `next` as `?after=`. Send an `Idempotency-Key` header to make a write safe to retry.
 
 ## What's proved, and what's tested
-The numbers are those of the rules in NOTES.md. A proof covers every call that returns, but it can't see into SQL, so each stops where a query begins.
+The numbers are those of the rules in NOTES.md. No rule is proved all the way from request to reply, because a proof can't see into SQL. Each proof takes the rows that were loaded as given, and covers every call that returns. So for every rule, these are only tested:
+- that the queries load the right rows, and save the values that were checked,
+- that each route hands those rows to the proved code, and replies with its answer, and
+- that a valid request is accepted.
 
-| Rule | Proved | Checked as it runs | Only tested |
+| Rule | Proved | Checked as it runs | Also only tested |
 |-|-|-|-|
-| 1. Traceable | A chain follows the links in the rows that were loaded, until one has no master. | The database refuses a calibration that doesn't lead through better gauges to a certificate. | Loading those rows. |
-| 2. In force, and never repaired | Given a gauge's latest calibration at a moment, and the extensions that were loaded, the answer is exactly the one that had begun, hadn't been replaced, and either hadn't expired or was covered by an extension. An extension changes nothing before it was granted. A calibration is only saved if it begins after the last calibration and the last use as a master that were found for its gauge, and ends after the last measurement that was found. It then changes nothing that was in force before its date, or at such a use, and is in force at each measurement since its date. | The database refuses a backdated calibration, and a measurement or a check that's tied to a calibration that wasn't in force. | Finding the latest calibration, its extensions and those last events. That valid writes are accepted. That a measurement's own chain still judges it after a late calibration. |
-| 3. Uncertainty never shrinks | The total that's worked out for a check is the root of the sum of squares, rounded up. It's above the master's, and at least the check's own. | The database refuses a new total that's under that root. | That the total which is saved is that one. |
-| 4. Listed if doubtful, and not otherwise | The margins that count as too narrow under a chain are exactly those under its uncertainty plus its drift, counting every report that was loaded. They include every reading whose lens those drifts could put outside its limits, and none that no drift reaches. Given the calibrations that a list's drifts reach, when the first drift to reach each began, and a time by which each had ended, the dates and margins that are worked out for the list cover exactly the too narrow readings that those drifts reach. A late calibration's dates and margins are also given to each calibration that it was found to be late for. Of the chains that were found to judge a measurement, one that makes it doubtful is enough, and the figures are those of the worst such chain, or on a tie the earliest. | Each measurement in a list has a chain with a drift, and passed by less than that chain's uncertainty plus that drift. | Loading the reports that stand, following them down to calibrations, finding when those ended, with any extensions, and what they were late for, working out each measurement's margin, fetching the measurements that those dates and margins cover, and finding the chains that judge each. |
-| 5. Listed once | On a page, each lens of the doubts that were found appears once, with those of its own that the page's query picked, and no others. | | That the query picks a doubt for each lens, and keeps a lens off a second page. |
+| 1. Traceable | A chain goes from each calibration to its master's, until one has no master. | The database refuses a calibration that doesn't lead through better gauges to a certificate. | |
+| 2. In force, and never repaired | A calibration is in force exactly when it has begun, hasn't been replaced, and is either in date or covered by an extension. An extension changes nothing before it was granted. A `backdated` calibration is never saved. Any other leaves what was in force before its date, and what earlier checks relied on, as they were, and covers every measurement already taken since its date. | The database refuses a backdated calibration, and a measurement or a check that's tied to a calibration that wasn't in force. | That a measurement's own chain still judges it after a late calibration. |
+| 3. Uncertainty never shrinks | A check's total is the root of the sum of squares, rounded up. It's above the master's, and at least the check's own. | The database refuses a new total that's under that root. | |
+| 4. Listed if doubtful, and not otherwise | A chain makes a pass doubtful exactly when a drift reaches it, and its margin is under the uncertainty plus the drift. That catches every lens that the drifts could put outside its limits, if the uncertainties and reports are true. One such chain is enough, and the figures come from the worst, or on a tie the earliest. For each calibration that a list's drifts were found to reach, late or not, the list works out exactly the dates and margins that are doubtful. | Each measurement in a list is doubtful by one of its chains. | That no doubtful lens is left off a list. It's SQL that follows a drift down to the calibrations, finds when each was in use, works out the margins, and finds the measurements and the chains that judge them. |
+| 5. Listed once | Doubts are grouped so that each lens appears once on a page, and only with doubts of its own. | | That a lens is kept off a second page. |
 | 6. Never changed or removed | | The database refuses to update, delete or truncate calibrations, measurements, reports and withdrawals. | |
 | 7. Never taken off a list | | | All of it, by reading every list before and after each calibration in random histories. |
-| 8. Cleared or released only while answered | Given the measurements, chains and releases that were loaded, a doubt is only cleared or released if its retest is safe by each of its chains, or a release covers it. A lens is only cleared or released if each of the doubts that were found for it is. | | Loading a lens's measurements, their units and chains, and the decisions that stand. That a doubt which is answered does get that status. What `/lens-status` replies. Which decisions are refused. |
-| 9. Kept on the list, and counted once | Each loaded measurement that its chains make doubtful has a doubt, with the same figures whatever the retests and decisions are. A summary's five counts add up to its `lenses`. | A page has every lens and doubt that its query picked. | That no retest or decision changes what's picked. That a summary and a filter agree with the list, and that filtered pages are full. |
+| 8. Cleared or released only while answered | A doubt is only cleared or released if its retest is safe by every chain that judges it, or a release covers it. A lens is only cleared or released if each of its doubts is. | | That a failed retest overrides a release, and that an answered doubt does get its status. Which decisions are refused. |
+| 9. Kept on the list, and counted once | No retest or decision takes a doubt away, or changes its figures. A summary's five counts add up to its `lenses`. | A page has every lens and doubt that its query picked. | That no retest or decision changes which lenses that query picks. That a summary and a filter agree with the list, and that filtered pages are full. |
 | 10. Decisions never changed or removed | | The database refuses to update, delete or truncate decisions and their withdrawals. | |
-| 11. Only overdue under an extension, for 30 days at most | A calibration is only found to be in force past its `valid_until` if one of its extensions that were loaded covers that moment. An extension is only saved if its date is after the due date that was found, and at most 30 days after the calibration's own. However many such there are, the calibration is never in force over 30 days past it. | The database refuses a measurement or a check past the due date that no extension covers, and an extension that ends over 30 days past it. | Loading the extensions and the due date so far. That the date which is saved is the one that was checked. Showing `extended_until`. |
+| 11. Only overdue under an extension, for 30 days at most | A calibration is only in force past its `valid_until` while an extension covers it. An extension is only saved if it ends after the due date so far, and at most 30 days after the calibration's own. So however many there are, none keeps it in force longer than that. | The database refuses a measurement or a check past the due date that no extension covers, and an extension that ends over 30 days past it. | That `extended_until` is the latest due date. |
 | 12. Extensions never changed or removed | | The database refuses to update, delete or truncate extensions. | |
 
 The database's checks hold for any program that writes to it, though the tables' owner could drop them, and that's the role that the server connects as. They apply to new writes, so upgrading doesn't check the rows that are already there. A trigger fills in a calibration's `late_for` and `late_until`, whatever the writer gives, and the lists rely on them.
