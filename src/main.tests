@@ -1242,6 +1242,113 @@ test "when scraps of one lens race, only one is saved" {
   })
 }
 
+// ## Failed lenses
+
+fn midnight(month_and_day: Str) -> Int { minute("2026-{month_and_day}") }
+
+// The id of gauge P, and of its check.
+const overdue_gauge = 5
+
+// M passed L-1 by 0.001 on 2 March, and report 1 is that A drifted by 0.002. N and P were checked
+// against B, but P only until 1 March.
+fn Factory.with_one_doubt() -> Factory {
+  plant = Factory { ..Factory(), tick: 1m }
+  for name in ["A", "B"] {
+    standard = created(plant.add_gauge(name, 0))
+    _ = created(plant.certify(standard, 0.0003, midnight("01-01"), midnight("12-01")))
+  }
+
+  for name in ["M", "N", "P"] { _ = created(plant.add_gauge(name, 1)) }
+  _ = created(plant.check_micrometer(standard_a, midnight("02-01")))
+  _ = plant.check_sound_gauge(midnight("02-01"), own: 0.0004)
+  _ = created(plant.check(overdue_gauge, standard_b, 0.0004, midnight("02-01"), midnight("03-01")))
+  plant.pass_narrowly("L-1", midnight("03-02"))
+  _ = plant.find_drift(standard_a, 0.002)
+  plant
+}
+
+test "a cleared lens is failed while the latest reading of another feature is outside its limits" {
+  with_server(() => {
+    plant = Factory.with_one_doubt()
+    _ = plant.retest("L-1", 2, midnight("04-02"))
+    expect plant.progress("L-1") == "cleared: 1 cleared by 2"
+
+    _ = plant.retest("L-1", 2.5, midnight("04-02"), feature: "diameter")
+    for path in ["/doubtful-lenses", "/drifts/1/lenses"] {
+      expect plant.progress("L-1", path) == "failed: 1 cleared by 2"
+      expect plant.listed(path, status: "cleared") == ""
+      expect plant.listed(path, status: "failed") == "L-1"
+    }
+
+    for path in ["/doubtful-lenses/summary", "/drifts/1/summary"] {
+      expect plant.manager.get(path).body
+        == `{"lenses":1,"open":0,"failed":1,"cleared":0,"released":0,"scrapped":0}`
+    }
+
+    _ = plant.retest("L-1", 2, midnight("04-01"), feature: "diameter")
+    expect plant.progress("L-1") == "failed: 1 cleared by 2"
+    _ = plant.retest("L-1", 2, midnight("04-03"), feature: "diameter")
+    expect plant.progress("L-1") == "cleared: 1 cleared by 2"
+  })
+}
+
+test "a released lens is failed by a reading that's no retest, for its time or its limits" {
+  with_server(() => {
+    plant = Factory.with_one_doubt()
+    _ = created(plant.release(1, up_to: 0.0025))
+    _ = plant.retest("L-1", 2.5, midnight("03-02"))
+    expect plant.progress("L-1") == "failed: 1 released"
+    _ = plant.retest("L-1", 2, midnight("03-02"))
+    expect plant.progress("L-1") == "released: 1 released"
+
+    _ = created(plant.measure("L-1", 2.5, midnight("03-03"), sound_gauge, 1.99, 2.02))
+    expect plant.progress("L-1") == "failed: 1 released"
+    good = plant.retest("L-1", 2, midnight("03-04"))
+    expect plant.progress("L-1") == "cleared: 1 cleared by {good}"
+  })
+}
+
+test "a failed lens with no doubt joins no list, but can be scrapped" {
+  with_server(() => {
+    plant = Factory.with_one_doubt()
+    bad = plant.retest("L-2", 2.010001, midnight("04-02"))
+    expect plant.lens_status("L-2") == "failed"
+    for path in ["/doubtful-lenses", "/drifts/1/lenses"] {
+      expect plant.listed(path) == "L-1" and plant.listed(path, status: "failed") == ""
+    }
+
+    for path in ["/doubtful-lenses/summary", "/drifts/1/summary"] {
+      expect plant.manager.get(path).body
+        == `{"lenses":1,"open":1,"failed":0,"cleared":0,"released":0,"scrapped":0}`
+    }
+
+    expect refusal(plant.release(bad, up_to: 1)) == "409 not_listed"
+    scrap = created(plant.scrap("L-2"))
+    expect plant.lens_status("L-2") == "scrapped"
+    expect plant.withdraw_decision(scrap).status() == 204
+    expect plant.lens_status("L-2") == "failed"
+
+    _ = plant.retest("L-3", 2.01, midnight("04-02"))
+    expect plant.lens_status("L-3") == "not_listed"
+    expect refusal(plant.scrap("L-3")) == "409 not_listed"
+  })
+}
+
+test "a failed retest outlasts a pass under wider limits, and a failed lens outlasts its doubt" {
+  with_server(() => {
+    plant = Factory.with_one_doubt()
+    _ = plant.retest("L-1", 2.5, midnight("04-02"))
+    expect plant.progress("L-1") == "failed: 1 failed by 2"
+    _ = created(plant.measure("L-1", 2.5, midnight("04-03"), sound_gauge, 1, 3))
+    expect plant.progress("L-1") == "failed: 1 failed by 2"
+
+    _ = plant.retest("L-1", 2.5, midnight("04-04"))
+    plant.withdraw_report(1)
+    expect plant.listed() == "" and plant.lens_status("L-1") == "failed"
+    _ = created(plant.scrap("L-1"))
+  })
+}
+
 // ## Extensions
 // These count time in microseconds. Reference A, M and P have the ids `reference`, `master` and
 // `probe`, and so do A's certificate and M's check.
