@@ -261,8 +261,21 @@ pub fn Model.doubt_status(self, id: Int) -> Text? {
 
 fn Model.is_scrapped(self, lens: Str) -> Bool { @decisions.values().has(:scrap(lens)) }
 
+// Whether the latest reading of any of a lens's features is outside that reading's limits.
+fn Model.is_known_bad(self, lens: Str) -> Bool {
+  @readings.any((id, reading) => {
+    is_superseded = @readings.any((other_id, other) => {
+      (other.lens, other.feature) == (reading.lens, reading.feature)
+        and (other.on > reading.on or (other.on == reading.on and other_id > id))
+    })
+
+    reading.lens == lens and not is_superseded and not reading.allows(reading.value)
+  })
+}
+
 pub fn Model.lens_status(self, lens: Str) -> Text {
   if @is_scrapped(lens) { return "scrapped" }
+  if @is_known_bad(lens) { return "failed" }
   ids = @readings.keys().filter(id => @readings[id].lens == lens)
   statuses = ids.filter_map(id => @doubt_status(id))
   for status in ["failed", "open", "released", "cleared"] {
