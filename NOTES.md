@@ -16,6 +16,7 @@
 10. Nobody can change or remove a decision or its withdrawal.
 11. No gauge is used past its calibration's `valid_until` without an extension on record, and never more than 30 days past it.
 12. Nobody can change or remove an extension.
+13. A lens whose latest measurement of any feature is outside its limits is `failed` or `scrapped`.
 
 ## Other rules
 - An extension is never refused for how its `granted_at` compares with other dates, or because its calibration has been replaced. One that's granted at or after its own `valid_until` covers nothing, but still sets the due date that the next has to pass.
@@ -24,7 +25,8 @@
 - A retest can be doubtful too. It's then a doubt of its own, and a release of one doesn't answer the other.
 - A doubt may be released whatever its status, and more than once. The largest release that stands counts.
 - A release outlasts its doubt. If the measurement stops being doubtful and later is again, the release still counts.
-- A lens's status only answers its doubts. One that has none and isn't scrapped is `not_listed`, even if it failed a measurement. A list's `?status=not_listed` gets 400, and an empty `?status=` filters nothing.
+- Features are compared exactly, so a failure under a misspelled feature is only undone by a later pass under that same spelling.
+- A list's `?status=not_listed` gets 400, and an empty `?status=` filters nothing.
 - A lens that was recorded with a hidden character can be scrapped, and asked about, like any other.
 - A drift has no direction. A lens near either limit is listed, so a wrong sign can't hide one.
 - Uncertainties accumulate by the root of the sum of their squares, as independent errors do. A drift is a bias, so it's added in full on top.

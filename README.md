@@ -11,7 +11,7 @@ An HTTP service on Postgres. It traces a lens factory's gauges back to reference
 - A **drift** says that a gauge was off by up to some amount, either way, from `since` until its first calibration at or after `found_at`. It reaches all that the gauge measured or checked in that time, and all that relied on those checks. The drifts of different gauges in a chain add up, and of overlapping reports on one gauge, the largest counts.
 - A lens is **doubtful** if a drift reaches one of its measurements by a chain that judges it, and 0 ≤ margin < uncertainty + drift by that chain alone. Each such measurement appears once, with the same figures in every list. Of the chains that make it doubtful, those come from the one with the largest uncertainty plus drift, or on a tie the earliest. The doubt's `calibration_id` is the first calibration of that chain.
 - A doubt's **retest**, its `retest_id`, is the latest-taken measurement with the same lens, feature, unit and limits, if that was taken after the doubtful one. On a tie it's the last entered.
-- A **decision** scraps a doubtful lens, or releases one doubt so long as its uncertainty plus drift is at most `up_to`. It stands until it's withdrawn.
+- A **decision** scraps a doubtful or `failed` lens, or releases one doubt so long as its uncertainty plus drift is at most `up_to`. It stands until it's withdrawn.
 
 Retests and decisions take nothing off a list. They give each doubt a `status`, which is worked out afresh at each request, so a later drift or late check can undo it. It's the first of these that fits:
 
@@ -22,7 +22,7 @@ Retests and decisions take nothing off a list. They give each doubt a `status`, 
 | `released` | A release of it stands, whose `up_to` is at least its uncertainty plus drift |
 | `open` | Otherwise |
 
-A lens is `scrapped` if a scrap of it stands. Otherwise it has the first of `failed`, `open`, `released` and `cleared` that any of its doubts has, including those that one drift's list doesn't show.
+A lens is `scrapped` if a scrap of it stands. Otherwise it's `failed` while the latest measurement of any of its features is outside that measurement's limits. That's the latest taken, or on a tie the last entered, whatever its unit and limits, so a later pass undoes it. Otherwise the lens has the first of `failed`, `open`, `released` and `cleared` that any of its doubts has, including those that one drift's list doesn't show. A `failed` lens with no doubt is in no list or summary, even with `?status=failed`.
 
 Serial numbers are compared exactly, so two that differ by case, or by how an accent is encoded, are two lenses. A new serial number or feature gets 400 if it holds a control character, any space but the ordinary one, or any of U+00AD, U+200B–U+200F, U+202A–U+202E, U+2060–U+206F and U+FEFF. Those already recorded stay listed, and `?lens=` finds them.
 
@@ -124,13 +124,13 @@ The chain shows the check with its `valid_until` of 1 December, and an `extended
 | `POST /decisions` | quality manager | Scraps a lens or releases a doubt, given a `reason` |
 | `POST /decisions/:id/withdrawal` | quality manager | Withdraws a decision, given a `reason` |
 | `POST /calibrations/:id/extensions` | quality manager | Extends a certificate or a check, given `granted_at`, the new `valid_until` and a `reason` |
-| `GET /lens-status?lens=` | any account | Gives a lens's status, or `not_listed` if it has no doubt and isn't scrapped. **`not_listed` doesn't mean that the lens passed:** one that failed a measurement can get it too |
+| `GET /lens-status?lens=` | any account | Gives a lens's status, or `not_listed` if it has no doubt, and isn't `failed` or `scrapped` |
 | `GET /gauges`, `/gauges/:id/calibrations`, `/calibrations/:id/extensions`, `/measurements?lens=`, `/drifts`, `/decisions?lens=` | any account | Lists what's recorded |
 | `GET /gauges/:id/chain?at=`, `/measurements/:id/chain` | any account | Traces it up to a certificate. `at` defaults to now |
 | `GET /drifts/:id/checks` | any account | Lists the checks that a drift reaches |
 | `GET /healthz` | anyone | Says whether the server is ready |
 
-A decision gets the first of these that applies: 400 for a bad field, 404 for an unknown measurement or lens, 409 `scrapped` if a scrap of that lens stands, 409 `not_listed` if the lens or measurement isn't doubtful now, and 409 `too_small` if `up_to` doesn't cover the doubt.
+A decision gets the first of these that applies: 400 for a bad field, 404 for an unknown measurement or lens, 409 `scrapped` if a scrap of that lens stands, 409 `not_listed` if the lens to scrap is neither doubtful nor `failed` now, or the measurement to release isn't doubtful, and 409 `too_small` if `up_to` doesn't cover the doubt.
 
 An extension gets 400 for a bad field, and then 404 for an unknown calibration. Its date gets 409 `not_later` unless it's after the calibration's due date so far, and 409 `too_long` if it's more than 30 days (720 hours) after the calibration's own `valid_until`.
 
@@ -158,6 +158,7 @@ The numbers are those of the rules in NOTES.md. No rule is proved all the way fr
 | 10. Decisions never changed or removed | | The database refuses to update, delete or truncate decisions and their withdrawals. | |
 | 11. Only overdue under an extension, for 30 days at most | A calibration is only in force past its `valid_until` while an extension covers it. An extension is only saved if it ends after the due date so far, and at most 30 days after the calibration's own. So however many there are, none keeps it in force longer than that. | The database refuses a measurement or a check past the due date that no extension covers, and an extension that ends over 30 days past it. | That `extended_until` is the latest due date. |
 | 12. Extensions never changed or removed | | The database refuses to update, delete or truncate extensions. | |
+| 13. Out of limits is failed | A lens is `failed` or `scrapped` if the latest measurement of one of its features has a negative margin, whatever its doubts and releases. A measurement that a later one of its feature has replaced only fails the lens as a doubt's retest. | | That the margin, which the database works out, is negative exactly when a value is outside its limits. That a `failed` lens can be scrapped. |
 
 The database's checks hold for any program that writes to it, though the tables' owner could drop them, and that's the role that the server connects as. They apply to new writes, so upgrading doesn't check the rows that are already there. A trigger fills in a calibration's `late_for` and `late_until`, whatever the writer gives, and the lists rely on them.
 

@@ -9,7 +9,7 @@ import server/row
 import server/verbs { Verbs }
 import ./access { DecisionId, MeasurementId, QualityManager }
 import ./inputs { Label, Paging, StorableReason, Withdrawal }
-import ./lenses { Doubt }
+import ./lenses
 import ./measurements
 import ./quantities { StatedError }
 
@@ -51,7 +51,8 @@ fn add_decision(by: QualityManager, edit tx: Tx, new: NewDecision) -> Created<De
 
 fn scrap(edit tx: Tx, by: QualityManager, new: NewScrap) -> Decision {
   measurements.check_measured(edit tx, new.lens)
-  if doubts_to_decide(edit tx, new.lens).is_empty() {
+  refuse_scrapped(edit tx, new.lens)
+  if lenses.status_of(edit tx, new.lens) is none {
     fail error.conflict("That lens isn't doubtful.", code: "not_listed")
   }
 
@@ -64,7 +65,8 @@ fn scrap(edit tx: Tx, by: QualityManager, new: NewScrap) -> Decision {
 
 fn release(edit tx: Tx, by: QualityManager, new: NewRelease) -> Decision {
   measurement = measurements.find(edit tx, new.measurement_id)
-  doubts = doubts_to_decide(edit tx, measurement.lens)
+  refuse_scrapped(edit tx, measurement.lens)
+  doubts = lenses.doubts_of(edit tx, measurement.lens)
   released = doubts.first_where(each => each.measurement.id == measurement.id)
     else fail error.conflict("That measurement isn't doubtful.", code: "not_listed")
   if new.up_to < released.uncertainty + released.drift {
@@ -80,13 +82,10 @@ fn release(edit tx: Tx, by: QualityManager, new: NewRelease) -> Decision {
     """))
 }
 
-// Returns a lens's doubts, or fails with 409 if it's scrapped.
-fn doubts_to_decide(edit tx: Tx, lens: Text) -> List<Doubt> {
-  if is_scrapped(edit tx, lens) {
+fn refuse_scrapped(edit tx: Tx, lens: Text) {
+  if standing_for(edit tx, [lens]).scrapped.has(lens) {
     fail error.conflict("That lens has been scrapped.", code: "scrapped")
   }
-
-  lenses.doubts_of(edit tx, lens)
 }
 
 // A withdrawn decision no longer counts, but it stays on record.
@@ -149,8 +148,4 @@ pub fn standing_for(edit tx: Tx, serials: [Text]) -> Standing {
     scrapped: Set.of(scrapped),
     released: Map.of(releases, each => (each.measurement_id, each.up_to)),
   }
-}
-
-pub fn is_scrapped(edit tx: Tx, lens: Text) -> Bool {
-  standing_for(edit tx, [lens]).scrapped.has(lens)
 }

@@ -37,27 +37,61 @@ pub data Doubt {
 data OneLens is http.Query { lens: Label }
 data StatusOfLens is Json { lens: Text, status: Text }
 
-// A scrapped lens stays scrapped, even once it has no doubt to be listed for.
 fn show_status(_: SignedIn<Text>, edit tx: Tx, wanted: OneLens) -> StatusOfLens {
   measurements.check_measured(edit tx, wanted.lens)
-  is_scrapped = decisions.is_scrapped(edit tx, wanted.lens)
-  doubts = doubts_of(edit tx, wanted.lens)
-  found = status.of_lens(is_scrapped, doubts.map(each => each.status))
+  found = status_of(edit tx, wanted.lens)
   StatusOfLens { lens: wanted.lens, status: found?.name else "not_listed" }
 }
 
-pub fn doubts_of(edit tx: Tx, lens: Text) -> List<Doubt> {
-  all_drifts = drifts.index(edit tx)
-  assess(edit tx, [lens], all_drifts).flat_map(listed => listed.doubts)
+// A lens may be scrapped or failed with no doubt to be listed for.
+pub fn status_of(edit tx: Tx, lens: Text) -> LensStatus? {
+  found = examine_one(edit tx, lens)
+  found.status_of(lens, found.doubts)
 }
+
+pub fn doubts_of(edit tx: Tx, lens: Text) -> List<Doubt> { examine_one(edit tx, lens).doubts }
 
 // Returns those of the lenses that are doubtful, in order, each with all of its doubts.
 pub fn assess(edit tx: Tx, lenses: [Text], all_drifts: DriftIndex) -> List<DoubtfulLens> {
+  group_by_lens(examine(edit tx, lenses, all_drifts))
+}
+
+// All that the statuses of some lenses depend on.
+data Findings { doubts: List<Doubt>, out_of_limits: Set<Text>, decided: Standing }
+
+// Every route takes a lens's status from here. `doubts` are those of that lens.
+fn Findings.status_of(self, lens: Text, doubts: [Doubt]) -> LensStatus? {
+  status.of_lens(
+    @decided.scrapped.has(lens),
+    @out_of_limits.has(lens),
+    doubts.map(each => each.status),
+  )
+}
+
+fn examine_one(edit tx: Tx, lens: Text) -> Findings {
+  all_drifts = drifts.index(edit tx)
+  examine(edit tx, [lens], all_drifts)
+}
+
+fn examine(edit tx: Tx, lenses: [Text], all_drifts: DriftIndex) -> Findings {
   rows = access.measurements().where("lens = any({lenses})")
   history = tx.all<Measurement>("select * from {rows} order by lens, id")
   bases = bases_of(edit tx, rows, all_drifts)
-  decided = decisions.standing_for(edit tx, lenses)
-  group_by_lens(doubts_in(history, bases, decided), decided)
+  findings_in(history, bases, decisions.standing_for(edit tx, lenses))
+}
+
+fn findings_in(history: [Measurement], bases: Bases, take decided: Standing) -> Findings {
+  // A lens that's known to be bad never looks fit to ship, whatever its doubts and releases.
+  claim every last in history {
+    if last.margin < 0 and is_last_of_feature(last, history) {
+      every doubts: List<Doubt> {
+        result.status_of(last.lens, doubts) is some(:failed | :scrapped)
+      }
+    }
+  }
+
+  doubts = doubts_in(history, bases, decided)
+  Findings { doubts, out_of_limits: lenses_out_of_limits(history), decided }
 }
 
 // What the measurements that rely on one calibration share. `judges` has its own chain, and those
@@ -220,6 +254,79 @@ fn weigh_retest(retest: Measurement, judges: [Judge]) -> status.Retest {
   }
 }
 
+// ## Lenses that are out of limits
+
+// A feature's latest measurement counts, whatever its unit and limits.
+fn lenses_out_of_limits(history: [Measurement]) -> Set<Text> {
+  claim every last in history {
+    if last.margin < 0 and is_last_of_feature(last, history) { result.has(last.lens) }
+  }
+
+  // There are no others, so a later pass undoes a failure.
+  claim every lens in result {
+    any last in history {
+      last.lens == lens and last.margin < 0 and not is_superseded(last, history)
+    }
+  }
+
+  latest = latest_by_feature(history)
+  prove every last in history {
+    if is_last_of_feature(last, history) { history[latest[feature_of(last)]] == last }
+  }
+
+  Set.of(latest.filter_map((feature, at) => {
+    if history[at].margin < 0 { some(feature.lens) } else { none }
+  }))
+}
+
+data Feature { lens: Text, name: Text }
+
+fn feature_of(measurement: Measurement) -> Feature {
+  Feature { lens: measurement.lens, name: measurement.feature }
+}
+
+// Returns the position of each feature's latest measurement.
+fn latest_by_feature(history: [Measurement]) -> Map<Feature, Int> {
+  claim has_each_feature(result, history)
+
+  var latest = Map<Feature, Int>()
+  for i, each in history {
+    invariant has_each_feature(latest, history[..i])
+
+    edit best = latest.get_or_insert(feature_of(each), i)
+    if follows(each, history[best]) { best = i }
+  }
+
+  latest
+}
+
+spec fn has_each_feature(latest: Map<Feature, Int>, history: [Measurement]) -> Bool {
+  every feature, at in latest {
+    0 <= at < history.size
+      and feature_of(history[at]) == feature
+      and not is_superseded(history[at], history)
+  } and every each in history { latest.has(feature_of(each)) }
+}
+
+spec fn is_last_of_feature(last: Measurement, history: [Measurement]) -> Bool {
+  every other in history {
+    if other.lens == last.lens and other.feature == last.feature {
+      other == last or is_later(last, other)
+    }
+  }
+}
+
+spec fn is_superseded(earlier: Measurement, history: [Measurement]) -> Bool {
+  any other in history {
+    other.lens == earlier.lens and other.feature == earlier.feature and is_later(other, earlier)
+  }
+}
+
+spec fn is_later(one: Measurement, other: Measurement) -> Bool {
+  one.taken_at > other.taken_at
+    or (one.taken_at == other.taken_at and one.id.value > other.id.value)
+}
+
 // ## Judging a measurement
 
 // How far a measurement may be off, by the chain that begins with one calibration.
@@ -288,9 +395,9 @@ fn figures_by(measurement: Measurement, judge: Judge) -> Figures? {
 
 // ## From doubts to lenses
 
-fn group_by_lens(doubts: [Doubt], decided: Standing) -> List<DoubtfulLens> {
+fn group_by_lens(found: Findings) -> List<DoubtfulLens> {
   // Each doubtful measurement's lens is listed, and no lens is listed twice.
-  claim every each in doubts {
+  claim every each in found.doubts {
     any listed in result { listed.lens == each.measurement.lens }
   }
 
@@ -301,13 +408,12 @@ fn group_by_lens(doubts: [Doubt], decided: Standing) -> List<DoubtfulLens> {
   // A lens has all of its own doubts and no others, and isn't listed without one.
   claim every listed in result {
     listed.doubts.size > 0
-      and listed.doubts == doubts.filter(each => each.measurement.lens == listed.lens)
+      and listed.doubts == found.doubts.filter(each => each.measurement.lens == listed.lens)
   }
 
   // Its status comes from all of those, so it's only cleared or released while each of them is.
   claim every listed in result {
-    some(listed.status)
-      == status.of_lens(decided.scrapped.has(listed.lens), listed.doubts.map(each => each.status))
+    some(listed.status) == found.status_of(listed.lens, listed.doubts)
   }
 
   claim every listed in result {
@@ -316,11 +422,10 @@ fn group_by_lens(doubts: [Doubt], decided: Standing) -> List<DoubtfulLens> {
     }
   }
 
-  groups = doubts.group_by(each => each.measurement.lens)
+  groups = found.doubts.group_by(each => each.measurement.lens)
   groups.entry_list().map(group => DoubtfulLens {
     lens: group.key,
-    status: status.of_lens(decided.scrapped.has(group.key), group.value.map(each => each.status))
-      else panic("a lens with a doubt has a status"),
+    status: found.status_of(group.key, group.value) else panic("a lens with a doubt has a status"),
     doubts: group.value,
   })
 }

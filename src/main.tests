@@ -1127,7 +1127,8 @@ test "any account can ask for the status of a lens that was measured" {
     }
 
     _ = plant.retest("L-5", 2.02)
-    expect plant.lens_status("L-5") == "not_listed"
+    _ = plant.retest("L-6", 2)
+    expect plant.lens_status("L-5") == "failed" and plant.lens_status("L-6") == "not_listed"
     expect plant.inspector.get("/lens-status?lens=L-9").status() == 404
     expect plant.inspector.get("/lens-status").status() == 400
     expect anonymous().get("/lens-status?lens=L-1").status() == 401

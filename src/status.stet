@@ -21,21 +21,23 @@ pub fn of_doubt(error: Quantity, retest: Retest?, released_up_to: Quantity?) -> 
   if released_up_to is some(up_to) and up_to >= error { :released } else { :open }
 }
 
-// `doubts` has all of the lens's, whichever drifts reach them. With none, it only has a status if
-// it's scrapped.
-pub fn of_lens(is_scrapped: Bool, doubts: [DoubtStatus]) -> LensStatus? {
+// A lens is out of limits if the latest measurement of any of its features is. `doubts` has all of
+// the lens's, whichever drifts reach them. With none, it only has a status if it's scrapped or out
+// of limits.
+pub fn of_lens(is_scrapped: Bool, is_out_of_limits: Bool, doubts: [DoubtStatus]) -> LensStatus? {
   claim (result == some(:scrapped)) == is_scrapped
-  claim (result is none) == (not is_scrapped and doubts.is_empty())
+  claim (result is none) == (not is_scrapped and not is_out_of_limits and doubts.is_empty())
+  claim if is_out_of_limits and not is_scrapped { result == some(:failed) }
 
   // Otherwise it has the status of its least settled doubt.
-  claim if not is_scrapped {
+  claim if not is_scrapped and not is_out_of_limits {
     (result == some(:failed)) == doubts.has(:failed)
       and (result == some(:open)) == (doubts.has(:open) and not doubts.has(:failed))
       and (result == some(:cleared)) == (doubts.size > 0 and doubts.all(each => each == :cleared))
   }
 
   if is_scrapped { return :scrapped }
-  if doubts.has(:failed) { return :failed }
+  if is_out_of_limits or doubts.has(:failed) { return :failed }
   if doubts.has(:open) { return :open }
   if doubts.has(:released) { return :released }
   if doubts.has(:cleared) { :cleared } else { none }
