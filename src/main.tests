@@ -1513,6 +1513,66 @@ test "another extension has to end later, and within 30 days of the calibration'
   })
 }
 
+fn Factory.extend_overdue(self, granted: Str, until: Str) -> Reply {
+  @extend(overdue_gauge, midnight(granted), midnight(until))
+}
+
+fn Factory.measure_overdue(self, on: Str) -> Reply {
+  @measure("L-4", 2.009, midnight(on), overdue_gauge, 1.99, 2.01)
+}
+
+fn Factory.show_overdue(self) -> Reply { @inspector.get("/gauges/{overdue_gauge}/calibrations") }
+
+test "an extension that ends before it's granted is refused, and a mistyped grant can be mended" {
+  with_server(() => {
+    plant = Factory.with_one_doubt()
+    for granted in ["04-20", "03-31"] {
+      for id in [overdue_gauge, 99] {
+        expect refusal(plant.extend(id, midnight(granted), midnight("03-31"))) == "400 empty_period"
+      }
+    }
+
+    expect not plant.show_overdue().contains("extended_until")
+
+    _ = created(plant.extend_overdue("03-05", "03-31"))
+    expect refusal(plant.measure_overdue("03-03")) == "409 not_calibrated"
+    _ = created(plant.extend_overdue("02-25", "03-31"))
+    _ = created(plant.measure_overdue("03-03"))
+
+    expect refusal(plant.extend_overdue("02-25", "03-31")) == "409 not_later"
+    expect refusal(plant.extend_overdue("02-20", "03-20")) == "409 not_later"
+    expect plant.inspector.get("/calibrations/{overdue_gauge}/extensions").int_at("items.size") == 2
+    expect plant.show_overdue().text_at("items.0.extended_until") == "2026-03-31T00:00:00.000Z"
+  })
+}
+
+test "an extension may fill part of a gap before a later one, and a drift reaches into it" {
+  with_server(() => {
+    plant = Factory.with_one_doubt()
+    _ = created(plant.extend_overdue("03-10", "03-31"))
+    expect refusal(plant.extend_overdue("02-25", "03-01")) == "409 not_later"
+    _ = created(plant.extend_overdue("02-25", "03-05"))
+    expect plant.show_overdue().text_at("items.0.extended_until") == "2026-03-31T00:00:00.000Z"
+
+    expect refusal(plant.measure_overdue("03-05")) == "409 not_calibrated"
+    _ = created(plant.measure_overdue("03-04"))
+    of_b = plant.find_drift(standard_b, 0.002)
+    expect plant.listed("/drifts/{of_b}/lenses") == "L-4"
+  })
+}
+
+test "a stored extension that ends before it was granted stands in the way of no other" {
+  with_server(() => {
+    plant = Factory.with_one_doubt()
+    (granted, until) = (plant.time(midnight("04-20")), plant.time(midnight("03-31")))
+    expect outcome(new_extension(overdue_gauge, granted, until)) == "saved"
+
+    _ = created(plant.extend_overdue("02-25", "03-20"))
+    _ = created(plant.measure_overdue("03-03"))
+    expect plant.show_overdue().text_at("items.0.extended_until") == "2026-03-31T00:00:00.000Z"
+  })
+}
+
 test "an extension comes back as it was recorded, and any account can page through them" {
   with_server(() => {
     plant = Factory.with_extension()
