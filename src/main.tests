@@ -2541,9 +2541,13 @@ fn Factory.random_extension(self, edit plain: Model, edit dice: Dice, gauge: Int
     },
   }
 
+  @try_extension(edit plain, id, extension)
+}
+
+fn Factory.try_extension(self, edit plain: Model, id: Int, extension: model.Extension) {
   reply = @extend(id, extension.granted, extension.until)
   match plain.extension_refusal(extension, ticks_in_30_days: 720h.micros() / @tick.micros()) {
-    some(code) => expect refusal(reply) == "409 {code}"
+    some(answer) => expect refusal(reply) == answer
     none => {
       _ = created(reply)
       plain.extensions.push(extension)
@@ -2583,6 +2587,30 @@ test "gauges are used and judged under extensions as in the model" (seed: u64) {
         is_extended = plain.extensions.any(each => each.check == check)
         expect shown.extended_until
           == if is_extended { some(plant.time(plain.due(check))) } else { none }
+      }
+    }
+  })
+}
+
+// They come in any order, and overlap, touch or leave gaps. Some end before they begin.
+test "whatever was entered before, an extension leaves its gauge in force for its whole period" (
+  seed: u64,
+) {
+  set_time_limit(5m)
+  var dice = Dice { rng: random.new(seed), numbers: :round }
+  with_server(() => {
+    plant = Factory { ..Factory(), tick: 1us }
+    _ = created(plant.add_gauge("blocks", 0))
+    check = model.Check { gauge: reference, master: none, uncertainty: 3000, from: 0, until: 5 }
+    var plain = Model {}
+    plain.checks[created(plant.certify(reference, 0.003, check.from, check.until))] = check
+
+    for _ in 0..25 {
+      granted = dice.below(20)
+      until = granted - 1 + dice.below(7)
+      plant.try_extension(edit plain, reference, model.Extension { check, granted, until })
+      for on in granted..until {
+        expect plant.inspector.get("/gauges/{reference}/chain?at={plant.time(on)}").status() == 200
       }
     }
   })

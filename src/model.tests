@@ -76,10 +76,23 @@ pub fn Model.in_force(self, gauge: Int, on: Int) -> Check? {
   if on < @due(latest, by: on) { latest } else { none }
 }
 
-// Returns the code of the 409 that an extension gets, if it's refused.
+// Whether a check is in date at a tick, or one of its extensions covers that.
+fn Model.is_covered(self, check: Check, on: Int) -> Bool {
+  on < check.until
+    or @extensions.any(each => each.check == check and each.granted <= on < each.until)
+}
+
+// Returns the status and code that an extension gets, if it's refused.
 pub fn Model.extension_refusal(self, new: Extension, ticks_in_30_days: Int) -> Text? {
-  if new.until <= @due(new.check) { return "not_later" }
-  if new.until > new.check.until + ticks_in_30_days { "too_long" } else { none }
+  if new.until <= new.granted { return "400 empty_period" }
+
+  var adds_time = false
+  for on in new.granted..new.until {
+    if not @is_covered(new.check, on) { adds_time = true }
+  }
+
+  if not adds_time { return "409 not_later" }
+  if new.until > new.check.until + ticks_in_30_days { "409 too_long" } else { none }
 }
 
 pub fn Model.accepts(self, new: Check) -> Bool {
