@@ -1,7 +1,7 @@
 # Notes
 
 ## Open questions
-- Should an extension that's granted after its calibration ran out cover the time in between? For now it's accepted, but only counts from its `granted_at`, since by rule 2 nothing later repairs a measurement. So if a check ran out on 1 March and is extended on 5 March, a reading or a check dated 3 March still gets 409 `not_calibrated`. A grant that was made in time and entered afterward leaves no such gap.
+None.
 
 ## Rules that must always hold
 1. Every measurement can be traced, through ever better gauges, to a certified reference.
@@ -19,7 +19,9 @@
 13. A lens whose latest measurement of any feature is outside its limits is `failed` or `scrapped`.
 
 ## Other rules
-- An extension is never refused for how its `granted_at` compares with other dates, or because its calibration has been replaced. One that's granted at or after its own `valid_until` covers nothing, but still sets the due date that the next has to pass.
+- An extension counts only from its `granted_at`. So if a check ran out on 1 March and is extended on 5 March, a reading or a check dated 3 March gets 409 `not_calibrated`, until an extension that covers that day is entered.
+- An extension isn't refused for being granted before its calibration began or after it ran out, or because that has been replaced.
+- A stored extension that was granted at or after its own `valid_until` covers nothing, and stands in the way of no other, but counts toward `extended_until`. The database still takes one from another program.
 - An extension isn't a calibration, so it ends no drift. A drift reaches what was measured or checked under it.
 - A measurement's chain shows each calibration's `extended_until` as it is now, even if the extension came after the measurement.
 - A retest can be doubtful too. It's then a doubt of its own, and a release of one doesn't answer the other.

@@ -132,7 +132,7 @@ The chain shows the check with its `valid_until` of 1 December, and an `extended
 
 A decision gets the first of these that applies: 400 for a bad field, 404 for an unknown measurement or lens, 409 `scrapped` if a scrap of that lens stands, 409 `not_listed` if the lens to scrap is neither doubtful nor `failed` now, or the measurement to release isn't doubtful, and 409 `too_small` if `up_to` doesn't cover the doubt.
 
-An extension gets 400 for a bad field, and then 404 for an unknown calibration. Its date gets 409 `not_later` unless it's after the calibration's due date so far, and 409 `too_long` if it's more than 30 days (720 hours) after the calibration's own `valid_until`.
+An extension gets 400 for a bad field, with `empty_period` if its `valid_until` isn't after its `granted_at`, and then 404 for an unknown calibration. It gets 409 `not_later` if it adds no time, because all of its period is before the calibration's own `valid_until` or covered by its other extensions. So a `granted_at` that was typed too late is mended by sending the extension again. It gets 409 `too_long` if it ends more than 30 days (720 hours) after the calibration's own `valid_until`.
 
 Only `ADMIN_TOKEN` signs in as account 1, so changing that setting shuts out whoever had it. Issuing a token for account 1 gets 409 `built_in`, and one that an earlier version issued gets 401. To shut anyone else out, find their account in `GET /accounts` and issue it a new token.
 
@@ -156,7 +156,7 @@ The numbers are those of the rules in NOTES.md. No rule is proved all the way fr
 | 8. Cleared or released only while answered | A doubt is only cleared or released if its retest is safe by every chain that judges it, or a release covers it. A lens is only cleared or released if each of its doubts is. | | That a failed retest overrides a release, and that an answered doubt does get its status. Which decisions are refused. |
 | 9. Kept on the list, and counted once | No retest or decision takes a doubt away, or changes its figures. A summary's five counts add up to its `lenses`. | A page has every lens and doubt that its query picked. | That no retest or decision changes which lenses that query picks. That a summary and a filter agree with the list, and that filtered pages are full. |
 | 10. Decisions never changed or removed | | The database refuses to update, delete or truncate decisions and their withdrawals. | |
-| 11. Only overdue under an extension, for 30 days at most | A calibration is only in force past its `valid_until` while an extension covers it. An extension is only saved if it ends after the due date so far, and at most 30 days after the calibration's own. So however many there are, none keeps it in force longer than that. | The database refuses a measurement or a check past the due date that no extension covers, and an extension that ends over 30 days past it. | That `extended_until` is the latest due date. |
+| 11. Only overdue under an extension, for 30 days at most | A calibration is only in force past its `valid_until` while an extension covers it. An extension is only saved if it adds time, and ends at most 30 days after the calibration's own date. So however many there are, none keeps it in force longer than that. One that adds time is never judged `not_later`. | The database refuses a measurement or a check past the due date that no extension covers, and an extension that ends over 30 days past it. | That `extended_until` is the latest due date. |
 | 12. Extensions never changed or removed | | The database refuses to update, delete or truncate extensions. | |
 | 13. Out of limits is failed | A lens is `failed` or `scrapped` if the latest measurement of one of its features has a negative margin, whatever its doubts and releases. A measurement that a later one of its feature has replaced only fails the lens as a doubt's retest. | | That the margin, which the database works out, is negative exactly when a value is outside its limits. That a `failed` lens can be scrapped. |
 

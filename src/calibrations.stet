@@ -191,7 +191,7 @@ fn latest_begun(edit tx: Tx, id: GaugeId, at: Moment) -> Calibration? {
     """)
 }
 
-fn grants_of(edit tx: Tx, id: CalibrationId) -> List<Grant> {
+pub fn grants_of(edit tx: Tx, id: CalibrationId) -> List<Grant> {
   tx.all<Grant>("""
     select calibration_id, granted_at, valid_until from {access.extensions()}
     where calibration_id = {id}

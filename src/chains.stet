@@ -131,23 +131,55 @@ pub proof fn late_ones_leave_no_gap(
 
 const longest_extension = 720h
 
-pub type NewDueDate = allowed | not_later | too_long
+pub type Verdict = allowed | not_later | too_long
 
 // The limit is counted from the calibration's own date, so that extensions can't add up past it.
-pub fn judge_due_date(
+pub fn judge_extension(
   calibration: Calibration,
-  extended_until: Moment?,
-  new: Moment,
-) -> NewDueDate {
-  claim (result == :not_later) == match extended_until {
-    some(so_far) => new <= so_far
-    none => new <= calibration.valid_until
+  others: [Grant],
+  granted_at: Moment,
+  valid_until: Moment,
+) -> Verdict {
+  // It's only turned away as needless if the gauge could do without it for its whole period.
+  claim (result == :not_later) == every at: Moment {
+    if granted_at <= at < valid_until { is_covered(calibration, others, at) }
   }
 
-  claim (result == :too_long) == (result != :not_later and is_over_30_days_past(calibration, new))
+  claim (result == :too_long)
+    == (result != :not_later and is_over_30_days_past(calibration, valid_until))
 
-  if new <= (extended_until else calibration.valid_until) { return :not_later }
-  if new - calibration.valid_until > longest_extension { :too_long } else { :allowed }
+  if valid_until <= first_gap(calibration, others, granted_at) { return :not_later }
+  if valid_until - calibration.valid_until > longest_extension { :too_long } else { :allowed }
+}
+
+// Returns the first moment, from `start` on, at which a calibration is overdue with no extension.
+fn first_gap(calibration: Calibration, grants: [Grant], start: Moment) -> Moment {
+  claim start <= result and not is_covered(calibration, grants, result)
+  claim every at: Moment {
+    if start <= at < result { is_covered(calibration, grants, at) }
+  }
+
+  var gap = max(start, calibration.valid_until)
+  in_order = grants.sorted_by(grant => grant.granted_at)
+  for i, grant in in_order {
+    invariant max(start, calibration.valid_until) <= gap
+    invariant every at: Moment {
+      if start <= at < gap { is_covered(calibration, grants, at) }
+    }
+
+    invariant every seen in in_order[..i] {
+      seen.calibration_id != calibration.id or seen.valid_until <= gap
+    }
+
+    if gap < grant.granted_at { break }
+    if grant.calibration_id == calibration.id { gap = max(gap, grant.valid_until) }
+  }
+
+  gap
+}
+
+spec fn is_covered(calibration: Calibration, grants: [Grant], at: Moment) -> Bool {
+  at < calibration.valid_until or was_extended(calibration, grants, at)
 }
 
 pub spec fn is_over_30_days_past(calibration: Calibration, at: Moment) -> Bool {
@@ -160,8 +192,8 @@ pub proof fn overdue_use_is_bounded(calibration: Calibration, grants: [Grant], a
   require in_force(calibration, grants, at) is not none
   require every grant in grants {
     if grant.calibration_id == calibration.id {
-      any extended_until: Moment? {
-        judge_due_date(calibration, extended_until, grant.valid_until) == :allowed
+      any others: List<Grant> {
+        judge_extension(calibration, others, grant.granted_at, grant.valid_until) == :allowed
       }
     }
   }

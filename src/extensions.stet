@@ -36,18 +36,28 @@ fn add_extension(
 ) -> Created<Extension> {
   claim before access.extensions_to_write(_) {
     any calibrations.find(_, extended) returned so_far {
-      extended == id
-        and chains.judge_due_date(so_far.calibration.value, so_far.extended_until, new.valid_until)
-          == :allowed
+      any calibrations.grants_of(_, of) returned others {
+        extended == id
+          and of == id
+          and new.granted_at < new.valid_until
+          and chains.judge_extension(
+            so_far.calibration.value, others, new.granted_at, new.valid_until,
+          ) == :allowed
+      }
     }
   }
 
   inputs.refuse_future("granted_at", new.granted_at)
-  found = calibrations.find(edit tx, id)
-  match chains.judge_due_date(found.calibration.value, found.extended_until, new.valid_until) {
+  if new.valid_until <= new.granted_at {
+    fail error.bad_request("valid_until must be after granted_at.", code: "empty_period")
+  }
+
+  calibration = calibrations.find(edit tx, id).calibration.value
+  grants = calibrations.grants_of(edit tx, id)
+  match chains.judge_extension(calibration, grants, new.granted_at, new.valid_until) {
     :allowed => {}
     :not_later => fail error.conflict(
-      "valid_until must be after the calibration's due date so far.",
+      "That would add no time to the calibration and its extensions so far.",
       code: "not_later",
     )
     :too_long => fail error.conflict(

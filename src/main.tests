@@ -1489,11 +1489,13 @@ test "a register from before extensions opens, and its calibrations can be exten
   })
 }
 
-test "another extension has to end later, and within 30 days of the calibration's own date" {
+test "another extension has to add time, and end within 30 days of the calibration's own date" {
   with_server(() => {
     plant = Factory.with_extension()
     granted = date("03-10")
-    for until in [date("02-20"), date("03-14"), date("03-15")] {
+    expect refusal(plant.extend(master, granted, date("02-20"))) == "400 empty_period"
+    expect refusal(plant.extend(master, date("02-10"), date("02-20"))) == "409 not_later"
+    for until in [date("03-14"), date("03-15")] {
       expect refusal(plant.extend(master, granted, until)) == "409 not_later"
     }
 
