@@ -149,7 +149,7 @@ The numbers are those of the rules in NOTES.md. No rule is proved all the way fr
 | 1. Traceable | A chain goes from each calibration to its master's, until one has no master. | The database refuses a calibration that doesn't lead through better gauges to a certificate. | |
 | 2. In force, and never repaired | A calibration is in force exactly when it has begun, hasn't been replaced, and is either in date or covered by an extension. An extension changes nothing before it was granted. A `backdated` calibration is never saved. Any other leaves what was in force before its date, and what earlier checks relied on, as they were, and covers every measurement already taken since its date. | The database refuses a backdated calibration, and a measurement or a check that's tied to a calibration that wasn't in force. | That a measurement's own chain still judges it after a late calibration. |
 | 3. Uncertainty never shrinks | A check's total is the root of the sum of squares, rounded up. It's above the master's, and at least the check's own. | The database refuses a new total that's under that root. | |
-| 4. Listed if doubtful, and not otherwise | A chain makes a pass doubtful exactly when a drift reaches it, and its margin is under the uncertainty plus the drift. That catches every lens that the drifts could put outside its limits, if the uncertainties and reports are true. One such chain is enough, and the figures come from the worst, or on a tie the earliest. For each calibration that a list's drifts were found to reach, late or not, the list works out exactly the dates and margins that are doubtful. | Each measurement in a list is doubtful by one of its chains. | That no doubtful lens is left off a list. It's SQL that follows a drift down to the calibrations, finds when each was in use, works out the margins, and finds the measurements and the chains that judge them. |
+| 4. Listed if doubtful, and not otherwise | A chain makes a pass doubtful exactly when a drift reaches it, and its margin is under the uncertainty plus the drift. That catches every lens that the drifts could put outside its limits, if the uncertainties and reports are true. One such chain is enough, and the figures come from the worst, or on a tie the earliest. For each calibration that a list's drifts were found to reach, late or not, the list works out exactly the dates and margins that are doubtful. | Each measurement in a list is doubtful by one of its chains. | That no doubtful lens is left off a list. It's SQL that follows a drift down to the calibrations, finds when each was in use, works out the margins, and finds the measurements and the chains that judge them. That a long list's lenses are judged by the same chains, whichever batch of it they fall in. |
 | 5. Listed once | Doubts are grouped so that each lens appears once on a page, and only with doubts of its own. | | That a lens is kept off a second page. |
 | 6. Never changed or removed | | The database refuses to update, delete or truncate calibrations, measurements, reports and withdrawals. | |
 | 7. Never taken off a list | | | All of it, by reading every list before and after each calibration in random histories. |
@@ -164,10 +164,12 @@ The database's checks hold for any program that writes to it, though the tables'
 
 The roles are only tested, and so are the limits on account 1's tokens, on characters and on years. The tests also try each of the database's checks with plain statements, and include races, retries, and random histories that are compared with a plain model, to the microsecond and the millionth.
 
-Each page of doubtful lenses works out its whole list afresh. On four cores, a page took 0.4 s when the drifts reached 20,000 calibrations, 2 s for 100,000 and 8 s for 400,000. Add about 2 s for each million doubtful measurements. Many overlapping reports cost more: 10 s for 66,000 calibrations, with 165 such reports on each gauge. Late checks cost little, even a year of them at once, unless a gauge's checks stay far behind its measurements: 5,500 checks, each entered 7 checks behind, took 1 s, at 30 behind 5 s, and at 200 behind the list ran out of memory and got 507.
+Each page of doubtful lenses works out its whole list afresh. On four cores, a page took 0.2 s when the drifts reached 20,000 calibrations, 1.4 s for 100,000 and 4 s for 400,000. Add about 1 s for each million doubtful measurements. Many overlapping reports cost more: 5 s for 66,000 calibrations, with 165 such reports on each gauge.
 
-A summary judges every measurement of its lenses, and so does a filtered page, until it's full. For a recall of 20,000 lenses, that took 0.5 s when each had one measurement and a retest, 3.5 s with 50 measurements each, and 3 s with 10 each under a year of late checks. A summary of a million lenses took 22 s.
+A summary judges every measurement of its lenses, and so does a filtered page, until it's full. For a recall of 20,000 lenses, that took 0.6 s when each had one measurement and a retest, and 2 s with 50 measurements each. A summary of a million lenses took 8 to 15 s, and one of 400,000 lenses that each relied on a different calibration took 14 s.
 
-Extensions cost little. A page took 0.4 s when the drifts reached 20,000 checks that had all been extended. A use past a due date reads all of that calibration's extensions, which took 0.06 s for 100,000.
+A year of late checks that's entered at once costs little by itself. With 150,000 lenses, and 22,000 such checks on 20 gauges, a page took 0.7 s, a summary 1 s, and a filter that found nothing 1.4 s. But late checks multiply the cost of reports on their own gauge. With 110 reports on each of those gauges, a page and a summary each took 7 s. It's worst if the checks also stay far behind the measurements. With 5,500 checks and a report at every tenth, a page took 0.2 s when each was entered 7 checks behind, and 1 s at 30 behind. At 200 behind, the list and its summary ran out of memory and got 507.
+
+Extensions cost little. A page took 0.3 s when the drifts reached 20,000 checks that had all been extended. A use past a due date reads all of that calibration's extensions, and so does a new extension, which took 0.04 s for 100,000.
 
 A request is stopped after 30 s. Lists share the server's 16 connections to the database, so that many at once hold up the inspectors.

@@ -105,6 +105,22 @@ pub fn Judge.total_drift(self, taken_at: Moment) -> Quantity {
   gauge_drift(@chain[0], taken_at, @own_drifts) + @inherited
 }
 
+// Returns the calibration's date, and each later moment up to `through` when the drift may grow.
+pub fn Judge.turning_points(self, through: Moment) -> List<Moment> {
+  claim every point in result { @chain[0].valid_from <= point }
+  claim every taken_at: Moment {
+    if @chain[0].valid_from <= taken_at <= through {
+      any point in result {
+        point <= taken_at
+          and whole_drift(@chain, point, @drifts) == whole_drift(@chain, taken_at, @drifts)
+      }
+    }
+  }
+
+  start = @chain[0].valid_from
+  [start] + @own_drifts.filter(drift => start < drift.since <= through).map(drift => drift.since)
+}
+
 // ## Which readings are doubtful
 
 // From `since` on, a lens that passed by less than `width` can't be trusted.

@@ -12,7 +12,7 @@ import ./chains { Lineage }
 import ./doubt { DriftIndex }
 import ./drifts { Reached }
 import ./inputs { Paging }
-import ./lenses { DoubtfulLens }
+import ./lenses { Assessor, DoubtfulLens }
 import ./status { LensStatus, Summary }
 
 pub fn add_routes(edit router: http.Router<Text>) {
@@ -66,15 +66,15 @@ fn list_lenses(
   filter: Filter,
   paging: Paging,
 ) -> Page<DoubtfulLens> {
-  all_drifts = drifts.index(edit tx)
-  var matches = matches_within(edit tx, reach, all_drifts)
+  var assessor = Assessor(edit tx)
+  var matches = matches_within(edit tx, reach, assessor.all_drifts)
   if filter.status is some(wanted) {
-    kept = next_with_status(edit tx, matches, wanted, paging.page(), all_drifts)
+    kept = next_with_status(edit tx, matches, wanted, paging.page(), edit assessor)
     matches = matches.where("lens = any({kept})")
   }
 
   page = tx.page<Match>(matches, "lens", paging.page())
-  found = lenses.assess(edit tx, page.items.map(each => each.lens), all_drifts)
+  found = assessor.assess(edit tx, page.items.map(each => each.lens))
   Page { items: show_only(page.items, found), next: page.next }
 }
 
@@ -112,12 +112,12 @@ fn next_with_status(
   matches: sql.Rows<Match>,
   wanted: LensStatus,
   page: PageRequest,
-  all_drifts: DriftIndex,
+  edit assessor: Assessor,
 ) -> List<Text> {
   serials = serials_of(edit tx, matches)
   var kept = List<Text>()
   for batch in serials[start_of_page(edit tx, serials, page)..].chunks(batch_size) {
-    for listed in lenses.assess(edit tx, batch, all_drifts) {
+    for listed in assessor.assess(edit tx, batch) {
       if listed.status == wanted { kept.push(listed.lens) }
     }
 
@@ -143,11 +143,11 @@ fn start_of_page(edit tx: Tx, serials: [Text], page: PageRequest) -> Int {
 }
 
 fn summarize(edit tx: Tx, reach: [Reached]) -> Summary {
-  all_drifts = drifts.index(edit tx)
-  matches = matches_within(edit tx, reach, all_drifts)
+  var assessor = Assessor(edit tx)
+  matches = matches_within(edit tx, reach, assessor.all_drifts)
   var statuses = List<LensStatus>()
   for batch in serials_of(edit tx, matches).chunks(batch_size) {
-    for listed in lenses.assess(edit tx, batch, all_drifts) { statuses.push(listed.status) }
+    for listed in assessor.assess(edit tx, batch) { statuses.push(listed.status) }
   }
 
   status.summarize(statuses)

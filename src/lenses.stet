@@ -5,6 +5,7 @@ import server/db { Tx }
 import server/http { SignedIn }
 import server/verbs { Verbs }
 import ./access { CalibrationId, MeasurementId }
+import ./basis { Basis }
 import ./calibrations
 import ./chains { Lineage }
 import ./decisions { Standing }
@@ -14,6 +15,7 @@ import ./inputs { Label }
 import ./measurements { Measurement }
 import ./quantities { Quantity }
 import ./status { DoubtStatus, LensStatus }
+import ./timeline { Figures }
 
 pub fn add_routes(edit router: http.Router<Text>) {
   router.with(judging_limits(), group => group.query("GET /lens-status", show_status))
@@ -51,9 +53,17 @@ pub fn status_of(edit tx: Tx, lens: Text) -> LensStatus? {
 
 pub fn doubts_of(edit tx: Tx, lens: Text) -> List<Doubt> { examine_one(edit tx, lens).doubts }
 
+// Assesses lenses for one request. It keeps each basis that it works out, since every batch of a
+// long list may rely on the same ones.
+pub type Assessor { pub readonly all_drifts: DriftIndex, bases: Bases }
+
+pub fn Assessor.new(edit tx: Tx) -> Assessor {
+  Assessor { all_drifts: drifts.index(edit tx), bases: Map() }
+}
+
 // Returns those of the lenses that are doubtful, in order, each with all of its doubts.
-pub fn assess(edit tx: Tx, lenses: [Text], all_drifts: DriftIndex) -> List<DoubtfulLens> {
-  group_by_lens(examine(edit tx, lenses, all_drifts))
+pub fn Assessor.assess(edit self, edit tx: Tx, lenses: [Text]) -> List<DoubtfulLens> {
+  group_by_lens(@examine(edit tx, lenses))
 }
 
 // All that the statuses of some lenses depend on.
@@ -69,15 +79,20 @@ fn Findings.status_of(self, lens: Text, doubts: [Doubt]) -> LensStatus? {
 }
 
 fn examine_one(edit tx: Tx, lens: Text) -> Findings {
-  all_drifts = drifts.index(edit tx)
-  examine(edit tx, [lens], all_drifts)
+  var assessor = Assessor(edit tx)
+  assessor.examine(edit tx, [lens])
 }
 
-fn examine(edit tx: Tx, lenses: [Text], all_drifts: DriftIndex) -> Findings {
+fn Assessor.examine(edit self, edit tx: Tx, lenses: [Text]) -> Findings {
   rows = access.measurements().where("lens = any({lenses})")
   history = tx.all<Measurement>("select * from {rows} order by lens, id")
-  bases = bases_of(edit tx, rows, all_drifts)
-  findings_in(history, bases, decisions.standing_for(edit tx, lenses))
+  missing = Set.of(history.filter_map(each => {
+    is_known = @bases.get(each.calibration_id) is some(known) and each.taken_at <= known.through
+    if is_known { none } else { some(each.calibration_id) }
+  }))
+
+  if not missing.is_empty() { @load_bases(edit tx, rows, missing.keys()) }
+  findings_in(history, @bases, decisions.standing_for(edit tx, lenses))
 }
 
 fn findings_in(history: [Measurement], bases: Bases, take decided: Standing) -> Findings {
@@ -94,31 +109,44 @@ fn findings_in(history: [Measurement], bases: Bases, take decided: Standing) -> 
   Findings { doubts, out_of_limits: lenses_out_of_limits(history), decided }
 }
 
-// What the measurements that rely on one calibration share. `judges` has its own chain, and those
-// of its gauge's late calibrations, each of which only judges the measurements since its date.
-data Basis { unit: Text, judges: List<Judge> }
 type Bases = Map<CalibrationId, Basis>
 
-data Used is Row { id: CalibrationId, unit: Text, judges: List<CalibrationId> }
+data Used is Row { id: CalibrationId, unit: Text, through: Moment, judges: List<CalibrationId> }
 
-fn bases_of(edit tx: Tx, rows: sql.Rows<access.Measurements>, all_drifts: DriftIndex) -> Bases {
+fn Assessor.load_bases(
+  edit self,
+  edit tx: Tx,
+  rows: sql.Rows<access.Measurements>,
+  ids: [CalibrationId],
+) {
   // A measurement relies on the latest calibration that had begun, of those entered before it. So
   // one that's dated between that and the measurement was entered afterward.
+  //
+  // A basis goes on past these rows, up to the first calibration that isn't late for it. Nothing
+  // relies on it from then on, so no later batch has to load it again.
   found = tx.all<Used>("""
-    select calibration_id as id,
-      (select unit from {access.gauges()} where gauge.id = used.gauge_id) as unit,
+    select id, through, (select unit from {access.gauges()} where gauge.id = span.gauge_id) as unit,
       array(
         select judge.id from {access.calibrations()} judge
-        where judge.gauge_id = used.gauge_id and judge.valid_from <= used.last_taken
-          and judge.valid_from >= (
-            select own.valid_from from {access.calibrations()} own
-            where own.id = used.calibration_id)) as judges
+        where judge.gauge_id = span.gauge_id
+          and judge.valid_from between span.valid_from and span.through) as judges
     from (
-      select calibration_id, gauge_id, max(taken_at) as last_taken from {rows}
-      group by calibration_id, gauge_id) as used
+      select own.id, own.gauge_id, own.valid_from, greatest(used.last_taken, coalesce((
+        select later.valid_from - interval '1 microsecond' from {access.calibrations()} later
+        where later.gauge_id = own.gauge_id and later.valid_from > own.valid_from
+          and own.id <> all(later.late_for)
+        order by later.valid_from limit 1), '20000-01-01Z')) as through
+      from (
+        select calibration_id, max(taken_at) as last_taken from {rows}
+        group by calibration_id offset 0) as used
+      cross join lateral (
+        select * from {access.calibrations()} where calibration.id = used.calibration_id
+        offset 0) as own
+      where used.calibration_id = any({ids})
+      offset 0) as span
     """)
   lineage = calibrations.lineage(edit tx, Set.of(found.flat_map(used => used.judges)).keys())
-  Map.of(found, used => (used.id, basis_of(used, lineage, all_drifts)))
+  for used in found { @bases[used.id] = basis_of(used, lineage, @all_drifts) }
 }
 
 fn basis_of(used: Used, lineage: Lineage, all_drifts: DriftIndex) -> Basis {
@@ -127,16 +155,14 @@ fn basis_of(used: Used, lineage: Lineage, all_drifts: DriftIndex) -> Basis {
     judge.chain == chains.follow(lineage, used.judges[i]) and judge.drifts == all_drifts.all
   }
 
-  Basis {
-    unit: used.unit,
-    judges: used.judges.map(id => Judge(chains.follow(lineage, id), all_drifts)),
-  }
+  judges = used.judges.map(id => Judge(chains.follow(lineage, id), all_drifts))
+  Basis(used.unit, judges, used.through)
 }
 
 fn doubts_in(history: [Measurement], bases: Bases, decided: Standing) -> List<Doubt> {
   // Every doubtful measurement is here, whatever has been measured or decided since.
   claim every each in history {
-    if worst_doubt(each, bases[each.calibration_id].judges) is not none {
+    if bases[each.calibration_id].worst_doubt(each) is not none {
       any found in result { found.measurement == each }
     }
   }
@@ -144,8 +170,7 @@ fn doubts_in(history: [Measurement], bases: Bases, decided: Standing) -> List<Do
   // There are no others, and each has its worst chain's figures.
   claim every found in result {
     history.has(found.measurement)
-      and worst_doubt(found.measurement, bases[found.measurement.calibration_id].judges)
-        is some(worst)
+      and bases[found.measurement.calibration_id].worst_doubt(found.measurement) is some(worst)
       and found.calibration_id == worst.calibration_id
       and found.uncertainty == worst.uncertainty
       and found.drift == worst.drift
@@ -158,7 +183,7 @@ fn doubts_in(history: [Measurement], bases: Bases, decided: Standing) -> List<Do
 
   latest = latest_by_subject(history, bases)
   history.filter_map(each => {
-    worst = try worst_doubt(each, bases[each.calibration_id].judges)
+    worst = try bases[each.calibration_id].worst_doubt(each)
     explain(each, worst, retest_of(each, history, bases, latest), bases, decided)
   })
 }
@@ -185,7 +210,10 @@ fn explain(
     drift: worst.drift,
     status: status.of_doubt(
       worst.error(),
-      retest.map(later => weigh_retest(later, bases[later.calibration_id].judges)),
+      retest.map(later => status.Retest {
+        margin: later.margin,
+        error: bases[later.calibration_id].largest_error(later.taken_at),
+      }),
       decided.released.get(measurement.id),
     ),
     retest_id: retest?.id,
@@ -243,15 +271,6 @@ fn retest_of(
 
   last = history[latest[subject_of(doubtful, bases)]]
   if last.taken_at > doubtful.taken_at { last } else { none }
-}
-
-// A retest has to be safe by every chain, even one that no drift reaches.
-fn weigh_retest(retest: Measurement, judges: [Judge]) -> status.Retest {
-  errors = judges.filter_map(judge => figures_by(retest, judge)?.error())
-  status.Retest {
-    margin: retest.margin,
-    error: errors.max() else panic("a measurement's own chain judges it"),
-  }
 }
 
 // ## Lenses that are out of limits
@@ -325,72 +344,6 @@ spec fn is_superseded(earlier: Measurement, history: [Measurement]) -> Bool {
 spec fn is_later(one: Measurement, other: Measurement) -> Bool {
   one.taken_at > other.taken_at
     or (one.taken_at == other.taken_at and one.id.value > other.id.value)
-}
-
-// ## Judging a measurement
-
-// How far a measurement may be off, by the chain that begins with one calibration.
-data Figures {
-  calibration_id: CalibrationId,
-  valid_from: Moment,
-  uncertainty: Quantity,
-  drift: Quantity,
-}
-
-fn Figures.error(self) -> Quantity { @uncertainty + @drift }
-
-// Of the chains that make a measurement doubtful, picks the one with the largest uncertainty plus
-// drift, or on a tie the earliest.
-fn worst_doubt(measurement: Measurement, judges: [Judge]) -> Figures? {
-  claim if result is not none {
-    any judge in judges { doubt_by(measurement, judge) == result }
-  }
-
-  // One chain is enough, and no other can take its doubt away or lessen it.
-  claim every judge in judges {
-    if doubt_by(measurement, judge) is some(other) {
-      result is some(worst)
-        and other.uncertainty + other.drift <= worst.uncertainty + worst.drift
-        and if other.uncertainty + other.drift == worst.uncertainty + worst.drift {
-          worst.valid_from <= other.valid_from
-        }
-    }
-  }
-
-  doubts = judges.filter_map(judge => doubt_by(measurement, judge))
-  doubts.min_by(each => (-each.error(), each.valid_from))
-}
-
-// Judges a measurement by one chain alone.
-fn doubt_by(measurement: Measurement, judge: Judge) -> Figures? {
-  claim (result is not none)
-    == (measurement.margin >= 0
-      and judge.chain[0].valid_from <= measurement.taken_at
-      and doubt.is_too_narrow(
-        judge.chain, measurement.taken_at, measurement.margin.units, judge.drifts,
-      ))
-
-  claim if result is some(found) {
-    found.calibration_id == judge.chain[0].id
-      and found.valid_from == judge.chain[0].valid_from
-      and found.uncertainty == judge.chain[0].total_uncertainty
-      and found.drift.units == doubt.whole_drift(judge.chain, measurement.taken_at, judge.drifts)
-  }
-
-  figures = try figures_by(measurement, judge)
-  if figures.drift > 0 and 0 <= measurement.margin < figures.error() { figures } else { none }
-}
-
-// Returns none for a late calibration that's dated after the measurement.
-fn figures_by(measurement: Measurement, judge: Judge) -> Figures? {
-  first = judge.chain[0]
-  if measurement.taken_at < first.valid_from { return none }
-  Figures {
-    calibration_id: first.id,
-    valid_from: first.valid_from,
-    uncertainty: first.total_uncertainty,
-    drift: judge.total_drift(measurement.taken_at),
-  }
 }
 
 // ## From doubts to lenses

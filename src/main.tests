@@ -15,7 +15,7 @@ import ./factory {
   Factory, admin, admin_token, created, day, hire, master, probe, reference, refusal, with_token,
 }
 import ./chains
-import ./lenses { DoubtfulLens }
+import ./lenses { Assessor, DoubtfulLens }
 import ./model { Model }
 import ./quantities { Quantity, StatedError }
 import ./status { LensStatus }
@@ -841,6 +841,21 @@ test "a register from before late calibrations opens, and takes one under its me
 
     worse = created(plant.certify(reference, 0.004, from: 4))
     expect plant.figures() == [("A", 0.004, 0.1, worse)]
+  })
+}
+
+// The first version let another program do that, and no calibration says that it's late for it.
+test "a stored measurement that relies on a replaced calibration is judged alike in any batch" {
+  with_server(() => {
+    plant = Factory.with_chain()
+    _ = created(plant.measure("A", 10.95, on: 5))
+    worse = created(plant.check(probe, master, 0.5, from: 10))
+    expect outcome("alter table measurement disable trigger check_new") == "saved"
+    expect outcome(new_reading("B", on: 12)) == "saved"
+
+    _ = created(plant.report_drift(master, 0.1, since: 0, found: 20))
+    expect plant.figures().map(figures => figures.3) == [probe, worse]
+    plant.expect_same_in_batches()
   })
 }
 
@@ -1803,6 +1818,15 @@ fn new_measurement(calibration: Int, on: Int) -> sql.Statement {
     """
 }
 
+// It passes by only 0.05, under the probe's first calibration.
+fn new_reading(lens: Str, on: Int = 5) -> sql.Statement {
+  """
+    insert into measurement (lens, feature, gauge_id, calibration_id, taken_at, value, lower_limit,
+      upper_limit, recorded_by)
+    values ({lens}, 'thickness', {probe}, {probe}, {day(on)}, 10.95, 9, 11, 1)
+    """
+}
+
 fn new_extension(calibration: Int, granted: Moment, until: Moment) -> sql.Statement {
   """
     insert into extension (calibration_id, granted_at, valid_until, reason, recorded_by)
@@ -2304,8 +2328,21 @@ fn Factory.expect_same_reach(self, plain: Model) {
   }
 }
 
+// Assesses one lens at a time, as a long list does its batches, with the bases that earlier ones
+// left.
+fn Factory.expect_same_in_batches(self) {
+  listed = @read_list("/doubtful-lenses")
+  with db.Pool = db.new_pool(), db.Db = test_db.of_scene() {
+    expect listed == db.snapshot(tx => {
+      var assessor = Assessor(edit tx)
+      listed.flat_map(each => assessor.assess(edit tx, [each.lens]))
+    })
+  }
+}
+
 fn Factory.expect_same_answers(self, plain: Model) {
   @expect_same_reach(plain)
+  @expect_same_in_batches()
   expect @doubts("/doubtful-lenses") == plain.doubts(plain.findings.values())
   for id, finding in plain.findings {
     expect @doubts("/drifts/{id}/lenses") == plain.doubts([finding])
