@@ -1999,6 +1999,65 @@ test "no statement uses a gauge past its due date, unless an extension of its ow
   })
 }
 
+fn new_release(lens: Str, measurement: Int) -> sql.Statement {
+  """
+    insert into decision (action, lens, measurement_id, up_to, reason, recorded_by)
+    values ('release', {lens}, {measurement}, 1, 'imported', 1)
+    """
+}
+
+test "no statement releases one lens's measurement under another's serial number" {
+  with_server(() => {
+    plant = Factory.with_one_doubt()
+    plant.pass_narrowly("L-2", midnight("03-02"))
+    expect outcome(new_release("L-1", measurement: 2)) == "release_names_its_lens"
+    expect outcome(new_release("L-2", measurement: 2)) == "saved"
+    expect plant.progress("L-1") == "open: 1 open"
+    expect plant.progress("L-2") == "released: 2 released"
+  })
+}
+
+// Starts on a register from before the database checked any serial number. `import_rows` is run
+// first, when there's a chain like `Factory.with_chain`'s, and its master has drifted by 0.1.
+fn with_upgraded_register(import_rows: fn(), scene: fn(Factory)) {
+  test_db.run(main, database.Migrations.steps[..41], autostart: false, () => {
+    expect outcome("""
+      insert into gauge (name, unit, tier) select 'G' || n, 'mm', n from generate_series(0, 2) n
+      """)
+      == "saved"
+    expect outcome(new_certificate(reference, from: 0)) == "saved"
+    expect outcome(new_check(master, reference, from: 1, total: 0.005)) == "saved"
+    expect outcome(new_check(probe, master, from: 2, total: 0.013)) == "saved"
+    expect outcome("""
+      insert into drift (gauge_id, amount, since, found_at, recorded_by)
+      values ({master}, 0.1, {day(0)}, {day(10)}, 1)
+      """)
+      == "saved"
+    import_rows()
+
+    scenarios.start([])
+    expect scenarios.becomes_true(10s, () => anonymous().get("/healthz").end is :status(200))
+    scene(Factory())
+  })
+}
+
+test "a stored release of one lens's measurement under another's serial number releases neither" {
+  with_upgraded_register(
+    () => {
+      for lens in ["L-1", "L-2"] { expect outcome(new_reading(lens)) == "saved" }
+      expect outcome(new_release("L-1", measurement: 2)) == "saved"
+    },
+    plant => {
+      expect plant.progress("L-1") == "open: 1 open" and plant.progress("L-2") == "open: 2 open"
+      first = plant.manager.get("/doubtful-lenses?limit=1")
+      second = plant.manager.get("/doubtful-lenses?limit=1&after={first.text_at("next")}")
+      for page in [first, second] { expect page.text_at("items.0.status") == "open" }
+
+      expect plant.withdraw_decision(1).status() == 204
+    },
+  )
+}
+
 // An import often gathers its rows in temporary tables, named like those that they're bound for.
 test "a writer's temporary table doesn't hide a measurement from the rule against backdating" {
   with_server(() => {
