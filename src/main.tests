@@ -440,13 +440,13 @@ test "a drift needs a gauge, an amount and a period in the past" {
 // ## Doubtful lenses
 
 // Reads all the pages of a list, which are small so that there are several.
-fn Factory.read_list(self, path: Str, status: Str = "") -> List<DoubtfulLens> {
+fn Factory.read_list(self, path: Str, status: Str = "", limit: Int = 2) -> List<DoubtfulLens> {
   filter: Text = if status == "" { "" } else { "&status={status}" }
   var lenses = List<DoubtfulLens>(), after = ""
   loop {
-    reply = @manager.get("{path}?limit=2&after={after}{filter}")
+    reply = @manager.get("{path}?limit={limit}&after={after}{filter}")
     page = json.decode<db.Page<DoubtfulLens>>(reply.body)
-    expect page.next is none or page.items.size == 2
+    expect page.next is none or page.items.size == limit
     expect after == "" or page.items.size > 0
     lenses.extend(page.items)
     after = page.next else return lenses
@@ -2054,6 +2054,40 @@ test "a stored release of one lens's measurement under another's serial number r
       for page in [first, second] { expect page.text_at("items.0.status") == "open" }
 
       expect plant.withdraw_decision(1).status() == 204
+    },
+  )
+}
+
+// Each of four lenses has two doubts. A release names any of the lenses, and any measurement.
+test "whatever releases were imported, a lens has the same status everywhere" (seed: u64) {
+  set_time_limit(5m)
+  var rng = random.new(seed)
+  serials: List<Text> = ["A", "B", "C", "D"]
+  measured = serials + serials
+  releases = List.filled_by(24, _ => (serials[rng.below(4)], 1 + rng.below(8)))
+  expected = serials.map(lens => {
+    first = 1 + (measured.find(lens) else panic("each lens was measured"))
+    is_answered = releases.has((lens, first)) and releases.has((lens, first + 4))
+    (lens, if is_answered { LensStatus.released } else { LensStatus.open })
+  })
+
+  with_upgraded_register(
+    () => {
+      for lens in measured { expect outcome(new_reading(lens)) == "saved" }
+      for (lens, id) in releases { expect outcome(new_release(lens, id)) == "saved" }
+    },
+    plant => {
+      for (lens, status) in expected { expect plant.lens_status(lens) == status.name }
+      for limit in 1..=4 {
+        listed = plant.read_list("/doubtful-lenses", limit: limit)
+        expect listed.map(each => (each.lens, each.status)) == expected
+      }
+
+      for status in LensStatus.all {
+        kept = expected.filter(each => each.1 == status).map(each => each.0)
+        expect plant.listed(status: status.name) == kept.join(" ")
+        expect plant.manager.get("/doubtful-lenses/summary").int_at(status.name) == kept.size
+      }
     },
   )
 }
