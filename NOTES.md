@@ -17,6 +17,7 @@ None.
 11. No gauge is used past its calibration's `valid_until` without an extension on record, and never more than 30 days past it.
 12. Nobody can change or remove an extension.
 13. A lens whose latest measurement of any feature is outside its limits is `failed` or `scrapped`.
+14. A lens has the same status everywhere.
 
 ## Other rules
 - An extension counts only from its `granted_at`. So if a check ran out on 1 March and is extended on 5 March, a reading or a check dated 3 March gets 409 `not_calibrated`, until an extension that covers that day is entered.
@@ -26,6 +27,7 @@ None.
 - A measurement's chain shows each calibration's `extended_until` as it is now, even if the extension came after the measurement.
 - A retest can be doubtful too. It's then a doubt of its own, and a release of one doesn't answer the other.
 - A doubt may be released whatever its status, and more than once. The largest release that stands counts.
+- A stored release that names another lens than its measurement's releases nothing. It's still listed under the lens that it names, and can be withdrawn.
 - A release outlasts its doubt. If the measurement stops being doubtful and later is again, the release still counts.
 - Features are compared exactly, so a failure under a misspelled feature is only undone by a later pass under that same spelling.
 - A list's `?status=not_listed` gets 400, and an empty `?status=` filters nothing.

@@ -412,5 +412,26 @@ pub Migrations is db.Schema {
         """,
     ),
     db_rules.drop("calibration_is_traceable"),
+
+    // This is a plain trigger too, since with db_rules every new measurement would take a turn. A
+    // measurement never changes, so it holds at any isolation level.
+    db.step(
+      "check_new_release",
+      """
+        select set_config('search_path', current_setting('search_path') || ', pg_temp', true);
+        create function check_new_release() returns trigger language plpgsql
+        set search_path from current as $$
+        begin
+          if not exists (select 1 from measurement where id = new.measurement_id and lens = new.lens)
+          then
+            perform break_rule('release_names_its_lens');
+          end if;
+          return null;
+        end $$;
+
+        create trigger check_new after insert on decision
+          for each row when (new.action = 'release') execute function check_new_release()
+        """,
+    ).ignorable(),
   ]
 }

@@ -132,20 +132,21 @@ fn standing() -> sql.Rows<access.Decisions> {
     """)
 }
 
-// What the decisions that stand come to. A measurement has the largest of its releases.
-pub data Standing { scrapped: Set<Text>, released: Map<MeasurementId, StatedError> }
+// What the decisions that stand come to. A measurement has the largest of its releases. They're
+// filed by lens too, since an earlier version took ones that name the wrong lens.
+pub data Standing { scrapped: Set<Text>, released: Map<(Text, MeasurementId), StatedError> }
 
-data Release is Row { measurement_id: MeasurementId, up_to: StatedError }
+data Release is Row { lens: Text, measurement_id: MeasurementId, up_to: StatedError }
 
 pub fn standing_for(edit tx: Tx, serials: [Text]) -> Standing {
   rows = standing().where("lens = any({serials})")
   scrapped = tx.all<Text>("select lens from {rows} where action = 'scrap'")
   releases = tx.all<Release>("""
-    select measurement_id, max(up_to) as up_to from {rows} where action = 'release'
-    group by measurement_id
+    select lens, measurement_id, max(up_to) as up_to from {rows} where action = 'release'
+    group by lens, measurement_id
     """)
   Standing {
     scrapped: Set.of(scrapped),
-    released: Map.of(releases, each => (each.measurement_id, each.up_to)),
+    released: Map.of(releases, each => ((each.lens, each.measurement_id), each.up_to)),
   }
 }

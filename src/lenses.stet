@@ -214,7 +214,7 @@ fn explain(
         margin: later.margin,
         error: bases[later.calibration_id].largest_error(later.taken_at),
       }),
-      decided.released.get(measurement.id),
+      decided.released.get((measurement.lens, measurement.id)),
     ),
     retest_id: retest?.id,
   }
@@ -441,7 +441,7 @@ spec fn is_safe(retest: Measurement, bases: Bases) -> Bool {
 }
 
 spec fn is_released(found: Doubt, decided: Standing) -> Bool {
-  decided.released.get(found.measurement.id) is some(up_to)
+  decided.released.get((found.measurement.lens, found.measurement.id)) is some(up_to)
     and up_to.units >= found.uncertainty.units + found.drift.units
 }
 
