@@ -2092,6 +2092,55 @@ test "whatever releases were imported, a lens has the same status everywhere" (s
   )
 }
 
+const bad_serials: List<Text> = [
+  "",
+  "\tL-1",
+  " L-1",
+  "L-1\t",
+  "L-1 ",
+  "x".repeat(101),
+  "y".repeat(9000),
+]
+
+test "no statement adds a lens that can't be looked up or scrapped" {
+  with_server(() => {
+    plant = Factory.with_chain()
+    _ = created(plant.report_drift(master, 0.1, since: 0, found: 10))
+    for lens in bad_serials {
+      expect (lens, outcome(new_reading(lens))) == (lens, "error 23514")
+    }
+
+    longest = "\u{e9}".repeat(100)
+    expect outcome(new_reading(longest)) == "saved"
+    expect plant.lens_status(longest) == "open"
+    _ = created(plant.scrap(longest))
+  })
+}
+
+test "a stored lens with a bad serial number stays listed after an upgrade, and can be released" {
+  serials = bad_serials + ["z"]
+  with_upgraded_register(
+    () => {
+      for lens in serials { expect outcome(new_reading(lens)) == "saved" }
+    },
+    plant => {
+      for status in ["", "open"] {
+        expect plant.read_list("/doubtful-lenses", status, limit: 1).map(each => each.lens)
+          == serials
+      }
+
+      for i, lens in bad_serials {
+        expect plant.scrap(lens).status() == 400
+        expect plant.inspector.get("/lens-status?lens={lens.percent_encode()}").status() == 400
+        _ = created(plant.release(i + 1, up_to: 1))
+      }
+
+      expect plant.manager.get("/doubtful-lenses/summary").body
+        == `{"lenses":8,"open":1,"failed":0,"cleared":0,"released":7,"scrapped":0}`
+    },
+  )
+}
+
 // An import often gathers its rows in temporary tables, named like those that they're bound for.
 test "a writer's temporary table doesn't hide a measurement from the rule against backdating" {
   with_server(() => {
