@@ -2117,6 +2117,40 @@ test "no statement adds a lens that can't be looked up or scrapped" {
   })
 }
 
+// Imports a doubtful lens, which has to be refused just if the routes would refuse its name.
+fn Factory.expect_same_verdict(self, lens: Str) {
+  is_saved = outcome(new_reading(lens)) == "saved"
+  answers = [@inspector.get("/lens-status?lens={lens.percent_encode()}"), @scrap(lens)]
+  expect (lens, answers.map(reply => reply.status()))
+    == (lens, if is_saved { [200, 201] } else { [400, 400] })
+}
+
+test "the database takes just the serial numbers that can be looked up and scrapped" {
+  set_time_limit(120s)
+  with_server(() => {
+    plant = Factory.with_chain()
+    _ = created(plant.report_drift(master, 0.1, since: 0, found: 10))
+    for (first, last) in hidden_runs + [(0x180e, 0x180e), (0xfffe, 0xffff)] {
+      for code in max(first, 1) - 1..=last + 1 {
+        c = Char.of(code) else panic("none of these is a surrogate")
+        for lens in ["{c}", "{c}L", "L{c}", "L{c}2"] { plant.expect_same_verdict(lens) }
+      }
+    }
+
+    for letter in ["x", "\u{e9}", "日", "\u{1f50d}", "e\u{301}"] {
+      for count in [0, 50, 51, 100, 101] { plant.expect_same_verdict(letter.repeat(count)) }
+    }
+  })
+}
+
+test "the database and the routes agree on any serial number" (lens: Text) {
+  with_server(() => {
+    plant = Factory.with_chain()
+    _ = created(plant.report_drift(master, 0.1, since: 0, found: 10))
+    plant.expect_same_verdict(lens)
+  })
+}
+
 test "a stored lens with a bad serial number stays listed after an upgrade, and can be released" {
   serials = bad_serials + ["z"]
   with_upgraded_register(
