@@ -26,6 +26,8 @@ A lens is `scrapped` if a scrap of it stands. Otherwise it's `failed` while the 
 
 Serial numbers are compared exactly, so two that differ by case, or by how an accent is encoded, are two lenses. A new serial number or feature gets 400 if it holds a control character, any space but the ordinary one, or any of U+00AD, U+200B–U+200F, U+202A–U+202E, U+2060–U+206F and U+FEFF. Those already recorded stay listed, and `?lens=` finds them.
 
+The database refuses another program's measurement whose serial number is empty, has over 100 characters, or has a space of any kind at either end. One that's already stored stays listed and counted, and its doubts can be released. But that lens can't be scrapped, even if it has failed, or measured again, and `?lens=` can't find it in `/lens-status`, `/measurements` or `/decisions`.
+
 NOTES.md has the finer rules.
 
 ## Running it
@@ -163,7 +165,7 @@ The numbers are those of the rules in NOTES.md. No rule is proved all the way fr
 
 The database's checks hold for any program that writes to it, though the tables' owner could drop them, and that's the role that the server connects as. They apply to new writes, so upgrading doesn't check the rows that are already there. A trigger fills in a calibration's `late_for` and `late_until`, whatever the writer gives, and the lists rely on them.
 
-The roles are only tested, and so are the limits on account 1's tokens, on characters and on years. The tests also try each of the database's checks with plain statements, and include races, retries, and random histories that are compared with a plain model, to the microsecond and the millionth.
+The roles are only tested, and so are the limits on account 1's tokens, on characters and on years, and that the database takes just the serial numbers that can be looked up and scrapped. The tests also try each of the database's checks with plain statements, and include races, retries, and random histories that are compared with a plain model, to the microsecond and the millionth.
 
 Each page of doubtful lenses works out its whole list afresh. On four cores, a page took 0.2 s when the drifts reached 20,000 calibrations, 1.4 s for 100,000 and 4 s for 400,000. Add about 1 s for each million doubtful measurements. Many overlapping reports cost more: 5 s for 66,000 calibrations, with 165 such reports on each gauge.
 

@@ -433,5 +433,16 @@ pub Migrations is db.Schema {
           for each row when (new.action = 'release') execute function check_new_release()
         """,
     ).ignorable(),
+
+    // A serial number has to be an `inputs.Label`, or its lens couldn't be looked up or scrapped.
+    // The characters are Unicode's White_Space. It's `not valid`, so that old rows may stay.
+    db.step(
+      "measurement_has_a_serial_number",
+      """
+        alter table measurement add constraint measurement_has_a_serial_number check (
+          char_length(lens) between 1 and 100 and left(lens, 1) || right(lens, 1)
+            !~ '[\\t-\\r \\u0085\\u00a0\\u1680\\u2000-\\u200a\\u2028\\u2029\\u202f\\u205f\\u3000]') not valid
+        """,
+    ).ignorable(),
   ]
 }

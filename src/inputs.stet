@@ -8,7 +8,8 @@ import server/owned
 // A list's `after` and `limit`, from the query string.
 pub type Paging = owned.Wanted<100>
 
-// A name or a serial number. A stray space would make one gauge or one lens look like two.
+// A name or a serial number. A stray space would make one gauge or one lens look like two. The
+// database holds serial numbers to the same rule, so changing this takes a migration.
 pub type Label = Text where is_label(it), "must be 1 to 100 characters, with no space at either end"
 
 fn is_label(text: Str) -> Bool { 1 <= text.char_count() <= 100 and unicode.trim(text) == text }
