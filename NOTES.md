@@ -29,7 +29,7 @@ None.
 - A doubt may be released whatever its status, and more than once. The largest release that stands counts.
 - A stored release that names another lens than its measurement's releases nothing. It's still listed under the lens that it names, and can be withdrawn.
 - A release outlasts its doubt. If the measurement stops being doubtful and later is again, the release still counts.
-- Features are compared exactly, so a failure under a misspelled feature is only undone by a later pass under that same spelling.
+- Features are compared exactly, so a failure under a misspelled feature is only undone by a later pass under that same spelling. If the feature or serial number was stored with a hidden character, `POST /measurements` can't record that pass.
 - A list's `?status=not_listed` gets 400, and an empty `?status=` filters nothing.
 - A lens that was recorded with a hidden character can be scrapped, and asked about, like any other.
 - A drift has no direction. A lens near either limit is listed, so a wrong sign can't hide one.

@@ -160,7 +160,7 @@ The numbers are those of the rules in NOTES.md. No rule is proved all the way fr
 | 10. Decisions never changed or removed | | The database refuses to update, delete or truncate decisions and their withdrawals. | |
 | 11. Only overdue under an extension, for 30 days at most | A calibration is only in force past its `valid_until` while an extension covers it. An extension is only saved if it adds time, and ends at most 30 days after the calibration's own date. So however many there are, none keeps it in force longer than that. One that adds time is never judged `not_later`. | The database refuses a measurement or a check past the due date that no extension covers, and an extension that ends over 30 days past it. | That `extended_until` is the latest due date. |
 | 12. Extensions never changed or removed | | The database refuses to update, delete or truncate extensions. | |
-| 13. Out of limits is failed | A lens is `failed` or `scrapped` if the latest measurement of one of its features has a negative margin, whatever its doubts and releases. A measurement that a later one of its feature has replaced only fails the lens as a doubt's retest. | | That the margin, which the database works out, is negative exactly when a value is outside its limits. That a `failed` lens can be scrapped. |
+| 13. Out of limits is failed | A lens is `failed` or `scrapped` if the latest measurement of one of its features has a negative margin, whatever its doubts and releases. A lens with no doubt is only `failed` for that reason. | | That the margin, which the database works out, is negative exactly when a value is outside its limits. That a `failed` lens can be scrapped. |
 | 14. The same status everywhere | A doubt is only released by a release that names both its measurement and its lens. | The database refuses a release whose lens isn't its measurement's. | That `/lens-status`, pages of any size, filters and summaries agree. |
 
 The database's checks hold for any program that writes to it, though the tables' owner could drop them, and that's the role that the server connects as. They apply to new writes, so upgrading doesn't check the rows that are already there. A trigger fills in a calibration's `late_for` and `late_until`, whatever the writer gives, and the lists rely on them.

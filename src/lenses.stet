@@ -105,6 +105,11 @@ fn findings_in(history: [Measurement], bases: Bases, take decided: Standing) -> 
     }
   }
 
+  // Nothing else fails a lens, apart from a doubt's retest.
+  claim every lens: Text {
+    if result.status_of(lens, []) is some(:failed) { is_out_of_limits(lens, history) }
+  }
+
   doubts = doubts_in(history, bases, decided)
   Findings { doubts, out_of_limits: lenses_out_of_limits(history), decided }
 }
@@ -282,11 +287,7 @@ fn lenses_out_of_limits(history: [Measurement]) -> Set<Text> {
   }
 
   // There are no others, so a later pass undoes a failure.
-  claim every lens in result {
-    any last in history {
-      last.lens == lens and last.margin < 0 and not is_superseded(last, history)
-    }
-  }
+  claim every lens in result { is_out_of_limits(lens, history) }
 
   latest = latest_by_feature(history)
   prove every last in history {
@@ -325,6 +326,12 @@ spec fn has_each_feature(latest: Map<Feature, Int>, history: [Measurement]) -> B
       and feature_of(history[at]) == feature
       and not is_superseded(history[at], history)
   } and every each in history { latest.has(feature_of(each)) }
+}
+
+spec fn is_out_of_limits(lens: Text, history: [Measurement]) -> Bool {
+  any last in history {
+    last.lens == lens and last.margin < 0 and not is_superseded(last, history)
+  }
 }
 
 spec fn is_last_of_feature(last: Measurement, history: [Measurement]) -> Bool {
@@ -366,7 +373,11 @@ fn group_by_lens(found: Findings) -> List<DoubtfulLens> {
 
   // Its status comes from all of those, so it's only cleared or released while each of them is.
   claim every listed in result {
-    some(listed.status) == found.status_of(listed.lens, listed.doubts)
+    some(listed.status) == status.of_lens(
+      found.decided.scrapped.has(listed.lens),
+      found.out_of_limits.has(listed.lens),
+      listed.doubts.map(each => each.status),
+    )
   }
 
   claim every listed in result {
