@@ -162,6 +162,7 @@ fn first_gap(calibration: Calibration, grants: [Grant], start: Moment) -> Moment
   var gap = max(start, calibration.valid_until)
   in_order = grants.sorted_by(grant => grant.granted_at)
   for i, grant in in_order {
+    // All the time before `gap` is covered, and no extension so far runs past it.
     invariant max(start, calibration.valid_until) <= gap
     invariant every at: Moment {
       if start <= at < gap { is_covered(calibration, grants, at) }

@@ -290,10 +290,6 @@ fn lenses_out_of_limits(history: [Measurement]) -> Set<Text> {
   claim every lens in result { is_out_of_limits(lens, history) }
 
   latest = latest_by_feature(history)
-  prove every last in history {
-    if is_last_of_feature(last, history) { history[latest[feature_of(last)]] == last }
-  }
-
   Set.of(latest.filter_map((feature, at) => {
     if history[at].margin < 0 { some(feature.lens) } else { none }
   }))
