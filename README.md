@@ -26,7 +26,7 @@ A lens is `scrapped` if a scrap of it stands. Otherwise it's `failed` while the 
 
 Serial numbers are compared exactly, so two that differ by case, or by how an accent is encoded, are two lenses. A new serial number or feature gets 400 if it holds a control character, any space but the ordinary one, or any of U+00AD, U+200B–U+200F, U+202A–U+202E, U+2060–U+206F and U+FEFF. Those already recorded stay listed, and `?lens=` finds them.
 
-The database refuses another program's measurement whose serial number is empty, has over 100 characters, or has a space of any kind at either end. One that's already stored stays listed and counted, and its doubts can be released. But that lens can't be scrapped, even if it has failed, or measured again, and `?lens=` can't find it in `/lens-status`, `/measurements` or `/decisions`.
+The database refuses another program's measurement whose serial number is empty, has over 100 characters, or has a space of any kind at either end. One that's already stored stays listed and counted, and its doubts can be released. But that lens can't be scrapped, even if it has failed, or measured again, and `?lens=` can't find it in `/lens-status`, `/measurements` or `/decisions`. If a page ends on a serial number of over about 24,000 bytes, its `next` gets 414, so read that page with another `?limit=`.
 
 NOTES.md has the finer rules.
 
