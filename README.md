@@ -140,33 +140,51 @@ Only `ADMIN_TOKEN` signs in as account 1, so changing that setting shuts out who
 
 A list returns up to 100 `items`, or fewer with `?limit=`. If there are more, pass its `next` as `?after=`. Send an `Idempotency-Key` header to make a write safe to retry.
 
-## What's proved, and what's tested
-The numbers are those of the rules in NOTES.md. No rule is proved all the way from request to reply, because a proof can't see into SQL. Each proof takes the rows that were loaded as given, and covers every call that returns. So for every rule, these are only tested:
-- that the queries load the right rows, and save the values that were checked,
-- that each route hands those rows to the proved code, and replies with its answer, and
-- that a valid request is accepted.
+## What's proved, and what's only tested
+The compiler proves the register's calculations for every input. But a proof can't see into SQL, so no rule is proved all the way from request to reply. Each proof takes the rows that were loaded as given, and covers every call that returns. For every rule, it's only tested that the queries load the right rows and save the values that were checked, that each route hands those rows to the proved code and replies with its answer, and that a valid request is accepted.
 
-| Rule | Proved | Checked as it runs | Also only tested |
-|-|-|-|-|
-| 1. Traceable | A chain goes from each calibration to its master's, until one has no master. | The database refuses a calibration that doesn't lead through better gauges to a certificate. | |
-| 2. In force, and never repaired | A calibration is in force exactly when it has begun, hasn't been replaced, and is either in date or covered by an extension. An extension changes nothing before it was granted. A `backdated` calibration is never saved. Any other leaves what was in force before its date, and what earlier checks relied on, as they were, and covers every measurement already taken since its date. | The database refuses a backdated calibration, and a measurement or a check that's tied to a calibration that wasn't in force. | That a measurement's own chain still judges it after a late calibration. |
-| 3. Uncertainty never shrinks | A check's total is the root of the sum of squares, rounded up. It's above the master's, and at least the check's own. | The database refuses a new total that's under that root. | |
-| 4. Listed if doubtful, and not otherwise | A chain makes a pass doubtful exactly when a drift reaches it, and its margin is under the uncertainty plus the drift. That catches every lens that the drifts could put outside its limits, if the uncertainties and reports are true. One such chain is enough, and the figures come from the worst, or on a tie the earliest. For each calibration that a list's drifts were found to reach, late or not, the list works out exactly the dates and margins that are doubtful. | Each measurement in a list is doubtful by one of its chains. | That no doubtful lens is left off a list. It's SQL that follows a drift down to the calibrations, finds when each was in use, works out the margins, and finds the measurements and the chains that judge them. That a long list's lenses are judged by the same chains, whichever batch of it they fall in. |
-| 5. Listed once | Doubts are grouped so that each lens appears once on a page, and only with doubts of its own. | | That a lens is kept off a second page. |
-| 6. Never changed or removed | | The database refuses to update, delete or truncate calibrations, measurements, reports and withdrawals. | |
-| 7. Never taken off a list | | | All of it, by reading every list before and after each calibration in random histories. |
-| 8. Cleared or released only while answered | A doubt is only cleared or released if its retest is safe by every chain that judges it, or a release covers it. A lens is only cleared or released if each of its doubts is. | | That a failed retest overrides a release, and that an answered doubt does get its status. Which decisions are refused. |
-| 9. Kept on the list, and counted once | No retest or decision takes a doubt away, or changes its figures. A summary's five counts add up to its `lenses`. | A page has every lens and doubt that its query picked. | That no retest or decision changes which lenses that query picks. That a summary and a filter agree with the list, and that filtered pages are full. |
-| 10. Decisions never changed or removed | | The database refuses to update, delete or truncate decisions and their withdrawals. | |
-| 11. Only overdue under an extension, for 30 days at most | A calibration is only in force past its `valid_until` while an extension covers it. An extension is only saved if it adds time, and ends at most 30 days after the calibration's own date. So however many there are, none keeps it in force longer than that. One that adds time is never judged `not_later`. | The database refuses a measurement or a check past the due date that no extension covers, and an extension that ends over 30 days past it. | That `extended_until` is the latest due date. |
-| 12. Extensions never changed or removed | | The database refuses to update, delete or truncate extensions. | |
-| 13. Out of limits is failed | A lens is `failed` or `scrapped` if the latest measurement of one of its features has a negative margin, whatever its doubts and releases. A lens with no doubt is only `failed` for that reason. | | That the margin, which the database works out, is negative exactly when a value is outside its limits. That a `failed` lens can be scrapped. |
-| 14. The same status everywhere | A doubt is only released by a release that names both its measurement and its lens. | The database refuses a release whose lens isn't its measurement's. | That `/lens-status`, pages of any size, filters and summaries agree. |
+The numbers below are those of the rules in NOTES.md.
+
+### Proved
+- **Chains (1).** A chain goes from each calibration to its master's, until one has no master.
+- **What's in force (2).** A calibration is in force exactly when it has begun, hasn't been replaced, and is either in date or covered by an extension. An extension changes nothing before it was granted.
+- **Late calibrations (2).** A `backdated` calibration is never saved. Any other leaves alone what was in force before its date, and what earlier checks relied on. It also covers every measurement already taken since its date.
+- **Extensions (3).** An extension is only saved if it adds time, and ends at most 30 days after the calibration's own due date. So however many there are, they keep it in force no longer than that. One that adds time is never judged `not_later`.
+- **Uncertainty (4).** A check's total is the root of the sum of squares, rounded up. It's above the master's, and at least the check's own.
+- **Doubt (5).** A chain makes a pass doubtful exactly when a drift reaches it, and its margin is under the uncertainty plus the drift. That catches every lens that the drifts could put outside its limits, if the uncertainties and reports are true. One such chain is enough, and the figures come from the worst, or on a tie the earliest.
+- **Lists (5).** For each calibration that a list's drifts were found to reach, the list works out exactly the dates and margins that are doubtful. A lens appears once on a page, and only with doubts of its own.
+- **Retests and decisions (6, 7).** None of them takes a doubt away, or changes its figures. A doubt is only cleared or released if its retest is safe by every chain that judges it, or a release covers it. That release has to name both its measurement and its lens. A lens is only cleared or released if each of its doubts is.
+- **Failures (8).** A lens is `failed` or `scrapped` if the latest measurement of one of its features has a negative margin, whatever its doubts and releases. A lens with no doubt is only `failed` for that reason.
+- **Summaries (9).** A summary's five counts add up to its `lenses`.
+
+### Checked as it runs
+The server checks that each measurement that SQL picked for a page is doubtful by one of its chains, and that the page has every lens and doubt that was picked.
+
+The database refuses these, whichever program writes to it:
+- a calibration that's backdated, or doesn't lead through better gauges to a certificate (1, 2)
+- a measurement or a check that's tied to a calibration that wasn't in force (2, 3)
+- an extension that ends over 30 days past the due date (3)
+- a total uncertainty that's under the root of the sum of squares (4)
+- a release whose lens isn't its measurement's (9)
+- any update, delete or truncate of what's recorded, apart from gauges and accounts (10)
+
+### Only tested
+- **No doubtful lens is left off a list (5).** It's SQL that follows a drift down to the calibrations, finds when each was in use, works out the margins, and finds the measurements and the chains that judge them.
+- A lens is kept off a second page, and is judged by the same chains wherever it falls in a long list (5).
+- A measurement's own chain still judges it after a late calibration (2).
+- No calibration, retest or decision takes a lens off a list (6). The tests read every list before and after each, in random histories.
+- A failed retest overrides a release, and an answered doubt does get its status (7).
+- A margin is negative exactly when the value is outside its limits, and a `failed` lens can be scrapped (8).
+- `/lens-status`, pages of any size, filters and summaries agree, and filtered pages are full (9).
+- `extended_until` is the latest due date.
+- Each role is kept to its own routes, and account 1 to `ADMIN_TOKEN`.
+- The right decisions, characters and years are refused, and the database takes just the serial numbers that can be looked up and scrapped.
+
+The tests also try each of the database's checks with plain statements. They include races, retries, and random histories that are compared with a plain model, to the microsecond and the millionth.
 
 The database's checks hold for any program that writes to it, though the tables' owner could drop them, and that's the role that the server connects as. They apply to new writes, so upgrading doesn't check the rows that are already there. A trigger fills in a calibration's `late_for` and `late_until`, whatever the writer gives, and the lists rely on them.
 
-The roles are only tested, and so are the limits on account 1's tokens, on characters and on years, and that the database takes just the serial numbers that can be looked up and scrapped. The tests also try each of the database's checks with plain statements, and include races, retries, and random histories that are compared with a plain model, to the microsecond and the millionth.
-
+## Timings
 Each page of doubtful lenses works out its whole list afresh. On four cores, a page took 0.2 s when the drifts reached 20,000 calibrations, 1.4 s for 100,000 and 4 s for 400,000. Add about 1 s for each million doubtful measurements. Many overlapping reports cost more: 5 s for 66,000 calibrations, with 165 such reports on each gauge.
 
 A summary judges every measurement of its lenses, and so does a filtered page, until it's full. For a recall of 20,000 lenses, that took 0.6 s when each had one measurement and a retest, and 2 s with 50 measurements each. A summary of a million lenses took 8 to 15 s, and one of 400,000 lenses that each relied on a different calibration took 14 s.
