@@ -26,19 +26,15 @@ pub fn created(reply: Reply) -> Int {
 
 pub fn refusal(reply: Reply) -> Text { "{reply.status()} {reply.text_at("code")}" }
 
+// Returns a time in 2026, such as `date("03-02")` or `date("03-02", "10:30")`.
+pub fn date(month_and_day: Str, clock: Str = "00:00") -> Moment {
+  time.parse("2026-{month_and_day}T{clock}:00Z") else panic("that's a time")
+}
+
 // Returns the start of a day, counted from 2027-01-01. A scene takes place on day 59.
-pub fn day(number: Int) -> Moment {
-  (time.parse("2027-01-01T00:00:00Z") else panic("that's a time")) + 24h * number
-}
+pub fn day(number: Int) -> Moment { date("12-31") + 24h * (number + 1) }
 
-pub data Factory {
-  technician: TestClient,
-  inspector: TestClient,
-  manager: TestClient,
-  tick: Duration = 24h,  // The times that its methods take are counted in these.
-}
-
-pub fn Factory.time(self, ticks: Int) -> Moment { day(0) + @tick * ticks }
+pub data Factory { technician: TestClient, inspector: TestClient, manager: TestClient }
 
 pub fn Factory.new() -> Factory {
   Factory {
@@ -57,14 +53,14 @@ pub fn Factory.certify(
   self,
   gauge: Int,
   uncertainty: Quantity,
-  from: Int,
-  until: Int = 365,
+  from: Moment,
+  until: Moment = day(365),
 ) -> Reply {
   body = json.object()
-    .put("certificate", "NPL-{from}")
+    .put("certificate", "NPL-1")
     .put("uncertainty", uncertainty)
-    .put("valid_from", @time(from))
-    .put("valid_until", @time(until))
+    .put("valid_from", from)
+    .put("valid_until", until)
   @technician.post("/gauges/{gauge}/certificates", body.finish())
 }
 
@@ -73,21 +69,21 @@ pub fn Factory.check(
   gauge: Int,
   against: Int,
   uncertainty: Quantity,
-  from: Int,
-  until: Int = 365,
+  from: Moment,
+  until: Moment = day(365),
 ) -> Reply {
   body = json.object()
     .put("master_id", against)
     .put("uncertainty", uncertainty)
-    .put("valid_from", @time(from))
-    .put("valid_until", @time(until))
+    .put("valid_from", from)
+    .put("valid_until", until)
   @technician.post("/gauges/{gauge}/checks", body.finish())
 }
 
-pub fn Factory.extend(self, calibration: Int, granted: Int, until: Int) -> Reply {
+pub fn Factory.extend(self, calibration: Int, granted: Moment, until: Moment) -> Reply {
   body = json.object()
-    .put("granted_at", @time(granted))
-    .put("valid_until", @time(until))
+    .put("granted_at", granted)
+    .put("valid_until", until)
     .put("reason", "the lab is busy")
   @manager.post("/calibrations/{calibration}/extensions", body.finish())
 }
@@ -96,7 +92,7 @@ pub fn Factory.measure(
   self,
   lens: Str,
   value: Quantity,
-  on: Int,
+  on: Moment,
   gauge: Int = probe,
   lower: Quantity = 9,
   upper: Quantity = 11,
@@ -106,19 +102,25 @@ pub fn Factory.measure(
     .put("lens", lens)
     .put("feature", feature)
     .put("gauge_id", gauge)
-    .put("taken_at", @time(on))
+    .put("taken_at", on)
     .put("value", value)
     .put("lower_limit", lower)
     .put("upper_limit", upper)
   @inspector.post("/measurements", body.finish())
 }
 
-pub fn Factory.report_drift(self, gauge: Int, amount: Quantity, since: Int, found: Int) -> Reply {
+pub fn Factory.report_drift(
+  self,
+  gauge: Int,
+  amount: Quantity,
+  since: Moment,
+  found: Moment,
+) -> Reply {
   body = json.object()
     .put("gauge_id", gauge)
     .put("amount", amount)
-    .put("since", @time(since))
-    .put("found_at", @time(found))
+    .put("since", since)
+    .put("found_at", found)
   @technician.post("/drifts", body.finish())
 }
 
@@ -156,8 +158,8 @@ pub const probe = 3
 pub fn Factory.with_chain() -> Factory {
   plant = Factory()
   for tier, name in ["reference", "master", "probe"] { _ = created(plant.add_gauge(name, tier)) }
-  _ = created(plant.certify(reference, 0.003, from: 0))
-  _ = created(plant.check(master, reference, 0.004, from: 1))
-  _ = created(plant.check(probe, master, 0.012, from: 2))
+  _ = created(plant.certify(reference, 0.003, from: day(0)))
+  _ = created(plant.check(master, reference, 0.004, from: day(1)))
+  _ = created(plant.check(probe, master, 0.012, from: day(2)))
   plant
 }

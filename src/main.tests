@@ -12,7 +12,8 @@ import server/request_search
 import server/scenarios { Reply, TestClient, anonymous }
 import server/test_db
 import ./factory {
-  Factory, admin, admin_token, created, day, hire, master, probe, reference, refusal, with_token,
+  Factory, admin, admin_token, created, date, day, hire, master, probe, reference, refusal,
+  with_token,
 }
 import ./chains
 import ./lenses { Assessor, DoubtfulLens }
@@ -121,9 +122,10 @@ test "a technician registers each gauge once" {
 test "a check adds to the uncertainty that its master had at the time" {
   with_server(() => {
     plant = Factory.with_chain()
-    _ = created(plant.certify(reference, 0.0075, from: 10))
-    expect plant.check(master, reference, 0.004, from: 9).json_at("total_uncertainty") == "0.005000"
-    expect plant.check(master, reference, 0.004, from: 10).json_at("total_uncertainty")
+    _ = created(plant.certify(reference, 0.0075, from: day(10)))
+    expect plant.check(master, reference, 0.004, from: day(9)).json_at("total_uncertainty")
+      == "0.005000"
+    expect plant.check(master, reference, 0.004, from: day(10)).json_at("total_uncertainty")
       == "0.008500"
     expect plant.inspector.get("/gauges/{master}/calibrations").int_at("items.size") == 3
   })
@@ -132,41 +134,42 @@ test "a check adds to the uncertainty that its master had at the time" {
 test "a check needs a better master, in the same unit and in calibration" {
   with_server(() => {
     plant = Factory.with_chain()
-    expect refusal(plant.check(master, probe, 0.001, from: 5)) == "409 master_not_better"
-    expect refusal(plant.check(master, master, 0.001, from: 5)) == "409 master_not_better"
-    expect refusal(plant.certify(master, 0.001, from: 5)) == "409 not_a_reference"
-    expect plant.check(probe, 99, 0.001, from: 5).status() == 404
+    expect refusal(plant.check(master, probe, 0.001, from: day(5))) == "409 master_not_better"
+    expect refusal(plant.check(master, master, 0.001, from: day(5))) == "409 master_not_better"
+    expect refusal(plant.certify(master, 0.001, from: day(5))) == "409 not_a_reference"
+    expect plant.check(probe, 99, 0.001, from: day(5)).status() == 404
 
     focimeter = created(plant.add_gauge("focimeter", 1, "dioptre"))
-    expect refusal(plant.check(focimeter, reference, 0.001, from: 5)) == "409 units_differ"
+    expect refusal(plant.check(focimeter, reference, 0.001, from: day(5))) == "409 units_differ"
 
     spare = created(plant.add_gauge("spare", 0))
-    _ = created(plant.certify(spare, 0.001, from: 6, until: 8))
-    for from in [5, 8] {
+    _ = created(plant.certify(spare, 0.001, from: day(6), until: day(8)))
+    for from in [day(5), day(8)] {
       expect refusal(plant.check(probe, spare, 0.001, from)) == "409 not_calibrated"
     }
 
-    _ = created(plant.check(probe, spare, 0.001, from: 6))
+    _ = created(plant.check(probe, spare, 0.001, from: day(6)))
   })
 }
 
 test "a calibration needs an uncertainty, and a period that has begun" {
   with_server(() => {
     plant = Factory.with_chain()
-    expect plant.check(probe, master, 0, from: 5).status() == 400
-    expect plant.certify(reference, -0.001, from: 5).status() == 400
-    expect refusal(plant.check(probe, master, 0.001, from: 5, until: 5)) == "400 empty_period"
-    expect refusal(plant.check(probe, master, 0.001, from: 60)) == "400 future"
+    expect plant.check(probe, master, 0, from: day(5)).status() == 400
+    expect plant.certify(reference, -0.001, from: day(5)).status() == 400
+    expect refusal(plant.check(probe, master, 0.001, from: day(5), until: day(5)))
+      == "400 empty_period"
+    expect refusal(plant.check(probe, master, 0.001, from: day(60))) == "400 future"
   })
 }
 
 test "a calibration can't be dated before its gauge's last calibration or use as a master" {
   with_server(() => {
     plant = Factory.with_chain()
-    expect refusal(plant.check(probe, master, 0.001, from: 2)) == "409 backdated"
-    _ = created(plant.check(probe, master, 0.001, from: 10))
-    expect refusal(plant.check(master, reference, 0.001, from: 10)) == "409 backdated"
-    _ = created(plant.check(master, reference, 0.001, from: 11))
+    expect refusal(plant.check(probe, master, 0.001, from: day(2))) == "409 backdated"
+    _ = created(plant.check(probe, master, 0.001, from: day(10)))
+    expect refusal(plant.check(master, reference, 0.001, from: day(10))) == "409 backdated"
+    _ = created(plant.check(master, reference, 0.001, from: day(11)))
   })
 }
 
@@ -191,12 +194,12 @@ fn Factory.chain(self, of: Str) -> List<Text> {
 test "a measurement keeps the chain that was in force, even if it's entered after better ones" {
   with_server(() => {
     plant = Factory.with_chain()
-    early = created(plant.measure("A", 10, on: 5))
-    _ = created(plant.certify(reference, 0.0003, from: 10))
-    _ = created(plant.check(master, reference, 0.0004, from: 11))
-    _ = created(plant.check(probe, master, 0.0012, from: 12))
-    late = created(plant.measure("B", 10, on: 11))
-    after = created(plant.measure("B", 10, on: 12))
+    early = created(plant.measure("A", 10, on: day(5)))
+    _ = created(plant.certify(reference, 0.0003, from: day(10)))
+    _ = created(plant.check(master, reference, 0.0004, from: day(11)))
+    _ = created(plant.check(probe, master, 0.0012, from: day(12)))
+    late = created(plant.measure("B", 10, on: day(11)))
+    after = created(plant.measure("B", 10, on: day(12)))
 
     first: List<Text> = ["3: 0.013000", "2: 0.005000", "1: 0.003000"]
     second: List<Text> = ["6: 0.001300", "5: 0.000500", "4: 0.000300"]
@@ -212,13 +215,13 @@ test "a measurement keeps the chain that was in force, even if it's entered afte
 test "a late calibration changes no measurement, and later entries rely on it" {
   with_server(() => {
     plant = Factory.with_chain()
-    _ = created(plant.measure("A", 10, on: 5))
+    _ = created(plant.measure("A", 10, on: day(5)))
     before = plant.manager.get("/measurements?lens=A").body
-    for from in [4, 5] {
+    for from in [day(4), day(5)] {
       late = created(plant.check(probe, master, 0.001, from))
       expect plant.manager.get("/measurements?lens=A").body == before
-      expect plant.measure("B", 10, on: 5).int_at("calibration_id") == late
-      expect plant.measure("B", 10, on: 3).int_at("calibration_id") == probe
+      expect plant.measure("B", 10, on: day(5)).int_at("calibration_id") == late
+      expect plant.measure("B", 10, on: day(3)).int_at("calibration_id") == probe
     }
   })
 }
@@ -226,14 +229,14 @@ test "a late calibration changes no measurement, and later entries rely on it" {
 test "a gauge that's out of calibration measures nothing" {
   with_server(() => {
     plant = Factory.with_chain()
-    _ = created(plant.check(probe, master, 0.012, from: 5, until: 7))
-    for on in [1, 7] {
+    _ = created(plant.check(probe, master, 0.012, from: day(5), until: day(7)))
+    for on in [day(1), day(7)] {
       expect refusal(plant.measure("A", 10, on)) == "409 not_calibrated"
     }
 
-    expect refusal(plant.measure("A", 10, on: 60, gauge: master)) == "400 future"
-    expect plant.measure("A", 10, on: 6, gauge: 99).status() == 404
-    expect plant.measure("A", 11.25, on: 6).json_at("margin") == "-0.250000"
+    expect refusal(plant.measure("A", 10, on: day(60), gauge: master)) == "400 future"
+    expect plant.measure("A", 10, on: day(6), gauge: 99).status() == 404
+    expect plant.measure("A", 11.25, on: day(6)).json_at("margin") == "-0.250000"
   })
 }
 
@@ -252,9 +255,9 @@ test "a measurement is refused if its limits are reversed, or its value would be
 test "an invisible character doesn't make one lens into two" {
   with_server(() => {
     plant = Factory.with_chain()
-    for lens in ["L-2", "Lé 2", "日本-2"] { _ = created(plant.measure(lens, 10, on: 5)) }
+    for lens in ["L-2", "Lé 2", "日本-2"] { _ = created(plant.measure(lens, 10, on: day(5))) }
     for lens in ["\u{feff}L-2", "L-2\u{200b}", "L\n2", "L\u{a0}2", "L-2 ", ""] {
-      expect plant.measure(lens, 10, on: 5).status() == 400
+      expect plant.measure(lens, 10, on: day(5)).status() == 400
     }
   })
 }
@@ -279,8 +282,8 @@ test "a serial number or a feature can't hold any hidden character, but may hold
       for code in max(first, 1) - 1..=last + 1 {
         name = "L{Char.of(code) else panic("none of these is a surrogate")}2"
         status = if first <= code <= last { 400 } else { 201 }
-        expect (code, plant.measure(name, 10, on: 5).status()) == (code, status)
-        expect (code, plant.measure("A", 10, on: 5, feature: name).status()) == (code, status)
+        expect (code, plant.measure(name, 10, on: day(5)).status()) == (code, status)
+        expect (code, plant.measure("A", 10, on: day(5), feature: name).status()) == (code, status)
       }
     }
   })
@@ -290,14 +293,14 @@ test "when a check races later measurements, its chain judges them whichever is 
   with_server(() => {
     plant = Factory.with_chain()
     spare = created(plant.add_gauge("spare", 0))
-    _ = created(plant.certify(spare, 0.003, from: 0))
-    _ = created(plant.report_drift(spare, 0.1, since: 0, found: 50))
+    _ = created(plant.certify(spare, 0.003, from: day(0)))
+    _ = created(plant.report_drift(spare, 0.1, since: day(0), found: day(50)))
 
     check_at = each(0..3)
     replies = simulate(only: [], () => tasks.map_index(3, i => if i == check_at {
-      plant.check(probe, spare, 0.004, from: 10)
+      plant.check(probe, spare, 0.004, from: day(10))
     } else {
-      plant.measure("L{i}", 10.95, on: 11 + i)
+      plant.measure("L{i}", 10.95, on: day(11 + i))
     }))
 
     ids = replies.map(reply => created(reply))
@@ -310,9 +313,9 @@ test "when a certificate races later checks, it's either relied on by all of the
   with_server(() => {
     plant = Factory.with_chain()
     replies = simulate(only: [], () => tasks.map_index(3, i => match i {
-      0 => plant.certify(reference, 0.003, from: 10)
-      1 => plant.check(master, reference, 0.004, from: 11)
-      else => plant.check(probe, reference, 0.004, from: 11)
+      0 => plant.certify(reference, 0.003, from: day(10))
+      1 => plant.check(master, reference, 0.004, from: day(11))
+      else => plant.check(probe, reference, 0.004, from: day(11))
     }))
 
     certificate = replies[0]
@@ -331,8 +334,8 @@ test "a retry doesn't record a measurement twice, even if a reply is lost" {
   with_server(() => {
     var plant = Factory.with_chain()
     plant.inspector = plant.inspector.with_header("idempotency-key", "k")
-    _ = simulate(only: [:lost_reply], () => plant.measure("A", 10, on: 5))
-    _ = created(plant.measure("A", 10, on: 5))
+    _ = simulate(only: [:lost_reply], () => plant.measure("A", 10, on: day(5)))
+    _ = created(plant.measure("A", 10, on: day(5)))
     expect plant.manager.get("/measurements").int_at("items.size") == 1
   })
 }
@@ -413,14 +416,16 @@ fn Factory.affected_checks(self, drift: Int) -> List<Int> {
 test "a drift is followed down through the checks that were made while it lasted" {
   with_server(() => {
     plant = Factory.with_chain()
-    _ = created(plant.check(probe, master, 0.012, from: 6))  // The master's own check was sound.
-    direct = created(plant.check(master, reference, 0.004, from: 7))
-    _ = created(plant.certify(reference, 0.003, from: 10))
-    indirect = created(plant.check(probe, master, 0.012, from: 11))
-    _ = created(plant.check(master, reference, 0.004, from: 12))
-    _ = created(plant.check(probe, master, 0.012, from: 13))
 
-    drift = created(plant.report_drift(reference, 0.1, since: 5, found: 10))
+    // The master's own check was sound.
+    _ = created(plant.check(probe, master, 0.012, from: day(6)))
+    direct = created(plant.check(master, reference, 0.004, from: day(7)))
+    _ = created(plant.certify(reference, 0.003, from: day(10)))
+    indirect = created(plant.check(probe, master, 0.012, from: day(11)))
+    _ = created(plant.check(master, reference, 0.004, from: day(12)))
+    _ = created(plant.check(probe, master, 0.012, from: day(13)))
+
+    drift = created(plant.report_drift(reference, 0.1, since: day(5), found: day(10)))
     expect plant.affected_checks(drift) == [direct, indirect]
   })
 }
@@ -428,10 +433,11 @@ test "a drift is followed down through the checks that were made while it lasted
 test "a drift needs a gauge, an amount and a period in the past" {
   with_server(() => {
     plant = Factory.with_chain()
-    expect plant.report_drift(99, 0.1, since: 5, found: 10).status() == 404
-    expect plant.report_drift(master, -0.1, since: 5, found: 10).status() == 400
-    expect refusal(plant.report_drift(master, 0.1, since: 5, found: 5)) == "400 empty_period"
-    expect refusal(plant.report_drift(master, 0.1, since: 5, found: 60)) == "400 future"
+    expect plant.report_drift(99, 0.1, since: day(5), found: day(10)).status() == 404
+    expect plant.report_drift(master, -0.1, since: day(5), found: day(10)).status() == 400
+    expect refusal(plant.report_drift(master, 0.1, since: day(5), found: day(5)))
+      == "400 empty_period"
+    expect refusal(plant.report_drift(master, 0.1, since: day(5), found: day(60))) == "400 future"
     expect plant.manager.get("/drifts").int_at("items.size") == 0
     expect plant.manager.get("/drifts/1/checks").status() == 404
   })
@@ -470,10 +476,10 @@ test "a lens is listed if it passed by less than the uncertainty plus the drift"
       ("low-but-safe", 9.113),
       ("on-limit", 11),
     ]
-    for (lens, value) in readings { _ = created(plant.measure(lens, value, on: 5)) }
+    for (lens, value) in readings { _ = created(plant.measure(lens, value, on: day(5))) }
     expect plant.listed() == ""
 
-    drift = created(plant.report_drift(reference, 0.1, since: 0, found: 10))
+    drift = created(plant.report_drift(reference, 0.1, since: day(0), found: day(10)))
     expect plant.listed("/drifts/{drift}/lenses") == "high low on-limit"
     why = plant.read_list("/doubtful-lenses")[0].doubts[0]
     expect why.measurement.margin == 0.112999 and why.uncertainty == 0.013 and why.drift == 0.1
@@ -485,11 +491,13 @@ test "a lens is listed once, however many measurements, drifts and pages there a
   with_server(() => {
     plant = Factory.with_chain()
     for gauge in [probe, master, probe] {
-      for lens in ["C", "A", "B"] { _ = created(plant.measure(lens, 10.95, on: 5, gauge: gauge)) }
+      for lens in ["C", "A", "B"] {
+        _ = created(plant.measure(lens, 10.95, on: day(5), gauge: gauge))
+      }
     }
 
     for gauge in [reference, master] {
-      _ = created(plant.report_drift(gauge, 0.1, since: 0, found: 10))
+      _ = created(plant.report_drift(gauge, 0.1, since: day(0), found: day(10)))
     }
 
     for path in ["/doubtful-lenses", "/drifts/1/lenses", "/drifts/2/lenses"] {
@@ -516,8 +524,8 @@ test "serial numbers that look alike, or like SQL, are each listed once" {
       "e\u{301}",
       "\u{1f50d}".repeat(100),
     ]
-    for lens in serials + serials { _ = created(plant.measure(lens, 10.95, on: 5)) }
-    _ = created(plant.report_drift(master, 0.1, since: 0, found: 10))
+    for lens in serials + serials { _ = created(plant.measure(lens, 10.95, on: day(5))) }
+    _ = created(plant.report_drift(master, 0.1, since: day(0), found: day(10)))
 
     lenses = plant.read_list("/doubtful-lenses")
     expect lenses.map(listed => listed.lens) == serials.sorted()
@@ -539,7 +547,7 @@ test "a serial number that was recorded with a hidden character is still listed,
         == "saved"
     }
 
-    _ = created(plant.report_drift(master, 0.1, since: 0, found: 10))
+    _ = created(plant.report_drift(master, 0.1, since: day(0), found: day(10)))
     expect plant.read_list("/doubtful-lenses").map(listed => listed.lens) == serials
     for lens in serials {
       found = plant.manager.get("/measurements?lens={lens.percent_encode()}")
@@ -554,12 +562,12 @@ test "a serial number that was recorded with a hidden character is still listed,
 test "a lens isn't listed again if more is recorded between two pages" {
   with_server(() => {
     plant = Factory.with_chain()
-    for lens in ["B", "C", "D"] { _ = created(plant.measure(lens, 10.95, on: 5)) }
-    _ = created(plant.report_drift(master, 0.1, since: 0, found: 10))
+    for lens in ["B", "C", "D"] { _ = created(plant.measure(lens, 10.95, on: day(5))) }
+    _ = created(plant.report_drift(master, 0.1, since: day(0), found: day(10)))
     first = plant.manager.get("/doubtful-lenses?limit=2")
     expect first.text_at("items.1.lens") == "C"
 
-    for lens in ["A", "C"] { _ = created(plant.measure(lens, 10.95, on: 6)) }
+    for lens in ["A", "C"] { _ = created(plant.measure(lens, 10.95, on: day(6))) }
     second = plant.manager.get("/doubtful-lenses?after={first.text_at("next")}")
     expect second.int_at("items.size") == 1 and second.text_at("items.0.lens") == "D"
   })
@@ -568,10 +576,10 @@ test "a lens isn't listed again if more is recorded between two pages" {
 test "two drifts list a lens that neither would alone" {
   with_server(() => {
     plant = Factory.with_chain()
-    _ = created(plant.measure("A", 10.85, on: 5))
-    first = created(plant.report_drift(reference, 0.1, since: 0, found: 10))
+    _ = created(plant.measure("A", 10.85, on: day(5)))
+    first = created(plant.report_drift(reference, 0.1, since: day(0), found: day(10)))
     expect plant.listed() == ""
-    _ = created(plant.report_drift(master, 0.1, since: 0, found: 10))
+    _ = created(plant.report_drift(master, 0.1, since: day(0), found: day(10)))
     expect plant.listed() == "A" and plant.listed("/drifts/{first}/lenses") == "A"
   })
 }
@@ -579,27 +587,31 @@ test "two drifts list a lens that neither would alone" {
 test "a drift spoils lenses until the whole chain is recalibrated, and that repairs none of them" {
   with_server(() => {
     plant = Factory.with_chain()
-    _ = created(plant.measure("A", 10.95, on: 5))
-    _ = created(plant.report_drift(master, 0.1, since: 1, found: 10))
-    _ = created(plant.check(probe, master, 0.012, from: 11))
-    _ = created(plant.check(master, reference, 0.004, from: 12))
-    _ = created(plant.measure("B", 10.95, on: 13))
-    _ = created(plant.check(probe, master, 0.012, from: 14))
-    for lens in ["A", "C"] { _ = created(plant.measure(lens, 11, on: 14)) }
-    _ = created(plant.measure("entered-late", 10.95, on: 6))
+    _ = created(plant.measure("A", 10.95, on: day(5)))
+    _ = created(plant.report_drift(master, 0.1, since: day(1), found: day(10)))
+    _ = created(plant.check(probe, master, 0.012, from: day(11)))
+    _ = created(plant.check(master, reference, 0.004, from: day(12)))
+    _ = created(plant.measure("B", 10.95, on: day(13)))
+    _ = created(plant.check(probe, master, 0.012, from: day(14)))
+    for lens in ["A", "C"] { _ = created(plant.measure(lens, 11, on: day(14))) }
+    _ = created(plant.measure("entered-late", 10.95, on: day(6)))
     expect plant.listed() == "A B entered-late"
   })
 }
 
 test "a drift reaches the last microsecond of a calibration, and the first of the next" {
   with_server(() => {
-    plant = Factory { ..Factory(), tick: 1us }
+    plant = Factory()
     gauge = created(plant.add_gauge("blocks", 0))
-    _ = created(plant.certify(gauge, 0.003, from: 0, until: 6))
-    for from in [6, 7] { _ = created(plant.certify(gauge, 0.003, from)) }
-    for on in 4..=7 { _ = created(plant.measure("L{on}", 10.95, on, gauge)) }
-    _ = created(plant.report_drift(gauge, 0.1, since: 5, found: 7))
-    expect plant.listed() == "L5 L6"
+    due = day(6)
+    _ = created(plant.certify(gauge, 0.003, from: day(0), until: due))
+    for from in [due, due + 1us] { _ = created(plant.certify(gauge, 0.003, from)) }
+    for (lens, on) in [("A", due - 2us), ("B", due - 1us), ("C", due), ("D", due + 1us)] {
+      _ = created(plant.measure(lens, 10.95, on, gauge))
+    }
+
+    _ = created(plant.report_drift(gauge, 0.1, since: due - 1us, found: due + 1us))
+    expect plant.listed() == "B C"
   })
 }
 
@@ -611,15 +623,15 @@ test "the longest chain, with the largest uncertainties and drifts, still adds u
       gauge = created(plant.add_gauge("G{tier}", tier))
       _ = created(
         if tier == 0 {
-          plant.certify(gauge, 100_000_000, from: 0)
+          plant.certify(gauge, 100_000_000, from: day(0))
         } else {
-          plant.check(gauge, gauge - 1, 100_000_000, from: 0)
+          plant.check(gauge, gauge - 1, 100_000_000, from: day(0))
         }
       )
-      _ = created(plant.report_drift(gauge, 100_000_000, since: 0, found: 1))
+      _ = created(plant.report_drift(gauge, 100_000_000, since: day(0), found: day(1)))
     }
 
-    _ = created(plant.measure("A", 10, on: 0, gauge: 100))
+    _ = created(plant.measure("A", 10, on: day(0), gauge: 100))
     why = plant.read_list("/drifts/1/lenses")[0].doubts[0]
     expect why.uncertainty == 1_000_000_000.000028 and why.drift == 10_000_000_000
   })
@@ -628,7 +640,7 @@ test "the longest chain, with the largest uncertainties and drifts, still adds u
 test "stored times outside the years 0000 to 9999 don't break the lists" {
   with_server(() => {
     plant = Factory.with_chain()
-    _ = created(plant.measure("A", 10.95, on: 5))
+    _ = created(plant.measure("A", 10.95, on: day(5)))
 
     // An earlier version took these. In UTC, they're in the year before year 0, and in 10000.
     expect outcome("""
@@ -654,10 +666,10 @@ test "stored times outside the years 0000 to 9999 don't break the lists" {
 test "a withdrawn report stays on record, and only the others count" {
   with_server(() => {
     plant = Factory.with_chain()
-    _ = created(plant.measure("A", 10, on: 5))
-    _ = created(plant.measure("B", 10.95, on: 5))
-    mistake = created(plant.report_drift(master, 100, since: 1, found: 10))
-    _ = created(plant.report_drift(master, 0.1, since: 1, found: 10))
+    _ = created(plant.measure("A", 10, on: day(5)))
+    _ = created(plant.measure("B", 10.95, on: day(5)))
+    mistake = created(plant.report_drift(master, 100, since: day(1), found: day(10)))
+    _ = created(plant.report_drift(master, 0.1, since: day(1), found: day(10)))
     expect plant.listed() == "A B"
 
     (path, body) = ("/drifts/{mistake}/withdrawal", `{"reason":"typed in micrometers"}`)
@@ -674,13 +686,7 @@ test "a withdrawn report stays on record, and only the others count" {
 }
 
 // ## Late calibrations
-// These count time in minutes, and their limits are 1.99 and 2.01.
-
-fn minute(date: Str, clock: Str = "00:00") -> Int {
-  ((time.parse("{date}T{clock}:00Z") else panic("that's a time")) - day(0)).seconds() / 60
-}
-
-fn at(clock: Str) -> Int { minute("2026-03-02", clock) }
+// Their limits are 1.99 and 2.01.
 
 // The ids of two references and a micrometer, and of their first calibrations.
 const standard_a = 1
@@ -690,29 +696,29 @@ const february_check = 3
 
 // The micrometer was checked against A in February, and passed L-1 by 0.001 at 10:30.
 fn Factory.with_two_standards() -> Factory {
-  plant = Factory { ..Factory(), tick: 1m }
+  plant = Factory()
   for name in ["A", "B"] {
     standard = created(plant.add_gauge(name, 0))
-    _ = created(plant.certify(standard, 0.0003, minute("2026-01-01"), minute("2028-01-01")))
+    _ = created(plant.certify(standard, 0.0003, date("01-01"), day(365)))
   }
 
   _ = created(plant.add_gauge("M", 1))
-  _ = created(plant.check_micrometer(standard_a, minute("2026-02-01")))
-  plant.pass_narrowly("L-1", at("10:30"))
+  _ = created(plant.check_micrometer(standard_a, date("02-01")))
+  plant.pass_narrowly("L-1", date("03-02", "10:30"))
   plant
 }
 
-fn Factory.check_micrometer(self, against: Int, from: Int, own: Quantity = 0.0004) -> Reply {
-  @check(micrometer, against, own, from, minute("2026-12-01"))
+fn Factory.check_micrometer(self, against: Int, from: Moment, own: Quantity = 0.0004) -> Reply {
+  @check(micrometer, against, own, from, date("12-01"))
 }
 
-fn Factory.pass_narrowly(self, lens: Str, on: Int) {
+fn Factory.pass_narrowly(self, lens: Str, on: Moment) {
   _ = created(@measure(lens, 2.009, on, micrometer, 1.99, 2.01))
 }
 
 // Reports that a reference has drifted all year, and returns the report's id.
 fn Factory.report_standard(self, standard: Int, amount: Quantity) -> Int {
-  created(@report_drift(standard, amount, minute("2026-01-01"), at("12:00")))
+  created(@report_drift(standard, amount, date("01-01"), date("03-02", "12:00")))
 }
 
 // A doubt's lens, uncertainty, drift and calibration.
@@ -729,8 +735,8 @@ fn Factory.figures(self, drift: Int? = none) -> List<Figures> {
 test "a late check's chain judges the measurements since its date, which keep their own too" {
   with_server(() => {
     plant = Factory.with_two_standards()
-    late = created(plant.check_micrometer(standard_b, at("10:00")))
-    plant.pass_narrowly("L-2", at("11:00"))
+    late = created(plant.check_micrometer(standard_b, date("03-02", "10:00")))
+    plant.pass_narrowly("L-2", date("03-02", "11:00"))
     of_b = plant.report_standard(standard_b, 0.002)
     by_late: List<Figures> = [("L-1", 0.0005, 0.002, late), ("L-2", 0.0005, 0.002, late)]
     expect plant.figures(of_b) == by_late
@@ -752,12 +758,12 @@ test "a late check's chain judges the measurements since its date, which keep th
 test "a late check doesn't repair a measurement that its gauge's drift had spoiled" {
   with_server(() => {
     plant = Factory.with_two_standards()
-    drift = created(plant.report_drift(micrometer, 0.002, minute("2026-02-01"), at("09:00")))
+    drift = created(plant.report_drift(micrometer, 0.002, date("02-01"), date("03-02", "09:00")))
     listed: List<Figures> = [("L-1", 0.0005, 0.002, february_check)]
     expect plant.figures() == listed
 
-    _ = created(plant.check_micrometer(standard_b, at("10:00"), own: 0.0001))
-    plant.pass_narrowly("L-2", at("11:00"))
+    _ = created(plant.check_micrometer(standard_b, date("03-02", "10:00"), own: 0.0001))
+    plant.pass_narrowly("L-2", date("03-02", "11:00"))
     expect plant.figures() == listed and plant.figures(drift) == listed
   })
 }
@@ -765,10 +771,12 @@ test "a late check doesn't repair a measurement that its gauge's drift had spoil
 test "a drift that began after a late check's date reaches the chain that a measurement kept" {
   with_server(() => {
     plant = Factory.with_two_standards()
-    _ = created(plant.check_micrometer(standard_b, at("10:00"), own: 0.0001))
+    _ = created(plant.check_micrometer(standard_b, date("03-02", "10:00"), own: 0.0001))
 
     // With the late check's uncertainty, L-1 would be safe.
-    drift = created(plant.report_drift(micrometer, 0.0006, at("10:30"), at("12:00")))
+    drift = created(
+      plant.report_drift(micrometer, 0.0006, date("03-02", "10:30"), date("03-02", "12:00"))
+    )
     listed: List<Figures> = [("L-1", 0.0005, 0.0006, february_check)]
     expect plant.figures() == listed and plant.figures(drift) == listed
   })
@@ -777,7 +785,7 @@ test "a drift that began after a late check's date reaches the chain that a meas
 test "each chain is judged alone, and a drift lists a lens only by a chain that makes it doubtful" {
   with_server(() => {
     plant = Factory.with_two_standards()
-    late = created(plant.check_micrometer(standard_b, at("10:00")))
+    late = created(plant.check_micrometer(standard_b, date("03-02", "10:00")))
     of_a = plant.report_standard(standard_a, 0.0004)
     of_b = plant.report_standard(standard_b, 0.0004)
     expect plant.figures() == []
@@ -785,7 +793,10 @@ test "each chain is judged alone, and a drift lists a lens only by a chain that 
     larger = plant.report_standard(standard_b, 0.0006)
     listed: List<Figures> = [("L-1", 0.0005, 0.0006, late)]
     for has_second_check in [false, true] {
-      if has_second_check { _ = created(plant.check_micrometer(standard_a, at("10:30"))) }
+      if has_second_check {
+        _ = created(plant.check_micrometer(standard_a, date("03-02", "10:30")))
+      }
+
       expect plant.figures() == listed and plant.figures(of_a) == []
       expect plant.figures(of_b) == listed and plant.figures(larger) == listed
     }
@@ -795,9 +806,9 @@ test "each chain is judged alone, and a drift lists a lens only by a chain that 
 test "a tie goes to the earliest chain, and one that no drift reaches gives no figures" {
   with_server(() => {
     plant = Factory.with_two_standards()
-    first = created(plant.check_micrometer(standard_b, at("10:00")))
-    _ = created(plant.check_micrometer(standard_a, at("10:10"), own: 1))
-    _ = created(plant.check_micrometer(standard_b, at("10:20")))
+    first = created(plant.check_micrometer(standard_b, date("03-02", "10:00")))
+    _ = created(plant.check_micrometer(standard_a, date("03-02", "10:10"), own: 1))
+    _ = created(plant.check_micrometer(standard_b, date("03-02", "10:20")))
     _ = plant.report_standard(standard_b, 0.002)
     expect plant.figures() == [("L-1", 0.0005, 0.002, first)]
   })
@@ -807,21 +818,23 @@ test "a late calibration has to follow the last calibration and check, and outla
   with_server(() => {
     plant = Factory.with_two_standards()
     for reply in [
-      plant.check(micrometer, standard_b, 0.0004, at("10:00"), at("10:30")),
-      plant.check_micrometer(standard_b, minute("2026-02-01")),
-      plant.certify(standard_a, 0.0003, minute("2026-01-15")),
+      plant.check(micrometer, standard_b, 0.0004, date("03-02", "10:00"), date("03-02", "10:30")),
+      plant.check_micrometer(standard_b, date("02-01")),
+      plant.certify(standard_a, 0.0003, date("01-15")),
     ] {
       expect refusal(reply) == "409 backdated"
     }
 
-    _ = created(plant.check(micrometer, standard_b, 0.0004, at("10:00"), at("10:31")))
+    _ = created(
+      plant.check(micrometer, standard_b, 0.0004, date("03-02", "10:00"), date("03-02", "10:31"))
+    )
   })
 }
 
 test "a register from before late calibrations opens, and takes one under its measurements" {
   test_db.run(main, database.Migrations.steps[..26], autostart: false, () => {
     expect outcome("insert into gauge (name, unit, tier) values ('blocks', 'mm', 0)") == "saved"
-    expect outcome(new_certificate(reference, from: 0)) == "saved"
+    expect outcome(new_certificate(reference, from: day(0))) == "saved"
     expect outcome("""
       insert into measurement (lens, feature, gauge_id, calibration_id, taken_at, value,
         lower_limit, upper_limit, recorded_by)
@@ -833,13 +846,13 @@ test "a register from before late calibrations opens, and takes one under its me
     expect scenarios.becomes_true(10s, () => anonymous().get("/healthz").end is :status(200))
 
     plant = Factory()
-    _ = created(plant.report_drift(reference, 0.1, since: 5, found: 10))
+    _ = created(plant.report_drift(reference, 0.1, since: day(5), found: day(10)))
     expect plant.figures() == [("A", 0.001, 0.1, 1)]
 
-    _ = created(plant.certify(reference, 0.0005, from: 3))
+    _ = created(plant.certify(reference, 0.0005, from: day(3)))
     expect plant.figures() == [("A", 0.001, 0.1, 1)]
 
-    worse = created(plant.certify(reference, 0.004, from: 4))
+    worse = created(plant.certify(reference, 0.004, from: day(4)))
     expect plant.figures() == [("A", 0.004, 0.1, worse)]
   })
 }
@@ -848,42 +861,38 @@ test "a register from before late calibrations opens, and takes one under its me
 test "a stored measurement that relies on a replaced calibration is judged alike in any batch" {
   with_server(() => {
     plant = Factory.with_chain()
-    _ = created(plant.measure("A", 10.95, on: 5))
-    worse = created(plant.check(probe, master, 0.5, from: 10))
+    _ = created(plant.measure("A", 10.95, on: day(5)))
+    worse = created(plant.check(probe, master, 0.5, from: day(10)))
     expect outcome("alter table measurement disable trigger check_new") == "saved"
-    expect outcome(new_reading("B", on: 12)) == "saved"
+    expect outcome(new_reading("B", on: day(12))) == "saved"
 
-    _ = created(plant.report_drift(master, 0.1, since: 0, found: 20))
+    _ = created(plant.report_drift(master, 0.1, since: day(0), found: day(20)))
     expect plant.figures().map(figures => figures.3) == [probe, worse]
     plant.expect_same_in_batches()
   })
 }
 
 // ## Closing a recall
-// These have the same two references, clock and limits. Lenses are measured again with gauge N.
+// These have the same two references and limits. Lenses are measured again with gauge N.
 
 const sound_gauge = 4
-
-fn april(day_of_month: Int, clock: Str = "10:00") -> Int {
-  minute("2026-04-{day_of_month.zero_pad(2)}", clock)
-}
 
 // M passed L-1 to L-4 by 0.001, as measurements 1 to 4. Report 1 is that A drifted by 0.002.
 fn Factory.with_recall() -> Factory {
   plant = Factory.with_two_standards()
-  for lens in ["L-2", "L-3", "L-4"] { plant.pass_narrowly(lens, at("10:30")) }
+  for lens in ["L-2", "L-3", "L-4"] { plant.pass_narrowly(lens, date("03-02", "10:30")) }
   _ = created(plant.add_gauge("N", 1))
-  _ = plant.check_sound_gauge(minute("2026-02-01"), own: 0.0004)
+  _ = plant.check_sound_gauge(date("02-01"), own: 0.0004)
   _ = plant.find_drift(standard_a, 0.002)
   plant
 }
 
-fn Factory.check_sound_gauge(self, from: Int, own: Quantity) -> Int {
-  created(@check(sound_gauge, standard_b, own, from, minute("2026-12-01")))
+fn Factory.check_sound_gauge(self, from: Moment, own: Quantity) -> Int {
+  created(@check(sound_gauge, standard_b, own, from, date("12-01")))
 }
 
 fn Factory.find_drift(self, gauge: Int, amount: Quantity) -> Int {
-  created(@report_drift(gauge, amount, minute("2026-01-01"), april(1, "00:00")))
+  created(@report_drift(gauge, amount, date("01-01"), date("04-01")))
 }
 
 fn Factory.withdraw_report(self, id: Int) {
@@ -894,7 +903,7 @@ fn Factory.retest(
   self,
   lens: Str,
   value: Quantity,
-  on: Int = april(2),
+  on: Moment = date("04-02"),
   feature: Str = "thickness",
 ) -> Int {
   created(@measure(lens, value, on, sound_gauge, 1.99, 2.01, feature))
@@ -994,7 +1003,7 @@ test "every filtered page but the last is full, however far apart its lenses are
       from generate_series(1, 900) n
       """)
       == "saved"
-    _ = created(plant.report_drift(master, 0.1, since: 0, found: 10))
+    _ = created(plant.report_drift(master, 0.1, since: day(0), found: day(10)))
 
     // The server looks through 200 lenses at a time.
     scrapped: List<Text> = ["L1001", "L1200", "L1201", "L1400", "L1601", "L1899"]
@@ -1009,23 +1018,23 @@ test "the retest is the latest with the same feature, unit and limits, and the l
   with_server(() => {
     plant = Factory.with_recall()
     inches = created(plant.add_gauge("I", 0, "in"))
-    _ = created(plant.certify(inches, 0.0003, minute("2026-01-01"), minute("2026-12-01")))
+    _ = created(plant.certify(inches, 0.0003, date("01-01"), date("12-01")))
 
     limits: List<(Quantity, Quantity)> = [(1.98, 2.02), (1.98, 2.01), (1.99, 2.02)]
     for (lower, upper) in limits {
-      _ = created(plant.measure("L-1", 2, april(2), sound_gauge, lower, upper))
+      _ = created(plant.measure("L-1", 2, date("04-02"), sound_gauge, lower, upper))
     }
 
     _ = plant.retest("L-1", 2, feature: "diameter")
-    _ = created(plant.measure("L-1", 2, april(2), inches, 1.99, 2.01))
-    _ = plant.retest("L-1", 2, at("10:30"))
+    _ = created(plant.measure("L-1", 2, date("04-02"), inches, 1.99, 2.01))
+    _ = plant.retest("L-1", 2, date("03-02", "10:30"))
     expect plant.progress("L-1") == "open: 1 open"
 
-    good = plant.retest("L-1", 2, april(3))
+    good = plant.retest("L-1", 2, date("04-03"))
     expect plant.progress("L-1") == "cleared: 1 cleared by {good}"
-    _ = plant.retest("L-1", 2.02, april(2))
+    _ = plant.retest("L-1", 2.02, date("04-02"))
     expect plant.progress("L-1") == "cleared: 1 cleared by {good}"
-    bad = plant.retest("L-1", 2.02, april(3))
+    bad = plant.retest("L-1", 2.02, date("04-03"))
     expect plant.progress("L-1") == "failed: 1 failed by {bad}"
   })
 }
@@ -1052,11 +1061,11 @@ test "a late check undoes a retest, though no drift reaches its chain" {
     plant = Factory.with_recall()
     _ = plant.retest("L-1", 2.008)
     expect plant.progress("L-1") == "cleared: 1 cleared by 5"
-    _ = plant.check_sound_gauge(april(2, "09:00"), own: 0.003)
+    _ = plant.check_sound_gauge(date("04-01", "09:00"), own: 0.003)
     expect plant.progress("L-1") == "open: 1 open by 5"
 
     // A better one doesn't repair it.
-    _ = plant.check_sound_gauge(april(2, "09:30"), own: 0.0001)
+    _ = plant.check_sound_gauge(date("04-01", "09:30"), own: 0.0001)
     expect plant.progress("L-1") == "open: 1 open by 5"
   })
 }
@@ -1260,25 +1269,23 @@ test "when scraps of one lens race, only one is saved" {
 
 // ## Failed lenses
 
-fn midnight(month_and_day: Str) -> Int { minute("2026-{month_and_day}") }
-
 // The id of gauge P, and of its check.
 const overdue_gauge = 5
 
 // M passed L-1 by 0.001 on 2 March, and report 1 is that A drifted by 0.002. N and P were checked
 // against B, but P only until 1 March.
 fn Factory.with_one_doubt() -> Factory {
-  plant = Factory { ..Factory(), tick: 1m }
+  plant = Factory()
   for name in ["A", "B"] {
     standard = created(plant.add_gauge(name, 0))
-    _ = created(plant.certify(standard, 0.0003, midnight("01-01"), midnight("12-01")))
+    _ = created(plant.certify(standard, 0.0003, date("01-01"), date("12-01")))
   }
 
   for name in ["M", "N", "P"] { _ = created(plant.add_gauge(name, 1)) }
-  _ = created(plant.check_micrometer(standard_a, midnight("02-01")))
-  _ = plant.check_sound_gauge(midnight("02-01"), own: 0.0004)
-  _ = created(plant.check(overdue_gauge, standard_b, 0.0004, midnight("02-01"), midnight("03-01")))
-  plant.pass_narrowly("L-1", midnight("03-02"))
+  _ = created(plant.check_micrometer(standard_a, date("02-01")))
+  _ = plant.check_sound_gauge(date("02-01"), own: 0.0004)
+  _ = created(plant.check(overdue_gauge, standard_b, 0.0004, date("02-01"), date("03-01")))
+  plant.pass_narrowly("L-1", date("03-02"))
   _ = plant.find_drift(standard_a, 0.002)
   plant
 }
@@ -1286,10 +1293,10 @@ fn Factory.with_one_doubt() -> Factory {
 test "a cleared lens is failed while the latest reading of another feature is outside its limits" {
   with_server(() => {
     plant = Factory.with_one_doubt()
-    _ = plant.retest("L-1", 2, midnight("04-02"))
+    _ = plant.retest("L-1", 2, date("04-02"))
     expect plant.progress("L-1") == "cleared: 1 cleared by 2"
 
-    _ = plant.retest("L-1", 2.5, midnight("04-02"), feature: "diameter")
+    _ = plant.retest("L-1", 2.5, date("04-02"), feature: "diameter")
     for path in ["/doubtful-lenses", "/drifts/1/lenses"] {
       expect plant.progress("L-1", path) == "failed: 1 cleared by 2"
       expect plant.listed(path, status: "cleared") == ""
@@ -1301,9 +1308,9 @@ test "a cleared lens is failed while the latest reading of another feature is ou
         == `{"lenses":1,"open":0,"failed":1,"cleared":0,"released":0,"scrapped":0}`
     }
 
-    _ = plant.retest("L-1", 2, midnight("04-01"), feature: "diameter")
+    _ = plant.retest("L-1", 2, date("04-01"), feature: "diameter")
     expect plant.progress("L-1") == "failed: 1 cleared by 2"
-    _ = plant.retest("L-1", 2, midnight("04-03"), feature: "diameter")
+    _ = plant.retest("L-1", 2, date("04-03"), feature: "diameter")
     expect plant.progress("L-1") == "cleared: 1 cleared by 2"
   })
 }
@@ -1312,14 +1319,14 @@ test "a released lens is failed by a reading that's no retest, for its time or i
   with_server(() => {
     plant = Factory.with_one_doubt()
     _ = created(plant.release(1, up_to: 0.0025))
-    _ = plant.retest("L-1", 2.5, midnight("03-02"))
+    _ = plant.retest("L-1", 2.5, date("03-02"))
     expect plant.progress("L-1") == "failed: 1 released"
-    _ = plant.retest("L-1", 2, midnight("03-02"))
+    _ = plant.retest("L-1", 2, date("03-02"))
     expect plant.progress("L-1") == "released: 1 released"
 
-    _ = created(plant.measure("L-1", 2.5, midnight("03-03"), sound_gauge, 1.99, 2.02))
+    _ = created(plant.measure("L-1", 2.5, date("03-03"), sound_gauge, 1.99, 2.02))
     expect plant.progress("L-1") == "failed: 1 released"
-    good = plant.retest("L-1", 2, midnight("03-04"))
+    good = plant.retest("L-1", 2, date("03-04"))
     expect plant.progress("L-1") == "cleared: 1 cleared by {good}"
   })
 }
@@ -1327,7 +1334,7 @@ test "a released lens is failed by a reading that's no retest, for its time or i
 test "a failed lens with no doubt joins no list, but can be scrapped" {
   with_server(() => {
     plant = Factory.with_one_doubt()
-    bad = plant.retest("L-2", 2.010001, midnight("04-02"))
+    bad = plant.retest("L-2", 2.010001, date("04-02"))
     expect plant.lens_status("L-2") == "failed"
     for path in ["/doubtful-lenses", "/drifts/1/lenses"] {
       expect plant.listed(path) == "L-1" and plant.listed(path, status: "failed") == ""
@@ -1344,7 +1351,7 @@ test "a failed lens with no doubt joins no list, but can be scrapped" {
     expect plant.withdraw_decision(scrap).status() == 204
     expect plant.lens_status("L-2") == "failed"
 
-    _ = plant.retest("L-3", 2.01, midnight("04-02"))
+    _ = plant.retest("L-3", 2.01, date("04-02"))
     expect plant.lens_status("L-3") == "not_listed"
     expect refusal(plant.scrap("L-3")) == "409 not_listed"
   })
@@ -1353,12 +1360,12 @@ test "a failed lens with no doubt joins no list, but can be scrapped" {
 test "a failed retest outlasts a pass under wider limits, and a failed lens outlasts its doubt" {
   with_server(() => {
     plant = Factory.with_one_doubt()
-    _ = plant.retest("L-1", 2.5, midnight("04-02"))
+    _ = plant.retest("L-1", 2.5, date("04-02"))
     expect plant.progress("L-1") == "failed: 1 failed by 2"
-    _ = created(plant.measure("L-1", 2.5, midnight("04-03"), sound_gauge, 1, 3))
+    _ = created(plant.measure("L-1", 2.5, date("04-03"), sound_gauge, 1, 3))
     expect plant.progress("L-1") == "failed: 1 failed by 2"
 
-    _ = plant.retest("L-1", 2.5, midnight("04-04"))
+    _ = plant.retest("L-1", 2.5, date("04-04"))
     plant.withdraw_report(1)
     expect plant.listed() == "" and plant.lens_status("L-1") == "failed"
     _ = created(plant.scrap("L-1"))
@@ -1366,15 +1373,12 @@ test "a failed retest outlasts a pass under wider limits, and a failed lens outl
 }
 
 // ## Extensions
-// These count time in microseconds. Reference A, M and P have the ids `reference`, `master` and
+// Reference A, M and P have the ids `reference`, `master` and
 // `probe`, and so do A's certificate and M's check.
-
-// Returns the start of a day in 2026, such as "03-15".
-fn date(month_and_day: Str) -> Int { minute("2026-{month_and_day}") * 60_000_000 }
 
 // M's check ran until 1 March, and has been extended until 15 March. P hasn't been checked.
 fn Factory.with_extension() -> Factory {
-  plant = Factory { ..Factory(), tick: 1us }
+  plant = Factory()
   for tier, name in ["A", "M", "P"] { _ = created(plant.add_gauge(name, tier)) }
   _ = created(plant.certify(reference, 0.0003, date("01-01"), date("12-01")))
   _ = created(plant.check(master, reference, 0.0004, date("02-01"), date("03-01")))
@@ -1382,12 +1386,12 @@ fn Factory.with_extension() -> Factory {
   plant
 }
 
-fn Factory.measure_with(self, gauge: Int, on: Int) -> Reply { @measure("L-1", 10.95, on, gauge) }
+fn Factory.measure_with(self, gauge: Int, on: Moment) -> Reply { @measure("L-1", 10.95, on, gauge) }
 
 test "an extended gauge measures until just before the new date, with the same uncertainty" {
   with_server(() => {
     plant = Factory.with_extension()
-    for on in [date("03-01"), date("03-15") - 1] {
+    for on in [date("03-01"), date("03-15") - 1us] {
       path = "/measurements/{created(plant.measure_with(master, on))}/chain"
       expect plant.chain(path) == ["2: 0.000500", "1: 0.000300"]
       expect plant.inspector.get(path).text_at("0.extended_until") == "2026-03-15T00:00:00.000Z"
@@ -1440,14 +1444,13 @@ test "an extension that's granted after the due date repairs no use in between" 
   with_server(() => {
     plant = Factory.with_extension()
     _ = created(plant.extend(master, granted: date("03-20"), until: date("03-25")))
-    for on in [date("03-15"), date("03-20") - 1] {
+    for on in [date("03-15"), date("03-20") - 1us] {
       expect refusal(plant.measure_with(master, on)) == "409 not_calibrated"
       expect refusal(plant.check(probe, master, 0.0012, on, date("06-01"))) == "409 not_calibrated"
-      expect refusal(plant.manager.get("/gauges/{master}/chain?at={plant.time(on)}"))
-        == "409 not_calibrated"
+      expect refusal(plant.manager.get("/gauges/{master}/chain?at={on}")) == "409 not_calibrated"
     }
 
-    for on in [date("03-15") - 1, date("03-20")] {
+    for on in [date("03-15") - 1us, date("03-20")] {
       _ = created(plant.measure_with(master, on))
       _ = created(plant.check(probe, master, 0.0012, on, date("06-01")))
     }
@@ -1461,8 +1464,8 @@ test "an extension that's granted after the due date repairs no use in between" 
 test "a drift that began during an extension reaches what was measured and checked under it" {
   with_server(() => {
     plant = Factory.with_extension()
-    _ = created(plant.measure("before", 10.95, date("03-05") - 1, master))
-    _ = created(plant.measure("during", 10.95, date("03-15") - 1, master))
+    _ = created(plant.measure("before", 10.95, date("03-05") - 1us, master))
+    _ = created(plant.measure("during", 10.95, date("03-15") - 1us, master))
     check = created(plant.check(probe, master, 0.0012, date("03-10"), date("06-01")))
     _ = created(plant.measure("below", 10.95, date("04-20"), probe))
 
@@ -1493,14 +1496,14 @@ test "a gauge's drift during an extension adds to the one that its master passed
 test "a register from before extensions opens, and its calibrations can be extended" {
   test_db.run(main, database.Migrations.steps[..34], autostart: false, () => {
     expect outcome("insert into gauge (name, unit, tier) values ('blocks', 'mm', 0)") == "saved"
-    expect outcome(new_certificate(reference, from: 0, until: 10)) == "saved"
+    expect outcome(new_certificate(reference, from: day(0), until: day(10))) == "saved"
     scenarios.start([])
     expect scenarios.becomes_true(10s, () => anonymous().get("/healthz").end is :status(200))
 
     plant = Factory()
-    expect refusal(plant.measure_with(reference, on: 10)) == "409 not_calibrated"
-    _ = created(plant.extend(reference, granted: 9, until: 11))
-    _ = created(plant.measure_with(reference, on: 10))
+    expect refusal(plant.measure_with(reference, on: day(10))) == "409 not_calibrated"
+    _ = created(plant.extend(reference, granted: day(9), until: day(11)))
+    _ = created(plant.measure_with(reference, on: day(10)))
   })
 }
 
@@ -1514,9 +1517,9 @@ test "another extension has to add time, and end within 30 days of the calibrati
       expect refusal(plant.extend(master, granted, until)) == "409 not_later"
     }
 
-    expect refusal(plant.extend(master, granted, date("03-31") + 1)) == "409 too_long"
+    expect refusal(plant.extend(master, granted, date("03-31") + 1us)) == "409 too_long"
     _ = created(plant.extend(master, granted, date("03-31")))
-    expect refusal(plant.extend(master, granted, date("03-31") + 1)) == "409 too_long"
+    expect refusal(plant.extend(master, granted, date("03-31") + 1us)) == "409 too_long"
 
     _ = created(plant.measure_with(master, date("03-30")))
 
@@ -1526,16 +1529,16 @@ test "another extension has to add time, and end within 30 days of the calibrati
     expect shown.text_at("items.0.extended_until") == "2026-03-31T00:00:00.000Z"
 
     expect refusal(plant.extend(reference, granted, date("12-01"))) == "409 not_later"
-    _ = created(plant.extend(reference, granted, date("12-01") + 1))
+    _ = created(plant.extend(reference, granted, date("12-01") + 1us))
   })
 }
 
 fn Factory.extend_overdue(self, granted: Str, until: Str) -> Reply {
-  @extend(overdue_gauge, midnight(granted), midnight(until))
+  @extend(overdue_gauge, date(granted), date(until))
 }
 
 fn Factory.measure_overdue(self, on: Str) -> Reply {
-  @measure("L-4", 2.009, midnight(on), overdue_gauge, 1.99, 2.01)
+  @measure("L-4", 2.009, date(on), overdue_gauge, 1.99, 2.01)
 }
 
 fn Factory.show_overdue(self) -> Reply { @inspector.get("/gauges/{overdue_gauge}/calibrations") }
@@ -1545,7 +1548,7 @@ test "an extension that ends before it's granted is refused, and a mistyped gran
     plant = Factory.with_one_doubt()
     for granted in ["04-20", "03-31"] {
       for id in [overdue_gauge, 99] {
-        expect refusal(plant.extend(id, midnight(granted), midnight("03-31"))) == "400 empty_period"
+        expect refusal(plant.extend(id, date(granted), date("03-31"))) == "400 empty_period"
       }
     }
 
@@ -1581,7 +1584,7 @@ test "an extension may fill part of a gap before a later one, and a drift reache
 test "a stored extension that ends before it was granted stands in the way of no other" {
   with_server(() => {
     plant = Factory.with_one_doubt()
-    (granted, until) = (plant.time(midnight("04-20")), plant.time(midnight("03-31")))
+    (granted, until) = (date("04-20"), date("03-31"))
     expect outcome(new_extension(overdue_gauge, granted, until)) == "saved"
 
     _ = created(plant.extend_overdue("02-25", "03-20"))
@@ -1715,16 +1718,18 @@ fn outcome(statement: sql.Statement) -> Text {
 // or decision.
 fn fill_register() -> Factory {
   plant = Factory.with_chain()
-  _ = created(plant.measure("A", 10, on: 5, gauge: master))
+  _ = created(plant.measure("A", 10, on: day(5), gauge: master))
   for _ in 0..2 {
-    _ = created(plant.report_drift(master, 0.1, since: 5, found: 10))
+    _ = created(plant.report_drift(master, 0.1, since: day(5), found: day(10)))
   }
 
   expect plant.manager.post("/drifts/1/withdrawal", `{"reason":"sent twice"}`).status() == 204
-  _ = created(plant.release(created(plant.measure("B", 10.95, on: 5, gauge: master)), up_to: 1))
+  _ = created(
+    plant.release(created(plant.measure("B", 10.95, on: day(5), gauge: master)), up_to: 1)
+  )
   expect plant.withdraw_decision(1).status() == 204
   _ = created(plant.scrap("B"))
-  _ = created(plant.extend(master, granted: 5, until: 370))
+  _ = created(plant.extend(master, granted: day(5), until: day(370)))
   plant
 }
 
@@ -1789,7 +1794,7 @@ test "no statement removes what's recorded, or empties a table" {
 fn new_check(
   gauge: Int,
   against: Int,
-  from: Int,
+  from: Moment,
   own: Quantity = 0.001,
   total: Quantity = 1,
 ) -> sql.Statement {
@@ -1797,33 +1802,33 @@ fn new_check(
     insert into calibration
       (gauge_id, master_id, master_calibration_id, valid_from, valid_until, own_uncertainty,
        total_uncertainty, recorded_by)
-    values ({gauge}, {against}, {against}, {day(from)}, {day(400)}, {own}, {total}, 1)
+    values ({gauge}, {against}, {against}, {from}, {day(400)}, {own}, {total}, 1)
     """
 }
 
-fn new_certificate(gauge: Int, from: Int, until: Int = 400) -> sql.Statement {
+fn new_certificate(gauge: Int, from: Moment, until: Moment = day(400)) -> sql.Statement {
   """
     insert into calibration
       (gauge_id, certificate, valid_from, valid_until, own_uncertainty, total_uncertainty,
        recorded_by)
-    values ({gauge}, 'NPL-1', {day(from)}, {day(until)}, 0.001, 0.001, 1)
+    values ({gauge}, 'NPL-1', {from}, {until}, 0.001, 0.001, 1)
     """
 }
 
-fn new_measurement(calibration: Int, on: Int) -> sql.Statement {
+fn new_measurement(calibration: Int, on: Moment) -> sql.Statement {
   """
     insert into measurement (lens, feature, gauge_id, calibration_id, taken_at, value, lower_limit,
       upper_limit, recorded_by)
-    values ('A', 'thickness', {probe}, {calibration}, {day(on)}, 10, 9, 11, 1)
+    values ('A', 'thickness', {probe}, {calibration}, {on}, 10, 9, 11, 1)
     """
 }
 
 // It passes by only 0.05, under the probe's first calibration.
-fn new_reading(lens: Str, on: Int = 5) -> sql.Statement {
+fn new_reading(lens: Str, on: Moment = day(5)) -> sql.Statement {
   """
     insert into measurement (lens, feature, gauge_id, calibration_id, taken_at, value, lower_limit,
       upper_limit, recorded_by)
-    values ({lens}, 'thickness', {probe}, {probe}, {day(on)}, 10.95, 9, 11, 1)
+    values ({lens}, 'thickness', {probe}, {probe}, {on}, 10.95, 9, 11, 1)
     """
 }
 
@@ -1837,7 +1842,7 @@ fn new_extension(calibration: Int, granted: Moment, until: Moment) -> sql.Statem
 test "no statement shortens a calibration, or extends it by over 720 hours in any time zone" {
   with_server(() => {
     plant = Factory.with_extension()
-    (due, refused) = (plant.time(date("03-01")), "extension_is_within_30_days")
+    (due, refused) = (date("03-01"), "extension_is_within_30_days")
     for until in [due - 1us, due, due + 720h + 1us] {
       expect outcome(new_extension(master, due, until)) == refused
     }
@@ -1858,16 +1863,19 @@ test "no statement adds a calibration that breaks its chain or shrinks the uncer
     twin = created(plant.add_gauge("twin", 1))
     focimeter = created(plant.add_gauge("focimeter", 2, "dioptre"))
 
-    expect outcome(new_check(probe, master, from: 5, total: 0.004999))
+    expect outcome(new_check(probe, master, from: day(5), total: 0.004999))
       == "calibration_total_is_accumulated"
 
     refused = "calibration_leads_to_a_certificate"
-    expect outcome(new_check(master, probe, from: 5)) == refused
-    for gauge in [twin, focimeter] { expect outcome(new_check(gauge, master, from: 5)) == refused }
-    expect outcome(new_check(probe, master, from: 365)) == refused
-    expect outcome(new_certificate(master, from: 5)) == refused
-    expect outcome(new_check(probe, master, from: 5)) == "saved"
-    expect outcome(new_certificate(reference, from: 5)) == "saved"
+    expect outcome(new_check(master, probe, from: day(5))) == refused
+    for gauge in [twin, focimeter] {
+      expect outcome(new_check(gauge, master, from: day(5))) == refused
+    }
+
+    expect outcome(new_check(probe, master, from: day(365))) == refused
+    expect outcome(new_certificate(master, from: day(5))) == refused
+    expect outcome(new_check(probe, master, from: day(5))) == "saved"
+    expect outcome(new_certificate(reference, from: day(5))) == "saved"
   })
 }
 
@@ -1875,15 +1883,17 @@ test "no statement stores a total below the root of the sum of squares" {
   with_server(() => {
     plant = Factory()
     for tier in 0..2 { _ = created(plant.add_gauge("G{tier}", tier)) }
-    _ = created(plant.certify(reference, 0.0003, from: 0))
+    _ = created(plant.certify(reference, 0.0003, from: day(0)))
     too_small: List<Quantity> = [0.0004, 0.000499]
     for total in too_small {
-      expect outcome(new_check(master, reference, from: 1, own: 0.0004, total: total))
+      expect outcome(new_check(master, reference, from: day(1), own: 0.0004, total: total))
         == "calibration_total_is_accumulated"
     }
 
-    expect outcome(new_check(master, reference, from: 1, own: 0.0004, total: 0.0005)) == "saved"
-    expect outcome(new_check(master, reference, from: 2, own: 0.0004, total: 0.0006)) == "saved"
+    expect outcome(new_check(master, reference, from: day(1), own: 0.0004, total: 0.0005))
+      == "saved"
+    expect outcome(new_check(master, reference, from: day(2), own: 0.0004, total: 0.0006))
+      == "saved"
   })
 }
 
@@ -1895,13 +1905,13 @@ test "the least total that the database takes is the one that the server works o
   with_server(() => {
     plant = Factory()
     for tier in 0..3 { _ = created(plant.add_gauge("G{tier}", tier)) }
-    _ = created(plant.certify(reference, certified, from: 0))
-    _ = created(plant.check(master, reference, master_own, from: 1))
+    _ = created(plant.certify(reference, certified, from: day(0)))
+    _ = created(plant.check(master, reference, master_own, from: day(1)))
 
     least = quantities.accumulate(quantities.accumulate(certified, master_own), own)
-    expect outcome(new_check(probe, master, from: 2, own: own, total: least - 0.000001))
+    expect outcome(new_check(probe, master, from: day(2), own: own, total: least - 0.000001))
       == "calibration_total_is_accumulated"
-    expect outcome(new_check(probe, master, from: 2, own: own, total: least)) == "saved"
+    expect outcome(new_check(probe, master, from: day(2), own: own, total: least)) == "saved"
   })
 }
 
@@ -1909,28 +1919,30 @@ test "no statement dates a calibration before its gauge's last check, or ends on
   with_server(() => {
     plant = Factory.with_chain()
     refused = "calibration_is_not_backdated"
-    for from in [0, 1, 2] { expect outcome(new_check(probe, master, from)) == refused }
+    for from in [day(0), day(1), day(2)] {
+      expect outcome(new_check(probe, master, from)) == refused
+    }
 
-    _ = created(plant.check(probe, master, 0.012, from: 10))
-    for from in [9, 10] {
+    _ = created(plant.check(probe, master, 0.012, from: day(10)))
+    for from in [day(9), day(10)] {
       expect outcome(new_check(master, reference, from)) == refused
     }
 
-    expect outcome(new_check(master, reference, from: 11)) == "saved"
+    expect outcome(new_check(master, reference, from: day(11))) == "saved"
 
-    _ = created(plant.measure("A", 10, on: 20, gauge: reference))
-    for until in [19, 20] {
-      expect outcome(new_certificate(reference, 12, until)) == refused
+    _ = created(plant.measure("A", 10, on: day(20), gauge: reference))
+    for until in [day(19), day(20)] {
+      expect outcome(new_certificate(reference, day(12), until)) == refused
     }
 
-    expect outcome(new_certificate(reference, from: 12, until: 21)) == "saved"
+    expect outcome(new_certificate(reference, from: day(12), until: day(21))) == "saved"
   })
 }
 
 test "another program's late check judges the same measurements, whatever it says of itself" {
   with_server(() => {
     plant = Factory.with_chain()
-    for on in 4..=6 { _ = created(plant.measure("L{on}", 10.95, on)) }
+    for n in 4..=6 { _ = created(plant.measure("L{n}", 10.95, on: day(n))) }
     expect outcome("""
       insert into calibration
         (gauge_id, master_id, master_calibration_id, valid_from, valid_until, own_uncertainty,
@@ -1939,7 +1951,7 @@ test "another program's late check judges the same measurements, whatever it say
       """)
       == "saved"
 
-    of_master = created(plant.report_drift(master, 0.1, since: 3, found: 10))
+    of_master = created(plant.report_drift(master, 0.1, since: day(3), found: day(10)))
     expect plant.listed("/drifts/{of_master}/lenses") == "L5 L6"
     expect test_db.rows("select late_until::text from calibration where id = 4")
       == [["2027-01-07 00:00:00.000001+00"]]
@@ -1950,14 +1962,14 @@ test "no statement ties a measurement to a calibration that wasn't in force" {
   with_server(() => {
     plant = Factory.with_chain()
     first = probe
-    second = created(plant.check(probe, master, 0.012, from: 10, until: 20))
+    second = created(plant.check(probe, master, 0.012, from: day(10), until: day(20)))
 
     refused = "measurement_relies_on_one_in_force"
-    for on in [1, 10, 20] { expect outcome(new_measurement(first, on)) == refused }
-    for on in [9, 20] { expect outcome(new_measurement(second, on)) == refused }
-    expect outcome(new_measurement(master, on: 5)) == refused
-    for on in [2, 9] { expect outcome(new_measurement(first, on)) == "saved" }
-    for on in [10, 19] { expect outcome(new_measurement(second, on)) == "saved" }
+    for on in [day(1), day(10), day(20)] { expect outcome(new_measurement(first, on)) == refused }
+    for on in [day(9), day(20)] { expect outcome(new_measurement(second, on)) == refused }
+    expect outcome(new_measurement(master, on: day(5))) == refused
+    for on in [day(2), day(9)] { expect outcome(new_measurement(first, on)) == "saved" }
+    for on in [day(10), day(19)] { expect outcome(new_measurement(second, on)) == "saved" }
   })
 }
 
@@ -1965,12 +1977,12 @@ test "no statement ties a check to a calibration that hadn't begun, or had been 
   with_server(() => {
     plant = Factory.with_chain()
     spare = created(plant.add_gauge("spare", 2))
-    _ = created(plant.check(master, reference, 0.004, from: 10, until: 20))
-    for from in [0, 10, 20] {
+    _ = created(plant.check(master, reference, 0.004, from: day(10), until: day(20)))
+    for from in [day(0), day(10), day(20)] {
       expect outcome(new_check(spare, master, from)) == "check_relies_on_latest_calibration"
     }
 
-    for from in [1, 9] { expect outcome(new_check(spare, master, from)) == "saved" }
+    for from in [day(1), day(9)] { expect outcome(new_check(spare, master, from)) == "saved" }
   })
 }
 
@@ -1978,21 +1990,21 @@ test "no statement uses a gauge past its due date, unless an extension of its ow
   with_server(() => {
     plant = Factory()
     for tier in 0..3 { _ = created(plant.add_gauge("G{tier}", tier)) }
-    _ = created(plant.certify(reference, 0.003, from: 0, until: 20))
-    _ = created(plant.check(master, reference, 0.004, from: 1, until: 10))
-    _ = created(plant.check(probe, master, 0.012, from: 2, until: 10))
+    _ = created(plant.certify(reference, 0.003, from: day(0), until: day(20)))
+    _ = created(plant.check(master, reference, 0.004, from: day(1), until: day(10)))
+    _ = created(plant.check(probe, master, 0.012, from: day(2), until: day(10)))
     spare = created(plant.add_gauge("spare", 2))
     expect outcome(new_extension(reference, day(5), day(30))) == "saved"
     for calibration in [master, probe] {
       expect outcome(new_extension(calibration, day(12), day(15))) == "saved"
     }
 
-    for on in [10, 11, 15] {
+    for on in [day(10), day(11), day(15)] {
       expect outcome(new_measurement(probe, on)) == "measurement_relies_on_one_in_force"
       expect outcome(new_check(spare, master, on)) == "calibration_leads_to_a_certificate"
     }
 
-    for on in [12, 14] {
+    for on in [day(12), day(14)] {
       expect outcome(new_measurement(probe, on)) == "saved"
       expect outcome(new_check(spare, master, on)) == "saved"
     }
@@ -2009,7 +2021,7 @@ fn new_release(lens: Str, measurement: Int) -> sql.Statement {
 test "no statement releases one lens's measurement under another's serial number" {
   with_server(() => {
     plant = Factory.with_one_doubt()
-    plant.pass_narrowly("L-2", midnight("03-02"))
+    plant.pass_narrowly("L-2", date("03-02"))
     expect outcome(new_release("L-1", measurement: 2)) == "release_names_its_lens"
     expect outcome(new_release("L-2", measurement: 2)) == "saved"
     expect plant.progress("L-1") == "open: 1 open"
@@ -2025,9 +2037,9 @@ fn with_upgraded_register(import_rows: fn(), scene: fn(Factory)) {
       insert into gauge (name, unit, tier) select 'G' || n, 'mm', n from generate_series(0, 2) n
       """)
       == "saved"
-    expect outcome(new_certificate(reference, from: 0)) == "saved"
-    expect outcome(new_check(master, reference, from: 1, total: 0.005)) == "saved"
-    expect outcome(new_check(probe, master, from: 2, total: 0.013)) == "saved"
+    expect outcome(new_certificate(reference, from: day(0))) == "saved"
+    expect outcome(new_check(master, reference, from: day(1), total: 0.005)) == "saved"
+    expect outcome(new_check(probe, master, from: day(2), total: 0.013)) == "saved"
     expect outcome("""
       insert into drift (gauge_id, amount, since, found_at, recorded_by)
       values ({master}, 0.1, {day(0)}, {day(10)}, 1)
@@ -2105,7 +2117,7 @@ const bad_serials: List<Text> = [
 test "no statement adds a lens that can't be looked up or scrapped" {
   with_server(() => {
     plant = Factory.with_chain()
-    _ = created(plant.report_drift(master, 0.1, since: 0, found: 10))
+    _ = created(plant.report_drift(master, 0.1, since: day(0), found: day(10)))
     for lens in bad_serials {
       expect (lens, outcome(new_reading(lens))) == (lens, "error 23514")
     }
@@ -2129,7 +2141,7 @@ test "the database takes just the serial numbers that can be looked up and scrap
   set_time_limit(120s)
   with_server(() => {
     plant = Factory.with_chain()
-    _ = created(plant.report_drift(master, 0.1, since: 0, found: 10))
+    _ = created(plant.report_drift(master, 0.1, since: day(0), found: day(10)))
     for (first, last) in hidden_runs + [(0x180e, 0x180e), (0xfffe, 0xffff)] {
       for code in max(first, 1) - 1..=last + 1 {
         c = Char.of(code) else panic("none of these is a surrogate")
@@ -2146,7 +2158,7 @@ test "the database takes just the serial numbers that can be looked up and scrap
 test "the database and the routes agree on any serial number" (lens: Text) {
   with_server(() => {
     plant = Factory.with_chain()
-    _ = created(plant.report_drift(master, 0.1, since: 0, found: 10))
+    _ = created(plant.report_drift(master, 0.1, since: day(0), found: day(10)))
     plant.expect_same_verdict(lens)
   })
 }
@@ -2178,11 +2190,11 @@ test "a stored lens with a bad serial number stays listed after an upgrade, and 
 // An import often gathers its rows in temporary tables, named like those that they're bound for.
 test "a writer's temporary table doesn't hide a measurement from the rule against backdating" {
   with_server(() => {
-    _ = created(Factory.with_chain().measure("A", 10, on: 5, gauge: reference))
+    _ = created(Factory.with_chain().measure("A", 10, on: day(5), gauge: reference))
     with db.Pool = db.new_pool(), db.Db = test_db.of_scene() {
       expect outcome_of(() => db.transaction(tx => {
         tx.execute("create temporary table measurement (like public.measurement) on commit drop")
-        tx.execute(new_certificate(reference, from: 4, until: 5))
+        tx.execute(new_certificate(reference, from: day(4), until: day(5)))
       })) == "calibration_is_not_backdated"
     }
   })
@@ -2216,7 +2228,11 @@ test "two statements that overlap can't hide a measurement from a late calibrati
     outcomes = tasks.map_index(
       2,
       i => slow_outcome(
-        if i == 0 { new_check(probe, master, from: 5) } else { new_measurement(probe, on: 6) }
+        if i == 0 {
+          new_check(probe, master, from: day(5))
+        } else {
+          new_measurement(probe, on: day(6))
+        }
       ),
     )
     expect outcomes.sorted() == ["a conflict", "saved"]
@@ -2226,7 +2242,7 @@ test "two statements that overlap can't hide a measurement from a late calibrati
 test "a writer that isn't serializable adds no calibration or measurement" {
   with_server(() => {
     _ = Factory.with_chain()
-    for statement in [new_measurement(probe, on: 4), new_check(probe, master, from: 5)] {
+    for statement in [new_measurement(probe, on: day(4)), new_check(probe, master, from: day(5))] {
       with db.Pool = db.new_pool(), db.Db = test_db.of_scene() {
         expect outcome_of(() => db.read_committed(tx => tx.execute(statement)))
           == "writer_is_serializable"
@@ -2240,14 +2256,14 @@ test "a writer that isn't serializable adds no calibration or measurement" {
 test "an import of a certificate that never expires doesn't break the lists" {
   with_server(() => {
     plant = Factory.with_chain()
-    _ = created(plant.measure("A", 10.95, on: 5))
+    _ = created(plant.measure("A", 10.95, on: day(5)))
     _ = outcome("""
       insert into calibration
         (gauge_id, certificate, valid_from, valid_until, own_uncertainty, total_uncertainty,
          recorded_by)
       values ({reference}, 'NPL-2', {day(6)}, 'infinity', 0.001, 0.001, 1)
       """)
-    _ = created(plant.report_drift(reference, 0.1, since: 0, found: 10))
+    _ = created(plant.report_drift(reference, 0.1, since: day(0), found: day(10)))
     expect plant.manager.get("/doubtful-lenses").status() == 200
     expect plant.listed() == "A"
   })
@@ -2333,7 +2349,7 @@ test "the server can read any time or number that another program is able to add
     for i, extreme in extreme_values() {
       [table, column, value] = extreme else panic("there are three columns")
       gauge = created(plant.add_gauge("G{i}", 0))
-      drift = created(plant.report_drift(gauge, 0.1, since: 0, found: 10))
+      drift = created(plant.report_drift(gauge, 0.1, since: day(0), found: day(10)))
       decision = 2000 + i
       expect import_row("decision", json.object().put("id", decision).finish()) == "saved"
       keys = json.object()
@@ -2403,12 +2419,7 @@ fn Dice.reading(edit self) -> (Int, Int, Int) {
 data History { plant: Factory, plain: Model, dice: Dice, tick: Duration }
 
 fn History.new(seed: u64, tick: Duration, numbers: Numbers = :round) -> History {
-  History {
-    plant: Factory { ..Factory(), tick },
-    plain: Model {},
-    dice: Dice { rng: random.new(seed), numbers },
-    tick,
-  }
+  History { plant: Factory(), plain: Model {}, dice: Dice { rng: random.new(seed), numbers }, tick }
 }
 
 fn History.time(self, ticks: Int) -> Moment { day(0) + @tick * ticks }
@@ -2427,10 +2438,15 @@ fn History.random_calibration(edit self, gauge: Int, now: Int, longest: Int = 60
     until: now + 1 + @dice.below(longest),
   }
 
+  @calibrate(check)
+}
+
+fn History.calibrate(edit self, check: model.Check) {
   uncertainty = Quantity.units(check.uncertainty)
+  (from, until) = (@time(check.from), @time(check.until))
   reply = match check.master {
-    some(against) => @plant.check(gauge, against, uncertainty, check.from, check.until)
-    none => @plant.certify(gauge, uncertainty, check.from, check.until)
+    some(against) => @plant.check(check.gauge, against, uncertainty, from, until)
+    none => @plant.certify(check.gauge, uncertainty, from, until)
   }
 
   if @plain.accepts(check) {
@@ -2442,9 +2458,8 @@ fn History.random_calibration(edit self, gauge: Int, now: Int, longest: Int = 60
 
 fn History.record(edit self, reading: model.Reading) {
   (lower, upper) = (Quantity.units(reading.lower), Quantity.units(reading.upper))
-  value = Quantity.units(reading.value)
-  reply =
-    @plant.measure(reading.lens, value, reading.on, reading.gauge, lower, upper, reading.feature)
+  (value, on) = (Quantity.units(reading.value), @time(reading.on))
+  reply = @plant.measure(reading.lens, value, on, reading.gauge, lower, upper, reading.feature)
   if @plain.in_force(reading.gauge, reading.on) is none {
     expect reply.status() == 409
   } else {
@@ -2473,7 +2488,7 @@ fn History.measure_at_edge(edit self, gauge: Int, on: Int) {
 fn History.random_drift(edit self, gauge: Int, now: Int) {
   (amount, found) = (@dice.amount(steps: 8), now - @dice.below(10))
   since = found - 1 - @dice.below(20)
-  id = created(@plant.report_drift(gauge, Quantity.units(amount), since, found))
+  id = created(@plant.report_drift(gauge, Quantity.units(amount), @time(since), @time(found)))
   if @dice.below(5) == 0 {
     expect @plant.manager.post("/drifts/{id}/withdrawal", `{"reason":"a mistake"}`).status() == 204
   } else {
@@ -2702,13 +2717,13 @@ test "statuses are as in the model, and no retest or decision takes a lens off a
 
     inches = created(history.plant.add_gauge("G5", 0, "in"))
     history.plain.in_inches.add(inches)
-    history.plain.checks[created(history.plant.certify(inches, 0.05, from: -10))] = model.Check {
+    history.calibrate(model.Check {
       gauge: inches,
       master: none,
       uncertainty: 50_000,
       from: -10,
       until: 365,
-    }
+    })
 
     history.random_drift(3, 10)
     var before = Set<(Text, Int)>()
@@ -2759,7 +2774,7 @@ fn History.random_extension(edit self, gauge: Int, now: Int) {
 }
 
 fn History.try_extension(edit self, id: Int, extension: model.Extension) {
-  reply = @plant.extend(id, extension.granted, extension.until)
+  reply = @plant.extend(id, @time(extension.granted), @time(extension.until))
   match @plain.extension_refusal(extension, ticks_in_30_days: 720h.micros() / @tick.micros()) {
     some(answer) => expect refusal(reply) == answer
     none => {
@@ -2813,18 +2828,15 @@ test "whatever was entered before, an extension leaves its gauge in force for it
     var history = History(seed, tick: 1us)
     _ = created(history.plant.add_gauge("blocks", 0))
     check = model.Check { gauge: reference, master: none, uncertainty: 3000, from: 0, until: 5 }
-    history.plain.checks[
-      created(history.plant.certify(reference, 0.003, check.from, check.until))
-    ] = check
+    history.calibrate(check)
 
     for _ in 0..25 {
       granted = history.dice.below(20)
       until = granted - 1 + history.dice.below(7)
       history.try_extension(reference, model.Extension { check, granted, until })
       for on in granted..until {
-        expect history.plant.inspector.get("/gauges/{reference}/chain?at={history.time(on)}")
-            .status()
-          == 200
+        path = "/gauges/{reference}/chain?at={history.time(on)}"
+        expect history.plant.inspector.get(path).status() == 200
       }
     }
   })
@@ -2837,11 +2849,11 @@ fn set_up_staff(name: Str) -> Customer {
   plant = Factory()
   standard = created(plant.add_gauge("{name}'s standard", 0))
   gauge = created(plant.add_gauge("{name}'s gauge", 1))
-  _ = created(plant.certify(standard, 0.003, from: 0))
-  check = created(plant.check(gauge, standard, 0.004, from: 1))
-  _ = created(plant.extend(check, granted: 5, until: 370))
-  narrow = created(plant.measure("{name}'s lens", 10.95, on: 5, gauge: gauge))
-  _ = created(plant.report_drift(standard, 0.1, since: 0, found: 10))
+  _ = created(plant.certify(standard, 0.003, from: day(0)))
+  check = created(plant.check(gauge, standard, 0.004, from: day(1)))
+  _ = created(plant.extend(check, granted: day(5), until: day(370)))
+  narrow = created(plant.measure("{name}'s lens", 10.95, on: day(5), gauge: gauge))
+  _ = created(plant.report_drift(standard, 0.1, since: day(0), found: day(10)))
   _ = created(plant.release(narrow, up_to: 1))
   expect plant.lens_status("{name}'s lens") == "released"
 
