@@ -124,6 +124,10 @@ pub fn Factory.report_drift(
   @technician.post("/drifts", body.finish())
 }
 
+pub fn Factory.withdraw_report(self, id: Int) -> Reply {
+  @manager.post("/drifts/{id}/withdrawal", `{"reason":"a mistake"}`)
+}
+
 pub fn Factory.scrap(self, lens: Str) -> Reply {
   body = json.object().put("action", "scrap").put("lens", lens).put("reason", "chipped")
   @manager.post("/decisions", body.finish())

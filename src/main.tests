@@ -686,39 +686,76 @@ test "a withdrawn report stays on record, and only the others count" {
 }
 
 // ## Late calibrations
-// Their limits are 1.99 and 2.01.
 
-// The ids of two references and a micrometer, and of their first calibrations.
-const standard_a = 1
-const standard_b = 2
-const micrometer = 3
-const february_check = 3
+// The gauges of the two chains.
+const reference_a = 1
+const reference_b = 2
+const gauge_m = 3
+const gauge_n = 4
 
-// The micrometer was checked against A in February, and passed L-1 by 0.001 at 10:30.
-fn Factory.with_two_standards() -> Factory {
+// M's check on 1 February.
+const check_of_m = 3
+
+const year_2100 = time.parse("2100-01-01T00:00:00Z") else panic("that's a time")
+
+// References A and B were certified on 1 January, to 0.0003. On 1 February, M was checked against A
+// and N against B, each to a total of 0.0005. On 2 March, M passed L-1 by 0.001, as measurement 1.
+fn Factory.with_two_chains() -> Factory {
   plant = Factory()
   for name in ["A", "B"] {
-    standard = created(plant.add_gauge(name, 0))
-    _ = created(plant.certify(standard, 0.0003, date("01-01"), day(365)))
+    gauge = created(plant.add_gauge(name, 0))
+    _ = created(plant.certify(gauge, 0.0003, date("01-01"), year_2100))
   }
 
-  _ = created(plant.add_gauge("M", 1))
-  _ = created(plant.check_micrometer(standard_a, date("02-01")))
-  plant.pass_narrowly("L-1", date("03-02", "10:30"))
+  for (name, against) in [("M", reference_a), ("N", reference_b)] {
+    gauge = created(plant.add_gauge(name, 1))
+    _ = created(plant.check(gauge, against, 0.0004, date("02-01"), year_2100))
+  }
+
+  plant.pass_narrowly("L-1")
   plant
 }
 
-fn Factory.check_micrometer(self, against: Int, from: Moment, own: Quantity = 0.0004) -> Reply {
-  @check(micrometer, against, own, from, date("12-01"))
+// The same, where report 1 is that A drifted by 0.002, so L-1 is open. So are any further lenses,
+// which M passed just as it did L-1. L-2 is measurement 2, and so on.
+fn Factory.with_recall(lenses: Int = 1) -> Factory {
+  plant = Factory.with_two_chains()
+  for n in 2..=lenses { plant.pass_narrowly("L-{n}") }
+  _ = plant.find_drift(reference_a, 0.002)
+  plant
 }
 
-fn Factory.pass_narrowly(self, lens: Str, on: Moment) {
-  _ = created(@measure(lens, 2.009, on, micrometer, 1.99, 2.01))
+// Measures against the limits of these two chains' lenses, which are 1.99 and 2.01.
+fn Factory.measure_with(
+  self,
+  gauge: Int,
+  lens: Str,
+  value: Quantity,
+  on: Moment,
+  feature: Str = "thickness",
+) -> Reply {
+  @measure(lens, value, on, gauge, 1.99, 2.01, feature)
 }
 
-// Reports that a reference has drifted all year, and returns the report's id.
-fn Factory.report_standard(self, standard: Int, amount: Quantity) -> Int {
-  created(@report_drift(standard, amount, date("01-01"), date("03-02", "12:00")))
+fn Factory.pass_narrowly(self, lens: Str, on: Moment = date("03-02")) {
+  _ = created(@measure_with(gauge_m, lens, 2.009, on))
+}
+
+// Measures with N, which A's drift doesn't reach, and returns the measurement's id.
+fn Factory.retest(
+  self,
+  lens: Str,
+  value: Quantity,
+  on: Moment = date("04-02"),
+  feature: Str = "thickness",
+) -> Int {
+  created(@measure_with(gauge_n, lens, value, on, feature))
+}
+
+// Reports that a gauge drifted from 1 January and was found on 1 April, and returns the report's
+// id.
+fn Factory.find_drift(self, gauge: Int, amount: Quantity) -> Int {
+  created(@report_drift(gauge, amount, date("01-01"), date("04-01")))
 }
 
 // A doubt's lens, uncertainty, drift and calibration.
@@ -734,67 +771,65 @@ fn Factory.figures(self, drift: Int? = none) -> List<Figures> {
 
 test "a late check's chain judges the measurements since its date, which keep their own too" {
   with_server(() => {
-    plant = Factory.with_two_standards()
-    late = created(plant.check_micrometer(standard_b, date("03-02", "10:00")))
-    plant.pass_narrowly("L-2", date("03-02", "11:00"))
-    of_b = plant.report_standard(standard_b, 0.002)
+    plant = Factory.with_two_chains()
+    late = created(plant.check(gauge_m, reference_b, 0.0004, date("03-01")))
+    plant.pass_narrowly("L-2", date("03-03"))
+    of_b = plant.find_drift(reference_b, 0.002)
     by_late: List<Figures> = [("L-1", 0.0005, 0.002, late), ("L-2", 0.0005, 0.002, late)]
     expect plant.figures(of_b) == by_late
-    expect plant.manager.get("/measurements").int_at("items.0.calibration_id") == february_check
+    expect plant.manager.get("/measurements").int_at("items.0.calibration_id") == check_of_m
     expect plant.chain("/measurements/1/chain") == ["3: 0.000500", "1: 0.000300"]
 
     // The worse chain gives the figures in every list.
-    of_a = plant.report_standard(standard_a, 0.003)
-    by_february: Figures = ("L-1", 0.0005, 0.003, february_check)
+    of_a = plant.find_drift(reference_a, 0.003)
+    by_february: Figures = ("L-1", 0.0005, 0.003, check_of_m)
     expect plant.figures(of_a) == [by_february]
     expect plant.figures(of_b) == [by_february, by_late[1]]
     expect plant.figures() == [by_february, by_late[1]]
 
-    expect plant.manager.post("/drifts/{of_a}/withdrawal", `{"reason":"a mistake"}`).status() == 204
+    expect plant.withdraw_report(of_a).status() == 204
     expect plant.figures(of_b) == by_late and plant.figures() == by_late
   })
 }
 
 test "a late check doesn't repair a measurement that its gauge's drift had spoiled" {
   with_server(() => {
-    plant = Factory.with_two_standards()
-    drift = created(plant.report_drift(micrometer, 0.002, date("02-01"), date("03-02", "09:00")))
-    listed: List<Figures> = [("L-1", 0.0005, 0.002, february_check)]
+    plant = Factory.with_two_chains()
+    drift = created(plant.report_drift(gauge_m, 0.002, date("02-01"), date("02-28")))
+    listed: List<Figures> = [("L-1", 0.0005, 0.002, check_of_m)]
     expect plant.figures() == listed
 
-    _ = created(plant.check_micrometer(standard_b, date("03-02", "10:00"), own: 0.0001))
-    plant.pass_narrowly("L-2", date("03-02", "11:00"))
+    _ = created(plant.check(gauge_m, reference_b, 0.0001, date("03-01")))
+    plant.pass_narrowly("L-2", date("03-03"))
     expect plant.figures() == listed and plant.figures(drift) == listed
   })
 }
 
 test "a drift that began after a late check's date reaches the chain that a measurement kept" {
   with_server(() => {
-    plant = Factory.with_two_standards()
-    _ = created(plant.check_micrometer(standard_b, date("03-02", "10:00"), own: 0.0001))
+    plant = Factory.with_two_chains()
+    _ = created(plant.check(gauge_m, reference_b, 0.0001, date("03-01")))
 
     // With the late check's uncertainty, L-1 would be safe.
-    drift = created(
-      plant.report_drift(micrometer, 0.0006, date("03-02", "10:30"), date("03-02", "12:00"))
-    )
-    listed: List<Figures> = [("L-1", 0.0005, 0.0006, february_check)]
+    drift = created(plant.report_drift(gauge_m, 0.0006, date("03-02"), date("03-04")))
+    listed: List<Figures> = [("L-1", 0.0005, 0.0006, check_of_m)]
     expect plant.figures() == listed and plant.figures(drift) == listed
   })
 }
 
 test "each chain is judged alone, and a drift lists a lens only by a chain that makes it doubtful" {
   with_server(() => {
-    plant = Factory.with_two_standards()
-    late = created(plant.check_micrometer(standard_b, date("03-02", "10:00")))
-    of_a = plant.report_standard(standard_a, 0.0004)
-    of_b = plant.report_standard(standard_b, 0.0004)
+    plant = Factory.with_two_chains()
+    late = created(plant.check(gauge_m, reference_b, 0.0004, date("03-01")))
+    of_a = plant.find_drift(reference_a, 0.0004)
+    of_b = plant.find_drift(reference_b, 0.0004)
     expect plant.figures() == []
 
-    larger = plant.report_standard(standard_b, 0.0006)
+    larger = plant.find_drift(reference_b, 0.0006)
     listed: List<Figures> = [("L-1", 0.0005, 0.0006, late)]
     for has_second_check in [false, true] {
       if has_second_check {
-        _ = created(plant.check_micrometer(standard_a, date("03-02", "10:30")))
+        _ = created(plant.check(gauge_m, reference_a, 0.0004, date("03-02")))
       }
 
       expect plant.figures() == listed and plant.figures(of_a) == []
@@ -805,29 +840,27 @@ test "each chain is judged alone, and a drift lists a lens only by a chain that 
 
 test "a tie goes to the earliest chain, and one that no drift reaches gives no figures" {
   with_server(() => {
-    plant = Factory.with_two_standards()
-    first = created(plant.check_micrometer(standard_b, date("03-02", "10:00")))
-    _ = created(plant.check_micrometer(standard_a, date("03-02", "10:10"), own: 1))
-    _ = created(plant.check_micrometer(standard_b, date("03-02", "10:20")))
-    _ = plant.report_standard(standard_b, 0.002)
+    plant = Factory.with_two_chains()
+    first = created(plant.check(gauge_m, reference_b, 0.0004, date("03-01")))
+    _ = created(plant.check(gauge_m, reference_a, 1, date("03-01", "10:00")))
+    _ = created(plant.check(gauge_m, reference_b, 0.0004, date("03-01", "20:00")))
+    _ = plant.find_drift(reference_b, 0.002)
     expect plant.figures() == [("L-1", 0.0005, 0.002, first)]
   })
 }
 
 test "a late calibration has to follow the last calibration and check, and outlast each reading" {
   with_server(() => {
-    plant = Factory.with_two_standards()
+    plant = Factory.with_two_chains()
     for reply in [
-      plant.check(micrometer, standard_b, 0.0004, date("03-02", "10:00"), date("03-02", "10:30")),
-      plant.check_micrometer(standard_b, date("02-01")),
-      plant.certify(standard_a, 0.0003, date("01-15")),
+      plant.check(gauge_m, reference_b, 0.0004, date("03-01"), date("03-02")),
+      plant.check(gauge_m, reference_b, 0.0004, date("02-01")),
+      plant.certify(reference_a, 0.0003, date("01-15")),
     ] {
       expect refusal(reply) == "409 backdated"
     }
 
-    _ = created(
-      plant.check(micrometer, standard_b, 0.0004, date("03-02", "10:00"), date("03-02", "10:31"))
-    )
+    _ = created(plant.check(gauge_m, reference_b, 0.0004, date("03-01"), date("03-02", "00:01")))
   })
 }
 
@@ -873,41 +906,6 @@ test "a stored measurement that relies on a replaced calibration is judged alike
 }
 
 // ## Closing a recall
-// These have the same two references and limits. Lenses are measured again with gauge N.
-
-const sound_gauge = 4
-
-// M passed L-1 to L-4 by 0.001, as measurements 1 to 4. Report 1 is that A drifted by 0.002.
-fn Factory.with_recall() -> Factory {
-  plant = Factory.with_two_standards()
-  for lens in ["L-2", "L-3", "L-4"] { plant.pass_narrowly(lens, date("03-02", "10:30")) }
-  _ = created(plant.add_gauge("N", 1))
-  _ = plant.check_sound_gauge(date("02-01"), own: 0.0004)
-  _ = plant.find_drift(standard_a, 0.002)
-  plant
-}
-
-fn Factory.check_sound_gauge(self, from: Moment, own: Quantity) -> Int {
-  created(@check(sound_gauge, standard_b, own, from, date("12-01")))
-}
-
-fn Factory.find_drift(self, gauge: Int, amount: Quantity) -> Int {
-  created(@report_drift(gauge, amount, date("01-01"), date("04-01")))
-}
-
-fn Factory.withdraw_report(self, id: Int) {
-  expect @manager.post("/drifts/{id}/withdrawal", `{"reason":"a mistake"}`).status() == 204
-}
-
-fn Factory.retest(
-  self,
-  lens: Str,
-  value: Quantity,
-  on: Moment = date("04-02"),
-  feature: Str = "thickness",
-) -> Int {
-  created(@measure(lens, value, on, sound_gauge, 1.99, 2.01, feature))
-}
 
 // Describes a listed lens, as in "open: 1 cleared by 5, 6 open". The numbers are measurements' ids.
 fn Factory.progress(self, lens: Str, path: Str = "/doubtful-lenses") -> Text {
@@ -923,7 +921,7 @@ fn Factory.progress(self, lens: Str, path: Str = "/doubtful-lenses") -> Text {
 
 test "a retest clears a doubt, fails it or leaves it open, and changes no figure" {
   with_server(() => {
-    plant = Factory.with_recall()
+    plant = Factory.with_recall(lenses: 4)
     for n in 1..=4 { expect plant.progress("L-{n}") == "open: {n} open" }
 
     _ = plant.retest("L-1", 2.0095)
@@ -937,7 +935,7 @@ test "a retest clears a doubt, fails it or leaves it open, and changes no figure
     }
 
     expect plant.figures()
-      == List.filled_by<Figures>(4, i => ("L-{i + 1}", 0.0005, 0.002, february_check))
+      == List.filled_by<Figures>(4, i => ("L-{i + 1}", 0.0005, 0.002, check_of_m))
     page = plant.manager.get("/doubtful-lenses")
     expect page.text_at("items.0.status") == "cleared"
     expect page.text_at("items.0.doubts.0.status") == "cleared"
@@ -947,7 +945,7 @@ test "a retest clears a doubt, fails it or leaves it open, and changes no figure
 
 test "a summary counts each of a list's lenses under its status" {
   with_server(() => {
-    plant = Factory.with_recall()
+    plant = Factory.with_recall(lenses: 4)
     _ = plant.retest("L-1", 2.0095)
     _ = plant.retest("L-2", 2.0096)
     _ = plant.retest("L-3", 2.0101)
@@ -962,7 +960,7 @@ test "a summary counts each of a list's lenses under its status" {
     expect plant.manager.get("/drifts/1/summary").body
       == `{"lenses":4,"open":1,"failed":0,"cleared":1,"released":1,"scrapped":1}`
 
-    plant.withdraw_report(1)
+    expect plant.withdraw_report(1).status() == 204
     expect refusal(plant.manager.get("/drifts/1/summary")) == "409 withdrawn"
     expect plant.manager.get("/drifts/9/summary").status() == 404
     expect plant.manager.get("/doubtful-lenses/summary").body
@@ -972,7 +970,7 @@ test "a summary counts each of a list's lenses under its status" {
 
 test "a list keeps only the lenses with the status that's asked for" {
   with_server(() => {
-    plant = Factory.with_recall()
+    plant = Factory.with_recall(lenses: 4)
     _ = plant.retest("L-1", 2.0095)
     _ = plant.retest("L-2", 2.0096)
     _ = plant.retest("L-3", 2.0101)
@@ -1016,23 +1014,23 @@ test "every filtered page but the last is full, however far apart its lenses are
 
 test "the retest is the latest with the same feature, unit and limits, and the last one entered" {
   with_server(() => {
-    plant = Factory.with_recall()
+    plant = Factory.with_recall(lenses: 4)
     inches = created(plant.add_gauge("I", 0, "in"))
     _ = created(plant.certify(inches, 0.0003, date("01-01"), date("12-01")))
 
     limits: List<(Quantity, Quantity)> = [(1.98, 2.02), (1.98, 2.01), (1.99, 2.02)]
     for (lower, upper) in limits {
-      _ = created(plant.measure("L-1", 2, date("04-02"), sound_gauge, lower, upper))
+      _ = created(plant.measure("L-1", 2, date("04-02"), gauge_n, lower, upper))
     }
 
     _ = plant.retest("L-1", 2, feature: "diameter")
-    _ = created(plant.measure("L-1", 2, date("04-02"), inches, 1.99, 2.01))
-    _ = plant.retest("L-1", 2, date("03-02", "10:30"))
+    _ = created(plant.measure_with(inches, "L-1", 2, date("04-02")))
+    _ = plant.retest("L-1", 2, date("03-02"))
     expect plant.progress("L-1") == "open: 1 open"
 
     good = plant.retest("L-1", 2, date("04-03"))
     expect plant.progress("L-1") == "cleared: 1 cleared by {good}"
-    _ = plant.retest("L-1", 2.02, date("04-02"))
+    _ = plant.retest("L-1", 2.02)
     expect plant.progress("L-1") == "cleared: 1 cleared by {good}"
     bad = plant.retest("L-1", 2.02, date("04-03"))
     expect plant.progress("L-1") == "failed: 1 failed by {bad}"
@@ -1041,43 +1039,43 @@ test "the retest is the latest with the same feature, unit and limits, and the l
 
 test "a later drift undoes a retest, until its report is withdrawn" {
   with_server(() => {
-    plant = Factory.with_recall()
+    plant = Factory.with_recall(lenses: 4)
     _ = plant.retest("L-1", 2.008)
     expect plant.progress("L-1") == "cleared: 1 cleared by 5"
-    _ = plant.find_drift(standard_b, 0.0015)
+    _ = plant.find_drift(reference_b, 0.0015)
     expect plant.progress("L-1") == "cleared: 1 cleared by 5"
 
-    larger = plant.find_drift(standard_b, 0.0016)
+    larger = plant.find_drift(reference_b, 0.0016)
     expect plant.progress("L-1", "/drifts/1/lenses") == "open: 1 open by 5"
     expect plant.progress("L-1") == "open: 1 open by 5, 5 open"
 
-    plant.withdraw_report(larger)
+    expect plant.withdraw_report(larger).status() == 204
     expect plant.progress("L-1") == "cleared: 1 cleared by 5"
   })
 }
 
 test "a late check undoes a retest, though no drift reaches its chain" {
   with_server(() => {
-    plant = Factory.with_recall()
+    plant = Factory.with_recall(lenses: 4)
     _ = plant.retest("L-1", 2.008)
     expect plant.progress("L-1") == "cleared: 1 cleared by 5"
-    _ = plant.check_sound_gauge(date("04-01", "09:00"), own: 0.003)
+    _ = created(plant.check(gauge_n, reference_b, 0.003, date("04-01", "09:00")))
     expect plant.progress("L-1") == "open: 1 open by 5"
 
     // A better one doesn't repair it.
-    _ = plant.check_sound_gauge(date("04-01", "09:30"), own: 0.0001)
+    _ = created(plant.check(gauge_n, reference_b, 0.0001, date("04-01", "09:30")))
     expect plant.progress("L-1") == "open: 1 open by 5"
   })
 }
 
 test "a lens's status counts the doubts that one drift's list doesn't show" {
   with_server(() => {
-    plant = Factory.with_recall()
+    plant = Factory.with_recall(lenses: 4)
     _ = plant.retest("L-1", 2)
     expect plant.progress("L-1") == "cleared: 1 cleared by 5"
 
     _ = plant.retest("L-1", 2.009, feature: "diameter")
-    of_b = plant.find_drift(standard_b, 0.001)
+    of_b = plant.find_drift(reference_b, 0.001)
     expect plant.progress("L-1", "/drifts/1/lenses") == "open: 1 cleared by 5"
     expect plant.progress("L-1", "/drifts/{of_b}/lenses") == "open: 6 open"
     expect plant.progress("L-1") == "open: 1 cleared by 5, 6 open"
@@ -1094,16 +1092,16 @@ test "a lens's status counts the doubts that one drift's list doesn't show" {
 
 test "a release has to cover its doubt, and gives way to a larger drift or a failed retest" {
   with_server(() => {
-    plant = Factory.with_recall()
+    plant = Factory.with_recall(lenses: 4)
     expect refusal(plant.release(1, up_to: 0.0024)) == "409 too_small"
     expect refusal(plant.release(1, up_to: 0.002499)) == "409 too_small"
     _ = created(plant.release(1, up_to: 0.0025))
     expect plant.progress("L-1") == "released: 1 released"
     expect plant.progress("L-2") == "open: 2 open"
 
-    of_micrometer = plant.find_drift(micrometer, 0.0001)
+    of_m = plant.find_drift(gauge_m, 0.0001)
     expect plant.progress("L-1") == "open: 1 open"
-    plant.withdraw_report(of_micrometer)
+    expect plant.withdraw_report(of_m).status() == 204
     expect plant.progress("L-1") == "released: 1 released"
 
     bad = plant.retest("L-1", 2.02)
@@ -1114,7 +1112,7 @@ test "a release has to cover its doubt, and gives way to a larger drift or a fai
 
 test "a scrapped lens stays listed, and takes no other decision" {
   with_server(() => {
-    plant = Factory.with_recall()
+    plant = Factory.with_recall(lenses: 4)
     scrap = created(plant.scrap("L-1"))
     expect plant.progress("L-1") == "scrapped: 1 open"
     good = plant.retest("L-1", 2)
@@ -1128,7 +1126,7 @@ test "a scrapped lens stays listed, and takes no other decision" {
       expect refusal(reply) == "409 scrapped"
     }
 
-    plant.withdraw_report(1)
+    expect plant.withdraw_report(1).status() == 204
     expect plant.listed() == ""
     expect refusal(plant.scrap("L-1")) == "409 scrapped"
     expect refusal(plant.scrap("L-2")) == "409 not_listed"
@@ -1145,7 +1143,7 @@ test "a scrapped lens stays listed, and takes no other decision" {
 
 test "any account can ask for the status of a lens that was measured" {
   with_server(() => {
-    plant = Factory.with_recall()
+    plant = Factory.with_recall(lenses: 4)
     for client in [plant.technician, plant.inspector, plant.manager, admin()] {
       expect client.get("/lens-status?lens=L-1").body == `{"lens":"L-1","status":"open"}`
     }
@@ -1161,10 +1159,10 @@ test "any account can ask for the status of a lens that was measured" {
 
 test "a withdrawn decision stays on record, and only the others count" {
   with_server(() => {
-    plant = Factory.with_recall()
+    plant = Factory.with_recall(lenses: 4)
     large = created(plant.release(1, up_to: 0.003))
     small = created(plant.release(1, up_to: 0.0025))
-    _ = plant.find_drift(micrometer, 0.0001)
+    _ = plant.find_drift(gauge_m, 0.0001)
     scrap = created(plant.scrap("L-1"))
     expect plant.progress("L-1") == "scrapped: 1 released"
 
@@ -1193,7 +1191,7 @@ test "a withdrawn decision stays on record, and only the others count" {
 
 test "a decision needs a reason, the fields of its action and no others, and a known lens" {
   with_server(() => {
-    plant = Factory.with_recall()
+    plant = Factory.with_recall(lenses: 4)
 
     // Each of these would get 404 if it were well formed.
     for body in [
@@ -1229,7 +1227,7 @@ test "a decision needs a reason, the fields of its action and no others, and a k
 
 test "a decision comes back as it was recorded, and any account can page through them" {
   with_server(() => {
-    plant = Factory.with_recall()
+    plant = Factory.with_recall(lenses: 4)
     (scrap, release) = (plant.scrap("L-2"), plant.release(1, up_to: 0.003))
     expect scrap.body
       == `{"id":1,"action":"scrap","lens":"L-2","reason":"chipped","recorded_by":4,"recorded_at":`
@@ -1249,7 +1247,7 @@ test "a decision comes back as it was recorded, and any account can page through
 
 test "a retry doesn't record a decision twice, even if a reply is lost" {
   with_server(() => {
-    var plant = Factory.with_recall()
+    var plant = Factory.with_recall(lenses: 4)
     plant.manager = plant.manager.with_header("idempotency-key", "k")
     _ = simulate(only: [:lost_reply], () => plant.scrap("L-1"))
     _ = created(plant.scrap("L-1"))
@@ -1259,7 +1257,7 @@ test "a retry doesn't record a decision twice, even if a reply is lost" {
 
 test "when scraps of one lens race, only one is saved" {
   with_server(() => {
-    plant = Factory.with_recall()
+    plant = Factory.with_recall(lenses: 4)
     replies = simulate(only: [], () => tasks.map_index(3, _ => plant.scrap("L-1")))
     refused = replies.filter(reply => reply.status() != 201)
     expect refused.map(reply => refusal(reply)) == ["409 scrapped", "409 scrapped"]
@@ -1269,34 +1267,13 @@ test "when scraps of one lens race, only one is saved" {
 
 // ## Failed lenses
 
-// The id of gauge P, and of its check.
-const overdue_gauge = 5
-
-// M passed L-1 by 0.001 on 2 March, and report 1 is that A drifted by 0.002. N and P were checked
-// against B, but P only until 1 March.
-fn Factory.with_one_doubt() -> Factory {
-  plant = Factory()
-  for name in ["A", "B"] {
-    standard = created(plant.add_gauge(name, 0))
-    _ = created(plant.certify(standard, 0.0003, date("01-01"), date("12-01")))
-  }
-
-  for name in ["M", "N", "P"] { _ = created(plant.add_gauge(name, 1)) }
-  _ = created(plant.check_micrometer(standard_a, date("02-01")))
-  _ = plant.check_sound_gauge(date("02-01"), own: 0.0004)
-  _ = created(plant.check(overdue_gauge, standard_b, 0.0004, date("02-01"), date("03-01")))
-  plant.pass_narrowly("L-1", date("03-02"))
-  _ = plant.find_drift(standard_a, 0.002)
-  plant
-}
-
 test "a cleared lens is failed while the latest reading of another feature is outside its limits" {
   with_server(() => {
-    plant = Factory.with_one_doubt()
-    _ = plant.retest("L-1", 2, date("04-02"))
+    plant = Factory.with_recall()
+    _ = plant.retest("L-1", 2)
     expect plant.progress("L-1") == "cleared: 1 cleared by 2"
 
-    _ = plant.retest("L-1", 2.5, date("04-02"), feature: "diameter")
+    _ = plant.retest("L-1", 2.5, feature: "diameter")
     for path in ["/doubtful-lenses", "/drifts/1/lenses"] {
       expect plant.progress("L-1", path) == "failed: 1 cleared by 2"
       expect plant.listed(path, status: "cleared") == ""
@@ -1317,14 +1294,14 @@ test "a cleared lens is failed while the latest reading of another feature is ou
 
 test "a released lens is failed by a reading that's no retest, for its time or its limits" {
   with_server(() => {
-    plant = Factory.with_one_doubt()
+    plant = Factory.with_recall()
     _ = created(plant.release(1, up_to: 0.0025))
     _ = plant.retest("L-1", 2.5, date("03-02"))
     expect plant.progress("L-1") == "failed: 1 released"
     _ = plant.retest("L-1", 2, date("03-02"))
     expect plant.progress("L-1") == "released: 1 released"
 
-    _ = created(plant.measure("L-1", 2.5, date("03-03"), sound_gauge, 1.99, 2.02))
+    _ = created(plant.measure("L-1", 2.5, date("03-03"), gauge_n, 1.99, 2.02))
     expect plant.progress("L-1") == "failed: 1 released"
     good = plant.retest("L-1", 2, date("03-04"))
     expect plant.progress("L-1") == "cleared: 1 cleared by {good}"
@@ -1333,8 +1310,8 @@ test "a released lens is failed by a reading that's no retest, for its time or i
 
 test "a failed lens with no doubt joins no list, but can be scrapped" {
   with_server(() => {
-    plant = Factory.with_one_doubt()
-    bad = plant.retest("L-2", 2.010001, date("04-02"))
+    plant = Factory.with_recall()
+    bad = plant.retest("L-2", 2.010001)
     expect plant.lens_status("L-2") == "failed"
     for path in ["/doubtful-lenses", "/drifts/1/lenses"] {
       expect plant.listed(path) == "L-1" and plant.listed(path, status: "failed") == ""
@@ -1351,7 +1328,7 @@ test "a failed lens with no doubt joins no list, but can be scrapped" {
     expect plant.withdraw_decision(scrap).status() == 204
     expect plant.lens_status("L-2") == "failed"
 
-    _ = plant.retest("L-3", 2.01, date("04-02"))
+    _ = plant.retest("L-3", 2.01)
     expect plant.lens_status("L-3") == "not_listed"
     expect refusal(plant.scrap("L-3")) == "409 not_listed"
   })
@@ -1359,14 +1336,14 @@ test "a failed lens with no doubt joins no list, but can be scrapped" {
 
 test "a failed retest outlasts a pass under wider limits, and a failed lens outlasts its doubt" {
   with_server(() => {
-    plant = Factory.with_one_doubt()
-    _ = plant.retest("L-1", 2.5, date("04-02"))
+    plant = Factory.with_recall()
+    _ = plant.retest("L-1", 2.5)
     expect plant.progress("L-1") == "failed: 1 failed by 2"
-    _ = created(plant.measure("L-1", 2.5, date("04-03"), sound_gauge, 1, 3))
+    _ = created(plant.measure("L-1", 2.5, date("04-03"), gauge_n, 1, 3))
     expect plant.progress("L-1") == "failed: 1 failed by 2"
 
     _ = plant.retest("L-1", 2.5, date("04-04"))
-    plant.withdraw_report(1)
+    expect plant.withdraw_report(1).status() == 204
     expect plant.listed() == "" and plant.lens_status("L-1") == "failed"
     _ = created(plant.scrap("L-1"))
   })
@@ -1386,19 +1363,19 @@ fn Factory.with_extension() -> Factory {
   plant
 }
 
-fn Factory.measure_with(self, gauge: Int, on: Moment) -> Reply { @measure("L-1", 10.95, on, gauge) }
+fn Factory.use(self, gauge: Int, on: Moment) -> Reply { @measure("L-1", 10.95, on, gauge) }
 
 test "an extended gauge measures until just before the new date, with the same uncertainty" {
   with_server(() => {
     plant = Factory.with_extension()
     for on in [date("03-01"), date("03-15") - 1us] {
-      path = "/measurements/{created(plant.measure_with(master, on))}/chain"
+      path = "/measurements/{created(plant.use(master, on))}/chain"
       expect plant.chain(path) == ["2: 0.000500", "1: 0.000300"]
       expect plant.inspector.get(path).text_at("0.extended_until") == "2026-03-15T00:00:00.000Z"
       expect not plant.inspector.get(path).json_at("1").contains("extended_until")
     }
 
-    expect refusal(plant.measure_with(master, date("03-15"))) == "409 not_calibrated"
+    expect refusal(plant.use(master, date("03-15"))) == "409 not_calibrated"
   })
 }
 
@@ -1409,7 +1386,7 @@ test "an extended gauge is a master until the new date, and its checks keep thei
       == "409 not_calibrated"
     check = plant.check(probe, master, 0.0012, date("03-10"), date("06-01"))
     expect check.status() == 201 and check.json_at("total_uncertainty") == "0.001300"
-    _ = created(plant.measure_with(probe, date("04-20")))
+    _ = created(plant.use(probe, date("04-20")))
   })
 }
 
@@ -1417,12 +1394,12 @@ test "a gauge's next calibration takes over from an extension, which never comes
   with_server(() => {
     plant = Factory.with_extension()
     second = created(plant.check(master, reference, 0.0004, date("03-08"), date("03-10")))
-    expect plant.measure_with(master, date("03-07")).int_at("calibration_id") == master
-    expect plant.measure_with(master, date("03-08")).int_at("calibration_id") == second
-    expect refusal(plant.measure_with(master, date("03-12"))) == "409 not_calibrated"
+    expect plant.use(master, date("03-07")).int_at("calibration_id") == master
+    expect plant.use(master, date("03-08")).int_at("calibration_id") == second
+    expect refusal(plant.use(master, date("03-12"))) == "409 not_calibrated"
 
     _ = created(plant.extend(master, date("03-11"), date("03-31")))
-    expect refusal(plant.measure_with(master, date("03-12"))) == "409 not_calibrated"
+    expect refusal(plant.use(master, date("03-12"))) == "409 not_calibrated"
   })
 }
 
@@ -1434,9 +1411,9 @@ test "a certificate can be extended, which extends no check below it" {
     expect refusal(plant.manager.get("/gauges/{reference}/chain?at=2026-12-20T00:00:00Z"))
       == "409 not_calibrated"
 
-    expect refusal(plant.measure_with(master, date("12-10"))) == "409 not_calibrated"
+    expect refusal(plant.use(master, date("12-10"))) == "409 not_calibrated"
     _ = created(plant.check(master, reference, 0.0004, date("12-10"), date("12-20")))
-    _ = created(plant.measure_with(master, date("12-10")))
+    _ = created(plant.use(master, date("12-10")))
   })
 }
 
@@ -1445,19 +1422,19 @@ test "an extension that's granted after the due date repairs no use in between" 
     plant = Factory.with_extension()
     _ = created(plant.extend(master, granted: date("03-20"), until: date("03-25")))
     for on in [date("03-15"), date("03-20") - 1us] {
-      expect refusal(plant.measure_with(master, on)) == "409 not_calibrated"
+      expect refusal(plant.use(master, on)) == "409 not_calibrated"
       expect refusal(plant.check(probe, master, 0.0012, on, date("06-01"))) == "409 not_calibrated"
       expect refusal(plant.manager.get("/gauges/{master}/chain?at={on}")) == "409 not_calibrated"
     }
 
     for on in [date("03-15") - 1us, date("03-20")] {
-      _ = created(plant.measure_with(master, on))
+      _ = created(plant.use(master, on))
       _ = created(plant.check(probe, master, 0.0012, on, date("06-01")))
     }
 
     // This one was granted in time, and is only entered afterward.
     _ = created(plant.extend(master, granted: date("03-15"), until: date("03-26")))
-    _ = created(plant.measure_with(master, date("03-15")))
+    _ = created(plant.use(master, date("03-15")))
   })
 }
 
@@ -1501,9 +1478,9 @@ test "a register from before extensions opens, and its calibrations can be exten
     expect scenarios.becomes_true(10s, () => anonymous().get("/healthz").end is :status(200))
 
     plant = Factory()
-    expect refusal(plant.measure_with(reference, on: day(10))) == "409 not_calibrated"
+    expect refusal(plant.use(reference, on: day(10))) == "409 not_calibrated"
     _ = created(plant.extend(reference, granted: day(9), until: day(11)))
-    _ = created(plant.measure_with(reference, on: day(10)))
+    _ = created(plant.use(reference, on: day(10)))
   })
 }
 
@@ -1521,7 +1498,7 @@ test "another extension has to add time, and end within 30 days of the calibrati
     _ = created(plant.extend(master, granted, date("03-31")))
     expect refusal(plant.extend(master, granted, date("03-31") + 1us)) == "409 too_long"
 
-    _ = created(plant.measure_with(master, date("03-30")))
+    _ = created(plant.use(master, date("03-30")))
 
     shown = plant.inspector.get("/gauges/{master}/calibrations")
     expect shown.int_at("items.size") == 1
@@ -1533,21 +1510,34 @@ test "another extension has to add time, and end within 30 days of the calibrati
   })
 }
 
+// Gauge P, and its check.
+const gauge_p = 5
+const check_of_p = 5
+
+// Adds P to the recall's register. It was checked against B from 1 February, but only until 1
+// March.
+fn Factory.with_overdue_gauge() -> Factory {
+  plant = Factory.with_recall()
+  _ = created(plant.add_gauge("P", 1))
+  _ = created(plant.check(gauge_p, reference_b, 0.0004, date("02-01"), date("03-01")))
+  plant
+}
+
 fn Factory.extend_overdue(self, granted: Str, until: Str) -> Reply {
-  @extend(overdue_gauge, date(granted), date(until))
+  @extend(check_of_p, date(granted), date(until))
 }
 
 fn Factory.measure_overdue(self, on: Str) -> Reply {
-  @measure("L-4", 2.009, date(on), overdue_gauge, 1.99, 2.01)
+  @measure_with(gauge_p, "L-4", 2.009, date(on))
 }
 
-fn Factory.show_overdue(self) -> Reply { @inspector.get("/gauges/{overdue_gauge}/calibrations") }
+fn Factory.show_overdue(self) -> Reply { @inspector.get("/gauges/{gauge_p}/calibrations") }
 
 test "an extension that ends before it's granted is refused, and a mistyped grant can be mended" {
   with_server(() => {
-    plant = Factory.with_one_doubt()
+    plant = Factory.with_overdue_gauge()
     for granted in ["04-20", "03-31"] {
-      for id in [overdue_gauge, 99] {
+      for id in [check_of_p, 99] {
         expect refusal(plant.extend(id, date(granted), date("03-31"))) == "400 empty_period"
       }
     }
@@ -1561,14 +1551,14 @@ test "an extension that ends before it's granted is refused, and a mistyped gran
 
     expect refusal(plant.extend_overdue("02-25", "03-31")) == "409 not_later"
     expect refusal(plant.extend_overdue("02-20", "03-20")) == "409 not_later"
-    expect plant.inspector.get("/calibrations/{overdue_gauge}/extensions").int_at("items.size") == 2
+    expect plant.inspector.get("/calibrations/{check_of_p}/extensions").int_at("items.size") == 2
     expect plant.show_overdue().text_at("items.0.extended_until") == "2026-03-31T00:00:00.000Z"
   })
 }
 
 test "an extension may fill part of a gap before a later one, and a drift reaches into it" {
   with_server(() => {
-    plant = Factory.with_one_doubt()
+    plant = Factory.with_overdue_gauge()
     _ = created(plant.extend_overdue("03-10", "03-31"))
     expect refusal(plant.extend_overdue("02-25", "03-01")) == "409 not_later"
     _ = created(plant.extend_overdue("02-25", "03-05"))
@@ -1576,16 +1566,16 @@ test "an extension may fill part of a gap before a later one, and a drift reache
 
     expect refusal(plant.measure_overdue("03-05")) == "409 not_calibrated"
     _ = created(plant.measure_overdue("03-04"))
-    of_b = plant.find_drift(standard_b, 0.002)
+    of_b = plant.find_drift(reference_b, 0.002)
     expect plant.listed("/drifts/{of_b}/lenses") == "L-4"
   })
 }
 
 test "a stored extension that ends before it was granted stands in the way of no other" {
   with_server(() => {
-    plant = Factory.with_one_doubt()
+    plant = Factory.with_overdue_gauge()
     (granted, until) = (date("04-20"), date("03-31"))
-    expect outcome(new_extension(overdue_gauge, granted, until)) == "saved"
+    expect outcome(new_extension(check_of_p, granted, until)) == "saved"
 
     _ = created(plant.extend_overdue("02-25", "03-20"))
     _ = created(plant.measure_overdue("03-03"))
@@ -1723,7 +1713,7 @@ fn fill_register() -> Factory {
     _ = created(plant.report_drift(master, 0.1, since: day(5), found: day(10)))
   }
 
-  expect plant.manager.post("/drifts/1/withdrawal", `{"reason":"sent twice"}`).status() == 204
+  expect plant.withdraw_report(1).status() == 204
   _ = created(
     plant.release(created(plant.measure("B", 10.95, on: day(5), gauge: master)), up_to: 1)
   )
@@ -2020,8 +2010,8 @@ fn new_release(lens: Str, measurement: Int) -> sql.Statement {
 
 test "no statement releases one lens's measurement under another's serial number" {
   with_server(() => {
-    plant = Factory.with_one_doubt()
-    plant.pass_narrowly("L-2", date("03-02"))
+    plant = Factory.with_recall()
+    plant.pass_narrowly("L-2")
     expect outcome(new_release("L-1", measurement: 2)) == "release_names_its_lens"
     expect outcome(new_release("L-2", measurement: 2)) == "saved"
     expect plant.progress("L-1") == "open: 1 open"
@@ -2490,7 +2480,7 @@ fn History.random_drift(edit self, gauge: Int, now: Int) {
   since = found - 1 - @dice.below(20)
   id = created(@plant.report_drift(gauge, Quantity.units(amount), @time(since), @time(found)))
   if @dice.below(5) == 0 {
-    expect @plant.manager.post("/drifts/{id}/withdrawal", `{"reason":"a mistake"}`).status() == 204
+    expect @plant.withdraw_report(id).status() == 204
   } else {
     @plain.findings[id] = model.Finding { gauge, amount, since, found }
   }
