@@ -1,7 +1,9 @@
 // The people in a test's factory, and the requests that they send.
 import json
 import time
+import server/row_ids { Id }
 import server/scenarios { Reply, TestClient, as_user }
+import ./access { CalibrationId }
 import ./quantities { Quantity }
 
 pub const admin_token: Str = "the admin's token for tests"
@@ -23,6 +25,10 @@ pub fn created(reply: Reply) -> Int {
   expect reply.status() == 201
   reply.int_at("id")
 }
+
+// The same for a certificate or a check. Its id has a type, so that a gauge's can't stand in for
+// it.
+pub fn calibrated(reply: Reply) -> CalibrationId { Id(created(reply)) }
 
 pub fn refusal(reply: Reply) -> Text { "{reply.status()} {reply.text_at("code")}" }
 
@@ -80,12 +86,12 @@ pub fn Factory.check(
   @technician.post("/gauges/{gauge}/checks", body.finish())
 }
 
-pub fn Factory.extend(self, calibration: Int, granted: Moment, until: Moment) -> Reply {
+pub fn Factory.extend(self, calibration: CalibrationId, granted: Moment, until: Moment) -> Reply {
   body = json.object()
     .put("granted_at", granted)
     .put("valid_until", until)
     .put("reason", "the lab is busy")
-  @manager.post("/calibrations/{calibration}/extensions", body.finish())
+  @manager.post("/calibrations/{calibration.value}/extensions", body.finish())
 }
 
 pub fn Factory.measure(
@@ -153,10 +159,15 @@ pub fn Factory.lens_status(self, lens: Str) -> Text {
   reply.text_at("status")
 }
 
-// The ids of the gauges in `Factory.with_chain`, and of their first calibrations.
+// The gauges in `Factory.with_chain`.
 pub const reference = 1
 pub const master = 2
 pub const probe = 3
+
+// Their first calibrations.
+pub const first_certificate: CalibrationId = Id(1)
+pub const check_of_master: CalibrationId = Id(2)
+pub const check_of_probe: CalibrationId = Id(3)
 
 // The three are calibrated on days 0, 1 and 2, to total uncertainties of 0.003, 0.005 and 0.013.
 pub fn Factory.with_chain() -> Factory {

@@ -12,9 +12,11 @@ import server/request_search
 import server/scenarios { Reply, TestClient, anonymous }
 import server/test_db
 import ./factory {
-  Factory, admin, admin_token, created, date, day, hire, master, probe, reference, refusal,
-  with_token,
+  Factory, admin, admin_token, calibrated, check_of_master, check_of_probe, first_certificate,
+  created, date, day, hire, master, probe, reference, refusal, with_token,
 }
+import server/row_ids { Id }
+import ./access { CalibrationId }
 import ./chains
 import ./lenses { Assessor, DoubtfulLens }
 import ./model { Model }
@@ -218,10 +220,10 @@ test "a late calibration changes no measurement, and later entries rely on it" {
     _ = created(plant.measure("A", 10, on: day(5)))
     before = plant.manager.get("/measurements?lens=A").body
     for from in [day(4), day(5)] {
-      late = created(plant.check(probe, master, 0.001, from))
+      late = calibrated(plant.check(probe, master, 0.001, from))
       expect plant.manager.get("/measurements?lens=A").body == before
-      expect plant.measure("B", 10, on: day(5)).int_at("calibration_id") == late
-      expect plant.measure("B", 10, on: day(3)).int_at("calibration_id") == probe
+      expect plant.measure("B", 10, on: day(5)).int_at("calibration_id") == late.value
+      expect plant.measure("B", 10, on: day(3)).int_at("calibration_id") == check_of_probe.value
     }
   })
 }
@@ -305,7 +307,7 @@ test "when a check races later measurements, its chain judges them whichever is 
 
     ids = replies.map(reply => created(reply))
     listed = plant.figures()
-    expect listed.size == 2 and listed.all(figures => figures.3 == ids[check_at])
+    expect listed.size == 2 and listed.all(figures => figures.3.value == ids[check_at])
   })
 }
 
@@ -408,9 +410,9 @@ test "every route refuses a time outside the years 0000 to 9999, and returns any
 
 // ## Drift
 
-fn Factory.affected_checks(self, drift: Int) -> List<Int> {
+fn Factory.affected_checks(self, drift: Int) -> List<CalibrationId> {
   page = json.parse(@manager.get("/drifts/{drift}/checks").body)
-  page.at("items").items().map(check => check.at("id").int())
+  page.at("items").items().map(check => Id(check.at("id").int()))
 }
 
 test "a drift is followed down through the checks that were made while it lasted" {
@@ -419,9 +421,9 @@ test "a drift is followed down through the checks that were made while it lasted
 
     // The master's own check was sound.
     _ = created(plant.check(probe, master, 0.012, from: day(6)))
-    direct = created(plant.check(master, reference, 0.004, from: day(7)))
+    direct = calibrated(plant.check(master, reference, 0.004, from: day(7)))
     _ = created(plant.certify(reference, 0.003, from: day(10)))
-    indirect = created(plant.check(probe, master, 0.012, from: day(11)))
+    indirect = calibrated(plant.check(probe, master, 0.012, from: day(11)))
     _ = created(plant.check(master, reference, 0.004, from: day(12)))
     _ = created(plant.check(probe, master, 0.012, from: day(13)))
 
@@ -483,7 +485,7 @@ test "a lens is listed if it passed by less than the uncertainty plus the drift"
     expect plant.listed("/drifts/{drift}/lenses") == "high low on-limit"
     why = plant.read_list("/doubtful-lenses")[0].doubts[0]
     expect why.measurement.margin == 0.112999 and why.uncertainty == 0.013 and why.drift == 0.1
-    expect why.calibration_id.value == probe
+    expect why.calibration_id == check_of_probe
   })
 }
 
@@ -542,7 +544,7 @@ test "a serial number that was recorded with a hidden character is still listed,
       expect outcome("""
         insert into measurement (lens, feature, gauge_id, calibration_id, taken_at, value,
           lower_limit, upper_limit, recorded_by)
-        values ({lens}, {lens}, {probe}, {probe}, {day(5)}, 10.95, 9, 11, 1)
+        values ({lens}, {lens}, {probe}, {check_of_probe}, {day(5)}, 10.95, 9, 11, 1)
         """)
         == "saved"
     }
@@ -694,7 +696,7 @@ const gauge_m = 3
 const gauge_n = 4
 
 // M's check on 1 February.
-const check_of_m = 3
+const check_of_m: CalibrationId = Id(3)
 
 const year_2100 = time.parse("2100-01-01T00:00:00Z") else panic("that's a time")
 
@@ -759,25 +761,25 @@ fn Factory.find_drift(self, gauge: Int, amount: Quantity) -> Int {
 }
 
 // A doubt's lens, uncertainty, drift and calibration.
-type Figures = (Text, Quantity, Quantity, Int)
+type Figures = (Text, Quantity, Quantity, CalibrationId)
 
 // Reads one drift's list, or else the whole one.
 fn Factory.figures(self, drift: Int? = none) -> List<Figures> {
   path = if drift is some(id) { "/drifts/{id}/lenses" } else { "/doubtful-lenses" }
   @read_list(path).flat_map(listed => listed.doubts.map(why => {
-    (copy listed.lens, why.uncertainty, why.drift, why.calibration_id.value)
+    (copy listed.lens, why.uncertainty, why.drift, why.calibration_id)
   }))
 }
 
 test "a late check's chain judges the measurements since its date, which keep their own too" {
   with_server(() => {
     plant = Factory.with_two_chains()
-    late = created(plant.check(gauge_m, reference_b, 0.0004, date("03-01")))
+    late = calibrated(plant.check(gauge_m, reference_b, 0.0004, date("03-01")))
     plant.pass_narrowly("L-2", date("03-03"))
     of_b = plant.find_drift(reference_b, 0.002)
     by_late: List<Figures> = [("L-1", 0.0005, 0.002, late), ("L-2", 0.0005, 0.002, late)]
     expect plant.figures(of_b) == by_late
-    expect plant.manager.get("/measurements").int_at("items.0.calibration_id") == check_of_m
+    expect plant.manager.get("/measurements").int_at("items.0.calibration_id") == check_of_m.value
     expect plant.chain("/measurements/1/chain") == ["3: 0.000500", "1: 0.000300"]
 
     // The worse chain gives the figures in every list.
@@ -820,7 +822,7 @@ test "a drift that began after a late check's date reaches the chain that a meas
 test "each chain is judged alone, and a drift lists a lens only by a chain that makes it doubtful" {
   with_server(() => {
     plant = Factory.with_two_chains()
-    late = created(plant.check(gauge_m, reference_b, 0.0004, date("03-01")))
+    late = calibrated(plant.check(gauge_m, reference_b, 0.0004, date("03-01")))
     of_a = plant.find_drift(reference_a, 0.0004)
     of_b = plant.find_drift(reference_b, 0.0004)
     expect plant.figures() == []
@@ -841,7 +843,7 @@ test "each chain is judged alone, and a drift lists a lens only by a chain that 
 test "a tie goes to the earliest chain, and one that no drift reaches gives no figures" {
   with_server(() => {
     plant = Factory.with_two_chains()
-    first = created(plant.check(gauge_m, reference_b, 0.0004, date("03-01")))
+    first = calibrated(plant.check(gauge_m, reference_b, 0.0004, date("03-01")))
     _ = created(plant.check(gauge_m, reference_a, 1, date("03-01", "10:00")))
     _ = created(plant.check(gauge_m, reference_b, 0.0004, date("03-01", "20:00")))
     _ = plant.find_drift(reference_b, 0.002)
@@ -871,7 +873,7 @@ test "a register from before late calibrations opens, and takes one under its me
     expect outcome("""
       insert into measurement (lens, feature, gauge_id, calibration_id, taken_at, value,
         lower_limit, upper_limit, recorded_by)
-      values ('A', 'thickness', {reference}, {reference}, {day(5)}, 10.95, 9, 11, 1)
+      values ('A', 'thickness', {reference}, {first_certificate}, {day(5)}, 10.95, 9, 11, 1)
       """)
       == "saved"
 
@@ -880,12 +882,12 @@ test "a register from before late calibrations opens, and takes one under its me
 
     plant = Factory()
     _ = created(plant.report_drift(reference, 0.1, since: day(5), found: day(10)))
-    expect plant.figures() == [("A", 0.001, 0.1, 1)]
+    expect plant.figures() == [("A", 0.001, 0.1, first_certificate)]
 
     _ = created(plant.certify(reference, 0.0005, from: day(3)))
-    expect plant.figures() == [("A", 0.001, 0.1, 1)]
+    expect plant.figures() == [("A", 0.001, 0.1, first_certificate)]
 
-    worse = created(plant.certify(reference, 0.004, from: day(4)))
+    worse = calibrated(plant.certify(reference, 0.004, from: day(4)))
     expect plant.figures() == [("A", 0.004, 0.1, worse)]
   })
 }
@@ -895,12 +897,12 @@ test "a stored measurement that relies on a replaced calibration is judged alike
   with_server(() => {
     plant = Factory.with_chain()
     _ = created(plant.measure("A", 10.95, on: day(5)))
-    worse = created(plant.check(probe, master, 0.5, from: day(10)))
+    worse = calibrated(plant.check(probe, master, 0.5, from: day(10)))
     expect outcome("alter table measurement disable trigger check_new") == "saved"
     expect outcome(new_reading("B", on: day(12))) == "saved"
 
     _ = created(plant.report_drift(master, 0.1, since: day(0), found: day(20)))
-    expect plant.figures().map(figures => figures.3) == [probe, worse]
+    expect plant.figures().map(figures => figures.3) == [check_of_probe, worse]
     plant.expect_same_in_batches()
   })
 }
@@ -997,7 +999,7 @@ test "every filtered page but the last is full, however far apart its lenses are
     expect outcome("""
       insert into measurement (lens, feature, gauge_id, calibration_id, taken_at, value,
         lower_limit, upper_limit, recorded_by)
-      select 'L' || 1000 + n, 'thickness', {probe}, {probe}, {day(5)}, 10.95, 9, 11, 1
+      select 'L' || 1000 + n, 'thickness', {probe}, {check_of_probe}, {day(5)}, 10.95, 9, 11, 1
       from generate_series(1, 900) n
       """)
       == "saved"
@@ -1350,32 +1352,29 @@ test "a failed retest outlasts a pass under wider limits, and a failed lens outl
 }
 
 // ## Extensions
-// Reference A, M and P have the ids `reference`, `master` and
-// `probe`, and so do A's certificate and M's check.
 
-// M's check ran until 1 March, and has been extended until 15 March. P hasn't been checked.
+// The gauges and ids are those of `with_chain`. The master's check ran until 1 March, and has been
+// extended until 15 March. The probe hasn't been checked.
 fn Factory.with_extension() -> Factory {
   plant = Factory()
-  for tier, name in ["A", "M", "P"] { _ = created(plant.add_gauge(name, tier)) }
+  for tier, name in ["reference", "master", "probe"] { _ = created(plant.add_gauge(name, tier)) }
   _ = created(plant.certify(reference, 0.0003, date("01-01"), date("12-01")))
   _ = created(plant.check(master, reference, 0.0004, date("02-01"), date("03-01")))
-  _ = created(plant.extend(master, granted: date("02-25"), until: date("03-15")))
+  _ = created(plant.extend(check_of_master, granted: date("02-25"), until: date("03-15")))
   plant
 }
-
-fn Factory.use(self, gauge: Int, on: Moment) -> Reply { @measure("L-1", 10.95, on, gauge) }
 
 test "an extended gauge measures until just before the new date, with the same uncertainty" {
   with_server(() => {
     plant = Factory.with_extension()
     for on in [date("03-01"), date("03-15") - 1us] {
-      path = "/measurements/{created(plant.use(master, on))}/chain"
+      path = "/measurements/{created(plant.measure("L-1", 10.95, on, master))}/chain"
       expect plant.chain(path) == ["2: 0.000500", "1: 0.000300"]
       expect plant.inspector.get(path).text_at("0.extended_until") == "2026-03-15T00:00:00.000Z"
       expect not plant.inspector.get(path).json_at("1").contains("extended_until")
     }
 
-    expect refusal(plant.use(master, date("03-15"))) == "409 not_calibrated"
+    expect refusal(plant.measure("L-1", 10.95, date("03-15"), master)) == "409 not_calibrated"
   })
 }
 
@@ -1386,55 +1385,57 @@ test "an extended gauge is a master until the new date, and its checks keep thei
       == "409 not_calibrated"
     check = plant.check(probe, master, 0.0012, date("03-10"), date("06-01"))
     expect check.status() == 201 and check.json_at("total_uncertainty") == "0.001300"
-    _ = created(plant.use(probe, date("04-20")))
+    _ = created(plant.measure("L-1", 10.95, date("04-20"), probe))
   })
 }
 
 test "a gauge's next calibration takes over from an extension, which never comes back" {
   with_server(() => {
     plant = Factory.with_extension()
-    second = created(plant.check(master, reference, 0.0004, date("03-08"), date("03-10")))
-    expect plant.use(master, date("03-07")).int_at("calibration_id") == master
-    expect plant.use(master, date("03-08")).int_at("calibration_id") == second
-    expect refusal(plant.use(master, date("03-12"))) == "409 not_calibrated"
+    second = calibrated(plant.check(master, reference, 0.0004, date("03-08"), date("03-10")))
+    expect plant.measure("L-1", 10.95, date("03-07"), master).int_at("calibration_id")
+      == check_of_master.value
+    expect plant.measure("L-1", 10.95, date("03-08"), master).int_at("calibration_id")
+      == second.value
+    expect refusal(plant.measure("L-1", 10.95, date("03-12"), master)) == "409 not_calibrated"
 
-    _ = created(plant.extend(master, date("03-11"), date("03-31")))
-    expect refusal(plant.use(master, date("03-12"))) == "409 not_calibrated"
+    _ = created(plant.extend(check_of_master, date("03-11"), date("03-31")))
+    expect refusal(plant.measure("L-1", 10.95, date("03-12"), master)) == "409 not_calibrated"
   })
 }
 
 test "a certificate can be extended, which extends no check below it" {
   with_server(() => {
     plant = Factory.with_extension()
-    _ = created(plant.extend(reference, date("11-20"), date("12-20")))
+    _ = created(plant.extend(first_certificate, date("11-20"), date("12-20")))
     expect plant.chain("/gauges/{reference}/chain?at=2026-12-19T00:00:00Z") == ["1: 0.000300"]
     expect refusal(plant.manager.get("/gauges/{reference}/chain?at=2026-12-20T00:00:00Z"))
       == "409 not_calibrated"
 
-    expect refusal(plant.use(master, date("12-10"))) == "409 not_calibrated"
+    expect refusal(plant.measure("L-1", 10.95, date("12-10"), master)) == "409 not_calibrated"
     _ = created(plant.check(master, reference, 0.0004, date("12-10"), date("12-20")))
-    _ = created(plant.use(master, date("12-10")))
+    _ = created(plant.measure("L-1", 10.95, date("12-10"), master))
   })
 }
 
 test "an extension that's granted after the due date repairs no use in between" {
   with_server(() => {
     plant = Factory.with_extension()
-    _ = created(plant.extend(master, granted: date("03-20"), until: date("03-25")))
+    _ = created(plant.extend(check_of_master, granted: date("03-20"), until: date("03-25")))
     for on in [date("03-15"), date("03-20") - 1us] {
-      expect refusal(plant.use(master, on)) == "409 not_calibrated"
+      expect refusal(plant.measure("L-1", 10.95, on, master)) == "409 not_calibrated"
       expect refusal(plant.check(probe, master, 0.0012, on, date("06-01"))) == "409 not_calibrated"
       expect refusal(plant.manager.get("/gauges/{master}/chain?at={on}")) == "409 not_calibrated"
     }
 
     for on in [date("03-15") - 1us, date("03-20")] {
-      _ = created(plant.use(master, on))
+      _ = created(plant.measure("L-1", 10.95, on, master))
       _ = created(plant.check(probe, master, 0.0012, on, date("06-01")))
     }
 
     // This one was granted in time, and is only entered afterward.
-    _ = created(plant.extend(master, granted: date("03-15"), until: date("03-26")))
-    _ = created(plant.use(master, date("03-15")))
+    _ = created(plant.extend(check_of_master, granted: date("03-15"), until: date("03-26")))
+    _ = created(plant.measure("L-1", 10.95, date("03-15"), master))
   })
 }
 
@@ -1443,7 +1444,7 @@ test "a drift that began during an extension reaches what was measured and check
     plant = Factory.with_extension()
     _ = created(plant.measure("before", 10.95, date("03-05") - 1us, master))
     _ = created(plant.measure("during", 10.95, date("03-15") - 1us, master))
-    check = created(plant.check(probe, master, 0.0012, date("03-10"), date("06-01")))
+    check = calibrated(plant.check(probe, master, 0.0012, date("03-10"), date("06-01")))
     _ = created(plant.measure("below", 10.95, date("04-20"), probe))
 
     drift = created(plant.report_drift(master, 0.1, date("03-05"), date("03-06")))
@@ -1453,7 +1454,7 @@ test "a drift that began during an extension reaches what was measured and check
     }
 
     // A later extension doesn't end the drift, as a calibration would.
-    _ = created(plant.extend(master, date("03-10"), date("03-31")))
+    _ = created(plant.extend(check_of_master, date("03-10"), date("03-31")))
     _ = created(plant.measure("later", 10.95, date("03-30"), master))
     expect plant.listed() == "below during later" and plant.lens_status("later") == "open"
   })
@@ -1466,7 +1467,7 @@ test "a gauge's drift during an extension adds to the one that its master passed
     above = created(plant.report_drift(reference, 0.1, date("01-01"), date("04-01")))
     expect plant.listed() == ""
     _ = created(plant.report_drift(master, 0.1, date("03-05"), date("04-01")))
-    expect plant.figures(above) == [("L-1", 0.0005, 0.2, master)]
+    expect plant.figures(above) == [("L-1", 0.0005, 0.2, check_of_master)]
   })
 }
 
@@ -1478,9 +1479,9 @@ test "a register from before extensions opens, and its calibrations can be exten
     expect scenarios.becomes_true(10s, () => anonymous().get("/healthz").end is :status(200))
 
     plant = Factory()
-    expect refusal(plant.use(reference, on: day(10))) == "409 not_calibrated"
-    _ = created(plant.extend(reference, granted: day(9), until: day(11)))
-    _ = created(plant.use(reference, on: day(10)))
+    expect refusal(plant.measure("L-1", 10.95, day(10), reference)) == "409 not_calibrated"
+    _ = created(plant.extend(first_certificate, granted: day(9), until: day(11)))
+    _ = created(plant.measure("L-1", 10.95, day(10), reference))
   })
 }
 
@@ -1488,31 +1489,31 @@ test "another extension has to add time, and end within 30 days of the calibrati
   with_server(() => {
     plant = Factory.with_extension()
     granted = date("03-10")
-    expect refusal(plant.extend(master, granted, date("02-20"))) == "400 empty_period"
-    expect refusal(plant.extend(master, date("02-10"), date("02-20"))) == "409 not_later"
+    expect refusal(plant.extend(check_of_master, granted, date("02-20"))) == "400 empty_period"
+    expect refusal(plant.extend(check_of_master, date("02-10"), date("02-20"))) == "409 not_later"
     for until in [date("03-14"), date("03-15")] {
-      expect refusal(plant.extend(master, granted, until)) == "409 not_later"
+      expect refusal(plant.extend(check_of_master, granted, until)) == "409 not_later"
     }
 
-    expect refusal(plant.extend(master, granted, date("03-31") + 1us)) == "409 too_long"
-    _ = created(plant.extend(master, granted, date("03-31")))
-    expect refusal(plant.extend(master, granted, date("03-31") + 1us)) == "409 too_long"
+    expect refusal(plant.extend(check_of_master, granted, date("03-31") + 1us)) == "409 too_long"
+    _ = created(plant.extend(check_of_master, granted, date("03-31")))
+    expect refusal(plant.extend(check_of_master, granted, date("03-31") + 1us)) == "409 too_long"
 
-    _ = created(plant.use(master, date("03-30")))
+    _ = created(plant.measure("L-1", 10.95, date("03-30"), master))
 
     shown = plant.inspector.get("/gauges/{master}/calibrations")
     expect shown.int_at("items.size") == 1
     expect shown.text_at("items.0.valid_until") == "2026-03-01T00:00:00.000Z"
     expect shown.text_at("items.0.extended_until") == "2026-03-31T00:00:00.000Z"
 
-    expect refusal(plant.extend(reference, granted, date("12-01"))) == "409 not_later"
-    _ = created(plant.extend(reference, granted, date("12-01") + 1us))
+    expect refusal(plant.extend(first_certificate, granted, date("12-01"))) == "409 not_later"
+    _ = created(plant.extend(first_certificate, granted, date("12-01") + 1us))
   })
 }
 
 // Gauge P, and its check.
 const gauge_p = 5
-const check_of_p = 5
+const check_of_p: CalibrationId = Id(5)
 
 // Adds P to the recall's register. It was checked against B from 1 February, but only until 1
 // March.
@@ -1537,7 +1538,7 @@ test "an extension that ends before it's granted is refused, and a mistyped gran
   with_server(() => {
     plant = Factory.with_overdue_gauge()
     for granted in ["04-20", "03-31"] {
-      for id in [check_of_p, 99] {
+      for id in [check_of_p, CalibrationId(99)] {
         expect refusal(plant.extend(id, date(granted), date("03-31"))) == "400 empty_period"
       }
     }
@@ -1551,7 +1552,8 @@ test "an extension that ends before it's granted is refused, and a mistyped gran
 
     expect refusal(plant.extend_overdue("02-25", "03-31")) == "409 not_later"
     expect refusal(plant.extend_overdue("02-20", "03-20")) == "409 not_later"
-    expect plant.inspector.get("/calibrations/{check_of_p}/extensions").int_at("items.size") == 2
+    expect plant.inspector.get("/calibrations/{check_of_p.value}/extensions").int_at("items.size")
+      == 2
     expect plant.show_overdue().text_at("items.0.extended_until") == "2026-03-31T00:00:00.000Z"
   })
 }
@@ -1586,15 +1588,15 @@ test "a stored extension that ends before it was granted stands in the way of no
 test "an extension comes back as it was recorded, and any account can page through them" {
   with_server(() => {
     plant = Factory.with_extension()
-    _ = created(plant.extend(reference, date("11-20"), date("12-20")))
-    second = plant.extend(master, date("03-10"), date("03-31"))
+    _ = created(plant.extend(first_certificate, date("11-20"), date("12-20")))
+    second = plant.extend(check_of_master, date("03-10"), date("03-31"))
     expect second.body
       == `{"id":3,"calibration_id":2,"granted_at":"2026-03-10T00:00:00.000Z",`
         + `"valid_until":"2026-03-31T00:00:00.000Z","reason":"the lab is busy","recorded_by":4,`
         + `"recorded_at":`
         + "{second.json_at("recorded_at")}}"
 
-    path = "/calibrations/{master}/extensions?limit=1"
+    path = "/calibrations/{check_of_master.value}/extensions?limit=1"
     for client in [plant.technician, plant.inspector, plant.manager, admin()] {
       first = client.get(path)
       expect first.int_at("items.size") == 1 and first.int_at("items.0.id") == 1
@@ -1621,7 +1623,7 @@ test "a calibration is shown with extended_until only if it has been extended" {
     }
 
     expect not plant.inspector.get("/measurements/1/chain").json_at("1").contains("extended_until")
-    _ = created(plant.extend(reference, date("11-20"), date("12-20")))
+    _ = created(plant.extend(first_certificate, date("11-20"), date("12-20")))
     expect plant.inspector.get("/measurements/1/chain").text_at("1.extended_until")
       == "2026-12-20T00:00:00.000Z"
   })
@@ -1631,7 +1633,8 @@ test "an extension needs the quality manager, then sound fields, and then a know
   with_server(() => {
     plant = Factory.with_extension()
     for other in [plant.technician, plant.inspector, admin()] {
-      reply = Factory { ..plant, manager: other }.extend(master, date("03-10"), date("03-20"))
+      reply =
+        Factory { ..plant, manager: other }.extend(check_of_master, date("03-10"), date("03-20"))
       expect reply.status() == 403
     }
 
@@ -1647,14 +1650,15 @@ test "an extension needs the quality manager, then sound fields, and then a know
       sound.replace("2026-03-10T00:00:00Z", "0000-01-01T00:00:00+23:59"),
       sound.replace("2026-03-20T00:00:00Z", "9999-12-31T23:59:59-23:59"),
     ] {
-      for id in [master, 99] {
+      for id in [check_of_master.value, 99] {
         expect (body, plant.manager.post("/calibrations/{id}/extensions", body).status())
           == (body, 400)
       }
     }
 
     expect plant.manager.post("/calibrations/99/extensions", sound).status() == 404
-    expect created(plant.manager.post("/calibrations/{master}/extensions", sound)) == 2
+    expect created(plant.manager.post("/calibrations/{check_of_master.value}/extensions", sound))
+      == 2
   })
 }
 
@@ -1662,10 +1666,15 @@ test "a retry gets the same extension, even if a reply is lost" {
   with_server(() => {
     var plant = Factory.with_extension()
     plant.manager = plant.manager.with_header("idempotency-key", "k")
-    _ = simulate(only: [:lost_reply], () => plant.extend(master, date("03-10"), date("03-20")))
-    replies = List.filled_by(2, _ => plant.extend(master, date("03-10"), date("03-20")))
+    _ = simulate(
+      only: [:lost_reply],
+      () => plant.extend(check_of_master, date("03-10"), date("03-20")),
+    )
+    replies = List.filled_by(2, _ => plant.extend(check_of_master, date("03-10"), date("03-20")))
     expect replies.all(reply => reply.status() == 201) and replies[0].body == replies[1].body
-    expect plant.inspector.get("/calibrations/{master}/extensions").int_at("items.size") == 2
+    expect plant.inspector.get("/calibrations/{check_of_master.value}/extensions")
+        .int_at("items.size")
+      == 2
   })
 }
 
@@ -1674,12 +1683,14 @@ test "when extensions to one date race, only one is saved" {
     plant = Factory.with_extension()
     replies = simulate(
       only: [],
-      () => tasks.map_index(3, _ => plant.extend(master, date("03-10"), date("03-20"))),
+      () => tasks.map_index(3, _ => plant.extend(check_of_master, date("03-10"), date("03-20"))),
     )
 
     refused = replies.filter(reply => reply.status() != 201)
     expect refused.map(reply => refusal(reply)) == ["409 not_later", "409 not_later"]
-    expect plant.inspector.get("/calibrations/{master}/extensions").int_at("items.size") == 2
+    expect plant.inspector.get("/calibrations/{check_of_master.value}/extensions")
+        .int_at("items.size")
+      == 2
   })
 }
 
@@ -1719,7 +1730,7 @@ fn fill_register() -> Factory {
   )
   expect plant.withdraw_decision(1).status() == 204
   _ = created(plant.scrap("B"))
-  _ = created(plant.extend(master, granted: day(5), until: day(370)))
+  _ = created(plant.extend(check_of_master, granted: day(5), until: day(370)))
   plant
 }
 
@@ -1780,10 +1791,10 @@ test "no statement removes what's recorded, or empties a table" {
   })
 }
 
-// The check relies on the master's first calibration.
+// `against` is the calibration of the master that the check relies on.
 fn new_check(
   gauge: Int,
-  against: Int,
+  against: CalibrationId,
   from: Moment,
   own: Quantity = 0.001,
   total: Quantity = 1,
@@ -1792,7 +1803,8 @@ fn new_check(
     insert into calibration
       (gauge_id, master_id, master_calibration_id, valid_from, valid_until, own_uncertainty,
        total_uncertainty, recorded_by)
-    values ({gauge}, {against}, {against}, {from}, {day(400)}, {own}, {total}, 1)
+    values ({gauge}, (select gauge_id from calibration where id = {against}), {against}, {from},
+      {day(400)}, {own}, {total}, 1)
     """
 }
 
@@ -1805,7 +1817,7 @@ fn new_certificate(gauge: Int, from: Moment, until: Moment = day(400)) -> sql.St
     """
 }
 
-fn new_measurement(calibration: Int, on: Moment) -> sql.Statement {
+fn new_measurement(calibration: CalibrationId, on: Moment) -> sql.Statement {
   """
     insert into measurement (lens, feature, gauge_id, calibration_id, taken_at, value, lower_limit,
       upper_limit, recorded_by)
@@ -1818,11 +1830,11 @@ fn new_reading(lens: Str, on: Moment = day(5)) -> sql.Statement {
   """
     insert into measurement (lens, feature, gauge_id, calibration_id, taken_at, value, lower_limit,
       upper_limit, recorded_by)
-    values ({lens}, 'thickness', {probe}, {probe}, {on}, 10.95, 9, 11, 1)
+    values ({lens}, 'thickness', {probe}, {check_of_probe}, {on}, 10.95, 9, 11, 1)
     """
 }
 
-fn new_extension(calibration: Int, granted: Moment, until: Moment) -> sql.Statement {
+fn new_extension(calibration: CalibrationId, granted: Moment, until: Moment) -> sql.Statement {
   """
     insert into extension (calibration_id, granted_at, valid_until, reason, recorded_by)
     values ({calibration}, {granted}, {until}, 'imported', 1)
@@ -1834,14 +1846,14 @@ test "no statement shortens a calibration, or extends it by over 720 hours in an
     plant = Factory.with_extension()
     (due, refused) = (date("03-01"), "extension_is_within_30_days")
     for until in [due - 1us, due, due + 720h + 1us] {
-      expect outcome(new_extension(master, due, until)) == refused
+      expect outcome(new_extension(check_of_master, due, until)) == refused
     }
 
     // The clocks there go forward on 29 March.
     with db.Pool = db.new_pool(), db.Db = test_db.of_scene() {
       expect outcome_of(() => db.transaction(tx => {
         _ = tx.execute_one<Text>("select set_config('timezone', 'Europe/Berlin', true)")
-        tx.execute(new_extension(master, due, due + 720h))
+        tx.execute(new_extension(check_of_master, due, due + 720h))
       })) == "saved"
     }
   })
@@ -1853,18 +1865,18 @@ test "no statement adds a calibration that breaks its chain or shrinks the uncer
     twin = created(plant.add_gauge("twin", 1))
     focimeter = created(plant.add_gauge("focimeter", 2, "dioptre"))
 
-    expect outcome(new_check(probe, master, from: day(5), total: 0.004999))
+    expect outcome(new_check(probe, check_of_master, from: day(5), total: 0.004999))
       == "calibration_total_is_accumulated"
 
     refused = "calibration_leads_to_a_certificate"
-    expect outcome(new_check(master, probe, from: day(5))) == refused
+    expect outcome(new_check(master, check_of_probe, from: day(5))) == refused
     for gauge in [twin, focimeter] {
-      expect outcome(new_check(gauge, master, from: day(5))) == refused
+      expect outcome(new_check(gauge, check_of_master, from: day(5))) == refused
     }
 
-    expect outcome(new_check(probe, master, from: day(365))) == refused
+    expect outcome(new_check(probe, check_of_master, from: day(365))) == refused
     expect outcome(new_certificate(master, from: day(5))) == refused
-    expect outcome(new_check(probe, master, from: day(5))) == "saved"
+    expect outcome(new_check(probe, check_of_master, from: day(5))) == "saved"
     expect outcome(new_certificate(reference, from: day(5))) == "saved"
   })
 }
@@ -1876,13 +1888,13 @@ test "no statement stores a total below the root of the sum of squares" {
     _ = created(plant.certify(reference, 0.0003, from: day(0)))
     too_small: List<Quantity> = [0.0004, 0.000499]
     for total in too_small {
-      expect outcome(new_check(master, reference, from: day(1), own: 0.0004, total: total))
+      expect outcome(new_check(master, first_certificate, from: day(1), own: 0.0004, total: total))
         == "calibration_total_is_accumulated"
     }
 
-    expect outcome(new_check(master, reference, from: day(1), own: 0.0004, total: 0.0005))
+    expect outcome(new_check(master, first_certificate, from: day(1), own: 0.0004, total: 0.0005))
       == "saved"
-    expect outcome(new_check(master, reference, from: day(2), own: 0.0004, total: 0.0006))
+    expect outcome(new_check(master, first_certificate, from: day(2), own: 0.0004, total: 0.0006))
       == "saved"
   })
 }
@@ -1899,9 +1911,11 @@ test "the least total that the database takes is the one that the server works o
     _ = created(plant.check(master, reference, master_own, from: day(1)))
 
     least = quantities.accumulate(quantities.accumulate(certified, master_own), own)
-    expect outcome(new_check(probe, master, from: day(2), own: own, total: least - 0.000001))
-      == "calibration_total_is_accumulated"
-    expect outcome(new_check(probe, master, from: day(2), own: own, total: least)) == "saved"
+    expect outcome(
+      new_check(probe, check_of_master, from: day(2), own: own, total: least - 0.000001)
+    ) == "calibration_total_is_accumulated"
+    expect outcome(new_check(probe, check_of_master, from: day(2), own: own, total: least))
+      == "saved"
   })
 }
 
@@ -1910,15 +1924,15 @@ test "no statement dates a calibration before its gauge's last check, or ends on
     plant = Factory.with_chain()
     refused = "calibration_is_not_backdated"
     for from in [day(0), day(1), day(2)] {
-      expect outcome(new_check(probe, master, from)) == refused
+      expect outcome(new_check(probe, check_of_master, from)) == refused
     }
 
     _ = created(plant.check(probe, master, 0.012, from: day(10)))
     for from in [day(9), day(10)] {
-      expect outcome(new_check(master, reference, from)) == refused
+      expect outcome(new_check(master, first_certificate, from)) == refused
     }
 
-    expect outcome(new_check(master, reference, from: day(11))) == "saved"
+    expect outcome(new_check(master, first_certificate, from: day(11))) == "saved"
 
     _ = created(plant.measure("A", 10, on: day(20), gauge: reference))
     for until in [day(19), day(20)] {
@@ -1937,7 +1951,7 @@ test "another program's late check judges the same measurements, whatever it say
       insert into calibration
         (gauge_id, master_id, master_calibration_id, valid_from, valid_until, own_uncertainty,
          total_uncertainty, recorded_by, late_for, late_until)
-      values ({probe}, {master}, {master}, {day(5)}, {day(400)}, 0.012, 0.013, 1, array[1], {day(5)})
+      values ({probe}, {master}, {check_of_master}, {day(5)}, {day(400)}, 0.012, 0.013, 1, array[1], {day(5)})
       """)
       == "saved"
 
@@ -1951,13 +1965,13 @@ test "another program's late check judges the same measurements, whatever it say
 test "no statement ties a measurement to a calibration that wasn't in force" {
   with_server(() => {
     plant = Factory.with_chain()
-    first = probe
-    second = created(plant.check(probe, master, 0.012, from: day(10), until: day(20)))
+    first = check_of_probe
+    second = calibrated(plant.check(probe, master, 0.012, from: day(10), until: day(20)))
 
     refused = "measurement_relies_on_one_in_force"
     for on in [day(1), day(10), day(20)] { expect outcome(new_measurement(first, on)) == refused }
     for on in [day(9), day(20)] { expect outcome(new_measurement(second, on)) == refused }
-    expect outcome(new_measurement(master, on: day(5))) == refused
+    expect outcome(new_measurement(check_of_master, on: day(5))) == refused
     for on in [day(2), day(9)] { expect outcome(new_measurement(first, on)) == "saved" }
     for on in [day(10), day(19)] { expect outcome(new_measurement(second, on)) == "saved" }
   })
@@ -1969,10 +1983,13 @@ test "no statement ties a check to a calibration that hadn't begun, or had been 
     spare = created(plant.add_gauge("spare", 2))
     _ = created(plant.check(master, reference, 0.004, from: day(10), until: day(20)))
     for from in [day(0), day(10), day(20)] {
-      expect outcome(new_check(spare, master, from)) == "check_relies_on_latest_calibration"
+      expect outcome(new_check(spare, check_of_master, from))
+        == "check_relies_on_latest_calibration"
     }
 
-    for from in [day(1), day(9)] { expect outcome(new_check(spare, master, from)) == "saved" }
+    for from in [day(1), day(9)] {
+      expect outcome(new_check(spare, check_of_master, from)) == "saved"
+    }
   })
 }
 
@@ -1984,19 +2001,19 @@ test "no statement uses a gauge past its due date, unless an extension of its ow
     _ = created(plant.check(master, reference, 0.004, from: day(1), until: day(10)))
     _ = created(plant.check(probe, master, 0.012, from: day(2), until: day(10)))
     spare = created(plant.add_gauge("spare", 2))
-    expect outcome(new_extension(reference, day(5), day(30))) == "saved"
-    for calibration in [master, probe] {
+    expect outcome(new_extension(first_certificate, day(5), day(30))) == "saved"
+    for calibration in [check_of_master, check_of_probe] {
       expect outcome(new_extension(calibration, day(12), day(15))) == "saved"
     }
 
     for on in [day(10), day(11), day(15)] {
-      expect outcome(new_measurement(probe, on)) == "measurement_relies_on_one_in_force"
-      expect outcome(new_check(spare, master, on)) == "calibration_leads_to_a_certificate"
+      expect outcome(new_measurement(check_of_probe, on)) == "measurement_relies_on_one_in_force"
+      expect outcome(new_check(spare, check_of_master, on)) == "calibration_leads_to_a_certificate"
     }
 
     for on in [day(12), day(14)] {
-      expect outcome(new_measurement(probe, on)) == "saved"
-      expect outcome(new_check(spare, master, on)) == "saved"
+      expect outcome(new_measurement(check_of_probe, on)) == "saved"
+      expect outcome(new_check(spare, check_of_master, on)) == "saved"
     }
   })
 }
@@ -2028,8 +2045,8 @@ fn with_upgraded_register(import_rows: fn(), scene: fn(Factory)) {
       """)
       == "saved"
     expect outcome(new_certificate(reference, from: day(0))) == "saved"
-    expect outcome(new_check(master, reference, from: day(1), total: 0.005)) == "saved"
-    expect outcome(new_check(probe, master, from: day(2), total: 0.013)) == "saved"
+    expect outcome(new_check(master, first_certificate, from: day(1), total: 0.005)) == "saved"
+    expect outcome(new_check(probe, check_of_master, from: day(2), total: 0.013)) == "saved"
     expect outcome("""
       insert into drift (gauge_id, amount, since, found_at, recorded_by)
       values ({master}, 0.1, {day(0)}, {day(10)}, 1)
@@ -2219,9 +2236,9 @@ test "two statements that overlap can't hide a measurement from a late calibrati
       2,
       i => slow_outcome(
         if i == 0 {
-          new_check(probe, master, from: day(5))
+          new_check(probe, check_of_master, from: day(5))
         } else {
-          new_measurement(probe, on: day(6))
+          new_measurement(check_of_probe, on: day(6))
         }
       ),
     )
@@ -2232,7 +2249,10 @@ test "two statements that overlap can't hide a measurement from a late calibrati
 test "a writer that isn't serializable adds no calibration or measurement" {
   with_server(() => {
     _ = Factory.with_chain()
-    for statement in [new_measurement(probe, on: day(4)), new_check(probe, master, from: day(5))] {
+    for statement in [
+      new_measurement(check_of_probe, on: day(4)),
+      new_check(probe, check_of_master, from: day(5)),
+    ] {
       with db.Pool = db.new_pool(), db.Db = test_db.of_scene() {
         expect outcome_of(() => db.read_committed(tx => tx.execute(statement)))
           == "writer_is_serializable"
@@ -2356,7 +2376,7 @@ test "the server can read any time or number that another program is able to add
       for path in [
         "/gauges/{gauge}/calibrations",
         "/gauges/{master}/calibrations",
-        "/calibrations/{master}/extensions",
+        "/calibrations/{check_of_master.value}/extensions",
         "/measurements",
         "/drifts",
         "/doubtful-lenses",
@@ -2539,7 +2559,7 @@ fn History.expect_same_answers(self) {
   expect @plant.doubts("/doubtful-lenses") == @plain.doubts(@plain.findings.values())
   for id, finding in @plain.findings {
     expect @plant.doubts("/drifts/{id}/lenses") == @plain.doubts([finding])
-    expect @plant.affected_checks(id) == @plain.affected_checks(finding)
+    expect @plant.affected_checks(id).map(check => check.value) == @plain.affected_checks(finding)
   }
 
   for id, reading in @plain.readings {
@@ -2764,7 +2784,7 @@ fn History.random_extension(edit self, gauge: Int, now: Int) {
 }
 
 fn History.try_extension(edit self, id: Int, extension: model.Extension) {
-  reply = @plant.extend(id, @time(extension.granted), @time(extension.until))
+  reply = @plant.extend(Id(id), @time(extension.granted), @time(extension.until))
   match @plain.extension_refusal(extension, ticks_in_30_days: 720h.micros() / @tick.micros()) {
     some(answer) => expect refusal(reply) == answer
     none => {
@@ -2823,7 +2843,7 @@ test "whatever was entered before, an extension leaves its gauge in force for it
     for _ in 0..25 {
       granted = history.dice.below(20)
       until = granted - 1 + history.dice.below(7)
-      history.try_extension(reference, model.Extension { check, granted, until })
+      history.try_extension(first_certificate.value, model.Extension { check, granted, until })
       for on in granted..until {
         path = "/gauges/{reference}/chain?at={history.time(on)}"
         expect history.plant.inspector.get(path).status() == 200
@@ -2840,7 +2860,7 @@ fn set_up_staff(name: Str) -> Customer {
   standard = created(plant.add_gauge("{name}'s standard", 0))
   gauge = created(plant.add_gauge("{name}'s gauge", 1))
   _ = created(plant.certify(standard, 0.003, from: day(0)))
-  check = created(plant.check(gauge, standard, 0.004, from: day(1)))
+  check = calibrated(plant.check(gauge, standard, 0.004, from: day(1)))
   _ = created(plant.extend(check, granted: day(5), until: day(370)))
   narrow = created(plant.measure("{name}'s lens", 10.95, on: day(5), gauge: gauge))
   _ = created(plant.report_drift(standard, 0.1, since: day(0), found: day(10)))
