@@ -31,6 +31,14 @@ with Keys, KeyChecks =
 
 fn with_server(scene: fn()) { test_db.run(main, database.Migrations.steps, scene) }
 
+// The migrations that older versions had run.
+const before_late_calibrations = database.first_steps
+
+const before_extensions =
+  before_late_calibrations + database.late_calibration_steps + database.decision_steps
+
+const before_import_checks = before_extensions + database.extension_steps
+
 // ## Accounts and gauges
 
 test "only an admin hands out tokens, and a new token ends the last one" {
@@ -867,7 +875,7 @@ test "a late calibration has to follow the last calibration and check, and outla
 }
 
 test "a register from before late calibrations opens, and takes one under its measurements" {
-  test_db.run(main, database.Migrations.steps[..26], autostart: false, () => {
+  test_db.run(main, before_late_calibrations, autostart: false, () => {
     expect outcome("insert into gauge (name, unit, tier) values ('blocks', 'mm', 0)") == "saved"
     expect outcome(new_certificate(reference, from: day(0))) == "saved"
     expect outcome("""
@@ -1472,7 +1480,7 @@ test "a gauge's drift during an extension adds to the one that its master passed
 }
 
 test "a register from before extensions opens, and its calibrations can be extended" {
-  test_db.run(main, database.Migrations.steps[..34], autostart: false, () => {
+  test_db.run(main, before_extensions, autostart: false, () => {
     expect outcome("insert into gauge (name, unit, tier) values ('blocks', 'mm', 0)") == "saved"
     expect outcome(new_certificate(reference, from: day(0), until: day(10))) == "saved"
     scenarios.start([])
@@ -2039,7 +2047,7 @@ test "no statement releases one lens's measurement under another's serial number
 // Starts on a register from before the database checked any serial number. `import_rows` is run
 // first, when there's a chain like `Factory.with_chain`'s, and its master has drifted by 0.1.
 fn with_upgraded_register(import_rows: fn(), scene: fn(Factory)) {
-  test_db.run(main, database.Migrations.steps[..41], autostart: false, () => {
+  test_db.run(main, before_import_checks, autostart: false, () => {
     expect outcome("""
       insert into gauge (name, unit, tier) select 'G' || n, 'mm', n from generate_series(0, 2) n
       """)
