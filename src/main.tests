@@ -53,9 +53,7 @@ test "only an admin hands out tokens, and a new token ends the last one" {
 
 // Gives an account a token, as an earlier version of the server may have done.
 fn store_token(account: Int, token: Str) {
-  expect outcome(
-    "update account set token_hash = sha256(convert_to({token}, 'UTF8')) where id = {account}"
-  ) == "saved"
+  save("update account set token_hash = sha256(convert_to({token}, 'UTF8')) where id = {account}")
 }
 
 test "only ADMIN_TOKEN signs in as account 1" {
@@ -548,14 +546,7 @@ test "a serial number that was recorded with a hidden character is still listed,
   with_server(() => {
     plant = Factory.with_chain()
     serials: List<Text> = ["L\n2", "L-2", "L-2\u{200b}", "L\u{a0}2", "\u{feff}L-2"]
-    for lens in serials {
-      expect outcome("""
-        insert into measurement (lens, feature, gauge_id, calibration_id, taken_at, value,
-          lower_limit, upper_limit, recorded_by)
-        values ({lens}, {lens}, {probe}, {check_of_probe}, {day(5)}, 10.95, 9, 11, 1)
-        """)
-        == "saved"
-    }
+    for lens in serials { save(new_measurement(lens, feature: lens)) }
 
     _ = created(plant.report_drift(master, 0.1, since: day(0), found: day(10)))
     expect plant.read_list("/doubtful-lenses").map(listed => listed.lens) == serials
@@ -653,18 +644,16 @@ test "stored times outside the years 0000 to 9999 don't break the lists" {
     _ = created(plant.measure("A", 10.95, on: day(5)))
 
     // An earlier version took these. In UTC, they're in the year before year 0, and in 10000.
-    expect outcome("""
+    save("""
       insert into drift (gauge_id, amount, since, found_at, recorded_by)
       values ({probe}, 0.1, '0001-01-01 00:00:00+01 BC', {day(31)}, 1)
       """)
-      == "saved"
-    expect outcome("""
+    save("""
       insert into calibration
         (gauge_id, certificate, valid_from, valid_until, own_uncertainty, total_uncertainty,
          recorded_by)
       values ({reference}, 'NPL-2', {day(6)}, '9999-12-31 23:59:59-05', 0.001, 0.001, 1)
       """)
-      == "saved"
 
     expect plant.listed() == "A" and plant.listed("/drifts/1/lenses") == "A"
     expect plant.manager.get("/drifts").text_at("items.0.since") == "-000001-12-31T23:00:00.000Z"
@@ -875,29 +864,24 @@ test "a late calibration has to follow the last calibration and check, and outla
 }
 
 test "a register from before late calibrations opens, and takes one under its measurements" {
-  test_db.run(main, before_late_calibrations, autostart: false, () => {
-    expect outcome("insert into gauge (name, unit, tier) values ('blocks', 'mm', 0)") == "saved"
-    expect outcome(new_certificate(reference, from: day(0))) == "saved"
-    expect outcome("""
-      insert into measurement (lens, feature, gauge_id, calibration_id, taken_at, value,
-        lower_limit, upper_limit, recorded_by)
-      values ('A', 'thickness', {reference}, {first_certificate}, {day(5)}, 10.95, 9, 11, 1)
-      """)
-      == "saved"
+  with_upgrade(
+    before_late_calibrations,
+    () => {
+      save(new_gauge("blocks", 0))
+      save(new_certificate(reference, from: day(0)))
+      save(new_measurement("A", day(5), first_certificate, reference))
+    },
+    plant => {
+      _ = created(plant.report_drift(reference, 0.1, since: day(5), found: day(10)))
+      expect plant.figures() == [("A", 0.001, 0.1, first_certificate)]
 
-    scenarios.start([])
-    expect scenarios.becomes_true(10s, () => anonymous().get("/healthz").end is :status(200))
+      _ = created(plant.certify(reference, 0.0005, from: day(3)))
+      expect plant.figures() == [("A", 0.001, 0.1, first_certificate)]
 
-    plant = Factory()
-    _ = created(plant.report_drift(reference, 0.1, since: day(5), found: day(10)))
-    expect plant.figures() == [("A", 0.001, 0.1, first_certificate)]
-
-    _ = created(plant.certify(reference, 0.0005, from: day(3)))
-    expect plant.figures() == [("A", 0.001, 0.1, first_certificate)]
-
-    worse = calibrated(plant.certify(reference, 0.004, from: day(4)))
-    expect plant.figures() == [("A", 0.004, 0.1, worse)]
-  })
+      worse = calibrated(plant.certify(reference, 0.004, from: day(4)))
+      expect plant.figures() == [("A", 0.004, 0.1, worse)]
+    },
+  )
 }
 
 // The first version let another program do that, and no calibration says that it's late for it.
@@ -906,8 +890,8 @@ test "a stored measurement that relies on a replaced calibration is judged alike
     plant = Factory.with_chain()
     _ = created(plant.measure("A", 10.95, on: day(5)))
     worse = calibrated(plant.check(probe, master, 0.5, from: day(10)))
-    expect outcome("alter table measurement disable trigger check_new") == "saved"
-    expect outcome(new_reading("B", on: day(12))) == "saved"
+    save("alter table measurement disable trigger check_new")
+    save(new_measurement("B", on: day(12)))
 
     _ = created(plant.report_drift(master, 0.1, since: day(0), found: day(20)))
     expect plant.figures().map(figures => figures.3) == [check_of_probe, worse]
@@ -1004,13 +988,8 @@ test "a list keeps only the lenses with the status that's asked for" {
 test "every filtered page but the last is full, however far apart its lenses are" {
   with_server(() => {
     plant = Factory.with_chain()
-    expect outcome("""
-      insert into measurement (lens, feature, gauge_id, calibration_id, taken_at, value,
-        lower_limit, upper_limit, recorded_by)
-      select 'L' || 1000 + n, 'thickness', {probe}, {check_of_probe}, {day(5)}, 10.95, 9, 11, 1
-      from generate_series(1, 900) n
-      """)
-      == "saved"
+    expect outcome_together(List.filled_by(900, i => new_measurement("L{1001 + i}"))) == "saved"
+
     _ = created(plant.report_drift(master, 0.1, since: day(0), found: day(10)))
 
     // The server looks through 200 lenses at a time.
@@ -1480,17 +1459,18 @@ test "a gauge's drift during an extension adds to the one that its master passed
 }
 
 test "a register from before extensions opens, and its calibrations can be extended" {
-  test_db.run(main, before_extensions, autostart: false, () => {
-    expect outcome("insert into gauge (name, unit, tier) values ('blocks', 'mm', 0)") == "saved"
-    expect outcome(new_certificate(reference, from: day(0), until: day(10))) == "saved"
-    scenarios.start([])
-    expect scenarios.becomes_true(10s, () => anonymous().get("/healthz").end is :status(200))
-
-    plant = Factory()
-    expect refusal(plant.measure("L-1", 10.95, day(10), reference)) == "409 not_calibrated"
-    _ = created(plant.extend(first_certificate, granted: day(9), until: day(11)))
-    _ = created(plant.measure("L-1", 10.95, day(10), reference))
-  })
+  with_upgrade(
+    before_extensions,
+    () => {
+      save(new_gauge("blocks", 0))
+      save(new_certificate(reference, from: day(0), until: day(10)))
+    },
+    plant => {
+      expect refusal(plant.measure("L-1", 10.95, day(10), reference)) == "409 not_calibrated"
+      _ = created(plant.extend(first_certificate, granted: day(9), until: day(11)))
+      _ = created(plant.measure("L-1", 10.95, day(10), reference))
+    },
+  )
 }
 
 test "another extension has to add time, and end within 30 days of the calibration's own date" {
@@ -1585,7 +1565,7 @@ test "a stored extension that ends before it was granted stands in the way of no
   with_server(() => {
     plant = Factory.with_overdue_gauge()
     (granted, until) = (date("04-20"), date("03-31"))
-    expect outcome(new_extension(check_of_p, granted, until)) == "saved"
+    save(new_extension(check_of_p, granted, until))
 
     _ = created(plant.extend_overdue("02-25", "03-20"))
     _ = created(plant.measure_overdue("03-03"))
@@ -1717,11 +1697,18 @@ fn outcome_of(write: fn() fails error.Error) -> Text {
   "saved"
 }
 
-fn outcome(statement: sql.Statement) -> Text {
+// Runs the statements in one transaction on the scene's database, as another program would.
+fn outcome_together(statements: [sql.Statement]) -> Text {
   with db.Pool = db.new_pool(), db.Db = test_db.of_scene() {
-    outcome_of(() => db.transaction(tx => tx.execute(statement)))
+    outcome_of(() => db.transaction(tx => {
+      for statement in statements { tx.execute(statement) }
+    }))
   }
 }
+
+fn outcome(statement: sql.Statement) -> Text { outcome_together([statement]) }
+
+fn save(statement: sql.Statement) { expect outcome(statement) == "saved" }
 
 // Leaves a row in every table. Nothing refers to calibration 3, measurement 1, or the second report
 // or decision.
@@ -1825,21 +1812,23 @@ fn new_certificate(gauge: Int, from: Moment, until: Moment = day(400)) -> sql.St
     """
 }
 
-fn new_measurement(calibration: CalibrationId, on: Moment) -> sql.Statement {
+// It passes by only 0.05.
+fn new_measurement(
+  lens: Str,
+  on: Moment = day(5),
+  calibration: CalibrationId = check_of_probe,
+  gauge: Int = probe,
+  feature: Str = "thickness",
+) -> sql.Statement {
   """
     insert into measurement (lens, feature, gauge_id, calibration_id, taken_at, value, lower_limit,
       upper_limit, recorded_by)
-    values ('A', 'thickness', {probe}, {calibration}, {on}, 10, 9, 11, 1)
+    values ({lens}, {feature}, {gauge}, {calibration}, {on}, 10.95, 9, 11, 1)
     """
 }
 
-// It passes by only 0.05, under the probe's first calibration.
-fn new_reading(lens: Str, on: Moment = day(5)) -> sql.Statement {
-  """
-    insert into measurement (lens, feature, gauge_id, calibration_id, taken_at, value, lower_limit,
-      upper_limit, recorded_by)
-    values ({lens}, 'thickness', {probe}, {check_of_probe}, {on}, 10.95, 9, 11, 1)
-    """
+fn new_gauge(name: Str, tier: Int) -> sql.Statement {
+  "insert into gauge (name, unit, tier) values ({name}, 'mm', {tier})"
 }
 
 fn new_extension(calibration: CalibrationId, granted: Moment, until: Moment) -> sql.Statement {
@@ -1858,12 +1847,10 @@ test "no statement shortens a calibration, or extends it by over 720 hours in an
     }
 
     // The clocks there go forward on 29 March.
-    with db.Pool = db.new_pool(), db.Db = test_db.of_scene() {
-      expect outcome_of(() => db.transaction(tx => {
-        _ = tx.execute_one<Text>("select set_config('timezone', 'Europe/Berlin', true)")
-        tx.execute(new_extension(check_of_master, due, due + 720h))
-      })) == "saved"
-    }
+    expect outcome_together([
+      "select set_config('timezone', 'Europe/Berlin', true)",
+      new_extension(check_of_master, due, due + 720h),
+    ]) == "saved"
   })
 }
 
@@ -1977,11 +1964,22 @@ test "no statement ties a measurement to a calibration that wasn't in force" {
     second = calibrated(plant.check(probe, master, 0.012, from: day(10), until: day(20)))
 
     refused = "measurement_relies_on_one_in_force"
-    for on in [day(1), day(10), day(20)] { expect outcome(new_measurement(first, on)) == refused }
-    for on in [day(9), day(20)] { expect outcome(new_measurement(second, on)) == refused }
-    expect outcome(new_measurement(check_of_master, on: day(5))) == refused
-    for on in [day(2), day(9)] { expect outcome(new_measurement(first, on)) == "saved" }
-    for on in [day(10), day(19)] { expect outcome(new_measurement(second, on)) == "saved" }
+    for on in [day(1), day(10), day(20)] {
+      expect outcome(new_measurement("A", on, calibration: first)) == refused
+    }
+
+    for on in [day(9), day(20)] {
+      expect outcome(new_measurement("A", on, calibration: second)) == refused
+    }
+
+    expect outcome(new_measurement("A", on: day(5), calibration: check_of_master)) == refused
+    for on in [day(2), day(9)] {
+      expect outcome(new_measurement("A", on, calibration: first)) == "saved"
+    }
+
+    for on in [day(10), day(19)] {
+      expect outcome(new_measurement("A", on, calibration: second)) == "saved"
+    }
   })
 }
 
@@ -2015,12 +2013,12 @@ test "no statement uses a gauge past its due date, unless an extension of its ow
     }
 
     for on in [day(10), day(11), day(15)] {
-      expect outcome(new_measurement(check_of_probe, on)) == "measurement_relies_on_one_in_force"
+      expect outcome(new_measurement("A", on)) == "measurement_relies_on_one_in_force"
       expect outcome(new_check(spare, check_of_master, on)) == "calibration_leads_to_a_certificate"
     }
 
     for on in [day(12), day(14)] {
-      expect outcome(new_measurement(check_of_probe, on)) == "saved"
+      expect outcome(new_measurement("A", on)) == "saved"
       expect outcome(new_check(spare, check_of_master, on)) == "saved"
     }
   })
@@ -2044,35 +2042,35 @@ test "no statement releases one lens's measurement under another's serial number
   })
 }
 
-// Starts on a register from before the database checked any serial number. `import_rows` is run
-// first, when there's a chain like `Factory.with_chain`'s, and its master has drifted by 0.1.
-fn with_upgraded_register(import_rows: fn(), scene: fn(Factory)) {
-  test_db.run(main, before_import_checks, autostart: false, () => {
-    expect outcome("""
-      insert into gauge (name, unit, tier) select 'G' || n, 'mm', n from generate_series(0, 2) n
-      """)
-      == "saved"
-    expect outcome(new_certificate(reference, from: day(0))) == "saved"
-    expect outcome(new_check(master, first_certificate, from: day(1), total: 0.005)) == "saved"
-    expect outcome(new_check(probe, check_of_master, from: day(2), total: 0.013)) == "saved"
-    expect outcome("""
-      insert into drift (gauge_id, amount, since, found_at, recorded_by)
-      values ({master}, 0.1, {day(0)}, {day(10)}, 1)
-      """)
-      == "saved"
-    import_rows()
-
+// Starts the server on a database that had only run `old_steps`, and that `add_rows` then filled.
+fn with_upgrade(old_steps: [db.Step], add_rows: fn(), scene: fn(Factory)) {
+  test_db.run(main, old_steps, autostart: false, () => {
+    add_rows()
     scenarios.start([])
     expect scenarios.becomes_true(10s, () => anonymous().get("/healthz").end is :status(200))
     scene(Factory())
   })
 }
 
+// Saves a chain like `Factory.with_chain`'s, whose master has drifted by 0.1.
+fn save_drifted_chain() {
+  for tier in 0..3 { save(new_gauge("G{tier}", tier)) }
+  save(new_certificate(reference, from: day(0)))
+  save(new_check(master, first_certificate, from: day(1), total: 0.005))
+  save(new_check(probe, check_of_master, from: day(2), total: 0.013))
+  save("""
+    insert into drift (gauge_id, amount, since, found_at, recorded_by)
+    values ({master}, 0.1, {day(0)}, {day(10)}, 1)
+    """)
+}
+
 test "a stored release of one lens's measurement under another's serial number releases neither" {
-  with_upgraded_register(
+  with_upgrade(
+    before_import_checks,
     () => {
-      for lens in ["L-1", "L-2"] { expect outcome(new_reading(lens)) == "saved" }
-      expect outcome(new_release("L-1", measurement: 2)) == "saved"
+      save_drifted_chain()
+      for lens in ["L-1", "L-2"] { save(new_measurement(lens)) }
+      save(new_release("L-1", measurement: 2))
     },
     plant => {
       expect plant.progress("L-1") == "open: 1 open" and plant.progress("L-2") == "open: 2 open"
@@ -2098,10 +2096,12 @@ test "whatever releases were imported, a lens has the same status everywhere" (s
     (lens, if is_answered { LensStatus.released } else { LensStatus.open })
   })
 
-  with_upgraded_register(
+  with_upgrade(
+    before_import_checks,
     () => {
-      for lens in measured { expect outcome(new_reading(lens)) == "saved" }
-      for (lens, id) in releases { expect outcome(new_release(lens, id)) == "saved" }
+      save_drifted_chain()
+      for lens in measured { save(new_measurement(lens)) }
+      for (lens, id) in releases { save(new_release(lens, id)) }
     },
     plant => {
       for (lens, status) in expected { expect plant.lens_status(lens) == status.name }
@@ -2134,11 +2134,11 @@ test "no statement adds a lens that can't be looked up or scrapped" {
     plant = Factory.with_chain()
     _ = created(plant.report_drift(master, 0.1, since: day(0), found: day(10)))
     for lens in bad_serials {
-      expect (lens, outcome(new_reading(lens))) == (lens, "error 23514")
+      expect (lens, outcome(new_measurement(lens))) == (lens, "error 23514")
     }
 
     longest = "\u{e9}".repeat(100)
-    expect outcome(new_reading(longest)) == "saved"
+    expect outcome(new_measurement(longest)) == "saved"
     expect plant.lens_status(longest) == "open"
     _ = created(plant.scrap(longest))
   })
@@ -2146,7 +2146,7 @@ test "no statement adds a lens that can't be looked up or scrapped" {
 
 // Imports a doubtful lens, which has to be refused just if the routes would refuse its name.
 fn Factory.expect_same_verdict(self, lens: Str) {
-  is_saved = outcome(new_reading(lens)) == "saved"
+  is_saved = outcome(new_measurement(lens)) == "saved"
   answers = [@inspector.get("/lens-status?lens={lens.percent_encode()}"), @scrap(lens)]
   expect (lens, answers.map(reply => reply.status()))
     == (lens, if is_saved { [200, 201] } else { [400, 400] })
@@ -2180,9 +2180,11 @@ test "the database and the routes agree on any serial number" (lens: Text) {
 
 test "a stored lens with a bad serial number stays listed after an upgrade, and can be released" {
   serials = bad_serials + ["z"]
-  with_upgraded_register(
+  with_upgrade(
+    before_import_checks,
     () => {
-      for lens in serials { expect outcome(new_reading(lens)) == "saved" }
+      save_drifted_chain()
+      for lens in serials { save(new_measurement(lens)) }
     },
     plant => {
       for status in ["", "open"] {
@@ -2206,12 +2208,10 @@ test "a stored lens with a bad serial number stays listed after an upgrade, and 
 test "a writer's temporary table doesn't hide a measurement from the rule against backdating" {
   with_server(() => {
     _ = created(Factory.with_chain().measure("A", 10, on: day(5), gauge: reference))
-    with db.Pool = db.new_pool(), db.Db = test_db.of_scene() {
-      expect outcome_of(() => db.transaction(tx => {
-        tx.execute("create temporary table measurement (like public.measurement) on commit drop")
-        tx.execute(new_certificate(reference, from: day(4), until: day(5)))
-      })) == "calibration_is_not_backdated"
-    }
+    expect outcome_together([
+      "create temporary table measurement (like public.measurement) on commit drop",
+      new_certificate(reference, from: day(4), until: day(5)),
+    ]) == "calibration_is_not_backdated"
   })
 }
 
@@ -2246,7 +2246,7 @@ test "two statements that overlap can't hide a measurement from a late calibrati
         if i == 0 {
           new_check(probe, check_of_master, from: day(5))
         } else {
-          new_measurement(check_of_probe, on: day(6))
+          new_measurement("A", on: day(6))
         }
       ),
     )
@@ -2258,7 +2258,7 @@ test "a writer that isn't serializable adds no calibration or measurement" {
   with_server(() => {
     _ = Factory.with_chain()
     for statement in [
-      new_measurement(check_of_probe, on: day(4)),
+      new_measurement("A", on: day(4)),
       new_check(probe, check_of_master, from: day(5)),
     ] {
       with db.Pool = db.new_pool(), db.Db = test_db.of_scene() {
