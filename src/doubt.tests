@@ -1,5 +1,5 @@
 import server/row_ids { Id }
-import ./factory { day, master, probe, reference }
+import ./tests/helpers/factory { day, master, probe, reference }
 
 fn calibrated(gauge: Int, on: Int) -> Calibration {
   Calibration {

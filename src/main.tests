@@ -1,5 +1,4 @@
 // These tests run the real server beside an empty database, on a simulated network and clock.
-import error
 import json
 import keys { FakeKeys }
 import random
@@ -9,19 +8,27 @@ import time
 import server/access_test { Customer }
 import server/db { Schema }
 import server/request_search
+import server/row_ids { Id }
 import server/scenarios { Reply, TestClient, anonymous }
 import server/test_db
-import ./factory {
-  Factory, admin, admin_token, calibrated, check_of_master, check_of_probe, first_certificate,
-  created, date, day, hire, master, probe, reference, refusal, with_token,
-}
-import server/row_ids { Id }
-import ./access { CalibrationId }
+import ./access { CalibrationId, Role }
+import ./calibrations
 import ./chains
-import ./lenses { Assessor, DoubtfulLens }
-import ./model { Model }
+import ./database
+import ./drifts
+import ./lenses { DoubtfulLens }
 import ./quantities { Quantity, StatedError }
 import ./status { LensStatus }
+import ./tests/helpers/factory {
+  Factory, ListedDoubt, admin, admin_token, calibrated, check_of_m, check_of_master, check_of_probe,
+  created, date, day, first_certificate, gauge_m, gauge_n, hire, master, probe, reference,
+  reference_a, reference_b, refusal, with_token,
+}
+import ./tests/helpers/model { Model }
+import ./tests/helpers/statements {
+  new_certificate, new_check, new_extension, new_gauge, new_measurement, new_release, outcome,
+  outcome_of, outcome_together, save,
+}
 
 with scenarios
 
@@ -193,11 +200,6 @@ test "a certificate can't be valid past the year 9999 in UTC" {
 }
 
 // ## Measurements
-
-fn Factory.chain(self, of: Str) -> List<Text> {
-  chain = json.decode<List<chains.Calibration>>(@manager.get(of).body)
-  chain.map(link => "{link.id.value}: {link.total_uncertainty}")
-}
 
 test "a measurement keeps the chain that was in force, even if it's entered after better ones" {
   with_server(() => {
@@ -416,11 +418,6 @@ test "every route refuses a time outside the years 0000 to 9999, and returns any
 
 // ## Drift
 
-fn Factory.affected_checks(self, drift: Int) -> List<CalibrationId> {
-  page = json.parse(@manager.get("/drifts/{drift}/checks").body)
-  page.at("items").items().map(check => Id(check.at("id").int()))
-}
-
 test "a drift is followed down through the checks that were made while it lasted" {
   with_server(() => {
     plant = Factory.with_chain()
@@ -452,24 +449,6 @@ test "a drift needs a gauge, an amount and a period in the past" {
 }
 
 // ## Doubtful lenses
-
-// Reads all the pages of a list, which are small so that there are several.
-fn Factory.read_list(self, path: Str, status: Str = "", limit: Int = 2) -> List<DoubtfulLens> {
-  filter: Text = if status == "" { "" } else { "&status={status}" }
-  var lenses = List<DoubtfulLens>(), after = ""
-  loop {
-    reply = @manager.get("{path}?limit={limit}&after={after}{filter}")
-    page = json.decode<db.Page<DoubtfulLens>>(reply.body)
-    expect page.next is none or page.items.size == limit
-    expect after == "" or page.items.size > 0
-    lenses.extend(page.items)
-    after = page.next else return lenses
-  }
-}
-
-fn Factory.listed(self, path: Str = "/doubtful-lenses", status: Str = "") -> Text {
-  @read_list(path, status).map(listed => listed.lens).join(" ")
-}
 
 test "a lens is listed if it passed by less than the uncertainty plus the drift" {
   with_server(() => {
@@ -686,102 +665,20 @@ test "a withdrawn report stays on record, and only the others count" {
 
 // ## Late calibrations
 
-// The gauges of the two chains.
-const reference_a = 1
-const reference_b = 2
-const gauge_m = 3
-const gauge_n = 4
-
-// M's check on 1 February.
-const check_of_m: CalibrationId = Id(3)
-
-const year_2100 = time.parse("2100-01-01T00:00:00Z") else panic("that's a time")
-
-// References A and B were certified on 1 January, to 0.0003. On 1 February, M was checked against A
-// and N against B, each to a total of 0.0005. On 2 March, M passed L-1 by 0.001, as measurement 1.
-fn Factory.with_two_chains() -> Factory {
-  plant = Factory()
-  for name in ["A", "B"] {
-    gauge = created(plant.add_gauge(name, 0))
-    _ = created(plant.certify(gauge, 0.0003, date("01-01"), year_2100))
-  }
-
-  for (name, against) in [("M", reference_a), ("N", reference_b)] {
-    gauge = created(plant.add_gauge(name, 1))
-    _ = created(plant.check(gauge, against, 0.0004, date("02-01"), year_2100))
-  }
-
-  plant.pass_narrowly("L-1")
-  plant
-}
-
-// The same, where report 1 is that A drifted by 0.002, so L-1 is open. So are any further lenses,
-// which M passed just as it did L-1. L-2 is measurement 2, and so on.
-fn Factory.with_recall(lenses: Int = 1) -> Factory {
-  plant = Factory.with_two_chains()
-  for n in 2..=lenses { plant.pass_narrowly("L-{n}") }
-  _ = plant.find_drift(reference_a, 0.002)
-  plant
-}
-
-// Measures against the limits of these two chains' lenses, which are 1.99 and 2.01.
-fn Factory.measure_with(
-  self,
-  gauge: Int,
-  lens: Str,
-  value: Quantity,
-  on: Moment,
-  feature: Str = "thickness",
-) -> Reply {
-  @measure(lens, value, on, gauge, 1.99, 2.01, feature)
-}
-
-fn Factory.pass_narrowly(self, lens: Str, on: Moment = date("03-02")) {
-  _ = created(@measure_with(gauge_m, lens, 2.009, on))
-}
-
-// Measures with N, which A's drift doesn't reach, and returns the measurement's id.
-fn Factory.retest(
-  self,
-  lens: Str,
-  value: Quantity,
-  on: Moment = date("04-02"),
-  feature: Str = "thickness",
-) -> Int {
-  created(@measure_with(gauge_n, lens, value, on, feature))
-}
-
-// Reports that a gauge drifted from 1 January and was found on 1 April, and returns the report's
-// id.
-fn Factory.find_drift(self, gauge: Int, amount: Quantity) -> Int {
-  created(@report_drift(gauge, amount, date("01-01"), date("04-01")))
-}
-
-// A doubt's lens, uncertainty, drift and calibration.
-type Figures = (Text, Quantity, Quantity, CalibrationId)
-
-// Reads one drift's list, or else the whole one.
-fn Factory.figures(self, drift: Int? = none) -> List<Figures> {
-  path = if drift is some(id) { "/drifts/{id}/lenses" } else { "/doubtful-lenses" }
-  @read_list(path).flat_map(listed => listed.doubts.map(why => {
-    (copy listed.lens, why.uncertainty, why.drift, why.calibration_id)
-  }))
-}
-
 test "a late check's chain judges the measurements since its date, which keep their own too" {
   with_server(() => {
     plant = Factory.with_two_chains()
     late = calibrated(plant.check(gauge_m, reference_b, 0.0004, date("03-01")))
     plant.pass_narrowly("L-2", date("03-03"))
     of_b = plant.find_drift(reference_b, 0.002)
-    by_late: List<Figures> = [("L-1", 0.0005, 0.002, late), ("L-2", 0.0005, 0.002, late)]
+    by_late: List<ListedDoubt> = [("L-1", 0.0005, 0.002, late), ("L-2", 0.0005, 0.002, late)]
     expect plant.figures(of_b) == by_late
     expect plant.manager.get("/measurements").int_at("items.0.calibration_id") == check_of_m.value
     expect plant.chain("/measurements/1/chain") == ["3: 0.000500", "1: 0.000300"]
 
     // The worse chain gives the figures in every list.
     of_a = plant.find_drift(reference_a, 0.003)
-    by_february: Figures = ("L-1", 0.0005, 0.003, check_of_m)
+    by_february: ListedDoubt = ("L-1", 0.0005, 0.003, check_of_m)
     expect plant.figures(of_a) == [by_february]
     expect plant.figures(of_b) == [by_february, by_late[1]]
     expect plant.figures() == [by_february, by_late[1]]
@@ -795,7 +692,7 @@ test "a late check doesn't repair a measurement that its gauge's drift had spoil
   with_server(() => {
     plant = Factory.with_two_chains()
     drift = created(plant.report_drift(gauge_m, 0.002, date("02-01"), date("02-28")))
-    listed: List<Figures> = [("L-1", 0.0005, 0.002, check_of_m)]
+    listed: List<ListedDoubt> = [("L-1", 0.0005, 0.002, check_of_m)]
     expect plant.figures() == listed
 
     _ = created(plant.check(gauge_m, reference_b, 0.0001, date("03-01")))
@@ -811,7 +708,7 @@ test "a drift that began after a late check's date reaches the chain that a meas
 
     // With the late check's uncertainty, L-1 would be safe.
     drift = created(plant.report_drift(gauge_m, 0.0006, date("03-02"), date("03-04")))
-    listed: List<Figures> = [("L-1", 0.0005, 0.0006, check_of_m)]
+    listed: List<ListedDoubt> = [("L-1", 0.0005, 0.0006, check_of_m)]
     expect plant.figures() == listed and plant.figures(drift) == listed
   })
 }
@@ -825,7 +722,7 @@ test "each chain is judged alone, and a drift lists a lens only by a chain that 
     expect plant.figures() == []
 
     larger = plant.find_drift(reference_b, 0.0006)
-    listed: List<Figures> = [("L-1", 0.0005, 0.0006, late)]
+    listed: List<ListedDoubt> = [("L-1", 0.0005, 0.0006, late)]
     for has_second_check in [false, true] {
       if has_second_check {
         _ = created(plant.check(gauge_m, reference_a, 0.0004, date("03-02")))
@@ -901,18 +798,6 @@ test "a stored measurement that relies on a replaced calibration is judged alike
 
 // ## Closing a recall
 
-// Describes a listed lens, as in "open: 1 cleared by 5, 6 open". The numbers are measurements' ids.
-fn Factory.progress(self, lens: Str, path: Str = "/doubtful-lenses") -> Text {
-  [listed] = @read_list(path).filter(each => each.lens == lens) else return "unlisted"
-  expect @lens_status(lens) == listed.status.name
-  doubts = listed.doubts.map(why => {
-    retest: Text = if why.retest_id is some(id) { " by {id.value}" } else { "" }
-    "{why.measurement.id.value} {why.status.name}{retest}"
-  })
-
-  "{listed.status.name}: {doubts.join(", ")}"
-}
-
 test "a retest clears a doubt, fails it or leaves it open, and changes no figure" {
   with_server(() => {
     plant = Factory.with_recall(lenses: 4)
@@ -929,7 +814,7 @@ test "a retest clears a doubt, fails it or leaves it open, and changes no figure
     }
 
     expect plant.figures()
-      == List.filled_by<Figures>(4, i => ("L-{i + 1}", 0.0005, 0.002, check_of_m))
+      == List.filled_by<ListedDoubt>(4, i => ("L-{i + 1}", 0.0005, 0.002, check_of_m))
     page = plant.manager.get("/doubtful-lenses")
     expect page.text_at("items.0.status") == "cleared"
     expect page.text_at("items.0.doubts.0.status") == "cleared"
@@ -1684,32 +1569,6 @@ test "when extensions to one date race, only one is saved" {
 
 // ## What the database refuses by itself
 
-// Returns "saved", or else what refused the write, so that a misspelled one can't pass a test.
-fn outcome_of(write: fn() fails error.Error) -> Text {
-  write() catch e {
-    return match e.cause {
-      :rejected => copy "{e.detail()}".trim_prefix("it broke the rule ")
-      :foreign_key(_) => "a foreign key"
-      else => if e.status == 503 { "a conflict" } else { "error {e.code}" }
-    }
-  }
-
-  "saved"
-}
-
-// Runs the statements in one transaction on the scene's database, as another program would.
-fn outcome_together(statements: [sql.Statement]) -> Text {
-  with db.Pool = db.new_pool(), db.Db = test_db.of_scene() {
-    outcome_of(() => db.transaction(tx => {
-      for statement in statements { tx.execute(statement) }
-    }))
-  }
-}
-
-fn outcome(statement: sql.Statement) -> Text { outcome_together([statement]) }
-
-fn save(statement: sql.Statement) { expect outcome(statement) == "saved" }
-
 // Leaves a row in every table. Nothing refers to calibration 3, measurement 1, or the second report
 // or decision.
 fn fill_register() -> Factory {
@@ -1784,58 +1643,6 @@ test "no statement removes what's recorded, or empties a table" {
     expect outcome("truncate gauge cascade") == cannot_truncate
     expect outcome("truncate account cascade") == cannot_truncate
   })
-}
-
-// `against` is the calibration of the master that the check relies on.
-fn new_check(
-  gauge: Int,
-  against: CalibrationId,
-  from: Moment,
-  own: Quantity = 0.001,
-  total: Quantity = 1,
-) -> sql.Statement {
-  """
-    insert into calibration
-      (gauge_id, master_id, master_calibration_id, valid_from, valid_until, own_uncertainty,
-       total_uncertainty, recorded_by)
-    values ({gauge}, (select gauge_id from calibration where id = {against}), {against}, {from},
-      {day(400)}, {own}, {total}, 1)
-    """
-}
-
-fn new_certificate(gauge: Int, from: Moment, until: Moment = day(400)) -> sql.Statement {
-  """
-    insert into calibration
-      (gauge_id, certificate, valid_from, valid_until, own_uncertainty, total_uncertainty,
-       recorded_by)
-    values ({gauge}, 'NPL-1', {from}, {until}, 0.001, 0.001, 1)
-    """
-}
-
-// It passes by only 0.05.
-fn new_measurement(
-  lens: Str,
-  on: Moment = day(5),
-  calibration: CalibrationId = check_of_probe,
-  gauge: Int = probe,
-  feature: Str = "thickness",
-) -> sql.Statement {
-  """
-    insert into measurement (lens, feature, gauge_id, calibration_id, taken_at, value, lower_limit,
-      upper_limit, recorded_by)
-    values ({lens}, {feature}, {gauge}, {calibration}, {on}, 10.95, 9, 11, 1)
-    """
-}
-
-fn new_gauge(name: Str, tier: Int) -> sql.Statement {
-  "insert into gauge (name, unit, tier) values ({name}, 'mm', {tier})"
-}
-
-fn new_extension(calibration: CalibrationId, granted: Moment, until: Moment) -> sql.Statement {
-  """
-    insert into extension (calibration_id, granted_at, valid_until, reason, recorded_by)
-    values ({calibration}, {granted}, {until}, 'imported', 1)
-    """
 }
 
 test "no statement shortens a calibration, or extends it by over 720 hours in any time zone" {
@@ -2022,13 +1829,6 @@ test "no statement uses a gauge past its due date, unless an extension of its ow
       expect outcome(new_check(spare, check_of_master, on)) == "saved"
     }
   })
-}
-
-fn new_release(lens: Str, measurement: Int) -> sql.Statement {
-  """
-    insert into decision (action, lens, measurement_id, up_to, reason, recorded_by)
-    values ('release', {lens}, {measurement}, 1, 'imported', 1)
-    """
 }
 
 test "no statement releases one lens's measurement under another's serial number" {
@@ -2546,18 +2346,6 @@ fn History.expect_same_reach(self) {
         }
       }
     }
-  }
-}
-
-// Assesses one lens at a time, as a long list does its batches, with the bases that earlier ones
-// left.
-fn Factory.expect_same_in_batches(self) {
-  listed = @read_list("/doubtful-lenses")
-  with db.Pool = db.new_pool(), db.Db = test_db.of_scene() {
-    expect listed == db.snapshot(tx => {
-      var assessor = Assessor(edit tx)
-      listed.flat_map(each => assessor.assess(edit tx, [each.lens]))
-    })
   }
 }
 
