@@ -1,4 +1,5 @@
-// These tests run the real server beside an empty database, on a simulated network and clock.
+// How a test runs the real server beside an empty database, on a simulated network and clock, and
+// the tests that cover all of it. Each subject's tests are in a file of their own in tests/.
 import json
 import keys { FakeKeys }
 import random
@@ -9,9 +10,9 @@ import server/access_test { Customer }
 import server/db { Schema }
 import server/request_search
 import server/row_ids { Id }
-import server/scenarios { Reply, TestClient, anonymous }
+import server/scenarios { Reply, anonymous }
 import server/test_db
-import ./access { CalibrationId, Role }
+import ./access { CalibrationId }
 import ./calibrations
 import ./chains
 import ./database
@@ -21,398 +22,32 @@ import ./quantities { Quantity, StatedError }
 import ./status { LensStatus }
 import ./tests/helpers/factory {
   Factory, ListedDoubt, admin, admin_token, calibrated, check_of_m, check_of_master, check_of_probe,
-  created, date, day, first_certificate, gauge_m, gauge_n, hire, master, probe, reference,
-  reference_a, reference_b, refusal, with_token,
+  created, date, day, first_certificate, gauge_m, gauge_n, master, probe, reference, reference_b,
+  refusal,
 }
 import ./tests/helpers/model { Model }
 import ./tests/helpers/statements {
-  new_certificate, new_check, new_extension, new_gauge, new_measurement, new_release, outcome,
-  outcome_of, outcome_together, save,
+  new_certificate, new_check, new_extension, new_measurement, new_release, outcome, outcome_of,
+  outcome_together, save,
 }
 
 with scenarios
+with Keys, KeyChecks = server_keys()
 
 // The test database accepts any client, so its password is empty.
-with Keys, KeyChecks =
+pub fn server_keys() -> FakeKeys {
   FakeKeys.with_keys([("DATABASE_URL", "".bytes), ("ADMIN_TOKEN", admin_token.bytes)])
-
-fn with_server(scene: fn()) { test_db.run(main, database.Migrations.steps, scene) }
-
-// The migrations that older versions had run.
-const before_late_calibrations = database.first_steps
-
-const before_extensions =
-  before_late_calibrations + database.late_calibration_steps + database.decision_steps
-
-const before_import_checks = before_extensions + database.extension_steps
-
-// ## Accounts and gauges
-
-test "only an admin hands out tokens, and a new token ends the last one" {
-  with_server(() => {
-    manager = hire("quality_manager")
-    expect manager.get("/gauges").status() == 200 and anonymous().get("/gauges").status() == 401
-    expect manager.post("/accounts/2/token", "").status() == 403
-    expect admin().post("/accounts/2/token", "").status() == 201
-    expect manager.get("/gauges").status() == 401
-  })
 }
 
-// Gives an account a token, as an earlier version of the server may have done.
-fn store_token(account: Int, token: Str) {
-  save("update account set token_hash = sha256(convert_to({token}, 'UTF8')) where id = {account}")
-}
+pub fn with_server(scene: fn()) { test_db.run(main, database.Migrations.steps, scene) }
 
-test "only ADMIN_TOKEN signs in as account 1" {
-  with_server(() => {
-    store_token(1, "issued earlier")
-    expect with_token("former admin", "issued earlier").get("/gauges").status() == 401
-    expect refusal(admin().post("/accounts/1/token", "")) == "409 built_in"
-    expect admin().get("/accounts").status() == 200
-  })
-}
-
-test "changing ADMIN_TOKEN, and the token of each other account, shuts everyone out" {
-  was_issued_earlier = each(false, true)
-  with_server(() => {
-    var everyone: List<TestClient> = [admin()]
-    for role in Role.all { everyone.push(hire(role.name)) }
-    accounts = json.parse(admin().get("/accounts").body)
-    ids = accounts.at("items").items().map(account => account.at("id").int())
-
-    // Try to get a token for every account.
-    for id in ids {
-      if was_issued_earlier {
-        store_token(id, "token {id}")
-        everyone.push(with_token("account {id}", "token {id}"))
-      } else if json.parse(admin().post("/accounts/{id}/token", "").body).at("token").opt_text()
-          is some(token) {
-        everyone.push(with_token("account {id}", token))
-      }
-    }
-
-    expect everyone[everyone.size - 1].get("/gauges").status() == 200
-
-    Keys.put("ADMIN_TOKEN", "the next admin's token".bytes)
+// Starts the server on a database that had only run `old_steps`, and that `add_rows` then filled.
+pub fn with_upgrade(old_steps: [db.Step], add_rows: fn(), scene: fn(Factory)) {
+  test_db.run(main, old_steps, autostart: false, () => {
+    add_rows()
     scenarios.start([])
-    for id in ids[1..] {
-      reply = with_token("next admin", "the next admin's token").post("/accounts/{id}/token", "")
-      expect reply.status() == 201
-    }
-
-    for client in everyone { expect client.get("/gauges").status() == 401 }
-  })
-}
-
-test "only an admin pages through the accounts, and sees no token or hash" {
-  with_server(() => {
-    plant = Factory()
-    first = admin().get("/accounts?limit=3")
-    expect first.json_at("items")
-      == `[{"id":1,"name":"admin","role":"admin"},{"id":2,"name":"technician","role":"technician"},`
-        + `{"id":3,"name":"inspector","role":"inspector"}]`
-    expect admin().get("/accounts?after={first.text_at("next")}").body
-      == `{"items":[{"id":4,"name":"quality_manager","role":"quality_manager"}]}`
-    for other in [plant.technician, plant.inspector, plant.manager] {
-      expect other.get("/accounts").status() == 403
-    }
-  })
-}
-
-test "a technician registers each gauge once" {
-  with_server(() => {
-    plant = Factory()
-    _ = created(plant.add_gauge("blocks", 0))
-    expect refusal(plant.add_gauge("blocks", 1)) == "409 name_taken"
-    for name in ["", "blocks ", "a\u{0}b"] { expect plant.add_gauge(name, 1).status() == 400 }
-    for tier in [-1, 100] { expect plant.add_gauge("probe", tier).status() == 400 }
-    expect plant.inspector.post("/gauges", `{"name":"probe","unit":"mm","tier":1}`).status() == 403
-    expect plant.inspector.get("/gauges").json_at("items")
-      == `[{"id":1,"name":"blocks","unit":"mm","tier":0}]`
-  })
-}
-
-// ## Calibrations
-
-test "a check adds to the uncertainty that its master had at the time" {
-  with_server(() => {
-    plant = Factory.with_chain()
-    _ = created(plant.certify(reference, 0.0075, from: day(10)))
-    expect plant.check(master, reference, 0.004, from: day(9)).json_at("total_uncertainty")
-      == "0.005000"
-    expect plant.check(master, reference, 0.004, from: day(10)).json_at("total_uncertainty")
-      == "0.008500"
-    expect plant.inspector.get("/gauges/{master}/calibrations").int_at("items.size") == 3
-  })
-}
-
-test "a check needs a better master, in the same unit and in calibration" {
-  with_server(() => {
-    plant = Factory.with_chain()
-    expect refusal(plant.check(master, probe, 0.001, from: day(5))) == "409 master_not_better"
-    expect refusal(plant.check(master, master, 0.001, from: day(5))) == "409 master_not_better"
-    expect refusal(plant.certify(master, 0.001, from: day(5))) == "409 not_a_reference"
-    expect plant.check(probe, 99, 0.001, from: day(5)).status() == 404
-
-    focimeter = created(plant.add_gauge("focimeter", 1, "dioptre"))
-    expect refusal(plant.check(focimeter, reference, 0.001, from: day(5))) == "409 units_differ"
-
-    spare = created(plant.add_gauge("spare", 0))
-    _ = created(plant.certify(spare, 0.001, from: day(6), until: day(8)))
-    for from in [day(5), day(8)] {
-      expect refusal(plant.check(probe, spare, 0.001, from)) == "409 not_calibrated"
-    }
-
-    _ = created(plant.check(probe, spare, 0.001, from: day(6)))
-  })
-}
-
-test "a calibration needs an uncertainty, and a period that has begun" {
-  with_server(() => {
-    plant = Factory.with_chain()
-    expect plant.check(probe, master, 0, from: day(5)).status() == 400
-    expect plant.certify(reference, -0.001, from: day(5)).status() == 400
-    expect refusal(plant.check(probe, master, 0.001, from: day(5), until: day(5)))
-      == "400 empty_period"
-    expect refusal(plant.check(probe, master, 0.001, from: day(60))) == "400 future"
-  })
-}
-
-test "a calibration can't be dated before its gauge's last calibration or use as a master" {
-  with_server(() => {
-    plant = Factory.with_chain()
-    expect refusal(plant.check(probe, master, 0.001, from: day(2))) == "409 backdated"
-    _ = created(plant.check(probe, master, 0.001, from: day(10)))
-    expect refusal(plant.check(master, reference, 0.001, from: day(10))) == "409 backdated"
-    _ = created(plant.check(master, reference, 0.001, from: day(11)))
-  })
-}
-
-test "a certificate can't be valid past the year 9999 in UTC" {
-  with_server(() => {
-    plant = Factory.with_chain()
-    path = "/gauges/{reference}/certificates"
-    body = `{"certificate":"NPL-2","uncertainty":0.003,"valid_from":"2027-02-01T00:00:00Z",`
-      + `"valid_until":"9999-12-31T23:59:59Z"}`
-    expect plant.technician.post(path, body.replace("59Z", "59-05:00")).status() == 400
-    expect plant.technician.post(path, body).text_at("valid_until") == "9999-12-31T23:59:59.000Z"
-  })
-}
-
-// ## Measurements
-
-test "a measurement keeps the chain that was in force, even if it's entered after better ones" {
-  with_server(() => {
-    plant = Factory.with_chain()
-    early = created(plant.measure("A", 10, on: day(5)))
-    _ = created(plant.certify(reference, 0.0003, from: day(10)))
-    _ = created(plant.check(master, reference, 0.0004, from: day(11)))
-    _ = created(plant.check(probe, master, 0.0012, from: day(12)))
-    late = created(plant.measure("B", 10, on: day(11)))
-    after = created(plant.measure("B", 10, on: day(12)))
-
-    first: List<Text> = ["3: 0.013000", "2: 0.005000", "1: 0.003000"]
-    second: List<Text> = ["6: 0.001300", "5: 0.000500", "4: 0.000300"]
-    expect plant.chain("/measurements/{early}/chain") == first
-    expect plant.chain("/measurements/{late}/chain") == first
-    expect plant.chain("/measurements/{after}/chain") == second
-    expect plant.chain("/gauges/{probe}/chain?at={day(11)}") == first
-    expect plant.chain("/gauges/{probe}/chain") == second
-    expect plant.manager.get("/measurements?lens=B").int_at("items.size") == 2
-  })
-}
-
-test "a late calibration changes no measurement, and later entries rely on it" {
-  with_server(() => {
-    plant = Factory.with_chain()
-    _ = created(plant.measure("A", 10, on: day(5)))
-    before = plant.manager.get("/measurements?lens=A").body
-    for from in [day(4), day(5)] {
-      late = calibrated(plant.check(probe, master, 0.001, from))
-      expect plant.manager.get("/measurements?lens=A").body == before
-      expect plant.measure("B", 10, on: day(5)).int_at("calibration_id") == late.value
-      expect plant.measure("B", 10, on: day(3)).int_at("calibration_id") == check_of_probe.value
-    }
-  })
-}
-
-test "a gauge that's out of calibration measures nothing" {
-  with_server(() => {
-    plant = Factory.with_chain()
-    _ = created(plant.check(probe, master, 0.012, from: day(5), until: day(7)))
-    for on in [day(1), day(7)] {
-      expect refusal(plant.measure("A", 10, on)) == "409 not_calibrated"
-    }
-
-    expect refusal(plant.measure("A", 10, on: day(60), gauge: master)) == "400 future"
-    expect plant.measure("A", 10, on: day(6), gauge: 99).status() == 404
-    expect plant.measure("A", 11.25, on: day(6)).json_at("margin") == "-0.250000"
-  })
-}
-
-test "a measurement is refused if its limits are reversed, or its value would be rounded" {
-  with_server(() => {
-    plant = Factory.with_chain()
-    body = `{"lens":"A","feature":"sag","gauge_id":3,"taken_at":"2027-02-01T00:00:00Z",`
-      + `"value":10,"lower_limit":9,"upper_limit":11}`
-    expect refusal(plant.inspector.post("/measurements", body.replace(":11", ":8")))
-      == "400 limits_reversed"
-    expect plant.inspector.post("/measurements", body.replace(":10", ":11.0000001")).status() == 400
-    _ = created(plant.inspector.post("/measurements", body))
-  })
-}
-
-test "an invisible character doesn't make one lens into two" {
-  with_server(() => {
-    plant = Factory.with_chain()
-    for lens in ["L-2", "Lé 2", "日本-2"] { _ = created(plant.measure(lens, 10, on: day(5))) }
-    for lens in ["\u{feff}L-2", "L-2\u{200b}", "L\n2", "L\u{a0}2", "L-2 ", ""] {
-      expect plant.measure(lens, 10, on: day(5)).status() == 400
-    }
-  })
-}
-
-// The first and last of each run of controls, unusual spaces and invisible characters.
-const hidden_runs: List<(u32, u32)> = [
-  (0x0000, 0x001f),
-  (0x007f, 0x00a0),
-  (0x00ad, 0x00ad),
-  (0x1680, 0x1680),
-  (0x2000, 0x200f),
-  (0x2028, 0x202f),
-  (0x205f, 0x206f),
-  (0x3000, 0x3000),
-  (0xfeff, 0xfeff),
-]
-
-test "a serial number or a feature can't hold any hidden character, but may hold those beside it" {
-  with_server(() => {
-    plant = Factory.with_chain()
-    for (first, last) in hidden_runs {
-      for code in max(first, 1) - 1..=last + 1 {
-        name = "L{Char.of(code) else panic("none of these is a surrogate")}2"
-        status = if first <= code <= last { 400 } else { 201 }
-        expect (code, plant.measure(name, 10, on: day(5)).status()) == (code, status)
-        expect (code, plant.measure("A", 10, on: day(5), feature: name).status()) == (code, status)
-      }
-    }
-  })
-}
-
-test "when a check races later measurements, its chain judges them whichever is saved first" {
-  with_server(() => {
-    plant = Factory.with_chain()
-    spare = created(plant.add_gauge("spare", 0))
-    _ = created(plant.certify(spare, 0.003, from: day(0)))
-    _ = created(plant.report_drift(spare, 0.1, since: day(0), found: day(50)))
-
-    check_at = each(0..3)
-    replies = simulate(only: [], () => tasks.map_index(3, i => if i == check_at {
-      plant.check(probe, spare, 0.004, from: day(10))
-    } else {
-      plant.measure("L{i}", 10.95, on: day(11 + i))
-    }))
-
-    ids = replies.map(reply => created(reply))
-    listed = plant.figures()
-    expect listed.size == 2 and listed.all(figures => figures.3.value == ids[check_at])
-  })
-}
-
-test "when a certificate races later checks, it's either relied on by all of them or refused" {
-  with_server(() => {
-    plant = Factory.with_chain()
-    replies = simulate(only: [], () => tasks.map_index(3, i => match i {
-      0 => plant.certify(reference, 0.003, from: day(10))
-      1 => plant.check(master, reference, 0.004, from: day(11))
-      else => plant.check(probe, reference, 0.004, from: day(11))
-    }))
-
-    certificate = replies[0]
-    for check in replies[1..] {
-      expect check.status() == 201
-      if certificate.status() == 201 {
-        expect check.int_at("master_calibration_id") == certificate.int_at("id")
-      } else {
-        expect refusal(certificate) == "409 backdated"
-      }
-    }
-  })
-}
-
-test "a retry doesn't record a measurement twice, even if a reply is lost" {
-  with_server(() => {
-    var plant = Factory.with_chain()
-    plant.inspector = plant.inspector.with_header("idempotency-key", "k")
-    _ = simulate(only: [:lost_reply], () => plant.measure("A", 10, on: day(5)))
-    _ = created(plant.measure("A", 10, on: day(5)))
-    expect plant.manager.get("/measurements").int_at("items.size") == 1
-  })
-}
-
-// ## Times
-
-// Each is as it's sent, and as it comes back if it's within the years 0000 to 9999 in UTC.
-const earliest_times: List<(Text, Text?)> = [
-  ("0000-01-01T00:00:00+23:59", none),
-  ("0000-01-01T00:00:59.999999+00:01", none),
-  ("0000-01-01T00:01:00+00:01", "0000-01-01T00:00:00.000Z"),
-  ("0000-01-01T00:00:00-05:00", "0000-01-01T05:00:00.000Z"),
-]
-
-const latest_times: List<(Text, Text?)> = [
-  ("9999-12-31T23:59:59+05:00", "9999-12-31T18:59:59.000Z"),
-  ("9999-12-31T23:58:59.999999-00:01", "9999-12-31T23:59:59.999999Z"),
-  ("9999-12-31T23:59:00-00:01", none),
-  ("9999-12-31T23:59:59-23:59", none),
-]
-
-fn expect_time(reply: Reply, field: Str, returned: Text?) {
-  match returned {
-    some(text) => expect reply.status() == 201 and reply.text_at(field) == text
-    none => expect reply.status() == 400
-  }
-}
-
-// Gives a new reference a certificate, and checks a new gauge against it, for the same period.
-fn Factory.calibrate_pair(self, name: Str, from: Str, until: Str) -> List<Reply> {
-  standard = created(@add_gauge("standard {name}", 0))
-  gauge = created(@add_gauge("gauge {name}", 1))
-  period = json.object().put("uncertainty", 1).put("valid_from", from).put("valid_until", until)
-  [
-    @technician.post("/gauges/{standard}/certificates", period.put("certificate", name).finish()),
-    @technician.post("/gauges/{gauge}/checks", period.put("master_id", standard).finish()),
-  ]
-}
-
-test "every route refuses a time outside the years 0000 to 9999, and returns any other in UTC" {
-  with_server(() => {
-    plant = Factory()
-    today = "{day(0)}"
-    for i, (sent, returned) in earliest_times {
-      for reply in plant.calibrate_pair(sent, sent, today) {
-        expect_time(reply, "valid_from", returned)
-      }
-
-      about = json.object().put("gauge_id", 2 * i + 1)
-      report = about.put("amount", 1).put("since", sent).put("found_at", today)
-      expect_time(plant.technician.post("/drifts", report.finish()), "since", returned)
-
-      reading = about
-        .put("lens", "A")
-        .put("feature", "sag")
-        .put("taken_at", sent)
-        .put("value", 10)
-        .put("lower_limit", 9)
-        .put("upper_limit", 11)
-      expect_time(plant.inspector.post("/measurements", reading.finish()), "taken_at", returned)
-    }
-
-    for (sent, returned) in latest_times {
-      for reply in plant.calibrate_pair(sent, today, sent) {
-        expect_time(reply, "valid_until", returned)
-      }
-    }
+    expect scenarios.becomes_true(10s, () => anonymous().get("/healthz").end is :status(200))
+    scene(Factory())
   })
 }
 
@@ -490,51 +125,6 @@ test "a lens is listed once, however many measurements, drifts and pages there a
     for path in ["/doubtful-lenses", "/drifts/1/lenses", "/drifts/2/lenses"] {
       expect plant.listed(path) == "A B C"
       expect plant.read_list(path).all(listed => listed.doubts.size == 3)
-    }
-  })
-}
-
-test "serial numbers that look alike, or like SQL, are each listed once" {
-  with_server(() => {
-    plant = Factory.with_chain()
-    serials: List<Text> = [
-      "a",
-      "A",
-      "a,b",
-      "NULL",
-      `{a}`,
-      `"`,
-      `\`,
-      "'",
-      "%",
-      "\u{e9}",
-      "e\u{301}",
-      "\u{1f50d}".repeat(100),
-    ]
-    for lens in serials + serials { _ = created(plant.measure(lens, 10.95, on: day(5))) }
-    _ = created(plant.report_drift(master, 0.1, since: day(0), found: day(10)))
-
-    lenses = plant.read_list("/doubtful-lenses")
-    expect lenses.map(listed => listed.lens) == serials.sorted()
-    expect lenses.all(listed => listed.doubts.size == 2)
-    expect plant.read_list("/doubtful-lenses", status: "open") == lenses
-  })
-}
-
-test "a serial number that was recorded with a hidden character is still listed, and found" {
-  with_server(() => {
-    plant = Factory.with_chain()
-    serials: List<Text> = ["L\n2", "L-2", "L-2\u{200b}", "L\u{a0}2", "\u{feff}L-2"]
-    for lens in serials { save(new_measurement(lens, feature: lens)) }
-
-    _ = created(plant.report_drift(master, 0.1, since: day(0), found: day(10)))
-    expect plant.read_list("/doubtful-lenses").map(listed => listed.lens) == serials
-    for lens in serials {
-      found = plant.manager.get("/measurements?lens={lens.percent_encode()}")
-      expect found.int_at("items.size") == 1 and found.text_at("items.0.lens") == lens
-      expect plant.lens_status(lens) == "open"
-      _ = created(plant.scrap(lens))
-      expect plant.lens_status(lens) == "scrapped"
     }
   })
 }
@@ -617,30 +207,6 @@ test "the longest chain, with the largest uncertainties and drifts, still adds u
   })
 }
 
-test "stored times outside the years 0000 to 9999 don't break the lists" {
-  with_server(() => {
-    plant = Factory.with_chain()
-    _ = created(plant.measure("A", 10.95, on: day(5)))
-
-    // An earlier version took these. In UTC, they're in the year before year 0, and in 10000.
-    save("""
-      insert into drift (gauge_id, amount, since, found_at, recorded_by)
-      values ({probe}, 0.1, '0001-01-01 00:00:00+01 BC', {day(31)}, 1)
-      """)
-    save("""
-      insert into calibration
-        (gauge_id, certificate, valid_from, valid_until, own_uncertainty, total_uncertainty,
-         recorded_by)
-      values ({reference}, 'NPL-2', {day(6)}, '9999-12-31 23:59:59-05', 0.001, 0.001, 1)
-      """)
-
-    expect plant.listed() == "A" and plant.listed("/drifts/1/lenses") == "A"
-    expect plant.manager.get("/drifts").text_at("items.0.since") == "-000001-12-31T23:00:00.000Z"
-    expect plant.manager.get("/gauges/{reference}/chain").text_at("0.valid_until")
-      == "+010000-01-01T04:59:59.000Z"
-  })
-}
-
 test "a withdrawn report stays on record, and only the others count" {
   with_server(() => {
     plant = Factory.with_chain()
@@ -660,139 +226,6 @@ test "a withdrawn report stays on record, and only the others count" {
     expect reports.int_at("items.0.id") == mistake
     expect reports.text_at("items.0.withdrawn_because") == "typed in micrometers"
     expect outcome("delete from withdrawal where drift_id = {mistake}") == "withdrawal_is_kept"
-  })
-}
-
-// ## Late calibrations
-
-test "a late check's chain judges the measurements since its date, which keep their own too" {
-  with_server(() => {
-    plant = Factory.with_two_chains()
-    late = calibrated(plant.check(gauge_m, reference_b, 0.0004, date("03-01")))
-    plant.pass_narrowly("L-2", date("03-03"))
-    of_b = plant.find_drift(reference_b, 0.002)
-    by_late: List<ListedDoubt> = [("L-1", 0.0005, 0.002, late), ("L-2", 0.0005, 0.002, late)]
-    expect plant.figures(of_b) == by_late
-    expect plant.manager.get("/measurements").int_at("items.0.calibration_id") == check_of_m.value
-    expect plant.chain("/measurements/1/chain") == ["3: 0.000500", "1: 0.000300"]
-
-    // The worse chain gives the figures in every list.
-    of_a = plant.find_drift(reference_a, 0.003)
-    by_february: ListedDoubt = ("L-1", 0.0005, 0.003, check_of_m)
-    expect plant.figures(of_a) == [by_february]
-    expect plant.figures(of_b) == [by_february, by_late[1]]
-    expect plant.figures() == [by_february, by_late[1]]
-
-    expect plant.withdraw_report(of_a).status() == 204
-    expect plant.figures(of_b) == by_late and plant.figures() == by_late
-  })
-}
-
-test "a late check doesn't repair a measurement that its gauge's drift had spoiled" {
-  with_server(() => {
-    plant = Factory.with_two_chains()
-    drift = created(plant.report_drift(gauge_m, 0.002, date("02-01"), date("02-28")))
-    listed: List<ListedDoubt> = [("L-1", 0.0005, 0.002, check_of_m)]
-    expect plant.figures() == listed
-
-    _ = created(plant.check(gauge_m, reference_b, 0.0001, date("03-01")))
-    plant.pass_narrowly("L-2", date("03-03"))
-    expect plant.figures() == listed and plant.figures(drift) == listed
-  })
-}
-
-test "a drift that began after a late check's date reaches the chain that a measurement kept" {
-  with_server(() => {
-    plant = Factory.with_two_chains()
-    _ = created(plant.check(gauge_m, reference_b, 0.0001, date("03-01")))
-
-    // With the late check's uncertainty, L-1 would be safe.
-    drift = created(plant.report_drift(gauge_m, 0.0006, date("03-02"), date("03-04")))
-    listed: List<ListedDoubt> = [("L-1", 0.0005, 0.0006, check_of_m)]
-    expect plant.figures() == listed and plant.figures(drift) == listed
-  })
-}
-
-test "each chain is judged alone, and a drift lists a lens only by a chain that makes it doubtful" {
-  with_server(() => {
-    plant = Factory.with_two_chains()
-    late = calibrated(plant.check(gauge_m, reference_b, 0.0004, date("03-01")))
-    of_a = plant.find_drift(reference_a, 0.0004)
-    of_b = plant.find_drift(reference_b, 0.0004)
-    expect plant.figures() == []
-
-    larger = plant.find_drift(reference_b, 0.0006)
-    listed: List<ListedDoubt> = [("L-1", 0.0005, 0.0006, late)]
-    for has_second_check in [false, true] {
-      if has_second_check {
-        _ = created(plant.check(gauge_m, reference_a, 0.0004, date("03-02")))
-      }
-
-      expect plant.figures() == listed and plant.figures(of_a) == []
-      expect plant.figures(of_b) == listed and plant.figures(larger) == listed
-    }
-  })
-}
-
-test "a tie goes to the earliest chain, and one that no drift reaches gives no figures" {
-  with_server(() => {
-    plant = Factory.with_two_chains()
-    first = calibrated(plant.check(gauge_m, reference_b, 0.0004, date("03-01")))
-    _ = created(plant.check(gauge_m, reference_a, 1, date("03-01", "10:00")))
-    _ = created(plant.check(gauge_m, reference_b, 0.0004, date("03-01", "20:00")))
-    _ = plant.find_drift(reference_b, 0.002)
-    expect plant.figures() == [("L-1", 0.0005, 0.002, first)]
-  })
-}
-
-test "a late calibration has to follow the last calibration and check, and outlast each reading" {
-  with_server(() => {
-    plant = Factory.with_two_chains()
-    for reply in [
-      plant.check(gauge_m, reference_b, 0.0004, date("03-01"), date("03-02")),
-      plant.check(gauge_m, reference_b, 0.0004, date("02-01")),
-      plant.certify(reference_a, 0.0003, date("01-15")),
-    ] {
-      expect refusal(reply) == "409 backdated"
-    }
-
-    _ = created(plant.check(gauge_m, reference_b, 0.0004, date("03-01"), date("03-02", "00:01")))
-  })
-}
-
-test "a register from before late calibrations opens, and takes one under its measurements" {
-  with_upgrade(
-    before_late_calibrations,
-    () => {
-      save(new_gauge("blocks", 0))
-      save(new_certificate(reference, from: day(0)))
-      save(new_measurement("A", day(5), first_certificate, reference))
-    },
-    plant => {
-      _ = created(plant.report_drift(reference, 0.1, since: day(5), found: day(10)))
-      expect plant.figures() == [("A", 0.001, 0.1, first_certificate)]
-
-      _ = created(plant.certify(reference, 0.0005, from: day(3)))
-      expect plant.figures() == [("A", 0.001, 0.1, first_certificate)]
-
-      worse = calibrated(plant.certify(reference, 0.004, from: day(4)))
-      expect plant.figures() == [("A", 0.004, 0.1, worse)]
-    },
-  )
-}
-
-// The first version let another program do that, and no calibration says that it's late for it.
-test "a stored measurement that relies on a replaced calibration is judged alike in any batch" {
-  with_server(() => {
-    plant = Factory.with_chain()
-    _ = created(plant.measure("A", 10.95, on: day(5)))
-    worse = calibrated(plant.check(probe, master, 0.5, from: day(10)))
-    save("alter table measurement disable trigger check_new")
-    save(new_measurement("B", on: day(12)))
-
-    _ = created(plant.report_drift(master, 0.1, since: day(0), found: day(20)))
-    expect plant.figures().map(figures => figures.3) == [check_of_probe, worse]
-    plant.expect_same_in_batches()
   })
 }
 
@@ -1343,21 +776,6 @@ test "a gauge's drift during an extension adds to the one that its master passed
   })
 }
 
-test "a register from before extensions opens, and its calibrations can be extended" {
-  with_upgrade(
-    before_extensions,
-    () => {
-      save(new_gauge("blocks", 0))
-      save(new_certificate(reference, from: day(0), until: day(10)))
-    },
-    plant => {
-      expect refusal(plant.measure("L-1", 10.95, day(10), reference)) == "409 not_calibrated"
-      _ = created(plant.extend(first_certificate, granted: day(9), until: day(11)))
-      _ = created(plant.measure("L-1", 10.95, day(10), reference))
-    },
-  )
-}
-
 test "another extension has to add time, and end within 30 days of the calibration's own date" {
   with_server(() => {
     plant = Factory.with_extension()
@@ -1840,168 +1258,6 @@ test "no statement releases one lens's measurement under another's serial number
     expect plant.progress("L-1") == "open: 1 open"
     expect plant.progress("L-2") == "released: 2 released"
   })
-}
-
-// Starts the server on a database that had only run `old_steps`, and that `add_rows` then filled.
-fn with_upgrade(old_steps: [db.Step], add_rows: fn(), scene: fn(Factory)) {
-  test_db.run(main, old_steps, autostart: false, () => {
-    add_rows()
-    scenarios.start([])
-    expect scenarios.becomes_true(10s, () => anonymous().get("/healthz").end is :status(200))
-    scene(Factory())
-  })
-}
-
-// Saves a chain like `Factory.with_chain`'s, whose master has drifted by 0.1.
-fn save_drifted_chain() {
-  for tier in 0..3 { save(new_gauge("G{tier}", tier)) }
-  save(new_certificate(reference, from: day(0)))
-  save(new_check(master, first_certificate, from: day(1), total: 0.005))
-  save(new_check(probe, check_of_master, from: day(2), total: 0.013))
-  save("""
-    insert into drift (gauge_id, amount, since, found_at, recorded_by)
-    values ({master}, 0.1, {day(0)}, {day(10)}, 1)
-    """)
-}
-
-test "a stored release of one lens's measurement under another's serial number releases neither" {
-  with_upgrade(
-    before_import_checks,
-    () => {
-      save_drifted_chain()
-      for lens in ["L-1", "L-2"] { save(new_measurement(lens)) }
-      save(new_release("L-1", measurement: 2))
-    },
-    plant => {
-      expect plant.progress("L-1") == "open: 1 open" and plant.progress("L-2") == "open: 2 open"
-      first = plant.manager.get("/doubtful-lenses?limit=1")
-      second = plant.manager.get("/doubtful-lenses?limit=1&after={first.text_at("next")}")
-      for page in [first, second] { expect page.text_at("items.0.status") == "open" }
-
-      expect plant.withdraw_decision(1).status() == 204
-    },
-  )
-}
-
-// Each of four lenses has two doubts. A release names any of the lenses, and any measurement.
-test "whatever releases were imported, a lens has the same status everywhere" (seed: u64) {
-  set_time_limit(5m)
-  var rng = random.new(seed)
-  serials: List<Text> = ["A", "B", "C", "D"]
-  measured = serials + serials
-  releases = List.filled_by(24, _ => (serials[rng.below(4)], 1 + rng.below(8)))
-  expected = serials.map(lens => {
-    first = 1 + (measured.find(lens) else panic("each lens was measured"))
-    is_answered = releases.has((lens, first)) and releases.has((lens, first + 4))
-    (lens, if is_answered { LensStatus.released } else { LensStatus.open })
-  })
-
-  with_upgrade(
-    before_import_checks,
-    () => {
-      save_drifted_chain()
-      for lens in measured { save(new_measurement(lens)) }
-      for (lens, id) in releases { save(new_release(lens, id)) }
-    },
-    plant => {
-      for (lens, status) in expected { expect plant.lens_status(lens) == status.name }
-      for limit in 1..=4 {
-        listed = plant.read_list("/doubtful-lenses", limit: limit)
-        expect listed.map(each => (each.lens, each.status)) == expected
-      }
-
-      for status in LensStatus.all {
-        kept = expected.filter(each => each.1 == status).map(each => each.0)
-        expect plant.listed(status: status.name) == kept.join(" ")
-        expect plant.manager.get("/doubtful-lenses/summary").int_at(status.name) == kept.size
-      }
-    },
-  )
-}
-
-const bad_serials: List<Text> = [
-  "",
-  "\tL-1",
-  " L-1",
-  "L-1\t",
-  "L-1 ",
-  "x".repeat(101),
-  "y".repeat(9000),
-]
-
-test "no statement adds a lens that can't be looked up or scrapped" {
-  with_server(() => {
-    plant = Factory.with_chain()
-    _ = created(plant.report_drift(master, 0.1, since: day(0), found: day(10)))
-    for lens in bad_serials {
-      expect (lens, outcome(new_measurement(lens))) == (lens, "error 23514")
-    }
-
-    longest = "\u{e9}".repeat(100)
-    expect outcome(new_measurement(longest)) == "saved"
-    expect plant.lens_status(longest) == "open"
-    _ = created(plant.scrap(longest))
-  })
-}
-
-// Imports a doubtful lens, which has to be refused just if the routes would refuse its name.
-fn Factory.expect_same_verdict(self, lens: Str) {
-  is_saved = outcome(new_measurement(lens)) == "saved"
-  answers = [@inspector.get("/lens-status?lens={lens.percent_encode()}"), @scrap(lens)]
-  expect (lens, answers.map(reply => reply.status()))
-    == (lens, if is_saved { [200, 201] } else { [400, 400] })
-}
-
-test "the database takes just the serial numbers that can be looked up and scrapped" {
-  set_time_limit(120s)
-  with_server(() => {
-    plant = Factory.with_chain()
-    _ = created(plant.report_drift(master, 0.1, since: day(0), found: day(10)))
-    for (first, last) in hidden_runs + [(0x180e, 0x180e), (0xfffe, 0xffff)] {
-      for code in max(first, 1) - 1..=last + 1 {
-        c = Char.of(code) else panic("none of these is a surrogate")
-        for lens in ["{c}", "{c}L", "L{c}", "L{c}2"] { plant.expect_same_verdict(lens) }
-      }
-    }
-
-    for letter in ["x", "\u{e9}", "日", "\u{1f50d}", "e\u{301}"] {
-      for count in [0, 50, 51, 100, 101] { plant.expect_same_verdict(letter.repeat(count)) }
-    }
-  })
-}
-
-test "the database and the routes agree on any serial number" (lens: Text) {
-  with_server(() => {
-    plant = Factory.with_chain()
-    _ = created(plant.report_drift(master, 0.1, since: day(0), found: day(10)))
-    plant.expect_same_verdict(lens)
-  })
-}
-
-test "a stored lens with a bad serial number stays listed after an upgrade, and can be released" {
-  serials = bad_serials + ["z"]
-  with_upgrade(
-    before_import_checks,
-    () => {
-      save_drifted_chain()
-      for lens in serials { save(new_measurement(lens)) }
-    },
-    plant => {
-      for status in ["", "open"] {
-        expect plant.read_list("/doubtful-lenses", status, limit: 1).map(each => each.lens)
-          == serials
-      }
-
-      for i, lens in bad_serials {
-        expect plant.scrap(lens).status() == 400
-        expect plant.inspector.get("/lens-status?lens={lens.percent_encode()}").status() == 400
-        _ = created(plant.release(i + 1, up_to: 1))
-      }
-
-      expect plant.manager.get("/doubtful-lenses/summary").body
-        == `{"lenses":8,"open":1,"failed":0,"cleared":0,"released":7,"scrapped":0}`
-    },
-  )
 }
 
 // An import often gathers its rows in temporary tables, named like those that they're bound for.

@@ -91,3 +91,14 @@ pub fn new_release(lens: Str, measurement: Int) -> sql.Statement {
     values ('release', {lens}, {measurement}, 1, 'imported', 1)
     """
 }
+
+// The database refuses each of these now, but an older version took them.
+pub const bad_serials: List<Text> = [
+  "",
+  "\tL-1",
+  " L-1",
+  "L-1\t",
+  "L-1 ",
+  "x".repeat(101),
+  "y".repeat(9000),
+]
