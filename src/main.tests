@@ -1,18 +1,16 @@
 // How a test runs the real server beside an empty database, on a simulated network and clock, and
 // the tests that cover all of it. Each subject's tests are in a file of their own in tests/.
 import json
-import keys { FakeKeys }
+import keys { FakeKeys, KeyChecks }
 import random
 import sql
 import tasks
-import time
 import server/access_test { Customer }
 import server/db { Schema }
 import server/request_search
 import server/row_ids { Id }
-import server/scenarios { Reply, anonymous }
+import server/scenarios { anonymous }
 import server/test_db
-import ./access { CalibrationId }
 import ./calibrations
 import ./chains
 import ./database
@@ -21,14 +19,13 @@ import ./lenses { DoubtfulLens }
 import ./quantities { Quantity, StatedError }
 import ./status { LensStatus }
 import ./tests/helpers/factory {
-  Factory, ListedDoubt, admin, admin_token, calibrated, check_of_m, check_of_master, check_of_probe,
-  created, date, day, first_certificate, gauge_m, gauge_n, master, probe, reference, reference_b,
-  refusal,
+  Factory, admin, admin_token, calibrated, check_of_master, check_of_probe, created, date, day,
+  first_certificate, master, probe, reference, refusal,
 }
 import ./tests/helpers/model { Model }
 import ./tests/helpers/statements {
   new_certificate, new_check, new_extension, new_measurement, new_release, outcome, outcome_of,
-  outcome_together, save,
+  outcome_together,
 }
 
 with scenarios
@@ -48,940 +45,6 @@ pub fn with_upgrade(old_steps: [db.Step], add_rows: fn(), scene: fn(Factory)) {
     scenarios.start([])
     expect scenarios.becomes_true(10s, () => anonymous().get("/healthz").end is :status(200))
     scene(Factory())
-  })
-}
-
-// ## Drift
-
-test "a drift is followed down through the checks that were made while it lasted" {
-  with_server(() => {
-    plant = Factory.with_chain()
-
-    // The master's own check was sound.
-    _ = created(plant.check(probe, master, 0.012, from: day(6)))
-    direct = calibrated(plant.check(master, reference, 0.004, from: day(7)))
-    _ = created(plant.certify(reference, 0.003, from: day(10)))
-    indirect = calibrated(plant.check(probe, master, 0.012, from: day(11)))
-    _ = created(plant.check(master, reference, 0.004, from: day(12)))
-    _ = created(plant.check(probe, master, 0.012, from: day(13)))
-
-    drift = created(plant.report_drift(reference, 0.1, since: day(5), found: day(10)))
-    expect plant.affected_checks(drift) == [direct, indirect]
-  })
-}
-
-test "a drift needs a gauge, an amount and a period in the past" {
-  with_server(() => {
-    plant = Factory.with_chain()
-    expect plant.report_drift(99, 0.1, since: day(5), found: day(10)).status() == 404
-    expect plant.report_drift(master, -0.1, since: day(5), found: day(10)).status() == 400
-    expect refusal(plant.report_drift(master, 0.1, since: day(5), found: day(5)))
-      == "400 empty_period"
-    expect refusal(plant.report_drift(master, 0.1, since: day(5), found: day(60))) == "400 future"
-    expect plant.manager.get("/drifts").int_at("items.size") == 0
-    expect plant.manager.get("/drifts/1/checks").status() == 404
-  })
-}
-
-// ## Doubtful lenses
-
-test "a lens is listed if it passed by less than the uncertainty plus the drift" {
-  with_server(() => {
-    plant = Factory.with_chain()
-    readings: List<(Text, Quantity)> = [
-      ("central", 10),
-      ("failed-high", 11.000001),
-      ("failed-low", 8.999999),
-      ("high", 10.887001),
-      ("high-but-safe", 10.887),
-      ("low", 9.112999),
-      ("low-but-safe", 9.113),
-      ("on-limit", 11),
-    ]
-    for (lens, value) in readings { _ = created(plant.measure(lens, value, on: day(5))) }
-    expect plant.listed() == ""
-
-    drift = created(plant.report_drift(reference, 0.1, since: day(0), found: day(10)))
-    expect plant.listed("/drifts/{drift}/lenses") == "high low on-limit"
-    why = plant.read_list("/doubtful-lenses")[0].doubts[0]
-    expect why.measurement.margin == 0.112999 and why.uncertainty == 0.013 and why.drift == 0.1
-    expect why.calibration_id == check_of_probe
-  })
-}
-
-test "a lens is listed once, however many measurements, drifts and pages there are" {
-  with_server(() => {
-    plant = Factory.with_chain()
-    for gauge in [probe, master, probe] {
-      for lens in ["C", "A", "B"] {
-        _ = created(plant.measure(lens, 10.95, on: day(5), gauge: gauge))
-      }
-    }
-
-    for gauge in [reference, master] {
-      _ = created(plant.report_drift(gauge, 0.1, since: day(0), found: day(10)))
-    }
-
-    for path in ["/doubtful-lenses", "/drifts/1/lenses", "/drifts/2/lenses"] {
-      expect plant.listed(path) == "A B C"
-      expect plant.read_list(path).all(listed => listed.doubts.size == 3)
-    }
-  })
-}
-
-test "a lens isn't listed again if more is recorded between two pages" {
-  with_server(() => {
-    plant = Factory.with_chain()
-    for lens in ["B", "C", "D"] { _ = created(plant.measure(lens, 10.95, on: day(5))) }
-    _ = created(plant.report_drift(master, 0.1, since: day(0), found: day(10)))
-    first = plant.manager.get("/doubtful-lenses?limit=2")
-    expect first.text_at("items.1.lens") == "C"
-
-    for lens in ["A", "C"] { _ = created(plant.measure(lens, 10.95, on: day(6))) }
-    second = plant.manager.get("/doubtful-lenses?after={first.text_at("next")}")
-    expect second.int_at("items.size") == 1 and second.text_at("items.0.lens") == "D"
-  })
-}
-
-test "two drifts list a lens that neither would alone" {
-  with_server(() => {
-    plant = Factory.with_chain()
-    _ = created(plant.measure("A", 10.85, on: day(5)))
-    first = created(plant.report_drift(reference, 0.1, since: day(0), found: day(10)))
-    expect plant.listed() == ""
-    _ = created(plant.report_drift(master, 0.1, since: day(0), found: day(10)))
-    expect plant.listed() == "A" and plant.listed("/drifts/{first}/lenses") == "A"
-  })
-}
-
-test "a drift spoils lenses until the whole chain is recalibrated, and that repairs none of them" {
-  with_server(() => {
-    plant = Factory.with_chain()
-    _ = created(plant.measure("A", 10.95, on: day(5)))
-    _ = created(plant.report_drift(master, 0.1, since: day(1), found: day(10)))
-    _ = created(plant.check(probe, master, 0.012, from: day(11)))
-    _ = created(plant.check(master, reference, 0.004, from: day(12)))
-    _ = created(plant.measure("B", 10.95, on: day(13)))
-    _ = created(plant.check(probe, master, 0.012, from: day(14)))
-    for lens in ["A", "C"] { _ = created(plant.measure(lens, 11, on: day(14))) }
-    _ = created(plant.measure("entered-late", 10.95, on: day(6)))
-    expect plant.listed() == "A B entered-late"
-  })
-}
-
-test "a drift reaches the last microsecond of a calibration, and the first of the next" {
-  with_server(() => {
-    plant = Factory()
-    gauge = created(plant.add_gauge("blocks", 0))
-    due = day(6)
-    _ = created(plant.certify(gauge, 0.003, from: day(0), until: due))
-    for from in [due, due + 1us] { _ = created(plant.certify(gauge, 0.003, from)) }
-    for (lens, on) in [("A", due - 2us), ("B", due - 1us), ("C", due), ("D", due + 1us)] {
-      _ = created(plant.measure(lens, 10.95, on, gauge))
-    }
-
-    _ = created(plant.report_drift(gauge, 0.1, since: due - 1us, found: due + 1us))
-    expect plant.listed() == "B C"
-  })
-}
-
-test "the longest chain, with the largest uncertainties and drifts, still adds up" {
-  set_time_limit(120s)
-  with_server(() => {
-    plant = Factory()
-    for tier in 0..=99 {
-      gauge = created(plant.add_gauge("G{tier}", tier))
-      _ = created(
-        if tier == 0 {
-          plant.certify(gauge, 100_000_000, from: day(0))
-        } else {
-          plant.check(gauge, gauge - 1, 100_000_000, from: day(0))
-        }
-      )
-      _ = created(plant.report_drift(gauge, 100_000_000, since: day(0), found: day(1)))
-    }
-
-    _ = created(plant.measure("A", 10, on: day(0), gauge: 100))
-    why = plant.read_list("/drifts/1/lenses")[0].doubts[0]
-    expect why.uncertainty == 1_000_000_000.000028 and why.drift == 10_000_000_000
-  })
-}
-
-test "a withdrawn report stays on record, and only the others count" {
-  with_server(() => {
-    plant = Factory.with_chain()
-    _ = created(plant.measure("A", 10, on: day(5)))
-    _ = created(plant.measure("B", 10.95, on: day(5)))
-    mistake = created(plant.report_drift(master, 100, since: day(1), found: day(10)))
-    _ = created(plant.report_drift(master, 0.1, since: day(1), found: day(10)))
-    expect plant.listed() == "A B"
-
-    (path, body) = ("/drifts/{mistake}/withdrawal", `{"reason":"typed in micrometers"}`)
-    statuses = tasks.map_index(2, _ => plant.manager.post(path, body).status())
-    expect statuses.sorted() == [204, 409]
-    expect plant.listed() == "B"
-    expect refusal(plant.manager.get("/drifts/{mistake}/lenses")) == "409 withdrawn"
-
-    reports = plant.inspector.get("/drifts")
-    expect reports.int_at("items.0.id") == mistake
-    expect reports.text_at("items.0.withdrawn_because") == "typed in micrometers"
-    expect outcome("delete from withdrawal where drift_id = {mistake}") == "withdrawal_is_kept"
-  })
-}
-
-// ## Closing a recall
-
-test "a retest clears a doubt, fails it or leaves it open, and changes no figure" {
-  with_server(() => {
-    plant = Factory.with_recall(lenses: 4)
-    for n in 1..=4 { expect plant.progress("L-{n}") == "open: {n} open" }
-
-    _ = plant.retest("L-1", 2.0095)
-    _ = plant.retest("L-2", 2.0096)
-    _ = plant.retest("L-3", 2.0101)
-    for path in ["/doubtful-lenses", "/drifts/1/lenses"] {
-      expect plant.progress("L-1", path) == "cleared: 1 cleared by 5"
-      expect plant.progress("L-2", path) == "open: 2 open by 6"
-      expect plant.progress("L-3", path) == "failed: 3 failed by 7"
-      expect plant.progress("L-4", path) == "open: 4 open"
-    }
-
-    expect plant.figures()
-      == List.filled_by<ListedDoubt>(4, i => ("L-{i + 1}", 0.0005, 0.002, check_of_m))
-    page = plant.manager.get("/doubtful-lenses")
-    expect page.text_at("items.0.status") == "cleared"
-    expect page.text_at("items.0.doubts.0.status") == "cleared"
-    expect page.int_at("items.0.doubts.0.retest_id") == 5
-  })
-}
-
-test "a summary counts each of a list's lenses under its status" {
-  with_server(() => {
-    plant = Factory.with_recall(lenses: 4)
-    _ = plant.retest("L-1", 2.0095)
-    _ = plant.retest("L-2", 2.0096)
-    _ = plant.retest("L-3", 2.0101)
-    for path in ["/doubtful-lenses/summary", "/drifts/1/summary"] {
-      expect plant.manager.get(path).body
-        == `{"lenses":4,"open":2,"failed":1,"cleared":1,"released":0,"scrapped":0}`
-      expect plant.technician.get(path).status() == 403
-    }
-
-    _ = created(plant.release(2, up_to: 0.0025))
-    _ = created(plant.scrap("L-3"))
-    expect plant.manager.get("/drifts/1/summary").body
-      == `{"lenses":4,"open":1,"failed":0,"cleared":1,"released":1,"scrapped":1}`
-
-    expect plant.withdraw_report(1).status() == 204
-    expect refusal(plant.manager.get("/drifts/1/summary")) == "409 withdrawn"
-    expect plant.manager.get("/drifts/9/summary").status() == 404
-    expect plant.manager.get("/doubtful-lenses/summary").body
-      == `{"lenses":0,"open":0,"failed":0,"cleared":0,"released":0,"scrapped":0}`
-  })
-}
-
-test "a list keeps only the lenses with the status that's asked for" {
-  with_server(() => {
-    plant = Factory.with_recall(lenses: 4)
-    _ = plant.retest("L-1", 2.0095)
-    _ = plant.retest("L-2", 2.0096)
-    _ = plant.retest("L-3", 2.0101)
-    for path in ["/doubtful-lenses", "/drifts/1/lenses"] {
-      first = plant.manager.get("{path}?status=open&limit=1")
-      expect first.int_at("items.size") == 1 and first.text_at("items.0.lens") == "L-2"
-      second = plant.manager.get("{path}?status=open&limit=1&after={first.text_at("next")}")
-      expect second.int_at("items.size") == 1 and second.text_at("items.0.lens") == "L-4"
-      expect not second.contains(`"next"`)
-
-      expect plant.listed(path, status: "cleared") == "L-1"
-      expect plant.listed(path, status: "failed") == "L-3"
-      expect plant.listed(path, status: "scrapped") == ""
-      for query in ["done", "not_listed", "open,failed", "open&status=failed", "open&after=x"] {
-        expect (query, plant.manager.get("{path}?status={query}").status()) == (query, 400)
-      }
-    }
-  })
-}
-
-test "every filtered page but the last is full, however far apart its lenses are" {
-  with_server(() => {
-    plant = Factory.with_chain()
-    expect outcome_together(List.filled_by(900, i => new_measurement("L{1001 + i}"))) == "saved"
-
-    _ = created(plant.report_drift(master, 0.1, since: day(0), found: day(10)))
-
-    // The server looks through 200 lenses at a time.
-    scrapped: List<Text> = ["L1001", "L1200", "L1201", "L1400", "L1601", "L1899"]
-    for lens in scrapped { _ = created(plant.scrap(lens)) }
-    expect plant.listed(status: "scrapped") == scrapped.join(" ")
-    expect plant.manager.get("/doubtful-lenses/summary").body
-      == `{"lenses":900,"open":894,"failed":0,"cleared":0,"released":0,"scrapped":6}`
-  })
-}
-
-test "the retest is the latest with the same feature, unit and limits, and the last one entered" {
-  with_server(() => {
-    plant = Factory.with_recall(lenses: 4)
-    inches = created(plant.add_gauge("I", 0, "in"))
-    _ = created(plant.certify(inches, 0.0003, date("01-01"), date("12-01")))
-
-    limits: List<(Quantity, Quantity)> = [(1.98, 2.02), (1.98, 2.01), (1.99, 2.02)]
-    for (lower, upper) in limits {
-      _ = created(plant.measure("L-1", 2, date("04-02"), gauge_n, lower, upper))
-    }
-
-    _ = plant.retest("L-1", 2, feature: "diameter")
-    _ = created(plant.measure_with(inches, "L-1", 2, date("04-02")))
-    _ = plant.retest("L-1", 2, date("03-02"))
-    expect plant.progress("L-1") == "open: 1 open"
-
-    good = plant.retest("L-1", 2, date("04-03"))
-    expect plant.progress("L-1") == "cleared: 1 cleared by {good}"
-    _ = plant.retest("L-1", 2.02)
-    expect plant.progress("L-1") == "cleared: 1 cleared by {good}"
-    bad = plant.retest("L-1", 2.02, date("04-03"))
-    expect plant.progress("L-1") == "failed: 1 failed by {bad}"
-  })
-}
-
-test "a later drift undoes a retest, until its report is withdrawn" {
-  with_server(() => {
-    plant = Factory.with_recall(lenses: 4)
-    _ = plant.retest("L-1", 2.008)
-    expect plant.progress("L-1") == "cleared: 1 cleared by 5"
-    _ = plant.find_drift(reference_b, 0.0015)
-    expect plant.progress("L-1") == "cleared: 1 cleared by 5"
-
-    larger = plant.find_drift(reference_b, 0.0016)
-    expect plant.progress("L-1", "/drifts/1/lenses") == "open: 1 open by 5"
-    expect plant.progress("L-1") == "open: 1 open by 5, 5 open"
-
-    expect plant.withdraw_report(larger).status() == 204
-    expect plant.progress("L-1") == "cleared: 1 cleared by 5"
-  })
-}
-
-test "a late check undoes a retest, though no drift reaches its chain" {
-  with_server(() => {
-    plant = Factory.with_recall(lenses: 4)
-    _ = plant.retest("L-1", 2.008)
-    expect plant.progress("L-1") == "cleared: 1 cleared by 5"
-    _ = created(plant.check(gauge_n, reference_b, 0.003, date("04-01", "09:00")))
-    expect plant.progress("L-1") == "open: 1 open by 5"
-
-    // A better one doesn't repair it.
-    _ = created(plant.check(gauge_n, reference_b, 0.0001, date("04-01", "09:30")))
-    expect plant.progress("L-1") == "open: 1 open by 5"
-  })
-}
-
-test "a lens's status counts the doubts that one drift's list doesn't show" {
-  with_server(() => {
-    plant = Factory.with_recall(lenses: 4)
-    _ = plant.retest("L-1", 2)
-    expect plant.progress("L-1") == "cleared: 1 cleared by 5"
-
-    _ = plant.retest("L-1", 2.009, feature: "diameter")
-    of_b = plant.find_drift(reference_b, 0.001)
-    expect plant.progress("L-1", "/drifts/1/lenses") == "open: 1 cleared by 5"
-    expect plant.progress("L-1", "/drifts/{of_b}/lenses") == "open: 6 open"
-    expect plant.progress("L-1") == "open: 1 cleared by 5, 6 open"
-    expect plant.listed("/drifts/1/lenses", status: "cleared") == ""
-    expect plant.manager.get("/drifts/1/summary").int_at("open") == 4
-    expect plant.manager.get("/drifts/{of_b}/summary").int_at("lenses") == 1
-
-    _ = created(plant.release(6, up_to: 0.0015))
-    expect plant.progress("L-1", "/drifts/1/lenses") == "released: 1 cleared by 5"
-    expect plant.progress("L-1", "/drifts/{of_b}/lenses") == "released: 6 released"
-    expect plant.progress("L-1") == "released: 1 cleared by 5, 6 released"
-  })
-}
-
-test "a release has to cover its doubt, and gives way to a larger drift or a failed retest" {
-  with_server(() => {
-    plant = Factory.with_recall(lenses: 4)
-    expect refusal(plant.release(1, up_to: 0.0024)) == "409 too_small"
-    expect refusal(plant.release(1, up_to: 0.002499)) == "409 too_small"
-    _ = created(plant.release(1, up_to: 0.0025))
-    expect plant.progress("L-1") == "released: 1 released"
-    expect plant.progress("L-2") == "open: 2 open"
-
-    of_m = plant.find_drift(gauge_m, 0.0001)
-    expect plant.progress("L-1") == "open: 1 open"
-    expect plant.withdraw_report(of_m).status() == 204
-    expect plant.progress("L-1") == "released: 1 released"
-
-    bad = plant.retest("L-1", 2.02)
-    expect plant.progress("L-1") == "failed: 1 failed by {bad}"
-    expect refusal(plant.release(bad, up_to: 1)) == "409 not_listed"
-  })
-}
-
-test "a scrapped lens stays listed, and takes no other decision" {
-  with_server(() => {
-    plant = Factory.with_recall(lenses: 4)
-    scrap = created(plant.scrap("L-1"))
-    expect plant.progress("L-1") == "scrapped: 1 open"
-    good = plant.retest("L-1", 2)
-    expect plant.progress("L-1") == "scrapped: 1 cleared by {good}"
-    for reply in [
-      plant.scrap("L-1"),
-      plant.release(1, up_to: 1),
-      plant.release(1, up_to: 0.0001),
-      plant.release(good, up_to: 1),
-    ] {
-      expect refusal(reply) == "409 scrapped"
-    }
-
-    expect plant.withdraw_report(1).status() == 204
-    expect plant.listed() == ""
-    expect refusal(plant.scrap("L-1")) == "409 scrapped"
-    expect refusal(plant.scrap("L-2")) == "409 not_listed"
-    expect refusal(plant.release(2, up_to: 0.0001)) == "409 not_listed"
-    expect plant.lens_status("L-1") == "scrapped" and plant.lens_status("L-2") == "not_listed"
-
-    expect plant.withdraw_decision(scrap).status() == 204
-    expect refusal(plant.withdraw_decision(scrap)) == "409 withdrawn"
-    expect plant.lens_status("L-1") == "not_listed"
-    expect plant.inspector.get("/decisions?lens=L-1").text_at("items.0.withdrawn_because")
-      == "the wrong lens"
-  })
-}
-
-test "any account can ask for the status of a lens that was measured" {
-  with_server(() => {
-    plant = Factory.with_recall(lenses: 4)
-    for client in [plant.technician, plant.inspector, plant.manager, admin()] {
-      expect client.get("/lens-status?lens=L-1").body == `{"lens":"L-1","status":"open"}`
-    }
-
-    _ = plant.retest("L-5", 2.02)
-    _ = plant.retest("L-6", 2)
-    expect plant.lens_status("L-5") == "failed" and plant.lens_status("L-6") == "not_listed"
-    expect plant.inspector.get("/lens-status?lens=L-9").status() == 404
-    expect plant.inspector.get("/lens-status").status() == 400
-    expect anonymous().get("/lens-status?lens=L-1").status() == 401
-  })
-}
-
-test "a withdrawn decision stays on record, and only the others count" {
-  with_server(() => {
-    plant = Factory.with_recall(lenses: 4)
-    large = created(plant.release(1, up_to: 0.003))
-    small = created(plant.release(1, up_to: 0.0025))
-    _ = plant.find_drift(gauge_m, 0.0001)
-    scrap = created(plant.scrap("L-1"))
-    expect plant.progress("L-1") == "scrapped: 1 released"
-
-    path = "/decisions/{scrap}/withdrawal"
-    expect plant.technician.post(path, `{"reason":"the wrong lens"}`).status() == 403
-    expect plant.manager.post(path, `{"reason":" "}`).status() == 400
-    expect plant.withdraw_decision(99).status() == 404
-    expect tasks.map_index(2, _ => plant.withdraw_decision(scrap).status()).sorted() == [204, 409]
-    expect refusal(plant.withdraw_decision(scrap)) == "409 withdrawn"
-    expect plant.progress("L-1") == "released: 1 released"
-
-    expect plant.withdraw_decision(large).status() == 204
-    expect plant.progress("L-1") == "open: 1 open"
-    _ = created(plant.scrap("L-1"))
-
-    decisions = plant.inspector.get("/decisions?lens=L-1")
-    expect decisions.int_at("items.size") == 4
-    expect decisions.int_at("items.1.id") == small
-    expect not decisions.json_at("items.1").contains("withdrawn")
-    expect decisions.text_at("items.2.action") == "scrap"
-    expect decisions.text_at("items.2.withdrawn_because") == "the wrong lens"
-    expect decisions.int_at("items.2.withdrawn_by") == 4
-    expect time.parse(decisions.text_at("items.2.withdrawn_at")) is not none
-  })
-}
-
-test "a decision needs a reason, the fields of its action and no others, and a known lens" {
-  with_server(() => {
-    plant = Factory.with_recall(lenses: 4)
-
-    // Each of these would get 404 if it were well formed.
-    for body in [
-      `{"action":"scrap","lens":"L-9","reason":" "}`,
-      `{"action":"scrap","lens":"L-9","reason":"a\u0000b"}`,
-      `{"action":"scrap","lens":"L-9"}`,
-      `{"action":"scrap","lens":"","reason":"chipped"}`,
-      `{"action":"scrap","lens":"L\u00009","reason":"chipped"}`,
-      `{"action":"scrap","reason":"chipped"}`,
-      `{"action":"scrap","lens":"L-9","up_to":1,"reason":"chipped"}`,
-      `{"action":"scrap","lens":"L-9","measurement_id":9,"reason":"chipped"}`,
-      `{"action":"release","measurement_id":9,"up_to":1,"reason":""}`,
-      `{"action":"release","measurement_id":9,"reason":"agreed"}`,
-      `{"action":"release","up_to":1,"reason":"agreed"}`,
-      `{"action":"release","measurement_id":9,"up_to":1,"lens":"L-9","reason":"agreed"}`,
-      `{"action":"rework","lens":"L-9","reason":"chipped"}`,
-      `{"lens":"L-9","reason":"chipped"}`,
-    ] {
-      expect (body, plant.manager.post("/decisions", body).status()) == (body, 400)
-    }
-
-    for up_to in ["0", "-1", "0.0000001", "100000000.000001", "null"] {
-      body = `{"action":"release","measurement_id":9,"up_to":?,"reason":"agreed"}`
-      expect plant.manager.post("/decisions", body.replace("?", up_to)).status() == 400
-    }
-
-    expect plant.scrap("L-9").status() == 404 and plant.release(9, up_to: 1).status() == 404
-    expect Factory { ..plant, manager: plant.technician }.scrap("L-1").status() == 403
-    expect plant.manager.get("/decisions").body == `{"items":[]}`
-    _ = created(plant.release(1, up_to: 100_000_000))
-  })
-}
-
-test "a decision comes back as it was recorded, and any account can page through them" {
-  with_server(() => {
-    plant = Factory.with_recall(lenses: 4)
-    (scrap, release) = (plant.scrap("L-2"), plant.release(1, up_to: 0.003))
-    expect scrap.body
-      == `{"id":1,"action":"scrap","lens":"L-2","reason":"chipped","recorded_by":4,"recorded_at":`
-        + "{scrap.json_at("recorded_at")}}"
-    expect release.body
-      == `{"id":2,"action":"release","lens":"L-1","measurement_id":1,"up_to":0.003000,`
-        + `"reason":"agreed","recorded_by":4,"recorded_at":`
-        + "{release.json_at("recorded_at")}}"
-
-    first = plant.inspector.get("/decisions?limit=1")
-    expect first.json_at("items") == "[{scrap.body}]"
-    for query in ["after={first.text_at("next")}", "lens=L-1"] {
-      expect plant.technician.get("/decisions?{query}").json_at("items") == "[{release.body}]"
-    }
-  })
-}
-
-test "a retry doesn't record a decision twice, even if a reply is lost" {
-  with_server(() => {
-    var plant = Factory.with_recall(lenses: 4)
-    plant.manager = plant.manager.with_header("idempotency-key", "k")
-    _ = simulate(only: [:lost_reply], () => plant.scrap("L-1"))
-    _ = created(plant.scrap("L-1"))
-    expect plant.inspector.get("/decisions").int_at("items.size") == 1
-  })
-}
-
-test "when scraps of one lens race, only one is saved" {
-  with_server(() => {
-    plant = Factory.with_recall(lenses: 4)
-    replies = simulate(only: [], () => tasks.map_index(3, _ => plant.scrap("L-1")))
-    refused = replies.filter(reply => reply.status() != 201)
-    expect refused.map(reply => refusal(reply)) == ["409 scrapped", "409 scrapped"]
-    expect plant.inspector.get("/decisions").int_at("items.size") == 1
-  })
-}
-
-// ## Failed lenses
-
-test "a cleared lens is failed while the latest reading of another feature is outside its limits" {
-  with_server(() => {
-    plant = Factory.with_recall()
-    _ = plant.retest("L-1", 2)
-    expect plant.progress("L-1") == "cleared: 1 cleared by 2"
-
-    _ = plant.retest("L-1", 2.5, feature: "diameter")
-    for path in ["/doubtful-lenses", "/drifts/1/lenses"] {
-      expect plant.progress("L-1", path) == "failed: 1 cleared by 2"
-      expect plant.listed(path, status: "cleared") == ""
-      expect plant.listed(path, status: "failed") == "L-1"
-    }
-
-    for path in ["/doubtful-lenses/summary", "/drifts/1/summary"] {
-      expect plant.manager.get(path).body
-        == `{"lenses":1,"open":0,"failed":1,"cleared":0,"released":0,"scrapped":0}`
-    }
-
-    _ = plant.retest("L-1", 2, date("04-01"), feature: "diameter")
-    expect plant.progress("L-1") == "failed: 1 cleared by 2"
-    _ = plant.retest("L-1", 2, date("04-03"), feature: "diameter")
-    expect plant.progress("L-1") == "cleared: 1 cleared by 2"
-  })
-}
-
-test "a released lens is failed by a reading that's no retest, for its time or its limits" {
-  with_server(() => {
-    plant = Factory.with_recall()
-    _ = created(plant.release(1, up_to: 0.0025))
-    _ = plant.retest("L-1", 2.5, date("03-02"))
-    expect plant.progress("L-1") == "failed: 1 released"
-    _ = plant.retest("L-1", 2, date("03-02"))
-    expect plant.progress("L-1") == "released: 1 released"
-
-    _ = created(plant.measure("L-1", 2.5, date("03-03"), gauge_n, 1.99, 2.02))
-    expect plant.progress("L-1") == "failed: 1 released"
-    good = plant.retest("L-1", 2, date("03-04"))
-    expect plant.progress("L-1") == "cleared: 1 cleared by {good}"
-  })
-}
-
-test "a failed lens with no doubt joins no list, but can be scrapped" {
-  with_server(() => {
-    plant = Factory.with_recall()
-    bad = plant.retest("L-2", 2.010001)
-    expect plant.lens_status("L-2") == "failed"
-    for path in ["/doubtful-lenses", "/drifts/1/lenses"] {
-      expect plant.listed(path) == "L-1" and plant.listed(path, status: "failed") == ""
-    }
-
-    for path in ["/doubtful-lenses/summary", "/drifts/1/summary"] {
-      expect plant.manager.get(path).body
-        == `{"lenses":1,"open":1,"failed":0,"cleared":0,"released":0,"scrapped":0}`
-    }
-
-    expect refusal(plant.release(bad, up_to: 1)) == "409 not_listed"
-    scrap = created(plant.scrap("L-2"))
-    expect plant.lens_status("L-2") == "scrapped"
-    expect plant.withdraw_decision(scrap).status() == 204
-    expect plant.lens_status("L-2") == "failed"
-
-    _ = plant.retest("L-3", 2.01)
-    expect plant.lens_status("L-3") == "not_listed"
-    expect refusal(plant.scrap("L-3")) == "409 not_listed"
-  })
-}
-
-test "a failed retest outlasts a pass under wider limits, and a failed lens outlasts its doubt" {
-  with_server(() => {
-    plant = Factory.with_recall()
-    _ = plant.retest("L-1", 2.5)
-    expect plant.progress("L-1") == "failed: 1 failed by 2"
-    _ = created(plant.measure("L-1", 2.5, date("04-03"), gauge_n, 1, 3))
-    expect plant.progress("L-1") == "failed: 1 failed by 2"
-
-    _ = plant.retest("L-1", 2.5, date("04-04"))
-    expect plant.withdraw_report(1).status() == 204
-    expect plant.listed() == "" and plant.lens_status("L-1") == "failed"
-    _ = created(plant.scrap("L-1"))
-  })
-}
-
-// ## Extensions
-
-// The gauges and ids are those of `with_chain`. The master's check ran until 1 March, and has been
-// extended until 15 March. The probe hasn't been checked.
-fn Factory.with_extension() -> Factory {
-  plant = Factory()
-  for tier, name in ["reference", "master", "probe"] { _ = created(plant.add_gauge(name, tier)) }
-  _ = created(plant.certify(reference, 0.0003, date("01-01"), date("12-01")))
-  _ = created(plant.check(master, reference, 0.0004, date("02-01"), date("03-01")))
-  _ = created(plant.extend(check_of_master, granted: date("02-25"), until: date("03-15")))
-  plant
-}
-
-test "an extended gauge measures until just before the new date, with the same uncertainty" {
-  with_server(() => {
-    plant = Factory.with_extension()
-    for on in [date("03-01"), date("03-15") - 1us] {
-      path = "/measurements/{created(plant.measure("L-1", 10.95, on, master))}/chain"
-      expect plant.chain(path) == ["2: 0.000500", "1: 0.000300"]
-      expect plant.inspector.get(path).text_at("0.extended_until") == "2026-03-15T00:00:00.000Z"
-      expect not plant.inspector.get(path).json_at("1").contains("extended_until")
-    }
-
-    expect refusal(plant.measure("L-1", 10.95, date("03-15"), master)) == "409 not_calibrated"
-  })
-}
-
-test "an extended gauge is a master until the new date, and its checks keep their own" {
-  with_server(() => {
-    plant = Factory.with_extension()
-    expect refusal(plant.check(probe, master, 0.0012, date("03-15"), date("06-01")))
-      == "409 not_calibrated"
-    check = plant.check(probe, master, 0.0012, date("03-10"), date("06-01"))
-    expect check.status() == 201 and check.json_at("total_uncertainty") == "0.001300"
-    _ = created(plant.measure("L-1", 10.95, date("04-20"), probe))
-  })
-}
-
-test "a gauge's next calibration takes over from an extension, which never comes back" {
-  with_server(() => {
-    plant = Factory.with_extension()
-    second = calibrated(plant.check(master, reference, 0.0004, date("03-08"), date("03-10")))
-    expect plant.measure("L-1", 10.95, date("03-07"), master).int_at("calibration_id")
-      == check_of_master.value
-    expect plant.measure("L-1", 10.95, date("03-08"), master).int_at("calibration_id")
-      == second.value
-    expect refusal(plant.measure("L-1", 10.95, date("03-12"), master)) == "409 not_calibrated"
-
-    _ = created(plant.extend(check_of_master, date("03-11"), date("03-31")))
-    expect refusal(plant.measure("L-1", 10.95, date("03-12"), master)) == "409 not_calibrated"
-  })
-}
-
-test "a certificate can be extended, which extends no check below it" {
-  with_server(() => {
-    plant = Factory.with_extension()
-    _ = created(plant.extend(first_certificate, date("11-20"), date("12-20")))
-    expect plant.chain("/gauges/{reference}/chain?at=2026-12-19T00:00:00Z") == ["1: 0.000300"]
-    expect refusal(plant.manager.get("/gauges/{reference}/chain?at=2026-12-20T00:00:00Z"))
-      == "409 not_calibrated"
-
-    expect refusal(plant.measure("L-1", 10.95, date("12-10"), master)) == "409 not_calibrated"
-    _ = created(plant.check(master, reference, 0.0004, date("12-10"), date("12-20")))
-    _ = created(plant.measure("L-1", 10.95, date("12-10"), master))
-  })
-}
-
-test "an extension that's granted after the due date repairs no use in between" {
-  with_server(() => {
-    plant = Factory.with_extension()
-    _ = created(plant.extend(check_of_master, granted: date("03-20"), until: date("03-25")))
-    for on in [date("03-15"), date("03-20") - 1us] {
-      expect refusal(plant.measure("L-1", 10.95, on, master)) == "409 not_calibrated"
-      expect refusal(plant.check(probe, master, 0.0012, on, date("06-01"))) == "409 not_calibrated"
-      expect refusal(plant.manager.get("/gauges/{master}/chain?at={on}")) == "409 not_calibrated"
-    }
-
-    for on in [date("03-15") - 1us, date("03-20")] {
-      _ = created(plant.measure("L-1", 10.95, on, master))
-      _ = created(plant.check(probe, master, 0.0012, on, date("06-01")))
-    }
-
-    // This one was granted in time, and is only entered afterward.
-    _ = created(plant.extend(check_of_master, granted: date("03-15"), until: date("03-26")))
-    _ = created(plant.measure("L-1", 10.95, date("03-15"), master))
-  })
-}
-
-test "a drift that began during an extension reaches what was measured and checked under it" {
-  with_server(() => {
-    plant = Factory.with_extension()
-    _ = created(plant.measure("before", 10.95, date("03-05") - 1us, master))
-    _ = created(plant.measure("during", 10.95, date("03-15") - 1us, master))
-    check = calibrated(plant.check(probe, master, 0.0012, date("03-10"), date("06-01")))
-    _ = created(plant.measure("below", 10.95, date("04-20"), probe))
-
-    drift = created(plant.report_drift(master, 0.1, date("03-05"), date("03-06")))
-    expect plant.affected_checks(drift) == [check]
-    for path in ["/doubtful-lenses", "/drifts/{drift}/lenses"] {
-      expect plant.listed(path) == "below during"
-    }
-
-    // A later extension doesn't end the drift, as a calibration would.
-    _ = created(plant.extend(check_of_master, date("03-10"), date("03-31")))
-    _ = created(plant.measure("later", 10.95, date("03-30"), master))
-    expect plant.listed() == "below during later" and plant.lens_status("later") == "open"
-  })
-}
-
-test "a gauge's drift during an extension adds to the one that its master passed down" {
-  with_server(() => {
-    plant = Factory.with_extension()
-    _ = created(plant.measure("L-1", 10.85, date("03-10"), master))
-    above = created(plant.report_drift(reference, 0.1, date("01-01"), date("04-01")))
-    expect plant.listed() == ""
-    _ = created(plant.report_drift(master, 0.1, date("03-05"), date("04-01")))
-    expect plant.figures(above) == [("L-1", 0.0005, 0.2, check_of_master)]
-  })
-}
-
-test "another extension has to add time, and end within 30 days of the calibration's own date" {
-  with_server(() => {
-    plant = Factory.with_extension()
-    granted = date("03-10")
-    expect refusal(plant.extend(check_of_master, granted, date("02-20"))) == "400 empty_period"
-    expect refusal(plant.extend(check_of_master, date("02-10"), date("02-20"))) == "409 not_later"
-    for until in [date("03-14"), date("03-15")] {
-      expect refusal(plant.extend(check_of_master, granted, until)) == "409 not_later"
-    }
-
-    expect refusal(plant.extend(check_of_master, granted, date("03-31") + 1us)) == "409 too_long"
-    _ = created(plant.extend(check_of_master, granted, date("03-31")))
-    expect refusal(plant.extend(check_of_master, granted, date("03-31") + 1us)) == "409 too_long"
-
-    _ = created(plant.measure("L-1", 10.95, date("03-30"), master))
-
-    shown = plant.inspector.get("/gauges/{master}/calibrations")
-    expect shown.int_at("items.size") == 1
-    expect shown.text_at("items.0.valid_until") == "2026-03-01T00:00:00.000Z"
-    expect shown.text_at("items.0.extended_until") == "2026-03-31T00:00:00.000Z"
-
-    expect refusal(plant.extend(first_certificate, granted, date("12-01"))) == "409 not_later"
-    _ = created(plant.extend(first_certificate, granted, date("12-01") + 1us))
-  })
-}
-
-// Gauge P, and its check.
-const gauge_p = 5
-const check_of_p: CalibrationId = Id(5)
-
-// Adds P to the recall's register. It was checked against B from 1 February, but only until 1
-// March.
-fn Factory.with_overdue_gauge() -> Factory {
-  plant = Factory.with_recall()
-  _ = created(plant.add_gauge("P", 1))
-  _ = created(plant.check(gauge_p, reference_b, 0.0004, date("02-01"), date("03-01")))
-  plant
-}
-
-fn Factory.extend_overdue(self, granted: Str, until: Str) -> Reply {
-  @extend(check_of_p, date(granted), date(until))
-}
-
-fn Factory.measure_overdue(self, on: Str) -> Reply {
-  @measure_with(gauge_p, "L-4", 2.009, date(on))
-}
-
-fn Factory.show_overdue(self) -> Reply { @inspector.get("/gauges/{gauge_p}/calibrations") }
-
-test "an extension that ends before it's granted is refused, and a mistyped grant can be mended" {
-  with_server(() => {
-    plant = Factory.with_overdue_gauge()
-    for granted in ["04-20", "03-31"] {
-      for id in [check_of_p, CalibrationId(99)] {
-        expect refusal(plant.extend(id, date(granted), date("03-31"))) == "400 empty_period"
-      }
-    }
-
-    expect not plant.show_overdue().contains("extended_until")
-
-    _ = created(plant.extend_overdue("03-05", "03-31"))
-    expect refusal(plant.measure_overdue("03-03")) == "409 not_calibrated"
-    _ = created(plant.extend_overdue("02-25", "03-31"))
-    _ = created(plant.measure_overdue("03-03"))
-
-    expect refusal(plant.extend_overdue("02-25", "03-31")) == "409 not_later"
-    expect refusal(plant.extend_overdue("02-20", "03-20")) == "409 not_later"
-    expect plant.inspector.get("/calibrations/{check_of_p.value}/extensions").int_at("items.size")
-      == 2
-    expect plant.show_overdue().text_at("items.0.extended_until") == "2026-03-31T00:00:00.000Z"
-  })
-}
-
-test "an extension may fill part of a gap before a later one, and a drift reaches into it" {
-  with_server(() => {
-    plant = Factory.with_overdue_gauge()
-    _ = created(plant.extend_overdue("03-10", "03-31"))
-    expect refusal(plant.extend_overdue("02-25", "03-01")) == "409 not_later"
-    _ = created(plant.extend_overdue("02-25", "03-05"))
-    expect plant.show_overdue().text_at("items.0.extended_until") == "2026-03-31T00:00:00.000Z"
-
-    expect refusal(plant.measure_overdue("03-05")) == "409 not_calibrated"
-    _ = created(plant.measure_overdue("03-04"))
-    of_b = plant.find_drift(reference_b, 0.002)
-    expect plant.listed("/drifts/{of_b}/lenses") == "L-4"
-  })
-}
-
-test "a stored extension that ends before it was granted stands in the way of no other" {
-  with_server(() => {
-    plant = Factory.with_overdue_gauge()
-    (granted, until) = (date("04-20"), date("03-31"))
-    save(new_extension(check_of_p, granted, until))
-
-    _ = created(plant.extend_overdue("02-25", "03-20"))
-    _ = created(plant.measure_overdue("03-03"))
-    expect plant.show_overdue().text_at("items.0.extended_until") == "2026-03-31T00:00:00.000Z"
-  })
-}
-
-test "an extension comes back as it was recorded, and any account can page through them" {
-  with_server(() => {
-    plant = Factory.with_extension()
-    _ = created(plant.extend(first_certificate, date("11-20"), date("12-20")))
-    second = plant.extend(check_of_master, date("03-10"), date("03-31"))
-    expect second.body
-      == `{"id":3,"calibration_id":2,"granted_at":"2026-03-10T00:00:00.000Z",`
-        + `"valid_until":"2026-03-31T00:00:00.000Z","reason":"the lab is busy","recorded_by":4,`
-        + `"recorded_at":`
-        + "{second.json_at("recorded_at")}}"
-
-    path = "/calibrations/{check_of_master.value}/extensions?limit=1"
-    for client in [plant.technician, plant.inspector, plant.manager, admin()] {
-      first = client.get(path)
-      expect first.int_at("items.size") == 1 and first.int_at("items.0.id") == 1
-      last = client.get("{path}&after={first.text_at("next")}")
-      expect last.json_at("items") == "[{second.body}]" and not last.contains(`"next"`)
-    }
-
-    expect plant.inspector.get("/calibrations/99/extensions").status() == 404
-  })
-}
-
-test "a calibration is shown with extended_until only if it has been extended" {
-  with_server(() => {
-    plant = Factory.with_extension()
-    _ = created(plant.measure("L-1", 10, date("02-10"), master))
-    _ = created(plant.report_drift(reference, 0.1, date("01-01"), date("02-20")))
-    for (path, at) in [
-      ("/gauges/{master}/calibrations", "items.0"),
-      ("/drifts/1/checks", "items.0"),
-      ("/gauges/{master}/chain?at=2026-02-10T00:00:00Z", "0"),
-      ("/measurements/1/chain", "0"),
-    ] {
-      expect plant.inspector.get(path).text_at("{at}.extended_until") == "2026-03-15T00:00:00.000Z"
-    }
-
-    expect not plant.inspector.get("/measurements/1/chain").json_at("1").contains("extended_until")
-    _ = created(plant.extend(first_certificate, date("11-20"), date("12-20")))
-    expect plant.inspector.get("/measurements/1/chain").text_at("1.extended_until")
-      == "2026-12-20T00:00:00.000Z"
-  })
-}
-
-test "an extension needs the quality manager, then sound fields, and then a known calibration" {
-  with_server(() => {
-    plant = Factory.with_extension()
-    for other in [plant.technician, plant.inspector, admin()] {
-      reply =
-        Factory { ..plant, manager: other }.extend(check_of_master, date("03-10"), date("03-20"))
-      expect reply.status() == 403
-    }
-
-    sound = `{"granted_at":"2026-03-10T00:00:00Z","valid_until":"2026-03-20T00:00:00Z",`
-      + `"reason":"busy"}`
-    for body in [
-      sound.replace("busy", " "),
-      sound.replace("busy", `a\u0000b`),
-      sound.replace(`,"reason":"busy"`, ""),
-      sound.replace(`"valid_until":"2026-03-20T00:00:00Z",`, ""),
-      sound.replace(`"granted_at":"2026-03-10T00:00:00Z",`, ""),
-      sound.replace("2026-03-10T00:00:00Z", "{Clock.now() + 24h}"),
-      sound.replace("2026-03-10T00:00:00Z", "0000-01-01T00:00:00+23:59"),
-      sound.replace("2026-03-20T00:00:00Z", "9999-12-31T23:59:59-23:59"),
-    ] {
-      for id in [check_of_master.value, 99] {
-        expect (body, plant.manager.post("/calibrations/{id}/extensions", body).status())
-          == (body, 400)
-      }
-    }
-
-    expect plant.manager.post("/calibrations/99/extensions", sound).status() == 404
-    expect created(plant.manager.post("/calibrations/{check_of_master.value}/extensions", sound))
-      == 2
-  })
-}
-
-test "a retry gets the same extension, even if a reply is lost" {
-  with_server(() => {
-    var plant = Factory.with_extension()
-    plant.manager = plant.manager.with_header("idempotency-key", "k")
-    _ = simulate(
-      only: [:lost_reply],
-      () => plant.extend(check_of_master, date("03-10"), date("03-20")),
-    )
-    replies = List.filled_by(2, _ => plant.extend(check_of_master, date("03-10"), date("03-20")))
-    expect replies.all(reply => reply.status() == 201) and replies[0].body == replies[1].body
-    expect plant.inspector.get("/calibrations/{check_of_master.value}/extensions")
-        .int_at("items.size")
-      == 2
-  })
-}
-
-test "when extensions to one date race, only one is saved" {
-  with_server(() => {
-    plant = Factory.with_extension()
-    replies = simulate(
-      only: [],
-      () => tasks.map_index(3, _ => plant.extend(check_of_master, date("03-10"), date("03-20"))),
-    )
-
-    refused = replies.filter(reply => reply.status() != 201)
-    expect refused.map(reply => refusal(reply)) == ["409 not_later", "409 not_later"]
-    expect plant.inspector.get("/calibrations/{check_of_master.value}/extensions")
-        .int_at("items.size")
-      == 2
   })
 }
 

@@ -252,6 +252,17 @@ pub fn Factory.with_chain() -> Factory {
   plant
 }
 
+// The gauges and ids are those of `with_chain`. The master's check ran until 1 March, and has been
+// extended until 15 March. The probe hasn't been checked.
+pub fn Factory.with_extension() -> Factory {
+  plant = Factory()
+  for tier, name in ["reference", "master", "probe"] { _ = created(plant.add_gauge(name, tier)) }
+  _ = created(plant.certify(reference, 0.0003, date("01-01"), date("12-01")))
+  _ = created(plant.check(master, reference, 0.0004, date("02-01"), date("03-01")))
+  _ = created(plant.extend(check_of_master, granted: date("02-25"), until: date("03-15")))
+  plant
+}
+
 // ## A register with two chains, whose lenses have limits of 1.99 and 2.01
 
 // The gauges of the two chains.
