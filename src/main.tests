@@ -29,6 +29,19 @@ pub fn with_upgrade(old_steps: [db.Step], add_rows: fn(), scene: fn(Factory)) {
   })
 }
 
+// ## Starting
+
+test "the server won't start without an ADMIN_TOKEN of at least 16 bytes"
+    with Keys, KeyChecks = FakeKeys.with_keys([("DATABASE_URL", "".bytes)]) {
+  test_db.run(main, database.Migrations.steps, autostart: false, () => {
+    unset = scenarios.run_command("")
+    Keys.put("ADMIN_TOKEN", "x".repeat(15).bytes)
+    for ended in [unset, scenarios.run_command("")] {
+      expect ended.exit_code == 2 and ended.stderr.contains("ADMIN_TOKEN")
+    }
+  })
+}
+
 // ## Every route
 
 // Everyone works on the one register, so what's tested is the roles.

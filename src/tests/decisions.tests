@@ -4,7 +4,7 @@ import tasks
 import time
 import server/scenarios
 import /src/main { server_keys, with_server }
-import ./helpers/factory { Factory, created, gauge_m, refusal }
+import ./helpers/factory { Factory, created, date, gauge_m, reference_a, refusal }
 
 with scenarios
 with Keys, KeyChecks = server_keys()
@@ -26,6 +26,32 @@ test "a release has to cover its doubt, and gives way to a larger drift or a fai
     bad = plant.retest("L-1", 2.02)
     expect plant.progress("L-1") == "failed: 1 failed by {bad}"
     expect refusal(plant.release(bad, up_to: 1)) == "409 not_listed"
+  })
+}
+
+test "a release outlasts its doubt, and counts again if the same drift is reported again" {
+  with_server(() => {
+    plant = Factory.with_recall()
+    _ = created(plant.release(1, up_to: 0.0025))
+    expect plant.withdraw_report(1).status() == 204
+    expect plant.lens_status("L-1") == "not_listed"
+    expect refusal(plant.manager.get("/drifts/1/checks")) == "409 withdrawn"
+
+    _ = plant.find_drift(reference_a, 0.002)
+    expect plant.progress("L-1") == "released: 1 released"
+    _ = plant.find_drift(reference_a, 0.002001)
+    expect plant.progress("L-1") == "open: 1 open"
+  })
+}
+
+test "a doubtful retest is a doubt of its own, and releasing it doesn't answer the first" {
+  with_server(() => {
+    plant = Factory.with_recall()
+    plant.pass_narrowly("L-1", date("03-03"))
+    _ = created(plant.release(2, up_to: 0.0025))
+    expect plant.progress("L-1") == "open: 1 open by 2, 2 released"
+    _ = created(plant.release(1, up_to: 0.0025))
+    expect plant.progress("L-1") == "released: 1 released by 2, 2 released"
   })
 }
 

@@ -66,6 +66,22 @@ test "a lens isn't listed again if more is recorded between two pages" {
   })
 }
 
+test "an empty status filters nothing, and a page has at most 100 lenses" {
+  with_server(() => {
+    plant = Factory.with_recall()
+    expect plant.manager.get("/doubtful-lenses?status=").body
+      == plant.manager.get("/doubtful-lenses").body
+
+    for n in 2..=101 { plant.pass_narrowly("L-{n}") }
+    page = plant.manager.get("/doubtful-lenses")
+    expect page.int_at("items.size") == 100 and page.text_at("next") != ""
+    for limit in [0, 101] {
+      reply = plant.manager.get("/doubtful-lenses?limit={limit}")
+      expect reply.status() == 400 and reply.text_at("field") == "limit"
+    }
+  })
+}
+
 test "two drifts list a lens that neither would alone" {
   with_server(() => {
     plant = Factory.with_chain()

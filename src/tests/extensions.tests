@@ -209,6 +209,15 @@ test "an extension may fill part of a gap before a later one, and a drift reache
   })
 }
 
+test "an extension that's granted before its calibration began covers no use before that" {
+  with_server(() => {
+    plant = Factory.with_overdue_gauge()
+    _ = created(plant.extend_overdue("01-15", "03-15"))
+    expect refusal(plant.measure_overdue("01-20")) == "409 not_calibrated"
+    _ = created(plant.measure_overdue("03-10"))
+  })
+}
+
 test "a stored extension that ends before it was granted stands in the way of no other" {
   with_server(() => {
     plant = Factory.with_overdue_gauge()

@@ -2,7 +2,7 @@
 import keys { KeyChecks }
 import server/scenarios
 import /src/main { server_keys, with_server }
-import ./helpers/factory { Factory, created, day, master, probe, reference, refusal }
+import ./helpers/factory { Factory, created, date, day, gauge_n, master, probe, reference, refusal }
 
 with scenarios
 with Keys, KeyChecks = server_keys()
@@ -61,5 +61,15 @@ test "a retry doesn't record a measurement twice, even if a reply is lost" {
     _ = simulate(only: [:lost_reply], () => plant.measure("A", 10, on: day(5)))
     _ = created(plant.measure("A", 10, on: day(5)))
     expect plant.manager.get("/measurements").int_at("items.size") == 1
+  })
+}
+
+test "a retry gets the same measurement, and another reading can't reuse its key" {
+  with_server(() => {
+    var plant = Factory.with_recall()
+    plant.inspector = plant.inspector.with_header("idempotency-key", "k")
+    expect plant.retest("L-2", 2.009) == plant.retest("L-2", 2.009)
+    expect refusal(plant.measure_with(gauge_n, "L-2", 2, date("04-02"))) == "409 key_reused"
+    expect plant.manager.get("/measurements?lens=L-2").int_at("items.size") == 1
   })
 }

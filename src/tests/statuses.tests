@@ -5,7 +5,7 @@ import /src/quantities { Quantity }
 import /src/main { server_keys, with_server }
 import ./helpers/factory {
   Factory, ListedDoubt, admin, check_of_m, created, date, day, gauge_n, master, reference_b,
-  refusal,
+  refusal, year_2100,
 }
 import ./helpers/statements { new_measurement, outcome_together }
 
@@ -175,6 +175,20 @@ test "a failed retest outlasts a pass under wider limits, and a failed lens outl
     expect plant.withdraw_report(1).status() == 204
     expect plant.listed() == "" and plant.lens_status("L-1") == "failed"
     _ = created(plant.scrap("L-1"))
+  })
+}
+
+test "a failure is only undone by a pass under the same spelling, which may be in another unit" {
+  with_server(() => {
+    plant = Factory.with_recall()
+    _ = plant.retest("L-2", 2.5, date("04-02"), feature: "Thickness")
+    _ = plant.retest("L-2", 2, date("04-03"), feature: "thickness")
+    expect plant.lens_status("L-2") == "failed"
+
+    inches = created(plant.add_gauge("I", 0, "in"))
+    _ = created(plant.certify(inches, 0.0003, date("01-01"), year_2100))
+    _ = created(plant.measure("L-2", 0.079, date("04-04"), inches, 0.078, 0.08, "Thickness"))
+    expect plant.lens_status("L-2") == "not_listed"
   })
 }
 

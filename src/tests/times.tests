@@ -3,7 +3,7 @@ import json
 import keys { KeyChecks }
 import server/scenarios { Reply }
 import /src/main { server_keys, with_server }
-import ./helpers/factory { Factory, created, day, probe, reference }
+import ./helpers/factory { Factory, created, day, gauge_n, probe, reference, refusal }
 import ./helpers/statements { save }
 
 with scenarios
@@ -105,5 +105,24 @@ test "stored times outside the years 0000 to 9999 don't break the lists" {
     expect plant.manager.get("/drifts").text_at("items.0.since") == "-000001-12-31T23:00:00.000Z"
     expect plant.manager.get("/gauges/{reference}/chain").text_at("0.valid_until")
       == "+010000-01-01T04:59:59.000Z"
+  })
+}
+
+test "a reading may be dated a little ahead of the server's clock, but not two minutes" {
+  with_server(() => {
+    plant = Factory.with_recall()
+    _ = created(plant.measure_with(gauge_n, "L-2", 2, Clock.now() + 30s))
+    early = plant.measure_with(gauge_n, "L-2", 2, Clock.now() + 2m)
+    expect refusal(early) == "400 future" and early.text_at("field") == "taken_at"
+  })
+}
+
+test "a time is kept to the microsecond, and its further digits are dropped" {
+  with_server(() => {
+    plant = Factory.with_recall()
+    body = `{"lens":"L-2","feature":"thickness","gauge_id":4,"value":2,"lower_limit":1.99,`
+      + `"upper_limit":2.01,"taken_at":"2026-04-02T10:00:00.1234569+02:00"}`
+    reply = plant.inspector.post("/measurements", body)
+    expect_time(reply, "taken_at", "2026-04-02T08:00:00.123456Z")
   })
 }
