@@ -193,3 +193,15 @@ test "when scraps of one lens race, only one is saved" {
     expect plant.inspector.get("/decisions").int_at("items.size") == 1
   })
 }
+
+test "a withdrawal's reason is only refused for a NUL if there's something to withdraw" {
+  with_server(() => {
+    plant = Factory.with_recall()
+    _ = created(plant.scrap("L-1"))
+    for path in ["/decisions", "/drifts"] {
+      expect plant.manager.post("{path}/9/withdrawal", `{"reason":" "}`).status() == 400
+      expect plant.manager.post("{path}/9/withdrawal", `{"reason":"a\u0000b"}`).status() == 404
+      expect plant.manager.post("{path}/1/withdrawal", `{"reason":"a\u0000b"}`).status() == 400
+    }
+  })
+}

@@ -3,7 +3,9 @@ import json
 import keys { KeyChecks }
 import server/scenarios { Reply }
 import /src/main { server_keys, with_server }
-import ./helpers/factory { Factory, created, day, gauge_n, probe, reference, refusal }
+import ./helpers/factory {
+  Factory, check_of_master, created, day, gauge_n, master, probe, reference, refusal,
+}
 import ./helpers/statements { save }
 
 with scenarios
@@ -124,5 +126,18 @@ test "a time is kept to the microsecond, and its further digits are dropped" {
       + `"upper_limit":2.01,"taken_at":"2026-04-02T10:00:00.1234569+02:00"}`
     reply = plant.inspector.post("/measurements", body)
     expect_time(reply, "taken_at", "2026-04-02T08:00:00.123456Z")
+  })
+}
+
+test "a period that ends as it begins is refused, with the names of its two fields" {
+  with_server(() => {
+    plant = Factory.with_chain()
+    for (reply, message) in [
+      (plant.certify(reference, 0.001, day(5), day(5)), "valid_until must be after valid_from."),
+      (plant.extend(check_of_master, day(5), day(5)), "valid_until must be after granted_at."),
+      (plant.report_drift(master, 0.1, day(5), day(5)), "found_at must be after since."),
+    ] {
+      expect refusal(reply) == "400 empty_period" and reply.text_at("error") == message
+    }
   })
 }
