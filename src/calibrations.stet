@@ -111,9 +111,7 @@ fn append(edit tx: Tx, by: Technician, entry: Entry) -> Calibration {
   }
 
   inputs.refuse_future("valid_from", entry.valid_from)
-  if entry.valid_until <= entry.valid_from {
-    fail error.bad_request("valid_until must be after valid_from.", code: "empty_period")
-  }
+  inputs.refuse_empty_period("valid_from", entry.valid_from, "valid_until", entry.valid_until)
 
   last = last_events(edit tx, entry.gauge_id)
   if not chains.extends_history(entry.valid_from, entry.valid_until, last) {

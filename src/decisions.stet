@@ -8,7 +8,7 @@ import server/http { Created, SignedIn }
 import server/row
 import server/verbs { Verbs }
 import ./access { DecisionId, MeasurementId, QualityManager }
-import ./inputs { Label, Paging, StorableReason, Withdrawal }
+import ./inputs { Label, NewWithdrawal, Paging, Reason }
 import ./lenses
 import ./measurements
 import ./quantities { StatedError }
@@ -39,8 +39,8 @@ data Decision is Json, Row {
 type NewDecision = scrap(NewScrap) | release(NewRelease)
 NewDecision is Json { tag = :member("action") }
 
-data NewScrap { lens: Label, reason: StorableReason }
-data NewRelease { measurement_id: MeasurementId, up_to: StatedError, reason: StorableReason }
+data NewScrap { lens: Label, reason: Reason }
+data NewRelease { measurement_id: MeasurementId, up_to: StatedError, reason: Reason }
 
 fn add_decision(by: QualityManager, edit tx: Tx, new: NewDecision) -> Created<Decision> {
   match new {
@@ -89,7 +89,7 @@ fn refuse_scrapped(edit tx: Tx, lens: Text) {
 }
 
 // A withdrawn decision no longer counts, but it stays on record.
-fn withdraw(by: QualityManager, edit tx: Tx, id: DecisionId, withdrawal: Withdrawal) {
+fn withdraw(by: QualityManager, edit tx: Tx, id: DecisionId, withdrawal: NewWithdrawal) {
   _ = error.found(tx.find<Decision>(access.decisions(), id))
   if tx.find<Decision>(standing(), id) is none {
     fail error.conflict("That decision has been withdrawn.", code: "withdrawn")

@@ -11,7 +11,7 @@ import ./access { CalibrationId, GaugeId, QualityManager, Technician }
 import ./calibrations
 import ./doubt { Drift, DriftIndex }
 import ./gauges
-import ./inputs { Paging, Time, Withdrawal }
+import ./inputs { NewWithdrawal, Paging, Time }
 import ./quantities { StatedError }
 
 pub fn add_routes(edit router: http.Router<Text>) {
@@ -39,9 +39,7 @@ data NewReport is Json { gauge_id: GaugeId, amount: StatedError, since: Time, fo
 
 fn add_report(by: Technician, edit tx: Tx, new: NewReport) -> Created<Report> {
   inputs.refuse_future("found_at", new.found_at)
-  if new.found_at <= new.since {
-    fail error.bad_request("found_at must be after since.", code: "empty_period")
-  }
+  inputs.refuse_empty_period("since", new.since, "found_at", new.found_at)
 
   gauge = gauges.find(edit tx, new.gauge_id)
   Created(row.required(tx.execute_one<Report>("""
@@ -52,7 +50,7 @@ fn add_report(by: Technician, edit tx: Tx, new: NewReport) -> Created<Report> {
 }
 
 // A mistaken report would otherwise put lenses in doubt forever. It stays on record.
-fn withdraw(by: QualityManager, edit tx: Tx, id: Int, withdrawal: Withdrawal) {
+fn withdraw(by: QualityManager, edit tx: Tx, id: Int, withdrawal: NewWithdrawal) {
   check_stands(edit tx, id)
   tx.execute("""
     insert into {access.withdrawals_to_write(by)} (drift_id, withdrawn_because, withdrawn_by)

@@ -9,7 +9,7 @@ import server/verbs { Verbs }
 import ./access { CalibrationId, ExtensionId, QualityManager }
 import ./calibrations
 import ./chains
-import ./inputs { Paging, StorableReason, Time }
+import ./inputs { Paging, Reason, Time }
 
 pub fn add_routes(edit router: http.Router<Text>) {
   router.change("POST /calibrations/:id/extensions", add_extension)
@@ -26,7 +26,7 @@ data Extension is Json, Row {
   recorded_at: Moment,
 }
 
-data NewExtension is Json { granted_at: Time, valid_until: Time, reason: StorableReason }
+data NewExtension is Json { granted_at: Time, valid_until: Time, reason: Reason }
 
 fn add_extension(
   by: QualityManager,
@@ -48,9 +48,7 @@ fn add_extension(
   }
 
   inputs.refuse_future("granted_at", new.granted_at)
-  if new.valid_until <= new.granted_at {
-    fail error.bad_request("valid_until must be after granted_at.", code: "empty_period")
-  }
+  inputs.refuse_empty_period("granted_at", new.granted_at, "valid_until", new.valid_until)
 
   calibration = calibrations.find(edit tx, id).calibration.value
   grants = calibrations.grants_of(edit tx, id)

@@ -28,11 +28,13 @@ fn is_hidden(c: Char) -> Bool {
   }
 }
 
-pub type Reason = Text where not it.is_blank(), "can't be blank"
-pub data Withdrawal is Json { reason: Reason }
+// Why a decision or an extension was made. Use this for any new field of the kind.
+pub type Reason = NotBlank where not it.has(0), "can't have a NUL character"
 
-// An insert would refuse a NUL too, but this is for where a bad field comes before other refusals.
-pub type StorableReason = Reason where not it.has(0), "can't have a NUL character"
+type NotBlank = Text where not it.is_blank(), "can't be blank"
+
+// This reason isn't a Reason, since its NUL is only refused by the insert, after any 404 or 409.
+pub data NewWithdrawal is Json { reason: NotBlank }
 
 // A time that's sent to be recorded. It comes back in UTC, and RFC 3339 has no other years. A
 // stored one may be any Moment.
@@ -48,5 +50,13 @@ const clock_allowance = 1m
 pub fn refuse_future(field: Str, moment: Moment) {
   if moment > Clock.now() + clock_allowance {
     fail error.with_field(error.bad_request("That time is in the future.", code: "future"), field)
+  }
+}
+
+pub fn refuse_empty_period(start_field: Literal, start: Moment, end_field: Literal, end: Moment) {
+  claim succeeds == (start < end)
+
+  if end <= start {
+    fail error.bad_request("{end_field} must be after {start_field}.", code: "empty_period")
   }
 }
