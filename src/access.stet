@@ -156,15 +156,17 @@ pub type Drifts {}
 Drifts is tables.Shared { name = "drift" }
 
 pub fn drifts() -> sql.Rows<Drifts> { Drifts.rows().read_only() }
-pub fn drifts_to_report(_: Technician) -> sql.Writable<Drifts, sql.Everyone> { Drifts.rows() }
+pub fn drifts_to_write(_: Technician) -> sql.Writable<Drifts, sql.Everyone> { Drifts.rows() }
 
-pub type Withdrawals {}
-Withdrawals is tables.Shared { name = "withdrawal" }
+pub type DriftWithdrawals {}
+DriftWithdrawals is tables.Shared { name = "withdrawal" }
 
-pub fn withdrawals() -> sql.Rows<Withdrawals> { Withdrawals.rows().read_only() }
+pub fn drift_withdrawals() -> sql.Rows<DriftWithdrawals> { DriftWithdrawals.rows().read_only() }
 
-pub fn withdrawals_to_write(_: QualityManager) -> sql.Writable<Withdrawals, sql.Everyone> {
-  Withdrawals.rows()
+pub fn drift_withdrawals_to_write(
+  _: QualityManager,
+) -> sql.Writable<DriftWithdrawals, sql.Everyone> {
+  DriftWithdrawals.rows()
 }
 
 pub type Decisions {}

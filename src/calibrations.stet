@@ -8,7 +8,7 @@ import server/http { Created, SignedIn }
 import server/row
 import server/verbs { Verbs }
 import ./access { CalibrationId, GaugeId, Technician }
-import ./chains { Calibration, Grant, LastEvents }
+import ./chains { Calibration, ExtensionPeriod, LastEvents }
 import ./gauges
 import ./inputs { Label, Paging, Time }
 import ./quantities { StatedError, Uncertainty }
@@ -106,7 +106,7 @@ fn append(edit tx: Tx, by: Technician, entry: Entry) -> Calibration {
   claim before access.calibrations_to_write(_) {
     any last_events(_, gauge_id) returned last {
       gauge_id == entry.gauge_id
-        and chains.extends_history(entry.valid_from, entry.valid_until, last)
+        and not chains.is_backdated(entry.valid_from, entry.valid_until, last)
     }
   }
 
@@ -114,7 +114,7 @@ fn append(edit tx: Tx, by: Technician, entry: Entry) -> Calibration {
   inputs.refuse_empty_period("valid_from", entry.valid_from, "valid_until", entry.valid_until)
 
   last = last_events(edit tx, entry.gauge_id)
-  if not chains.extends_history(entry.valid_from, entry.valid_until, last) {
+  if chains.is_backdated(entry.valid_from, entry.valid_until, last) {
     fail error.conflict(
       "The gauge was calibrated or used as a master since valid_from, or used since valid_until.",
       code: "backdated",
@@ -145,9 +145,12 @@ fn last_events(edit tx: Tx, id: GaugeId) -> LastEvents {
 // ## Reading
 
 // A calibration as it's shown, with the latest of its extensions' due dates.
-pub data Listed is Json, Row { calibration: format.Flat<Calibration>, extended_until: Moment? }
+pub data ShownCalibration is Json, Row {
+  calibration: format.Flat<Calibration>,
+  extended_until: Moment?,
+}
 
-pub fn listed() -> sql.Rows<Listed> {
+pub fn shown() -> sql.Rows<ShownCalibration> {
   """
     select calibration.*, (
       select max(extension.valid_until) from {access.extensions()}
@@ -157,26 +160,26 @@ pub fn listed() -> sql.Rows<Listed> {
 }
 
 // Fails with 404 if there's no such calibration.
-pub fn find(edit tx: Tx, id: CalibrationId) -> Listed {
-  error.found(tx.one<Listed>("select * from {listed()} where id = {id}"))
+pub fn find(edit tx: Tx, id: CalibrationId) -> ShownCalibration {
+  error.found(tx.one<ShownCalibration>("select * from {shown()} where id = {id}"))
 }
 
 // Returns the gauge's calibration at a moment, or fails with 409.
 pub fn in_force(edit tx: Tx, id: GaugeId, at: Moment) -> Calibration {
   claim if succeeds { result.valid_from <= at }
   claim if succeeds and result.valid_until <= at {
-    any grants_of(_, _) returned found { chains.was_extended(result, found, at) }
+    any extension_periods(_, _) returned found { chains.was_extended(result, found, at) }
   }
 
   claim if succeeds { latest_begun(_, id, at) returned some(result) }
 
   latest = latest_begun(edit tx, id, at)
-  grants: List<Grant> = match latest {
-    some(due) if due.valid_until <= at => grants_of(edit tx, due.id)
+  periods: List<ExtensionPeriod> = match latest {
+    some(due) if due.valid_until <= at => extension_periods(edit tx, due.id)
     else => []
   }
 
-  chains.in_force(latest, grants, at) else fail error.conflict(
+  chains.in_force(latest, periods, at) else fail error.conflict(
     "Gauge {id.value} had no calibration in force then.",
     code: "not_calibrated",
   )
@@ -189,8 +192,8 @@ fn latest_begun(edit tx: Tx, id: GaugeId, at: Moment) -> Calibration? {
     """)
 }
 
-pub fn grants_of(edit tx: Tx, id: CalibrationId) -> List<Grant> {
-  tx.all<Grant>("""
+pub fn extension_periods(edit tx: Tx, id: CalibrationId) -> List<ExtensionPeriod> {
+  tx.all<ExtensionPeriod>("""
     select calibration_id, granted_at, valid_until from {access.extensions()}
     where calibration_id = {id}
     """)
@@ -208,22 +211,27 @@ pub fn lineage(edit tx: Tx, ids: [CalibrationId]) -> chains.Lineage {
   Map.of(found, calibration => (calibration.id, calibration))
 }
 
-pub fn chain(edit tx: Tx, id: CalibrationId) -> List<Listed> {
+pub fn chain(edit tx: Tx, id: CalibrationId) -> List<ShownCalibration> {
   ids = chains.follow(lineage(edit tx, [id]), id).map(link => link.id)
-  found = tx.all<Listed>("select * from {listed()} where id = any({ids})")
+  found = tx.all<ShownCalibration>("select * from {shown()} where id = any({ids})")
   by_id = Map.of(found, link => (link.calibration.value.id, link))
   ids.map(each => by_id[each])
 }
 
 data When is http.Query { at: Moment? = none }
 
-fn show_chain(_: SignedIn<Text>, edit tx: Tx, id: GaugeId, when: When) -> List<Listed> {
+fn show_chain(_: SignedIn<Text>, edit tx: Tx, id: GaugeId, when: When) -> List<ShownCalibration> {
   gauge = gauges.find(edit tx, id)
   calibration = in_force(edit tx, gauge.id, when.at else Clock.now())
   chain(edit tx, calibration.id)
 }
 
-fn list_calibrations(_: SignedIn<Text>, edit tx: Tx, id: GaugeId, paging: Paging) -> Page<Listed> {
+fn list_calibrations(
+  _: SignedIn<Text>,
+  edit tx: Tx,
+  id: GaugeId,
+  paging: Paging,
+) -> Page<ShownCalibration> {
   gauge = gauges.find(edit tx, id)
-  tx.page<Listed>(listed().where("gauge_id = {gauge.id}"), "id", paging.page())
+  tx.page<ShownCalibration>(shown().where("gauge_id = {gauge.id}"), "id", paging.page())
 }

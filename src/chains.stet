@@ -19,26 +19,31 @@ pub data Calibration is Json, Row {
   recorded_at: Moment,
 }
 
-// Leave to use a calibration past its due date, from `granted_at` until just before `valid_until`.
-// It doesn't reach back before it was granted, since that would repair a use that had no leave.
-pub data Grant is Row { calibration_id: CalibrationId, granted_at: Moment, valid_until: Moment }
+// The part of an extension that decides what's in force, since a check may have to read thousands.
+// It lets a calibration be used past its due date, from `granted_at` until just before
+// `valid_until`. It doesn't reach back before it was granted, since that would repair a use.
+pub data ExtensionPeriod is Row {
+  calibration_id: CalibrationId,
+  granted_at: Moment,
+  valid_until: Moment,
+}
 
 // ## What's in force
 
 // Returns a gauge's calibration at a moment, given the latest one that had begun by then. Each one
 // replaces the last, so an older one doesn't come back when a newer one expires.
-pub fn in_force(latest: Calibration?, grants: [Grant], at: Moment) -> Calibration? {
+pub fn in_force(latest: Calibration?, periods: [ExtensionPeriod], at: Moment) -> Calibration? {
   claim every history: List<Calibration> {
     every calibration: Calibration {
       if is_latest_begun(history, latest, at) {
-        (result == some(calibration)) == was_in_force(history, grants, calibration, at)
+        (result == some(calibration)) == was_in_force(history, periods, calibration, at)
       }
     }
   }
 
   calibration = try latest
-  is_valid = at < calibration.valid_until or grants.any(grant => {
-    grant.calibration_id == calibration.id and grant.granted_at <= at < grant.valid_until
+  is_valid = at < calibration.valid_until or periods.any(period => {
+    period.calibration_id == calibration.id and period.granted_at <= at < period.valid_until
   })
 
   if calibration.valid_from <= at and is_valid { calibration } else { none }
@@ -49,15 +54,15 @@ pub data LastEvents is Row { calibrated: Moment?, used_as_master: Moment?, measu
 
 // A gauge's history only grows at its end, and never changes what a check relied on. It may reach
 // back past measurements, which keep their own calibration, but has to cover the last of them.
-pub fn extends_history(valid_from: Moment, valid_until: Moment, last: LastEvents) -> Bool {
+pub fn is_backdated(valid_from: Moment, valid_until: Moment, last: LastEvents) -> Bool {
   claim result
-    == not ((last.calibrated is some(calibrated) and valid_from <= calibrated)
+    == ((last.calibrated is some(calibrated) and valid_from <= calibrated)
       or (last.used_as_master is some(used) and valid_from <= used)
       or (last.measured is some(measured) and valid_until <= measured))
 
-  is_after(valid_from, last.calibrated)
+  not (is_after(valid_from, last.calibrated)
     and is_after(valid_from, last.used_as_master)
-    and is_after(valid_until, last.measured)
+    and is_after(valid_until, last.measured))
 }
 
 fn is_after(moment: Moment, event: Moment?) -> Bool { moment > (event else return true) }
@@ -65,20 +70,20 @@ fn is_after(moment: Moment, event: Moment?) -> Bool { moment > (event else retur
 // A history is all the calibrations of one gauge, in any order.
 spec fn was_in_force(
   history: [Calibration],
-  grants: [Grant],
+  periods: [ExtensionPeriod],
   calibration: Calibration,
   at: Moment,
 ) -> Bool {
   was_replaced = any other in history { calibration.valid_from < other.valid_from <= at }
   history.has(calibration)
     and calibration.valid_from <= at
-    and (at < calibration.valid_until or was_extended(calibration, grants, at))
+    and (at < calibration.valid_until or was_extended(calibration, periods, at))
     and not was_replaced
 }
 
-pub spec fn was_extended(calibration: Calibration, grants: [Grant], at: Moment) -> Bool {
-  any grant in grants {
-    grant.calibration_id == calibration.id and grant.granted_at <= at and at < grant.valid_until
+pub spec fn was_extended(calibration: Calibration, periods: [ExtensionPeriod], at: Moment) -> Bool {
+  any period in periods {
+    period.calibration_id == calibration.id and period.granted_at <= at and at < period.valid_until
   }
 }
 
@@ -96,35 +101,35 @@ spec fn is_latest_begun(history: [Calibration], latest: Calibration?, at: Moment
 // before its own date.
 pub proof fn later_ones_never_repair(
   history: [Calibration],
-  grants: [Grant],
+  periods: [ExtensionPeriod],
   last: LastEvents,
   new: Calibration,
   used_at: Moment,
   calibration: Calibration,
 ) {
-  require extends_history(new.valid_from, new.valid_until, last)
+  require not is_backdated(new.valid_from, new.valid_until, last)
   require used_at < new.valid_from or (last.used_as_master is some(used) and used_at <= used)
 
-  claim was_in_force(history + [new], grants, calibration, used_at)
-    == was_in_force(history, grants, calibration, used_at)
+  claim was_in_force(history + [new], periods, calibration, used_at)
+    == was_in_force(history, periods, calibration, used_at)
 }
 
 // Nor does it leave a recorded measurement at a time when its gauge had no calibration.
 pub proof fn late_ones_leave_no_gap(
   history: [Calibration],
-  grants: [Grant],
+  periods: [ExtensionPeriod],
   last: LastEvents,
   new: Calibration,
   taken_at: Moment,
 ) {
-  require extends_history(new.valid_from, new.valid_until, last)
+  require not is_backdated(new.valid_from, new.valid_until, last)
   require every other in history {
     last.calibrated is some(latest) and other.valid_from <= latest
   }
 
   require last.measured is some(measured) and new.valid_from <= taken_at <= measured
 
-  claim was_in_force(history + [new], grants, new, taken_at)
+  claim was_in_force(history + [new], periods, new, taken_at)
 }
 
 // ## Extensions
@@ -136,7 +141,7 @@ pub type Verdict = allowed | not_later | too_long
 // The limit is counted from the calibration's own date, so that extensions can't add up past it.
 pub fn judge_extension(
   calibration: Calibration,
-  others: [Grant],
+  others: [ExtensionPeriod],
   granted_at: Moment,
   valid_until: Moment,
 ) -> Verdict {
@@ -153,34 +158,34 @@ pub fn judge_extension(
 }
 
 // Returns the first moment, from `start` on, at which a calibration is overdue with no extension.
-fn first_gap(calibration: Calibration, grants: [Grant], start: Moment) -> Moment {
-  claim start <= result and not is_covered(calibration, grants, result)
+fn first_gap(calibration: Calibration, periods: [ExtensionPeriod], start: Moment) -> Moment {
+  claim start <= result and not is_covered(calibration, periods, result)
   claim every at: Moment {
-    if start <= at < result { is_covered(calibration, grants, at) }
+    if start <= at < result { is_covered(calibration, periods, at) }
   }
 
   var gap = max(start, calibration.valid_until)
-  in_order = grants.sorted_by(grant => grant.granted_at)
-  for i, grant in in_order {
+  in_order = periods.sorted_by(period => period.granted_at)
+  for i, period in in_order {
     // All the time before `gap` is covered, and no extension so far runs past it.
     invariant max(start, calibration.valid_until) <= gap
     invariant every at: Moment {
-      if start <= at < gap { is_covered(calibration, grants, at) }
+      if start <= at < gap { is_covered(calibration, periods, at) }
     }
 
     invariant every seen in in_order[..i] {
       seen.calibration_id != calibration.id or seen.valid_until <= gap
     }
 
-    if gap < grant.granted_at { break }
-    if grant.calibration_id == calibration.id { gap = max(gap, grant.valid_until) }
+    if gap < period.granted_at { break }
+    if period.calibration_id == calibration.id { gap = max(gap, period.valid_until) }
   }
 
   gap
 }
 
-spec fn is_covered(calibration: Calibration, grants: [Grant], at: Moment) -> Bool {
-  at < calibration.valid_until or was_extended(calibration, grants, at)
+spec fn is_covered(calibration: Calibration, periods: [ExtensionPeriod], at: Moment) -> Bool {
+  at < calibration.valid_until or was_extended(calibration, periods, at)
 }
 
 pub spec fn is_over_30_days_past(calibration: Calibration, at: Moment) -> Bool {
@@ -189,33 +194,37 @@ pub spec fn is_over_30_days_past(calibration: Calibration, at: Moment) -> Bool {
 
 // A gauge is only used past its due date under an extension, and however many were allowed, and
 // whatever had been recorded before each, never over 30 days past it.
-pub proof fn overdue_use_is_bounded(calibration: Calibration, grants: [Grant], at: Moment) {
-  require in_force(calibration, grants, at) is not none
-  require every grant in grants {
-    if grant.calibration_id == calibration.id {
-      any others: List<Grant> {
-        judge_extension(calibration, others, grant.granted_at, grant.valid_until) == :allowed
+pub proof fn overdue_use_is_bounded(
+  calibration: Calibration,
+  periods: [ExtensionPeriod],
+  at: Moment,
+) {
+  require in_force(calibration, periods, at) is not none
+  require every period in periods {
+    if period.calibration_id == calibration.id {
+      any others: List<ExtensionPeriod> {
+        judge_extension(calibration, others, period.granted_at, period.valid_until) == :allowed
       }
     }
   }
 
   claim at < calibration.valid_until
-    or any grant in grants { grant.calibration_id == calibration.id }
+    or any period in periods { period.calibration_id == calibration.id }
   claim not is_over_30_days_past(calibration, at)
 }
 
 // An extension changes nothing before it was granted, and takes no calibration out of force.
 pub proof fn extensions_never_repair(
   latest: Calibration?,
-  grants: [Grant],
-  new: Grant,
+  periods: [ExtensionPeriod],
+  new: ExtensionPeriod,
   at: Moment,
-  with_new: [Grant],
+  with_new: [ExtensionPeriod],
 ) {
-  require with_new == grants + [new]
-  require at < new.granted_at or in_force(latest, grants, at) is not none
+  require with_new == periods + [new]
+  require at < new.granted_at or in_force(latest, periods, at) is not none
 
-  claim in_force(latest, with_new, at) == in_force(latest, grants, at)
+  claim in_force(latest, with_new, at) == in_force(latest, periods, at)
 }
 
 // ## Following a chain

@@ -104,7 +104,7 @@ fn withdraw(by: QualityManager, edit tx: Tx, id: DecisionId, withdrawal: NewWith
 
 // ## Reading
 
-data Listed is Json, Row {
+data ShownDecision is Json, Row {
   decision: format.Flat<Decision>,
   withdrawn_because: Text?,
   withdrawn_by: Int?,
@@ -113,14 +113,14 @@ data Listed is Json, Row {
 
 data Filter is http.Query { lens: Label? = none }
 
-fn list_decisions(_: SignedIn<Text>, filter: Filter, paging: Paging) -> Page<Listed> {
-  var rows: sql.Rows<Listed> = """
+fn list_decisions(_: SignedIn<Text>, filter: Filter, paging: Paging) -> Page<ShownDecision> {
+  var rows: sql.Rows<ShownDecision> = """
     select decision.*, withdrawn_because, withdrawn_by, withdrawn_at
     from {access.decisions()}
     left join {access.decision_withdrawals()} on decision_withdrawal.decision_id = decision.id
     """
   if filter.lens is some(lens) { rows = rows.where("lens = {lens}") }
-  db.page<Listed>(rows, "id", paging.page())
+  db.page<ShownDecision>(rows, "id", paging.page())
 }
 
 // The decisions that haven't been withdrawn.

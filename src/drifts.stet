@@ -43,7 +43,7 @@ fn add_report(by: Technician, edit tx: Tx, new: NewReport) -> Created<Report> {
 
   gauge = gauges.find(edit tx, new.gauge_id)
   Created(row.required(tx.execute_one<Report>("""
-    insert into {access.drifts_to_report(by)} (gauge_id, amount, since, found_at, recorded_by)
+    insert into {access.drifts_to_write(by)} (gauge_id, amount, since, found_at, recorded_by)
     values ({gauge.id}, {new.amount}, {new.since}, {new.found_at}, {by.account_id})
     returning *
     """)))
@@ -53,30 +53,31 @@ fn add_report(by: Technician, edit tx: Tx, new: NewReport) -> Created<Report> {
 fn withdraw(by: QualityManager, edit tx: Tx, id: Int, withdrawal: NewWithdrawal) {
   check_stands(edit tx, id)
   tx.execute("""
-    insert into {access.withdrawals_to_write(by)} (drift_id, withdrawn_because, withdrawn_by)
+    insert into {access.drift_withdrawals_to_write(by)} (drift_id, withdrawn_because, withdrawn_by)
     values ({id}, {withdrawal.reason}, {by.account_id})
     """)
 }
 
-data Listed is Json, Row {
+data ShownReport is Json, Row {
   report: format.Flat<Report>,
   withdrawn_because: Text?,
   withdrawn_by: Int?,
   withdrawn_at: Moment?,
 }
 
-fn list_reports(_: SignedIn<Text>, paging: Paging) -> Page<Listed> {
-  reports: sql.Rows<Listed> = """
+fn list_reports(_: SignedIn<Text>, paging: Paging) -> Page<ShownReport> {
+  reports: sql.Rows<ShownReport> = """
     select drift.*, withdrawn_because, withdrawn_by, withdrawn_at
-    from {access.drifts()} left join {access.withdrawals()} on withdrawal.drift_id = drift.id
+    from {access.drifts()} left join {access.drift_withdrawals()} on withdrawal.drift_id = drift.id
     """
-  db.page<Listed>(reports, "id", paging.page())
+  db.page<ShownReport>(reports, "id", paging.page())
 }
 
 // The reports that haven't been withdrawn.
 fn standing() -> sql.Rows<access.Drifts> {
-  access.drifts()
-    .where("not exists (select 1 from {access.withdrawals()} where withdrawal.drift_id = drift.id)")
+  access.drifts().where(
+    "not exists (select 1 from {access.drift_withdrawals()} where withdrawal.drift_id = drift.id)"
+  )
 }
 
 pub fn index(edit tx: Tx) -> DriftIndex { DriftIndex(tx.all<Drift>("select * from {standing()}")) }
@@ -152,10 +153,10 @@ fn list_affected_checks(
   edit tx: Tx,
   id: Int,
   paging: Paging,
-) -> Page<calibrations.Listed> {
+) -> Page<calibrations.ShownCalibration> {
   ids = reach_of(edit tx, id).map(reached => reached.id)
-  checks = calibrations.listed()
+  checks = calibrations.shown()
     .where("id = any({ids})")
     .where("gauge_id <> (select drift.gauge_id from {access.drifts()} where drift.id = {id})")
-  tx.page<calibrations.Listed>(checks, "id", paging.page())
+  tx.page<calibrations.ShownCalibration>(checks, "id", paging.page())
 }

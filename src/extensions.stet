@@ -36,7 +36,7 @@ fn add_extension(
 ) -> Created<Extension> {
   claim before access.extensions_to_write(_) {
     any calibrations.find(_, extended) returned so_far {
-      any calibrations.grants_of(_, of) returned others {
+      any calibrations.extension_periods(_, of) returned others {
         extended == id
           and of == id
           and new.granted_at < new.valid_until
@@ -51,8 +51,8 @@ fn add_extension(
   inputs.refuse_empty_period("granted_at", new.granted_at, "valid_until", new.valid_until)
 
   calibration = calibrations.find(edit tx, id).calibration.value
-  grants = calibrations.grants_of(edit tx, id)
-  match chains.judge_extension(calibration, grants, new.granted_at, new.valid_until) {
+  periods = calibrations.extension_periods(edit tx, id)
+  match chains.judge_extension(calibration, periods, new.granted_at, new.valid_until) {
     :allowed => {}
     :not_later => fail error.conflict(
       "That would add no time to the calibration and its extensions so far.",

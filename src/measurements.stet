@@ -80,7 +80,11 @@ fn list_measurements(_: SignedIn<Text>, filter: Filter, paging: Paging) -> Page<
   db.page<Measurement>(rows, "id", paging.page())
 }
 
-fn show_chain(_: SignedIn<Text>, edit tx: Tx, id: MeasurementId) -> List<calibrations.Listed> {
+fn show_chain(
+  _: SignedIn<Text>,
+  edit tx: Tx,
+  id: MeasurementId,
+) -> List<calibrations.ShownCalibration> {
   measurement = find(edit tx, id)
   calibrations.chain(edit tx, measurement.calibration_id)
 }

@@ -431,7 +431,7 @@ test "gauges are used and judged under extensions as in the model" (seed: u64) {
     history.expect_same_statuses("/doubtful-lenses", "/doubtful-lenses/summary")
     for gauge in 1..=5 {
       reply = history.plant.inspector.get("/gauges/{gauge}/calibrations")
-      for shown in json.decode<db.Page<calibrations.Listed>>(reply.body).items {
+      for shown in json.decode<db.Page<calibrations.ShownCalibration>>(reply.body).items {
         check = history.plain.checks[shown.calibration.value.id.value]
         is_extended = history.plain.extensions.any(each => each.check == check)
         expect shown.extended_until
