@@ -9,7 +9,7 @@ import server/row
 import server/verbs { Verbs }
 import ./access { DecisionId, MeasurementId, QualityManager }
 import ./inputs { Label, NewWithdrawal, Paging, Reason }
-import ./lenses
+import ./recall/lenses
 import ./measurements
 import ./quantities { StatedError }
 

@@ -9,11 +9,11 @@ import server/verbs { Verbs }
 import ./access { CalibrationId, MeasurementId, QualityManager }
 import ./calibrations
 import ./chains { Lineage }
-import ./doubt { DriftIndex }
+import ./recall/chain_drift { DriftIndex }
 import ./drifts { Reached }
 import ./inputs { Paging }
-import ./lenses { Assessor, DoubtfulLens }
-import ./status { LensStatus, Summary }
+import ./recall/lenses { Assessor, DoubtfulLens }
+import ./recall/status { LensStatus, Summary }
 
 pub fn add_routes(edit router: http.Router<Text>) {
   router.with(lenses.judging_limits(), group => {
@@ -160,7 +160,7 @@ fn matches_within(edit tx: Tx, reach: [Reached], all_drifts: DriftIndex) -> sql.
 }
 
 // A guard band, for the measurements that rely on one calibration.
-data Band { calibration_id: CalibrationId, guard: doubt.GuardBand }
+data Band { calibration_id: CalibrationId, guard: chain_drift.GuardBand }
 
 // Gathers the guard bands of the calibrations in reach, each from when a drift first reached it. A
 // late one's also apply to the measurements that it was late for.

@@ -9,7 +9,7 @@ import server/row
 import server/verbs { Verbs }
 import ./access { CalibrationId, GaugeId, QualityManager, Technician }
 import ./calibrations
-import ./doubt { Drift, DriftIndex }
+import ./recall/chain_drift { Drift, DriftIndex }
 import ./gauges
 import ./inputs { NewWithdrawal, Paging, Time }
 import ./quantities { StatedError }

@@ -16,7 +16,7 @@ import ./extensions
 import ./gauges
 import ./doubtful_lenses
 import ./drifts
-import ./lenses
+import ./recall/lenses
 import ./measurements
 import ./calibrations
 

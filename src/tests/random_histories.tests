@@ -10,9 +10,9 @@ import server/test_db
 import /src/calibrations
 import /src/chains
 import /src/drifts
-import /src/lenses { DoubtfulLens }
+import /src/recall/lenses { DoubtfulLens }
 import /src/quantities { Quantity }
-import /src/status { LensStatus }
+import /src/recall/status { LensStatus }
 import /src/main { server_keys, with_server }
 import ./helpers/factory { Factory, created, day, first_certificate, reference, refusal }
 import ./helpers/model { Model }

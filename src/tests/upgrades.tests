@@ -3,7 +3,7 @@ import keys { KeyChecks }
 import random
 import server/scenarios
 import /src/database
-import /src/status { LensStatus }
+import /src/recall/status { LensStatus }
 import /src/main { server_keys, with_upgrade }
 import ./helpers/factory {
   calibrated, check_of_master, created, day, first_certificate, master, probe, reference, refusal,

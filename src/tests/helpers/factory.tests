@@ -7,7 +7,7 @@ import server/scenarios { Reply, TestClient, as_user }
 import server/test_db
 import /src/access { CalibrationId }
 import /src/chains
-import /src/lenses { Assessor, DoubtfulLens }
+import /src/recall/lenses { Assessor, DoubtfulLens }
 import /src/quantities { Quantity }
 
 pub const admin_token: Str = "the admin's token for tests"

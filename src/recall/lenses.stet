@@ -4,18 +4,18 @@ import sql { Row }
 import server/db { Tx }
 import server/http { SignedIn }
 import server/verbs { Verbs }
-import ./access { CalibrationId, MeasurementId }
-import ./basis { Basis }
-import ./calibrations
-import ./chains { Lineage }
-import ./decisions { Standing }
-import ./doubt { DriftIndex, Judge }
-import ./drifts
-import ./inputs { Label }
-import ./measurements { Measurement }
-import ./quantities { Quantity }
+import ../access { CalibrationId, MeasurementId }
+import ./error_bounds { ErrorBounds }
+import ../calibrations
+import ../chains { Lineage }
+import ../decisions { Standing }
+import ./chain_drift { DriftIndex, JudgingChain }
+import ../drifts
+import ../inputs { Label }
+import ../measurements { Measurement }
+import ../quantities { Quantity }
 import ./status { DoubtStatus, LensStatus }
-import ./timeline { Figures }
+import ./worst_by_date { Figures }
 
 pub fn add_routes(edit router: http.Router<Text>) {
   router.with(judging_limits(), group => group.query("GET /lens-status", show_status))
@@ -67,10 +67,10 @@ pub fn Assessor.assess(edit self, edit tx: Tx, lenses: [Text]) -> List<DoubtfulL
 }
 
 // All that the statuses of some lenses depend on.
-data Findings { doubts: List<Doubt>, out_of_limits: Set<Text>, decided: Standing }
+data LensFacts { doubts: List<Doubt>, out_of_limits: Set<Text>, decided: Standing }
 
 // Every route takes a lens's status from here. `doubts` are those of that lens.
-fn Findings.status_of(self, lens: Text, doubts: [Doubt]) -> LensStatus? {
+fn LensFacts.status_of(self, lens: Text, doubts: [Doubt]) -> LensStatus? {
   status.of_lens(
     @decided.scrapped.has(lens),
     @out_of_limits.has(lens),
@@ -78,12 +78,12 @@ fn Findings.status_of(self, lens: Text, doubts: [Doubt]) -> LensStatus? {
   )
 }
 
-fn examine_one(edit tx: Tx, lens: Text) -> Findings {
+fn examine_one(edit tx: Tx, lens: Text) -> LensFacts {
   var assessor = Assessor(edit tx)
   assessor.examine(edit tx, [lens])
 }
 
-fn Assessor.examine(edit self, edit tx: Tx, lenses: [Text]) -> Findings {
+fn Assessor.examine(edit self, edit tx: Tx, lenses: [Text]) -> LensFacts {
   rows = access.measurements().where("lens = any({lenses})")
   history = tx.all<Measurement>("select * from {rows} order by lens, id")
   missing = Set.of(history.filter_map(each => {
@@ -95,7 +95,7 @@ fn Assessor.examine(edit self, edit tx: Tx, lenses: [Text]) -> Findings {
   findings_in(history, @bases, decisions.standing_for(edit tx, lenses))
 }
 
-fn findings_in(history: [Measurement], bases: Bases, take decided: Standing) -> Findings {
+fn findings_in(history: [Measurement], bases: Bases, take decided: Standing) -> LensFacts {
   // A lens that's known to be bad never looks fit to ship, whatever its doubts and releases.
   claim every last in history {
     if last.margin < 0 and is_last_of_feature(last, history) {
@@ -111,10 +111,10 @@ fn findings_in(history: [Measurement], bases: Bases, take decided: Standing) -> 
   }
 
   doubts = doubts_in(history, bases, decided)
-  Findings { doubts, out_of_limits: lenses_out_of_limits(history), decided }
+  LensFacts { doubts, out_of_limits: lenses_out_of_limits(history), decided }
 }
 
-type Bases = Map<CalibrationId, Basis>
+type Bases = Map<CalibrationId, ErrorBounds>
 
 data Used is Row { id: CalibrationId, unit: Text, through: Moment, judges: List<CalibrationId> }
 
@@ -154,14 +154,14 @@ fn Assessor.load_bases(
   for used in found { @bases[used.id] = basis_of(used, lineage, @all_drifts) }
 }
 
-fn basis_of(used: Used, lineage: Lineage, all_drifts: DriftIndex) -> Basis {
+fn basis_of(used: Used, lineage: Lineage, all_drifts: DriftIndex) -> ErrorBounds {
   // Each judge has the whole chain of its calibration, and counts every drift.
-  claim result.judges.size == used.judges.size and every i, judge in result.judges {
-    judge.chain == chains.follow(lineage, used.judges[i]) and judge.drifts == all_drifts.all
+  claim result.chains.size == used.judges.size and every i, judge in result.chains {
+    judge.links == chains.follow(lineage, used.judges[i]) and judge.drifts == all_drifts.all
   }
 
-  judges = used.judges.map(id => Judge(chains.follow(lineage, id), all_drifts))
-  Basis(used.unit, judges, used.through)
+  judges = used.judges.map(id => JudgingChain(chains.follow(lineage, id), all_drifts))
+  ErrorBounds(used.unit, judges, used.through)
 }
 
 fn doubts_in(history: [Measurement], bases: Bases, decided: Standing) -> List<Doubt> {
@@ -351,7 +351,7 @@ spec fn is_later(one: Measurement, other: Measurement) -> Bool {
 
 // ## From doubts to lenses
 
-fn group_by_lens(found: Findings) -> List<DoubtfulLens> {
+fn group_by_lens(found: LensFacts) -> List<DoubtfulLens> {
   // Each doubtful measurement's lens is listed, and no lens is listed twice.
   claim every each in found.doubts {
     any listed in result { listed.lens == each.measurement.lens }
@@ -437,12 +437,12 @@ spec fn is_retest(
 spec fn is_safe(retest: Measurement, bases: Bases) -> Bool {
   retest.margin >= 0
     and bases.get(retest.calibration_id) is some(basis)
-    and every judge in basis.judges {
-      first = judge.chain[0]
+    and every judge in basis.chains {
+      first = judge.links[0]
       if first.valid_from <= retest.taken_at {
         retest.margin.units
           >= first.total_uncertainty.units
-            + doubt.whole_drift(judge.chain, retest.taken_at, judge.drifts)
+            + chain_drift.whole_drift(judge.links, retest.taken_at, judge.drifts)
       }
     }
 }

@@ -1,6 +1,6 @@
 // How far a doubt, or a lens, has been settled.
 import json { Json }
-import ./quantities { Quantity }
+import ../quantities { Quantity }
 
 pub type DoubtStatus = failed | cleared | released | open
 pub DoubtStatus is Json

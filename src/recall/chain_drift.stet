@@ -1,9 +1,9 @@
-// Which measurements a drift puts in doubt. A chain here begins with a calibration that
+// How far the drifts put one chain's readings off. A chain here begins with a calibration that
 // judges a measurement, which is its own or a late one, and ends with a certificate.
 import sql { Row }
-import ./access { GaugeId }
-import ./chains { Calibration }
-import ./quantities { Quantity, StatedError }
+import ../access { GaugeId }
+import ../chains { Calibration }
+import ../quantities { Quantity, StatedError }
 
 // A finding that a gauge has been off by up to `amount`, either way, beyond its uncertainty.
 pub data Drift is Row { gauge_id: GaugeId, amount: StatedError, since: Moment, found_at: Moment }
@@ -78,46 +78,46 @@ fn inherited_drift(chain: [Calibration], drifts: [Drift]) -> Quantity {
 }
 
 // A chain that's ready to judge many readings, since its masters' drift is the same for them all.
-pub type Judge {
-  pub readonly chain: List<Calibration>,
+pub type JudgingChain {
+  pub readonly links: List<Calibration>,
   pub readonly drifts: ProofOnly<List<Drift>>,
   inherited: Quantity,
   own_drifts: List<Drift>,
-} where chain.size > 0
+} where links.size > 0
   claim every taken_at: Moment {
-    worst(@chain[0], taken_at, @own_drifts) + @inherited.units
-      == whole_drift(@chain, taken_at, @drifts)
+    worst(@links[0], taken_at, @own_drifts) + @inherited.units
+      == whole_drift(@links, taken_at, @drifts)
   }
 
-pub fn Judge.new(take chain: List<Calibration>, all_drifts: DriftIndex) -> Judge {
+pub fn JudgingChain.new(take chain: List<Calibration>, all_drifts: DriftIndex) -> JudgingChain {
   require chain.size > 0
-  claim result.chain == chain and result.drifts == all_drifts.all
+  claim result.links == chain and result.drifts == all_drifts.all
 
   along = all_drifts.along(chain)
   inherited = inherited_drift(chain, along)
   own_drifts = along.filter(drift => drift.spoils(chain[0]))
-  Judge { chain, drifts: proof_only(all_drifts.all), inherited, own_drifts }
+  JudgingChain { links: chain, drifts: proof_only(all_drifts.all), inherited, own_drifts }
 }
 
-pub fn Judge.total_drift(self, taken_at: Moment) -> Quantity {
-  claim result.units == whole_drift(@chain, taken_at, @drifts)
+pub fn JudgingChain.total_drift(self, taken_at: Moment) -> Quantity {
+  claim result.units == whole_drift(@links, taken_at, @drifts)
 
-  gauge_drift(@chain[0], taken_at, @own_drifts) + @inherited
+  gauge_drift(@links[0], taken_at, @own_drifts) + @inherited
 }
 
 // Returns the calibration's date, and each later moment up to `through` when the drift may grow.
-pub fn Judge.turning_points(self, through: Moment) -> List<Moment> {
-  claim every point in result { @chain[0].valid_from <= point }
+pub fn JudgingChain.turning_points(self, through: Moment) -> List<Moment> {
+  claim every point in result { @links[0].valid_from <= point }
   claim every taken_at: Moment {
-    if @chain[0].valid_from <= taken_at <= through {
+    if @links[0].valid_from <= taken_at <= through {
       any point in result {
         point <= taken_at
-          and whole_drift(@chain, point, @drifts) == whole_drift(@chain, taken_at, @drifts)
+          and whole_drift(@links, point, @drifts) == whole_drift(@links, taken_at, @drifts)
       }
     }
   }
 
-  start = @chain[0].valid_from
+  start = @links[0].valid_from
   [start] + @own_drifts.filter(drift => start < drift.since <= through).map(drift => drift.since)
 }
 

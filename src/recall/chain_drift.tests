@@ -1,5 +1,5 @@
 import server/row_ids { Id }
-import ./tests/helpers/factory { day, master, probe, reference }
+import ../tests/helpers/factory { day, master, probe, reference }
 
 fn calibrated(gauge: Int, on: Int) -> Calibration {
   Calibration {
@@ -26,7 +26,7 @@ fn drifted(gauge: Int, amount: StatedError, since: Int, found: Int = 40) -> Drif
 }
 
 fn drift_on_day_30(drifts: [Drift]) -> Quantity {
-  Judge(sample_chain(), DriftIndex(drifts)).total_drift(day(30))
+  JudgingChain(sample_chain(), DriftIndex(drifts)).total_drift(day(30))
 }
 
 test "a master's drift counts if it had begun at the check, and a gauge's own at the measurement" {

@@ -1,7 +1,7 @@
 // The worst that any of many chains says of a measurement, by when it was taken. A year of late
 // checks gives a gauge a thousand chains, which is too many to ask about each measurement.
-import ./access { CalibrationId }
-import ./quantities { Quantity }
+import ../access { CalibrationId }
+import ../quantities { Quantity }
 
 // How far a measurement may be off, by the chain that begins with one calibration.
 pub data Figures {
@@ -29,7 +29,7 @@ pub spec fn is_as_bad(one: Figures, other: Figures) -> Bool {
 pub data Step { since: Moment, figures: Figures }
 
 // `records` has just the steps that were worse than all before them.
-pub type Timeline { records: List<Step>, pub readonly steps: ProofOnly<List<Step>> }
+pub type WorstByDate { records: List<Step>, pub readonly steps: ProofOnly<List<Step>> }
   claim are_records_of(@records, @steps)
 
 spec fn are_records_of(records: [Step], steps: [Step]) -> Bool {
@@ -46,7 +46,7 @@ spec fn are_records_of(records: [Step], steps: [Step]) -> Bool {
     }
 }
 
-pub fn Timeline.new(steps: [Step]) -> Timeline {
+pub fn WorstByDate.new(steps: [Step]) -> WorstByDate {
   claim result.steps == steps
 
   var records = List<Step>()
@@ -59,10 +59,10 @@ pub fn Timeline.new(steps: [Step]) -> Timeline {
     }
   }
 
-  Timeline { records, steps: proof_only(steps) }
+  WorstByDate { records, steps: proof_only(steps) }
 }
 
-pub fn Timeline.worst_at(self, at: Moment) -> Figures? {
+pub fn WorstByDate.worst_at(self, at: Moment) -> Figures? {
   claim if result is some(worst) {
     any step in @steps { step.since <= at and step.figures == worst }
   }
