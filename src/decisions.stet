@@ -9,12 +9,14 @@ import server/row
 import server/verbs { Verbs }
 import ./access { DecisionId, MeasurementId, QualityManager }
 import ./inputs { Label, NewWithdrawal, Paging, Reason }
-import ./recall/lenses
 import ./measurements
 import ./quantities { StatedError }
+import ./recall/lenses
+import ./recall/limits
+import ./recall/standing_decisions
 
 pub fn add_routes(edit router: http.Router<Text>) {
-  router.with(lenses.judging_limits(), group => group.change("POST /decisions", add_decision))
+  router.with(limits.for_judging(), group => group.change("POST /decisions", add_decision))
   router.read("GET /decisions", list_decisions)
   router.change("POST /decisions/:id/withdrawal", withdraw)
 }
@@ -83,7 +85,7 @@ fn release(edit tx: Tx, by: QualityManager, new: NewRelease) -> Decision {
 }
 
 fn refuse_scrapped(edit tx: Tx, lens: Text) {
-  if standing_for(edit tx, [lens]).scrapped.has(lens) {
+  if standing_decisions.for_lenses(edit tx, [lens]).scrapped.has(lens) {
     fail error.conflict("That lens has been scrapped.", code: "scrapped")
   }
 }
@@ -91,7 +93,7 @@ fn refuse_scrapped(edit tx: Tx, lens: Text) {
 // A withdrawn decision no longer counts, but it stays on record.
 fn withdraw(by: QualityManager, edit tx: Tx, id: DecisionId, withdrawal: NewWithdrawal) {
   _ = error.found(tx.find<Decision>(access.decisions(), id))
-  if tx.find<Decision>(standing(), id) is none {
+  if tx.find<Decision>(standing_decisions.rows(), id) is none {
     fail error.conflict("That decision has been withdrawn.", code: "withdrawn")
   }
 
@@ -121,32 +123,4 @@ fn list_decisions(_: SignedIn<Text>, filter: Filter, paging: Paging) -> Page<Sho
     """
   if filter.lens is some(lens) { rows = rows.where("lens = {lens}") }
   db.page<ShownDecision>(rows, "id", paging.page())
-}
-
-// The decisions that haven't been withdrawn.
-fn standing() -> sql.Rows<access.Decisions> {
-  access.decisions().where("""
-    not exists (
-      select 1 from {access.decision_withdrawals()}
-      where decision_withdrawal.decision_id = decision.id)
-    """)
-}
-
-// What the decisions that stand come to. A measurement has the largest of its releases. They're
-// filed by lens too, since an earlier version took ones that name the wrong lens.
-pub data Standing { scrapped: Set<Text>, released: Map<(Text, MeasurementId), StatedError> }
-
-data Release is Row { lens: Text, measurement_id: MeasurementId, up_to: StatedError }
-
-pub fn standing_for(edit tx: Tx, serials: [Text]) -> Standing {
-  rows = standing().where("lens = any({serials})")
-  scrapped = tx.all<Text>("select lens from {rows} where action = 'scrap'")
-  releases = tx.all<Release>("""
-    select lens, measurement_id, max(up_to) as up_to from {rows} where action = 'release'
-    group by lens, measurement_id
-    """)
-  Standing {
-    scrapped: Set.of(scrapped),
-    released: Map.of(releases, each => ((each.lens, each.measurement_id), each.up_to)),
-  }
 }

@@ -13,10 +13,11 @@ import ./recall/chain_drift { DriftIndex }
 import ./drifts { Reached }
 import ./inputs { Paging }
 import ./recall/lenses { Assessor, DoubtfulLens }
+import ./recall/limits
 import ./recall/status { LensStatus, Summary }
 
 pub fn add_routes(edit router: http.Router<Text>) {
-  router.with(lenses.judging_limits(), group => {
+  router.with(limits.for_judging(), group => {
     group.query("GET /drifts/:id/lenses", list_for_one_drift)
     group.query("GET /doubtful-lenses", list_for_all_drifts)
     group.query("GET /drifts/:id/summary", summarize_one_drift)

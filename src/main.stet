@@ -16,7 +16,7 @@ import ./extensions
 import ./gauges
 import ./doubtful_lenses
 import ./drifts
-import ./recall/lenses
+import ./lens_status
 import ./measurements
 import ./calibrations
 
@@ -34,7 +34,7 @@ fn add_routes(edit router: http.Router<Text>) {
   measurements.add_routes(edit router)
   drifts.add_routes(edit router)
   doubtful_lenses.add_routes(edit router)
-  lenses.add_routes(edit router)
+  lens_status.add_routes(edit router)
   decisions.add_routes(edit router)
   router.health("/healthz", () => true)
 }

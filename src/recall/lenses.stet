@@ -2,27 +2,17 @@
 import json { Json }
 import sql { Row }
 import server/db { Tx }
-import server/http { SignedIn }
-import server/verbs { Verbs }
 import ../access { CalibrationId, MeasurementId }
 import ./error_bounds { ErrorBounds }
 import ../calibrations
 import ../chains { Lineage }
-import ../decisions { Standing }
+import ./standing_decisions { StandingDecisions }
 import ./chain_drift { DriftIndex, JudgingChain }
 import ../drifts
-import ../inputs { Label }
 import ../measurements { Measurement }
 import ../quantities { Quantity }
 import ./status { DoubtStatus, LensStatus }
 import ./worst_by_date { Figures }
-
-pub fn add_routes(edit router: http.Router<Text>) {
-  router.with(judging_limits(), group => group.query("GET /lens-status", show_status))
-}
-
-// A reference's drift may reach years of calibrations, and a lens may be judged by as many.
-pub fn judging_limits() -> http.Options { http.Options { cpu: 10s, memory: 1 << 30 } }
 
 pub data DoubtfulLens is Json { lens: Text, status: LensStatus, doubts: List<Doubt> }
 
@@ -35,15 +25,6 @@ pub data Doubt {
   status: DoubtStatus,
   retest_id: MeasurementId?,
 } where drift > 0 and 0 <= measurement.margin < uncertainty + drift
-
-data OneLens is http.Query { lens: Label }
-data StatusOfLens is Json { lens: Text, status: Text }
-
-fn show_status(_: SignedIn<Text>, edit tx: Tx, wanted: OneLens) -> StatusOfLens {
-  measurements.check_measured(edit tx, wanted.lens)
-  found = status_of(edit tx, wanted.lens)
-  StatusOfLens { lens: wanted.lens, status: found?.name else "not_listed" }
-}
 
 // A lens may be scrapped or failed with no doubt to be listed for.
 pub fn status_of(edit tx: Tx, lens: Text) -> LensStatus? {
@@ -67,7 +48,7 @@ pub fn Assessor.assess(edit self, edit tx: Tx, lenses: [Text]) -> List<DoubtfulL
 }
 
 // All that the statuses of some lenses depend on.
-data LensFacts { doubts: List<Doubt>, out_of_limits: Set<Text>, decided: Standing }
+data LensFacts { doubts: List<Doubt>, out_of_limits: Set<Text>, decided: StandingDecisions }
 
 // Every route takes a lens's status from here. `doubts` are those of that lens.
 fn LensFacts.status_of(self, lens: Text, doubts: [Doubt]) -> LensStatus? {
@@ -92,10 +73,10 @@ fn Assessor.examine(edit self, edit tx: Tx, lenses: [Text]) -> LensFacts {
   }))
 
   if not missing.is_empty() { @load_bases(edit tx, rows, missing.keys()) }
-  findings_in(history, @bases, decisions.standing_for(edit tx, lenses))
+  findings_in(history, @bases, standing_decisions.for_lenses(edit tx, lenses))
 }
 
-fn findings_in(history: [Measurement], bases: Bases, take decided: Standing) -> LensFacts {
+fn findings_in(history: [Measurement], bases: Bases, take decided: StandingDecisions) -> LensFacts {
   // A lens that's known to be bad never looks fit to ship, whatever its doubts and releases.
   claim every last in history {
     if last.margin < 0 and is_last_of_feature(last, history) {
@@ -164,7 +145,7 @@ fn basis_of(used: Used, lineage: Lineage, all_drifts: DriftIndex) -> ErrorBounds
   ErrorBounds(used.unit, judges, used.through)
 }
 
-fn doubts_in(history: [Measurement], bases: Bases, decided: Standing) -> List<Doubt> {
+fn doubts_in(history: [Measurement], bases: Bases, decided: StandingDecisions) -> List<Doubt> {
   // Every doubtful measurement is here, whatever has been measured or decided since.
   claim every each in history {
     if bases[each.calibration_id].worst_doubt(each) is not none {
@@ -198,7 +179,7 @@ fn explain(
   worst: Figures,
   retest: Measurement?,
   bases: Bases,
-  decided: Standing,
+  decided: StandingDecisions,
 ) -> Doubt {
   claim result.measurement == measurement and result.retest_id == retest?.id
 
@@ -447,12 +428,17 @@ spec fn is_safe(retest: Measurement, bases: Bases) -> Bool {
     }
 }
 
-spec fn is_released(found: Doubt, decided: Standing) -> Bool {
+spec fn is_released(found: Doubt, decided: StandingDecisions) -> Bool {
   decided.released.get((found.measurement.lens, found.measurement.id)) is some(up_to)
     and up_to.units >= found.uncertainty.units + found.drift.units
 }
 
-spec fn is_answered(found: Doubt, history: [Measurement], bases: Bases, decided: Standing) -> Bool {
+spec fn is_answered(
+  found: Doubt,
+  history: [Measurement],
+  bases: Bases,
+  decided: StandingDecisions,
+) -> Bool {
   is_released(found, decided) or any later in history {
     is_retest(later, found.measurement, history, bases) and is_safe(later, bases)
   }
