@@ -12,7 +12,8 @@ import ./chains { Lineage }
 import ./recall/chain_drift { DriftIndex }
 import ./drifts { Reached }
 import ./inputs { Paging }
-import ./recall/lenses { Assessor, DoubtfulLens }
+import ./recall/bounds_cache { BoundsCache }
+import ./recall/lenses { DoubtfulLens }
 import ./recall/limits
 import ./recall/status { LensStatus, Summary }
 
@@ -67,15 +68,15 @@ fn list_lenses(
   filter: Filter,
   paging: Paging,
 ) -> Page<DoubtfulLens> {
-  var assessor = Assessor(edit tx)
-  var matches = matches_within(edit tx, reach, assessor.all_drifts)
+  var cache = BoundsCache(edit tx)
+  var matches = matches_within(edit tx, reach, cache.all_drifts)
   if filter.status is some(wanted) {
-    kept = next_with_status(edit tx, matches, wanted, paging.page(), edit assessor)
+    kept = next_with_status(edit tx, matches, wanted, paging.page(), edit cache)
     matches = matches.where("lens = any({kept})")
   }
 
   page = tx.page<Match>(matches, "lens", paging.page())
-  found = assessor.assess(edit tx, page.items.map(each => each.lens))
+  found = lenses.judge(edit tx, page.items.map(each => each.lens), edit cache)
   Page { items: show_only(page.items, found), next: page.next }
 }
 
@@ -102,7 +103,7 @@ fn show_only(matches: [Match], found: [DoubtfulLens]) -> List<DoubtfulLens> {
   })
 }
 
-// Lenses are assessed this many at a time, so that a long list's measurements needn't all be in
+// Lenses are judged this many at a time, so that a long list's measurements needn't all be in
 // memory, and other requests get their turns.
 const batch_size = 200
 
@@ -113,12 +114,12 @@ fn next_with_status(
   matches: sql.Rows<Match>,
   wanted: LensStatus,
   page: PageRequest,
-  edit assessor: Assessor,
+  edit cache: BoundsCache,
 ) -> List<Text> {
   serials = serials_of(edit tx, matches)
   var kept = List<Text>()
   for batch in serials[start_of_page(edit tx, serials, page)..].chunks(batch_size) {
-    for listed in assessor.assess(edit tx, batch) {
+    for listed in lenses.judge(edit tx, batch, edit cache) {
       if listed.status == wanted { kept.push(listed.lens) }
     }
 
@@ -144,11 +145,11 @@ fn start_of_page(edit tx: Tx, serials: [Text], page: PageRequest) -> Int {
 }
 
 fn summarize(edit tx: Tx, reach: [Reached]) -> Summary {
-  var assessor = Assessor(edit tx)
-  matches = matches_within(edit tx, reach, assessor.all_drifts)
+  var cache = BoundsCache(edit tx)
+  matches = matches_within(edit tx, reach, cache.all_drifts)
   var statuses = List<LensStatus>()
   for batch in serials_of(edit tx, matches).chunks(batch_size) {
-    for listed in assessor.assess(edit tx, batch) { statuses.push(listed.status) }
+    for listed in lenses.judge(edit tx, batch, edit cache) { statuses.push(listed.status) }
   }
 
   status.summarize(statuses)

@@ -1,8 +1,9 @@
 // How far off the measurements that rely on one calibration may be, by every chain that judges
 // them.
-import ./chain_drift { JudgingChain }
+import ../access { CalibrationId }
 import ../measurements { Measurement }
 import ../quantities { Quantity }
+import ./chain_drift { JudgingChain }
 import ./worst_by_date { Figures, Step, WorstByDate }
 
 // What those measurements share, if they were taken no later than `through`. `chains` has the
@@ -20,6 +21,9 @@ pub type ErrorBounds {
   }
   claim every chain in @chains { is_described(chain, @through, @by_any_chain.steps) }
   claim @by_drifted_chains.steps == @by_any_chain.steps.filter(step => step.figures.drift > 0)
+
+// The bounds of each calibration that some measurements rely on.
+pub type BoundsById = Map<CalibrationId, ErrorBounds>
 
 pub fn ErrorBounds.new(take unit: Text, chains: [JudgingChain], through: Moment) -> ErrorBounds {
   claim result.unit == unit and result.chains == chains and result.through == through

@@ -1,9 +1,9 @@
 // What the register says of particular lenses, which is worked out from all of their measurements.
 import json { Json }
-import sql { Row }
 import server/db { Tx }
 import ../access { CalibrationId, MeasurementId }
-import ./error_bounds { ErrorBounds }
+import ./error_bounds { BoundsById }
+import ./bounds_cache { BoundsCache }
 import ../calibrations
 import ../chains { Lineage }
 import ./standing_decisions { StandingDecisions }
@@ -28,23 +28,15 @@ pub data Doubt {
 
 // A lens may be scrapped or failed with no doubt to be listed for.
 pub fn status_of(edit tx: Tx, lens: Text) -> LensStatus? {
-  found = examine_one(edit tx, lens)
+  found = load_facts_of_one(edit tx, lens)
   found.status_of(lens, found.doubts)
 }
 
-pub fn doubts_of(edit tx: Tx, lens: Text) -> List<Doubt> { examine_one(edit tx, lens).doubts }
-
-// Assesses lenses for one request. It keeps each basis that it works out, since every batch of a
-// long list may rely on the same ones.
-pub type Assessor { pub readonly all_drifts: DriftIndex, bases: Bases }
-
-pub fn Assessor.new(edit tx: Tx) -> Assessor {
-  Assessor { all_drifts: drifts.index(edit tx), bases: Map() }
-}
+pub fn doubts_of(edit tx: Tx, lens: Text) -> List<Doubt> { load_facts_of_one(edit tx, lens).doubts }
 
 // Returns those of the lenses that are doubtful, in order, each with all of its doubts.
-pub fn Assessor.assess(edit self, edit tx: Tx, lenses: [Text]) -> List<DoubtfulLens> {
-  group_by_lens(@examine(edit tx, lenses))
+pub fn judge(edit tx: Tx, serials: [Text], edit cache: BoundsCache) -> List<DoubtfulLens> {
+  group_by_lens(load_facts(edit tx, serials, edit cache))
 }
 
 // All that the statuses of some lenses depend on.
@@ -59,24 +51,23 @@ fn LensFacts.status_of(self, lens: Text, doubts: [Doubt]) -> LensStatus? {
   )
 }
 
-fn examine_one(edit tx: Tx, lens: Text) -> LensFacts {
-  var assessor = Assessor(edit tx)
-  assessor.examine(edit tx, [lens])
+fn load_facts_of_one(edit tx: Tx, lens: Text) -> LensFacts {
+  var cache = BoundsCache(edit tx)
+  load_facts(edit tx, [lens], edit cache)
 }
 
-fn Assessor.examine(edit self, edit tx: Tx, lenses: [Text]) -> LensFacts {
-  rows = access.measurements().where("lens = any({lenses})")
+fn load_facts(edit tx: Tx, serials: [Text], edit cache: BoundsCache) -> LensFacts {
+  rows = access.measurements().where("lens = any({serials})")
   history = tx.all<Measurement>("select * from {rows} order by lens, id")
-  missing = Set.of(history.filter_map(each => {
-    is_known = @bases.get(each.calibration_id) is some(known) and each.taken_at <= known.through
-    if is_known { none } else { some(each.calibration_id) }
-  }))
-
-  if not missing.is_empty() { @load_bases(edit tx, rows, missing.keys()) }
-  findings_in(history, @bases, standing_decisions.for_lenses(edit tx, lenses))
+  cache.load(edit tx, rows, history)
+  facts_in(history, cache.bounds, standing_decisions.for_lenses(edit tx, serials))
 }
 
-fn findings_in(history: [Measurement], bases: Bases, take decided: StandingDecisions) -> LensFacts {
+fn facts_in(
+  history: [Measurement],
+  bounds: BoundsById,
+  take decided: StandingDecisions,
+) -> LensFacts {
   // A lens that's known to be bad never looks fit to ship, whatever its doubts and releases.
   claim every last in history {
     if last.margin < 0 and is_last_of_feature(last, history) {
@@ -91,64 +82,18 @@ fn findings_in(history: [Measurement], bases: Bases, take decided: StandingDecis
     if result.status_of(lens, []) is some(:failed) { is_out_of_limits(lens, history) }
   }
 
-  doubts = doubts_in(history, bases, decided)
+  doubts = doubts_in(history, bounds, decided)
   LensFacts { doubts, out_of_limits: lenses_out_of_limits(history), decided }
 }
 
-type Bases = Map<CalibrationId, ErrorBounds>
-
-data Used is Row { id: CalibrationId, unit: Text, through: Moment, judges: List<CalibrationId> }
-
-fn Assessor.load_bases(
-  edit self,
-  edit tx: Tx,
-  rows: sql.Rows<access.Measurements>,
-  ids: [CalibrationId],
-) {
-  // A measurement relies on the latest calibration that had begun, of those entered before it. So
-  // one that's dated between that and the measurement was entered afterward.
-  //
-  // A basis goes on past these rows, up to the first calibration that isn't late for it. Nothing
-  // relies on it from then on, so no later batch has to load it again.
-  found = tx.all<Used>("""
-    select id, through, (select unit from {access.gauges()} where gauge.id = span.gauge_id) as unit,
-      array(
-        select judge.id from {access.calibrations()} judge
-        where judge.gauge_id = span.gauge_id
-          and judge.valid_from between span.valid_from and span.through) as judges
-    from (
-      select own.id, own.gauge_id, own.valid_from, greatest(used.last_taken, coalesce((
-        select later.valid_from - interval '1 microsecond' from {access.calibrations()} later
-        where later.gauge_id = own.gauge_id and later.valid_from > own.valid_from
-          and own.id <> all(later.late_for)
-        order by later.valid_from limit 1), '20000-01-01Z')) as through
-      from (
-        select calibration_id, max(taken_at) as last_taken from {rows}
-        group by calibration_id offset 0) as used
-      cross join lateral (
-        select * from {access.calibrations()} where calibration.id = used.calibration_id
-        offset 0) as own
-      where used.calibration_id = any({ids})
-      offset 0) as span
-    """)
-  lineage = calibrations.lineage(edit tx, Set.of(found.flat_map(used => used.judges)).keys())
-  for used in found { @bases[used.id] = basis_of(used, lineage, @all_drifts) }
-}
-
-fn basis_of(used: Used, lineage: Lineage, all_drifts: DriftIndex) -> ErrorBounds {
-  // Each judge has the whole chain of its calibration, and counts every drift.
-  claim result.chains.size == used.judges.size and every i, judge in result.chains {
-    judge.links == chains.follow(lineage, used.judges[i]) and judge.drifts == all_drifts.all
-  }
-
-  judges = used.judges.map(id => JudgingChain(chains.follow(lineage, id), all_drifts))
-  ErrorBounds(used.unit, judges, used.through)
-}
-
-fn doubts_in(history: [Measurement], bases: Bases, decided: StandingDecisions) -> List<Doubt> {
+fn doubts_in(
+  history: [Measurement],
+  bounds: BoundsById,
+  decided: StandingDecisions,
+) -> List<Doubt> {
   // Every doubtful measurement is here, whatever has been measured or decided since.
   claim every each in history {
-    if bases[each.calibration_id].worst_doubt(each) is not none {
+    if bounds[each.calibration_id].worst_doubt(each) is not none {
       any found in result { found.measurement == each }
     }
   }
@@ -156,7 +101,7 @@ fn doubts_in(history: [Measurement], bases: Bases, decided: StandingDecisions) -
   // There are no others, and each has its worst chain's figures.
   claim every found in result {
     history.has(found.measurement)
-      and bases[found.measurement.calibration_id].worst_doubt(found.measurement) is some(worst)
+      and bounds[found.measurement.calibration_id].worst_doubt(found.measurement) is some(worst)
       and found.calibration_id == worst.calibration_id
       and found.uncertainty == worst.uncertainty
       and found.drift == worst.drift
@@ -164,13 +109,13 @@ fn doubts_in(history: [Measurement], bases: Bases, decided: StandingDecisions) -
 
   // None passes for settled without an answer.
   claim every found in result {
-    if found.status is :cleared | :released { is_answered(found, history, bases, decided) }
+    if found.status is :cleared | :released { is_answered(found, history, bounds, decided) }
   }
 
-  latest = latest_by_subject(history, bases)
+  latest = latest_by_subject(history, bounds)
   history.filter_map(each => {
-    worst = try bases[each.calibration_id].worst_doubt(each)
-    explain(each, worst, retest_of(each, history, bases, latest), bases, decided)
+    worst = try bounds[each.calibration_id].worst_doubt(each)
+    explain(each, worst, retest_of(each, history, bounds, latest), bounds, decided)
   })
 }
 
@@ -178,14 +123,14 @@ fn explain(
   measurement: Measurement,
   worst: Figures,
   retest: Measurement?,
-  bases: Bases,
+  bounds: BoundsById,
   decided: StandingDecisions,
 ) -> Doubt {
   claim result.measurement == measurement and result.retest_id == retest?.id
 
   // Its status is the first of these that fits, or else open.
   claim (result.status == :failed) == (retest is some(later) and later.margin < 0)
-  claim (result.status == :cleared) == (retest is some(later) and is_safe(later, bases))
+  claim (result.status == :cleared) == (retest is some(later) and is_safe(later, bounds))
   claim (result.status == :released)
     == (result.status is not :failed | :cleared and is_released(result, decided))
 
@@ -198,7 +143,7 @@ fn explain(
       worst.error(),
       retest.map(later => status.Retest {
         margin: later.margin,
-        error: bases[later.calibration_id].largest_error(later.taken_at),
+        error: bounds[later.calibration_id].largest_error(later.taken_at),
       }),
       decided.released.get((measurement.lens, measurement.id)),
     ),
@@ -211,11 +156,11 @@ fn explain(
 // What a retest has in common with the measurement that it repeats.
 data Subject { lens: Text, feature: Text, unit: Text, lower_limit: Quantity, upper_limit: Quantity }
 
-fn subject_of(measurement: Measurement, bases: Bases) -> Subject {
+fn subject_of(measurement: Measurement, bounds: BoundsById) -> Subject {
   Subject {
     lens: measurement.lens,
     feature: measurement.feature,
-    unit: bases[measurement.calibration_id].unit,
+    unit: bounds[measurement.calibration_id].unit,
     lower_limit: measurement.lower_limit,
     upper_limit: measurement.upper_limit,
   }
@@ -227,14 +172,14 @@ fn follows(measurement: Measurement, other: Measurement) -> Bool {
 }
 
 // Returns the position of each subject's latest measurement.
-fn latest_by_subject(history: [Measurement], bases: Bases) -> Map<Subject, Int> {
-  claim has_latest(result, history, bases)
+fn latest_by_subject(history: [Measurement], bounds: BoundsById) -> Map<Subject, Int> {
+  claim has_latest(result, history, bounds)
 
   var latest = Map<Subject, Int>()
   for i, each in history {
-    invariant has_latest(latest, history[..i], bases)
+    invariant has_latest(latest, history[..i], bounds)
 
-    edit best = latest.get_or_insert(subject_of(each, bases), i)
+    edit best = latest.get_or_insert(subject_of(each, bounds), i)
     if follows(each, history[best]) { best = i }
   }
 
@@ -244,18 +189,18 @@ fn latest_by_subject(history: [Measurement], bases: Bases) -> Map<Subject, Int> 
 fn retest_of(
   doubtful: Measurement,
   history: [Measurement],
-  bases: Bases,
+  bounds: BoundsById,
   latest: Map<Subject, Int>,
 ) -> Measurement? {
-  proved require history.has(doubtful), has_latest(latest, history, bases)
+  proved require history.has(doubtful), has_latest(latest, history, bounds)
   claim match result {
-    some(later) => is_retest(later, doubtful, history, bases)
+    some(later) => is_retest(later, doubtful, history, bounds)
     none => every other in history {
-      if are_alike(other, doubtful, bases) { other.taken_at <= doubtful.taken_at }
+      if are_alike(other, doubtful, bounds) { other.taken_at <= doubtful.taken_at }
     }
   }
 
-  last = history[latest[subject_of(doubtful, bases)]]
+  last = history[latest[subject_of(doubtful, bounds)]]
   if last.taken_at > doubtful.taken_at { last } else { none }
 }
 
@@ -373,32 +318,32 @@ fn group_by_lens(found: LensFacts) -> List<DoubtfulLens> {
 
 // ## What answers a doubt, as the claims state it
 
-spec fn are_alike(one: Measurement, other: Measurement, bases: Bases) -> Bool {
+spec fn are_alike(one: Measurement, other: Measurement, bounds: BoundsById) -> Bool {
   one.lens == other.lens
     and one.feature == other.feature
-    and bases.get(one.calibration_id)?.unit == bases.get(other.calibration_id)?.unit
+    and bounds.get(one.calibration_id)?.unit == bounds.get(other.calibration_id)?.unit
     and one.lower_limit == other.lower_limit
     and one.upper_limit == other.upper_limit
 }
 
-spec fn is_latest(last: Measurement, history: [Measurement], bases: Bases) -> Bool {
+spec fn is_latest(last: Measurement, history: [Measurement], bounds: BoundsById) -> Bool {
   every other in history {
-    if are_alike(other, last, bases) {
+    if are_alike(other, last, bounds) {
       other.taken_at < last.taken_at
         or (other.taken_at == last.taken_at and other.id.value <= last.id.value)
     }
   }
 }
 
-spec fn has_latest(latest: Map<Subject, Int>, history: [Measurement], bases: Bases) -> Bool {
+spec fn has_latest(latest: Map<Subject, Int>, history: [Measurement], bounds: BoundsById) -> Bool {
   every subject, at in latest {
     0 <= at < history.size
-      and bases.has(history[at].calibration_id)
-      and subject_of(history[at], bases) == subject
-      and is_latest(history[at], history, bases)
+      and bounds.has(history[at].calibration_id)
+      and subject_of(history[at], bounds) == subject
+      and is_latest(history[at], history, bounds)
   }
     and every each in history {
-      bases.has(each.calibration_id) and latest.has(subject_of(each, bases))
+      bounds.has(each.calibration_id) and latest.has(subject_of(each, bounds))
     }
 }
 
@@ -406,24 +351,24 @@ spec fn is_retest(
   later: Measurement,
   doubtful: Measurement,
   history: [Measurement],
-  bases: Bases,
+  bounds: BoundsById,
 ) -> Bool {
   history.has(later)
-    and are_alike(later, doubtful, bases)
+    and are_alike(later, doubtful, bounds)
     and later.taken_at > doubtful.taken_at
-    and is_latest(later, history, bases)
+    and is_latest(later, history, bounds)
 }
 
 // No chain that judges it could put it outside its limits.
-spec fn is_safe(retest: Measurement, bases: Bases) -> Bool {
+spec fn is_safe(retest: Measurement, bounds: BoundsById) -> Bool {
   retest.margin >= 0
-    and bases.get(retest.calibration_id) is some(basis)
-    and every judge in basis.chains {
-      first = judge.links[0]
+    and bounds.get(retest.calibration_id) is some(own)
+    and every chain in own.chains {
+      first = chain.links[0]
       if first.valid_from <= retest.taken_at {
         retest.margin.units
           >= first.total_uncertainty.units
-            + chain_drift.whole_drift(judge.links, retest.taken_at, judge.drifts)
+            + chain_drift.whole_drift(chain.links, retest.taken_at, chain.drifts)
       }
     }
 }
@@ -436,10 +381,10 @@ spec fn is_released(found: Doubt, decided: StandingDecisions) -> Bool {
 spec fn is_answered(
   found: Doubt,
   history: [Measurement],
-  bases: Bases,
+  bounds: BoundsById,
   decided: StandingDecisions,
 ) -> Bool {
   is_released(found, decided) or any later in history {
-    is_retest(later, found.measurement, history, bases) and is_safe(later, bases)
+    is_retest(later, found.measurement, history, bounds) and is_safe(later, bounds)
   }
 }

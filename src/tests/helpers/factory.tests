@@ -7,7 +7,8 @@ import server/scenarios { Reply, TestClient, as_user }
 import server/test_db
 import /src/access { CalibrationId }
 import /src/chains
-import /src/recall/lenses { Assessor, DoubtfulLens }
+import /src/recall/bounds_cache { BoundsCache }
+import /src/recall/lenses { DoubtfulLens }
 import /src/quantities { Quantity }
 
 pub const admin_token: Str = "the admin's token for tests"
@@ -218,14 +219,14 @@ pub fn Factory.progress(self, lens: Str, path: Str = "/doubtful-lenses") -> Text
   "{listed.status.name}: {doubts.join(", ")}"
 }
 
-// Assesses one lens at a time, as a long list does its batches, with the bases that earlier ones
+// Judges one lens at a time, as a long list does its batches, with the bounds that earlier ones
 // left.
 pub fn Factory.expect_same_in_batches(self) {
   listed = @read_list("/doubtful-lenses")
   with db.Pool = db.new_pool(), db.Db = test_db.of_scene() {
     expect listed == db.snapshot(tx => {
-      var assessor = Assessor(edit tx)
-      listed.flat_map(each => assessor.assess(edit tx, [each.lens]))
+      var cache = BoundsCache(edit tx)
+      listed.flat_map(each => lenses.judge(edit tx, [each.lens], edit cache))
     })
   }
 }
