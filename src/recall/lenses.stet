@@ -11,6 +11,8 @@ import ./chain_drift { DriftIndex, JudgingChain }
 import ../drifts
 import ../measurements { Measurement }
 import ../quantities { Quantity }
+import ./failures
+import ./retests
 import ./status { DoubtStatus, LensStatus }
 import ./worst_by_date { Figures }
 
@@ -70,7 +72,7 @@ fn facts_in(
 ) -> LensFacts {
   // A lens that's known to be bad never looks fit to ship, whatever its doubts and releases.
   claim every last in history {
-    if last.margin < 0 and is_last_of_feature(last, history) {
+    if last.margin < 0 and failures.is_alone_latest(last, history) {
       every doubts: List<Doubt> {
         result.status_of(last.lens, doubts) is some(:failed | :scrapped)
       }
@@ -79,11 +81,11 @@ fn facts_in(
 
   // Nothing else fails a lens, apart from a doubt's retest.
   claim every lens: Text {
-    if result.status_of(lens, []) is some(:failed) { is_out_of_limits(lens, history) }
+    if result.status_of(lens, []) is some(:failed) { failures.is_out_of_limits(lens, history) }
   }
 
   doubts = doubts_in(history, bounds, decided)
-  LensFacts { doubts, out_of_limits: lenses_out_of_limits(history), decided }
+  LensFacts { doubts, out_of_limits: failures.lenses_out_of_limits(history), decided }
 }
 
 fn doubts_in(
@@ -112,10 +114,10 @@ fn doubts_in(
     if found.status is :cleared | :released { is_answered(found, history, bounds, decided) }
   }
 
-  latest = latest_by_subject(history, bounds)
+  positions = retests.index(history, bounds)
   history.filter_map(each => {
     worst = try bounds[each.calibration_id].worst_doubt(each)
-    explain(each, worst, retest_of(each, history, bounds, latest), bounds, decided)
+    explain(each, worst, retests.retest_of(each, history, bounds, positions), bounds, decided)
   })
 }
 
@@ -149,130 +151,6 @@ fn explain(
     ),
     retest_id: retest?.id,
   }
-}
-
-// ## Retests
-
-// What a retest has in common with the measurement that it repeats.
-data Subject { lens: Text, feature: Text, unit: Text, lower_limit: Quantity, upper_limit: Quantity }
-
-fn subject_of(measurement: Measurement, bounds: BoundsById) -> Subject {
-  Subject {
-    lens: measurement.lens,
-    feature: measurement.feature,
-    unit: bounds[measurement.calibration_id].unit,
-    lower_limit: measurement.lower_limit,
-    upper_limit: measurement.upper_limit,
-  }
-}
-
-// Of two that were taken together, the later is the one that was entered last.
-fn follows(measurement: Measurement, other: Measurement) -> Bool {
-  (measurement.taken_at, measurement.id.value) > (other.taken_at, other.id.value)
-}
-
-// Returns the position of each subject's latest measurement.
-fn latest_by_subject(history: [Measurement], bounds: BoundsById) -> Map<Subject, Int> {
-  claim has_latest(result, history, bounds)
-
-  var latest = Map<Subject, Int>()
-  for i, each in history {
-    invariant has_latest(latest, history[..i], bounds)
-
-    edit best = latest.get_or_insert(subject_of(each, bounds), i)
-    if follows(each, history[best]) { best = i }
-  }
-
-  latest
-}
-
-fn retest_of(
-  doubtful: Measurement,
-  history: [Measurement],
-  bounds: BoundsById,
-  latest: Map<Subject, Int>,
-) -> Measurement? {
-  proved require history.has(doubtful), has_latest(latest, history, bounds)
-  claim match result {
-    some(later) => is_retest(later, doubtful, history, bounds)
-    none => every other in history {
-      if are_alike(other, doubtful, bounds) { other.taken_at <= doubtful.taken_at }
-    }
-  }
-
-  last = history[latest[subject_of(doubtful, bounds)]]
-  if last.taken_at > doubtful.taken_at { last } else { none }
-}
-
-// ## Lenses that are out of limits
-
-// A feature's latest measurement counts, whatever its unit and limits.
-fn lenses_out_of_limits(history: [Measurement]) -> Set<Text> {
-  claim every last in history {
-    if last.margin < 0 and is_last_of_feature(last, history) { result.has(last.lens) }
-  }
-
-  // There are no others, so a later pass undoes a failure.
-  claim every lens in result { is_out_of_limits(lens, history) }
-
-  latest = latest_by_feature(history)
-  Set.of(latest.filter_map((feature, at) => {
-    if history[at].margin < 0 { some(feature.lens) } else { none }
-  }))
-}
-
-data Feature { lens: Text, name: Text }
-
-fn feature_of(measurement: Measurement) -> Feature {
-  Feature { lens: measurement.lens, name: measurement.feature }
-}
-
-// Returns the position of each feature's latest measurement.
-fn latest_by_feature(history: [Measurement]) -> Map<Feature, Int> {
-  claim has_each_feature(result, history)
-
-  var latest = Map<Feature, Int>()
-  for i, each in history {
-    invariant has_each_feature(latest, history[..i])
-
-    edit best = latest.get_or_insert(feature_of(each), i)
-    if follows(each, history[best]) { best = i }
-  }
-
-  latest
-}
-
-spec fn has_each_feature(latest: Map<Feature, Int>, history: [Measurement]) -> Bool {
-  every feature, at in latest {
-    0 <= at < history.size
-      and feature_of(history[at]) == feature
-      and not is_superseded(history[at], history)
-  } and every each in history { latest.has(feature_of(each)) }
-}
-
-spec fn is_out_of_limits(lens: Text, history: [Measurement]) -> Bool {
-  any last in history {
-    last.lens == lens and last.margin < 0 and not is_superseded(last, history)
-  }
-}
-
-spec fn is_last_of_feature(last: Measurement, history: [Measurement]) -> Bool {
-  every other in history {
-    if other.lens == last.lens and other.feature == last.feature {
-      other == last or is_later(last, other)
-    }
-  }
-}
-
-spec fn is_superseded(earlier: Measurement, history: [Measurement]) -> Bool {
-  any other in history {
-    other.lens == earlier.lens and other.feature == earlier.feature and is_later(other, earlier)
-  }
-}
-
-spec fn is_later(one: Measurement, other: Measurement) -> Bool {
-  one.taken_at > other.taken_at
-    or (one.taken_at == other.taken_at and one.id.value > other.id.value)
 }
 
 // ## From doubts to lenses
@@ -318,47 +196,6 @@ fn group_by_lens(found: LensFacts) -> List<DoubtfulLens> {
 
 // ## What answers a doubt, as the claims state it
 
-spec fn are_alike(one: Measurement, other: Measurement, bounds: BoundsById) -> Bool {
-  one.lens == other.lens
-    and one.feature == other.feature
-    and bounds.get(one.calibration_id)?.unit == bounds.get(other.calibration_id)?.unit
-    and one.lower_limit == other.lower_limit
-    and one.upper_limit == other.upper_limit
-}
-
-spec fn is_latest(last: Measurement, history: [Measurement], bounds: BoundsById) -> Bool {
-  every other in history {
-    if are_alike(other, last, bounds) {
-      other.taken_at < last.taken_at
-        or (other.taken_at == last.taken_at and other.id.value <= last.id.value)
-    }
-  }
-}
-
-spec fn has_latest(latest: Map<Subject, Int>, history: [Measurement], bounds: BoundsById) -> Bool {
-  every subject, at in latest {
-    0 <= at < history.size
-      and bounds.has(history[at].calibration_id)
-      and subject_of(history[at], bounds) == subject
-      and is_latest(history[at], history, bounds)
-  }
-    and every each in history {
-      bounds.has(each.calibration_id) and latest.has(subject_of(each, bounds))
-    }
-}
-
-spec fn is_retest(
-  later: Measurement,
-  doubtful: Measurement,
-  history: [Measurement],
-  bounds: BoundsById,
-) -> Bool {
-  history.has(later)
-    and are_alike(later, doubtful, bounds)
-    and later.taken_at > doubtful.taken_at
-    and is_latest(later, history, bounds)
-}
-
 // No chain that judges it could put it outside its limits.
 spec fn is_safe(retest: Measurement, bounds: BoundsById) -> Bool {
   retest.margin >= 0
@@ -385,6 +222,6 @@ spec fn is_answered(
   decided: StandingDecisions,
 ) -> Bool {
   is_released(found, decided) or any later in history {
-    is_retest(later, found.measurement, history, bounds) and is_safe(later, bounds)
+    retests.is_retest(later, found.measurement, history, bounds) and is_safe(later, bounds)
   }
 }
