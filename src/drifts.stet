@@ -9,10 +9,10 @@ import server/row
 import server/verbs { Verbs }
 import ./access { CalibrationId, GaugeId, QualityManager, Technician }
 import ./calibrations
-import ./recall/chain_drift { Drift, DriftIndex }
 import ./gauges
 import ./inputs { NewWithdrawal, Paging, Time }
 import ./quantities { StatedError }
+import ./recall/chain_drift { Drift, DriftIndex }
 
 pub fn add_routes(edit router: http.Router<Text>) {
   router.change("POST /drifts", add_report)

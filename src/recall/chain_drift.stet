@@ -9,7 +9,7 @@ import ../quantities { Quantity, StatedError }
 pub data Drift is Row { gauge_id: GaugeId, amount: StatedError, since: Moment, found_at: Moment }
 
 // Finding a drift doesn't end it: the gauge stays wrong until its next calibration.
-fn Drift.spoils(self, calibration: Calibration) -> Bool {
+internal fn Drift.spoils(self, calibration: Calibration) -> Bool {
   @gauge_id == calibration.gauge_id and calibration.valid_from < @found_at
 }
 
@@ -52,7 +52,7 @@ pub fn DriftIndex.along(self, chain: [Calibration]) -> List<Drift> {
 
 // Returns how far one gauge may have been off when it was used. Reports that overlap describe the
 // same error, so the largest counts.
-fn gauge_drift(calibration: Calibration, used_at: Moment, drifts: [Drift]) -> Quantity {
+internal fn gauge_drift(calibration: Calibration, used_at: Moment, drifts: [Drift]) -> Quantity {
   claim result.units == worst(calibration, used_at, drifts)
 
   var largest: Quantity = 0
@@ -65,7 +65,7 @@ fn gauge_drift(calibration: Calibration, used_at: Moment, drifts: [Drift]) -> Qu
 
 // Returns the drift that the masters passed down. Each was used when the gauge below it was
 // checked.
-fn inherited_drift(chain: [Calibration], drifts: [Drift]) -> Quantity {
+internal fn inherited_drift(chain: [Calibration], drifts: [Drift]) -> Quantity {
   require chain.size > 0
   claim result.units == passed_down(chain, chain.size, drifts)
 
@@ -121,91 +121,15 @@ pub fn JudgingChain.turning_points(self, through: Moment) -> List<Moment> {
   [start] + @own_drifts.filter(drift => start < drift.since <= through).map(drift => drift.since)
 }
 
-// ## Which readings are doubtful
-
-// From `since` on, a lens that passed by less than `width` can't be trusted.
-pub data GuardBand { since: Moment, width: Quantity }
-
-// Describes the doubtful measurements under one chain, from `start` until just before `end`, so
-// that the database can find them without sending us the rest.
-pub fn guard_bands(
-  chain: [Calibration],
-  drifts: [Drift],
-  start: Moment,
-  end: Moment,
-) -> List<GuardBand> {
-  require chain.size > 0
-  claim every taken_at: Moment {
-    every margin: Int {
-      if taken_at < end {
-        is_in_band(result, taken_at, margin)
-          == (start <= taken_at and is_too_narrow(chain, taken_at, margin, drifts))
-      }
-    }
-  }
-
-  // A report only adds a band to the period that it began in, so years of them don't multiply.
-  claim result.size
-    <= 1 + drifts.count(drift => drift.gauge_id == chain[0].gauge_id and start < drift.since < end)
-
-  calibration = chain[0]
-  inherited = inherited_drift(chain, drifts)
-  base = calibration.total_uncertainty + inherited
-  at_start = gauge_drift(calibration, start, drifts)
-  var bands = List<GuardBand>()
-  if inherited + at_start > 0 {
-    bands.push(GuardBand { since: start, width: base + at_start })
-  }
-
-  for i, drift in drifts {
-    invariant every taken_at: Moment {
-      every margin: Int {
-        own = max(at_start.units, worst(calibration, taken_at, drifts[..i]))
-        if taken_at < end {
-          is_in_band(bands, taken_at, margin)
-            == (start <= taken_at and inherited.units + own > 0 and margin < base.units + own)
-        }
-      }
-    }
-
-    if drift.spoils(calibration) and start < drift.since < end {
-      bands.push(GuardBand { since: drift.since, width: base + drift.amount })
-    }
-  }
-
-  bands
-}
-
-// The same under all the drifts, for the part of that period after the calibration began.
-pub fn DriftIndex.guard_bands(
-  self,
-  chain: [Calibration],
-  start: Moment,
-  end: Moment,
-) -> List<GuardBand> {
-  require chain.size > 0
-  claim every taken_at: Moment {
-    every margin: Int {
-      if taken_at < end {
-        is_in_band(result, taken_at, margin)
-          == (max(start, chain[0].valid_from) <= taken_at
-            and is_too_narrow(chain, taken_at, margin, @all))
-      }
-    }
-  }
-
-  guard_bands(chain, @along(chain), max(start, chain[0].valid_from), end)
-}
-
 // ## The rule, as the claims state it
 // Amounts are in millionths of a unit.
 
-spec fn affects(drift: Drift, calibration: Calibration, used_at: Moment) -> Bool {
+internal spec fn affects(drift: Drift, calibration: Calibration, used_at: Moment) -> Bool {
   was_recalibrated = calibration.valid_from >= drift.found_at
   drift.gauge_id == calibration.gauge_id and used_at >= drift.since and not was_recalibrated
 }
 
-spec fn worst(calibration: Calibration, used_at: Moment, drifts: [Drift]) -> Int {
+internal spec fn worst(calibration: Calibration, used_at: Moment, drifts: [Drift]) -> Int {
   claim result >= 0
   claim every drift in drifts {
     if affects(drift, calibration, used_at) { drift.amount.units <= result }
@@ -221,7 +145,7 @@ spec fn worst(calibration: Calibration, used_at: Moment, drifts: [Drift]) -> Int
 }
 
 // The drift of the masters among the chain's first `links` calibrations.
-spec fn passed_down(chain: [Calibration], links: Int, drifts: [Drift]) -> Int {
+internal spec fn passed_down(chain: [Calibration], links: Int, drifts: [Drift]) -> Int {
   claim result >= 0
 
   if not 2 <= links <= chain.size { return 0 }
@@ -244,10 +168,6 @@ pub spec fn is_too_narrow(
   chain.size > 0 and drift > 0 and margin < chain[0].total_uncertainty.units + drift
 }
 
-spec fn is_in_band(bands: [GuardBand], taken_at: Moment, margin: Int) -> Bool {
-  any band in bands { band.since <= taken_at and margin < band.width.units }
-}
-
 // ## Lemmas
 
 // `kept` is drawn from `all`, and has every drift of the chain's gauges.
@@ -268,130 +188,4 @@ proof fn only_its_gauges_matter(chain: [Calibration], links: Int, kept: [Drift],
   }
 
   if links > 0 { only_its_gauges_matter(chain, links - 1, kept, all) }
-}
-
-// ## The harm that must never happen
-
-spec fn time_of_use(chain: [Calibration], link: Int, taken_at: Moment) -> Moment {
-  if 1 <= link <= chain.size { chain[link - 1].valid_from } else { taken_at }
-}
-
-// Each gauge's true error is within some report that covers its use, or else it has none.
-spec fn are_as_reported(
-  errors: [Int],
-  chain: [Calibration],
-  taken_at: Moment,
-  drifts: [Drift],
-) -> Bool {
-  errors.size == chain.size and every i, error in errors {
-    error == 0 or any drift in drifts {
-      affects(drift, chain[i], time_of_use(chain, i, taken_at))
-        and -drift.amount.units <= error <= drift.amount.units
-    }
-  }
-}
-
-// However the gauges really erred, a lens that their errors put outside its limits is in a band.
-pub proof fn no_bad_lens_escapes(
-  chain: [Calibration],
-  drifts: [Drift],
-  start: Moment,
-  end: Moment,
-  taken_at: Moment,
-  errors: [Int],
-  noise: Int,
-  value: Int,
-  lower: Int,
-  upper: Int,
-) {
-  require chain.size > 0, start <= taken_at < end
-  require are_as_reported(errors, chain, taken_at, drifts), errors.sum() != 0
-  require -chain[0].total_uncertainty.units <= noise <= chain[0].total_uncertainty.units
-  require not lower <= value + noise + errors.sum() <= upper
-
-  claim is_in_band(
-    guard_bands(chain, drifts, start, end),
-    taken_at,
-    min(value - lower, upper - value),
-  )
-
-  errors_are_bounded(chain, drifts, taken_at, errors, chain.size)
-}
-
-proof fn errors_are_bounded(
-  chain: [Calibration],
-  drifts: [Drift],
-  taken_at: Moment,
-  errors: [Int],
-  links: Int,
-) {
-  require 1 <= links <= chain.size, are_as_reported(errors, chain, taken_at, drifts)
-
-  claim max(errors[..links].sum(), -errors[..links].sum())
-    <= worst(chain[0], taken_at, drifts) + passed_down(chain, links, drifts)
-
-  if links > 1 {
-    errors_are_bounded(chain, drifts, taken_at, errors, links - 1)
-  }
-}
-
-// A reading is never doubted if no gauge in its chain had drifted when it was used.
-pub proof fn no_false_alarm(
-  chain: [Calibration],
-  drifts: [Drift],
-  start: Moment,
-  end: Moment,
-  taken_at: Moment,
-  margin: Int,
-) {
-  require chain.size > 0, taken_at < end, is_untouched(chain, taken_at, drifts)
-
-  claim not is_in_band(guard_bands(chain, drifts, start, end), taken_at, margin)
-}
-
-spec fn is_untouched(chain: [Calibration], taken_at: Moment, drifts: [Drift]) -> Bool {
-  every i, calibration in chain {
-    every drift in drifts {
-      not affects(drift, calibration, time_of_use(chain, i, taken_at))
-    }
-  }
-}
-
-// ## Where a list starts
-// A list is for some drifts, its `causes`, and has only the measurements that they reach.
-
-spec fn reaches(drift: Drift, chain: [Calibration], taken_at: Moment) -> Bool {
-  any i, calibration in chain { affects(drift, calibration, time_of_use(chain, i, taken_at)) }
-}
-
-// This is what `drifts.reach` has to find: when the first of the causes to reach a chain began.
-spec fn is_earliest_cause(start: Moment, chain: [Calibration], causes: [Drift]) -> Bool {
-  (any cause in causes { cause.since == start and reaches(cause, chain, cause.since) })
-    and every cause in causes {
-      if reaches(cause, chain, cause.since) { start <= cause.since }
-    }
-}
-
-// Each gauge was used after its calibration began, which the database checks on each write.
-spec fn is_in_order(chain: [Calibration], taken_at: Moment) -> Bool {
-  every i, calibration in chain { calibration.valid_from <= time_of_use(chain, i, taken_at) }
-}
-
-// Starting the bands there loses no reading that a cause reaches, and keeps no other. That's
-// because every gauge in a chain was used by the time of the reading.
-pub proof fn start_loses_nothing(
-  start: Moment,
-  end: Moment,
-  chain: [Calibration],
-  causes: [Drift],
-  drifts: DriftIndex,
-  taken_at: Moment,
-  margin: Int,
-) {
-  require chain.size > 0, is_in_order(chain, taken_at), is_earliest_cause(start, chain, causes)
-  require taken_at < end
-
-  claim is_in_band(drifts.guard_bands(chain, start, end), taken_at, margin)
-    == (is_too_narrow(chain, taken_at, margin, drifts.all)
-      and any cause in causes { reaches(cause, chain, taken_at) })
 }
