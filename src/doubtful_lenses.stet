@@ -1,5 +1,6 @@
 // The quality manager's lists. They're worked out from the register at each request, so they
 // include checks and measurements that were entered after a drift was reported.
+// recall/README.md describes the path from a drift to a status.
 import sql { Row }
 import server/db { Page, PageRequest, Tx }
 import server/http
