@@ -10,6 +10,14 @@ from contextlib import contextmanager
 
 ADMIN_TOKEN = secrets.token_hex(16)
 
+# Settings that make Postgres choose each kind of plan that it might.
+PLANNERS = [
+    "-c plan_cache_mode=force_custom_plan",
+    "-c plan_cache_mode=force_generic_plan",
+    # This is what it prefers whenever it expects too few rows.
+    "-c enable_hashjoin=off -c enable_mergejoin=off",
+]
+
 
 @contextmanager
 def running(postgres_options=""):
@@ -27,10 +35,10 @@ def running(postgres_options=""):
         server.wait()
 
 
-def run_sql(statements):
+def run_sql(*statements):
     psql = ["psql", "-q", "-v", "ON_ERROR_STOP=1", os.environ["DATABASE_URL"]]
     serializable = "set default_transaction_isolation = serializable;"
-    subprocess.run(psql, input=serializable + statements, text=True, check=True)
+    subprocess.run(psql, input=serializable + "".join(statements), text=True, check=True)
 
 
 def call(token, path, body=None):
@@ -55,11 +63,27 @@ def hire(role):
     return call(ADMIN_TOKEN, f"/accounts/{account['id']}/token", {})["token"]
 
 
+def report_drift(technician, gauge, since, found_at, amount=0.1):
+    report = {"gauge_id": gauge, "amount": amount, "since": since, "found_at": found_at}
+    return call(technician, "/drifts", report)["id"]
+
+
+def measure(inspector, lens, gauge, taken_at, value):
+    call(inspector, "/measurements", {
+        "lens": lens, "feature": "thickness", "gauge_id": gauge, "taken_at": taken_at,
+        "value": value, "lower_limit": 9, "upper_limit": 11,
+    })
+
+
 def read_page(manager, path):
     began = time.monotonic()
     page = call(manager, path)
     print(f"{time.monotonic() - began:.2f} s for {path}")
     return page
+
+
+def first_lenses(manager, path):
+    return [item["lens"] for item in read_page(manager, path)["items"]]
 
 
 def read_lenses(manager, path):
